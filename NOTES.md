@@ -1,0 +1,44 @@
+# Notes
+
+## Open questions
+The brief doesn't settle these. Each says what the app does today.
+
+- **Is an unanswered call the run's one call?** No. It's logged, and the call stays due. Speaking to the owner, leaving a message or telling them in person settles it.
+- **Can conditions change during a stay?** Yes, and they apply at once to the whole of that stay. A pet has one condition of each kind, so changing its number, or switching it off and on, doesn't bring a second call for the same run.
+- **Is it a day without play if only one of its two playtimes was ticked?** Yes, if the pet didn't play in that one. It counts once the afternoon is ticked or the day is over, so a quiet morning alone never brings a call.
+- **What if every entry that a call was about is later cleared or corrected?** That call then covers nothing, and a new run brings a new call. An extra call seemed safer than a missed one.
+
+## Rules that always hold
+
+### Who may see and do what
+- A **visitor** can only join or sign in.
+- An **owner** adds their pets, chooses their conditions, books their stays and reads their diaries. They learn nothing about anyone else's pets.
+- **Staff** see every pet, with its conditions and diary. They book stays, check pets in and out, tick off meals and playtimes, and log calls. They can own pets too.
+- An **admin** is staff who also gives out roles and sets the kennel's time zone.
+
+### Conditions
+- Only its owner can change a pet or its conditions. Staff and admins can't.
+- Other owners can't see a pet's conditions.
+
+### Calls
+- A call becomes due when a run of bad entries is as long as the owner's condition asks.
+- One unbroken run calls for only one call under each condition, however long it gets.
+- A missing entry neither extends a run nor ends it.
+- Only staff log a call, in their own name, and only one that's due.
+- A logged call is never changed or removed.
+- No pet is checked out while a call about it is due.
+
+### Stays and entries
+- Only staff check a pet in or out, and a stay that has begun is never removed.
+- A pet is checked in for only one stay at a time.
+- Only staff write entries, in their own name, while the pet is staying, and never for a day that hasn't come.
+
+## Other rules that people will notice
+- A day has a morning and an afternoon playtime, and the one, two or three meals that were booked. It ends at midnight in the kennel's time zone, which is UTC until an admin sets it.
+- Any entry that a condition doesn't count ends its run. So "Ate some" ends a run of refused meals, but extends a run of poor ones.
+- A run doesn't carry over from one stay to the next.
+- Staff can fill in, correct or clear an entry until check-out. A run stays settled while it has any entry that the owner was told about.
+- A logged call keeps its entries as they were at the time. The owner reads it, and every note, in the diary.
+- A booking can't begin in the past or overlap another of the pet's, though one may begin on the day that another ends.
+- Checking in and out moves a stay's dates to the real ones. In between, only the day of going home can change, and check-out can't be undone.
+- A pet can be removed only if it has no stays.
