@@ -17,3 +17,7 @@ fieldset[name=code] { display: contents }
 
 .pet-heading { display: flex; align-items: center; gap: 0.875rem; min-width: 0; overflow-wrap: anywhere }
 .field-pair { display: grid; gap: 1rem; grid-template-columns: repeat(auto-fit, minmax(9rem, 1fr)) }
+.pet-heading :is(h1, h2, h3) a { color: inherit; text-decoration: none }
+.pet-heading :is(h1, h2, h3) a:hover { text-decoration: underline }
+.note { white-space: pre-line; overflow-wrap: anywhere }
+.eyebrow { font: 600 0.75rem var(--font-sans); letter-spacing: 0.06em; text-transform: uppercase; color: var(--muted-foreground) }

@@ -3,12 +3,22 @@
 import calls
 import server/backend { User }
 import server/private_rows { Reader }
+import ../share/conditions { Conditions }
 import ../share/profile { Profile }
 import ./roles { Role }
 import ./state { State }
 
 // A pet that the caller may see. Its `reader` opens the private rows of the pet's owner.
-pub check Pet { pub readonly id: Text, pub readonly profile: Profile, pub readonly reader: Reader }
+pub check Pet {
+  pub readonly id: Text,
+  pub readonly profile: Profile,
+  pub readonly conditions: Conditions,
+  pub readonly reader: Reader,
+}
+
+pub fn Pet.owner_id(self) -> Str { @reader.owner }
+
+pub fn Pet.belongs_to(self, user: User) -> Bool { @owner_id() == user.id }
 
 // Another owner gets the same answer as for a pet that doesn't exist.
 pub fn pet(db: State, user: User, id: Str) -> Pet {
@@ -21,10 +31,19 @@ pub fn pet(db: State, user: User, id: Str) -> Pet {
   stored = db.pets.get(id) else fail no_such_pet()
   reader = private_rows.read_as(if user.role >= Role.staff.rank() { stored.owner } else { user.id })
   saved = stored.read(reader) else fail no_such_pet()
-  Pet { id, profile: saved.profile, reader }
+  Pet { id, profile: saved.profile, conditions: saved.conditions, reader }
 }
 
 fn no_such_pet() -> calls.CallError { calls.not_found("We can't find that pet.") }
+
+pub fn pet_to_change(db: State, user: User, id: Str) -> Pet {
+  found = pet(db, user, id)
+  if not found.belongs_to(user) {
+    fail calls.forbidden("Only {found.profile.name}'s owner can change that.")
+  }
+
+  found
+}
 
 pub fn own_pets(db: State, user: User) -> List<Pet> {
   db.pets.all_with_key(it => it.owner, user.id).keys().map(id => pet(db, user, id))

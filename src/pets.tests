@@ -1,12 +1,20 @@
 import test_tabs { css }
 import server/scenarios { TestClient, wait }
-import ./account { joined }
+import ./account { joined, signed_in }
 import ./main { play }
+import ./people { invited }
 
 with scenarios
 
-pub fn add_pet(owner: TestClient, name: Str) -> Text {
-  owner.send(Server.pets.add(Profile { name, phone: "555 010 0199" }))
+pub fn add_pet(owner: TestClient, name: Str, conditions: Conditions = Conditions {}) -> Text {
+  id = owner.send(Server.pets.add(Profile { name, phone: "555 010 0199" }))
+  choose(owner, id, conditions)
+  id
+}
+
+pub fn choose(owner: TestClient, id: Str, conditions: Conditions) {
+  saved = owner.send(Server.pets.one(id)).conditions
+  _ = owner.send(Server.pets.set_conditions(id, Edit.of(saved, conditions)))
 }
 
 test "a pet needs a phone number, and is added once if the reply is lost" with test_tabs {
@@ -33,5 +41,72 @@ test "an owner's list has only their own pets" with test_tabs {
     (ann, bo) = (joined("ann"), joined("bo"))
     _ = (add_pet(ann, "Biscuit"), add_pet(bo, "Moss"), add_pet(ann, "Pepper"))
     expect ann.open_tab("/").texts(css(".pet-card h2")) == ["Biscuit", "Pepper"]
+  })
+}
+
+test "an owner chooses conditions, and reads them back" with test_tabs {
+  play(() => {
+    ann = joined("ann")
+    tab = ann.open_tab("/pets/{add_pet(ann, "Biscuit")}")
+    tab.click("Choose conditions")
+    for title in ["Refused meals", "Poor meals", "Throwing up", "Days without play", "Distress"] {
+      tab.click(css("label", text: title))
+    }
+
+    tab.type("Distress: how many in a row", "0")
+    tab.click("Save conditions")
+    expect tab.is_visible("Choose a number from 1 to 14.")
+    tab.type("Distress: how many in a row", "5")
+    tab.click("Save conditions")
+    expect tab.texts(css(".conditions li")) == [
+      "refuses 3 meals in a row",
+      "eats poorly at 4 meals in a row",
+      "throws up a meal",
+      "goes 2 days without play",
+      "is distressed at 5 playtimes in a row",
+    ]
+
+    tab.click("Change conditions")
+    for title in ["Poor meals", "Throwing up", "Distress"] { tab.click(css("label", text: title)) }
+    tab.click("Save conditions")
+    expect tab.texts(css(".conditions li"))
+      == ["refuses 3 meals in a row", "goes 2 days without play"]
+  })
+}
+
+test "a new phone number leaves the conditions as they were" with test_tabs {
+  play(() => {
+    ann = joined("ann")
+    tab = ann.open_tab("/pets/{add_pet(ann, "Biscuit", Conditions { sick_meals: 2 })}")
+    tab.click("Edit details")
+    tab.type("Number to call", "555 010 0777")
+    tab.click("Save")
+    expect tab.is_visible("555 010 0777") and tab.is_visible("throws up 2 meals in a row")
+  })
+}
+
+test "staff can read conditions but not change them, and other owners can do neither"
+    with test_tabs {
+  play(() => {
+    (ann, bo) = (joined("ann"), joined("bo"))
+    chosen = Conditions { refused_meals: 3 }
+    id = add_pet(ann, "Biscuit", chosen)
+    clearing = Server.pets.set_conditions(id, Edit.of(chosen, Conditions {}))
+    expect bo.send(Server.pets.one(id)) fails e and e.kind is :not_found
+    expect bo.send(clearing) fails e and e.kind is :not_found
+    for staff in [invited("sam", :staff).0, signed_in("admin")] {
+      tab = staff.open_tab("/pets/{id}")
+      expect tab.is_visible("refuses 3 meals in a row") and not tab.is_visible("Change conditions")
+      expect staff.send(clearing) fails e and e.message == "Only Biscuit's owner can change that."
+    }
+  })
+}
+
+test "a screen that's out of date doesn't undo newer conditions" {
+  play(() => {
+    ann = joined("ann")
+    id = add_pet(ann, "Biscuit", Conditions { refused_meals: 3 })
+    late = Edit.of(Conditions {}, Conditions { sick_meals: 1 })
+    expect ann.send(Server.pets.set_conditions(id, late)) fails e and e.code == "changed_elsewhere"
   })
 }

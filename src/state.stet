@@ -4,6 +4,7 @@ import server/members
 import server/private_rows { Private }
 import server/saved_state
 import server/store
+import ../share/conditions { Conditions }
 import ../share/profile { Profile }
 import ./roles { Role }
 
@@ -11,7 +12,7 @@ import ./roles { Role }
 pub type UserName = Text
   where not it.is_blank() and it.char_count() <= 100, "Enter a name of up to 100 characters."
 
-pub data Pet { profile: Profile }
+pub data Pet { profile: Profile, conditions: Conditions = Conditions {} }
 
 pub data PetIndexes { owner: store.Index<Text> }
 
@@ -58,7 +59,7 @@ pub State is saved_state.Stored {
 
     only_own_pets = pets.all_old_rows(before.pets, pet => pet.owner == tx.user_id)
       and pets.all_new_values(before.pets, pet => pet.owner, id => id == tx.user_id)
-    kept_pets = tx.keeps_rule("only its owner can change a pet", only_own_pets)
+    kept_pets = tx.keeps_rule("only its owner can change a pet or its conditions", only_own_pets)
     proved require kept_pets
   }
 }

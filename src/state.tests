@@ -30,10 +30,10 @@ test "only staff can set someone else's name" {
   expect not is_allowed(:bo, db => db.names.put("ann", "Ann"))
 }
 
-test "only its owner can change a pet" {
+test "only its owner can change a pet or its conditions" {
   person: Person = each(:ann, :bo, :sam, :admin)
-  renamed = Private("ann", Pet { profile: Profile { ..biscuit.profile, name: "Crumb" } })
-  expect is_allowed(person, db => db.pets.put(each("biscuit", "new"), renamed)) == (person is :ann)
+  changed = Private("ann", Pet { ..biscuit, conditions: Conditions { sick_meals: 1 } })
+  expect is_allowed(person, db => db.pets.put(each("biscuit", "new"), changed)) == (person is :ann)
   expect is_allowed(person, db => db.pets.put("biscuit", Private(person.name, biscuit)))
     == (person is :ann)
 }

@@ -2,10 +2,12 @@
 import calls { CallError }
 import router
 import site
-import ./layout { Layout, Shell }
 import ./account_screen
+import ./conditions_screen
+import ./layout { Layout, Shell }
 import ./my_pets_screen
 import ./people_screen
+import ./pet_screen
 import ./reset_screens
 import ./sign_in { SignInForm }
 

@@ -1,6 +1,7 @@
 // An owner's first screen, with a card for each of their pets.
 import icons { Icon }
-import ../../src/pets { PetSummary }
+import ../../src/pets { PetDetails }
+import ./condition_list { ConditionList }
 import ./layout { Shell }
 import ./pet_forms { NewPetDialog }
 import ./portrait { Portrait }
@@ -29,11 +30,14 @@ view MyPetsScreen() at "/pets" in Shell {
   if @is_adding { <NewPetDialog on.close={@is_adding = false}/> }
 }
 
-view PetCard(pet: PetSummary) {
+view PetCard(pet: PetDetails) {
   <article class="card stack pet-card">
     <div class="pet-heading">
       <Portrait profile={pet.profile}/>
-      <hgroup><h2>{pet.profile.name}</h2><p>{pet.profile.kind()}</p></hgroup>
+      <hgroup>
+        <h2><a href="/pets/{pet.id}">{pet.profile.name}</a></h2><p>{pet.profile.kind()}</p>
+      </hgroup>
     </div>
+    <ConditionList pet={pet}/>
   </article>
 }

@@ -1,8 +1,9 @@
 // The forms for a pet's details.
 import editing { Draft }
+import router
 import widgets/dialog
 import ../../share/profile { Profile, Species }
-import ../../src/pets
+import ../../src/pets { PetDetails }
 import ./layout { Field }
 
 pub view NewPetDialog(on.close) {
@@ -13,8 +14,8 @@ pub view NewPetDialog(on.close) {
       edits={edit @draft}
       key={1}
       on.submit={
-        _ = await Server.pets.add(form)
-        on.close()
+        id = await Server.pets.add(form)
+        router.push("/pets/{id}/conditions")
       }
     >
       <h2>"Tell us about your pet"</h2>
@@ -22,6 +23,28 @@ pub view NewPetDialog(on.close) {
       <footer>
         <button type="button" on.click={on.close()}>"Cancel"</button>
         <button class="primary">"Add pet"</button>
+      </footer>
+    </form>
+  </dialog.Dialog>
+}
+
+pub view EditPetDialog(pet: PetDetails, on.close) {
+  var draft = Draft.of(pet.profile)
+
+  <dialog.Dialog aria-label="Pet details" on.close={on.close()}>
+    <form
+      edits={edit @draft}
+      key={pet.id}
+      on.submit={
+        await Server.pets.set_profile(pet.id, form)
+        on.close()
+      }
+    >
+      <h2>"About {pet.profile.name}"</h2>
+      <ProfileFields profile={edit @draft}/>
+      <footer>
+        <button type="button" on.click={on.close()}>"Cancel"</button>
+        <button class="primary">"Save"</button>
       </footer>
     </form>
   </dialog.Dialog>
