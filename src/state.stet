@@ -1,5 +1,7 @@
 // What the server saves, and the rules that it follows. Rows are held in memory, and each change is
 // synced to a log on disk before the reply is sent.
+import time { Date }
+import tzdata
 import server/members
 import server/private_rows { Private }
 import server/saved_state
@@ -22,12 +24,19 @@ pub PetIndexes is store.Indexes<Text, Private<Pet>> {
 
 // Each private row belongs to the pet's owner.
 pub type State {
+  pub time_zone: Text = "UTC",
+
   // By user id. Show these to others, and not email addresses.
   pub names: store.Table<Text, UserName> = store.Table(),
   pub pets: store.Table<Text, Private<Pet>, store.InMemory, PetIndexes> = store.Table(),
 }
 
 pub State is store.Tables
+
+pub fn State.today(self, now: Moment) -> Date {
+  zone = tzdata.load(@time_zone) else panic("only a known time zone is saved")
+  zone.to_local(now).date
+}
 
 pub const database = saved_state.Database<State>.new()
 
@@ -49,13 +58,17 @@ pub State is saved_state.Stored {
   // This runs after every change, whichever mutation, job or sign-up made it. If a rule is broken,
   // nothing is saved.
   fn rules(before: State, after: State, edit tx: saved_state.Tx) {
-    State { names, pets } = after
+    State { time_zone, names, pets } = after
+    is_staff = tx.role >= Role.staff.rank()
+
+    kept_time_zone = tx.keeps_rule(
+      "only an admin sets the time zone",
+      time_zone == before.time_zone or tx.role >= Role.admin.rank(),
+    )
+    proved require kept_time_zone
 
     only_own_name = names.all_changes(before.names, (member_id, _, _) => member_id == tx.user_id)
-    tx.guard_rule(
-      "only staff can set someone else's name",
-      only_own_name or tx.role >= Role.staff.rank(),
-    )
+    tx.guard_rule("only staff can set someone else's name", only_own_name or is_staff)
 
     only_own_pets = pets.all_old_rows(before.pets, pet => pet.owner == tx.user_id)
       and pets.all_new_values(before.pets, pet => pet.owner, id => id == tx.user_id)

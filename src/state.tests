@@ -25,6 +25,11 @@ fn is_allowed(person: Person, make_edit: fn(edit State)) -> Bool {
   tx.broken_rule is none
 }
 
+test "only an admin sets the time zone" {
+  person: Person = each(:ann, :sam, :admin)
+  expect is_allowed(person, db => { db.time_zone = "Asia/Tokyo" }) == (person is :admin)
+}
+
 test "only staff can set someone else's name" {
   expect is_allowed(each(:ann, :sam), db => db.names.put("ann", "Ann"))
   expect not is_allowed(:bo, db => db.names.put("ann", "Ann"))

@@ -10,6 +10,7 @@ import ./people_screen
 import ./pet_screen
 import ./reset_screens
 import ./sign_in { SignInForm }
+import ./time_zone_screen
 
 const config = site.Config {}
 
