@@ -21,3 +21,7 @@ fieldset[name=code] { display: contents }
 .pet-heading :is(h1, h2, h3) a:hover { text-decoration: underline }
 .note { white-space: pre-line; overflow-wrap: anywhere }
 .eyebrow { font: 600 0.75rem var(--font-sans); letter-spacing: 0.06em; text-transform: uppercase; color: var(--muted-foreground) }
+
+/* The aside goes underneath on a narrow screen. */
+.with-aside { display: grid; gap: 2rem; grid-template-columns: minmax(0, 1fr); align-items: start }
+@media (min-width: 56rem) { .with-aside { grid-template-columns: minmax(0, 1fr) 20rem } }

@@ -8,6 +8,10 @@ import ../share/profile { Profile }
 import ./roles { Role }
 import ./state { State }
 
+spec fn may_see(db: State, user: User, pet_id: Str) -> Bool {
+  db.pets.row(pet_id) is some(row) and (row.owner == user.id or user.role >= Role.staff.rank())
+}
+
 // A pet that the caller may see. Its `reader` opens the private rows of the pet's owner.
 pub check Pet {
   pub readonly id: Text,
@@ -22,8 +26,7 @@ pub fn Pet.belongs_to(self, user: User) -> Bool { @owner_id() == user.id }
 
 // Another owner gets the same answer as for a pet that doesn't exist.
 pub fn pet(db: State, user: User, id: Str) -> Pet {
-  claim succeeds
-    == (db.pets.row(id) is some(row) and (row.owner == user.id or user.role >= Role.staff.rank()))
+  claim succeeds == may_see(db, user, id)
   claim if succeeds {
     result.id == id and db.pets.row(id)?.owner == result.reader.owner
   }
@@ -47,4 +50,33 @@ pub fn pet_to_change(db: State, user: User, id: Str) -> Pet {
 
 pub fn own_pets(db: State, user: User) -> List<Pet> {
   db.pets.all_with_key(it => it.owner, user.id).keys().map(id => pet(db, user, id))
+}
+
+// A stay that the caller may see, along with all that's been written about it.
+pub check Stay { pub readonly id: Text, pub readonly saved: state.Stay, pub readonly pet: Pet }
+
+pub fn stay(db: State, user: User, id: Str) -> Stay {
+  claim succeeds == (db.stays.row(id) is some(row) and may_see(db, user, row.pet_id))
+
+  saved = db.stays.get(id) else fail no_such_stay()
+  guest = pet(db, user, saved.pet_id) catch _ { fail no_such_stay() }
+  Stay { id, saved, pet: guest }
+}
+
+fn no_such_stay() -> calls.CallError {
+  calls.not_found("We can't find that stay. It may have been canceled.")
+}
+
+pub fn stay_to_replan(db: State, user: User, id: Str) -> Stay {
+  found = stay(db, user, id)
+  if found.saved.status is :home { fail calls.invalid("That stay is over.") }
+  if found.saved.status is :staying and user.role < Role.staff.rank() {
+    fail calls.forbidden("The stay has begun, so please ask the kennel to change it.")
+  }
+
+  found
+}
+
+pub fn stays_of(db: State, guest: Pet) -> List<(Text, state.Stay)> {
+  db.stays.all_with_key(it => it.pet, guest.id).to_list()
 }

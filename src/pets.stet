@@ -7,6 +7,7 @@ import ../share/profile { Profile }
 import ./access
 import ./account
 import ./state { State }
+import ./stays { StaySummary }
 
 pub data PetDetails {
   key id: Text,
@@ -14,6 +15,7 @@ pub data PetDetails {
   conditions: Conditions,
   owner: Text,
   is_mine: Bool,
+  stays: List<StaySummary>,
 }
 
 pub fn details(db: State, user: User, pet: access.Pet) -> PetDetails {
@@ -23,6 +25,7 @@ pub fn details(db: State, user: User, pet: access.Pet) -> PetDetails {
     conditions: pet.conditions,
     owner: account.name_of(db, pet.owner_id()),
     is_mine: pet.belongs_to(user),
+    stays: stays.summaries(db, pet),
   }
 }
 
@@ -62,4 +65,13 @@ export mutation set_conditions(
   conditions = change.over(pet.conditions)
   db.pets.put(id, Private(user.id, state.Pet { profile: pet.profile, conditions }))
   conditions
+}
+
+export mutation remove(user: User, edit db: State, id: Text) {
+  pet = access.pet_to_change(db, user, id)
+  if not access.stays_of(db, pet).is_empty() {
+    fail calls.invalid("{pet.profile.name} has stays with us, and so can't be removed.")
+  }
+
+  db.pets.remove(id)
 }

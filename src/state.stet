@@ -7,6 +7,7 @@ import server/private_rows { Private }
 import server/saved_state
 import server/store
 import ../share/conditions { Conditions }
+import ../share/plan { Plan, Status }
 import ../share/profile { Profile }
 import ./roles { Role }
 
@@ -22,6 +23,18 @@ pub PetIndexes is store.Indexes<Text, Private<Pet>> {
   fn add_keys(edit self, _id: Text, pet: Private<Pet>) { @owner.add(pet.owner) }
 }
 
+pub data Stay { pet_id: Text, plan: Plan, status: Status }
+
+// Each of these is by the pet's id.
+pub data StayIndexes { pet: store.Index<Text>, staying: store.Index<Text> }
+
+pub StayIndexes is store.Indexes<Text, Stay> {
+  fn add_keys(edit self, _id: Text, stay: Stay) {
+    @pet.add(stay.pet_id)
+    if stay.status is :staying { @staying.add_unique(stay.pet_id) }
+  }
+}
+
 // Each private row belongs to the pet's owner.
 pub type State {
   pub time_zone: Text = "UTC",
@@ -29,6 +42,7 @@ pub type State {
   // By user id. Show these to others, and not email addresses.
   pub names: store.Table<Text, UserName> = store.Table(),
   pub pets: store.Table<Text, Private<Pet>, store.InMemory, PetIndexes> = store.Table(),
+  pub stays: store.Table<Text, Stay, store.InMemory, StayIndexes> = store.Table(),
 }
 
 pub State is store.Tables
@@ -58,7 +72,7 @@ pub State is saved_state.Stored {
   // This runs after every change, whichever mutation, job or sign-up made it. If a rule is broken,
   // nothing is saved.
   fn rules(before: State, after: State, edit tx: saved_state.Tx) {
-    State { time_zone, names, pets } = after
+    State { time_zone, names, pets, stays } = after
     is_staff = tx.role >= Role.staff.rank()
 
     kept_time_zone = tx.keeps_rule(
@@ -74,5 +88,35 @@ pub State is saved_state.Stored {
       and pets.all_new_values(before.pets, pet => pet.owner, id => id == tx.user_id)
     kept_pets = tx.keeps_rule("only its owner can change a pet or its conditions", only_own_pets)
     proved require kept_pets
+
+    only_own_bookings = stays.all_changes(before.stays, (_, was, now) => {
+      before.is_own_booking(tx.user_id, was) and before.is_own_booking(tx.user_id, now)
+    })
+
+    kept_bookings =
+      tx.keeps_rule("an owner changes only their own bookings", is_staff or only_own_bookings)
+    proved require kept_bookings
+
+    stays_go_forward = stays.all_changes(before.stays, (_, was, now) => may_follow(was, now))
+    kept_stays = tx.keeps_rule("a stay only goes forward", stays_go_forward)
+    proved require kept_stays
+  }
+}
+
+// `stay` is none before it's booked and after it's canceled.
+fn State.is_own_booking(self, user_id: Str, stay: Stay?) -> Bool {
+  booking = stay else return true
+  booking.status is :booked and @pets.get(booking.pet_id)?.owner == user_id
+}
+
+fn may_follow(was: Stay?, now: Stay?) -> Bool {
+  earlier = was else return now?.status == :booked
+  later = now else return earlier.status is :booked
+  earlier.pet_id == later.pet_id and match earlier.status {
+    :booked => later.status != :home
+    :staying => later.status != :booked
+      and later.plan.arrives == earlier.plan.arrives
+      and later.plan.meals == earlier.plan.meals
+    :home => false
   }
 }

@@ -1,7 +1,8 @@
 // These tests break each rule in `State.rules` on purpose. The mutations never do, so nothing else
 // would notice if a rule were weakened or removed.
+import ./stays { in_march }
 
-// Ann owns Biscuit, and Bo is another owner.
+// Ann owns Biscuit, who has one stay of each status. Bo is another owner.
 table Person | role: Role {
   ann        | :member
   bo         | :member
@@ -14,8 +15,11 @@ const biscuit = Pet { profile: Profile { name: "Biscuit", phone: "555 010 0199" 
 fn sample_state() -> State {
   var sample = State {}
   sample.pets.insert("biscuit", Private("ann", biscuit))
+  for status in Status.all { sample.stays.insert(status.name, stay_that_is(status)) }
   sample
 }
+
+fn stay_that_is(status: Status) -> Stay { Stay { pet_id: "biscuit", plan: in_march(2, 9), status } }
 
 fn is_allowed(person: Person, make_edit: fn(edit State)) -> Bool {
   before = sample_state()
@@ -41,4 +45,27 @@ test "only its owner can change a pet or its conditions" {
   expect is_allowed(person, db => db.pets.put(each("biscuit", "new"), changed)) == (person is :ann)
   expect is_allowed(person, db => db.pets.put("biscuit", Private(person.name, biscuit)))
     == (person is :ann)
+}
+
+test "an owner changes only their own bookings" {
+  person: Person = each(:ann, :bo, :sam)
+  expect is_allowed(person, db => db.stays.put("new", stay_that_is(:booked))) == (person != :bo)
+  expect is_allowed(person, db => db.stays.remove("booked")) == (person != :bo)
+  longer = Stay { ..stay_that_is(:staying), plan: in_march(2, 12) }
+  expect is_allowed(person, db => db.stays.put("staying", longer)) == (person is :sam)
+}
+
+test "a stay only goes forward" {
+  expect not is_allowed(:sam, db => db.stays.remove(each("staying", "home")))
+  expect not is_allowed(:sam, db => db.stays.put(each("staying", "home"), stay_that_is(:booked)))
+  expect not is_allowed(:sam, db => db.stays.put(each("new", "booked"), stay_that_is(:home)))
+  expect not is_allowed(:sam, db => db.stays.put("staying", Stay {
+    ..stay_that_is(:staying),
+    plan: in_march(3, 9),
+  }))
+
+  expect not is_allowed(:sam, db => db.stays.put("booked", Stay {
+    ..stay_that_is(:booked),
+    pet_id: "moss",
+  }))
 }

@@ -1,0 +1,71 @@
+// Bookings, which a pet's owner or the staff can make and change.
+import calls { Edit, Seen }
+import server/backend { Now, Tx, User }
+import ../share/plan { Plan, Status }
+import ./access
+import ./state { State }
+
+pub data StaySummary { key id: Text, plan: Plan, status: Status }
+
+pub fn summary(id: Str, saved: state.Stay) -> StaySummary {
+  StaySummary { id, plan: saved.plan, status: saved.status }
+}
+
+// The current stay comes first, then those to come, and then the rest from the latest back.
+pub fn summaries(db: State, pet: access.Pet) -> List<StaySummary> {
+  all = access.stays_of(db, pet).map(((id, saved)) => summary(id, saved))
+  all.sorted_by(stay => match stay.status {
+    :staying => (0, 0)
+    :booked => (1, stay.plan.arrives.day_number())
+    :home => (2, -stay.plan.arrives.day_number())
+  })
+}
+
+export mutation book(user: User, edit db: State, edit tx: Tx, pet_id: Text, plan: Plan) -> Text {
+  pet = access.pet(db, user, pet_id)
+  if plan.arrives < db.today(tx.now) { fail has_passed("arrives") }
+  id = tx.new_id()
+  check_is_free(db, pet, id, plan)
+  db.stays.insert(id, state.Stay { pet_id, plan, status: :booked })
+  id
+}
+
+export mutation replan(user: User, edit db: State, now: Now, id: Text, change: Edit<Plan>) -> Plan {
+  stay = access.stay_to_replan(db, user, id)
+  was = stay.saved.plan
+  plan = change.over(was)
+  if stay.saved.status is :staying and (plan.arrives != was.arrives or plan.meals != was.meals) {
+    fail calls.invalid("The stay has begun, so only the day of going home can change.")
+  }
+
+  today = db.today(now)
+  if plan.arrives != was.arrives and plan.arrives < today { fail has_passed("arrives") }
+  if plan.leaves < today { fail has_passed("leaves") }
+  check_is_free(db, stay.pet, id, plan)
+  db.stays.put(id, state.Stay { ..stay.saved, plan })
+  plan
+}
+
+export mutation cancel(user: User, edit db: State, seen: Seen<StaySummary>) {
+  stay = access.stay(db, user, seen.value.id)
+  if stay.saved.status is not :booked {
+    fail calls.invalid("This stay has already begun, so it can't be canceled.")
+  }
+
+  seen.check_unchanged(summary(stay.id, stay.saved))
+  db.stays.remove(stay.id)
+}
+
+fn has_passed(field: Str) -> calls.CallError {
+  calls.invalid("That day has already passed.", field: field)
+}
+
+fn check_is_free(db: State, pet: access.Pet, stay_id: Str, plan: Plan) {
+  clashes = access.stays_of(db, pet).any(((id, other)) => {
+    id != stay_id and other.status != :home and other.plan.overlaps(plan)
+  })
+
+  if clashes {
+    fail calls.invalid("{pet.profile.name} already has a stay on some of those days.")
+  }
+}
