@@ -1,7 +1,9 @@
 // Who may see and do what. Queries and mutations get their rows from these functions, and don't
 // test the user themselves. An export that's only for staff says so by taking `Staff`.
 import calls
-import server/backend { User }
+import time { Date }
+import unicode
+import server/backend { Staff, User }
 import server/private_rows { Reader }
 import ../share/conditions { Conditions }
 import ../share/profile { Profile }
@@ -52,6 +54,10 @@ pub fn own_pets(db: State, user: User) -> List<Pet> {
   db.pets.all_with_key(it => it.owner, user.id).keys().map(id => pet(db, user, id))
 }
 
+pub fn all_pets(db: State, staff: Staff) -> List<Pet> {
+  db.pets.all().keys().map(id => pet(db, User.of_staff(staff), id))
+}
+
 // A stay that the caller may see, along with all that's been written about it.
 pub check Stay { pub readonly id: Text, pub readonly saved: state.Stay, pub readonly pet: Pet }
 
@@ -79,4 +85,26 @@ pub fn stay_to_replan(db: State, user: User, id: Str) -> Stay {
 
 pub fn stays_of(db: State, guest: Pet) -> List<(Text, state.Stay)> {
   db.stays.all_with_key(it => it.pet, guest.id).to_list()
+}
+
+// A stay that's under way, for staff to write about.
+pub fn current_stay(db: State, staff: Staff, id: Str) -> Stay {
+  found = stay(db, User.of_staff(staff), id)
+  match found.saved.status {
+    :booked => fail calls.invalid("{found.pet.profile.name} hasn't been checked in yet.")
+    :staying => found
+    :home => fail calls.invalid("{found.pet.profile.name} has already gone home.")
+  }
+}
+
+// These are in the order of the pets' names.
+pub fn current_stays(db: State, staff: Staff) -> List<Stay> {
+  var found = db.stays.all_by(it => it.staying).keys().map(id => stay(db, User.of_staff(staff), id))
+  found.sort_by(it => unicode.name_key(it.pet.profile.name))
+  found
+}
+
+pub fn bookings_through(db: State, staff: Staff, last_day: Date) -> List<Stay> {
+  ids = db.stays.all_by(it => it.expected).through(last_day).keys()
+  ids.map(id => stay(db, User.of_staff(staff), id))
 }

@@ -25,13 +25,18 @@ pub PetIndexes is store.Indexes<Text, Private<Pet>> {
 
 pub data Stay { pet_id: Text, plan: Plan, status: Status }
 
-// Each of these is by the pet's id.
-pub data StayIndexes { pet: store.Index<Text>, staying: store.Index<Text> }
+// `pet` and `staying` are by the pet's id, and `expected` is by the day that a booking begins.
+pub data StayIndexes {
+  pet: store.Index<Text>,
+  staying: store.Index<Text>,
+  expected: store.Index<Date>,
+}
 
 pub StayIndexes is store.Indexes<Text, Stay> {
   fn add_keys(edit self, _id: Text, stay: Stay) {
     @pet.add(stay.pet_id)
     if stay.status is :staying { @staying.add_unique(stay.pet_id) }
+    if stay.status is :booked { @expected.add(stay.plan.arrives) }
   }
 }
 

@@ -3,7 +3,9 @@ import calls { CallError }
 import router
 import site
 import ./account_screen
+import ./all_pets_screen
 import ./conditions_screen
+import ./desk_screen
 import ./layout { Layout, Shell }
 import ./my_pets_screen
 import ./people_screen

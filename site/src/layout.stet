@@ -25,13 +25,23 @@ pub view Doorstep(children: view()) in Layout { <main class="flow narrow">childr
 // Goes around the screens that need an account.
 pub view Shell(children: view()) in Layout {
   live name = await Server.account.my_name()
+  live is_staff = await Server.account.is_staff()
 
   task live { await Server.follow_changes() }
+
+  // Nothing is saved at midnight, but it changes what the screens should show.
+  task follow_the_clock {
+    loop {
+      await sleep(1m)
+      Server.refresh()
+    }
+  }
 
   <div class="shell">
     <header>
       <a class="brand" href="/"><Icon name={icons.paw_print}/>"Call Me If"</a>
       <nav>
+        if @is_staff { <StaffLinks/> }
         <a href="/pets" aria-current={current("pets")}><Icon name={icons.heart}/>"My pets"</a>
       </nav>
       <div class="row">
@@ -45,6 +55,10 @@ pub view Shell(children: view()) in Layout {
   </div>
   <dialog.ConfirmDialog/>
   <toasts.ToastList/>
+}
+
+view StaffLinks() {
+  <a href="/desk" aria-current={current("desk")}><Icon name={icons.door_open}/>"Front desk"</a>
 }
 
 fn current(section: Str) -> Text? {

@@ -1,0 +1,72 @@
+// The front desk, where staff check pets in and out.
+import calls { Seen }
+import fields
+import time { Date }
+import server/backend { Now, Staff, User }
+import ../share/plan { Plan }
+import ../share/profile { Profile }
+import ./access
+import ./account
+import ./state { State }
+import ./stays { StaySummary }
+
+pub data Guest { pet_id: Text, profile: Profile, owner: Text, stay: StaySummary }
+
+pub fn guest(db: State, stay: access.Stay) -> Guest {
+  Guest {
+    pet_id: stay.pet.id,
+    profile: stay.pet.profile,
+    owner: account.name_of(db, stay.pet.owner_id()),
+    stay: stays.summary(stay.id, stay.saved),
+  }
+}
+
+// `expected` has the bookings for the week ahead, and any that are late.
+pub data Overview { today: Date, expected: List<Guest>, staying: List<Guest> }
+
+export query overview(staff: Staff, db: State, now: Now) -> Overview {
+  today = db.today(now)
+  next_week = today.plus_days(7) else panic("the calendar has ended")
+  staying = access.current_stays(db, staff).map(stay => guest(db, stay))
+  Overview {
+    today,
+    expected: access.bookings_through(db, staff, next_week).map(stay => guest(db, stay)),
+    staying: staying.sorted_by(it => it.stay.plan.leaves),
+  }
+}
+
+export mutation check_in(staff: Staff, edit db: State, now: Now, seen: Seen<StaySummary>) {
+  stay = access.stay(db, User.of_staff(staff), seen.value.id)
+  if stay.saved.status is :home { fail calls.invalid("That stay is over.") }
+  if db.stays.find(it => it.staying, stay.pet.id) is not none {
+    fail calls.invalid("{stay.pet.profile.name} is already checked in.")
+  }
+
+  seen.check_unchanged(stays.summary(stay.id, stay.saved))
+  today = db.today(now)
+  plan = Plan { ..stay.saved.plan, arrives: today, leaves: max(today, stay.saved.plan.leaves) }
+  db.stays.put(stay.id, state.Stay { ..stay.saved, plan, status: :staying })
+}
+
+export mutation check_out(staff: Staff, edit db: State, now: Now, seen: Seen<StaySummary>) {
+  stay = access.current_stay(db, staff, seen.value.id)
+  seen.check_unchanged(stays.summary(stay.id, stay.saved))
+
+  // A change of time zone can put today before the day that the pet arrived.
+  plan = Plan { ..stay.saved.plan, leaves: max(db.today(now), stay.saved.plan.arrives) }
+  db.stays.put(stay.id, state.Stay { ..stay.saved, plan, status: :home })
+}
+
+pub data ListedPet { id: Text, name: Text, kind: Text, owner: Text, phone: Text }
+
+pub ListedPet is fields.Fields
+
+export query all_pets(staff: Staff, db: State) -> List<ListedPet> {
+  access.all_pets(db, staff).map(pet => ListedPet {
+    id: pet.id,
+    name: pet.profile.name,
+    kind: pet.profile.kind(),
+    owner: account.name_of(db, pet.owner_id()),
+    phone: pet.profile.phone,
+  })
+}

@@ -1,0 +1,109 @@
+import calls { Edit }
+import test_tabs { css }
+import server/scenarios { TestClient, wait }
+import ../share/conditions { Conditions }
+import ./account { joined, signed_in }
+import ./main { play }
+import ./pets { add_pet }
+import ./stays { booked, in_march }
+import ./kennel
+
+with scenarios
+
+pub data Boarder { pet_id: Text, stay_id: Text }
+
+// Adds a pet, books it in from today until March 9, and checks it in.
+pub fn checked_in(
+  owner: TestClient,
+  staff: TestClient,
+  name: Str,
+  conditions: Conditions = Conditions {},
+) -> Boarder {
+  pet_id = add_pet(owner, name, conditions)
+  stay = booked(owner, pet_id, in_march(owner.send(Server.kennel.today()).day, 9))
+  staff.send(Server.desk.check_in(Seen.of(stay)))
+  Boarder { pet_id, stay_id: stay.id }
+}
+
+pub fn stay_of(viewer: TestClient, pet_id: Str) -> StaySummary {
+  copy viewer.send(Server.pets.one(pet_id)).stays[0]
+}
+
+pub fn send_home(staff: TestClient, pet: Boarder) {
+  staff.send(Server.desk.check_out(Seen.of(stay_of(staff, pet.pet_id))))
+}
+
+test "the desk lists who is expected this week, and checks them in and out" with test_tabs {
+  play(() => {
+    ann = joined("ann")
+    for (name, day) in [("Soon", 8), ("Later", 9), ("Biscuit", 1)] {
+      _ = booked(ann, add_pet(ann, name), in_march(day, day + 1))
+    }
+
+    tab = signed_in("admin").open_tab("/desk")
+    expect tab.texts(css("#expected h3")) == ["Biscuit", "Soon"]
+    expect tab.texts(css("#expected .when")) == ["Arrives today", "Arrives Mar 8"]
+    tab.click("Check in Biscuit")
+    tab.click("Check in now")
+    expect tab.texts(css("#expected h3")) == ["Soon"]
+      and tab.texts(css("#staying h3")) == ["Biscuit"]
+    expect tab.texts(css("#staying .when")) == ["Goes home tomorrow"]
+    tab.click("Check out Biscuit")
+    tab.click("Check out now")
+    expect tab.is_visible("Nobody is staying right now.")
+  })
+}
+
+test "checking in and out moves a stay's dates to the real ones" {
+  play(() => {
+    (ann, sam) = (joined("ann"), signed_in("admin"))
+    pet_id = add_pet(ann, "Biscuit")
+    stay = booked(ann, pet_id, in_march(1, 2))
+    wait(48h)
+    sam.send(Server.desk.check_in(Seen.of(stay)))
+    expect stay_of(ann, pet_id).plan == in_march(3, 3)
+    wait(24h)
+    send_home(sam, Boarder { pet_id, stay_id: stay.id })
+    expect stay_of(ann, pet_id) == StaySummary { id: stay.id, plan: in_march(3, 4), status: :home }
+    expect sam.send(Server.desk.check_in(Seen.of(stay))) fails e
+      and e.message == "That stay is over."
+  })
+}
+
+test "a pet is checked in for only one stay at a time" {
+  play(() => {
+    (ann, sam) = (joined("ann"), signed_in("admin"))
+    next = booked(ann, checked_in(ann, sam, "Biscuit").pet_id, in_march(20, 22))
+    expect sam.send(Server.desk.check_in(Seen.of(next))) fails e
+      and e.message == "Biscuit is already checked in."
+  })
+}
+
+test "once a stay has begun, only staff can change it, and only its last day" {
+  play(() => {
+    (ann, sam) = (joined("ann"), signed_in("admin"))
+    stay = stay_of(ann, checked_in(ann, sam, "Biscuit").pet_id)
+    extending = Server.stays.replan(stay.id, Edit.of(stay.plan, in_march(1, 12)))
+    expect ann.send(extending) fails e and e.message.contains("ask the kennel")
+    expect ann.send(Server.desk.check_out(Seen.of(stay))) fails e and e.kind is :forbidden
+    expect ann.send(Server.stays.cancel(Seen.of(stay))) fails e
+      and e.message.contains("already begun")
+    expect sam.send(Server.stays.replan(stay.id, Edit.of(stay.plan, in_march(2, 9)))) fails e
+      and e.message.contains("only the day of going home")
+    expect sam.send(extending) == in_march(1, 12)
+  })
+}
+
+test "staff find any pet by its owner, to book it in" with test_tabs {
+  play(() => {
+    _ = (add_pet(joined("ann"), "Pepper"), add_pet(joined("bo"), "Moss"))
+    tab = signed_in("admin").open_tab("/desk")
+    tab.click("All pets")
+    expect tab.texts(css(".row-link")) == ["Moss", "Pepper"]
+    tab.type(css("input[type=search]"), "ann")
+    wait(1s)
+    expect tab.texts(css("tbody td")) == ["Pepper", "Dog", "ann", "555 010 0199"]
+    tab.click("Pepper")
+    expect tab.is_visible("Book a stay")
+  })
+}
