@@ -1,7 +1,10 @@
 import server/access_test { Customer }
 import server/scenarios { anonymous }
 import server/two_worlds
+import ../share/conditions { Conditions }
 import ./account { joined, signed_in }
+import ./desk { checked_in }
+import ./entries { tick_off }
 import ./main { play }
 import ./people { invited }
 
@@ -43,11 +46,14 @@ fn set_up_users(name: Str) -> Customer {
   expect signed_out.post("/_calls/sign_out", "").status() == 204
   ((clerk, _), (leaver, leaver_id)) =
     (invited("clerk-{name}", :staff), invited("left-{name}", :staff))
+  pet = checked_in(user, clerk, "{name}'s dog", Conditions { refused_meals: 1, poor_meals: 1 })
+  tick_off(clerk, pet, 1, :breakfast, :refused, note: "Waiting for {name}.")
   Customer {
     people: [user],
     staff: [copy admin, copy clerk],  // They may see every user's data.
     staff_only: [
       "/_calls/desk/*",
+      "/_calls/entries/*",
       "/_calls/people/*",
       "/_calls/kennel/* except /_calls/kennel/today",
     ],

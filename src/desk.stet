@@ -7,6 +7,7 @@ import ../share/plan { Plan }
 import ../share/profile { Profile }
 import ./access
 import ./account
+import ./days
 import ./state { State }
 import ./stays { StaySummary }
 
@@ -51,9 +52,7 @@ export mutation check_in(staff: Staff, edit db: State, now: Now, seen: Seen<Stay
 export mutation check_out(staff: Staff, edit db: State, now: Now, seen: Seen<StaySummary>) {
   stay = access.current_stay(db, staff, seen.value.id)
   seen.check_unchanged(stays.summary(stay.id, stay.saved))
-
-  // A change of time zone can put today before the day that the pet arrived.
-  plan = Plan { ..stay.saved.plan, leaves: max(db.today(now), stay.saved.plan.arrives) }
+  plan = Plan { ..stay.saved.plan, leaves: days.latest(db, stay.id, stay.saved, db.today(now)) }
   db.stays.put(stay.id, state.Stay { ..stay.saved, plan, status: :home })
 }
 

@@ -6,9 +6,10 @@ import server/members
 import server/private_rows { Private }
 import server/saved_state
 import server/store
+import ../share/care { Outcome }
 import ../share/conditions { Conditions }
 import ../share/plan { Plan, Status }
-import ../share/profile { Profile }
+import ../share/profile { Note, Profile }
 import ./roles { Role }
 
 // A form shows the message that follows each `where`.
@@ -40,6 +41,9 @@ pub StayIndexes is store.Indexes<Text, Stay> {
   }
 }
 
+// How one meal or playtime went. `staff_id` is whoever last changed it.
+pub data Entry { outcome: Outcome, note: Note, staff_id: Text }
+
 // Each private row belongs to the pet's owner.
 pub type State {
   pub time_zone: Text = "UTC",
@@ -48,6 +52,9 @@ pub type State {
   pub names: store.Table<Text, UserName> = store.Table(),
   pub pets: store.Table<Text, Private<Pet>, store.InMemory, PetIndexes> = store.Table(),
   pub stays: store.Table<Text, Stay, store.InMemory, StayIndexes> = store.Table(),
+
+  // By the stay, the day and the slot's order.
+  pub entries: store.Table<(Text, Date, Int), Entry> = store.Table(),
 }
 
 pub State is store.Tables
@@ -77,7 +84,7 @@ pub State is saved_state.Stored {
   // This runs after every change, whichever mutation, job or sign-up made it. If a rule is broken,
   // nothing is saved.
   fn rules(before: State, after: State, edit tx: saved_state.Tx) {
-    State { time_zone, names, pets, stays } = after
+    State { time_zone, names, pets, stays, entries } = after
     is_staff = tx.role >= Role.staff.rank()
 
     kept_time_zone = tx.keeps_rule(
@@ -105,6 +112,23 @@ pub State is saved_state.Stored {
     stays_go_forward = stays.all_changes(before.stays, (_, was, now) => may_follow(was, now))
     kept_stays = tx.keeps_rule("a stay only goes forward", stays_go_forward)
     proved require kept_stays
+
+    entries_by_staff = entries.all_changes(before.entries, ((stay_id, _, _), _, entry) => {
+      is_staff
+        and before.stays.get(stay_id)?.status == :staying
+        and (entry is none or entry?.staff_id == tx.user_id)
+    })
+
+    kept_entries =
+      tx.keeps_rule("only staff write entries, in their own name, during a stay", entries_by_staff)
+    proved require kept_entries
+
+    days_have_come = entries.all_changes(before.entries, ((_, date, _), was, _) => {
+      was is not none or date <= before.today(tx.now)
+    })
+
+    kept_days = tx.keeps_rule("no entry is added for a day that hasn't come", days_have_come)
+    proved require kept_days
   }
 }
 

@@ -1,8 +1,9 @@
 // These tests break each rule in `State.rules` on purpose. The mutations never do, so nothing else
 // would notice if a rule were weakened or removed.
+import ./kennel { march }
 import ./stays { in_march }
 
-// Ann owns Biscuit, who has one stay of each status. Bo is another owner.
+// Ann owns Biscuit, who has one stay of each status. Bo is another owner. It's March 4.
 table Person | role: Role {
   ann        | :member
   bo         | :member
@@ -16,14 +17,22 @@ fn sample_state() -> State {
   var sample = State {}
   sample.pets.insert("biscuit", Private("ann", biscuit))
   for status in Status.all { sample.stays.insert(status.name, stay_that_is(status)) }
+  sample.entries.insert(dinner_on(2), refusal)
   sample
+}
+
+const refusal = Entry { outcome: :refused, note: "", staff_id: "sam" }
+
+fn dinner_on(day: Int, stay_id: Str = "staying") -> (Text, Date, Int) {
+  (stay_id, march(day), care.Slot.dinner.order)
 }
 
 fn stay_that_is(status: Status) -> Stay { Stay { pet_id: "biscuit", plan: in_march(2, 9), status } }
 
 fn is_allowed(person: Person, make_edit: fn(edit State)) -> Bool {
   before = sample_state()
-  var after = copy before, tx = saved_state.fake_tx(person.name, Moment.epoch(), person.role.rank())
+  var after = copy before
+  var tx = saved_state.fake_tx(person.name, march(4).start_of_day(), person.role.rank())
   make_edit(edit after)
   saved_state.run_rules(before, after, edit tx)
   tx.broken_rule is none
@@ -68,4 +77,16 @@ test "a stay only goes forward" {
     ..stay_that_is(:booked),
     pet_id: "moss",
   }))
+}
+
+test "only staff write entries, in their own name, during a stay" {
+  expect is_allowed(:sam, db => db.entries.put(dinner_on(3), refusal))
+  expect not is_allowed(:admin, db => db.entries.put(dinner_on(3), refusal))
+  expect not is_allowed(:ann, db => db.entries.remove(dinner_on(2)))
+  expect not is_allowed(:sam, db => db.entries.put(dinner_on(3, each("booked", "home")), refusal))
+}
+
+test "no entry is added for a day that hasn't come" {
+  expect is_allowed(:sam, db => db.entries.put(dinner_on(4), refusal))
+  expect not is_allowed(:sam, db => db.entries.put(dinner_on(5), refusal))
 }

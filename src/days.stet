@@ -1,0 +1,30 @@
+// Lays a stay's entries out by day, with a cell for each meal and playtime, even if it's missing.
+import time { Date }
+import ../share/care { Slot }
+import ./state { Entry, State, Stay }
+
+pub data Cell { date: Date, slot: Slot, entry: Entry? }
+pub data Day { date: Date, cells: List<Cell> }
+
+pub fn cell(db: State, stay_id: Str, date: Date, slot: Slot) -> Cell {
+  Cell { date, slot, entry: db.entries.get((stay_id, date, slot.order)) }
+}
+
+// The days of a stay so far, from the first.
+pub fn so_far(db: State, stay_id: Str, stay: Stay, today: Date) -> List<Day> {
+  if stay.status is :booked { return [] }
+
+  slots = Slot.all.filter(slot => care.is_offered(slot, stay.plan.meals))
+  dates = stay.plan.arrives.through(latest(db, stay_id, stay, today))
+  dates.map(date => Day { date, cells: slots.map(slot => cell(db, stay_id, date, slot)) })
+}
+
+// The last day that a stay has reached. A change of time zone can turn the date back, and that
+// mustn't hide what has been written.
+pub fn latest(db: State, stay_id: Str, stay: Stay, today: Date) -> Date {
+  if stay.status is :home { return stay.plan.leaves }
+
+  last_keys = db.entries.all().under(stay_id).reversed().limit(1).keys()
+  last_written = last_keys.first().map(((_, date, _)) => date) else today
+  max(stay.plan.arrives, max(today, last_written))
+}
