@@ -25,3 +25,8 @@ fieldset[name=code] { display: contents }
 /* The aside goes underneath on a narrow screen. */
 .with-aside { display: grid; gap: 2rem; grid-template-columns: minmax(0, 1fr); align-items: start }
 @media (min-width: 56rem) { .with-aside { grid-template-columns: minmax(0, 1fr) 20rem } }
+
+/* An entry's colors are `--tone` for its text, and `--tint` behind that. */
+.tone-good { --tone: var(--success); --tint: var(--success-soft) }
+.tone-fair { --tone: var(--warning); --tint: var(--warning-soft) }
+.tone-bad { --tone: var(--destructive); --tint: var(--destructive-soft) }

@@ -1,5 +1,7 @@
 import tasks
+import test_tabs { css }
 import server/scenarios { TestClient, wait }
+import ../share/plan { Plan }
 import ./account { joined, signed_in }
 import ./desk { Boarder, checked_in, send_home }
 import ./kennel { march }
@@ -76,5 +78,63 @@ test "of two people who tick the same meal differently at once, one is told to l
       expect staff[0].send(Server.entries.round(none)).rows[0].entries[0].tick.outcome
         == outcomes[winner]
     })
+  })
+}
+
+// ## Through the page
+
+test "the round counts what's ticked, among the pets who have that meal" with test_tabs {
+  play(() => {
+    (ann, sam) = (joined("ann"), signed_in("admin"))
+    tab = sam.open_tab("/round")
+    expect tab.is_visible("Nobody to look after")
+    _ = checked_in(ann, sam, "Pepper")
+    puppy = booked(ann, add_pet(ann, "Biscuit"), Plan { ..in_march(1, 9), meals: :three })
+    sam.send(Server.desk.check_in(Seen.of(puppy)))
+
+    tab.reload()
+    expect tab.texts(css("h3")) == ["Biscuit", "Pepper"]
+    tab.click("Biscuit: Ate it all")
+    tab.click("Biscuit: Refused")
+    expect tab.texts(css("[aria-pressed=true]")) == ["Refused"]
+    expect tab.texts(css(".progress")) == ["1/2", "0/2", "0/1", "0/2", "0/2"]
+    tab.click(css("[role=tab]:nth-child(3)"))
+    expect tab.texts(css("h3")) == ["Biscuit"] and tab.count(css("[aria-pressed=true]")) == 0
+  })
+}
+
+test "staff go back to fill in yesterday, add a note, and clear the entry" with test_tabs {
+  play(() => {
+    (ann, sam) = (joined("ann"), invited("sam", :staff).0)
+    _ = checked_in(ann, sam, "Biscuit")
+    wait(24h)
+    _ = checked_in(ann, sam, "Newcomer")
+    tab = sam.open_tab("/round")
+    tab.click("Day before")
+    expect tab.texts(css("h3")) == ["Biscuit"] and tab.is_disabled("Day before")
+    tab.click("Biscuit: Ate some")
+    tab.click("Note for Biscuit")
+    tab.type("Note for the diary", "Only the chicken.")
+    tab.click("Save")
+    tab.click("Biscuit: Ate it all")
+    expect tab.is_visible("sam: “Only the chicken.”")
+    expect sam.send(Server.entries.round(none)).rows[0].entries[0].tick.outcome is none
+
+    tab.click("Note for Biscuit")
+    tab.click("Clear this entry")
+    expect tab.texts(css(".progress"))[0] == "0/1"
+  })
+}
+
+test "the round opens where it has got to, and starts afresh at midnight" with test_tabs {
+  play(() => {
+    sam = signed_in("admin")
+    tick_off(sam, checked_in(joined("ann"), sam, "Biscuit"), 1, :morning_play, :played)
+    wait(14h + 55m)
+    tab = sam.open_tab("/round")
+    expect tab.has_text(css("[aria-selected=true]"), "Afternoon play")
+    wait(7m)
+    expect tab.is_visible("Tuesday, March 2, 2027")
+    expect tab.has_text(css("[aria-selected=true]"), "Breakfast")
   })
 }

@@ -11,6 +11,7 @@ import ./my_pets_screen
 import ./people_screen
 import ./pet_screen
 import ./reset_screens
+import ./round_screen
 import ./sign_in { SignInForm }
 import ./time_zone_screen
 

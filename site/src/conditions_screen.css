@@ -1,7 +1,7 @@
 form { max-width: 40rem; gap: 0.75rem }
 
 .choice { display: flex; align-items: center; justify-content: space-between; gap: 1rem; padding: 0.875rem 1rem }
-.choice.chosen { border-color: var(--primary); background: color-mix(in oklab, var(--primary) 6%, var(--card)) }
+.choice.chosen { border-color: var(--primary); background: var(--selected) }
 .choice label { font-size: 1rem; font-weight: 600 }
 .choice small { display: block; margin-top: 0.25rem }
 

@@ -58,6 +58,9 @@ pub view Shell(children: view()) in Layout {
 }
 
 view StaffLinks() {
+  <a href="/round" aria-current={current("round")}>
+    <Icon name={icons.clipboard_check}/>"Daily round"
+  </a>
   <a href="/desk" aria-current={current("desk")}><Icon name={icons.door_open}/>"Front desk"</a>
 }
 
