@@ -1,0 +1,85 @@
+// Checks a stay's entries against one of the owner's conditions. This decides what each meal,
+// playtime or day counts as, and runs.stet then decides which calls are due.
+import time { Date }
+import ../share/care { Outcome, Slot }
+import ../share/conditions { Condition, Sign }
+import ./days { Cell, Day }
+import ./runs { Mark }
+
+// A call that's due.
+pub data Alert {
+  condition: Condition,
+  evidence: List<Cell>,  // These are the run's bad entries, oldest first.
+  length: Int,           // This counts meals, playtimes or days, as the condition does.
+  gaps: Int,             // This many in the middle of the run are missing.
+  has_ended: Bool,
+}
+
+// The entries that the owner has been called about, under one condition.
+pub type Told = Set<(Date, Slot)>
+
+pub fn under(condition: Condition, diary: [Day], told: Told, today: Date) -> List<Alert> {
+  steps = steps_of(condition.sign, diary)
+  marks = steps.map(step => mark(condition.sign, step, told, today))
+  runs.due(marks, condition.length).map(run => Alert {
+    condition,
+    evidence: bad_entries(steps[run.from..run.to], marks[run.from..run.to]),
+    length: marks[run.from..run.to].count(it => it is :bad),
+    gaps: count_gaps(marks[run.from..run.to]),
+    has_ended: run.to < marks.size,
+  })
+}
+
+// A step is what a condition counts: one meal, one playtime, or all of a day's playtimes.
+fn steps_of(sign: Sign, diary: [Day]) -> List<List<Cell>> {
+  by_day = diary.map(day => day.cells.filter(cell => cell.slot.kind == watched(sign)))
+  if sign is :days_without_play { return by_day }
+
+  by_day.flat_map(cells => cells.map(cell => List.filled(1, cell)))
+}
+
+table watched(sign: Sign) -> care.Kind {
+  :refused_meals or :poor_meals or :sick_meals => :meal
+  :days_without_play or :upset_playtimes       => :playtime
+}
+
+fn mark(sign: Sign, step: [Cell], told: Told, today: Date) -> Mark {
+  // Only something that staff have recorded can extend a run or end it.
+  claim if step.all(cell => cell.entry is none) { result is :missing }
+
+  if step.all(cell => cell.entry is none) { return :missing }
+  if step.any(cell => cell.entry is some(entry) and not is_bad(sign, entry.outcome)) {
+    return :good
+  }
+
+  if step.any(cell => told.has((cell.date, cell.slot))) { return :told }
+
+  // After a quiet morning, the pet may still play this afternoon.
+  if step.last() is some(last) and last.entry is none and last.date >= today { return :missing }
+
+  :bad
+}
+
+table is_bad(sign: Sign, outcome: Outcome) -> Bool {
+  :refused_meals     | :refused                           => true
+  :poor_meals        | :ate_some or :refused or :threw_up => true
+  :sick_meals        | :threw_up                          => true
+  :days_without_play | :no_play or :distressed            => true
+  :upset_playtimes   | :distressed                        => true
+  _                  | _                                  => false
+}
+
+fn bad_entries(steps: [List<Cell>], marks: [Mark]) -> List<Cell> {
+  var found = List<Cell>()
+  for i, step in steps {
+    if marks[i] is :bad { found += step.filter(cell => cell.entry is not none) }
+  }
+
+  found
+}
+
+fn count_gaps(run: [Mark]) -> Int {
+  first = run.find(:bad) else return 0
+  last = run.find_last_where(it => it is :bad) else return 0
+  run[first..last].count(it => it is :missing)
+}
