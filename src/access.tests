@@ -55,6 +55,7 @@ fn set_up_users(name: Str) -> Customer {
       "/_calls/desk/*",
       "/_calls/entries/*",
       "/_calls/people/*",
+      "/_calls/phone_calls/*",
       "/_calls/kennel/* except /_calls/kennel/today",
     ],
     refused: [(signed_out, "/_calls/account/my_name"), (clerk, only_for_admins)],

@@ -1,10 +1,12 @@
-// Checks a stay's entries against one of the owner's conditions. This decides what each meal,
+// Checks a stay's entries against the owner's conditions. This decides what each meal,
 // playtime or day counts as, and runs.stet then decides which calls are due.
 import time { Date }
+import server/private_rows { Reader }
 import ../share/care { Outcome, Slot }
 import ../share/conditions { Condition, Sign }
-import ./days { Cell, Day }
+import ./days { Day }
 import ./runs { Mark }
+import ./state { Cell, State }
 
 // A call that's due.
 pub data Alert {
@@ -16,9 +18,28 @@ pub data Alert {
 }
 
 // The entries that the owner has been called about, under one condition.
-pub type Told = Set<(Date, Slot)>
+type Told = Set<(Date, Slot)>
 
-pub fn under(condition: Condition, diary: [Day], told: Told, today: Date) -> List<Alert> {
+// The calls that are due for a stay. `reader` has to be for the pet's owner. Nothing is saved about
+// a call until it's logged, so the answer always follows the entries as they are now.
+pub fn of_stay(db: State, stay_id: Str, reader: Reader, today: Date) -> List<Alert> {
+  stay = db.stays.get(stay_id) else return []
+  if stay.status is not :staying { return [] }
+
+  stored = db.pets.get(stay.pet_id) else panic("a pet that has a stay isn't removed")
+  pet = stored.read(reader) else panic("the reader is for the pet's owner")
+  diary = days.so_far(db, stay_id, stay, today)
+  made = db.calls_about(stay_id, reader)
+  pet.conditions.chosen()
+    .flat_map(condition => under(condition, diary, told_about(condition.sign, made), today))
+}
+
+fn told_about(sign: Sign, made: [state.Call]) -> Told {
+  settled = made.filter(call => call.condition.sign == sign and call.outcome.settles)
+  Set.of(settled.flat_map(call => call.evidence.map(cell => (cell.date, cell.slot))))
+}
+
+fn under(condition: Condition, diary: [Day], told: Told, today: Date) -> List<Alert> {
   steps = steps_of(condition.sign, diary)
   marks = steps.map(step => mark(condition.sign, step, told, today))
   runs.due(marks, condition.length).map(run => Alert {

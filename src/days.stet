@@ -1,9 +1,8 @@
 // Lays a stay's entries out by day, with a cell for each meal and playtime, even if it's missing.
 import time { Date }
 import ../share/care { Slot }
-import ./state { Entry, State, Stay }
+import ./state { Cell, State, Stay }
 
-pub data Cell { date: Date, slot: Slot, entry: Entry? }
 pub data Day { date: Date, cells: List<Cell> }
 
 pub fn cell(db: State, stay_id: Str, date: Date, slot: Slot) -> Cell {

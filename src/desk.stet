@@ -7,6 +7,7 @@ import ../share/plan { Plan }
 import ../share/profile { Profile }
 import ./access
 import ./account
+import ./alerts
 import ./days
 import ./state { State }
 import ./stays { StaySummary }
@@ -52,7 +53,14 @@ export mutation check_in(staff: Staff, edit db: State, now: Now, seen: Seen<Stay
 export mutation check_out(staff: Staff, edit db: State, now: Now, seen: Seen<StaySummary>) {
   stay = access.current_stay(db, staff, seen.value.id)
   seen.check_unchanged(stays.summary(stay.id, stay.saved))
-  plan = Plan { ..stay.saved.plan, leaves: days.latest(db, stay.id, stay.saved, db.today(now)) }
+  today = db.today(now)
+  if not alerts.of_stay(db, stay.id, stay.pet.reader, today).is_empty() {
+    fail calls.invalid(
+      "A call about {stay.pet.profile.name} is still due. Tell the owner, and log that first."
+    )
+  }
+
+  plan = Plan { ..stay.saved.plan, leaves: days.latest(db, stay.id, stay.saved, today) }
   db.stays.put(stay.id, state.Stay { ..stay.saved, plan, status: :home })
 }
 

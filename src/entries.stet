@@ -15,7 +15,7 @@ pub data Tick { date: Date, slot: Slot, outcome: Outcome? }
 
 pub data ShownEntry { tick: Tick, note: Note, author: Text }
 
-pub fn shown(db: State, cell: days.Cell) -> ShownEntry {
+pub fn shown(db: State, cell: state.Cell) -> ShownEntry {
   tick = Tick { date: cell.date, slot: cell.slot, outcome: cell.entry?.outcome }
   entry = cell.entry else return ShownEntry { tick, note: "", author: "" }
   ShownEntry { tick, note: entry.note, author: account.name_of(db, entry.staff_id) }

@@ -29,6 +29,17 @@ pub fn tick_off(
   }
 }
 
+// Changes what was ticked, or with none, clears it.
+pub fn correct(staff: TestClient, pet: Boarder, day: Int, slot: Slot, outcome: Outcome?) {
+  rows = staff.send(Server.entries.round(march(day))).rows
+  row = rows.first_where(it => it.guest.stay.id == pet.stay_id) else never
+  entry = row.entries.first_where(it => it.tick.slot == slot) else never
+  match outcome {
+    some(right) => staff.send(Server.entries.record(pet.stay_id, Seen.of(entry.tick), right))
+    none => staff.send(Server.entries.clear(pet.stay_id, Seen.of(entry)))
+  }
+}
+
 test "an entry that can't be true is refused, with the reason" {
   play(() => {
     (ann, sam) = (joined("ann"), signed_in("admin"))

@@ -18,7 +18,7 @@ import ./routes
 import ./state { database }
 
 // A query or a mutation can only look inside a private row by way of access.pet.
-claim never uses private_rows.read_as except [access.pet]
+claim never uses private_rows.read_as except [access.pet, state.State.rules]
 
 fn main() {
   system.private_file_modes()  // so that this machine's other users can't read what it saves

@@ -8,6 +8,7 @@ import ./entries
 import ./kennel
 import ./people
 import ./pets
+import ./phone_calls
 import ./reset
 import ./state { database }
 import ./stays
@@ -27,6 +28,7 @@ pub fn add(edit router: backend.Router) {
   kennel.add_routes(edit router)
   people.add_routes(edit router)
   pets.add_routes(edit router)
+  phone_calls.add_routes(edit router)
   reset.add_routes(edit router)
   stays.add_routes(edit router)
   backend.add_sign_out(edit router, database)

@@ -11,7 +11,10 @@ table Person | role: Role {
   admin      | :admin
 }
 
-const biscuit = Pet { profile: Profile { name: "Biscuit", phone: "555 010 0199" } }
+const biscuit = Pet {
+  profile: Profile { name: "Biscuit", phone: "555 010 0199" },
+  conditions: Conditions { refused_meals: 1 },
+}
 
 fn sample_state() -> State {
   var sample = State {}
@@ -29,8 +32,26 @@ fn dinner_on(day: Int, stay_id: Str = "staying") -> (Text, Date, Int) {
 
 fn stay_that_is(status: Status) -> Stay { Stay { pet_id: "biscuit", plan: in_march(2, 9), status } }
 
-fn is_allowed(person: Person, make_edit: fn(edit State)) -> Bool {
-  before = sample_state()
+fn call_about(day: Int, outcome: CallOutcome = :spoke, staff_id: Str = "sam") -> Private<Call> {
+  condition = Condition { sign: :refused_meals, length: 1 }
+  cell = Cell { date: march(day), slot: :dinner, entry: refusal }
+  Private("ann", Call {
+    condition,
+    evidence: [cell],
+    outcome,
+    note: "",
+    staff_id,
+    at: Moment.epoch(),
+  })
+}
+
+// With `first_call`, there has already been a call about the dinner that Biscuit refused.
+fn is_allowed(person: Person, first_call: CallOutcome? = none, make_edit: fn(edit State)) -> Bool {
+  var before = sample_state()
+  if first_call is some(outcome) {
+    before.calls.insert(("staying", "1"), call_about(2, outcome))
+  }
+
   var after = copy before
   var tx = saved_state.fake_tx(person.name, march(4).start_of_day(), person.role.rank())
   make_edit(edit after)
@@ -89,4 +110,28 @@ test "only staff write entries, in their own name, during a stay" {
 test "no entry is added for a day that hasn't come" {
   expect is_allowed(:sam, db => db.entries.put(dinner_on(4), refusal))
   expect not is_allowed(:sam, db => db.entries.put(dinner_on(5), refusal))
+}
+
+test "a logged call is never changed or removed" {
+  expect not is_allowed(:sam, :no_answer, db => db.calls.put(("staying", "1"), call_about(2)))
+  expect not is_allowed(:admin, :spoke, db => db.calls.remove(("staying", "1")))
+}
+
+test "only staff log a call, in their own name, and only one that's due" {
+  expect is_allowed(:sam, db => db.calls.put(("staying", "2"), call_about(2)))
+  expect not is_allowed(:admin, db => db.calls.put(("staying", "2"), call_about(2)))
+  expect not is_allowed(:ann, db => db.calls.put(("staying", "2"), call_about(2, staff_id: "ann")))
+  expect not is_allowed(:sam, db => db.calls.put(("staying", "2"), call_about(3)))
+}
+
+test "nobody is called twice about one entry, unless they didn't answer" {
+  first: CallOutcome = each(:spoke, :left_message, :in_person, :no_answer)
+  expect is_allowed(:sam, first, db => db.calls.put(("staying", "2"), call_about(2)))
+    == (first is :no_answer)
+}
+
+test "no pet is checked out while a call is due" {
+  first: CallOutcome = each(:spoke, :no_answer)
+  expect is_allowed(:sam, first, db => db.stays.put("staying", stay_that_is(:home)))
+    == (first is :spoke)
 }

@@ -1,0 +1,120 @@
+// The calls that are due, and the log of those that were made.
+import calls { Seen }
+import server/backend { Now, Staff, Tx }
+import server/private_rows { Private }
+import ../share/call_outcome { CallOutcome }
+import ../share/conditions { Condition }
+import ../share/profile { Note }
+import ./access
+import ./account
+import ./alerts { Alert }
+import ./desk { Guest }
+import ./entries { ShownEntry }
+import ./state { Call, State }
+
+// What a call is about. Staff send it back, so that what's logged is what they were reading.
+pub data Reason { stay_id: Text, condition: Condition, evidence: List<ShownEntry> }
+
+pub data LoggedCall { reason: Reason, outcome: CallOutcome, note: Text, caller: Text, at: Moment }
+
+pub data DueCall {
+  guest: Guest,
+  reason: Reason,
+  length: Int,
+  gaps: Int,
+  has_ended: Bool,
+  attempts: List<LoggedCall>,
+}
+
+// The call that has waited longest for a first try comes first.
+export query due(staff: Staff, db: State, now: Now) -> List<DueCall> {
+  today = db.today(now)
+  var found = access.current_stays(db, staff).flat_map(stay => {
+    alerts.of_stay(db, stay.id, stay.pet.reader, today).map(alert => due_call(db, stay, alert))
+  })
+
+  found.sort_by(call => {
+    first = call.reason.evidence[0].tick
+    (not call.attempts.is_empty(), first.date, first.slot.order)
+  })
+
+  found
+}
+
+fn due_call(db: State, stay: access.Stay, alert: Alert) -> DueCall {
+  attempts = db.calls_about(stay.id, stay.pet.reader)
+    .filter(call => { call.is_about(alert.condition.sign, alert.evidence) })
+
+  DueCall {
+    guest: desk.guest(db, stay),
+    reason: reason(db, stay.id, alert.condition, alert.evidence),
+    length: alert.length,
+    gaps: alert.gaps,
+    has_ended: alert.has_ended,
+    attempts: attempts.map(call => logged(db, stay.id, call)),
+  }
+}
+
+fn reason(db: State, stay_id: Str, condition: Condition, evidence: [state.Cell]) -> Reason {
+  Reason { stay_id, condition, evidence: evidence.map(cell => entries.shown(db, cell)) }
+}
+
+pub fn logged(db: State, stay_id: Str, call: Call) -> LoggedCall {
+  LoggedCall {
+    reason: reason(db, stay_id, call.condition, call.evidence),
+    outcome: call.outcome,
+    note: call.note,
+    caller: account.name_of(db, call.staff_id),
+    at: call.at,
+  }
+}
+
+pub data RecentCall { guest: Guest, call: LoggedCall }
+
+// The calls about the pets that are here now, newest first.
+export query recent(staff: Staff, db: State) -> List<RecentCall> {
+  var found = access.current_stays(db, staff).flat_map(stay => {
+    db.calls_about(stay.id, stay.pet.reader)
+      .map(call => RecentCall { guest: desk.guest(db, stay), call: logged(db, stay.id, call) })
+  })
+
+  found.sort_by(it => it.call.at)
+  found.reversed()
+}
+
+export mutation log(
+  staff: Staff,
+  edit db: State,
+  edit tx: Tx,
+  seen: Seen<Reason>,
+  outcome: CallOutcome,
+  note: Note,
+) {
+  stay = access.current_stay(db, staff, seen.value.stay_id)
+  still_due = alerts.of_stay(db, stay.id, stay.pet.reader, db.today(tx.now))
+  alert = still_due.first_where(it => is_same_run(it, seen.value)) else fail calls.invalid(
+    "That call is no longer due. Someone has logged it, or an entry or a condition has changed."
+  )
+  seen.check_unchanged(
+    reason(db, stay.id, alert.condition, alert.evidence),
+    message: "What's behind this call has just changed. Have a look, and then log it again.",
+  )
+
+  call = Call {
+    condition: alert.condition,
+    evidence: alert.evidence,
+    outcome,
+    note,
+    staff_id: tx.user_id,
+    at: tx.now,
+  }
+
+  db.calls.insert((stay.id, tx.new_id()), Private(stay.pet.owner_id(), call))
+}
+
+fn is_same_run(alert: Alert, seen: Reason) -> Bool {
+  alert.condition.sign == seen.condition.sign
+    and seen.evidence.any(
+      entry => alert.evidence.any(cell => cell.is_at(entry.tick.date, entry.tick.slot))
+    )
+}

@@ -1,0 +1,184 @@
+import calls { ExportCall }
+import tasks
+import server/scenarios { TestClient, kill, start, wait }
+import ../share/care { Outcome }
+import ../share/conditions { Conditions }
+import ./account { joined, signed_in }
+import ./desk { Boarder, checked_in, send_home }
+import ./entries { correct, tick_off }
+import ./main { play }
+import ./people { invited }
+import ./pets { choose }
+import ./stays { booked, in_march }
+
+with scenarios
+
+// Ann's Biscuit has been staying since March 1, and it's now March 5. Sam is on the staff.
+pub data Scene { ann: TestClient, sam: TestClient, biscuit: Boarder }
+
+pub fn Scene.new(conditions: Conditions) -> Scene {
+  (ann, sam) = (joined("ann"), invited("sam", :staff).0)
+  biscuit = checked_in(ann, sam, "Biscuit", conditions)
+  wait(96h)
+  Scene { ann, sam, biscuit }
+}
+
+// Ticks off breakfasts and dinners in turn, from the breakfast of `day`.
+pub fn Scene.feed(self, day: Int, outcomes: [Outcome?]) {
+  for i, outcome in outcomes {
+    if outcome is some(known) {
+      tick_off(@sam, @biscuit, day + i / 2, if i % 2 == 0 { :breakfast } else { :dinner }, known)
+    }
+  }
+}
+
+// The length of each run for which a call is due.
+fn Scene.due_runs(self) -> List<Int> {
+  @sam.send(Server.phone_calls.due()).map(call => call.length)
+}
+
+pub fn first_call(
+  staff: TestClient,
+  outcome: CallOutcome = :spoke,
+  note: Str = "",
+) -> ExportCall<()> {
+  Server.phone_calls.log(Seen.of(staff.send(Server.phone_calls.due())[0].reason), outcome, note)
+}
+
+fn Scene.call(self, outcome: CallOutcome = :spoke) { @sam.send(first_call(@sam, outcome)) }
+
+test "a run calls for one call, even after a restart, and the next run for another" {
+  play(() => {
+    scene = Scene(Conditions { refused_meals: 2 })
+    scene.feed(1, [:refused, none])
+    expect scene.due_runs().is_empty()
+    scene.feed(2, [:refused])
+    expect scene.due_runs() == [2]
+    scene.call()
+
+    kill()
+    start([])
+    scene.feed(3, [:refused, :refused, :refused])
+    expect scene.due_runs().is_empty()
+    scene.feed(4, [none, :ate_some, :refused, :refused])
+    expect scene.due_runs() == [2]
+  })
+}
+
+test "each condition has a call of its own for the same entries" {
+  play(() => {
+    scene = Scene(Conditions { refused_meals: 2, poor_meals: 3 })
+    scene.feed(1, [:refused, :refused, :ate_some])
+    expect scene.due_runs() == [2, 3]
+    scene.call()
+    expect scene.due_runs() == [3]
+  })
+}
+
+test "logging the later of two runs leaves the earlier one due" {
+  play(() => {
+    scene = Scene(Conditions { refused_meals: 1 })
+    scene.feed(1, [:refused, :ate_all, :refused, :refused])
+    later = copy scene.sam.send(Server.phone_calls.due())[1].reason
+    scene.sam.send(Server.phone_calls.log(Seen.of(later), :spoke, ""))
+    expect scene.due_runs() == [1]
+  })
+}
+
+test "a changed condition applies at once, but brings no second call for a run" {
+  play(() => {
+    scene = Scene(Conditions {})
+    scene.feed(1, [:refused, :refused])
+    choose(scene.ann, scene.biscuit.pet_id, Conditions { refused_meals: 2 })
+    scene.call()
+    choose(scene.ann, scene.biscuit.pet_id, Conditions {})
+    choose(scene.ann, scene.biscuit.pet_id, Conditions { refused_meals: 1 })
+    scene.feed(2, [:refused])
+    expect scene.due_runs().is_empty()
+  })
+}
+
+test "late entries and corrections split and join runs" {
+  play(() => {
+    scene = Scene(Conditions { refused_meals: 2 })
+    scene.feed(2, [:refused, :refused])
+    scene.call()
+    scene.feed(1, [:refused, :refused, none, none, none, :refused, :refused])
+    correct(scene.sam, scene.biscuit, 2, :breakfast, none)
+    expect scene.due_runs().is_empty()
+
+    scene.feed(3, [:ate_all])
+    expect scene.due_runs() == [2]
+    correct(scene.sam, scene.biscuit, 3, :breakfast, :refused)
+    expect scene.due_runs().is_empty()
+  })
+}
+
+test "a call about an entry that was a mistake doesn't cover a real run" {
+  play(() => {
+    scene = Scene(Conditions { sick_meals: 1 })
+    scene.feed(1, [:threw_up])
+    scene.call()
+    correct(scene.sam, scene.biscuit, 1, :breakfast, none)
+    scene.feed(2, [:threw_up])
+    expect scene.due_runs() == [1]
+  })
+}
+
+test "a call can't be logged from a screen that's behind" {
+  play(() => {
+    scene = Scene(Conditions { refused_meals: 2 })
+    scene.feed(1, [:refused, :refused])
+    stale = first_call(scene.sam)
+    scene.feed(2, [:refused])
+    expect scene.sam.send(stale) fails e and e.message.contains("has just changed")
+    correct(scene.sam, scene.biscuit, 1, :dinner, :ate_all)
+    expect scene.sam.send(stale) fails e and e.message.contains("no longer due")
+  })
+}
+
+test "a pet goes home only once its owner has been told, and its next stay starts afresh" {
+  play(() => {
+    scene = Scene(Conditions { refused_meals: 2 })
+    Scene { ann, sam, biscuit } = scene
+    scene.feed(3, [:refused, :refused, :ate_all, :refused])
+    expect ann.send(first_call(sam)) fails e and e.kind is :forbidden
+    scene.call(:no_answer)
+    expect send_home(sam, biscuit) fails e and e.message.contains("is still due")
+    scene.call(:in_person)
+    send_home(sam, biscuit)
+
+    next = booked(ann, biscuit.pet_id, in_march(5, 9))
+    sam.send(Server.desk.check_in(Seen.of(next)))
+    tick_off(sam, Boarder { ..biscuit, stay_id: next.id }, 5, :breakfast, :refused)
+    expect scene.due_runs().is_empty()
+  })
+}
+
+test "of three people who log the same call at once, one does" {
+  play(() => {
+    scene = Scene(Conditions { refused_meals: 1 })
+    scene.feed(1, [:refused])
+    staff = [copy scene.sam, invited("tia", :staff).0, signed_in("admin")]
+    logging = first_call(scene.sam)
+    simulate(only: [], () => {
+      replies = tasks.map_index(staff.size, i => staff[i].post_call(logging))
+      expect replies.count(reply => reply.contains("no longer due")) == 2
+    })
+
+    expect scene.sam.send(Server.phone_calls.recent()).size == 1
+  })
+}
+
+test "a call is logged once, even if the server crashes or its disk fails" {
+  set_time_limit(2m)
+  play(() => {
+    scene = Scene(Conditions { refused_meals: 1 })
+    scene.feed(1, [:refused])
+    logging = first_call(scene.sam, :no_answer)
+    same_press = scene.sam.with_header("idempotency-key", "first-try")
+    _ = simulate(() => same_press.post_call(logging))
+    same_press.send(logging)
+    expect scene.sam.send(Server.phone_calls.due())[0].attempts.size == 1
+  })
+}

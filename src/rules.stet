@@ -1,0 +1,117 @@
+// The rules that every change has to follow. A `proved require` line has `stet prove` show that no
+// mutation can break the rule above it.
+part of state
+
+pub State is saved_state.Stored {
+  keeps_members = true
+  keeps_jobs = true
+  staff_role = Role.staff.rank()  // The lowest rank for an export that takes `Staff`.
+
+  // This runs after every change, whichever mutation, job or sign-up made it. If a rule is broken,
+  // nothing is saved.
+  fn rules(before: State, after: State, edit tx: saved_state.Tx) {
+    State { time_zone, names, pets, stays, entries, calls } = after
+    (user_id, is_staff) = (copy tx.user_id, tx.role >= Role.staff.rank())
+    today = before.today(tx.now)
+
+    zone_by_admin = time_zone == before.time_zone or tx.role >= Role.admin.rank()
+    kept_time_zone = tx.keeps_rule("only an admin sets the time zone", zone_by_admin)
+    proved require kept_time_zone
+
+    only_own_name = names.all_changes(before.names, (id, _, _) => id == user_id)
+    tx.guard_rule("only staff can set someone else's name", only_own_name or is_staff)
+
+    only_own_pets = pets.all_old_rows(before.pets, pet => pet.owner == user_id)
+      and pets.all_new_values(before.pets, pet => pet.owner, id => id == user_id)
+    kept_pets = tx.keeps_rule("only its owner can change a pet or its conditions", only_own_pets)
+    proved require kept_pets
+
+    own_bookings = stays.all_changes(before.stays, (_, was, now) => {
+      is_staff or (before.is_own_booking(user_id, was) and before.is_own_booking(user_id, now))
+    })
+
+    kept_bookings = tx.keeps_rule("an owner changes only their own bookings", own_bookings)
+    proved require kept_bookings
+
+    stays_go_forward = stays.all_changes(before.stays, (_, was, now) => may_follow(was, now))
+    kept_stays = tx.keeps_rule("a stay only goes forward", stays_go_forward)
+    proved require kept_stays
+
+    by_staff = entries.all_changes(before.entries, ((stay_id, _, _), _, entry) => {
+      is_signed = entry is none or entry?.staff_id == user_id
+      is_staff and is_signed and before.stays.get(stay_id)?.status == :staying
+    })
+
+    kept_entries = tx.keeps_rule("only staff write entries, as themselves, during a stay", by_staff)
+    proved require kept_entries
+
+    days_have_come = entries.all_changes(
+      before.entries,
+      ((_, date, _), was, _) => was is not none or date <= today,
+    )
+    kept_days = tx.keeps_rule("no entry is added for a day that hasn't come", days_have_come)
+    proved require kept_days
+
+    log_is_fixed = calls.all_old_rows(before.calls, _ => false)
+    kept_log = tx.keeps_rule("a logged call is never changed or removed", log_is_fixed)
+    proved require kept_log
+
+    only_due = calls.all_changes(before.calls, ((stay_id, _), _, added) => {
+      stored = added else return true
+      reader = private_rows.read_as(stored.owner)
+      call = stored.read(reader) else return false
+      is_staff and call.staff_id == user_id and before.is_due(stay_id, reader, today, call)
+    })
+
+    kept_calls = tx.keeps_rule("only staff log a call, as themselves, when it's due", only_due)
+    proved require kept_calls
+
+    told_once = calls.all_changes(before.calls, ((stay_id, _), _, added) => {
+      stored = added else return true
+      reader = private_rows.read_as(stored.owner)
+      stored.read(reader) is some(call) and not before.is_repeat(stay_id, reader, call)
+    })
+
+    tx.guard_rule("nobody is called twice about one entry under one condition", told_once)
+
+    none_left_due = stays.all_changes(before.stays, (id, _, now) => {
+      stay = now else return true
+      if stay.status is not :home { return true }
+      pet = before.pets.get(stay.pet_id) else return false
+      alerts.of_stay(before, id, private_rows.read_as(pet.owner), today).is_empty()
+    })
+
+    kept_check_outs = tx.keeps_rule("no pet is checked out while a call is due", none_left_due)
+    proved require kept_check_outs
+  }
+}
+
+// `stay` is none before it's booked and after it's canceled.
+fn State.is_own_booking(self, user_id: Str, stay: Stay?) -> Bool {
+  booking = stay else return true
+  booking.status is :booked and @pets.get(booking.pet_id)?.owner == user_id
+}
+
+fn may_follow(was: Stay?, now: Stay?) -> Bool {
+  earlier = was else return now?.status == :booked
+  later = now else return earlier.status is :booked
+  earlier.pet_id == later.pet_id and match earlier.status {
+    :booked => later.status != :home
+    :staying => later.status != :booked
+      and later.plan.arrives == earlier.plan.arrives
+      and later.plan.meals == earlier.plan.meals
+    :home => false
+  }
+}
+
+fn State.is_due(self, stay_id: Str, reader: Reader, today: Date, call: Call) -> Bool {
+  due = alerts.of_stay(self, stay_id, reader, today)
+  due.any(alert => alert.condition == call.condition and alert.evidence == call.evidence)
+}
+
+// This doesn't ask alerts.stet, so it would catch a mistake there.
+fn State.is_repeat(self, stay_id: Str, reader: Reader, call: Call) -> Bool {
+  @calls_about(stay_id, reader).any(earlier => {
+    earlier.outcome.settles and earlier.is_about(call.condition.sign, call.evidence)
+  })
+}
