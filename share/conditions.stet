@@ -9,6 +9,12 @@ pub table Sign      | title: Str          | hint: Str {
   upset_playtimes   | "Distress"          | "Hiding, trembling or crying at playtime."
 }
 
+pub table Sign.unit(self) -> Str {
+  :refused_meals or :poor_meals or :sick_meals => "meal"
+  :days_without_play                           => "day"
+  :upset_playtimes                             => "playtime"
+}
+
 pub type RunLength = Int where 1 <= it <= 14, "Choose a number from 1 to 14."
 
 pub data Condition { key sign: Sign, length: RunLength }

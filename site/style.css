@@ -30,3 +30,13 @@ fieldset[name=code] { display: contents }
 .tone-good { --tone: var(--success); --tint: var(--success-soft) }
 .tone-fair { --tone: var(--warning); --tint: var(--warning-soft) }
 .tone-bad { --tone: var(--destructive); --tint: var(--destructive-soft) }
+
+.due-count {
+  margin-inline-start: 0.375rem;
+  padding: 0.0625rem 0.4rem;
+  border-radius: 1rem;
+  background: var(--destructive-fill);
+  color: var(--destructive-foreground);
+  font-size: 0.75rem;
+  font-weight: 700;
+}

@@ -1,6 +1,7 @@
 import calls { ExportCall }
 import tasks
-import server/scenarios { TestClient, kill, start, wait }
+import test_tabs { css }
+import server/scenarios { TestClient, becomes_true, kill, start, wait }
 import ../share/care { Outcome }
 import ../share/conditions { Conditions }
 import ./account { joined, signed_in }
@@ -180,5 +181,85 @@ test "a call is logged once, even if the server crashes or its disk fails" {
     _ = simulate(() => same_press.post_call(logging))
     same_press.send(logging)
     expect scene.sam.send(Server.phone_calls.due())[0].attempts.size == 1
+  })
+}
+
+// ## Through the page
+
+test "a call comes up with its entries, stays after no answer, and goes once it's made"
+    with test_tabs {
+  play(() => {
+    scene = Scene(Conditions { refused_meals: 3 })
+    scene.feed(1, [:ate_all, :refused, none, :refused])
+    tab = scene.sam.open_tab("/")
+    expect tab.is_visible("Nobody needs a call") and tab.count(css(".due-count")) == 0
+
+    tick_off(signed_in("admin"), scene.biscuit, 3, :breakfast, :refused, note: "Drank water.")
+    expect becomes_true(15s, () => tab.is_visible("Drank water."))
+    expect tab.is_visible("“Call me if Biscuit refuses 3 meals in a row.”")
+    expect tab.texts(css(".evidence small"))
+      == ["Mar 1 · Dinner", "Mar 2 · Dinner", "Mar 3 · Breakfast"]
+    expect tab.is_visible("That's 3 meals so far, with 1 not recorded in between.")
+    expect tab.attribute("555 010 0199", "href") == "tel:5550100199"
+
+    tab.click("Log the call about Biscuit: Refused meals")
+    tab.click("No answer")
+    tab.click("Save call")
+    expect tab.has_text(css(".attempt"), "No answer when sam tried")
+      and tab.texts(css(".due-count")) == ["1"]
+
+    tab.click("Log the call about Biscuit: Refused meals")
+    tab.click("Spoke to the owner")
+    tab.type("What was agreed?", "Try warm chicken.")
+    tab.set_network(:lost_reply(1))
+    tab.click("Save call")
+    wait(45s)
+    expect tab.is_visible("Nobody needs a call") and tab.is_visible("Try warm chicken.")
+    expect tab.texts(css(".logged-call .badge")) == ["Spoke to the owner", "No answer"]
+  })
+}
+
+test "the oldest trouble is listed first, until someone has tried to call about it" with test_tabs {
+  play(() => {
+    scene = Scene(Conditions { sick_meals: 1 })
+    alfie = checked_in(scene.ann, scene.sam, "Alfie", Conditions { upset_playtimes: 1 })
+    scene.feed(2, [:threw_up, :ate_all])
+    tick_off(scene.sam, alfie, 5, :morning_play, :distressed)
+    tick_off(scene.sam, alfie, 5, :afternoon_play, :distressed)
+    tab = scene.sam.open_tab("/calls")
+    expect tab.texts(css(".run"))
+      == ["It lasted 1 meal, and has since ended.", "That's 2 playtimes so far."]
+    scene.call(:no_answer)
+    expect becomes_true(15s, () => tab.texts(css(".due-call h2")) == ["Alfie", "Biscuit"])
+  })
+}
+
+test "a day with only a quiet morning brings its call at midnight" with test_tabs {
+  play(() => {
+    scene = Scene(Conditions { days_without_play: 2 })
+    for day in [4, 5] {
+      tick_off(scene.sam, scene.biscuit, day, :morning_play, :no_play)
+    }
+
+    wait(14h + 55m)
+    tab = scene.sam.open_tab("/calls")
+    expect tab.is_visible("Nobody needs a call")
+    wait(7m)
+    expect tab.is_visible("That's 2 days so far.")
+  })
+}
+
+test "someone whose colleague logs the call first is told so" with test_tabs {
+  play(() => {
+    scene = Scene(Conditions { refused_meals: 1 })
+    scene.feed(1, [:refused])
+    (tab, colleague) = (scene.sam.open_tab("/calls"), signed_in("admin"))
+    tab.click("Log the call about Biscuit: Refused meals")
+    tab.click("Left a message")
+    tab.set_network(:late_request(2s))
+    tab.click("Save call")
+    colleague.send(first_call(colleague))
+    expect becomes_true(10s, () => tab.has_text(css("body"), "That call is no longer due."))
+    expect colleague.send(Server.phone_calls.recent()).map(it => it.call.outcome) == [:spoke]
   })
 }

@@ -2,8 +2,10 @@
 import calls { CallError }
 import router
 import site
+import ../../src/account
 import ./account_screen
 import ./all_pets_screen
+import ./calls_screen
 import ./conditions_screen
 import ./desk_screen
 import ./layout { Layout, Shell }
@@ -18,7 +20,11 @@ import ./time_zone_screen
 const config = site.Config {}
 
 view Home() at "/" in Shell {
-  task go_on { router.replace("/pets") }
+  live is_staff = await Server.account.is_staff()
+
+  task go_on {
+    if @is_staff { router.replace("/calls") } else { router.replace("/pets") }
+  }
 }
 
 // This takes a screen's place if there's no such address, or if a query that the screen awaits is

@@ -5,6 +5,7 @@ import router
 import widgets/dialog
 import widgets/toasts
 import ../../src/account
+import ../../src/phone_calls
 import ./sign_in { SignInAgain }
 
 // Goes around every screen.
@@ -58,6 +59,17 @@ pub view Shell(children: view()) in Layout {
 }
 
 view StaffLinks() {
+  live due = Server.phone_calls.due()
+
+  <a href="/calls" aria-current={current("calls")}>
+    <Icon name={icons.phone}/>
+    <span>
+      "Calls"
+      if @due is some(waiting) and not waiting.is_empty() {
+        <span class="due-count">"{waiting.size}"</span>
+      }
+    </span>
+  </a>
   <a href="/round" aria-current={current("round")}>
     <Icon name={icons.clipboard_check}/>"Daily round"
   </a>

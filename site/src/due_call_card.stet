@@ -1,0 +1,97 @@
+// A call that's due, with whom to ring, the entries behind it, and the form that logs it.
+import calls { Seen }
+import icons { Icon }
+import widgets/relative_time { RelativeTime }
+import widgets/toasts
+import ../../share/call_outcome { CallOutcome }
+import ../../src/phone_calls { DueCall, Reason }
+import ./logged_call { Evidence }
+import ./pet_facts { PhoneLink }
+import ./portrait { Portrait }
+
+pub view DueCallCard(call: DueCall) {
+  live decision = calls.deciding_on(call.reason)
+  live profile = call.guest.profile
+  var is_logging = false
+
+  <article class="card stack due-call">
+    <header>
+      <div class="pet-heading">
+        <Portrait profile={@profile}/>
+        <hgroup>
+          <h2><a href="/pets/{call.guest.pet_id}">{@profile.name}</a></h2>
+          <p class="request">"“Call me if {@profile.name} {call.reason.condition.phrase()}.”"</p>
+        </hgroup>
+      </div>
+      <p class="contact">
+        <span class="muted">{call.guest.owner}</span><PhoneLink number={@profile.phone}/>
+      </p>
+    </header>
+    <Evidence entries={call.reason.evidence}/>
+    for i, attempt in call.attempts key i {
+      <p class="alert warning attempt">
+        <Icon name={icons.phone_missed}/>
+        <span>
+          "No answer when {attempt.caller} tried ("
+          <RelativeTime at={attempt.at} is_past={true}/>
+          "). {attempt.note}"
+        </span>
+      </p>
+    }
+    <div class="row">
+      <p class="muted run">{describe_run(call)}</p>
+      if not @is_logging {
+        <button
+          class="primary end"
+          aria-label="Log the call about {@profile.name}: {call.reason.condition.sign.title}"
+          on.click={@is_logging = true}
+        >
+          <Icon name={icons.phone}/>"Log the call"
+        </button>
+      }
+    </div>
+    if @is_logging {
+      <LogForm seen={@decision.seen} on.close={@is_logging = false}/>
+    }
+  </article>
+}
+
+fn describe_run(call: DueCall) -> Text {
+  unit = call.reason.condition.sign.unit()
+  length = call.length.with_noun(unit, "{unit}s")
+  gaps = if call.gaps == 0 { "" } else { ", with {call.gaps} not recorded in between" }
+  if call.has_ended {
+    "It lasted {length}{gaps}, and has since ended."
+  } else {
+    "That's {length} so far{gaps}."
+  }
+}
+
+view LogForm(seen: Seen<Reason>, on.close) {
+  <form
+    on.submit={
+      await Server.phone_calls.log(seen, form)
+      toasts.show("The call is logged.", kind: :success)
+      on.close()
+    }
+  >
+    <fieldset name="outcome">
+      <legend>"How did it go?"</legend>
+      <div class="row">
+        for outcome in CallOutcome.all {
+          <label>
+            <input type="radio" name="outcome" value={outcome.name} required/>{outcome.label}
+          </label>
+        }
+      </div>
+    </fieldset>
+    <label>
+      "What was agreed?"
+      <textarea name="note" placeholder="The owner can read this in the diary."></textarea>
+    </label>
+    <footer>
+      <button type="button" on.click={on.close()}>"Cancel"</button>
+      <button class="primary">"Save call"</button>
+    </footer>
+  </form>
+}
