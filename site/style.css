@@ -40,3 +40,5 @@ fieldset[name=code] { display: contents }
   font-size: 0.75rem;
   font-weight: 700;
 }
+
+.call-due { flex: none; text-decoration: none }

@@ -4,6 +4,7 @@ import server/http
 import ./account
 import ./account_mail
 import ./desk
+import ./diary
 import ./entries
 import ./kennel
 import ./people
@@ -24,6 +25,7 @@ pub fn config() -> http.Config {
 pub fn add(edit router: backend.Router) {
   account.add_routes(edit router)
   desk.add_routes(edit router)
+  diary.add_routes(edit router)
   entries.add_routes(edit router)
   kennel.add_routes(edit router)
   people.add_routes(edit router)

@@ -8,6 +8,7 @@ import ./all_pets_screen
 import ./calls_screen
 import ./conditions_screen
 import ./desk_screen
+import ./diary_screen
 import ./layout { Layout, Shell }
 import ./my_pets_screen
 import ./people_screen

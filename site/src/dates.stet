@@ -2,6 +2,7 @@
 import locale
 import time { Date }
 import ../../share/plan { Plan }
+import ../../src/stays { StaySummary }
 
 pub fn short_date(day: Date) -> Text { locale.date(day, :month_and_day) }
 
@@ -15,14 +16,16 @@ pub fn length_of(plan: Plan) -> Text {
   if nights == 0 { "Day visit" } else { nights.with_noun("night", "nights") }
 }
 
-pub fn arrival(plan: Plan, today: Date) -> Text {
-  verb = if plan.arrives < today { "Was due in" } else { "Arrives" }
-  "{verb} {nearby_date(plan.arrives, today)}"
-}
-
-pub fn departure(plan: Plan, today: Date) -> Text {
-  verb = if plan.leaves < today { "Was due home" } else { "Goes home" }
-  "{verb} {nearby_date(plan.leaves, today)}"
+// What happens next in a stay.
+pub fn progress(stay: StaySummary, today: Date) -> Text {
+  Plan { arrives, leaves, .. } = stay.plan
+  match stay.status {
+    :booked if arrives < today => "Was due in {nearby_date(arrives, today)}"
+    :booked => "Arrives {nearby_date(arrives, today)}"
+    :staying if leaves < today => "Was due home {nearby_date(leaves, today)}"
+    :staying => "Goes home {nearby_date(leaves, today)}"
+    :home => "Back home"
+  }
 }
 
 fn nearby_date(day: Date, today: Date) -> Text {

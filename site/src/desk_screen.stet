@@ -4,7 +4,8 @@ import locale
 import time { Date }
 import widgets/dialog
 import ../../src/desk { Guest }
-import ./dates { arrival, departure, span_of }
+import ./dates { progress, span_of }
+import ./due_call_card { CallDueBadge }
 import ./layout { Shell }
 import ./portrait { Portrait }
 import ./stay_forms { ChangeStayButton }
@@ -44,7 +45,7 @@ view Arrival(guest: Guest, today: Date) {
   live name = guest.profile.name
   live plan = guest.stay.plan
 
-  <GuestRow guest={guest} when={arrival(@plan, today)} is_due={@plan.arrives <= today}>
+  <GuestRow guest={guest} today={today} is_due={@plan.arrives <= today}>
     <button
       aria-label="Check in {@name}"
       on.click={
@@ -64,7 +65,7 @@ view Departure(guest: Guest, today: Date) {
   live name = guest.profile.name
   live plan = guest.stay.plan
 
-  <GuestRow guest={guest} when={departure(@plan, today)} is_due={@plan.leaves <= today}>
+  <GuestRow guest={guest} today={today} is_due={@plan.leaves <= today}>
     <button
       aria-label="Check out {@name}"
       on.click={
@@ -79,7 +80,7 @@ view Departure(guest: Guest, today: Date) {
   </GuestRow>
 }
 
-view GuestRow(guest: Guest, when: Str, is_due: Bool, children: view()) {
+view GuestRow(guest: Guest, today: Date, is_due: Bool, children: view()) {
   <li tabindex="-1">
     <div class="pet-heading">
       <Portrait profile={guest.profile}/>
@@ -87,9 +88,10 @@ view GuestRow(guest: Guest, when: Str, is_due: Bool, children: view()) {
         <h3><a href="/pets/{guest.pet_id}">{guest.profile.name}</a></h3>
         <p>"{guest.profile.kind()} · {guest.owner}"</p>
       </hgroup>
+      <CallDueBadge stay_id={guest.stay.id}/>
     </div>
     <span class="row">
-      <span class="when badge" class.primary={is_due}>{when}</span>
+      <span class="when badge" class.primary={is_due}>{progress(guest.stay, today)}</span>
       <ChangeStayButton stay={guest.stay} pet_name={guest.profile.name}/>
       children()
     </span>

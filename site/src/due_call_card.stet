@@ -19,7 +19,7 @@ pub view DueCallCard(call: DueCall) {
       <div class="pet-heading">
         <Portrait profile={@profile}/>
         <hgroup>
-          <h2><a href="/pets/{call.guest.pet_id}">{@profile.name}</a></h2>
+          <h2><a href="/stays/{call.guest.stay.id}">{@profile.name}</a></h2>
           <p class="request">"“Call me if {@profile.name} {call.reason.condition.phrase()}.”"</p>
         </hgroup>
       </div>
@@ -94,4 +94,13 @@ view LogForm(seen: Seen<Reason>, on.close) {
       <button class="primary">"Save call"</button>
     </footer>
   </form>
+}
+
+// Marks a pet in a list while a call about it is due.
+pub view CallDueBadge(stay_id: Text) {
+  live due = Server.phone_calls.due()
+
+  if @due is some(waiting) and waiting.any(call => call.reason.stay_id == stay_id) {
+    <a class="badge danger call-due" href="/calls"><Icon name={icons.phone}/>"Call due"</a>
+  }
 }

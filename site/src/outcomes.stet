@@ -3,6 +3,12 @@
 import icons { Icon }
 import ../../share/care { Outcome }
 
+pub view OutcomeTile(outcome: Outcome?, ...span) {
+  <span class="tile tone-{outcome?.tone.name else "missing"}" ...>
+    if outcome is some(known) { <OutcomeIcon outcome={known}/> }
+  </span>
+}
+
 pub view OutcomeIcon(outcome: Outcome) {
   match outcome {
     :ate_all => <Icon name={icons.circle_check}/>

@@ -59,6 +59,8 @@ view StayRow(stay: StaySummary, pet_name: Str) {
     if stay.status is :booked {
       <ChangeStayButton stay={stay} pet_name={pet_name}/>
       <CancelStayButton stay={stay} pet_name={pet_name}/>
+    } else {
+      <a class="button small" href="/stays/{stay.id}">"Read the diary"</a>
     }
   </li>
 }

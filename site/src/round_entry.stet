@@ -6,6 +6,7 @@ import widgets/dialog
 import ../../share/care { Outcome }
 import ../../src/desk { Guest }
 import ../../src/entries { RoundRow, ShownEntry }
+import ./due_call_card { CallDueBadge }
 import ./outcomes { OutcomeIcon }
 import ./portrait { Portrait }
 
@@ -18,9 +19,10 @@ pub view RoundEntry(row: RoundRow, entry: ShownEntry) {
     <div class="pet-heading">
       <Portrait profile={@guest.profile}/>
       <hgroup>
-        <h3><a href="/pets/{@guest.pet_id}">{@name}</a></h3>
+        <h3><a href="/stays/{@guest.stay.id}">{@name}</a></h3>
         <p>"{@guest.profile.kind()} · {@guest.owner}"</p>
       </hgroup>
+      <CallDueBadge stay_id={@guest.stay.id}/>
     </div>
     <OutcomeButtons guest={@guest} entry={entry}/>
     <button

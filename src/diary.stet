@@ -1,0 +1,41 @@
+// The diary of one stay, which the pet's owner and the staff can read.
+import time { Date }
+import server/backend { Now, User }
+import ../share/conditions { Condition }
+import ./access
+import ./alerts
+import ./days
+import ./entries { ShownEntry }
+import ./pets { PetDetails }
+import ./phone_calls { LoggedCall }
+import ./state { State }
+import ./stays { StaySummary }
+
+pub data DiaryDay { key date: Date, entries: List<ShownEntry> }
+
+// `days` and `calls` are oldest first, and `due` has the conditions under which a call is due.
+pub data Diary {
+  pet: PetDetails,
+  stay: StaySummary,
+  today: Date,
+  days: List<DiaryDay>,
+  calls: List<LoggedCall>,
+  due: List<Condition>,
+}
+
+export query of_stay(user: User, db: State, now: Now, id: Text) -> Diary {
+  stay = access.stay(db, user, id)
+  today = db.today(now)
+  waiting = alerts.of_stay(db, id, stay.pet.reader, today)
+  Diary {
+    pet: pets.details(db, user, stay.pet),
+    stay: stays.summary(id, stay.saved),
+    today,
+    days: days.so_far(db, id, stay.saved, today).map(day => DiaryDay {
+      date: day.date,
+      entries: day.cells.map(cell => entries.shown(db, cell)),
+    }),
+    calls: db.calls_about(id, stay.pet.reader).map(call => phone_calls.logged(db, id, call)),
+    due: stay.pet.conditions.chosen().filter(it => waiting.any(alert => alert.condition == it)),
+  }
+}
