@@ -6,6 +6,8 @@
 
 .shell > main.flow { max-width: 66rem }
 .shell > main.flow > form.card { max-width: 32rem }
+.alert { max-width: none }
+.card .alert { margin: 0 }
 
 .sign-in { width: 100%; max-width: 24rem; margin-inline: auto }
 .signed-out { visibility: hidden }
@@ -16,6 +18,7 @@
 fieldset[name=code] { display: contents }
 
 .pet-heading { display: flex; align-items: center; gap: 0.875rem; min-width: 0; overflow-wrap: anywhere }
+.flow > header > .pet-heading { flex: 1 1 16rem }
 .field-pair { display: grid; gap: 1rem; grid-template-columns: repeat(auto-fit, minmax(9rem, 1fr)) }
 .pet-heading :is(h1, h2, h3) a { color: inherit; text-decoration: none }
 .pet-heading :is(h1, h2, h3) a:hover { text-decoration: underline }

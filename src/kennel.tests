@@ -13,7 +13,7 @@ test "the date follows the time zone that an admin chooses" with test_tabs {
   play(() => {
     ann = joined("ann")
     expect ann.send(Server.kennel.today()) == march(1)
-    tab = signed_in("admin").open_tab("/account")
+    tab = signed_in("admin").open_tab("/desk")
     tab.click("Time zone")
     tab.type("The kennel's time zone", "honol")
     tab.click("Pacific/Honolulu")

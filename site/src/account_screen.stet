@@ -4,14 +4,12 @@ import ./layout { Field, Shell }
 
 view AccountScreen() at "/account" in Shell {
   live is_staff = await Server.account.is_staff()
-  live is_admin = await Server.account.is_admin()
   var is_changed = false
 
   <title>"Your account"</title>
   <header>
     <h1>"Your account"</h1>
     if @is_staff { <a class="button" href="/people">"People"</a> }
-    if @is_admin { <a class="button" href="/time-zone">"Time zone"</a> }
   </header>
   <form
     class="card"

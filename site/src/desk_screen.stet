@@ -3,6 +3,7 @@ import calls
 import locale
 import time { Date }
 import widgets/dialog
+import ../../src/account
 import ../../src/desk { Guest }
 import ./dates { progress, span_of }
 import ./due_call_card { CallDueBadge }
@@ -12,11 +13,16 @@ import ./stay_forms { ChangeStayButton }
 
 view DeskScreen() at "/desk" in Shell {
   live overview = await Server.desk.overview()
+  live is_admin = await Server.account.is_admin()
 
   <title>"Front desk"</title>
   <header>
     <hgroup><h1>"Front desk"</h1><p>{locale.date(@overview.today, :full)}</p></hgroup>
-    <a class="button" href="/all-pets">"All pets"</a>
+    <div class="row">
+      <a class="button" href="/all-pets">"All pets"</a>
+      <a class="button" href="/people">"People"</a>
+      if @is_admin { <a class="button" href="/time-zone">"Time zone"</a> }
+    </div>
   </header>
   <section id="expected">
     <h2>"Expected this week"</h2>

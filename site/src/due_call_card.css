@@ -1,6 +1,6 @@
-header { display: flex; flex-wrap: wrap; align-items: center; justify-content: space-between; gap: 0.75rem 2rem }
+header { display: flex; flex-wrap: wrap; align-items: center; justify-content: space-between; gap: 0.75rem 2rem; margin: 0 }
 .request { font: italic 1.0625rem var(--font-heading); color: var(--foreground) }
 .contact { display: grid }
 .contact :global(.phone) { font-size: 1.25rem; font-weight: 600 }
-form { padding-top: 1rem; border-top: 1px solid var(--border) }
+form { max-width: none; padding-top: 1rem; border-top: 1px solid var(--border) }
 fieldset .row { --gap: 0.5rem 1.5rem }

@@ -1,4 +1,5 @@
 .logged-call > .stack { --gap: 0.25rem }
+.row { max-width: none }
 details { padding: 0; border: 0 }
 summary { width: fit-content; padding-block: 0.25rem; font-size: 0.8125rem; font-weight: 400; color: var(--muted-foreground) }
 

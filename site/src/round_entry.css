@@ -3,7 +3,7 @@
 
 .outcomes { display: grid; grid-template-columns: repeat(4, minmax(0, 1fr)); gap: 0.375rem }
 .outcomes button { height: 2.75rem; padding-inline: 0.25rem }
-.outcomes button[aria-pressed=true] { border-color: var(--tone); background: var(--tint); color: var(--tone); font-weight: 700 }
+.outcomes button[aria-pressed=true] { background: var(--tone); color: var(--background); font-weight: 700 }
 
 .clear { margin-inline-end: auto }
 

@@ -1,3 +1,7 @@
+header { flex-wrap: nowrap }
+header > hgroup { flex: 1; min-width: 0 }
+header > .row { flex: none }
+
 /* All five tabs have to fit across a phone. */
 @media (max-width: 40rem) {
   .slots { gap: 0 }

@@ -59,7 +59,7 @@ view Slots(round: Round) {
     id="slots"
     class="slots"
     aria-label="Meals and playtimes"
-    items={Slot.all}
+    items={Slot.all.filter(slot => slot == @selected or not entries_at(round, slot).is_empty())}
     selected={@selected}
     on.select={@selected = value}
   >
@@ -82,6 +82,7 @@ view Slots(round: Round) {
       }
     </ul>
   </tabs.Panel>
+  <p class="muted">"To correct an entry, tick another outcome. To clear one, open its note."</p>
 }
 
 fn entries_at(round: Round, slot: Slot) -> List<ShownEntry> {
