@@ -1,12 +1,16 @@
+import calls { Edit, Seen }
 import server/access_test { Customer }
 import server/scenarios { anonymous }
 import server/two_worlds
 import ../share/conditions { Conditions }
 import ./account { joined, signed_in }
-import ./desk { checked_in }
-import ./entries { tick_off }
+import ./desk { checked_in, stay_of }
+import ./entries { correct, tick_off }
 import ./main { play }
 import ./people { invited }
+import ./pets
+import ./phone_calls { first_call }
+import ./stays { booked, in_march }
 
 // This fails if a user can see or change what's another's, or use what's only for staff. It finds
 // each export by itself.
@@ -33,6 +37,30 @@ test "only staff can tell what a member's email address is" with scenarios {
   })
 }
 
+// In one world the condition makes a call due, and in the other it doesn't. Bo is given the ids.
+test "another owner can't tell what a pet's conditions are" with scenarios {
+  set_time_limit(5m)
+  two_worlds.run(play, worlds => {
+    (ann, bo, admin) = (joined("ann"), joined("bo"), signed_in("admin"))
+    was = Conditions { poor_meals: 1 }
+    (biscuit, _) = (checked_in(ann, admin, "Biscuit", was), checked_in(bo, admin, "Moss"))
+    tick_off(admin, biscuit, 1, :breakfast, :refused)
+    (logging, stay) = (first_call(admin), stay_of(ann, biscuit.pet_id))
+    (anxious, relaxed) = (Conditions { refused_meals: 1 }, Conditions { refused_meals: 5 })
+    _ = worlds.secretly_either(
+      owner: ann,
+      outsiders: [copy bo, anonymous()],
+      () => ann.post_call(Server.pets.set_conditions(biscuit.pet_id, Edit.of(was, anxious))),
+      () => ann.post_call(Server.pets.set_conditions(biscuit.pet_id, Edit.of(was, relaxed))),
+    )
+
+    _ = bo.post_call(Server.pets.set_conditions(biscuit.pet_id, Edit.of(anxious, relaxed)))
+    _ = bo.post_call(Server.desk.check_out(Seen.of(stay)))
+    _ = bo.post_call(Server.stays.cancel(Seen.of(stay)))
+    _ = bo.post_call(logging)
+  })
+}
+
 // List what a lower role may use after `except`, so that a route that's added later is refused too.
 const only_for_admins = """
   /_calls/people/* /_calls/kennel/* except /_calls/people/list /_calls/people/invite
@@ -48,6 +76,10 @@ fn set_up_users(name: Str) -> Customer {
     (invited("clerk-{name}", :staff), invited("left-{name}", :staff))
   pet = checked_in(user, clerk, "{name}'s dog", Conditions { refused_meals: 1, poor_meals: 1 })
   tick_off(clerk, pet, 1, :breakfast, :refused, note: "Waiting for {name}.")
+  tick_off(clerk, pet, 1, :morning_play, :played)
+  correct(clerk, pet, 1, :morning_play, none)
+  next = booked(user, pet.pet_id, in_march(20, 22))
+  _ = user.send(Server.stays.replan(next.id, Edit.of(next.plan, in_march(20, 23))))
   Customer {
     people: [user],
     staff: [copy admin, copy clerk],  // They may see every user's data.

@@ -26,7 +26,7 @@ pub data DueCall {
   attempts: List<LoggedCall>,
 }
 
-// The call that has waited longest for a first try comes first.
+// Those that nobody has tried come first, in the order that their runs began.
 export query due(staff: Staff, db: State, now: Now) -> List<DueCall> {
   today = db.today(now)
   var found = access.current_stays(db, staff).flat_map(stay => {

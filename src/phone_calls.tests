@@ -1,4 +1,4 @@
-import calls { ExportCall }
+import calls { Edit, ExportCall }
 import tasks
 import test_tabs { css }
 import server/scenarios { TestClient, becomes_true, kill, start, wait }
@@ -7,6 +7,7 @@ import ../share/conditions { Conditions }
 import ./account { joined, signed_in }
 import ./desk { Boarder, checked_in, send_home }
 import ./entries { correct, tick_off }
+import ./kennel
 import ./main { play }
 import ./people { invited }
 import ./pets { choose }
@@ -123,6 +124,16 @@ test "a call about an entry that was a mistake doesn't cover a real run" {
     correct(scene.sam, scene.biscuit, 1, :breakfast, none)
     scene.feed(2, [:threw_up])
     expect scene.due_runs() == [1]
+  })
+}
+
+test "a time zone that turns the date back hides no call" {
+  play(() => {
+    scene = Scene(Conditions { refused_meals: 2 })
+    scene.feed(5, [:refused, :refused])
+    _ = signed_in("admin")
+      .send(Server.kennel.set_time_zone(Edit.of(some("UTC"), some("Pacific/Honolulu"))))
+    expect scene.sam.send(Server.kennel.today()).day == 4 and scene.due_runs() == [2]
   })
 }
 

@@ -26,6 +26,12 @@ pub State is saved_state.Stored {
     kept_pets = tx.keeps_rule("only its owner can change a pet or its conditions", only_own_pets)
     proved require kept_pets
 
+    stays_have_pets = pets.all_changes(before.pets, (id, _, pet) => {
+      pet is not none or stays.count_by(it => it.pet, id) == 0
+    })
+
+    tx.guard_rule("a pet that has a stay isn't removed", stays_have_pets)
+
     own_bookings = stays.all_changes(before.stays, (_, was, now) => {
       is_staff or (before.is_own_booking(user_id, was) and before.is_own_booking(user_id, now))
     })

@@ -77,6 +77,10 @@ test "only its owner can change a pet or its conditions" {
     == (person is :ann)
 }
 
+test "a pet that has a stay isn't removed" {
+  expect not is_allowed(:ann, db => db.pets.remove("biscuit"))
+}
+
 test "an owner changes only their own bookings" {
   person: Person = each(:ann, :bo, :sam)
   expect is_allowed(person, db => db.stays.put("new", stay_that_is(:booked))) == (person != :bo)
