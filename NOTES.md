@@ -39,6 +39,9 @@ The brief doesn't settle these. Each says what the app does today.
 - A run doesn't carry over from one stay to the next.
 - Staff can fill in, correct or clear an entry until check-out. A run stays settled while it has any entry that the owner was told about.
 - A logged call keeps its entries as they were at the time. The owner reads it, and every note, in the diary.
+- The list of calls puts those that nobody has tried first, by when their run began. A call stays due even if its run has since ended.
+- Nothing reserves a call while someone is dialing. If two people log the same one, the second is told that it's no longer due.
+- A condition's number is from 1 to 14.
 - A booking can't begin in the past or overlap another of the pet's, though one may begin on the day that another ends.
 - Checking in and out moves a stay's dates to the real ones. In between, only the day of going home can change, and check-out can't be undone.
 - A pet can be removed only if it has no stays.
