@@ -11,7 +11,7 @@ NOTES.md has the rules, and the questions that the brief leaves open. To check t
 
 | Rule | How it's held |
 |-|-|
-| Each unbroken run that's long enough calls for exactly one call, until the owner has been told. A missing entry neither extends a run nor ends it | Proved for any series of good, bad, told and missing marks, and so is that a missing entry gets a missing mark. The rest of turning entries and earlier calls into marks is only tested, as is picking the entries to show |
+| Each unbroken run that's long enough calls for exactly one call, until the owner has been told. A missing entry neither extends a run nor ends it | Proved for any series of good, bad, told and missing marks, and so is that a meal, playtime or day with no entry is marked as missing. The rest of turning entries and earlier calls into marks is only tested, as is picking the entries to show |
 | Once an owner has been told of an entry, no further call about it is logged under that condition | Checked on every write, and tested |
 | Only staff log a call, as themselves, and only one that was found due. No pet is checked out while one is found due | Proved for every mutation. Finding them is the first row's job |
 | A logged call is never changed or removed | Proved for every mutation |

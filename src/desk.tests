@@ -54,6 +54,24 @@ test "the desk lists who is expected this week, and checks them in and out" with
   })
 }
 
+test "the desk says who is late, and a stay can't be moved to end in the past" with test_tabs {
+  play(() => {
+    (ann, sam) = (joined("ann"), signed_in("admin"))
+    late = booked(ann, add_pet(ann, "Late"), in_march(1, 6))
+    for (name, last_day) in [("Alfie", 4), ("Moss", 3)] {
+      sam.send(
+        Server.desk.check_in(Seen.of(booked(ann, add_pet(ann, name), in_march(1, last_day))))
+      )
+    }
+
+    wait(72h)
+    expect sam.open_tab("/desk").texts(css(".when"))
+      == ["Was due in Mar 1", "Was due home yesterday", "Goes home today"]
+    expect sam.send(Server.stays.replan(late.id, Edit.of(late.plan, in_march(1, 3)))) fails e
+      and e.message == "That day has already passed."
+  })
+}
+
 test "checking in and out moves a stay's dates to the real ones" {
   play(() => {
     (ann, sam) = (joined("ann"), signed_in("admin"))

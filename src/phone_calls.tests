@@ -81,7 +81,11 @@ test "logging the later of two runs leaves the earlier one due" {
   play(() => {
     scene = Scene(Conditions { refused_meals: 1 })
     scene.feed(1, [:refused, :ate_all, :refused, :refused])
-    later = copy scene.sam.send(Server.phone_calls.due())[1].reason
+    scene.call(:no_answer)
+    due = scene.sam.send(Server.phone_calls.due())
+    expect due.map(call => (call.length, Int(call.attempts.size))) == [(2, 0), (1, 1)]
+
+    later = copy due[0].reason
     scene.sam.send(Server.phone_calls.log(Seen.of(later), :spoke, ""))
     expect scene.due_runs() == [1]
   })
