@@ -7,6 +7,7 @@ The brief doesn't settle these. Each says what the app does today.
 - **Can conditions change during a stay?** Yes, and they apply at once to the whole of that stay. A pet has one condition of each kind, so changing its number, or switching it off and on, doesn't bring a second call for the same run.
 - **Is it a day without play if only one of its two playtimes was ticked?** Yes, if the pet didn't play in that one. It counts once the afternoon is ticked or the day is over, so a quiet morning alone never brings a call.
 - **What if every entry that a call was about is later cleared or corrected?** That call then covers nothing, and a new run brings a new call. An extra call seemed safer than a missed one.
+- **What if a pet arrives early or late, or stays on, into another of its bookings?** Check-in is refused until staff move or cancel the other booking, or check in for that one. Check-out is never refused for this, so a stay that's over can overlap a booking.
 
 ## Rules that always hold
 
@@ -31,6 +32,7 @@ The brief doesn't settle these. Each says what the app does today.
 ### Stays and entries
 - Only staff check a pet in or out, and a stay that has begun is never removed.
 - A pet is checked in for only one stay at a time.
+- A pet's bookings and its current stay don't overlap. One may begin on the day that another ends, but no two begin on the same day.
 - Only staff write entries, in their own name, while the pet is staying, and never for a day that hasn't come.
 
 ## Other rules that people will notice
@@ -42,6 +44,6 @@ The brief doesn't settle these. Each says what the app does today.
 - The list of calls puts those that nobody has tried first, by when their run began. A call stays due even if its run has since ended.
 - Nothing reserves a call while someone is dialing. If two people log the same one, the second is told that it's no longer due.
 - A condition's number is from 1 to 14.
-- A booking can't begin in the past or overlap another of the pet's, though one may begin on the day that another ends.
+- A booking can't begin in the past.
 - Checking in and out moves a stay's dates to the real ones. In between, only the day of going home can change, and check-out can't be undone.
 - A pet can be removed only if it has no stays.

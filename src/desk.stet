@@ -47,6 +47,12 @@ export mutation check_in(staff: Staff, edit db: State, now: Now, seen: Seen<Stay
   seen.check_unchanged(stays.summary(stay.id, stay.saved))
   today = db.today(now)
   plan = Plan { ..stay.saved.plan, arrives: today, leaves: max(today, stay.saved.plan.leaves) }
+  if stays.would_overlap(db, stay.pet, stay.id, plan) {
+    fail calls.invalid(
+      "Starting today would overlap another of {stay.pet.profile.name}'s bookings. Check in for that one, or move or cancel it first."
+    )
+  }
+
   db.stays.put(stay.id, state.Stay { ..stay.saved, plan, status: :staying })
 }
 

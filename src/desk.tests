@@ -88,6 +88,48 @@ test "checking in and out moves a stay's dates to the real ones" {
   })
 }
 
+test "checking in early can't stretch a stay over another booking" {
+  play(() => {
+    (ann, sam) = (joined("ann"), signed_in("admin"))
+    pet_id = add_pet(ann, "Biscuit")
+    (first, second) = (booked(ann, pet_id, in_march(3, 5)), booked(ann, pet_id, in_march(6, 9)))
+    expect sam.send(Server.desk.check_in(Seen.of(second))) fails e
+      and e.message.contains("would overlap another of Biscuit's bookings")
+    expect ann.send(Server.pets.one(pet_id)).stays == [first, second]
+
+    sam.send(Server.stays.cancel(Seen.of(first)))
+    sam.send(Server.desk.check_in(Seen.of(second)))
+    expect stay_of(ann, pet_id).plan == in_march(1, 9)
+  })
+}
+
+test "checking in late can't move a stay into another booking" {
+  play(() => {
+    (ann, sam) = (joined("ann"), signed_in("admin"))
+    pet_id = add_pet(ann, "Biscuit")
+    (missed, next) = (booked(ann, pet_id, in_march(1, 2)), booked(ann, pet_id, in_march(2, 9)))
+    wait(48h)
+    expect sam.send(Server.desk.check_in(Seen.of(missed))) fails e
+      and e.message.contains("would overlap another of Biscuit's bookings")
+    sam.send(Server.desk.check_in(Seen.of(next)))
+    expect stay_of(ann, pet_id).plan == in_march(3, 9)
+  })
+}
+
+test "a pet that stays on into its next booking is checked out, and then in for what's left" {
+  play(() => {
+    (ann, sam) = (joined("ann"), signed_in("admin"))
+    pet_id = add_pet(ann, "Biscuit")
+    (first, next) = (booked(ann, pet_id, in_march(1, 2)), booked(ann, pet_id, in_march(2, 9)))
+    sam.send(Server.desk.check_in(Seen.of(first)))
+    wait(48h)
+    send_home(sam, Boarder { pet_id, stay_id: first.id })
+    sam.send(Server.desk.check_in(Seen.of(next)))
+    expect ann.send(Server.pets.one(pet_id)).stays.map(stay => stay.plan)
+      == [in_march(3, 9), in_march(1, 3)]
+  })
+}
+
 test "a pet is checked in for only one stay at a time" {
   play(() => {
     (ann, sam) = (joined("ann"), signed_in("admin"))

@@ -60,12 +60,15 @@ fn has_passed(field: Str) -> calls.CallError {
   calls.invalid("That day has already passed.", field: field)
 }
 
-fn check_is_free(db: State, pet: access.Pet, stay_id: Str, plan: Plan) {
-  clashes = access.stays_of(db, pet).any(((id, other)) => {
+// Whether `plan` would put this stay on top of another of the pet's that isn't over.
+pub fn would_overlap(db: State, pet: access.Pet, stay_id: Str, plan: Plan) -> Bool {
+  access.stays_of(db, pet).any(((id, other)) => {
     id != stay_id and other.status != :home and other.plan.overlaps(plan)
   })
+}
 
-  if clashes {
+fn check_is_free(db: State, pet: access.Pet, stay_id: Str, plan: Plan) {
+  if would_overlap(db, pet, stay_id, plan) {
     fail calls.invalid("{pet.profile.name} already has a stay on some of those days.")
   }
 }
