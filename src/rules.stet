@@ -43,6 +43,23 @@ pub State is saved_state.Stored {
     kept_stays = tx.keeps_rule("a stay only goes forward", stays_go_forward)
     proved require kept_stays
 
+    stays_are_apart = stays.all_changes(before.stays, (id, _, now) => {
+      stay = now else return true
+      after.other_stays(id, stay.pet_id).all(((_, other)) => are_apart(stay, other))
+    })
+
+    kept_apart = tx.keeps_rule("a pet's stays don't overlap until they're over", stays_are_apart)
+    proved require kept_apart
+
+    one_at_a_time = stays.all_changes(before.stays, (id, was, now) => {
+      stay = now else return true
+      if stay.status is not :staying or was?.status == :staying { return true }
+      after.other_stays(id, stay.pet_id).all(((_, other)) => other.status != :staying)
+    })
+
+    kept_check_ins = tx.keeps_rule("a pet is checked in for one stay at a time", one_at_a_time)
+    proved require kept_check_ins
+
     by_staff = entries.all_changes(before.entries, ((stay_id, _, _), _, entry) => {
       is_signed = entry is none or entry?.staff_id == user_id
       is_staff and is_signed and before.stays.get(stay_id)?.status == :staying
@@ -108,6 +125,32 @@ fn may_follow(was: Stay?, now: Stay?) -> Bool {
       and later.plan.meals == earlier.plan.meals
     :home => false
   }
+}
+
+fn State.other_stays(self, stay_id: Str, pet_id: Str) -> List<(Text, Stay)> {
+  claim every (id, stay) in result {
+    id != stay_id and @stays.row(id) == stay and stay.pet_id == pet_id
+  }
+
+  claim every id: Text {
+    if id != stay_id and @stays.row(id) is some(stay) and stay.pet_id == pet_id {
+      result.has((id, stay))
+    }
+  }
+
+  @stays.all_with_key(it => it.pet, pet_id).to_list().filter(((id, _)) => id != stay_id)
+}
+
+// This doesn't ask `Plan.overlaps`, so it would catch a mistake there.
+fn are_apart(a: Stay, b: Stay) -> Bool {
+  a.status is :home
+    or b.status is :home
+    or comes_first(a.plan, b.plan)
+    or comes_first(b.plan, a.plan)
+}
+
+fn comes_first(plan: Plan, next: Plan) -> Bool {
+  plan.arrives < next.arrives and plan.leaves <= next.arrives
 }
 
 fn State.is_due(self, stay_id: Str, reader: Reader, today: Date, call: Call) -> Bool {

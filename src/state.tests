@@ -30,7 +30,14 @@ fn dinner_on(day: Int, stay_id: Str = "staying") -> (Text, Date, Int) {
   (stay_id, march(day), care.Slot.dinner.order)
 }
 
-fn stay_that_is(status: Status) -> Stay { Stay { pet_id: "biscuit", plan: in_march(2, 9), status } }
+fn stay_that_is(status: Status) -> Stay {
+  plan = if status is :booked { in_march(20, 25) } else { in_march(2, 9) }
+  Stay { pet_id: "biscuit", plan, status }
+}
+
+fn booking(first: Int, last: Int) -> Stay {
+  Stay { pet_id: "biscuit", plan: in_march(first, last), status: :booked }
+}
 
 fn call_about(day: Int, outcome: CallOutcome = :spoke, staff_id: Str = "sam") -> Private<Call> {
   condition = Condition { sign: :refused_meals, length: 1 }
@@ -83,7 +90,7 @@ test "a pet that has a stay isn't removed" {
 
 test "an owner changes only their own bookings" {
   person: Person = each(:ann, :bo, :sam)
-  expect is_allowed(person, db => db.stays.put("new", stay_that_is(:booked))) == (person != :bo)
+  expect is_allowed(person, db => db.stays.put("new", booking(26, 28))) == (person != :bo)
   expect is_allowed(person, db => db.stays.remove("booked")) == (person != :bo)
   longer = Stay { ..stay_that_is(:staying), plan: in_march(2, 12) }
   expect is_allowed(person, db => db.stays.put("staying", longer)) == (person is :sam)
@@ -91,7 +98,7 @@ test "an owner changes only their own bookings" {
 
 test "a stay only goes forward" {
   expect not is_allowed(:sam, db => db.stays.remove(each("staying", "home")))
-  expect not is_allowed(:sam, db => db.stays.put(each("staying", "home"), stay_that_is(:booked)))
+  expect not is_allowed(:sam, db => db.stays.put(each("staying", "home"), booking(26, 28)))
   expect not is_allowed(:sam, db => db.stays.put(each("new", "booked"), stay_that_is(:home)))
   expect not is_allowed(:sam, db => db.stays.put("staying", Stay {
     ..stay_that_is(:staying),
@@ -102,6 +109,31 @@ test "a stay only goes forward" {
     ..stay_that_is(:booked),
     pet_id: "moss",
   }))
+}
+
+test "a pet's stays may touch, but don't overlap" {
+  for (first, last) in [(9, 20), (9, 9), (25, 26)] {
+    expect is_allowed(:sam, db => db.stays.put("new", booking(first, last)))
+  }
+
+  for (first, last) in [(8, 10), (19, 21), (20, 20), (22, 22), (19, 26)] {
+    expect not is_allowed(:sam, db => db.stays.put("new", booking(first, last)))
+    for_moss = Stay { ..booking(first, last), pet_id: "moss" }
+    expect is_allowed(:sam, db => db.stays.put("new", for_moss))
+  }
+
+  longer = Stay { ..stay_that_is(:staying), plan: in_march(2, 21) }
+  expect not is_allowed(:sam, db => db.stays.put("staying", longer))
+}
+
+test "a pet is checked in for one stay at a time" {
+  goes_home_first = each(false, true)
+  is_checked_in = is_allowed(:sam, :spoke, db => {
+    if goes_home_first { db.stays.put("staying", stay_that_is(:home)) }
+    db.stays.put("booked", Stay { ..stay_that_is(:booked), status: :staying })
+  })
+
+  expect is_checked_in == goes_home_first
 }
 
 test "only staff write entries, in their own name, during a stay" {

@@ -62,6 +62,14 @@ fn has_passed(field: Str) -> calls.CallError {
 
 // Whether `plan` would put this stay on top of another of the pet's that isn't over.
 pub fn would_overlap(db: State, pet: access.Pet, stay_id: Str, plan: Plan) -> Bool {
+  claim result == any id: Text {
+    db.stays.row(id) is some(other)
+      and other.pet_id == pet.id
+      and id != stay_id
+      and other.status != :home
+      and other.plan.overlaps(plan)
+  }
+
   access.stays_of(db, pet).any(((id, other)) => {
     id != stay_id and other.status != :home and other.plan.overlaps(plan)
   })
