@@ -34,6 +34,7 @@ The brief doesn't settle these. Each says what the app does today.
 - A pet is checked in for only one stay at a time.
 - A pet's bookings and its current stay don't overlap. One may begin on the day that another ends, but no two begin on the same day.
 - Only staff write entries, in their own name, while the pet is staying, and never for a day that hasn't come.
+- An entry is about a playtime or a booked meal, on or after the day that the pet arrived.
 
 ## Other rules that people will notice
 - A day has a morning and an afternoon playtime, and the one, two or three meals that were booked. It ends at midnight in the kennel's time zone, which is UTC until an admin sets it.

@@ -75,6 +75,16 @@ pub State is saved_state.Stored {
     kept_days = tx.keeps_rule("no entry is added for a day that hasn't come", days_have_come)
     proved require kept_days
 
+    // An entry that has no place in the diary would never count toward a call.
+    entries_fit = entries.all_changes(before.entries, ((stay_id, date, order), was, now) => {
+      entry = now else return true
+      was?.outcome == entry.outcome
+        or (stays.get(stay_id) is some(stay) and fits(stay.plan, date, order, entry.outcome))
+    })
+
+    kept_fit = tx.keeps_rule("an entry is about one of its stay's meals or playtimes", entries_fit)
+    proved require kept_fit
+
     log_is_fixed = calls.all_old_rows(before.calls, _ => false)
     kept_log = tx.keeps_rule("a logged call is never changed or removed", log_is_fixed)
     proved require kept_log
@@ -151,6 +161,12 @@ fn are_apart(a: Stay, b: Stay) -> Bool {
 
 fn comes_first(plan: Plan, next: Plan) -> Bool {
   plan.arrives < next.arrives and plan.leaves <= next.arrives
+}
+
+fn fits(plan: Plan, date: Date, order: Int, outcome: Outcome) -> Bool {
+  plan.arrives <= date and Slot.all.any(slot => {
+    slot.order == order and slot.kind == outcome.kind and care.is_offered(slot, plan.meals)
+  })
 }
 
 fn State.is_due(self, stay_id: Str, reader: Reader, today: Date, call: Call) -> Bool {

@@ -148,6 +148,22 @@ test "no entry is added for a day that hasn't come" {
   expect not is_allowed(:sam, db => db.entries.put(dinner_on(5), refusal))
 }
 
+test "an entry is about one of its stay's meals or playtimes" {
+  expect is_allowed(:sam, db => db.entries.put(dinner_on(2), Entry {
+    ..refusal,
+    outcome: :ate_all,
+  }))
+
+  expect not is_allowed(:sam, db => db.entries.put(dinner_on(2), Entry {
+    ..refusal,
+    outcome: :played,
+  }))
+
+  expect not is_allowed(:sam, db => db.entries.put(dinner_on(1), refusal))
+  unbooked = each(care.Slot.lunch.order, 55)
+  expect not is_allowed(:sam, db => db.entries.put(("staying", march(3), unbooked), refusal))
+}
+
 test "a logged call is never changed or removed" {
   expect not is_allowed(:sam, :no_answer, db => db.calls.put(("staying", "1"), call_about(2)))
   expect not is_allowed(:admin, :spoke, db => db.calls.remove(("staying", "1")))
