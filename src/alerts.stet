@@ -73,7 +73,7 @@ fn mark(sign: Sign, step: [Cell], told: Told, today: Date) -> Mark {
     return :good
   }
 
-  if step.any(cell => told.has((cell.date, cell.slot))) { return :told }
+  if step.any(cell => cell.entry is not none and told.has((cell.date, cell.slot))) { return :told }
 
   // After a quiet morning, the pet may still play this afternoon.
   if step.last() is some(last) and last.entry is none and last.date >= today { return :missing }

@@ -2,7 +2,7 @@ import calls { Edit, ExportCall }
 import tasks
 import test_tabs { css }
 import server/scenarios { TestClient, becomes_true, kill, start, wait }
-import ../share/care { Outcome }
+import ../share/care { Outcome, Slot }
 import ../share/conditions { Conditions }
 import ./account { joined, signed_in }
 import ./desk { Boarder, checked_in, send_home }
@@ -37,6 +37,13 @@ pub fn Scene.feed(self, day: Int, outcomes: [Outcome?]) {
 // The length of each run for which a call is due.
 fn Scene.due_runs(self) -> List<Int> {
   @sam.send(Server.phone_calls.due()).map(call => call.length)
+}
+
+// The entries behind each call that's due, as in "1 dinner, 2 breakfast".
+fn Scene.due_entries(self) -> List<Text> {
+  @sam.send(Server.phone_calls.due()).map(call => {
+    call.reason.evidence.map(it => "{it.tick.date.day} {it.tick.slot.name}").join(", ")
+  })
 }
 
 pub fn first_call(
@@ -196,6 +203,78 @@ test "a call is logged once, even if the server crashes or its disk fails" {
     _ = simulate(() => same_press.post_call(logging))
     same_press.send(logging)
     expect scene.sam.send(Server.phone_calls.due())[0].attempts.size == 1
+  })
+}
+
+// ## Days without play, after a call
+
+// March 2 went as given, and Ann has been told. March 1 and 3 were then ticked as quiet too.
+fn told_of_quiet_day(morning: Outcome?, afternoon: Outcome?) -> Scene {
+  scene = Scene(Conditions { days_without_play: 1 })
+  scene.amend(:morning_play, morning)
+  scene.amend(:afternoon_play, afternoon)
+  expect scene.due_runs() == [1]
+  scene.call()
+  for day in [1, 3] {
+    tick_off(scene.sam, scene.biscuit, day, :afternoon_play, :no_play)
+  }
+
+  expect scene.due_entries().is_empty()
+  scene
+}
+
+// Fills in, corrects or clears an entry of March 2.
+fn Scene.amend(self, slot: Slot, outcome: Outcome?) { correct(@sam, @biscuit, 2, slot, outcome) }
+
+test "filling in the other playtime brings no second call, unless the pet played" {
+  play(() => {
+    is_morning_missing = each(false, true)
+    scene = if is_morning_missing {
+      told_of_quiet_day(none, :no_play)
+    } else {
+      told_of_quiet_day(:no_play, none)
+    }
+
+    other: Slot = if is_morning_missing { :morning_play } else { :afternoon_play }
+    scene.amend(other, :distressed)
+    expect scene.due_entries().is_empty()
+    scene.amend(other, :played_a_bit)
+    expect scene.due_entries() == ["1 afternoon_play", "3 afternoon_play"]
+    scene.amend(other, none)
+    expect scene.due_entries().is_empty()
+  })
+}
+
+test "correcting a playtime splits the run only if the pet played" {
+  play(() => {
+    scene = told_of_quiet_day(:no_play, :no_play)
+    slot: Slot = each(:morning_play, :afternoon_play)
+    scene.amend(slot, :distressed)
+    expect scene.due_entries().is_empty()
+    scene.amend(slot, :played)
+    expect scene.due_entries() == ["1 afternoon_play", "3 afternoon_play"]
+  })
+}
+
+test "a run of days stays settled until both playtimes behind its call are cleared" {
+  play(() => {
+    scene = told_of_quiet_day(:no_play, :no_play)
+    slots: (Slot, Slot) = each((:morning_play, :afternoon_play), (:afternoon_play, :morning_play))
+    scene.amend(slots.0, none)
+    expect scene.due_entries().is_empty()
+    scene.amend(slots.1, none)
+    expect scene.due_entries() == ["1 afternoon_play, 3 afternoon_play"]
+  })
+}
+
+test "a call about a playtime that's since been cleared doesn't cover the day's other one" {
+  play(() => {
+    scene = told_of_quiet_day(:no_play, none)
+    scene.amend(:afternoon_play, :no_play)
+    scene.amend(:morning_play, none)
+    expect scene.due_entries() == ["1 afternoon_play, 2 afternoon_play, 3 afternoon_play"]
+    scene.call()
+    expect scene.due_entries().is_empty()
   })
 }
 
