@@ -2,6 +2,7 @@ import calls { Edit }
 import test_tabs { css }
 import server/scenarios { TestClient, wait }
 import ../share/conditions { Conditions }
+import ../share/plan { Meals }
 import ./account { joined, signed_in }
 import ./main { play }
 import ./pets { add_pet }
@@ -18,9 +19,11 @@ pub fn checked_in(
   staff: TestClient,
   name: Str,
   conditions: Conditions = Conditions {},
+  meals: Meals = :two,
 ) -> Boarder {
   pet_id = add_pet(owner, name, conditions)
-  stay = booked(owner, pet_id, in_march(owner.send(Server.kennel.today()).day, 9))
+  dates = in_march(owner.send(Server.kennel.today()).day, 9)
+  stay = booked(owner, pet_id, Plan { ..dates, meals })
   staff.send(Server.desk.check_in(Seen.of(stay)))
   Boarder { pet_id, stay_id: stay.id }
 }

@@ -4,6 +4,7 @@ import test_tabs { css }
 import server/scenarios { TestClient, becomes_true, kill, start, wait }
 import ../share/care { Outcome, Slot }
 import ../share/conditions { Conditions }
+import ../share/plan { Meals }
 import ./account { joined, signed_in }
 import ./desk { Boarder, checked_in, send_home }
 import ./entries { correct, tick_off }
@@ -18,9 +19,9 @@ with scenarios
 // Ann's Biscuit has been staying since March 1, and it's now March 5. Sam is on the staff.
 pub data Scene { ann: TestClient, sam: TestClient, biscuit: Boarder }
 
-pub fn Scene.new(conditions: Conditions) -> Scene {
+pub fn Scene.new(conditions: Conditions, meals: Meals = :two) -> Scene {
   (ann, sam) = (joined("ann"), invited("sam", :staff).0)
-  biscuit = checked_in(ann, sam, "Biscuit", conditions)
+  biscuit = checked_in(ann, sam, "Biscuit", conditions, meals)
   wait(96h)
   Scene { ann, sam, biscuit }
 }
@@ -71,6 +72,36 @@ test "a run calls for one call, even after a restart, and the next run for anoth
     expect scene.due_runs().is_empty()
     scene.feed(4, [none, :ate_some, :refused, :refused])
     expect scene.due_runs() == [2]
+  })
+}
+
+test "with one meal a day, a run goes from dinner to dinner with nothing missing" {
+  play(() => {
+    scene = Scene(Conditions { refused_meals: 3 }, meals: :one)
+    scene.feed(1, [none, :refused, none, :refused])
+    expect scene.due_runs().is_empty()
+    scene.feed(3, [none, :refused])
+    expect scene.due_entries() == ["1 dinner, 2 dinner, 3 dinner"]
+    expect scene.sam.send(Server.phone_calls.due())[0].gaps == 0
+    scene.call()
+    scene.feed(4, [none, :refused])
+    expect scene.due_runs().is_empty()
+  })
+}
+
+test "with three meals a day, lunch extends a run, ends it or is missing from it" {
+  play(() => {
+    scene = Scene(Conditions { refused_meals: 2 }, meals: :three)
+    scene.feed(1, [:refused, :refused])
+    expect scene.due_entries() == ["1 breakfast, 1 dinner"]
+    expect scene.sam.send(Server.phone_calls.due())[0].gaps == 1
+    correct(scene.sam, scene.biscuit, 1, :lunch, :ate_all)
+    expect scene.due_runs().is_empty()
+    correct(scene.sam, scene.biscuit, 1, :lunch, :refused)
+    expect scene.due_entries() == ["1 breakfast, 1 lunch, 1 dinner"]
+    scene.call()
+    scene.feed(2, [:refused, :refused])
+    expect scene.due_runs().is_empty()
   })
 }
 
