@@ -1,5 +1,12 @@
+import random
+import server/private_rows { Private }
+import ../share/conditions { Conditions }
+import ../share/plan { Meals, Plan }
+import ../share/profile { Profile }
 import ./kennel { march }
 import ./state { Entry }
+import ./stays { in_march }
+import ./wall_chart { Chart, ChartCall, Place }
 
 // Makes a diary that begins on March 1, and fills in two slots of each day.
 fn diary_of(slots: [Slot], outcomes: [Outcome?]) -> List<Day> {
@@ -64,6 +71,12 @@ test "this morning isn't among the entries behind a call about yesterday" {
   expect alert.evidence == diary[0].cells and not alert.has_ended
 }
 
+test "a quiet morning that the owner was told about settles its run before the day is over" {
+  diary = playtimes([:no_play, :no_play, :no_play, none])
+  told: Told = Set.of([(march(2), Slot.morning_play)])
+  expect under(Condition { sign: :days_without_play, length: 1 }, diary, told, march(2)).is_empty()
+}
+
 // Refusals are drawn twice as often, to make long runs.
 type Meal = eaten | refused | refused_too | unrecorded
 
@@ -93,5 +106,69 @@ test "whenever staff get round to the calls, they make one for each long run" (
     if not makes_calls { continue }
     calls_made += due.size
     for cell in due.flat_map(alert => copy alert.evidence) { _ = told.add((cell.date, cell.slot)) }
+  }
+}
+
+// ## Against a chart on the wall
+
+fn stay_like(chart: Chart) -> State {
+  var db = State {}
+  plan = Plan { ..in_march(1, 9), meals: chart.meals }
+  db.stays.put("stay", state.Stay { pet_id: "biscuit", plan, status: :staying })
+  choose(edit db, chart.conditions)
+  db
+}
+
+fn choose(edit db: State, chosen: Conditions) {
+  profile = Profile { name: "Biscuit", phone: "555 010 0199" }
+  db.pets.put("biscuit", Private("ann", state.Pet { profile, conditions: chosen }))
+}
+
+fn due_on(db: State, day: Int) -> List<Alert> {
+  of_stay(db, "stay", private_rows.read_as("ann"), march(day))
+}
+
+fn charted(alert: Alert) -> ChartCall {
+  Alert { condition, evidence, length, gaps, has_ended } = alert
+  places = evidence.map(cell => Place { day: cell.date.day, slot: cell.slot })
+  ChartCall { sign: condition.sign, places, length, gaps, has_ended }
+}
+
+test "the calls agree with a chart, in whatever order things are ticked, changed and logged" (
+  seed: u64,
+) {
+  var rng = random.new(seed)
+  var chart = Chart.drawn(edit rng, each(:one, :two, :three))
+  var db = stay_like(chart)
+  for turn in 0..150 {
+    event = chart.draw_event(edit rng)
+    match event {
+      :tick(place, outcome) => db.entries.put(("stay", march(place.day), place.slot.order), Entry {
+        outcome,
+        note: "",
+        staff_id: "sam",
+      })
+      :clear(place) => db.entries.remove(("stay", march(place.day), place.slot.order))
+      :choose(chosen) => choose(edit db, chosen)
+      :log(about, outcome) => {
+        due = due_on(db, chart.today)
+        Alert { condition, evidence, .. } =
+          due.first_where(alert => charted(alert) == about) else never
+        call = state.Call {
+          condition,
+          evidence,
+          outcome,
+          note: "",
+          staff_id: "sam",
+          at: Moment.epoch(),
+        }
+
+        db.calls.insert(("stay", turn.zero_pad(3)), Private("ann", call))
+      }
+      :midnight => {}
+    }
+
+    chart.apply(event)
+    expect due_on(db, chart.today).map(charted) == chart.due()
   }
 }

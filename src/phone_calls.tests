@@ -1,4 +1,5 @@
 import calls { Edit, ExportCall }
+import random
 import tasks
 import test_tabs { css }
 import server/scenarios { TestClient, becomes_true, kill, start, wait }
@@ -13,6 +14,7 @@ import ./main { play }
 import ./people { invited }
 import ./pets { choose }
 import ./stays { booked, in_march }
+import ./wall_chart { Chart, ChartCall, Place }
 
 with scenarios
 
@@ -306,6 +308,46 @@ test "a call about a playtime that's since been cleared doesn't cover the day's 
     expect scene.due_entries() == ["1 afternoon_play, 2 afternoon_play, 3 afternoon_play"]
     scene.call()
     expect scene.due_entries().is_empty()
+  })
+}
+
+// ## Against a chart on the wall
+
+fn charted(call: DueCall) -> ChartCall {
+  DueCall { length, gaps, has_ended, .. } = call
+  places = call.reason.evidence.map(it => Place { day: it.tick.date.day, slot: it.tick.slot })
+  ChartCall { sign: call.reason.condition.sign, places, length, gaps, has_ended }
+}
+
+// alerts.tests tries far more events, without the server. This adds the mutations and their rules.
+test "the server takes whatever staff do in a stay, and its calls agree with a chart" (
+  seed: u64,
+  meals: Meals,
+) {
+  set_time_limit(5m)
+  play(() => {
+    var rng = random.new(seed)
+    var chart = Chart.drawn(edit rng, meals)
+    (ann, sam) = (joined("ann"), signed_in("admin"))
+    biscuit = checked_in(ann, sam, "Biscuit", chart.conditions, meals)
+    wait(24h * (chart.today - 1))
+    for _ in 0..40 {
+      event = chart.draw_event(edit rng)
+      match event {
+        :tick(place, outcome) => correct(sam, biscuit, place.day, place.slot, outcome)
+        :clear(place) => correct(sam, biscuit, place.day, place.slot, none)
+        :choose(chosen) => choose(ann, biscuit.pet_id, chosen)
+        :log(about, outcome) => {
+          listed = sam.send(Server.phone_calls.due())
+          call = listed.first_where(it => charted(it) == about) else never
+          sam.send(Server.phone_calls.log(Seen.of(call.reason), outcome, ""))
+        }
+        :midnight => wait(24h)
+      }
+
+      chart.apply(event)
+      expect sam.send(Server.phone_calls.due()).map(charted) == chart.listed()
+    }
   })
 }
 

@@ -1,0 +1,160 @@
+// A slow, plain model of which calls are due, written from NOTES.md. It's a chart on the wall with
+// a box for each meal and playtime, in which staff circle what they've told the owner about. It
+// mustn't call alerts.stet, days.stet or runs.stet, or it would share their mistakes.
+import random
+import ../share/call_outcome { CallOutcome }
+import ../share/care { Outcome, Slot }
+import ../share/conditions { Conditions, Sign }
+import ../share/plan { Meals }
+
+// A day of March, and one of its meals or playtimes.
+pub data Place { day: Int, slot: Slot }
+
+pub data ChartCall {
+  sign: Sign,
+  places: List<Place> = [],
+  length: Int = 0,
+  gaps: Int = 0,
+  has_ended: Bool = false,
+}
+
+// The stay began on March 1.
+pub data Chart {
+  meals: Meals,
+  conditions: Conditions,
+  today: Int,
+  ticks: Map<Place, Outcome> = Map(),
+  circled: List<(Sign, Place)> = [],
+  unanswered: List<(Sign, Place)> = [],
+}
+
+fn Chart.mealtimes(self) -> List<Slot> {
+  match @meals {
+    :one => [:dinner]
+    :two => [:breakfast, :dinner]
+    :three => [:breakfast, :lunch, :dinner]
+  }
+}
+
+const playtimes: List<Slot> = [:morning_play, :afternoon_play]
+
+pub type Event =
+  | tick(Place, Outcome)
+  | clear(Place)
+  | choose(Conditions)
+  | log(ChartCall, CallOutcome)
+  | midnight
+
+pub fn Chart.apply(edit self, event: Event) {
+  match event {
+    :tick(place, outcome) => @ticks[place] = outcome
+    :clear(place) => _ = @ticks.swap_remove(place)
+    :choose(chosen) => @conditions = chosen
+    :log(call, :no_answer) => @unanswered += call.places.map(place => (call.sign, place))
+    :log(call, _) => @circled += call.places.map(place => (call.sign, place))
+    :midnight => @today += 1
+  }
+}
+
+pub fn Chart.due(self) -> List<ChartCall> {
+  Conditions { refused_meals, poor_meals, sick_meals, days_without_play, upset_playtimes } =
+    @conditions
+  each_meal = @mealtimes().map(slot => List.filled(1, slot))
+  each_playtime = playtimes.map(slot => List.filled(1, slot))
+  @read_along(:refused_meals, refused_meals, each_meal, [:refused])
+    + @read_along(:poor_meals, poor_meals, each_meal, [:ate_some, :refused, :threw_up])
+    + @read_along(:sick_meals, sick_meals, each_meal, [:threw_up])
+    + @read_along(:days_without_play, days_without_play, [playtimes], [:no_play, :distressed])
+    + @read_along(:upset_playtimes, upset_playtimes, each_playtime, [:distressed])
+}
+
+// The same calls, in the order of the staff's list.
+pub fn Chart.listed(self) -> List<ChartCall> {
+  @due().sorted_by(call => {
+    was_tried = call.places.any(place => @unanswered.has((call.sign, place)))
+    (was_tried, call.places[0].day, Int(call.places[0].slot))
+  })
+}
+
+// Keeps a tally from the first day on. Each of a day's `groups` of boxes counts as one.
+fn Chart.read_along(
+  self,
+  sign: Sign,
+  wanted: Int?,
+  groups: [List<Slot>],
+  bad: [Outcome],
+) -> List<ChartCall> {
+  needed = wanted else return []
+  var tallies = List<ChartCall>(), tally = ChartCall { sign }, blanks = 0
+  for day in 1..=@today {
+    for group in groups {
+      ticked = group.map(slot => Place { day, slot }).filter(place => @ticks.has(place))
+      may_yet_play = sign is :days_without_play
+        and day == @today
+        and not @ticks.has(Place { day, slot: :afternoon_play })
+      is_circled = ticked.any(place => @circled.has((sign, place)))
+      if ticked.any(place => not bad.has(@ticks.get(place) else never)) {
+        tallies.push(ChartCall { ..tally, has_ended: true })
+        tally = ChartCall { sign }
+      } else if ticked.is_empty() or (may_yet_play and not is_circled) {
+        blanks += 1
+      } else {
+        if tally.length > 0 { tally.gaps += blanks }
+        blanks = 0
+        tally.length += 1
+        tally.places += ticked
+      }
+    }
+  }
+
+  tallies.push(tally)
+  tallies.filter(
+    it => it.length >= needed and not it.places.any(place => @circled.has((sign, place)))
+  )
+}
+
+// ## Drawing what happens
+// There are few days and most entries are bad, so that runs are long and boxes are often changed.
+
+fn one_of<T: Copy>(edit rng: random.Rng, choices: [T]) -> T { choices[rng.below(choices.size)] }
+
+pub fn Chart.drawn(edit rng: random.Rng, meals: Meals) -> Chart {
+  Chart { meals, conditions: draw_conditions(edit rng), today: 1 + rng.below(3) }
+}
+
+fn draw_conditions(edit rng: random.Rng) -> Conditions {
+  lengths: [conditions.RunLength?] = [none, 1, 1, 2, 2, 3]
+  Conditions {
+    refused_meals: one_of(edit rng, lengths),
+    poor_meals: one_of(edit rng, lengths),
+    sick_meals: one_of(edit rng, lengths),
+    days_without_play: one_of(edit rng, lengths),
+    upset_playtimes: one_of(edit rng, lengths),
+  }
+}
+
+const meal_outcomes: List<Outcome> = [
+  :ate_all, :ate_some, :refused, :refused, :refused, :threw_up, :threw_up,
+]
+
+const play_outcomes: List<Outcome> = [
+  :played, :played_a_bit, :no_play, :no_play, :no_play, :distressed, :distressed, :distressed,
+]
+
+pub fn Chart.draw_event(self, edit rng: random.Rng) -> Event {
+  (slots, outcomes) = if rng.below(2) == 0 {
+    (@mealtimes(), meal_outcomes)
+  } else {
+    (playtimes, play_outcomes)
+  }
+
+  place = Place { day: 1 + rng.below(@today), slot: one_of(edit rng, slots) }
+  due = @due()
+  match rng.below(40) {
+    0 if @today < 5 => :midnight
+    1 | 2 => :choose(draw_conditions(edit rng))
+    3..=7 if not due.is_empty() => :log(one_of(edit rng, due), one_of(edit rng, CallOutcome.all))
+    8..=15 => :clear(place)
+    else => :tick(place, one_of(edit rng, outcomes))
+  }
+}
