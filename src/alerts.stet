@@ -4,6 +4,7 @@ import time { Date }
 import server/private_rows { Reader }
 import ../share/care { Outcome, Slot }
 import ../share/conditions { Condition, Sign }
+import ./call_rule
 import ./days { Day }
 import ./runs { Mark }
 import ./state { Cell, State }
@@ -23,23 +24,79 @@ type Told = Set<(Date, Slot)>
 // The calls that are due for a stay. `reader` has to be for the pet's owner. Nothing is saved about
 // a call until it's logged, so the answer always follows the entries as they are now.
 pub fn of_stay(db: State, stay_id: Str, reader: Reader, today: Date) -> List<Alert> {
+  // Under each condition that applies, these are just the calls that the rule asks for.
+  claim every condition: Condition {
+    if db.stays.row(stay_id) is some(saved) and call_rule.applies(condition, db, saved, reader) {
+      call_rule.are_all_due(
+        condition,
+        days.so_far(db, stay_id, saved, today),
+        db.calls_about(stay_id, reader),
+        today,
+        listed_under(condition, result),
+      )
+    } else {
+      listed_under(condition, result).is_empty()
+    }
+  }
+
   stay = db.stays.get(stay_id) else return []
   if stay.status is not :staying { return [] }
 
   stored = db.pets.get(stay.pet_id) else panic("a pet that has a stay isn't removed")
   pet = stored.read(reader) else panic("the reader is for the pet's owner")
   diary = days.so_far(db, stay_id, stay, today)
-  made = db.calls_about(stay_id, reader)
-  pet.conditions.chosen()
-    .flat_map(condition => under(condition, diary, told_about(condition.sign, made), today))
+  under_each(pet.conditions.chosen(), diary, db.calls_about(stay_id, reader), today)
+}
+
+// The entries behind each of this condition's calls.
+spec fn listed_under(condition: Condition, found: [Alert]) -> [List<Cell>] {
+  found.filter(alert => alert.condition == condition).map(alert => alert.evidence)
+}
+
+fn under_each(chosen: [Condition], diary: [Day], made: [state.Call], today: Date) -> List<Alert> {
+  proved require every j in 0..chosen.size { not chosen[..j].has(chosen[j]) }
+  claim every condition in chosen {
+    call_rule.are_all_due(condition, diary, made, today, listed_under(condition, result))
+  }
+
+  claim every alert in result { chosen.has(alert.condition) }
+
+  var found = List<Alert>()
+  for at, condition in chosen {
+    invariant every alert in found { chosen[..at].has(alert.condition) }
+    invariant every done in chosen[..at] {
+      call_rule.are_all_due(done, diary, made, today, listed_under(done, found))
+    }
+
+    found += under(condition, diary, told_about(condition.sign, made), today)
+  }
+
+  found
+}
+
+spec fn is_all_told(told: Told, sign: Sign, made: [state.Call]) -> Bool {
+  every date: Date {
+    every slot: Slot {
+      told.has((date, slot)) == any call in made { call_rule.tells_of(call, sign, date, slot) }
+    }
+  }
 }
 
 fn told_about(sign: Sign, made: [state.Call]) -> Told {
+  claim is_all_told(result, sign, made)
+
   settled = made.filter(call => call.condition.sign == sign and call.outcome.settles)
   Set.of(settled.flat_map(call => call.evidence.map(cell => (cell.date, cell.slot))))
 }
 
 fn under(condition: Condition, diary: [Day], told: Told, today: Date) -> List<Alert> {
+  claim every alert in result { alert.condition == condition }
+  claim every made: List<state.Call> {
+    if is_all_told(told, condition.sign, made) {
+      call_rule.are_all_due(condition, diary, made, today, result.map(alert => alert.evidence))
+    }
+  }
+
   steps = steps_of(condition.sign, diary)
   marks = steps.map(step => mark(condition.sign, step, told, today))
   runs.due(marks, condition.length).map(run => Alert {
@@ -53,7 +110,13 @@ fn under(condition: Condition, diary: [Day], told: Told, today: Date) -> List<Al
 
 // A step is what a condition counts: one meal, one playtime, or all of a day's playtimes.
 fn steps_of(sign: Sign, diary: [Day]) -> List<List<Cell>> {
+  claim result == call_rule.steps_of(sign, diary)
+
   by_day = diary.map(day => day.cells.filter(cell => cell.slot.kind == watched(sign)))
+  prove identical(
+    by_day,
+    diary.map(day => day.cells.filter(cell => call_rule.is_watched(sign, cell.slot))),
+  )
   if sign is :days_without_play { return by_day }
 
   by_day.flat_map(cells => cells.map(cell => List.filled(1, cell)))
@@ -67,6 +130,9 @@ table watched(sign: Sign) -> care.Kind {
 fn mark(sign: Sign, step: [Cell], told: Told, today: Date) -> Mark {
   // Only something that staff have recorded can extend a run or end it.
   claim if step.all(cell => cell.entry is none) { result is :missing }
+  claim every made: List<state.Call> {
+    if is_all_told(told, sign, made) { result == call_rule.mark_of(sign, step, made, today) }
+  }
 
   if step.all(cell => cell.entry is none) { return :missing }
   if step.any(cell => cell.entry is some(entry) and not is_bad(sign, entry.outcome)) {
@@ -91,6 +157,9 @@ table is_bad(sign: Sign, outcome: Outcome) -> Bool {
 }
 
 fn bad_entries(steps: [List<Cell>], marks: [Mark]) -> List<Cell> {
+  require steps.size == marks.size
+  claim result == call_rule.entries_behind(steps, marks)
+
   var found = List<Cell>()
   for i, step in steps {
     if marks[i] is :bad { found += step.filter(cell => cell.entry is not none) }

@@ -1,6 +1,7 @@
 // Lays a stay's entries out by day, with a cell for each meal and playtime, even if it's missing.
 import time { Date }
 import ../share/care { Slot }
+import ./call_rule
 import ./state { Cell, State, Stay }
 
 pub data Day { date: Date, cells: List<Cell> }
@@ -11,6 +12,15 @@ pub fn cell(db: State, stay_id: Str, date: Date, slot: Slot) -> Cell {
 
 // The days of a stay so far, from the first.
 pub fn so_far(db: State, stay_id: Str, stay: Stay, today: Date) -> List<Day> {
+  claim every day in result {
+    day.cells == call_rule.slots_of(stay.plan.meals)
+      .map(slot => call_rule.cell_at(db, stay_id, day.date, slot))
+  }
+
+  claim if stay.status != :booked {
+    result.map(day => day.date) == stay.plan.arrives.through(latest(db, stay_id, stay, today))
+  }
+
   if stay.status is :booked { return [] }
 
   slots = Slot.all.filter(slot => care.is_offered(slot, stay.plan.meals))
@@ -21,6 +31,20 @@ pub fn so_far(db: State, stay_id: Str, stay: Stay, today: Date) -> List<Day> {
 // The last day that a stay has reached. A change of time zone can turn the date back, and that
 // mustn't hide what has been written.
 pub fn latest(db: State, stay_id: Str, stay: Stay, today: Date) -> Date {
+  claim if stay.status is :staying { result >= today and result >= stay.plan.arrives }
+  claim stay.status is :home
+    or result == today
+    or result == stay.plan.arrives
+    or any key: (Text, Date, Int) {
+      key.0 == stay_id and key.1 == result and db.entries.row(key) is not none
+    }
+
+  claim every key: (Text, Date, Int) {
+    if stay.status is :staying and key.0 == stay_id and db.entries.row(key) is not none {
+      key.1 <= result
+    }
+  }
+
   if stay.status is :home { return stay.plan.leaves }
 
   last_keys = db.entries.all().under(stay_id).reversed().limit(1).keys()

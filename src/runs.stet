@@ -21,6 +21,15 @@ spec fn is_due(marks: [Mark], needed: Int, run: Run) -> Bool {
     and every i in run.from..run.to { marks[i] != :told }
 }
 
+// `found` has every run for which a call is due, once each and oldest first, and no other.
+pub spec fn are_all_due(marks: [Mark], needed: Int, found: [Run]) -> Bool {
+  (every run in found { is_due(marks, needed, run) })
+    and (every run: Run { not is_due(marks, needed, run) or found.has(run) })
+    and (every j in 0..found.size {
+      every i in 0..j { found[i].to < found[j].from }
+    })
+}
+
 // Returns the runs for which a call is due, oldest first.
 pub fn due(marks: [Mark], needed: Int) -> List<Run> {
   claim every run in result { is_due(marks, needed, run) }

@@ -94,6 +94,18 @@ pub fn State.today(self, now: Moment) -> Date {
 
 // These are in the order that they were logged. `reader` has to be for the pet's owner.
 pub fn State.calls_about(self, stay_id: Str, reader: Reader) -> List<Call> {
+  claim every call in result {
+    any key: (Text, Text) {
+      key.0 == stay_id and @calls.row(key) is some(stored) and stored.read(reader) == call
+    }
+  }
+
+  claim every key: (Text, Text) {
+    if key.0 == stay_id and @calls.row(key) is some(stored) {
+      any call in result { stored.read(reader) == call }
+    }
+  }
+
   @calls.all().under(stay_id).values().map(stored => {
     copy (stored.read(reader) else panic("a call belongs to the pet's owner"))
   })

@@ -1,0 +1,118 @@
+// What NOTES.md says about calls, stated over the rows that are saved. alerts.stet and days.stet
+// are proved to agree with this. Nothing here runs, and it mustn't call their code, or a mistake
+// there would change the rule too.
+import time { Date }
+import server/private_rows { Reader }
+import ../share/care { Outcome, Slot }
+import ../share/conditions { Condition, Conditions, Sign }
+import ../share/plan { Meals }
+import ./days { Day }
+import ./runs { Mark, Run }
+import ./state { Call, Cell, State }
+
+pub spec fn asks_for(chosen: Conditions, condition: Condition) -> Bool {
+  some(condition.length) == match condition.sign {
+    :refused_meals => chosen.refused_meals
+    :poor_meals => chosen.poor_meals
+    :sick_meals => chosen.sick_meals
+    :days_without_play => chosen.days_without_play
+    :upset_playtimes => chosen.upset_playtimes
+  }
+}
+
+// Whether the pet is here, and its owner wants a call on this condition.
+pub spec fn applies(condition: Condition, db: State, stay: state.Stay, reader: Reader) -> Bool {
+  stay.status is :staying
+    and db.pets.row(stay.pet_id) is some(stored)
+    and stored.read(reader) is some(pet)
+    and asks_for(pet.conditions, condition)
+}
+
+pub spec fn cell_at(db: State, stay_id: Str, date: Date, slot: Slot) -> Cell {
+  Cell { date, slot, entry: db.entries.row((stay_id, date, slot.order)) }
+}
+
+pub spec fn slots_of(meals: Meals) -> [Slot] {
+  match meals {
+    :one => [:morning_play, :afternoon_play, :dinner]
+    :two => [:breakfast, :morning_play, :afternoon_play, :dinner]
+    :three => [:breakfast, :morning_play, :lunch, :afternoon_play, :dinner]
+  }
+}
+
+pub spec fn is_watched(sign: Sign, slot: Slot) -> Bool {
+  (slot is :morning_play | :afternoon_play) == (sign is :days_without_play | :upset_playtimes)
+}
+
+// A step is what a condition counts: one meal, one playtime, or both of a day's playtimes.
+pub spec fn steps_of(sign: Sign, diary: [Day]) -> [List<Cell>] {
+  by_day = diary.map(day => day.cells.filter(cell => is_watched(sign, cell.slot)))
+  if sign is :days_without_play {
+    by_day
+  } else {
+    by_day.flat_map(cells => cells.map(cell => [cell]))
+  }
+}
+
+// A cell with no entry is neither bad nor good.
+pub spec fn is_bad(sign: Sign, cell: Cell) -> Bool {
+  cell.entry is some(entry) and match sign {
+    :refused_meals => entry.outcome is :refused
+    :poor_meals => entry.outcome is :ate_some | :refused | :threw_up
+    :sick_meals => entry.outcome is :threw_up
+    :days_without_play => entry.outcome is :no_play | :distressed
+    :upset_playtimes => entry.outcome is :distressed
+  }
+}
+
+pub spec fn is_good(sign: Sign, cell: Cell) -> Bool {
+  cell.entry is not none and not is_bad(sign, cell)
+}
+
+// Whether this call let the owner know of that meal or playtime, under this sign.
+pub spec fn tells_of(call: Call, sign: Sign, date: Date, slot: Slot) -> Bool {
+  call.outcome != :no_answer
+    and call.condition.sign == sign
+    and any cell in call.evidence { cell.date == date and cell.slot == slot }
+}
+
+pub spec fn mark_of(sign: Sign, step: [Cell], made: [Call], today: Date) -> Mark {
+  if any cell in step { is_good(sign, cell) } { return :good }
+  if not any cell in step { is_bad(sign, cell) } { return :missing }
+  is_told = any cell in step {
+    is_bad(sign, cell) and any call in made { tells_of(call, sign, cell.date, cell.slot) }
+  }
+
+  if is_told { return :told }
+
+  // A day without play only counts once its afternoon is ticked, or it's over.
+  last = step[step.size - 1]
+  if last.entry is none and last.date >= today { :missing } else { :bad }
+}
+
+pub spec fn entries_behind(steps: [List<Cell>], marks: [Mark]) -> [Cell] {
+  range_list(0, steps.size).flat_map(i => if marks[i] is :bad {
+    steps[i].filter(cell => cell.entry is not none)
+  } else {
+    []
+  })
+}
+
+// `listed` has one item for each run that calls for a call, which is that run's bad entries.
+pub spec fn are_all_due(
+  condition: Condition,
+  diary: [Day],
+  made: [Call],
+  today: Date,
+  listed: [List<Cell>],
+) -> Bool {
+  opaque
+
+  steps = steps_of(condition.sign, diary)
+  marks = steps.map(step => mark_of(condition.sign, step, made, today))
+  any found: List<Run> {
+    runs.are_all_due(marks, condition.length, found)
+      and listed
+        == found.map(run => entries_behind(steps[run.from..run.to], marks[run.from..run.to]))
+  }
+}
