@@ -12,6 +12,11 @@ pub table Slot   | order: Int | kind: Kind | label: Str {
   dinner         | 50         | :meal      | "Dinner"
 }
 
+// Two slots with the same order would share their entries.
+claim every a: Slot {
+  every b: Slot { a == b or a.order != b.order }
+}
+
 pub table is_offered(slot: Slot, meals: Meals) -> Bool {
   :breakfast | :one         => false
   :lunch     | :one or :two => false

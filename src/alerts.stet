@@ -39,6 +39,12 @@ pub fn of_stay(db: State, stay_id: Str, reader: Reader, today: Date) -> List<Ale
     }
   }
 
+  // No owner is alarmed over something that wasn't recorded, went well, or is old news to them.
+  claim every alert in result { is_fair(alert, db.calls_about(stay_id, reader)) }
+  claim every alert in result {
+    every cell in alert.evidence { cell == call_rule.cell_at(db, stay_id, cell.date, cell.slot) }
+  }
+
   stay = db.stays.get(stay_id) else return []
   if stay.status is not :staying { return [] }
 
@@ -53,6 +59,20 @@ spec fn listed_under(condition: Condition, found: [Alert]) -> [List<Cell>] {
   found.filter(alert => alert.condition == condition).map(alert => alert.evidence)
 }
 
+spec fn is_fair(alert: Alert, made: [state.Call]) -> Bool {
+  sign = alert.condition.sign
+  alert.evidence.size >= alert.condition.length and every cell in alert.evidence {
+    call_rule.is_bad(sign, cell)
+      and not any call in made { call_rule.tells_of(call, sign, cell.date, cell.slot) }
+  }
+}
+
+spec fn are_from(diary: [Day], cells: [Cell]) -> Bool {
+  every cell in cells {
+    any day in diary { day.cells.has(cell) }
+  }
+}
+
 fn under_each(chosen: [Condition], diary: [Day], made: [state.Call], today: Date) -> List<Alert> {
   proved require every j in 0..chosen.size { not chosen[..j].has(chosen[j]) }
   claim every condition in chosen {
@@ -60,10 +80,12 @@ fn under_each(chosen: [Condition], diary: [Day], made: [state.Call], today: Date
   }
 
   claim every alert in result { chosen.has(alert.condition) }
+  claim every alert in result { is_fair(alert, made) and are_from(diary, alert.evidence) }
 
   var found = List<Alert>()
   for at, condition in chosen {
     invariant every alert in found { chosen[..at].has(alert.condition) }
+    invariant every alert in found { is_fair(alert, made) and are_from(diary, alert.evidence) }
     invariant every done in chosen[..at] {
       call_rule.are_all_due(done, diary, made, today, listed_under(done, found))
     }
@@ -90,7 +112,16 @@ fn told_about(sign: Sign, made: [state.Call]) -> Told {
 }
 
 fn under(condition: Condition, diary: [Day], told: Told, today: Date) -> List<Alert> {
-  claim every alert in result { alert.condition == condition }
+  claim every alert in result {
+    alert.condition == condition and are_from(diary, alert.evidence)
+  }
+
+  claim every made: List<state.Call> {
+    if is_all_told(told, condition.sign, made) {
+      every alert in result { is_fair(alert, made) }
+    }
+  }
+
   claim every made: List<state.Call> {
     if is_all_told(told, condition.sign, made) {
       call_rule.are_all_due(condition, diary, made, today, result.map(alert => alert.evidence))
@@ -111,6 +142,7 @@ fn under(condition: Condition, diary: [Day], told: Told, today: Date) -> List<Al
 // A step is what a condition counts: one meal, one playtime, or all of a day's playtimes.
 fn steps_of(sign: Sign, diary: [Day]) -> List<List<Cell>> {
   claim result == call_rule.steps_of(sign, diary)
+  claim every step in result { are_from(diary, step) }
 
   by_day = diary.map(day => day.cells.filter(cell => cell.slot.kind == watched(sign)))
   prove identical(
@@ -159,6 +191,13 @@ table is_bad(sign: Sign, outcome: Outcome) -> Bool {
 fn bad_entries(steps: [List<Cell>], marks: [Mark]) -> List<Cell> {
   require steps.size == marks.size
   claim result == call_rule.entries_behind(steps, marks)
+  claim every cell in result {
+    cell.entry is not none and any i, step in steps { marks[i] is :bad and step.has(cell) }
+  }
+
+  claim if every i, step in steps { marks[i] != :bad or step.any(cell => cell.entry is not none) } {
+    result.size >= marks.count(mark => mark == :bad)
+  }
 
   var found = List<Cell>()
   for i, step in steps {

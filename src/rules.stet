@@ -105,7 +105,9 @@ pub State is saved_state.Stored {
       stored.read(reader) is some(call) and not before.is_repeat(stay_id, reader, call)
     })
 
-    tx.guard_rule("nobody is called twice about one entry under one condition", told_once)
+    kept_once =
+      tx.keeps_rule("nobody is called twice about one entry under one condition", told_once)
+    proved require kept_once
 
     none_left_due = stays.all_changes(before.stays, (id, _, now) => {
       stay = now else return true
@@ -176,6 +178,12 @@ fn State.is_due(self, stay_id: Str, reader: Reader, today: Date, call: Call) -> 
 
 // This doesn't ask alerts.stet, so it would catch a mistake there.
 fn State.is_repeat(self, stay_id: Str, reader: Reader, call: Call) -> Bool {
+  claim result == any earlier in @calls_about(stay_id, reader) {
+    any cell in call.evidence {
+      call_rule.tells_of(earlier, call.condition.sign, cell.date, cell.slot)
+    }
+  }
+
   @calls_about(stay_id, reader).any(earlier => {
     earlier.outcome.settles and earlier.is_about(call.condition.sign, call.evidence)
   })

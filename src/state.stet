@@ -14,6 +14,7 @@ import ../share/conditions { Condition, Conditions, Sign }
 import ../share/plan { Plan, Status }
 import ../share/profile { Note, Profile }
 import ./alerts
+import ./call_rule
 import ./roles { Role }
 
 // A form shows the message that follows each `where`.
