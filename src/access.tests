@@ -1,16 +1,17 @@
 import calls { Edit, Seen }
 import server/access_test { Customer }
-import server/scenarios { anonymous }
+import server/scenarios { Reply, TestClient, anonymous }
 import server/two_worlds
 import ../share/conditions { Conditions }
 import ./account { joined, signed_in }
-import ./desk { checked_in, stay_of }
+import ./desk { Boarder, checked_in, stay_of }
 import ./entries { correct, tick_off }
 import ./main { play }
 import ./people { invited }
 import ./pets
 import ./phone_calls { first_call }
 import ./stays { booked, in_march }
+import ./diary
 
 // This fails if a user can see or change what's another's, or use what's only for staff. It finds
 // each export by itself.
@@ -55,6 +56,50 @@ test "another owner can't tell what a pet's conditions are" with scenarios {
     )
 
     _ = bo.post_call(Server.pets.set_conditions(biscuit.pet_id, Edit.of(anxious, relaxed)))
+    _ = bo.post_call(Server.desk.check_out(Seen.of(stay)))
+    _ = bo.post_call(Server.stays.cancel(Seen.of(stay)))
+    _ = bo.post_call(logging)
+  })
+}
+
+// Each is one thing that staff write about Biscuit, in the first world only. Some of them start,
+// end or settle a call.
+type Secret = entry | correction | clearing | note | unanswered_call | settled_call
+
+fn write_secret(secret: Secret, staff: TestClient, pet: Boarder) -> Reply {
+  [breakfast, .., dinner] = staff.send(Server.diary.of_stay(pet.stay_id)).days[0].entries else never
+  match secret {
+    :entry => staff.post_call(Server.entries.record(pet.stay_id, Seen.of(dinner.tick), :threw_up))
+    :correction =>
+      staff.post_call(Server.entries.record(pet.stay_id, Seen.of(breakfast.tick), :ate_all))
+    :clearing => staff.post_call(Server.entries.clear(pet.stay_id, Seen.of(breakfast)))
+    :note =>
+      staff.post_call(Server.entries.set_note(pet.stay_id, breakfast.tick, Edit.of("", "Limping.")))
+    :unanswered_call => staff.post_call(first_call(staff, :no_answer))
+    :settled_call => staff.post_call(first_call(staff, :spoke, note: "Ann will ring the vet."))
+  }
+}
+
+// Bo's Moss has the same conditions and the same breakfast, so a mix-up would show in its diary.
+test "another owner can't tell what's written about a pet, or whether its owner was called"
+    with scenarios {
+  set_time_limit(10m)
+  secret: Secret = each(Secret.all)
+  two_worlds.run(play, worlds => {
+    (ann, bo, admin) = (joined("ann"), joined("bo"), signed_in("admin"))
+    chosen = Conditions { refused_meals: 1, sick_meals: 1 }
+    (biscuit, moss) =
+      (checked_in(ann, admin, "Biscuit", chosen), checked_in(bo, admin, "Moss", chosen))
+    for pet in [biscuit, moss] { tick_off(admin, pet, 1, :breakfast, :refused) }
+    (logging, stay) = (first_call(admin), stay_of(ann, biscuit.pet_id))
+    _ = worlds.secretly(
+      owner: ann,
+      outsiders: [copy bo, anonymous()],
+      () => write_secret(secret, admin, biscuit),
+    )
+
+    _ = bo.post_call(Server.diary.of_stay(moss.stay_id))
+    _ = bo.post_call(Server.diary.of_stay(biscuit.stay_id))
     _ = bo.post_call(Server.desk.check_out(Seen.of(stay)))
     _ = bo.post_call(Server.stays.cancel(Seen.of(stay)))
     _ = bo.post_call(logging)
