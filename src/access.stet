@@ -51,7 +51,14 @@ pub fn pet_to_change(db: State, user: User, id: Str) -> Pet {
 }
 
 pub fn own_pets(db: State, user: User) -> List<Pet> {
-  db.pets.all_with_key(it => it.owner, user.id).keys().map(id => pet(db, user, id))
+  own_pet_ids(db, user).map(id => pet(db, user, id))
+}
+
+pub fn own_pet_ids(db: State, user: User) -> List<Text> {
+  claim every id: Text { result.has(id) == (db.pets.row(id)?.owner == user.id) }
+  claim result.strictly_sorted((a, b) => a < b)
+
+  db.pets.all_with_key(it => it.owner, user.id).keys()
 }
 
 pub fn all_pets(db: State, staff: Staff) -> List<Pet> {

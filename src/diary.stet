@@ -31,11 +31,19 @@ export query of_stay(user: User, db: State, now: Now, id: Text) -> Diary {
     pet: pets.details(db, user, stay.pet),
     stay: stays.summary(id, stay.saved),
     today,
-    days: days.so_far(db, id, stay.saved, today).map(day => DiaryDay {
-      date: day.date,
-      entries: day.cells.map(cell => entries.shown(db, cell)),
-    }),
-    calls: db.calls_about(id, stay.pet.reader).map(call => phone_calls.logged(db, id, call)),
+    days: diary_days(db, stay, today),
+    calls: logged_calls(db, stay),
     due: stay.pet.conditions.chosen().filter(it => waiting.any(alert => alert.condition == it)),
   }
+}
+
+fn diary_days(db: State, stay: access.Stay, today: Date) -> List<DiaryDay> {
+  days.so_far(db, stay.id, stay.saved, today).map(day => DiaryDay {
+    date: day.date,
+    entries: day.cells.map(cell => entries.shown(db, cell)),
+  })
+}
+
+fn logged_calls(db: State, stay: access.Stay) -> List<LoggedCall> {
+  db.calls_about(stay.id, stay.pet.reader).map(call => phone_calls.logged(db, stay.id, call))
 }
