@@ -106,6 +106,12 @@ pub fn current_stay(db: State, staff: Staff, id: Str) -> Stay {
 
 // These are in the order of the pets' names.
 pub fn current_stays(db: State, staff: Staff) -> List<Stay> {
+  claim if succeeds {
+    every id: Text {
+      result.any(it => it.id == id) == (db.stays.row(id)?.status == :staying)
+    }
+  }
+
   var found = db.stays.all_by(it => it.staying).keys().map(id => stay(db, User.of_staff(staff), id))
   found.sort_by(it => unicode.name_key(it.pet.profile.name))
   found

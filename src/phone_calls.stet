@@ -1,5 +1,6 @@
 // The calls that are due, and the log of those that were made.
 import calls { Seen }
+import time { Date }
 import server/backend { Now, Staff, Tx }
 import server/private_rows { Private }
 import ../share/call_outcome { CallOutcome }
@@ -28,11 +29,14 @@ pub data DueCall {
 
 // Those that nobody has tried come first, in the order that their runs began.
 export query due(staff: Staff, db: State, now: Now) -> List<DueCall> {
-  today = db.today(now)
-  var found = access.current_stays(db, staff).flat_map(stay => {
-    alerts.of_stay(db, stay.id, stay.pet.reader, today).map(alert => due_call(db, stay, alert))
-  })
+  claim if succeeds
+      and db.today(now) returns date
+      and access.current_stays(db, staff) returns here {
+    is_permutation(result, here.flat_map(stay => due_for(db, stay, date)))
+  }
 
+  today = db.today(now)
+  var found = access.current_stays(db, staff).flat_map(stay => due_for(db, stay, today))
   found.sort_by(call => {
     first = call.reason.evidence[0].tick
     (not call.attempts.is_empty(), first.date, first.slot.order)
@@ -41,7 +45,25 @@ export query due(staff: Staff, db: State, now: Now) -> List<DueCall> {
   found
 }
 
+fn due_for(db: State, stay: access.Stay, today: Date) -> List<DueCall> {
+  spec found = alerts.of_stay(db, stay.id, stay.pet.reader, today)
+  claim result.size == found.size
+    and every i, call in result { shows(call.reason, stay.id, found[i]) }
+
+  alerts.of_stay(db, stay.id, stay.pet.reader, today).map(alert => due_call(db, stay, alert))
+}
+
+// Whether staff are shown the alert's own condition, and each of its entries as it was ticked.
+spec fn shows(shown: Reason, stay_id: Str, alert: Alert) -> Bool {
+  shown.stay_id == stay_id
+    and shown.condition == alert.condition
+    and shown.evidence.map(it => (it.tick.date, it.tick.slot, it.tick.outcome))
+      == alert.evidence.map(cell => (cell.date, cell.slot, cell.entry?.outcome))
+}
+
 fn due_call(db: State, stay: access.Stay, alert: Alert) -> DueCall {
+  claim shows(result.reason, stay.id, alert)
+
   attempts = db.calls_about(stay.id, stay.pet.reader)
     .filter(call => { call.is_about(alert.condition.sign, alert.evidence) })
 
