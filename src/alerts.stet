@@ -55,7 +55,7 @@ pub fn of_stay(db: State, stay_id: Str, reader: Reader, today: Date) -> List<Ale
 }
 
 // The entries behind each of this condition's calls.
-spec fn listed_under(condition: Condition, found: [Alert]) -> [List<Cell>] {
+pub spec fn listed_under(condition: Condition, found: [Alert]) -> [List<Cell>] {
   found.filter(alert => alert.condition == condition).map(alert => alert.evidence)
 }
 

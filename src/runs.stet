@@ -13,7 +13,7 @@ spec fn is_unbroken(marks: [Mark], from: Int, to: Int) -> Bool {
 }
 
 // A call is due for a whole run that has enough bad marks, and none that the owner knows of.
-spec fn is_due(marks: [Mark], needed: Int, run: Run) -> Bool {
+pub spec fn is_due(marks: [Mark], needed: Int, run: Run) -> Bool {
   is_unbroken(marks, run.from, run.to)
     and (run.from == 0 or marks[run.from - 1] == :good)
     and (run.to == marks.size or marks[run.to] == :good)
@@ -23,7 +23,8 @@ spec fn is_due(marks: [Mark], needed: Int, run: Run) -> Bool {
 
 // `found` has every run for which a call is due, once each and oldest first, and no other.
 pub spec fn are_all_due(marks: [Mark], needed: Int, found: [Run]) -> Bool {
-  (every run in found { is_due(marks, needed, run) })
+  marks.size <= 1 << 56  // so that a Run can name any position
+    and (every run in found { is_due(marks, needed, run) })
     and (every run: Run { not is_due(marks, needed, run) or found.has(run) })
     and (every j in 0..found.size {
       every i in 0..j { found[i].to < found[j].from }
@@ -86,5 +87,24 @@ pub proof fn nobody_is_left_in_the_dark(marks: [Mark], needed: Int, from: Size, 
     nobody_is_left_in_the_dark(marks, needed, from - 1, to)
   } else if to < marks.size and marks[to] != :good {
     nobody_is_left_in_the_dark(marks, needed, from, to + 1)
+  }
+}
+
+// The same for an owner who has been told nothing, as a step for other proofs.
+pub proof fn is_in_a_due_run(marks: [Mark], needed: Int, from: Size, to: Size) {
+  require is_unbroken(marks, from, to) and marks[from..to].count(mark => mark == :bad) >= needed
+  require not marks.has(:told) and marks.size <= 1 << 56
+  claim any run: Run {
+    is_due(marks, needed, run) and run.from <= from and to <= run.to
+  }
+
+  decreases marks.size - (to - from)
+
+  if from > 0 and marks[from - 1] != :good {
+    is_in_a_due_run(marks, needed, from - 1, to)
+  } else if to < marks.size and marks[to] != :good {
+    is_in_a_due_run(marks, needed, from, to + 1)
+  } else {
+    prove is_due(marks, needed, Run { from, to })
   }
 }
