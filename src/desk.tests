@@ -1,4 +1,5 @@
 import calls { Edit }
+import tasks
 import test_tabs { css }
 import server/scenarios { TestClient, wait }
 import ../share/conditions { Conditions }
@@ -139,6 +140,28 @@ test "a pet is checked in for only one stay at a time" {
     next = booked(ann, checked_in(ann, sam, "Biscuit").pet_id, in_march(20, 22))
     expect sam.send(Server.desk.check_in(Seen.of(next))) fails e
       and e.message == "Biscuit is already checked in."
+  })
+}
+
+test "of an early check-in and a booking for those days, made at once, just one is saved" {
+  play(() => {
+    (ann, sam) = (joined("ann"), signed_in("admin"))
+    pet_id = add_pet(ann, "Biscuit")
+    stay = booked(ann, pet_id, in_march(6, 9))
+    simulate(only: [], () => {
+      replies = tasks.map_index(2, i => if i == 0 {
+        sam.post_call(Server.desk.check_in(Seen.of(stay)))
+      } else {
+        ann.post_call(Server.stays.book(pet_id, in_march(3, 5)))
+      })
+
+      saved = ann.send(Server.pets.one(pet_id)).stays.map(it => it.plan)
+      if replies[0].status() == 200 {
+        expect replies[1].contains("already has a stay") and saved == [in_march(1, 9)]
+      } else {
+        expect replies[0].contains("would overlap") and saved == [in_march(3, 5), in_march(6, 9)]
+      }
+    })
   })
 }
 
