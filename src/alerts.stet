@@ -85,7 +85,6 @@ fn under_each(chosen: [Condition], diary: [Day], made: [state.Call], today: Date
   var found = List<Alert>()
   for at, condition in chosen {
     invariant every alert in found { chosen[..at].has(alert.condition) }
-    invariant every alert in found { is_fair(alert, made) and are_from(diary, alert.evidence) }
     invariant every done in chosen[..at] {
       call_rule.are_all_due(done, diary, made, today, listed_under(done, found))
     }

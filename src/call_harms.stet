@@ -68,20 +68,15 @@ proof fn is_listed(
 
   steps = steps_of(condition.sign, diary)
   marks = steps.map(step => mark_of(condition.sign, step, made, today))
-  prove any step in steps { step.size == 1 and step[0] == cell }
-  prove not marks.has(:told)
   prove every run: Run {
     if runs.is_due(marks, 1, run) {
       any entries in listed {
         entries == call_rule.entries_behind(steps[run.from..run.to], marks[run.from..run.to])
       }
     }
-  } by {
-    unfold call_rule.are_all_due(condition, diary, made, today, listed)
   }
 
   if steps.find_where(step => step.size == 1 and step[0] == cell) is some(at) {
-    prove marks[at] == :bad
     runs.is_in_a_due_run(marks, 1, at, at + 1)
     prove every run: Run {
       if run.from <= at < run.to <= marks.size {

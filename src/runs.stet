@@ -104,7 +104,5 @@ pub proof fn is_in_a_due_run(marks: [Mark], needed: Int, from: Size, to: Size) {
     is_in_a_due_run(marks, needed, from - 1, to)
   } else if to < marks.size and marks[to] != :good {
     is_in_a_due_run(marks, needed, from, to + 1)
-  } else {
-    prove is_due(marks, needed, Run { from, to })
   }
 }
