@@ -11,20 +11,27 @@ NOTES.md has the rules, and the questions that the brief leaves open. To check t
 
 | Rule | How it's held |
 |-|-|
-| Each unbroken run that's long enough calls for exactly one call, until the owner has been told. A missing entry neither extends a run nor ends it | Proved for any series of good, bad, told and missing marks, and so is that a meal, playtime or day with no entry is marked as missing. The rest of turning entries and earlier calls into marks is only tested, as is picking the entries to show |
-| Once an owner has been told of an entry, no further call about it is logged under that condition | Checked on every write, and tested |
-| Only staff log a call, as themselves, and only one that was found due. No pet is checked out while one is found due | Proved for every mutation. Finding them is the first row's job |
+| Each unbroken run that's long enough calls for exactly one call under each condition, until the owner has been told. A missing entry neither extends a run nor ends it | Proved from the saved conditions, entries and calls, for every kind of condition and meal plan. So is which entries are behind each call. It's also tested against a plain model, on drawn stays in which entries are ticked in any order, corrected and cleared |
+| A call is only about entries that are saved, are bad under its condition, and that the owner hasn't been told of under it | Proved. So is that no mutation logs a further call about an entry that they've been told of under that condition |
+| If an owner wants a call about a single bad meal or playtime, and hasn't had one under that condition, every such entry is behind a call that's due | Proved, as a check on the first row |
+| The staff's list has each call that's due for each pet that's staying, with its condition and how each entry went | Proved. Its order, names, phone numbers, notes, counts and earlier attempts are only tested, as is what the diary shows |
+| Only staff log a call, as themselves, and only one that's due. No pet is checked out while one is due | Proved for every mutation |
 | A logged call is never changed or removed | Proved for every mutation |
 | Only its owner can change a pet or its conditions | Proved for every mutation |
-| Only staff write entries, as themselves, during a stay, and add none for a day that hasn't come | Proved for every mutation. Working out the kennel's date is only tested |
+| Only staff write entries, as themselves, during a stay, and add none for a day that hasn't come. Each is about a playtime or a booked meal, from the day that the pet arrived | Proved for every mutation |
 | Owners change no stays but their own bookings, and a stay that has begun is never removed | Proved for every mutation |
-| Other owners can't see a pet's conditions or diary | It's proved that asking for a pet or a stay succeeds just for its owner and staff, and the compiler checks that no query opens a pet or a call in another way. That no reply leaks them, or a stay or an entry, is only tested |
+| A pet is checked in for only one stay at a time | Proved for every mutation. A unique index also checks it on every write |
+| A pet's bookings and its current stay don't overlap | Proved for every mutation, including checking in. It doesn't cover a stay that's over |
+| A pet that has a stay isn't removed, and only staff set someone else's name | Checked on every write, and tested |
+| Other owners learn nothing of a pet's conditions or profile | It's proved that changing them makes no difference to any reply or refusal that another owner gets about pets, stays or diaries, or to what their own changes save. That covers the exports that src/privacy.stet lists. A test tries all the others, apart from setting a password by a link |
+| Other owners can't see a pet's diary | It's proved that asking for a pet or a stay succeeds just for its owner and staff, and the compiler checks that no query opens a pet or a call in another way. That their replies don't depend on its entries, notes or logged calls is only tested, as is that none shows its stays |
 
-Booking dates, people acting at once, lost replies, restarts and everything on the page are only tested. The proofs assume that Stet's store works as it says.
+Working out the kennel's date, that a valid request is accepted and saves what was asked for, refusing dates in the past, signing in and roles, people acting at once, lost replies, restarts and everything on the page are only tested. The proofs assume that Stet's store works as it says, and say nothing of a request that panics, or of how long a reply takes. One that's for every mutation doesn't cover rows that were saved before its rule was added.
 
 ## The code
 - src/runs.stet is the main rule, and src/alerts.stet applies it to a stay. A due call is never saved, but is worked out from the entries each time, so a correction takes effect at once.
-- src/state.stet has what's saved, src/rules.stet what every change has to follow, and src/access.stet who may see what.
+- src/call_rule.stet states what alerts.stet is proved to do, src/call_harms.stet checks that statement from the owner's side, and src/wall_chart.tests is the plain model.
+- src/state.stet has what's saved, src/rules.stet what every change has to follow, and src/access.stet who may see what. src/privacy.stet proves that conditions stay secret.
 - site/ is the page, and share/ has the types that both sides use.
 - src/sample_week.tests fills a kennel, for screenshots with `stet eval src/main.stet`.
 
