@@ -171,6 +171,21 @@ test "a call about an entry that was a mistake doesn't cover a real run" {
   })
 }
 
+test "a call about a mistaken entry doesn't cover real trouble at that same meal" {
+  play(() => {
+    scene = Scene(Conditions { sick_meals: 1 })
+    scene.feed(3, [:threw_up])
+    scene.call()
+    correct(scene.sam, scene.biscuit, 3, :breakfast, each(none, some(Outcome.ate_all)))
+    correct(scene.sam, scene.biscuit, 3, :breakfast, :threw_up)
+    scene.feed(3, [none, :threw_up, :threw_up, :threw_up])
+    expect scene.due_runs() == [4]
+    expect scene.sam.send(Server.phone_calls.due())[0].attempts.is_empty()
+    scene.call()
+    expect scene.due_runs().is_empty()
+  })
+}
+
 test "a time zone that turns the date back hides no call" {
   play(() => {
     scene = Scene(Conditions { refused_meals: 2 })
