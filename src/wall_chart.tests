@@ -54,6 +54,20 @@ pub fn Chart.apply(edit self, event: Event) {
     :log(call, _) => @circled += call.places.map(place => (call.sign, place))
     :midnight => @today += 1
   }
+
+  // A circle is rubbed out along with the trouble that it was drawn around.
+  @circled = @circled.filter(((sign, place)) => @shows_trouble(sign, place))
+  @unanswered = @unanswered.filter(((sign, place)) => @shows_trouble(sign, place))
+}
+
+fn Chart.shows_trouble(self, sign: Sign, place: Place) -> Bool {
+  @ticks.get(place) is some(outcome) and match sign {
+    :refused_meals => outcome is :refused
+    :poor_meals => outcome is :ate_some | :refused | :threw_up
+    :sick_meals => outcome is :threw_up
+    :days_without_play => outcome is :no_play | :distressed
+    :upset_playtimes => outcome is :distressed
+  }
 }
 
 pub fn Chart.due(self) -> List<ChartCall> {
@@ -61,11 +75,11 @@ pub fn Chart.due(self) -> List<ChartCall> {
     @conditions
   each_meal = @mealtimes().map(slot => List.filled(1, slot))
   each_playtime = playtimes.map(slot => List.filled(1, slot))
-  @read_along(:refused_meals, refused_meals, each_meal, [:refused])
-    + @read_along(:poor_meals, poor_meals, each_meal, [:ate_some, :refused, :threw_up])
-    + @read_along(:sick_meals, sick_meals, each_meal, [:threw_up])
-    + @read_along(:days_without_play, days_without_play, [playtimes], [:no_play, :distressed])
-    + @read_along(:upset_playtimes, upset_playtimes, each_playtime, [:distressed])
+  @read_along(:refused_meals, refused_meals, each_meal)
+    + @read_along(:poor_meals, poor_meals, each_meal)
+    + @read_along(:sick_meals, sick_meals, each_meal)
+    + @read_along(:days_without_play, days_without_play, [playtimes])
+    + @read_along(:upset_playtimes, upset_playtimes, each_playtime)
 }
 
 // The same calls, in the order of the staff's list.
@@ -77,13 +91,7 @@ pub fn Chart.listed(self) -> List<ChartCall> {
 }
 
 // Keeps a tally from the first day on. Each of a day's `groups` of boxes counts as one.
-fn Chart.read_along(
-  self,
-  sign: Sign,
-  wanted: Int?,
-  groups: [List<Slot>],
-  bad: [Outcome],
-) -> List<ChartCall> {
+fn Chart.read_along(self, sign: Sign, wanted: Int?, groups: [List<Slot>]) -> List<ChartCall> {
   needed = wanted else return []
   var tallies = List<ChartCall>(), tally = ChartCall { sign }, blanks = 0
   for day in 1..=@today {
@@ -93,7 +101,7 @@ fn Chart.read_along(
         and day == @today
         and not @ticks.has(Place { day, slot: :afternoon_play })
       is_circled = ticked.any(place => @circled.has((sign, place)))
-      if ticked.any(place => not bad.has(@ticks.get(place) else never)) {
+      if ticked.any(place => not @shows_trouble(sign, place)) {
         tallies.push(ChartCall { ..tally, has_ended: true })
         tally = ChartCall { sign }
       } else if ticked.is_empty() or (may_yet_play and not is_circled) {
