@@ -7,7 +7,7 @@ The brief doesn't settle these. Each says what the app does today.
 - **Can conditions change during a stay?** Yes, and they apply at once to the whole of that stay. A pet has one condition of each kind, so changing its number, or switching it off and on, doesn't bring a second call for the same run.
 - **Is it a day without play if only one of its two playtimes was ticked?** Yes, if the pet didn't play in that one. It counts once the afternoon is ticked or the day is over, so a quiet morning alone never brings a call.
 - **What if every entry that a call was about is later cleared or corrected?** That call then covers nothing, and a new run brings a new call. An extra call seemed safer than a missed one. That goes for a day without play too, even if its other playtime was filled in after the call.
-- **What if such an entry is then ticked as bad again?** It's the same meal or playtime, so the earlier call covers it again. So does a correction from one bad outcome to another that the condition counts.
+- **What if such an entry is then ticked as bad again?** It's new trouble, which the earlier call doesn't cover. So taking back all of a call's entries by accident, and putting them in again, brings a second call. A correction from one bad outcome to another that the condition counts doesn't.
 - **What if a pet arrives early or late, or stays on, into another of its bookings?** Check-in is refused until staff move or cancel the other booking, or check in for that one. Check-out is never refused for this, so a stay that's over can overlap a booking.
 
 ## Rules that always hold

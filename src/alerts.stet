@@ -2,12 +2,12 @@
 // playtime or day counts as, and runs.stet then decides which calls are due.
 import time { Date }
 import server/private_rows { Reader }
-import ../share/care { Outcome, Slot }
+import ../share/care { Outcome }
 import ../share/conditions { Condition, Sign }
 import ./call_rule
 import ./days { Day }
 import ./runs { Mark }
-import ./state { Cell, State }
+import ./state { Cell, Incident, State }
 
 // A call that's due.
 pub data Alert {
@@ -18,8 +18,8 @@ pub data Alert {
   has_ended: Bool,
 }
 
-// The entries that the owner has been called about, under one condition.
-type Told = Set<(Date, Slot)>
+// The incidents that the owner has been called about, under one condition.
+type Told = Set<Incident>
 
 // The calls that are due for a stay. `reader` has to be for the pet's owner. Nothing is saved about
 // a call until it's logged, so the answer always follows the entries as they are now.
@@ -61,10 +61,9 @@ pub spec fn listed_under(condition: Condition, found: [Alert]) -> [List<Cell>] {
 
 spec fn is_fair(alert: Alert, made: [state.Call]) -> Bool {
   sign = alert.condition.sign
-  alert.evidence.size >= alert.condition.length and every cell in alert.evidence {
-    call_rule.is_bad(sign, cell)
-      and not any call in made { call_rule.tells_of(call, sign, cell.date, cell.slot) }
-  }
+  alert.evidence.size >= alert.condition.length
+    and (every cell in alert.evidence { call_rule.is_bad(sign, cell) })
+    and not call_rule.has_old_news(made, sign, alert.evidence)
 }
 
 spec fn are_from(diary: [Day], cells: [Cell]) -> Bool {
@@ -96,10 +95,8 @@ fn under_each(chosen: [Condition], diary: [Day], made: [state.Call], today: Date
 }
 
 spec fn is_all_told(told: Told, sign: Sign, made: [state.Call]) -> Bool {
-  every date: Date {
-    every slot: Slot {
-      told.has((date, slot)) == any call in made { call_rule.tells_of(call, sign, date, slot) }
-    }
+  every incident: Incident {
+    told.has(incident) == any call in made { call_rule.tells_of(call, sign, incident) }
   }
 }
 
@@ -107,7 +104,7 @@ fn told_about(sign: Sign, made: [state.Call]) -> Told {
   claim is_all_told(result, sign, made)
 
   settled = made.filter(call => call.condition.sign == sign and call.outcome.settles)
-  Set.of(settled.flat_map(call => call.evidence.map(cell => (cell.date, cell.slot))))
+  Set.of(settled.flat_map(call => call.evidence.map(cell => cell.incident(sign))))
 }
 
 fn under(condition: Condition, diary: [Day], told: Told, today: Date) -> List<Alert> {
@@ -170,7 +167,7 @@ fn mark(sign: Sign, step: [Cell], told: Told, today: Date) -> Mark {
     return :good
   }
 
-  if step.any(cell => cell.entry is not none and told.has((cell.date, cell.slot))) { return :told }
+  if step.any(cell => cell.entry is not none and told.has(cell.incident(sign))) { return :told }
 
   // After a quiet morning, the pet may still play this afternoon.
   if step.last() is some(last) and last.entry is none and last.date >= today { return :missing }
@@ -178,7 +175,7 @@ fn mark(sign: Sign, step: [Cell], told: Told, today: Date) -> Mark {
   :bad
 }
 
-table is_bad(sign: Sign, outcome: Outcome) -> Bool {
+pub table is_bad(sign: Sign, outcome: Outcome) -> Bool {
   :refused_meals     | :refused                           => true
   :poor_meals        | :ate_some or :refused or :threw_up => true
   :sick_meals        | :threw_up                          => true

@@ -1,8 +1,10 @@
 import random
 import server/private_rows { Private }
+import ../share/care { Slot }
 import ../share/conditions { Conditions }
 import ../share/plan { Meals, Plan }
 import ../share/profile { Profile }
+import ./entries
 import ./kennel { march }
 import ./state { Entry }
 import ./stays { in_march }
@@ -73,7 +75,7 @@ test "this morning isn't among the entries behind a call about yesterday" {
 
 test "a quiet morning that the owner was told about settles its run before the day is over" {
   diary = playtimes([:no_play, :no_play, :no_play, none])
-  told: Told = Set.of([(march(2), Slot.morning_play)])
+  told: Told = Set.of([diary[1].cells[0].incident(:days_without_play)])
   expect under(Condition { sign: :days_without_play, length: 1 }, diary, told, march(2)).is_empty()
 }
 
@@ -105,7 +107,9 @@ test "whenever staff get round to the calls, they make one for each long run" (
     expect calls_made + due.size == long_runs
     if not makes_calls { continue }
     calls_made += due.size
-    for cell in due.flat_map(alert => copy alert.evidence) { _ = told.add((cell.date, cell.slot)) }
+    for cell in due.flat_map(alert => copy alert.evidence) {
+      _ = told.add(cell.incident(condition.sign))
+    }
   }
 }
 
@@ -143,11 +147,10 @@ test "the calls agree with a chart, in whatever order things are ticked, changed
   for turn in 0..150 {
     event = chart.draw_event(edit rng)
     match event {
-      :tick(place, outcome) => db.entries.put(("stay", march(place.day), place.slot.order), Entry {
-        outcome,
-        note: "",
-        staff_id: "sam",
-      })
+      :tick(place, outcome) => {
+        key: (Text, Date, Int) = ("stay", march(place.day), place.slot.order)
+        db.entries.put(key, entries.ticked(db.entries.get(key), outcome, "sam", "{turn}"))
+      }
       :clear(place) => db.entries.remove(("stay", march(place.day), place.slot.order))
       :choose(chosen) => choose(edit db, chosen)
       :log(about, outcome) => {

@@ -8,7 +8,7 @@ import ../share/conditions { Condition, Conditions, Sign }
 import ../share/plan { Meals }
 import ./days { Day }
 import ./runs { Mark, Run }
-import ./state { Call, Cell, State }
+import ./state { Call, Cell, Incident, State }
 
 pub spec fn asks_for(chosen: Conditions, condition: Condition) -> Bool {
   some(condition.length) == match condition.sign {
@@ -69,18 +69,24 @@ pub spec fn is_good(sign: Sign, cell: Cell) -> Bool {
   cell.entry is not none and not is_bad(sign, cell)
 }
 
-// Whether this call let the owner know of that meal or playtime, under this sign.
-pub spec fn tells_of(call: Call, sign: Sign, date: Date, slot: Slot) -> Bool {
+// Whether this call let the owner know of that incident, under this sign.
+pub spec fn tells_of(call: Call, sign: Sign, incident: Incident) -> Bool {
   call.outcome != :no_answer
     and call.condition.sign == sign
-    and any cell in call.evidence { cell.date == date and cell.slot == slot }
+    and any cell in call.evidence { cell.incident(sign) == incident }
+}
+
+pub spec fn has_old_news(made: [Call], sign: Sign, cells: [Cell]) -> Bool {
+  any call in made {
+    any cell in cells { tells_of(call, sign, cell.incident(sign)) }
+  }
 }
 
 pub spec fn mark_of(sign: Sign, step: [Cell], made: [Call], today: Date) -> Mark {
   if any cell in step { is_good(sign, cell) } { return :good }
   if not any cell in step { is_bad(sign, cell) } { return :missing }
   is_told = any cell in step {
-    is_bad(sign, cell) and any call in made { tells_of(call, sign, cell.date, cell.slot) }
+    is_bad(sign, cell) and any call in made { tells_of(call, sign, cell.incident(sign)) }
   }
 
   if is_told { return :told }

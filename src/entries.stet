@@ -3,9 +3,11 @@ import calls { Edit, Seen }
 import time { Date }
 import server/backend { Now, Staff, Tx }
 import ../share/care { Outcome, Slot }
+import ../share/conditions { Sign }
 import ../share/profile { Note }
 import ./access
 import ./account
+import ./alerts
 import ./days
 import ./desk { Guest }
 import ./state { Entry, State }
@@ -73,8 +75,21 @@ export mutation record(
     Tick { date, slot, outcome: saved?.outcome },
     message: "Someone else has just changed that entry. Have a look, and tick it again if it's wrong.",
   )
-  entry = Entry { outcome, note: saved?.note else "", staff_id: tx.user_id }
-  db.entries.put((stay_id, date, slot.order), entry)
+  new_id = tx.new_id()
+  db.entries.put((stay_id, date, slot.order), ticked(saved, outcome, tx.user_id, new_id))
+}
+
+// Under a sign that the entry was already bad under, it's still the same incident.
+pub fn ticked(saved: Entry?, outcome: Outcome, staff_id: Str, new_id: Str) -> Entry {
+  incident_ids = Sign.all.filter(sign => alerts.is_bad(sign, outcome)).map(sign => {
+    if saved is some(entry) and alerts.is_bad(sign, entry.outcome) {
+      (sign, entry.incident_id(sign))
+    } else {
+      (sign, Text(new_id))
+    }
+  })
+
+  Entry { outcome, note: saved?.note else "", staff_id, incident_ids }
 }
 
 // Makes an entry missing again, as when it was ticked for the wrong pet.

@@ -85,6 +85,27 @@ pub State is saved_state.Stored {
     kept_fit = tx.keeps_rule("an entry is about one of its stay's meals or playtimes", entries_fit)
     proved require kept_fit
 
+    // Otherwise a note or a correction could bring a second call.
+    incidents_last = entries.all_changes(before.entries, (_, was, now) => {
+      (some(earlier), some(later)) = (was, now) else return true
+      Sign.all.all(sign => {
+        not (is_bad(sign, was) and is_bad(sign, now))
+          or later.incident_id(sign) == earlier.incident_id(sign)
+      })
+    })
+
+    kept_incidents = tx.keeps_rule("an entry that stays bad is the same incident", incidents_last)
+    proved require kept_incidents
+
+    trouble_is_news = entries.all_changes(before.entries, (key, was, now) => {
+      entry = now else return true
+      Sign.all.all(sign => {
+        is_bad(sign, was) or not is_bad(sign, now) or not before.has_call_about(key, entry, sign)
+      })
+    })
+
+    tx.guard_rule("no earlier call covers an entry that has just turned bad", trouble_is_news)
+
     log_is_fixed = calls.all_old_rows(before.calls, _ => false)
     kept_log = tx.keeps_rule("a logged call is never changed or removed", log_is_fixed)
     proved require kept_log
@@ -106,7 +127,7 @@ pub State is saved_state.Stored {
     })
 
     kept_once =
-      tx.keeps_rule("nobody is called twice about one entry under one condition", told_once)
+      tx.keeps_rule("nobody is called twice about one incident under one condition", told_once)
     proved require kept_once
 
     none_left_due = stays.all_changes(before.stays, (id, _, now) => {
@@ -171,6 +192,18 @@ fn fits(plan: Plan, date: Date, order: Int, outcome: Outcome) -> Bool {
   })
 }
 
+fn is_bad(sign: Sign, entry: Entry?) -> Bool {
+  entry is some(saved) and alerts.is_bad(sign, saved.outcome)
+}
+
+fn State.has_call_about(self, key: (Text, Date, Int), entry: Entry, sign: Sign) -> Bool {
+  (stay_id, date, order) = key
+  cells = Slot.all.filter(slot => slot.order == order).map(slot => Cell { date, slot, entry })
+  @calls.all().under(stay_id).values().any(stored => {
+    stored.read(private_rows.read_as(stored.owner)) is some(call) and call.is_about(sign, cells)
+  })
+}
+
 fn State.is_due(self, stay_id: Str, reader: Reader, today: Date, call: Call) -> Bool {
   due = alerts.of_stay(self, stay_id, reader, today)
   due.any(alert => alert.condition == call.condition and alert.evidence == call.evidence)
@@ -178,11 +211,8 @@ fn State.is_due(self, stay_id: Str, reader: Reader, today: Date, call: Call) -> 
 
 // This doesn't ask alerts.stet, so it would catch a mistake there.
 fn State.is_repeat(self, stay_id: Str, reader: Reader, call: Call) -> Bool {
-  claim result == any earlier in @calls_about(stay_id, reader) {
-    any cell in call.evidence {
-      call_rule.tells_of(earlier, call.condition.sign, cell.date, cell.slot)
-    }
-  }
+  claim result
+    == call_rule.has_old_news(@calls_about(stay_id, reader), call.condition.sign, call.evidence)
 
   @calls_about(stay_id, reader).any(earlier => {
     earlier.outcome.settles and earlier.is_about(call.condition.sign, call.evidence)

@@ -46,13 +46,34 @@ pub StayIndexes is store.Indexes<Text, Stay> {
   }
 }
 
-// How one meal or playtime went. `staff_id` is whoever last changed it.
-pub data Entry { outcome: Outcome, note: Note, staff_id: Text }
+// How one meal or playtime went. `staff_id` is whoever last changed it. Make one with
+// `entries.ticked`, which gives it an incident's id for each sign that it's bad under.
+pub data Entry {
+  outcome: Outcome,
+  note: Note,
+  staff_id: Text,
+  incident_ids: List<(Sign, Text)> = [],
+}
+
+// This is "" in an entry that was saved before incidents had ids, and in a call's copy of it.
+pub fn Entry.incident_id(self, sign: Sign) -> Text {
+  @incident_ids.first_where(it => it.0 == sign).map(it => Text(it.1)) else ""
+}
 
 // One meal or playtime. `entry` is none if it's missing.
 pub data Cell { date: Date, slot: Slot, entry: Entry? }
 
 pub fn Cell.is_at(self, date: Date, slot: Slot) -> Bool { @date == date and @slot == slot }
+
+// One meal or playtime going badly, which is what an owner is told of. If its entry is taken back
+// and then ticked as bad again, that's another incident, with another id.
+pub data Incident { date: Date, slot: Slot, id: Text? }
+
+pub fn Cell.incident(self, sign: Sign) -> Incident {
+  claim result.date == @date and result.slot == @slot
+
+  Incident { date: @date, slot: @slot, id: @entry?.incident_id(sign) }
+}
 
 // A call keeps its condition and its entries as they were, since those can change later.
 pub data Call {
@@ -64,10 +85,10 @@ pub data Call {
   at: Moment,
 }
 
-// Whether the call was about any of these cells, under this sign.
+// Whether the call was about any of these cells' incidents, under this sign.
 pub fn Call.is_about(self, sign: Sign, cells: [Cell]) -> Bool {
   @condition.sign == sign
-    and @evidence.any(own => cells.any(cell => cell.is_at(own.date, own.slot)))
+    and @evidence.any(own => cells.any(cell => cell.incident(sign) == own.incident(sign)))
 }
 
 // Each private row belongs to the pet's owner.

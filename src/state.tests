@@ -59,6 +59,10 @@ fn is_allowed(person: Person, first_call: CallOutcome? = none, make_edit: fn(edi
     before.calls.insert(("staying", "1"), call_about(2, outcome))
   }
 
+  is_allowed_from(before, person, make_edit)
+}
+
+fn is_allowed_from(before: State, person: Person, make_edit: fn(edit State)) -> Bool {
   var after = copy before
   var tx = saved_state.fake_tx(person.name, march(4).start_of_day(), person.role.rank())
   make_edit(edit after)
@@ -164,6 +168,26 @@ test "an entry is about one of its stay's meals or playtimes" {
   expect not is_allowed(:sam, db => db.entries.put(("staying", march(3), unbooked), refusal))
 }
 
+test "an entry that stays bad is the same incident" {
+  expect is_allowed(:sam, db => db.entries.put(dinner_on(2), Entry { ..refusal, note: "Drank." }))
+  renumbered = Entry { ..refusal, incident_ids: [(:refused_meals, "2")] }
+  expect not is_allowed(:sam, db => db.entries.put(dinner_on(2), renumbered))
+}
+
+test "no earlier call covers an entry that has just turned bad" {
+  var before = sample_state()
+  before.calls.insert(("staying", "1"), call_about(2))
+  if each(true, false) {
+    before.entries.remove(dinner_on(2))
+  } else {
+    before.entries.put(dinner_on(2), Entry { ..refusal, outcome: :ate_all })
+  }
+
+  another = Entry { ..refusal, incident_ids: [(:refused_meals, "2")] }
+  expect is_allowed_from(before, :sam, db => db.entries.put(dinner_on(2), another))
+  expect not is_allowed_from(before, :sam, db => db.entries.put(dinner_on(2), refusal))
+}
+
 test "a logged call is never changed or removed" {
   expect not is_allowed(:sam, :no_answer, db => db.calls.put(("staying", "1"), call_about(2)))
   expect not is_allowed(:admin, :spoke, db => db.calls.remove(("staying", "1")))
@@ -176,7 +200,7 @@ test "only staff log a call, in their own name, and only one that's due" {
   expect not is_allowed(:sam, db => db.calls.put(("staying", "2"), call_about(3)))
 }
 
-test "nobody is called twice about one entry, unless they didn't answer" {
+test "nobody is called twice about one incident, unless they didn't answer" {
   first: CallOutcome = each(:spoke, :left_message, :in_person, :no_answer)
   expect is_allowed(:sam, first, db => db.calls.put(("staying", "2"), call_about(2)))
     == (first is :no_answer)
