@@ -1,8 +1,11 @@
+import calls { Seen }
 import test_tabs { css }
 import server/scenarios { TestClient, wait }
 import ./account { joined, signed_in }
+import ./desk
 import ./main { play }
 import ./people { invited }
+import ./stays { booked, in_march }
 
 with scenarios
 
@@ -33,6 +36,28 @@ test "a pet needs a phone number, and is added once if the reply is lost" with t
     wait(45s)
     expect ann.send(Server.pets.mine()).map(pet => pet.profile)
       == [Profile { name: "Biscuit", phone: "555 010 0123" }]
+  })
+}
+
+test "one account can't add pets without end" with test_tabs {
+  play(() => {
+    (rescue, bo) = (joined("rescue"), joined("bo"))
+    for i in 0..100 {
+      _ = rescue.send(Server.pets.add(Profile { name: "{i}", phone: "555 0199" }))
+    }
+
+    tab = rescue.open_tab("/")
+    tab.click("Add a pet")
+    tab.type("Name", "Biscuit")
+    tab.type("Number to call", "555 010 0123")
+    tab.click("Add pet")
+    expect tab.has_text(css("dialog"), "100 pets that haven't stayed with us yet")
+    _ = add_pet(bo, "Moss")
+
+    // A pet that has been here no longer counts, so a rescue never runs out of room.
+    stay = booked(rescue, rescue.send(Server.pets.mine())[0].id, in_march(1, 2))
+    signed_in("admin").send(Server.desk.check_in(Seen.of(stay)))
+    _ = add_pet(rescue, "Biscuit")
   })
 }
 

@@ -74,6 +74,26 @@ test "stays may touch, but can't be moved onto each other or into the past" {
   })
 }
 
+test "an owner can book most of a year's day care for two dogs, but can't book without end" {
+  set_time_limit(5m)
+  play(() => {
+    (ann, bo) = (joined("ann"), joined("bo"))
+    dogs = [add_pet(ann, "Biscuit"), add_pet(ann, "Pepper")]
+    first = booked(ann, dogs[0], day_visit(0))
+    for i in 1..600 { _ = booked(ann, dogs[i % 2], day_visit(i / 2)) }
+    expect booked(ann, dogs[1], day_visit(300)) fails e and e.message.contains("600 bookings")
+    _ = booked(bo, add_pet(bo, "Moss"), day_visit(300))
+
+    ann.send(Server.stays.cancel(Seen.of(first)))
+    _ = booked(ann, dogs[1], day_visit(300))
+  })
+}
+
+fn day_visit(days_ahead: Int) -> Plan {
+  day = march(1).plus_days(days_ahead) else never
+  Plan { arrives: day, leaves: day }
+}
+
 test "another owner can't book, move or cancel a pet's stay" {
   play(() => {
     (ann, bo) = (joined("ann"), joined("bo"))
