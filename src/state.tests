@@ -1,7 +1,7 @@
 // These tests break each rule in `State.rules` on purpose. The mutations never do, so nothing else
 // would notice if a rule were weakened or removed.
 import ./kennel { march }
-import ./stays { in_march }
+import ./stays { day_visit, in_march }
 
 // Ann owns Biscuit, who has one stay of each status. Bo is another owner. It's March 4.
 table Person | role: Role {
@@ -98,6 +98,36 @@ test "an owner changes only their own bookings" {
   expect is_allowed(person, db => db.stays.remove("booked")) == (person != :bo)
   longer = Stay { ..stay_that_is(:staying), plan: in_march(2, 12) }
   expect is_allowed(person, db => db.stays.put("staying", longer)) == (person is :sam)
+}
+
+// An account that was already over a limit can still change and remove what it has.
+test "no change gives an owner over 100 pets that haven't stayed" {
+  had = each(99, 100, 105)
+  var before = sample_state()
+  for i in 0..had { before.pets.put("{i}", Private("ann", biscuit)) }
+  before.stays.put("first", Stay { ..booking(26, 28), pet_id: "1" })
+
+  expect is_allowed_from(before, :ann, db => db.pets.put("new", Private("ann", biscuit)))
+    == (had < 100)
+  expect is_allowed_from(before, :bo, db => db.pets.put("new", Private("bo", biscuit)))
+  relaxed = Private("ann", Pet { profile: biscuit.profile })
+  expect is_allowed_from(before, :ann, db => db.pets.put("0", relaxed))
+  expect is_allowed_from(before, :ann, db => db.pets.remove("0"))
+}
+
+test "no change gives an owner over 600 bookings" {
+  (had, person) = (each(599, 600, 605), each(Person.ann, Person.sam))
+  var before = sample_state()
+  before.pets.put("pepper", Private("ann", biscuit))
+  for i in 1..had { before.stays.put("{i}", pepper_visit(i)) }
+
+  expect is_allowed_from(before, person, db => db.stays.put("new", booking(26, 28))) == (had < 600)
+  expect is_allowed_from(before, person, db => db.stays.put("1", pepper_visit(999)))
+  expect is_allowed_from(before, person, db => db.stays.remove("1"))
+}
+
+fn pepper_visit(days_ahead: Int) -> Stay {
+  Stay { pet_id: "pepper", plan: day_visit(days_ahead), status: :booked }
 }
 
 test "a stay only goes forward" {

@@ -89,7 +89,7 @@ test "an owner can book most of a year's day care for two dogs, but can't book w
   })
 }
 
-fn day_visit(days_ahead: Int) -> Plan {
+pub fn day_visit(days_ahead: Int) -> Plan {
   day = march(1).plus_days(days_ahead) else never
   Plan { arrives: day, leaves: day }
 }
