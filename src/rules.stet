@@ -39,6 +39,35 @@ pub State is saved_state.Stored {
     kept_bookings = tx.keeps_rule("an owner changes only their own bookings", own_bookings)
     proved require kept_bookings
 
+    // Anyone may join, and staff are sent all that they add. These two limits leave room for a
+    // rescue, and for two dogs that come every weekday for a year.
+    has_room_for_pets = pets.all_new_values(
+      before.pets,
+      pet => pet.owner,
+      owner => { after.count_new_pets(owner) <= 100 },
+    )
+
+    tx.guard_rule(
+      "an owner has only so many pets that haven't stayed",
+      has_room_for_pets,
+      message: "An account can have up to 100 pets that haven't stayed with us yet.",
+    )
+
+    has_room_for_bookings = stays.all_new_values(
+      before.stays,
+      stay => stay.pet_id,
+      pet_id => {
+        pet = pets.get(pet_id) else return true
+        after.count_bookings(pet.owner) <= 600
+      },
+    )
+
+    tx.guard_rule(
+      "an owner has only so many bookings",
+      has_room_for_bookings,
+      message: "An account can have up to 600 bookings at a time.",
+    )
+
     stays_go_forward = stays.all_changes(before.stays, (_, was, now) => may_follow(was, now))
     kept_stays = tx.keeps_rule("a stay only goes forward", stays_go_forward)
     proved require kept_stays
@@ -146,6 +175,19 @@ pub State is saved_state.Stored {
 fn State.is_own_booking(self, user_id: Str, stay: Stay?) -> Bool {
   booking = stay else return true
   booking.status is :booked and @pets.get(booking.pet_id)?.owner == user_id
+}
+
+fn State.count_new_pets(self, owner: Str) -> Int {
+  @stays_by_pet(owner).count(stays => stays.all(stay => stay.status is :booked))
+}
+
+fn State.count_bookings(self, owner: Str) -> Int {
+  @stays_by_pet(owner).sum(stays => stays.count(stay => stay.status is :booked))
+}
+
+fn State.stays_by_pet(self, owner: Str) -> List<List<Stay>> {
+  pet_ids = @pets.all_with_key(it => it.owner, owner).keys()
+  pet_ids.map(id => @stays.all_with_key(it => it.pet, id).values())
 }
 
 fn may_follow(was: Stay?, now: Stay?) -> Bool {
