@@ -114,6 +114,21 @@ test "the round counts what's ticked, among the pets who have that meal" with te
   })
 }
 
+test "a slip of the finger can be put right before its reply has come" with test_tabs {
+  play(() => {
+    sam = signed_in("admin")
+    _ = checked_in(joined("ann"), sam, "Biscuit")
+    tab = sam.open_tab("/round")
+    tab.set_network(:late_request(3s))
+    tab.click("Biscuit: Ate it all")
+    wait(1s)
+    tab.click("Biscuit: Refused")
+    wait(20s)
+    expect sam.send(Server.entries.round(none)).rows[0].entries[0].tick.outcome == :refused
+    expect not tab.has_text(css("body"), "Someone else")
+  })
+}
+
 test "staff go back to fill in yesterday, add a note, and clear the entry" with test_tabs {
   play(() => {
     (ann, sam) = (joined("ann"), invited("sam", :staff).0)
