@@ -1,3 +1,4 @@
+import random
 import tasks
 import test_tabs { css }
 import server/scenarios { TestClient, wait }
@@ -126,6 +127,51 @@ test "a slip of the finger can be put right before its reply has come" with test
     wait(20s)
     expect sam.send(Server.entries.round(none)).rows[0].entries[0].tick.outcome == :refused
     expect not tab.has_text(css("body"), "Someone else")
+  })
+}
+
+test "however slow the network is, what's saved is what was tapped last" (seed: u64)
+    with test_tabs {
+  set_time_limit(5m)
+  play(() => {
+    (ann, sam) = (joined("ann"), signed_in("admin"))
+    names: [Str] = ["Biscuit", "Pepper"]
+    for name in names { _ = checked_in(ann, sam, name) }
+    tab = sam.open_tab("/round")
+
+    // Each pet's breakfast, and then its morning play.
+    var rng = random.new(seed), tapped = List<Outcome?>.filled(4, none)
+    for _ in 0..6 {
+      (pet, slot) = (rng.below(2), rng.below(2))
+      tab.click(css("[role=tab]:nth-child({slot + 1})"))
+      tab.set_network(if rng.below(2) == 0 { :late_request(3s) } else { :late_reply(3s) })
+      for _ in 0..=rng.below(4) {
+        outcome = Outcome.all.filter(it => it.kind == Slot.all[slot].kind)[rng.below(3)]
+        tab.click("{names[pet]}: {outcome.label}")
+        tapped[pet * 2 + slot] = outcome
+        wait(600ms)
+      }
+    }
+
+    wait(30s)
+    rows = sam.send(Server.entries.round(none)).rows
+    expect rows.flat_map(row => row.entries[..2].map(it => it.tick.outcome)) == tapped
+  })
+}
+
+test "ticks that are on their way don't undo a colleague's" with test_tabs {
+  play(() => {
+    (sam, tia) = (signed_in("admin"), invited("tia", :staff).0)
+    pet = checked_in(joined("ann"), sam, "Biscuit")
+    tab = sam.open_tab("/round")
+    tab.set_network(:late_request(3s))
+    tab.click("Biscuit: Ate it all")
+    tick_off(tia, pet, 1, :breakfast, :threw_up)
+    wait(1s)
+    tab.click("Biscuit: Refused")
+    wait(20s)
+    expect tab.texts(css("[aria-pressed=true]")) == ["Threw up"]
+    expect tab.has_text(css("body"), "Someone else has just changed that entry")
   })
 }
 
