@@ -47,7 +47,8 @@ fn round_row(db: State, stay: access.Stay, date: Date) -> RoundRow {
   }
 }
 
-// Fills in an entry, or corrects one.
+// Fills in an entry, or corrects one. Without `_tap`, the page would take a second tap that makes
+// the same correction for a repeat of the first, and not send it.
 export mutation record(
   staff: Staff,
   edit db: State,
@@ -55,6 +56,7 @@ export mutation record(
   stay_id: Text,
   seen: Seen<Tick>,
   outcome: Outcome,
+  _tap: Int = 0,
 ) {
   stay = access.current_stay(db, staff, stay_id)
   Tick { date, slot, .. } = seen.value

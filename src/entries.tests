@@ -144,7 +144,12 @@ test "however slow the network is, what's saved is what was tapped last" (seed: 
     for _ in 0..6 {
       (pet, slot) = (rng.below(2), rng.below(2))
       tab.click(css("[role=tab]:nth-child({slot + 1})"))
-      tab.set_network(if rng.below(2) == 0 { :late_request(3s) } else { :late_reply(3s) })
+
+      // It's optional since these taps may wait behind an earlier one until the next is set.
+      tab.set_network(
+        if rng.below(2) == 0 { :late_request(3s) } else { :late_reply(3s) },
+        optional: true,
+      )
       for _ in 0..=rng.below(4) {
         outcome = Outcome.all.filter(it => it.kind == Slot.all[slot].kind)[rng.below(3)]
         tab.click("{names[pet]}: {outcome.label}")
@@ -208,5 +213,22 @@ test "the round opens where it has got to, and starts afresh at midnight" with t
     wait(7m)
     expect tab.is_visible("Tuesday, March 2, 2027")
     expect tab.has_text(css("[aria-selected=true]"), "Breakfast")
+  })
+}
+
+test "a correction can be made again after a look at another slot, while both are on their way"
+    with test_tabs {
+  play(() => {
+    sam = signed_in("admin")
+    _ = checked_in(joined("ann"), sam, "Biscuit")
+    tab = sam.open_tab("/round")
+    tab.set_network(:late_request(3s))
+    for _ in 0..2 {
+      for label in ["Ate it all", "Refused"] { tab.click("Biscuit: {label}") }
+      for slot in [2, 1] { tab.click(css("[role=tab]:nth-child({slot})")) }
+    }
+
+    wait(20s)
+    expect tab.texts(css("[aria-pressed=true]")) == ["Refused"]
   })
 }

@@ -1,11 +1,11 @@
 // One pet's line on the round, with a button for each way that the meal or playtime can go.
-import calls
+import calls { Seen }
 import editing { Draft }
 import icons { Icon }
 import widgets/dialog
 import ../../share/care { Outcome }
 import ../../src/desk { Guest }
-import ../../src/entries { RoundRow, ShownEntry }
+import ../../src/entries { RoundRow, ShownEntry, Tick }
 import ./due_call_card { CallDueBadge }
 import ./outcomes { OutcomeIcon }
 import ./portrait { Portrait }
@@ -43,16 +43,30 @@ pub view RoundEntry(row: RoundRow, entry: ShownEntry) {
   </li>
 }
 
+var taps = 0
+
 view OutcomeButtons(guest: Guest, entry: ShownEntry) {
   live decision = calls.deciding_on(entry.tick)
+  live last_sent = Server.entries.record.pending.last_where(call => {
+    Tick { date, slot, .. } = call.args.seen.value
+    call.args.stay_id == guest.stay.id and date == entry.tick.date and slot == entry.tick.slot
+  })
+  live shown = Tick { ..entry.tick, outcome: @last_sent?.args.outcome else entry.tick.outcome }
+
+  // A tick that's still on its way is the one that the next tap corrects.
+  fn tick(outcome: Outcome) {
+    @taps += 1
+    seen = if @last_sent is none { @decision.seen } else { Seen.of(@shown) }
+    Server.entries.record(guest.stay.id, seen, outcome, @taps)
+  }
 
   <div class="outcomes" role="group" aria-label="How it went for {guest.profile.name}">
     for outcome in Outcome.all.filter(it => it.kind == entry.tick.slot.kind) key outcome {
       <button
         class="tone-{outcome.tone.name}"
         aria-label="{guest.profile.name}: {outcome.label}"
-        aria-pressed={entry.tick.outcome == outcome}
-        on.click={await Server.entries.record(guest.stay.id, @decision.seen, outcome)}
+        aria-pressed={@shown.outcome == outcome}
+        on.click={tick(outcome)}
       >
         <OutcomeIcon outcome={outcome}/>{outcome.label}
       </button>
