@@ -110,6 +110,14 @@ test "a new phone number leaves the conditions as they were" with test_tabs {
   })
 }
 
+test "a number with a country code dials as it should" with test_tabs {
+  play(() => {
+    ann = joined("ann")
+    id = ann.send(Server.pets.add(Profile { name: "Biscuit", phone: "+44 (0)20 7946-0958" }))
+    expect ann.open_tab("/pets/{id}").attribute(css(".phone"), "href") == "tel:+442079460958"
+  })
+}
+
 test "staff can read conditions but not change them, and other owners can do neither"
     with test_tabs {
   play(() => {

@@ -51,6 +51,7 @@ view OutcomeButtons(guest: Guest, entry: ShownEntry) {
     Tick { date, slot, .. } = call.args.seen.value
     call.args.stay_id == guest.stay.id and date == entry.tick.date and slot == entry.tick.slot
   })
+
   live shown = Tick { ..entry.tick, outcome: @last_sent?.args.outcome else entry.tick.outcome }
 
   // A tick that's still on its way is the one that the next tap corrects.
