@@ -118,6 +118,24 @@ test "a number with a country code dials as it should" with test_tabs {
   })
 }
 
+test "however a number is written, its link dials the same digits" with test_tabs {
+  play(() => {
+    ann = joined("ann")
+    beginnings: [(Str, Str)] = [
+      ("0", "0"), ("(0)", "0"), ("+44", "+44"), ("(+44)", "+44"), ("+44 (0)", "+44"),
+      ("0044 (0)", "0044"),
+    ]
+    for (written, dialed) in beginnings {
+      for gap in ["", " ", "-", "."] {
+        phone = " {written} 20 7946 0958".replace(" ", gap)
+        tab = ann.open_tab("/pets/{ann.send(Server.pets.add(Profile { name: "Biscuit", phone }))}")
+        expect tab.attribute(css(".phone"), "href") == "tel:{dialed}2079460958"
+        tab.close()
+      }
+    }
+  })
+}
+
 test "staff can read conditions but not change them, and other owners can do neither"
     with test_tabs {
   play(() => {
