@@ -19,5 +19,14 @@ pub view PetFacts(pet: PetDetails) {
 }
 
 pub view PhoneLink(number: Str) {
-  <a class="phone" href="tel:{number.replace(" ", "")}">{number}</a>
+  <a class="phone" href={dial_link(number)}>{number}</a>
 }
+
+// A (0) after a country code isn't dialed. The plus sign would be escaped if it were in a hole.
+fn dial_link(number: Str) -> Href {
+  has_country_code = not digits_of(number.cut_text("(0)").0).is_empty()
+  digits = if has_country_code { digits_of(number.replace("(0)", "")) } else { digits_of(number) }
+  if number.has('+') { "tel:+{digits}" } else { "tel:{digits}" }
+}
+
+fn digits_of(text: Str) -> Text { text.bytes.filter(byte => byte.is_digit()).utf8_lossy() }
