@@ -203,6 +203,19 @@ test "staff go back to fill in yesterday, add a note, and clear the entry" with 
   })
 }
 
+test "a note isn't quoted as the words of whoever corrected its entry" with test_tabs {
+  play(() => {
+    (sam, tia) = (invited("sam", :staff).0, invited("tia", :staff).0)
+    pet = checked_in(joined("ann"), sam, "Biscuit")
+    tick_off(sam, pet, 1, :dinner, :refused, note: "I gave him his tablet.")
+    correct(tia, pet, 1, :dinner, :ate_some)
+    for address in ["/round", "/stays/{pet.stay_id}"] {
+      tab = sam.open_tab(address)
+      expect tab.is_visible("“I gave him his tablet.”") and tab.is_visible("Last saved by tia")
+    }
+  })
+}
+
 test "the round opens where it has got to, and starts afresh at midnight" with test_tabs {
   play(() => {
     sam = signed_in("admin")
