@@ -43,6 +43,7 @@ The brief doesn't settle these. Each says what the app does today.
 - Any entry that a condition doesn't count ends its run. So "Ate some" ends a run of refused meals, but extends a run of poor ones.
 - A run doesn't carry over from one stay to the next.
 - Staff can fill in, correct or clear an entry until check-out. A run stays settled while it has any entry that the owner was told about.
+- An entry has one name on it, which is whoever last changed its tick or its note.
 - A logged call keeps its entries as they were at the time. The owner reads it, and every note, in the diary.
 - The list of calls puts those that nobody has tried first, by when their run began. A call stays due even if its run has since ended.
 - Nothing reserves a call while someone is dialing. If two people log the same one, the second is told that it's no longer due.

@@ -15,12 +15,12 @@ import ./state { Entry, State }
 // What's ticked for one meal or playtime. `outcome` is none if the entry is missing.
 pub data Tick { date: Date, slot: Slot, outcome: Outcome? }
 
-pub data ShownEntry { tick: Tick, note: Note, author: Text }
+pub data ShownEntry { tick: Tick, note: Note, last_saved_by: Text? }
 
 pub fn shown(db: State, cell: state.Cell) -> ShownEntry {
   tick = Tick { date: cell.date, slot: cell.slot, outcome: cell.entry?.outcome }
-  entry = cell.entry else return ShownEntry { tick, note: "", author: "" }
-  ShownEntry { tick, note: entry.note, author: account.name_of(db, entry.staff_id) }
+  entry = cell.entry else return ShownEntry { tick, note: "", last_saved_by: none }
+  ShownEntry { tick, note: entry.note, last_saved_by: account.name_of(db, entry.staff_id) }
 }
 
 pub data RoundRow { guest: Guest, entries: List<ShownEntry> }

@@ -194,7 +194,7 @@ test "staff go back to fill in yesterday, add a note, and clear the entry" with 
     tab.type("Note for the diary", "Only the chicken.")
     tab.click("Save")
     tab.click("Biscuit: Ate it all")
-    expect tab.is_visible("sam: “Only the chicken.”")
+    expect tab.is_visible("“Only the chicken.”") and tab.is_visible("Last saved by sam")
     expect sam.send(Server.entries.round(none)).rows[0].entries[0].tick.outcome is none
 
     tab.click("Note for Biscuit")

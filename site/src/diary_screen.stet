@@ -83,6 +83,8 @@ view EntryLine(entry: ShownEntry, is_open: Bool) {
       }
       if not entry.note.is_blank() { <p class="note">"“{entry.note}”"</p> }
     </div>
-    <small class="muted wide-only">{entry.author}</small>
+    if entry.last_saved_by is some(saver) {
+      <small class="muted wide-only">"Last saved by {saver}"</small>
+    }
   </li>
 }

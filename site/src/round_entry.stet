@@ -36,7 +36,11 @@ pub view RoundEntry(row: RoundRow, entry: ShownEntry) {
     if not @guest.profile.care_notes.is_blank() {
       <p class="note muted">{@guest.profile.care_notes}</p>
     }
-    if not entry.note.is_blank() { <p class="note">"{entry.author}: “{entry.note}”"</p> }
+    if not entry.note.is_blank() and entry.last_saved_by is some(saver) {
+      <p class="note row">
+        <span>"“{entry.note}”"</span><small class="muted">"Last saved by {saver}"</small>
+      </p>
+    }
     if @is_noting {
       <NoteDialog guest={@guest} entry={entry} on.close={@is_noting = false}/>
     }
