@@ -1,8 +1,9 @@
+import calls { Seen }
 import test_tabs { css }
 import server/scenarios { wait }
 import ../share/conditions { Conditions }
-import ./account { joined }
-import ./desk { send_home }
+import ./account { joined, signed_in }
+import ./desk { Boarder, checked_in, send_home }
 import ./entries { correct, tick_off }
 import ./main { play }
 import ./pets { add_pet, choose }
@@ -56,6 +57,22 @@ test "an owner sees that a call is due, and then the call as it was logged" with
     expect tab.is_visible("Asked about treats.")
     tab.click(css(".logged-call:first-child summary"))
     expect tab.texts(css(".logged-call:first-child .evidence strong")) == ["Refused", "Refused"]
+  })
+}
+
+test "an owner's card leads to the latest diary, even after a check-out by mistake" with test_tabs {
+  play(() => {
+    (ann, sam) = (joined("ann"), signed_in("admin"))
+    cut_short = checked_in(ann, sam, "Biscuit")
+    send_home(sam, cut_short)
+    stay = booked(sam, cut_short.pet_id, in_march(1, 3))
+    sam.send(Server.desk.check_in(Seen.of(stay)))
+    wait(48h)
+    send_home(sam, Boarder { ..cut_short, stay_id: stay.id })
+
+    tab = ann.open_tab("/")
+    tab.click("Read Biscuit's diary")
+    expect tab.address() == "/stays/{stay.id}"
   })
 }
 
