@@ -134,6 +134,22 @@ test "a pet that stays on into its next booking is checked out, and then in for 
   })
 }
 
+test "past stays are listed from the latest back, even if they share their dates" {
+  play(() => {
+    (ann, sam) = (joined("ann"), signed_in("admin"))
+    pet_id = add_pet(ann, "Biscuit")
+    var latest_first = List<Text>()
+    for nights in [each(0, 1), each(0, 1), each(0, 1)] {
+      stay = booked(ann, pet_id, in_march(ann.send(Server.kennel.today()).day, 9))
+      sam.send(Server.desk.check_in(Seen.of(stay)))
+      wait(24h * nights)
+      send_home(sam, Boarder { pet_id, stay_id: stay.id })
+      latest_first.insert(0, stay.id)
+      expect ann.send(Server.pets.one(pet_id)).stays.map(it => Text(it.id)) == latest_first
+    }
+  })
+}
+
 test "a pet is checked in for only one stay at a time" {
   play(() => {
     (ann, sam) = (joined("ann"), signed_in("admin"))
