@@ -14,10 +14,12 @@ pub fn summary(id: Str, saved: state.Stay) -> StaySummary {
 // The current stay comes first, then those to come, and then the rest from the latest back.
 pub fn summaries(db: State, pet: access.Pet) -> List<StaySummary> {
   all = access.stays_of(db, pet).map(((id, saved)) => summary(id, saved))
-  all.sorted_by(stay => match stay.status {
-    :staying => (0, 0)
-    :booked => (1, stay.plan.arrives.day_number())
-    :home => (2, -stay.plan.arrives.day_number())
+
+  // Of two with the same dates, the one that was booked last comes first.
+  all.reversed().sorted_by(stay => match stay.status {
+    :staying => (0, 0, 0)
+    :booked => (1, stay.plan.arrives.day_number(), 0)
+    :home => (2, -stay.plan.arrives.day_number(), -stay.plan.leaves.day_number())
   })
 }
 
