@@ -61,6 +61,8 @@ view OutcomeButtons(guest: Guest, entry: ShownEntry) {
   // A tick that's still on its way is the one that the next tap corrects.
   fn tick(outcome: Outcome) {
     @taps += 1
+
+    // allow(unchecked-edit): it's their own last tap, which no refresh can change
     seen = if @last_sent is none { @decision.seen } else { Seen.of(@shown) }
     Server.entries.record(guest.stay.id, seen, outcome, @taps)
   }
