@@ -32,6 +32,11 @@ pub State is saved_state.Stored {
 
     tx.guard_rule("a pet that has a stay isn't removed", stays_have_pets)
 
+    // One stay with no pet would have the front desk refuse to load.
+    pets_exist = stays.all_new_values(before.stays, stay => stay.pet_id, id => pets.has(id))
+    kept_pet_ids = tx.keeps_rule("a stay is for a pet that exists", pets_exist)
+    proved require kept_pet_ids
+
     own_bookings = stays.all_changes(before.stays, (_, was, now) => {
       is_staff or (before.is_own_booking(user_id, was) and before.is_own_booking(user_id, now))
     })
@@ -91,7 +96,9 @@ pub State is saved_state.Stored {
 
     by_staff = entries.all_changes(before.entries, ((stay_id, _, _), _, entry) => {
       is_signed = entry is none or entry?.staff_id == user_id
-      is_staff and is_signed and before.stays.get(stay_id)?.status == :staying
+      is_staying =
+        before.stays.get(stay_id)?.status == :staying and stays.get(stay_id)?.status == :staying
+      is_staff and is_signed and is_staying
     })
 
     kept_entries = tx.keeps_rule("only staff write entries, as themselves, during a stay", by_staff)
@@ -159,6 +166,20 @@ pub State is saved_state.Stored {
       tx.keeps_rule("nobody is called twice about one incident under one condition", told_once)
     proved require kept_once
 
+    logged_once = calls.all_changes(before.calls, (key, _, added) => {
+      stored = added else return true
+      reader = private_rows.read_as(stored.owner)
+      call = stored.read(reader) else return false
+      calls.all().under(key.0).to_list().all(((other_key, other)) => {
+        other_key == key
+          or before.calls.has(other_key)
+          or other.read(reader)?.is_about(call.condition.sign, call.evidence) == false
+      })
+    })
+
+    kept_single = tx.keeps_rule("one change doesn't log two calls about an incident", logged_once)
+    proved require kept_single
+
     none_left_due = stays.all_changes(before.stays, (id, _, now) => {
       stay = now else return true
       if stay.status is not :home { return true }
@@ -168,6 +189,15 @@ pub State is saved_state.Stored {
 
     kept_check_outs = tx.keeps_rule("no pet is checked out while a call is due", none_left_due)
     proved require kept_check_outs
+
+    // Once a stay is over, its diary stops at its last day.
+    diary_is_whole = stays.all_changes(before.stays, (id, _, now) => {
+      stay = now else return true
+      stay.status is not :home or not after.has_entry_after(id, stay.plan.leaves)
+    })
+
+    kept_diary = tx.keeps_rule("a stay doesn't end before its last entry", diary_is_whole)
+    proved require kept_diary
   }
 }
 
@@ -232,6 +262,14 @@ fn fits(plan: Plan, date: Date, order: Int, outcome: Outcome) -> Bool {
   plan.arrives <= date and Slot.all.any(slot => {
     slot.order == order and slot.kind == outcome.kind and care.is_offered(slot, plan.meals)
   })
+}
+
+fn State.has_entry_after(self, stay_id: Str, day: Date) -> Bool {
+  claim result == any key: (Text, Date, Int) {
+    key.0 == stay_id and key.1 > day and @entries.row(key) is not none
+  }
+
+  @entries.all().under(stay_id).keys().any(key => key.1 > day)
 }
 
 fn is_bad(sign: Sign, entry: Entry?) -> Bool {

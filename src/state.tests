@@ -3,7 +3,7 @@
 import ./kennel { march }
 import ./stays { day_visit, in_march }
 
-// Ann owns Biscuit, who has one stay of each status. Bo is another owner. It's March 4.
+// Ann owns Biscuit, who has one stay of each status. Bo owns Moss. It's March 4.
 table Person | role: Role {
   ann        | :member
   bo         | :member
@@ -19,6 +19,7 @@ const biscuit = Pet {
 fn sample_state() -> State {
   var sample = State {}
   sample.pets.insert("biscuit", Private("ann", biscuit))
+  sample.pets.insert("moss", Private("bo", biscuit))
   for status in Status.all { sample.stays.insert(status.name, stay_that_is(status)) }
   sample.entries.insert(dinner_on(2), refusal)
   sample
@@ -90,6 +91,13 @@ test "only its owner can change a pet or its conditions" {
 
 test "a pet that has a stay isn't removed" {
   expect not is_allowed(:ann, db => db.pets.remove("biscuit"))
+}
+
+test "a stay is for a pet that exists" {
+  expect not is_allowed(:sam, db => db.stays.put("new", Stay {
+    ..booking(26, 28),
+    pet_id: "nobody",
+  }))
 }
 
 test "an owner changes only their own bookings" {
@@ -236,8 +244,37 @@ test "nobody is called twice about one incident, unless they didn't answer" {
     == (first is :no_answer)
 }
 
+test "one change doesn't log two calls about an incident" {
+  expect not is_allowed(:sam, db => {
+    for id in ["1", "2"] { db.calls.put(("staying", id), call_about(2)) }
+  })
+}
+
 test "no pet is checked out while a call is due" {
   first: CallOutcome = each(:spoke, :no_answer)
   expect is_allowed(:sam, first, db => db.stays.put("staying", stay_that_is(:home)))
     == (first is :spoke)
+}
+
+test "a check-out can't slip in an entry that makes a call due, or wipe the diary" {
+  adds = each(true, false)
+  expect not is_allowed(:sam, :spoke, db => {
+    if adds {
+      db.entries.put(dinner_on(3), Entry { ..refusal, outcome: :ate_all })
+      db.entries.put(dinner_on(4), refusal)
+    } else {
+      db.entries.remove(dinner_on(2))
+    }
+
+    db.stays.put("staying", stay_that_is(:home))
+  })
+}
+
+test "a stay doesn't end before its last entry" {
+  var before = sample_state()
+  before.entries.put(dinner_on(4), refusal)
+  before.calls.insert(("staying", "1"), call_about(2))
+  last = each(3, 4)
+  over = Stay { ..stay_that_is(:home), plan: in_march(2, last) }
+  expect is_allowed_from(before, :sam, db => db.stays.put("staying", over)) == (last == 4)
 }
