@@ -68,8 +68,18 @@ pub fn all_pets(db: State, staff: Staff) -> List<Pet> {
 // A stay that the caller may see, along with all that's been written about it.
 pub check Stay { pub readonly id: Text, pub readonly saved: state.Stay, pub readonly pet: Pet }
 
+// Whether this is what's saved about the stay's own pet.
+pub spec fn is_profile_for(db: State, stay_id: Str, profile: Profile) -> Bool {
+  db.stays.row(stay_id) is some(saved)
+    and db.pets.row(saved.pet_id) is some(stored)
+    and any reader: Reader { stored.read(reader)?.profile == profile }
+}
+
 pub fn stay(db: State, user: User, id: Str) -> Stay {
   claim succeeds == (db.stays.row(id) is some(row) and may_see(db, user, row.pet_id))
+  claim if succeeds {
+    result.id == id and is_profile_for(db, id, result.pet.profile)
+  }
 
   saved = db.stays.get(id) else fail no_such_stay()
   guest = pet(db, user, saved.pet_id) catch _ { fail no_such_stay() }
@@ -110,6 +120,10 @@ pub fn current_stays(db: State, staff: Staff) -> List<Stay> {
     every id: Text {
       result.any(it => it.id == id) == (db.stays.row(id)?.status == :staying)
     }
+  }
+
+  claim if succeeds {
+    every here in result { is_profile_for(db, here.id, here.pet.profile) }
   }
 
   var found = db.stays.all_by(it => it.staying).keys().map(id => stay(db, User.of_staff(staff), id))

@@ -35,6 +35,13 @@ export query due(staff: Staff, db: State, now: Now) -> List<DueCall> {
     is_permutation(result, here.flat_map(stay => due_for(db, stay, date)))
   }
 
+  // Staff are never given someone else's number to ring.
+  claim if succeeds {
+    every call in result {
+      access.is_profile_for(db, call.reason.stay_id, call.guest.profile)
+    }
+  }
+
   today = db.today(now)
   var found = access.current_stays(db, staff).flat_map(stay => due_for(db, stay, today))
   found.sort_by(call => {
@@ -49,6 +56,9 @@ fn due_for(db: State, stay: access.Stay, today: Date) -> List<DueCall> {
   spec found = alerts.of_stay(db, stay.id, stay.pet.reader, today)
   claim result.size == found.size
     and every i, call in result { shows(call.reason, stay.id, found[i]) }
+  claim every call in result {
+    call.reason.stay_id == stay.id and call.guest.profile == stay.pet.profile
+  }
 
   alerts.of_stay(db, stay.id, stay.pet.reader, today).map(alert => due_call(db, stay, alert))
 }
