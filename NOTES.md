@@ -5,10 +5,14 @@ The brief doesn't settle these. Each says what the app does today.
 
 - **Is an unanswered call the run's one call?** No. It's logged, and the call stays due. Speaking to the owner, leaving a message or telling them in person settles it.
 - **Can conditions change during a stay?** Yes, and they apply at once to the whole of that stay. A pet has one condition of each kind, so changing its number, or switching it off and on, doesn't bring a second call for the same run.
-- **Is it a day without play if only one of its two playtimes was ticked?** Yes, if the pet didn't play in that one. It counts once the afternoon is ticked or the day is over, so a quiet morning alone never brings a call.
+- **Is it a day without play if only one of its two playtimes was ticked?** Yes, if the pet didn't play in that one. It counts once the afternoon is ticked or the day is over, so a quiet morning alone brings no call until midnight, and none if the pet goes home that day. The alternative is to count only days with both ticked.
 - **What if every entry that a call was about is later cleared or corrected?** That call then covers nothing, and a new run brings a new call. An extra call seemed safer than a missed one. That goes for a day without play too, even if its other playtime was filled in after the call.
 - **What if such an entry is then ticked as bad again?** It's new trouble, which the earlier call doesn't cover. So taking back all of a call's entries by accident, and putting them in again, brings a second call. A correction from one bad outcome to another that the condition counts doesn't.
 - **What if a pet arrives early or late, or stays on, into another of its bookings?** Check-in is refused until staff move or cancel the other booking, or check in for that one. Check-out is never refused for this, so a stay that's over can overlap a booking.
+- **Does a run carry over to a stay that begins on the day that the last one ends?** No, even if the pet never left, or was checked out by mistake. So two refusals before and one after bring no call for "three in a row", and one run can bring a call in each stay. To avoid that, staff cancel the next booking and extend the stay. The alternative is to read such stays as one.
+- **Does throwing up end a run of refused meals?** Yes, and a refusal ends a run of throwing up. So a pet that does each in turn may keep nothing down for days, and meet only "Poor meals". The alternative is for each to be passed over, as a missing entry is.
+- **What if a call stops being due while staff are on the phone,** as when the owner raises its number? It can't be logged, so they're called again if that run reaches the new number. The alternative is to let staff log any call that they were shown.
+- **May the time zone change while pets are staying?** Yes. If it turns the date back, then until midnight a pet that was checked in on the later date isn't on the round, and that date's entries can't be corrected. The alternative is to refuse such a change.
 - **How much may one account add?** Up to 100 pets that have never been checked in, and 600 bookings at a time. Anyone may join, so many accounts could still crowd the front desk. Disabling one leaves its bookings for staff to cancel one by one, and its pets for good. The alternative is to join by invitation only, in share/joining.stet.
 
 ## Rules that always hold
@@ -27,6 +31,7 @@ The brief doesn't settle these. Each says what the app does today.
 - A call becomes due when a run of bad entries is as long as the owner's condition asks.
 - One unbroken run calls for only one call under each condition, however long it gets.
 - A missing entry neither extends a run nor ends it.
+- A call covers an entry only until that's cleared, or corrected to something that the condition doesn't count.
 - Only staff log a call, in their own name, and only one that's due.
 - A logged call is never changed or removed.
 - No pet is checked out while a call about it is due.
@@ -34,19 +39,19 @@ The brief doesn't settle these. Each says what the app does today.
 ### Stays and entries
 - Only staff check a pet in or out, and a stay that has begun is never removed.
 - A pet is checked in for only one stay at a time.
-- A pet's bookings and its current stay don't overlap. One may begin on the day that another ends, but no two begin on the same day.
+- The booked dates of a pet's current and coming stays don't overlap. One may begin on the day that another ends, but no two begin on the same day.
 - Only staff write entries, in their own name, while the pet is staying, and never for a day that hasn't come.
-- An entry is about a playtime or a booked meal, on or after the day that the pet arrived.
+- An entry is about a playtime or a booked meal, from the day that the pet arrived to the day that it went home.
 
 ## Other rules that people will notice
 - A day has a morning and an afternoon playtime, and the one, two or three meals that were booked. It ends at midnight in the kennel's time zone, which is UTC until an admin sets it.
 - Any entry that a condition doesn't count ends its run. So "Ate some" ends a run of refused meals, but extends a run of poor ones.
-- A run doesn't carry over from one stay to the next.
 - Staff can fill in, correct or clear an entry until check-out. A run stays settled while it has any entry that the owner was told about.
 - An entry has one name on it, which is whoever last changed its tick or its note.
 - A logged call keeps its entries as they were at the time. The owner reads it, and every note, in the diary.
 - The list of calls puts those that nobody has tried first, by when their run began. A call stays due even if its run has since ended.
 - Nothing reserves a call while someone is dialing. If two people log the same one, the second is told that it's no longer due.
+- A call's form closes if its run's first entry changes, and a note on today's round closes at midnight. What was typed is quoted in a notice.
 - A condition's number is from 1 to 14.
 - A booking can't begin in the past.
 - Checking in and out moves a stay's dates to the real ones. In between, only the day of going home can change, and check-out can't be undone.

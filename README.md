@@ -12,21 +12,22 @@ NOTES.md has the rules, and the questions that the brief leaves open. To check t
 | Rule | How it's held |
 |-|-|
 | Each unbroken run that's long enough calls for exactly one call under each condition, until the owner has been told. A missing entry neither extends a run nor ends it | Proved from the saved conditions, entries and calls, for every kind of condition and meal plan. So is which entries are behind each call. It's also tested against a plain model, on drawn stays in which entries are ticked in any order, corrected and cleared |
-| A call is only about entries that are saved, are bad under its condition, and that the owner hasn't been told of under it | Proved. So is that no mutation logs a further call about an entry that they've been told of under that condition |
+| A call is only about entries that are saved, are bad under its condition, and that the owner hasn't been told of under it | Proved. So is that no mutation logs a further call about an entry that they've been told of under that condition, for as long as it stays bad |
+| An entry that's taken back, and then ticked as bad again, isn't covered by an earlier call | Checked on every write, and tested against the plain model |
 | If an owner wants a call about a single bad meal or playtime, and hasn't had one under that condition, every such entry is behind a call that's due | Proved, as a check on the first row |
-| The staff's list has each call that's due for each pet that's staying, with its condition and how each entry went | Proved. Its order, names, phone numbers, notes, counts and earlier attempts are only tested, as is what the diary shows |
+| The staff's list has each call that's due for each pet that's staying, with its condition, how each entry went, and that pet's name and phone number | Proved of any list that the server returns. That it returns one, and that no call is in it twice, are only tested. So are its order, people's names, notes, counts and earlier attempts, and what the diary shows |
 | Only staff log a call, as themselves, and only one that's due. No pet is checked out while one is due | Proved for every mutation |
 | A logged call is never changed or removed | Proved for every mutation |
 | Only its owner can change a pet or its conditions | Proved for every mutation |
-| Only staff write entries, as themselves, during a stay, and add none for a day that hasn't come. Each is about a playtime or a booked meal, from the day that the pet arrived | Proved for every mutation |
-| Owners change no stays but their own bookings, and a stay that has begun is never removed | Proved for every mutation |
+| Only staff write entries, as themselves, during a stay, and add none for a day that hasn't come. Each is about a playtime or a booked meal, from the day that the pet arrived. A check-out changes none, and doesn't end the stay before the last | Proved for every mutation |
+| Owners change no stays but their own bookings, a stay is only booked for a pet that exists, and one that has begun is never removed | Proved for every mutation |
 | A pet is checked in for only one stay at a time | Proved for every mutation. A unique index also checks it on every write |
-| A pet's bookings and its current stay don't overlap | Proved for every mutation, including checking in. It doesn't cover a stay that's over |
-| A pet that has a stay isn't removed, and only staff set someone else's name | Checked on every write, and tested |
+| The booked dates of a pet's current and coming stays don't overlap | Proved for every mutation, including checking in. It doesn't cover a stay that's over, or the days by which a pet stays on |
+| A pet that has a stay isn't removed, only staff set someone else's name, and no account adds pets or bookings past its limits | Checked on every write, and tested |
 | Other owners learn nothing of a pet's conditions or profile | It's proved that changing them makes no difference to any reply or refusal that another owner gets about pets, stays or diaries, or to what their own changes save. That covers the exports that src/privacy.stet lists. A test tries all the others, apart from setting a password by a link |
 | Other owners can't see a pet's diary | It's proved that asking for a pet or a stay succeeds just for its owner and staff, and the compiler checks that no query opens a pet or a call in another way. That their replies don't depend on its entries, notes or logged calls is only tested, as is that none shows its stays |
 
-Working out the kennel's date, that a valid request is accepted and saves what was asked for, refusing dates in the past, signing in and roles, people acting at once, lost replies, restarts and everything on the page are only tested. The proofs assume that Stet's store works as it says, and say nothing of a request that panics, or of how long a reply takes. One that's for every mutation doesn't cover rows that were saved before its rule was added.
+Working out the kennel's date, that a valid request is accepted and saves what was asked for, refusing dates in the past, that checking in and out save the real dates, signing in and roles, people acting at once, lost replies, restarts and everything on the page are only tested. The proofs assume that Stet's store works as it says, and say nothing of a request that panics, or of how long a reply takes. Those about secrecy don't see a refusal by a store rule, such as an account's limits. One that's for every mutation doesn't cover rows that were saved before its rule was added.
 
 ## The code
 - src/runs.stet is the main rule, and src/alerts.stet applies it to a stay. A due call is never saved, but is worked out from the entries each time, so a correction takes effect at once.

@@ -36,7 +36,7 @@ view CallsScreen() at "/calls" in Shell {
   }
 }
 
-// This stays the same as a run grows, so its card keeps what's being typed in it.
+// This stays the same as later entries join a run, so its card keeps what's being typed in it.
 fn run_key(call: DueCall) -> Text {
   first = call.reason.evidence[0].tick
   "{call.reason.stay_id} {call.reason.condition.sign.name} {first.date} {first.slot.name}"
