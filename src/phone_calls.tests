@@ -254,6 +254,32 @@ test "a call is logged once, even if the server crashes or its disk fails" {
   })
 }
 
+// ## A pet that keeps nothing down
+
+test "refusing and throwing up in turn brings a call under each condition" {
+  play(() => {
+    scene = Scene(Conditions { refused_meals: 3, sick_meals: 2 })
+    scene.feed(1, [:refused, :refused, :threw_up])
+    expect scene.due_entries().is_empty()
+    scene.feed(2, [none, :refused])
+    expect scene.due_entries() == ["1 breakfast, 1 dinner, 2 dinner"]
+    scene.feed(3, [:threw_up])
+    expect scene.due_entries() == ["1 breakfast, 1 dinner, 2 dinner", "2 breakfast, 3 breakfast"]
+  })
+}
+
+test "refusals after a meal that's thrown up bring no second call, until the pet has eaten" {
+  play(() => {
+    scene = Scene(Conditions { refused_meals: 2 })
+    scene.feed(1, [:refused, :refused])
+    scene.call()
+    scene.feed(2, [:threw_up, :refused, :refused])
+    expect scene.due_entries().is_empty()
+    scene.feed(3, [none, :ate_some, :refused, :refused])
+    expect scene.due_entries() == ["4 breakfast, 4 dinner"]
+  })
+}
+
 // ## Days without play, after a call
 
 // March 2 went as given, and Ann has been told. March 1 and 3 were then ticked as quiet too.
