@@ -158,6 +158,13 @@ table watched(sign: Sign) -> care.Kind {
 fn mark(sign: Sign, step: [Cell], told: Told, today: Date) -> Mark {
   // Only something that staff have recorded can extend a run or end it.
   claim if step.all(cell => cell.entry is none) { result is :missing }
+
+  // A pet that has kept nothing down hasn't got better.
+  claim if watched(sign) is :meal
+      and step.all(cell => cell.entry?.outcome is some(:refused) | some(:threw_up)) {
+    result != :good
+  }
+
   claim every made: List<state.Call> {
     if is_all_told(told, sign, made) { result == call_rule.mark_of(sign, step, made, today) }
   }

@@ -70,6 +70,11 @@ fn Chart.shows_trouble(self, sign: Sign, place: Place) -> Bool {
   }
 }
 
+fn Chart.is_passed_over(self, sign: Sign, place: Place) -> Bool {
+  (sign is :refused_meals and @ticks.get(place) == :threw_up)
+    or (sign is :sick_meals and @ticks.get(place) == :refused)
+}
+
 pub fn Chart.due(self) -> List<ChartCall> {
   Conditions { refused_meals, poor_meals, sick_meals, days_without_play, upset_playtimes } =
     @conditions
@@ -101,6 +106,7 @@ fn Chart.read_along(self, sign: Sign, wanted: Int?, groups: [List<Slot>]) -> Lis
         and day == @today
         and not @ticks.has(Place { day, slot: :afternoon_play })
       is_circled = ticked.any(place => @circled.has((sign, place)))
+      if ticked.any(place => @is_passed_over(sign, place)) { continue }
       if ticked.any(place => not @shows_trouble(sign, place)) {
         tallies.push(ChartCall { ..tally, has_ended: true })
         tally = ChartCall { sign }
