@@ -10,7 +10,6 @@ The brief doesn't settle these. Each says what the app does today.
 - **What if such an entry is then ticked as bad again?** It's new trouble, which the earlier call doesn't cover. So taking back all of a call's entries by accident, and putting them in again, brings a second call. A correction from one bad outcome to another that the condition counts doesn't.
 - **What if a pet arrives early or late, or stays on, into another of its bookings?** Check-in is refused until staff move or cancel the other booking, or check in for that one. Check-out is never refused for this, so a stay that's over can overlap a booking.
 - **Does a run carry over to a stay that begins on the day that the last one ends?** No, even if the pet never left, or was checked out by mistake. So two refusals before and one after bring no call for "three in a row", and one run can bring a call in each stay. To avoid that, staff cancel the next booking and extend the stay. The alternative is to read such stays as one.
-- **Does throwing up end a run of refused meals?** Yes, and a refusal ends a run of throwing up. So a pet that does each in turn may keep nothing down for days, and meet only "Poor meals". The alternative is for each to be passed over, as a missing entry is.
 - **What if a call stops being due while staff are on the phone,** as when the owner raises its number? It can't be logged, so they're called again if that run reaches the new number. The alternative is to let staff log any call that they were shown.
 - **May the time zone change while pets are staying?** Yes. If it turns the date back, then until midnight a pet that was checked in on the later date isn't on the round, and that date's entries can't be corrected. The alternative is to refuse such a change.
 - **How much may one account add?** Up to 100 pets that have never been checked in, and 600 bookings at a time. Anyone may join, so many accounts could still crowd the front desk. Disabling one leaves its bookings for staff to cancel one by one, and its pets for good. The alternative is to join by invitation only, in share/joining.stet.
@@ -31,6 +30,7 @@ The brief doesn't settle these. Each says what the app does today.
 - A call becomes due when a run of bad entries is as long as the owner's condition asks.
 - One unbroken run calls for only one call under each condition, however long it gets.
 - A missing entry neither extends a run nor ends it.
+- Nor does a meal that's thrown up, under "Refused meals", or one that's refused, under "Throwing up". Only "Ate it all" or "Ate some" ends those runs.
 - A call covers an entry only until that's cleared, or corrected to something that the condition doesn't count.
 - Only staff log a call, in their own name, and only one that's due.
 - A logged call is never changed or removed.
@@ -45,7 +45,8 @@ The brief doesn't settle these. Each says what the app does today.
 
 ## Other rules that people will notice
 - A day has a morning and an afternoon playtime, and the one, two or three meals that were booked. It ends at midnight in the kennel's time zone, which is UTC until an admin sets it.
-- Any entry that a condition doesn't count ends its run. So "Ate some" ends a run of refused meals, but extends a run of poor ones.
+- Under "Poor meals", "Days without play" and "Distress", any entry that isn't counted ends the run. "Ate some" extends a run of poor meals.
+- A meal that's passed over isn't behind the call, or counted as not recorded. The call's card says how many fell between its first and last entries. Correcting "Refused" to "Threw up", or the reverse, takes that entry back.
 - Staff can fill in, correct or clear an entry until check-out. A run stays settled while it has any entry that the owner was told about.
 - An entry has one name on it, which is whoever last changed its tick or its note.
 - A logged call keeps its entries as they were at the time. The owner reads it, and every note, in the diary.

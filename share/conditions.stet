@@ -1,4 +1,5 @@
 // The conditions on which an owner asks to be called.
+import ./care { Outcome }
 
 // What a condition counts.
 pub table Sign      | title: Str          | hint: Str {
@@ -13,6 +14,13 @@ pub table Sign.unit(self) -> Str {
   :refused_meals or :poor_meals or :sick_meals => "meal"
   :days_without_play                           => "day"
   :upset_playtimes                             => "playtime"
+}
+
+// The outcome that neither extends this sign's run nor ends it, since the pet hasn't got better.
+pub table Sign.passes_over(self) -> Outcome? {
+  :refused_meals => :threw_up
+  :sick_meals => :refused
+  _ => none
 }
 
 pub type RunLength = Int where 1 <= it <= 14, "Choose a number from 1 to 14."

@@ -13,8 +13,9 @@ import ./state { Cell, Incident, State }
 pub data Alert {
   condition: Condition,
   evidence: List<Cell>,  // These are the run's bad entries, oldest first.
-  length: Int,           // This counts meals, playtimes or days, as the condition does.
-  gaps: Int,             // This many in the middle of the run are missing.
+  length: Int,  // This counts meals, playtimes or days, as the condition does.
+  gaps: Int,  // This many in the middle of the run are missing.
+  passed_over: Int,  // And this many there went badly in a way that the condition doesn't count.
   has_ended: Bool,
 }
 
@@ -130,7 +131,8 @@ fn under(condition: Condition, diary: [Day], told: Told, today: Date) -> List<Al
     condition,
     evidence: bad_entries(steps[run.from..run.to], marks[run.from..run.to]),
     length: marks[run.from..run.to].count(it => it is :bad),
-    gaps: count_gaps(marks[run.from..run.to]),
+    gaps: count_between(marks[run.from..run.to], :missing),
+    passed_over: count_between(marks[run.from..run.to], :passed_over),
     has_ended: run.to < marks.size,
   })
 }
@@ -170,6 +172,10 @@ fn mark(sign: Sign, step: [Cell], told: Told, today: Date) -> Mark {
   }
 
   if step.all(cell => cell.entry is none) { return :missing }
+  if step.any(cell => cell.entry is some(entry) and sign.passes_over() == entry.outcome) {
+    return :passed_over
+  }
+
   if step.any(cell => cell.entry is some(entry) and not is_bad(sign, entry.outcome)) {
     return :good
   }
@@ -210,8 +216,9 @@ fn bad_entries(steps: [List<Cell>], marks: [Mark]) -> List<Cell> {
   found
 }
 
-fn count_gaps(run: [Mark]) -> Int {
+// Counts the marks of one kind between a run's first and last bad ones.
+fn count_between(run: [Mark], kind: Mark) -> Int {
   first = run.find(:bad) else return 0
   last = run.find_last_where(it => it is :bad) else return 0
-  run[first..last].count(it => it is :missing)
+  run[first..last].count(it => it == kind)
 }

@@ -34,7 +34,7 @@ fn lengths(sign: Sign, length: conditions.RunLength, diary: [Day], today: Int = 
   under(Condition { sign, length }, diary, Set(), march(today)).map(alert => alert.length)
 }
 
-test "each sign counts its own outcomes, and any other ends its run" {
+test "each sign counts its own outcomes, and a better one ends its run" {
   eaten = meals([:refused, :ate_some, :refused, :refused, :threw_up, :ate_all, :ate_some])
   expect lengths(:refused_meals, 1, eaten) == [1, 2]
   expect lengths(:poor_meals, 1, eaten) == [5, 1]
@@ -64,6 +64,22 @@ test "an alert has just its run's entries, and counts only the gaps between them
   expect alert.evidence.map(cell => "{cell.date.day} {cell.slot.name}")
     == ["2 breakfast", "3 breakfast"]
   expect alert.gaps == 1 and alert.has_ended
+}
+
+test "a meal that's passed over is counted apart from the gaps, and only inside the run" {
+  (sign, bad, other): (Sign, Outcome, Outcome) =
+    each((:refused_meals, :refused, :threw_up), (:sick_meals, :threw_up, :refused))
+  diary = meals([other, bad, other, none, other, bad, other])
+  [alert] = under(Condition { sign, length: 2 }, diary, Set(), march(4)) else never
+  expect alert.evidence == [diary[0].cells[1], diary[2].cells[1]]
+  expect (alert.length, alert.passed_over, alert.gaps) == (2, 2, 1) and not alert.has_ended
+}
+
+// These entries have no ids, like the oldest that are saved, so only the outcome tells them apart.
+test "a refusal that the owner was told of settles nothing once it's corrected to thrown up" {
+  told: Told = Set.of([meals([:refused])[0].cells[0].incident(:refused_meals)])
+  diary = meals([:threw_up, :refused])
+  expect under(Condition { sign: :refused_meals, length: 1 }, diary, told, march(1)).size == 1
 }
 
 test "this morning isn't among the entries behind a call about yesterday" {
@@ -133,9 +149,9 @@ fn due_on(db: State, day: Int) -> List<Alert> {
 }
 
 fn charted(alert: Alert) -> ChartCall {
-  Alert { condition, evidence, length, gaps, has_ended } = alert
+  Alert { condition, evidence, length, gaps, passed_over, has_ended } = alert
   places = evidence.map(cell => Place { day: cell.date.day, slot: cell.slot })
-  ChartCall { sign: condition.sign, places, length, gaps, has_ended }
+  ChartCall { sign: condition.sign, places, length, gaps, passed_over, has_ended }
 }
 
 test "the calls agree with a chart, in whatever order things are ticked, changed and logged" (

@@ -65,8 +65,13 @@ pub spec fn is_bad(sign: Sign, cell: Cell) -> Bool {
   }
 }
 
+spec fn is_passed_over(sign: Sign, cell: Cell) -> Bool {
+  (sign is :refused_meals and cell.entry?.outcome == :threw_up)
+    or (sign is :sick_meals and cell.entry?.outcome == :refused)
+}
+
 pub spec fn is_good(sign: Sign, cell: Cell) -> Bool {
-  cell.entry is not none and not is_bad(sign, cell)
+  cell.entry is not none and not is_bad(sign, cell) and not is_passed_over(sign, cell)
 }
 
 // Whether this call let the owner know of that incident, under this sign.
@@ -83,6 +88,7 @@ pub spec fn has_old_news(made: [Call], sign: Sign, cells: [Cell]) -> Bool {
 }
 
 pub spec fn mark_of(sign: Sign, step: [Cell], made: [Call], today: Date) -> Mark {
+  if any cell in step { is_passed_over(sign, cell) } { return :passed_over }
   if any cell in step { is_good(sign, cell) } { return :good }
   if not any cell in step { is_bad(sign, cell) } { return :missing }
   is_told = any cell in step {

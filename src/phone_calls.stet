@@ -23,6 +23,7 @@ pub data DueCall {
   reason: Reason,
   length: Int,
   gaps: Int,
+  passed_over: Int,
   has_ended: Bool,
   attempts: List<LoggedCall>,
 }
@@ -82,6 +83,7 @@ fn due_call(db: State, stay: access.Stay, alert: Alert) -> DueCall {
     reason: reason(db, stay.id, alert.condition, alert.evidence),
     length: alert.length,
     gaps: alert.gaps,
+    passed_over: alert.passed_over,
     has_ended: alert.has_ended,
     attempts: attempts.map(call => logged(db, stay.id, call)),
   }

@@ -355,9 +355,9 @@ test "a call about a playtime that's since been cleared doesn't cover the day's 
 // ## Against a chart on the wall
 
 fn charted(call: DueCall) -> ChartCall {
-  DueCall { length, gaps, has_ended, .. } = call
+  DueCall { length, gaps, passed_over, has_ended, .. } = call
   places = call.reason.evidence.map(it => Place { day: it.tick.date.day, slot: it.tick.slot })
-  ChartCall { sign: call.reason.condition.sign, places, length, gaps, has_ended }
+  ChartCall { sign: call.reason.condition.sign, places, length, gaps, passed_over, has_ended }
 }
 
 // alerts.tests tries far more events, without the server. This adds the mutations and their rules.
@@ -424,6 +424,32 @@ test "a call comes up with its entries, stays after no answer, and goes once it'
     wait(45s)
     expect tab.is_visible("Nobody needs a call") and tab.is_visible("Try warm chicken.")
     expect tab.texts(css(".logged-call .badge")) == ["Spoke to the owner", "No answer"]
+  })
+}
+
+test "a call's card says how many meals were passed over, and its owner is told that rule"
+    with test_tabs {
+  play(() => {
+    scene = Scene(Conditions { refused_meals: 3, sick_meals: 2 })
+    scene.feed(1, [:refused, :refused, :threw_up, :refused, :threw_up])
+    tab = scene.sam.open_tab("/calls")
+    expect tab.texts(css(".run")) == [
+      "That's 3 meals so far, with 1 thrown up in between.",
+      "That's 2 meals so far, with 1 refused in between.",
+    ]
+
+    scene.feed(4, [:refused, :ate_some])
+    tab.reload()
+    expect tab.texts(css(".run")) == [
+      "It lasted 4 meals, with 2 thrown up and 1 not recorded in between, and has since ended.",
+      "It lasted 2 meals, with 1 refused in between, and has since ended.",
+    ]
+
+    choices = scene.ann.open_tab("/pets/{scene.biscuit.pet_id}/conditions")
+    expect choices.texts(css(".passed-over")) == [
+      "A meal that's thrown up neither adds to this run nor ends it. Only “Ate it all” or “Ate some” ends it.",
+      "A meal that's refused neither adds to this run nor ends it. Only “Ate it all” or “Ate some” ends it.",
+    ]
   })
 }
 

@@ -1,8 +1,9 @@
 // The app's main rule, which says when a run of bad entries calls for a phone call. It knows
 // nothing of meals or days, and works on one mark for each of them, in order.
 
-// `told` is a bad one that the owner has already been called about.
-pub type Mark = good | bad | told | missing
+// `told` is a bad one that the owner has already been called about. `passed_over` was recorded,
+// but like a missing one, it neither extends a run nor ends it.
+pub type Mark = good | bad | told | missing | passed_over
 
 // The marks from `from` up to, but not including, `to`.
 pub data Run { from: Size, to: Size }

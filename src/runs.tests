@@ -30,9 +30,9 @@ test "each run has a call of its own, which is still due after the run has ended
   expect due_in("ttgbb", 2) == ["bb"]
 }
 
-test "leaving out the missing entries changes nothing" (marks: List<Mark>) {
+test "leaving out what's missing or passed over changes nothing" (marks: List<Mark>) {
   needed = each(1..4)
-  recorded = marks.filter(mark => mark != :missing)
+  recorded = marks.filter(mark => mark is not :missing | :passed_over)
   expect due(marks, needed).map(run => marks[run.from..run.to].count(mark => mark == :bad))
     == due(recorded, needed).map(run => recorded[run.from..run.to].size)
 }

@@ -15,6 +15,7 @@ pub data ChartCall {
   places: List<Place> = [],
   length: Int = 0,
   gaps: Int = 0,
+  passed_over: Int = 0,
   has_ended: Bool = false,
 }
 
@@ -98,7 +99,7 @@ pub fn Chart.listed(self) -> List<ChartCall> {
 // Keeps a tally from the first day on. Each of a day's `groups` of boxes counts as one.
 fn Chart.read_along(self, sign: Sign, wanted: Int?, groups: [List<Slot>]) -> List<ChartCall> {
   needed = wanted else return []
-  var tallies = List<ChartCall>(), tally = ChartCall { sign }, blanks = 0
+  var tallies = List<ChartCall>(), tally = ChartCall { sign }, blanks = 0, skipped = 0
   for day in 1..=@today {
     for group in groups {
       ticked = group.map(slot => Place { day, slot }).filter(place => @ticks.has(place))
@@ -106,15 +107,21 @@ fn Chart.read_along(self, sign: Sign, wanted: Int?, groups: [List<Slot>]) -> Lis
         and day == @today
         and not @ticks.has(Place { day, slot: :afternoon_play })
       is_circled = ticked.any(place => @circled.has((sign, place)))
-      if ticked.any(place => @is_passed_over(sign, place)) { continue }
-      if ticked.any(place => not @shows_trouble(sign, place)) {
+      if ticked.any(place => @is_passed_over(sign, place)) {
+        skipped += 1
+      } else if ticked.any(place => not @shows_trouble(sign, place)) {
         tallies.push(ChartCall { ..tally, has_ended: true })
         tally = ChartCall { sign }
       } else if ticked.is_empty() or (may_yet_play and not is_circled) {
         blanks += 1
       } else {
-        if tally.length > 0 { tally.gaps += blanks }
+        if tally.length > 0 {
+          tally.gaps += blanks
+          tally.passed_over += skipped
+        }
+
         blanks = 0
+        skipped = 0
         tally.length += 1
         tally.places += ticked
       }

@@ -4,6 +4,7 @@ import router
 import ../../share/conditions { Condition, RunLength, Sign }
 import ../../src/pets { PetDetails }
 import ./layout { Shell }
+import ./outcomes { participle }
 
 view ConditionsScreen(id: Text) at "/pets/{id}/conditions" in Shell {
   live pet = await Server.pets.one(id)
@@ -59,6 +60,11 @@ view Choice(sign: Sign, suggested: RunLength, edit length: Draft<RunLength?>) {
         {sign.title}
       </label>
       <small class="muted">{sign.hint}</small>
+      if sign.passes_over() is some(outcome) {
+        <small class="muted passed-over">
+          "A meal that's {participle(outcome)} neither adds to this run nor ends it. Only “Ate it all” or “Ate some” ends it."
+        </small>
+      }
     </div>
     // The field stays while the switch is off, since clearing it to type another number turns that
     // off.

@@ -6,6 +6,7 @@ import widgets/toasts
 import ../../share/call_outcome { CallOutcome }
 import ../../src/phone_calls { DueCall, Reason }
 import ./logged_call { Evidence }
+import ./outcomes { participle }
 import ./pet_facts { PhoneLink }
 import ./portrait { Portrait }
 
@@ -59,12 +60,23 @@ pub view DueCallCard(call: DueCall) {
 fn describe_run(call: DueCall) -> Text {
   unit = call.reason.condition.sign.unit()
   length = call.length.with_noun(unit, "{unit}s")
-  gaps = if call.gaps == 0 { "" } else { ", with {call.gaps} not recorded in between" }
+  between = describe_between(call)
   if call.has_ended {
-    "It lasted {length}{gaps}, and has since ended."
+    "It lasted {length}{between}, and has since ended."
   } else {
-    "That's {length} so far{gaps}."
+    "That's {length} so far{between}."
   }
+}
+
+// What fell between a run's first and last entries, without being part of it.
+fn describe_between(call: DueCall) -> Text {
+  var counts = List<Text>()
+  if call.passed_over > 0 and call.reason.condition.sign.passes_over() is some(outcome) {
+    counts.push("{call.passed_over} {participle(outcome)}")
+  }
+
+  if call.gaps > 0 { counts.push("{call.gaps} not recorded") }
+  if counts.is_empty() { "" } else { ", with {counts.join(" and ")} in between" }
 }
 
 view LogForm(seen: Seen<Reason>, on.close) {

@@ -21,3 +21,8 @@ pub view OutcomeIcon(outcome: Outcome) {
     :distressed => <Icon name={icons.cloud_rain}/>
   }
 }
+
+// Finishes "a meal that's".
+pub fn participle(outcome: Outcome) -> Text {
+  if outcome is :threw_up { "thrown up" } else { outcome.label.lower_ascii() }
+}
