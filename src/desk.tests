@@ -37,6 +37,13 @@ pub fn send_home(staff: TestClient, pet: Boarder) {
   staff.send(Server.desk.check_out(Seen.of(stay_of(staff, pet.pet_id))))
 }
 
+// Books a pet that has gone home in from today until March 9, and checks it in.
+pub fn checked_in_again(staff: TestClient, pet: Boarder, meals: Meals = :two) -> Boarder {
+  dates = in_march(staff.send(Server.kennel.today()).day, 9)
+  staff.send(Server.desk.check_in(Seen.of(booked(staff, pet.pet_id, Plan { ..dates, meals }))))
+  Boarder { ..pet, stay_id: stay_of(staff, pet.pet_id).id }
+}
+
 test "the desk lists who is expected this week, and checks them in and out" with test_tabs {
   play(() => {
     ann = joined("ann")

@@ -43,7 +43,7 @@ fn Scene.due_runs(self) -> List<Int> {
 }
 
 // The entries behind each call that's due, as in "1 dinner, 2 breakfast".
-fn Scene.due_entries(self) -> List<Text> {
+pub fn Scene.due_entries(self) -> List<Text> {
   @sam.send(Server.phone_calls.due()).map(call => {
     call.reason.evidence.map(it => "{it.tick.date.day} {it.tick.slot.name}").join(", ")
   })
@@ -57,7 +57,7 @@ pub fn first_call(
   Server.phone_calls.log(Seen.of(staff.send(Server.phone_calls.due())[0].reason), outcome, note)
 }
 
-fn Scene.call(self, outcome: CallOutcome = :spoke) { @sam.send(first_call(@sam, outcome)) }
+pub fn Scene.call(self, outcome: CallOutcome = :spoke) { @sam.send(first_call(@sam, outcome)) }
 
 test "a run calls for one call, even after a restart, and the next run for another" {
   play(() => {
