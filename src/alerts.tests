@@ -184,6 +184,7 @@ test "the calls agree with a chart, in whatever order things are ticked, changed
 
         db.calls.insert(("stay", turn.zero_pad(3)), Private("ann", call))
       }
+      :out_and_in(_) => continue
       :midnight => {}
     }
 

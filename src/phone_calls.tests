@@ -7,14 +7,15 @@ import ../share/care { Outcome, Slot }
 import ../share/conditions { Conditions }
 import ../share/plan { Meals }
 import ./account { joined, signed_in }
-import ./desk { Boarder, checked_in, send_home }
+import ./desk { Boarder, checked_in, checked_in_again, send_home }
 import ./entries { correct, tick_off }
-import ./kennel
+import ./kennel { march }
 import ./main { play }
 import ./people { invited }
 import ./pets { choose }
 import ./stays { booked, in_march }
 import ./wall_chart { Chart, ChartCall, Place }
+import ./diary
 
 with scenarios
 
@@ -370,7 +371,7 @@ test "the server takes whatever staff do in a stay, and its calls agree with a c
     var rng = random.new(seed)
     var chart = Chart.drawn(edit rng, meals)
     (ann, sam) = (joined("ann"), signed_in("admin"))
-    biscuit = checked_in(ann, sam, "Biscuit", chart.conditions, meals)
+    var biscuit = checked_in(ann, sam, "Biscuit", chart.conditions, meals)
     wait(24h * (chart.today - 1))
     for _ in 0..40 {
       event = chart.draw_event(edit rng)
@@ -383,11 +384,25 @@ test "the server takes whatever staff do in a stay, and its calls agree with a c
           call = listed.first_where(it => charted(it) == about) else never
           sam.send(Server.phone_calls.log(Seen.of(call.reason), outcome, ""))
         }
+        :out_and_in(next_meals) => {
+          send_home(sam, biscuit)
+          biscuit = checked_in_again(sam, biscuit, next_meals)
+        }
         :midnight => wait(24h)
       }
 
       chart.apply(event)
       expect sam.send(Server.phone_calls.due()).map(charted) == chart.listed()
+    }
+
+    // The owner's diary and the staff's round both have just the chart's boxes and ticks.
+    pages = ann.send(Server.diary.of_stay(biscuit.stay_id)).days
+    expect pages.size == chart.today
+    for i, page in pages {
+      (day, ticks) = (i + 1, page.entries.map(it => it.tick))
+      expect sam.send(Server.entries.round(march(day))).rows[0].entries == page.entries
+      expect ticks.map(it => it.slot).filter(it => it.kind is :meal) == chart.mealtimes(day)
+      expect ticks.all(it => it.outcome == chart.ticks.get(Place { day, slot: it.slot }))
     }
   })
 }

@@ -94,6 +94,18 @@ pub State is saved_state.Stored {
     kept_check_ins = tx.keeps_rule("a pet is checked in for one stay at a time", one_at_a_time)
     proved require kept_check_ins
 
+    // Calls are worked out for one stay at a time, so a second stay would cut a run in two.
+    stays_are_whole = stays.all_changes(before.stays, (id, was, now) => {
+      stay = now else return true
+      if stay.status is not :staying or was?.status != :booked { return true }
+      before.other_stays(id, stay.pet_id).all(((_, other)) => {
+        other.status != :home or other.plan.leaves < today
+      })
+    })
+
+    kept_whole = tx.keeps_rule("a stay starts afresh only on a day after the last", stays_are_whole)
+    proved require kept_whole
+
     by_staff = entries.all_changes(before.entries, ((stay_id, _, _), _, entry) => {
       is_signed = entry is none or entry?.staff_id == user_id
       is_staying =

@@ -19,17 +19,23 @@ pub data ChartCall {
   has_ended: Bool = false,
 }
 
-// The stay began on March 1.
+// The stay began on March 1. `meals` are the latest booking's, and go for any day that isn't in
+// `mealtimes_kept`.
 pub data Chart {
   meals: Meals,
   conditions: Conditions,
   today: Int,
+  mealtimes_kept: Map<Int, List<Slot>> = Map(),
   ticks: Map<Place, Outcome> = Map(),
   circled: List<(Sign, Place)> = [],
   unanswered: List<(Sign, Place)> = [],
 }
 
-fn Chart.mealtimes(self) -> List<Slot> {
+pub fn Chart.mealtimes(self, day: Int) -> List<Slot> {
+  @mealtimes_kept.get(day) else @booked_mealtimes()
+}
+
+fn Chart.booked_mealtimes(self) -> List<Slot> {
   match @meals {
     :one => [:dinner]
     :two => [:breakfast, :dinner]
@@ -44,6 +50,7 @@ pub type Event =
   | clear(Place)
   | choose(Conditions)
   | log(ChartCall, CallOutcome)
+  | out_and_in(Meals)
   | midnight
 
 pub fn Chart.apply(edit self, event: Event) {
@@ -53,12 +60,22 @@ pub fn Chart.apply(edit self, event: Event) {
     :choose(chosen) => @conditions = chosen
     :log(call, :no_answer) => @unanswered += call.places.map(place => (call.sign, place))
     :log(call, _) => @circled += call.places.map(place => (call.sign, place))
+    :out_and_in(meals) => @rebook(meals)
     :midnight => @today += 1
   }
 
   // A circle is rubbed out along with the trouble that it was drawn around.
   @circled = @circled.filter(((sign, place)) => @shows_trouble(sign, place))
   @unanswered = @unanswered.filter(((sign, place)) => @shows_trouble(sign, place))
+}
+
+// The chart stays on the wall, and only today's empty boxes are drawn again.
+fn Chart.rebook(edit self, meals: Meals) {
+  for day in 1..@today { @mealtimes_kept[day] = @mealtimes(day) }
+  @meals = meals
+  all: List<Slot> = [:breakfast, :lunch, :dinner]
+  @mealtimes_kept[@today] =
+    all.filter(slot => @booked_mealtimes().has(slot) or @ticks.has(Place { day: @today, slot }))
 }
 
 fn Chart.shows_trouble(self, sign: Sign, place: Place) -> Bool {
@@ -79,13 +96,11 @@ fn Chart.is_passed_over(self, sign: Sign, place: Place) -> Bool {
 pub fn Chart.due(self) -> List<ChartCall> {
   Conditions { refused_meals, poor_meals, sick_meals, days_without_play, upset_playtimes } =
     @conditions
-  each_meal = @mealtimes().map(slot => List.filled(1, slot))
-  each_playtime = playtimes.map(slot => List.filled(1, slot))
-  @read_along(:refused_meals, refused_meals, each_meal)
-    + @read_along(:poor_meals, poor_meals, each_meal)
-    + @read_along(:sick_meals, sick_meals, each_meal)
-    + @read_along(:days_without_play, days_without_play, [playtimes])
-    + @read_along(:upset_playtimes, upset_playtimes, each_playtime)
+  @read_along(:refused_meals, refused_meals)
+    + @read_along(:poor_meals, poor_meals)
+    + @read_along(:sick_meals, sick_meals)
+    + @read_along(:days_without_play, days_without_play)
+    + @read_along(:upset_playtimes, upset_playtimes)
 }
 
 // The same calls, in the order of the staff's list.
@@ -96,12 +111,21 @@ pub fn Chart.listed(self) -> List<ChartCall> {
   })
 }
 
-// Keeps a tally from the first day on. Each of a day's `groups` of boxes counts as one.
-fn Chart.read_along(self, sign: Sign, wanted: Int?, groups: [List<Slot>]) -> List<ChartCall> {
+// Each of these groups of a day's boxes counts as one.
+fn Chart.groups(self, sign: Sign, day: Int) -> List<List<Slot>> {
+  match sign {
+    :days_without_play => [playtimes]
+    :upset_playtimes => playtimes.map(slot => List.filled(1, slot))
+    else => @mealtimes(day).map(slot => List.filled(1, slot))
+  }
+}
+
+// Keeps a tally from the first day on.
+fn Chart.read_along(self, sign: Sign, wanted: Int?) -> List<ChartCall> {
   needed = wanted else return []
   var tallies = List<ChartCall>(), tally = ChartCall { sign }, blanks = 0, skipped = 0
   for day in 1..=@today {
-    for group in groups {
+    for group in @groups(sign, day) {
       ticked = group.map(slot => Place { day, slot }).filter(place => @ticks.has(place))
       may_yet_play = sign is :days_without_play
         and day == @today
@@ -163,18 +187,20 @@ const play_outcomes: List<Outcome> = [
 ]
 
 pub fn Chart.draw_event(self, edit rng: random.Rng) -> Event {
+  day = 1 + rng.below(@today)
   (slots, outcomes) = if rng.below(2) == 0 {
-    (@mealtimes(), meal_outcomes)
+    (@mealtimes(day), meal_outcomes)
   } else {
     (playtimes, play_outcomes)
   }
 
-  place = Place { day: 1 + rng.below(@today), slot: one_of(edit rng, slots) }
+  place = Place { day, slot: one_of(edit rng, slots) }
   due = @due()
   match rng.below(40) {
     0 if @today < 5 => :midnight
     1 | 2 => :choose(draw_conditions(edit rng))
     3..=7 if not due.is_empty() => :log(one_of(edit rng, due), one_of(edit rng, CallOutcome.all))
+    3..=7 => :out_and_in(one_of(edit rng, Meals.all))
     8..=15 => :clear(place)
     else => :tick(place, one_of(edit rng, outcomes))
   }
