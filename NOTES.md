@@ -9,7 +9,6 @@ The brief doesn't settle these. Each says what the app does today.
 - **What if every entry that a call was about is later cleared or corrected?** That call then covers nothing, and a new run brings a new call. An extra call seemed safer than a missed one. That goes for a day without play too, even if its other playtime was filled in after the call.
 - **What if such an entry is then ticked as bad again?** It's new trouble, which the earlier call doesn't cover. So taking back all of a call's entries by accident, and putting them in again, brings a second call. A correction from one bad outcome to another that the condition counts doesn't.
 - **What if a pet arrives early or late, or stays on, into another of its bookings?** Check-in is refused until staff move or cancel the other booking, or check in for that one. Check-out is never refused for this, so a stay that's over can overlap a booking.
-- **Does a run carry over to a stay that begins on the day that the last one ends?** No, even if the pet never left, or was checked out by mistake. So two refusals before and one after bring no call for "three in a row", and one run can bring a call in each stay. To avoid that, staff cancel the next booking and extend the stay. The alternative is to read such stays as one.
 - **What if a call stops being due while staff are on the phone,** as when the owner raises its number? It can't be logged, so they're called again if that run reaches the new number. The alternative is to let staff log any call that they were shown.
 - **May the time zone change while pets are staying?** Yes. If it turns the date back, then until midnight a pet that was checked in on the later date isn't on the round, and that date's entries can't be corrected. The alternative is to refuse such a change.
 - **How much may one account add?** Up to 100 pets that have never been checked in, and 600 bookings at a time. Anyone may join, so many accounts could still crowd the front desk. Disabling one leaves its bookings for staff to cancel one by one, and its pets for good. The alternative is to join by invitation only, in share/joining.stet.
@@ -28,7 +27,7 @@ The brief doesn't settle these. Each says what the app does today.
 
 ### Calls
 - A call becomes due when a run of bad entries is as long as the owner's condition asks.
-- One unbroken run calls for only one call under each condition, however long it gets.
+- One unbroken run calls for only one call under each condition, however long it gets, and also across stays that continue one another.
 - A missing entry neither extends a run nor ends it.
 - Nor does a meal that's thrown up, under "Refused meals", or one that's refused, under "Throwing up". Only "Ate it all" or "Ate some" ends those runs.
 - A call covers an entry only until that's cleared, or corrected to something that the condition doesn't count.
@@ -39,9 +38,11 @@ The brief doesn't settle these. Each says what the app does today.
 ### Stays and entries
 - Only staff check a pet in or out, and a stay that has begun is never removed.
 - A pet is checked in for only one stay at a time.
-- The booked dates of a pet's current and coming stays don't overlap. One may begin on the day that another ends, but no two begin on the same day.
+- A check-in on the date that the pet was last checked out continues that stay, however many follow one another. One on a later date starts afresh.
+- Continuing a stay loses or changes no entry and no logged call.
+- The booked dates of a pet's current and coming stays don't overlap. One may begin on the day that another ends, but no two begin on the same day. A continued stay's booked dates are those of its latest booking.
 - Only staff write entries, in their own name, while the pet is staying, and never for a day that hasn't come.
-- An entry is about a playtime or a booked meal, from the day that the pet arrived to the day that it went home.
+- An entry is about a playtime, a booked meal or one that was ticked before the booking changed, from the day that the pet arrived to the day that it went home.
 
 ## Other rules that people will notice
 - A day has a morning and an afternoon playtime, and the one, two or three meals that were booked. It ends at midnight in the kennel's time zone, which is UTC until an admin sets it.
@@ -55,5 +56,9 @@ The brief doesn't settle these. Each says what the app does today.
 - A call's form closes if its run's first entry changes, and a note on today's round closes at midnight. What was typed is quoted in a notice.
 - A condition's number is from 1 to 14.
 - A booking can't begin in the past.
-- Checking in and out moves a stay's dates to the real ones. In between, only the day of going home can change, and check-out can't be undone.
+- Checking in and out moves a stay's dates to the real ones. In between, only the day of going home can change. To undo a check-out, book the pet and check it in again that day.
+- A continued stay is listed once, with one diary, and its new booking leaves the list. Its runs, calls and unanswered attempts carry over, and its entries can be corrected until the next check-out.
+- The new booking gives the day of going home, and the meals from that day on. Earlier days keep theirs. A meal that's ticked at check-in stays on the round even if the new booking lacks it, and can be cleared and ticked again.
+- If a change of time zone has turned the date back since a check-out, a check-in on that earlier date continues the stay too.
+- Back-to-back stays that an older release saved apart stay apart, and only the last can be continued.
 - A pet can be removed only if it has no stays.

@@ -19,8 +19,8 @@ pub table Sign.unit(self) -> Str {
 // The outcome that neither extends this sign's run nor ends it, since the pet hasn't got better.
 pub table Sign.passes_over(self) -> Outcome? {
   :refused_meals => :threw_up
-  :sick_meals => :refused
-  _ => none
+  :sick_meals    => :refused
+  _              => none
 }
 
 pub type RunLength = Int where 1 <= it <= 14, "Choose a number from 1 to 14."

@@ -87,7 +87,9 @@ pub fn stay(db: State, user: User, id: Str) -> Stay {
 }
 
 fn no_such_stay() -> calls.CallError {
-  calls.not_found("We can't find that stay. It may have been canceled.")
+  calls.not_found(
+    "We can't find that stay. It may have been canceled, or joined to the one before."
+  )
 }
 
 pub fn stay_to_replan(db: State, user: User, id: Str) -> Stay {

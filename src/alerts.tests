@@ -4,6 +4,7 @@ import ../share/care { Slot }
 import ../share/conditions { Conditions }
 import ../share/plan { Meals, Plan }
 import ../share/profile { Profile }
+import ./desk
 import ./entries
 import ./kennel { march }
 import ./state { Entry }
@@ -184,7 +185,10 @@ test "the calls agree with a chart, in whatever order things are ticked, changed
 
         db.calls.insert(("stay", turn.zero_pad(3)), Private("ann", call))
       }
-      :out_and_in(_) => continue
+      :out_and_in(next_meals) => {
+        plan = Plan { ..in_march(chart.today, 9), meals: next_meals }
+        db.stays.put("stay", desk.continued(db, "stay", db.stays.get("stay") else never, plan))
+      }
       :midnight => {}
     }
 

@@ -30,7 +30,7 @@ pub proof fn no_bad_entry_is_overlooked(
 ) {
   require db.stays.row(stay_id) == stay and call_rule.applies(condition, db, stay, reader)
   require cell == cell_at(db, stay_id, cell.date, cell.slot) and is_bad(condition.sign, cell)
-  require stay.plan.arrives <= cell.date and call_rule.slots_of(stay.plan.meals).has(cell.slot)
+  require call_rule.slots_on(stay, cell.date).has(cell.slot)
   require is_watched(condition.sign, cell.slot)
   claim if alerts.of_stay(db, stay_id, reader, today) returns due
       and db.calls_about(stay_id, reader) returns made

@@ -32,12 +32,20 @@ pub spec fn cell_at(db: State, stay_id: Str, date: Date, slot: Slot) -> Cell {
   Cell { date, slot, entry: db.entries.row((stay_id, date, slot.order)) }
 }
 
-pub spec fn slots_of(meals: Meals) -> [Slot] {
+spec fn slots_of(meals: Meals) -> [Slot] {
   match meals {
     :one => [:morning_play, :afternoon_play, :dinner]
     :two => [:breakfast, :morning_play, :afternoon_play, :dinner]
     :three => [:breakfast, :morning_play, :lunch, :afternoon_play, :dinner]
   }
+}
+
+// A day has what was booked for it, and any meal that was kept from an earlier booking.
+pub spec fn slots_on(stay: state.Stay, date: Date) -> [Slot] {
+  slots_of(:three).filter(slot => {
+    stay.meals_on(date) is some(meals)
+      and (slots_of(meals).has(slot) or stay.kept_meals.has((date, slot)))
+  })
 }
 
 pub spec fn is_watched(sign: Sign, slot: Slot) -> Bool {

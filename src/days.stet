@@ -10,22 +10,28 @@ pub fn cell(db: State, stay_id: Str, date: Date, slot: Slot) -> Cell {
   Cell { date, slot, entry: db.entries.get((stay_id, date, slot.order)) }
 }
 
+pub fn cells_on(db: State, stay_id: Str, stay: Stay, date: Date) -> List<Cell> {
+  claim result
+    == call_rule.slots_on(stay, date).map(slot => call_rule.cell_at(db, stay_id, date, slot))
+
+  Slot.all.filter(slot => stay.has_slot(date, slot)).map(slot => cell(db, stay_id, date, slot))
+}
+
 // The days of a stay so far, from the first.
 pub fn so_far(db: State, stay_id: Str, stay: Stay, today: Date) -> List<Day> {
   claim every day in result {
-    day.cells == call_rule.slots_of(stay.plan.meals)
+    day.cells == call_rule.slots_on(stay, day.date)
       .map(slot => call_rule.cell_at(db, stay_id, day.date, slot))
   }
 
   claim if stay.status != :booked {
-    result.map(day => day.date) == stay.plan.arrives.through(latest(db, stay_id, stay, today))
+    result.map(day => day.date) == stay.first_day().through(latest(db, stay_id, stay, today))
   }
 
   if stay.status is :booked { return [] }
 
-  slots = Slot.all.filter(slot => care.is_offered(slot, stay.plan.meals))
-  dates = stay.plan.arrives.through(latest(db, stay_id, stay, today))
-  dates.map(date => Day { date, cells: slots.map(slot => cell(db, stay_id, date, slot)) })
+  dates = stay.first_day().through(latest(db, stay_id, stay, today))
+  dates.map(date => Day { date, cells: cells_on(db, stay_id, stay, date) })
 }
 
 // The last day that a stay has reached. A change of time zone can turn the date back, and that

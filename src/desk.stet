@@ -3,6 +3,7 @@ import calls { Seen }
 import fields
 import time { Date }
 import server/backend { Now, Staff, User }
+import ../share/care { Slot }
 import ../share/plan { Plan }
 import ../share/profile { Profile }
 import ./access
@@ -53,7 +54,42 @@ export mutation check_in(staff: Staff, edit db: State, now: Now, seen: Seen<Stay
     )
   }
 
-  db.stays.put(stay.id, state.Stay { ..stay.saved, plan, status: :staying })
+  if stay_to_continue(db, stay.pet, today) is some((id, last)) {
+    db.stays.remove(stay.id)
+    db.stays.put(id, continued(db, id, last, plan))
+  } else {
+    db.stays.put(stay.id, state.Stay { ..stay.saved, plan, status: :staying })
+  }
+}
+
+// The pet's last stay, if that ended today. It can have ended on a later date too, if a change of
+// time zone has since turned the date back.
+fn stay_to_continue(db: State, pet: access.Pet, today: Date) -> (Text, state.Stay)? {
+  just_ended = access.stays_of(db, pet)
+    .filter(((_, stay)) => stay.status is :home and stay.plan.leaves >= today)
+  just_ended.max_by(((id, stay)) => (stay.plan.leaves, stay.plan.arrives, Text(id)))
+}
+
+pub fn continued(db: State, id: Str, last: state.Stay, plan: Plan) -> state.Stay {
+  // Earlier days keep their meals, and the rest have the new booking's.
+  claim every date: Date {
+    result.meals_on(date)
+      == if date < plan.arrives { last.meals_on(date) } else { some(plan.meals) }
+  }
+
+  ticked = db.entries.all().under(id).keys().flat_map(((_, date, order)) => {
+    Slot.all.filter(slot => slot.order == order).map(slot => (date, slot))
+  })
+
+  unbooked =
+    ticked.filter(((date, slot)) => date >= plan.arrives and not care.is_offered(slot, plan.meals))
+  state.Stay {
+    ..last,
+    plan,
+    status: :staying,
+    earlier_plans: last.earlier_plans + [last.plan],
+    kept_meals: last.kept_meals.filter(((date, _)) => date < plan.arrives) + unbooked,
+  }
 }
 
 export mutation check_out(staff: Staff, edit db: State, now: Now, seen: Seen<StaySummary>) {

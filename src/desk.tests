@@ -1,6 +1,7 @@
 import calls { Edit }
 import tasks
 import test_tabs { css }
+import server/private_rows { Private }
 import server/scenarios { TestClient, wait }
 import ../share/conditions { Conditions }
 import ../share/plan { Meals }
@@ -136,25 +137,31 @@ test "a pet that stays on into its next booking is checked out, and then in for 
     wait(48h)
     send_home(sam, Boarder { pet_id, stay_id: first.id })
     sam.send(Server.desk.check_in(Seen.of(next)))
-    expect ann.send(Server.pets.one(pet_id)).stays.map(stay => stay.plan)
-      == [in_march(3, 9), in_march(1, 3)]
+    expect ann.send(Server.pets.one(pet_id)).stays == [
+      StaySummary {
+        ..first,
+        plan: in_march(3, 9),
+        status: :staying,
+        continued_from: kennel.march(1),
+      },
+    ]
   })
 }
 
+// A check-in would join these, but older data has them apart.
 test "past stays are listed from the latest back, even if they share their dates" {
-  play(() => {
-    (ann, sam) = (joined("ann"), signed_in("admin"))
-    pet_id = add_pet(ann, "Biscuit")
-    var latest_first = List<Text>()
-    for nights in [each(0, 1), each(0, 1), each(0, 1)] {
-      stay = booked(ann, pet_id, in_march(ann.send(Server.kennel.today()).day, 9))
-      sam.send(Server.desk.check_in(Seen.of(stay)))
-      wait(24h * nights)
-      send_home(sam, Boarder { pet_id, stay_id: stay.id })
-      latest_first.insert(0, stay.id)
-      expect ann.send(Server.pets.one(pet_id)).stays.map(it => Text(it.id)) == latest_first
-    }
-  })
+  var db = State {}, latest_first = List<Text>(), day = 1
+  profile = Profile { name: "Biscuit", phone: "555 010 0199" }
+  db.pets.put("biscuit", Private("ann", state.Pet { profile }))
+  for i, nights in [each(0, 1), each(0, 1), each(0, 1)] {
+    plan = in_march(day, day + nights)
+    db.stays.put("{i}", state.Stay { pet_id: "biscuit", plan, status: :home })
+    day += nights
+    latest_first.insert(0, "{i}")
+    pet = access.pet(db, backend.fake_user("ann"), "biscuit")
+    expect stays.summaries(db, pet).map(it => Text(it.id)) == latest_first
+    expect stay_to_continue(db, pet, plan.leaves) is some((id, _)) and id == latest_first[0]
+  }
 }
 
 test "a pet is checked in for only one stay at a time" {

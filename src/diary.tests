@@ -68,11 +68,12 @@ test "an owner's card leads to the latest diary, even after a check-out by mista
     stay = booked(sam, cut_short.pet_id, in_march(1, 3))
     sam.send(Server.desk.check_in(Seen.of(stay)))
     wait(48h)
-    send_home(sam, Boarder { ..cut_short, stay_id: stay.id })
+    send_home(sam, cut_short)
 
     tab = ann.open_tab("/")
     tab.click("Read Biscuit's diary")
-    expect tab.address() == "/stays/{stay.id}"
+    expect tab.address() == "/stays/{cut_short.stay_id}"
+    expect tab.texts(css(".day h2")) == ["Wednesday, Mar 3", "Tuesday, Mar 2", "Monday, Mar 1"]
   })
 }
 

@@ -30,20 +30,19 @@ pub data Round { date: Date, today: Date, has_earlier: Bool, rows: List<RoundRow
 export query round(staff: Staff, db: State, now: Now, day: Date?) -> Round {
   today = db.today(now)
   date = min(day else today, today)
-  present = access.current_stays(db, staff).filter(stay => stay.saved.plan.arrives <= date)
+  present = access.current_stays(db, staff).filter(stay => stay.saved.first_day() <= date)
   Round {
     date,
     today,
-    has_earlier: present.any(stay => stay.saved.plan.arrives < date),
+    has_earlier: present.any(stay => stay.saved.first_day() < date),
     rows: present.map(stay => round_row(db, stay, date)),
   }
 }
 
 fn round_row(db: State, stay: access.Stay, date: Date) -> RoundRow {
-  slots = Slot.all.filter(slot => care.is_offered(slot, stay.saved.plan.meals))
   RoundRow {
     guest: desk.guest(db, stay),
-    entries: slots.map(slot => shown(db, days.cell(db, stay.id, date, slot))),
+    entries: days.cells_on(db, stay.id, stay.saved, date).map(cell => shown(db, cell)),
   }
 }
 
@@ -62,8 +61,8 @@ export mutation record(
   Tick { date, slot, .. } = seen.value
   name = stay.pet.profile.name
   if date > db.today(tx.now) { fail calls.invalid("That day hasn't come yet.") }
-  if date < stay.saved.plan.arrives { fail calls.invalid("{name} wasn't here that day.") }
-  if not care.is_offered(slot, stay.saved.plan.meals) {
+  if date < stay.saved.first_day() { fail calls.invalid("{name} wasn't here that day.") }
+  if not stay.saved.has_slot(date, slot) {
     fail calls.invalid("{name} isn't booked for that meal.")
   }
 

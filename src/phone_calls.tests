@@ -13,7 +13,6 @@ import ./kennel { march }
 import ./main { play }
 import ./people { invited }
 import ./pets { choose }
-import ./stays { booked, in_march }
 import ./wall_chart { Chart, ChartCall, Place }
 import ./diary
 
@@ -220,9 +219,8 @@ test "a pet goes home only once its owner has been told, and its next stay start
     scene.call(:in_person)
     send_home(sam, biscuit)
 
-    next = booked(ann, biscuit.pet_id, in_march(5, 9))
-    sam.send(Server.desk.check_in(Seen.of(next)))
-    tick_off(sam, Boarder { ..biscuit, stay_id: next.id }, 5, :breakfast, :refused)
+    wait(24h)
+    tick_off(sam, checked_in_again(sam, biscuit), 6, :breakfast, :refused)
     expect scene.due_runs().is_empty()
   })
 }

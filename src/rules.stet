@@ -73,8 +73,8 @@ pub State is saved_state.Stored {
       message: "An account can have up to 600 bookings at a time.",
     )
 
-    stays_go_forward = stays.all_changes(before.stays, (_, was, now) => may_follow(was, now))
-    kept_stays = tx.keeps_rule("a stay only goes forward", stays_go_forward)
+    stays_go_forward = stays.all_changes(before.stays, (_, was, now) => may_follow(was, now, today))
+    kept_stays = tx.keeps_rule("a stay only goes forward, or is continued", stays_go_forward)
     proved require kept_stays
 
     stays_are_apart = stays.all_changes(before.stays, (id, _, now) => {
@@ -98,13 +98,25 @@ pub State is saved_state.Stored {
     stays_are_whole = stays.all_changes(before.stays, (id, was, now) => {
       stay = now else return true
       if stay.status is not :staying or was?.status != :booked { return true }
-      before.other_stays(id, stay.pet_id).all(((_, other)) => {
-        other.status != :home or other.plan.leaves < today
-      })
+      after.other_stays(id, stay.pet_id)
+        .all(((_, other)) => { other.status != :home or other.plan.leaves < today })
     })
 
     kept_whole = tx.keeps_rule("a stay starts afresh only on a day after the last", stays_are_whole)
     proved require kept_whole
+
+    none_hidden = stays.all_changes(before.stays, (id, was, now) => {
+      (some(earlier), some(later)) = (was, now) else return true
+      earlier.status is not :home
+        or before.entries.all().under(id).keys().all(((_, date, order)) => {
+          Slot.all.all(slot => {
+            slot.order != order or later.has_slot(date, slot) or not earlier.has_slot(date, slot)
+          })
+        })
+    })
+
+    kept_in_sight = tx.keeps_rule("continuing a stay hides none of its entries", none_hidden)
+    proved require kept_in_sight
 
     by_staff = entries.all_changes(before.entries, ((stay_id, _, _), _, entry) => {
       is_signed = entry is none or entry?.staff_id == user_id
@@ -127,7 +139,7 @@ pub State is saved_state.Stored {
     entries_fit = entries.all_changes(before.entries, ((stay_id, date, order), was, now) => {
       entry = now else return true
       was?.outcome == entry.outcome
-        or (stays.get(stay_id) is some(stay) and fits(stay.plan, date, order, entry.outcome))
+        or (stays.get(stay_id) is some(stay) and fits(stay, date, order, entry.outcome))
     })
 
     kept_fit = tx.keeps_rule("an entry is about one of its stay's meals or playtimes", entries_fit)
@@ -232,7 +244,7 @@ fn State.stays_by_pet(self, owner: Str) -> List<List<Stay>> {
   pet_ids.map(id => @stays.all_with_key(it => it.pet, id).values())
 }
 
-fn may_follow(was: Stay?, now: Stay?) -> Bool {
+fn may_follow(was: Stay?, now: Stay?, today: Date) -> Bool {
   earlier = was else return now?.status == :booked
   later = now else return earlier.status is :booked
   earlier.pet_id == later.pet_id and match earlier.status {
@@ -240,7 +252,12 @@ fn may_follow(was: Stay?, now: Stay?) -> Bool {
     :staying => later.status != :booked
       and later.plan.arrives == earlier.plan.arrives
       and later.plan.meals == earlier.plan.meals
-    :home => false
+      and later.earlier_plans == earlier.earlier_plans
+      and later.kept_meals == earlier.kept_meals
+    :home => later.status is :staying
+      and later.plan.arrives == today
+      and today <= earlier.plan.leaves
+      and later.earlier_plans == earlier.earlier_plans + [earlier.plan]
   }
 }
 
@@ -270,9 +287,9 @@ fn comes_first(plan: Plan, next: Plan) -> Bool {
   plan.arrives < next.arrives and plan.leaves <= next.arrives
 }
 
-fn fits(plan: Plan, date: Date, order: Int, outcome: Outcome) -> Bool {
-  plan.arrives <= date and Slot.all.any(slot => {
-    slot.order == order and slot.kind == outcome.kind and care.is_offered(slot, plan.meals)
+fn fits(stay: Stay, date: Date, order: Int, outcome: Outcome) -> Bool {
+  Slot.all.any(slot => {
+    slot.order == order and slot.kind == outcome.kind and stay.has_slot(date, slot)
   })
 }
 

@@ -11,7 +11,7 @@ import server/store
 import ../share/call_outcome { CallOutcome }
 import ../share/care { Outcome, Slot }
 import ../share/conditions { Condition, Conditions, Sign }
-import ../share/plan { Plan, Status }
+import ../share/plan { Meals, Plan, Status }
 import ../share/profile { Note, Profile }
 import ./alerts
 import ./call_rule
@@ -29,7 +29,35 @@ pub PetIndexes is store.Indexes<Text, Private<Pet>> {
   fn add_keys(edit self, _id: Text, pet: Private<Pet>) { @owner.add(pet.owner) }
 }
 
-pub data Stay { pet_id: Text, plan: Plan, status: Status }
+// A check-in on the day of the last check-out reopens that stay, which so keeps its id, its entries
+// and its calls. `plan` is then the new booking's, and those before it are in `earlier_plans`,
+// oldest first. `kept_meals` were already ticked when a booking that lacks them took over.
+pub data Stay {
+  pet_id: Text,
+  plan: Plan,
+  status: Status,
+  earlier_plans: List<Plan> = [],
+  kept_meals: List<(Date, Slot)> = [],
+}
+
+pub fn Stay.first_day(self) -> Date {
+  claim every date: Date { (result <= date) == (@meals_on(date) is not none) }
+
+  earliest = @earlier_plans.map(it => it.arrives).min() else @plan.arrives
+  min(earliest, @plan.arrives)
+}
+
+// The meals that were booked for a day, or none if that's before the stay.
+pub fn Stay.meals_on(self, date: Date) -> Meals? {
+  if @plan.arrives <= date { return @plan.meals }
+  @earlier_plans.last_where(it => it.arrives <= date)?.meals
+}
+
+// Whether this meal or playtime is on the pet's round, and in its diary.
+pub fn Stay.has_slot(self, date: Date, slot: Slot) -> Bool {
+  meals = @meals_on(date) else return false
+  care.is_offered(slot, meals) or @kept_meals.has((date, slot))
+}
 
 // `pet` and `staying` are by the pet's id, and `expected` is by the day that a booking begins.
 pub data StayIndexes {

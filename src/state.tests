@@ -170,12 +170,57 @@ test "a pet's stays may touch, but don't overlap" {
 
 test "a pet is checked in for one stay at a time" {
   goes_home_first = each(false, true)
-  is_checked_in = is_allowed(:sam, :spoke, db => {
-    if goes_home_first { db.stays.put("staying", stay_that_is(:home)) }
+  var before = sample_state()
+  before.stays.remove("home")
+  before.calls.insert(("staying", "1"), call_about(2))
+  is_checked_in = is_allowed_from(before, :sam, db => {
+    if goes_home_first { db.stays.put("staying", stay_until(3)) }
     db.stays.put("booked", Stay { ..stay_that_is(:booked), status: :staying })
   })
 
   expect is_checked_in == goes_home_first
+}
+
+fn stay_until(day: Int) -> Stay { Stay { ..stay_that_is(:home), plan: in_march(2, day) } }
+
+fn gone_home_on(day: Int) -> State {
+  var sample = sample_state()
+  sample.stays.remove("staying")
+  sample.stays.put("home", stay_until(day))
+  sample
+}
+
+// It goes on from March 4, with dinner alone.
+fn continuing(last: Stay) -> Stay {
+  plan = Plan { ..in_march(4, 9), meals: :one }
+  Stay { ..last, plan, status: :staying, earlier_plans: [last.plan] }
+}
+
+test "a stay is continued on the day that it ended, and another starts only on a later day" {
+  last = each(3, 4)
+  before = gone_home_on(last)
+  afresh = Stay { ..booking(4, 9), status: :staying }
+  expect is_allowed_from(before, :sam, db => db.stays.put("booked", afresh)) == (last == 3)
+  reopened = continuing(stay_until(last))
+  expect is_allowed_from(before, :sam, db => db.stays.put("home", reopened)) == (last == 4)
+  expect not is_allowed_from(before, :ann, db => db.stays.put("home", reopened))
+}
+
+test "continuing a stay keeps its earlier days, and hides or changes no entry" {
+  var before = gone_home_on(4)
+  breakfast: (Text, Date, Int) = ("home", march(4), care.Slot.breakfast.order)
+  before.entries.put(breakfast, refusal)
+  whole = Stay { ..continuing(stay_until(4)), kept_meals: [(march(4), :breakfast)] }
+  expect is_allowed_from(before, :sam, db => db.stays.put("home", whole))
+
+  for cut in [Stay { ..whole, kept_meals: [] }, Stay { ..whole, earlier_plans: [] }] {
+    expect not is_allowed_from(before, :sam, db => db.stays.put("home", cut))
+  }
+
+  expect not is_allowed_from(before, :sam, db => {
+    db.stays.put("home", whole)
+    db.entries.remove(breakfast)
+  })
 }
 
 test "only staff write entries, in their own name, during a stay" {

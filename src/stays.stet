@@ -1,14 +1,17 @@
 // Bookings, which a pet's owner or the staff can make and change.
 import calls { Edit, Seen }
+import time { Date }
 import server/backend { Now, Tx, User }
 import ../share/plan { Plan, Status }
 import ./access
 import ./state { State }
 
-pub data StaySummary { key id: Text, plan: Plan, status: Status }
+// If a stay has been continued, `plan` is its latest booking's, and `continued_from` its first day.
+pub data StaySummary { key id: Text, plan: Plan, status: Status, continued_from: Date? = none }
 
 pub fn summary(id: Str, saved: state.Stay) -> StaySummary {
-  StaySummary { id, plan: saved.plan, status: saved.status }
+  continued_from = if saved.earlier_plans.is_empty() { none } else { some(saved.first_day()) }
+  StaySummary { id, plan: saved.plan, status: saved.status, continued_from }
 }
 
 // The current stay comes first, then those to come, and then the rest from the latest back.

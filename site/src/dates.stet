@@ -6,6 +6,11 @@ import ../../src/stays { StaySummary }
 
 pub fn short_date(day: Date) -> Text { locale.date(day, :month_and_day) }
 
+// From a stay's first day to its last, however many bookings that took.
+pub fn whole_of(stay: StaySummary) -> Plan {
+  Plan { ..stay.plan, arrives: stay.continued_from else stay.plan.arrives }
+}
+
 pub fn span_of(plan: Plan) -> Text {
   last = locale.date(plan.leaves)
   if plan.arrives == plan.leaves { last } else { "{short_date(plan.arrives)} – {last}" }

@@ -55,7 +55,7 @@ view Arrival(guest: Guest, today: Date) {
     <button
       aria-label="Check in {@name}"
       on.click={
-        detail = "The booking is for {span_of(@plan)}. The diary will start today."
+        detail = "The booking is for {span_of(@plan)}. The diary will start today, or carry on if {@name} was checked out today."
         if await dialog.confirm("Has {@name} arrived?", detail: detail, accept: "Check in now") {
           await Server.desk.check_in(@decision.seen)
         }
@@ -75,7 +75,7 @@ view Departure(guest: Guest, today: Date) {
     <button
       aria-label="Check out {@name}"
       on.click={
-        detail = "The diary can't be changed afterward."
+        detail = "The diary can't be changed afterward, unless {@name} is checked in again today."
         if await dialog.confirm("Is {@name} going home?", detail: detail, accept: "Check out now") {
           await Server.desk.check_out(@decision.seen)
         }

@@ -3,7 +3,7 @@ import icons { Icon }
 import locale
 import ../../src/diary { Diary, DiaryDay }
 import ../../src/entries { ShownEntry }
-import ./dates { short_date, span_of }
+import ./dates { short_date, span_of, whole_of }
 import ./diary_summary { Glance, Totals }
 import ./layout { Shell }
 import ./logged_call { LoggedCallRow }
@@ -21,7 +21,7 @@ view DiaryScreen(id: Text) at "/stays/{id}" in Shell {
       <Portrait profile={@report.pet.profile}/>
       <hgroup>
         <h1>"{@name}'s diary"</h1>
-        <p>"{span_of(@report.stay.plan)} · {@report.stay.status.label}"</p>
+        <p>"{span_of(whole_of(@report.stay))} · {@report.stay.status.label}"</p>
       </hgroup>
     </div>
     <a class="button" href="/pets/{@report.pet.id}">"Details and stays"</a>

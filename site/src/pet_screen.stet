@@ -4,7 +4,7 @@ import widgets/dialog
 import ../../share/plan { Status }
 import ../../src/pets { PetDetails }
 import ../../src/stays { StaySummary }
-import ./dates { length_of, span_of }
+import ./dates { length_of, span_of, whole_of }
 import ./layout { Shell }
 import ./pet_facts { PetFacts }
 import ./pet_forms { EditPetDialog }
@@ -52,9 +52,10 @@ view StayRow(stay: StaySummary, pet_name: Str) {
   <li>
     <div>
       <span class="row">
-        <strong class="stay-dates">{span_of(stay.plan)}</strong><StatusBadge status={stay.status}/>
+        <strong class="stay-dates">{span_of(whole_of(stay))}</strong>
+        <StatusBadge status={stay.status}/>
       </span>
-      <small>"{length_of(stay.plan)} · {stay.plan.meals.label}"</small>
+      <small>"{length_of(whole_of(stay))} · {stay.plan.meals.label}"</small>
     </div>
     if stay.status is :booked {
       <ChangeStayButton stay={stay} pet_name={pet_name}/>
