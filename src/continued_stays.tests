@@ -1,14 +1,20 @@
 // A check-in on the day of a pet's last check-out continues that stay.
-import calls { Seen }
+import calls { Edit, Seen }
+import tasks
+import test_tabs { css }
 import server/scenarios { wait }
 import ../share/conditions { Conditions }
 import ../share/plan { Meals }
-import ./desk { checked_in_again, send_home }
-import ./entries { tick_off }
+import ./account { joined, signed_in }
+import ./desk { checked_in, checked_in_again, send_home, stay_of }
+import ./entries { correct, tick_off }
 import ./kennel { march }
 import ./main { play }
+import ./pets { choose }
 import ./phone_calls { Scene }
+import ./stays { booked, in_march }
 import ./diary
+import ../share/care
 
 with scenarios
 
@@ -80,5 +86,96 @@ test "a new booking's meals leave the earlier days alone, and what's already tic
     wait(24h)
     expect scene.meals_on(4) == "breakfast blank, lunch blank, dinner blank"
     expect scene.meals_on(6) == "dinner blank"
+  })
+}
+
+test "a meal that the new booking lacks can be corrected, cleared and ticked again" {
+  play(() => {
+    var scene = Scene(Conditions {}, meals: :three)
+    scene.feed(5, [:refused])
+    scene.go_out_and_in(meals: :one)
+    for outcome in [some(care.Outcome.ate_all), none, some(care.Outcome.ate_some)] {
+      correct(scene.sam, scene.biscuit, 5, :breakfast, outcome)
+    }
+
+    expect scene.meals_on(5) == "breakfast ate_some, dinner blank"
+    expect tick_off(scene.sam, scene.biscuit, 5, :lunch, :refused) fails e
+      and e.message == "Biscuit isn't booked for that meal."
+  })
+}
+
+test "an unanswered attempt carries over, and a change of conditions applies to the whole" {
+  play(() => {
+    var scene = Scene(Conditions { refused_meals: 2 })
+    scene.feed(4, [:refused, :refused])
+    scene.call(:no_answer)
+    choose(scene.ann, scene.biscuit.pet_id, Conditions {})
+    scene.go_out_and_in()
+    choose(scene.ann, scene.biscuit.pet_id, Conditions { refused_meals: 1 })
+    expect scene.due_entries() == ["4 breakfast, 4 dinner"]
+    expect scene.sam.send(Server.phone_calls.due())[0].attempts.size == 1
+  })
+}
+
+test "a stay is continued even if it has run on over a booking that was never used" {
+  play(() => {
+    Scene { ann, sam, biscuit } = Scene(Conditions {})
+    unused = booked(ann, biscuit.pet_id, in_march(9, 10))
+    next = booked(ann, biscuit.pet_id, in_march(11, 12))
+    wait(24h * 6)
+    send_home(sam, biscuit)
+    sam.send(Server.desk.check_in(Seen.of(next)))
+    expect ann.send(Server.pets.one(biscuit.pet_id)).stays.map(it => (Text(it.id), it.plan))
+      == [(biscuit.stay_id, next.plan), (unused.id, unused.plan)]
+  })
+}
+
+test "a time zone that turns the date back between a check-out and a check-in splits no run" {
+  play(() => {
+    var scene = Scene(Conditions { refused_meals: 2 })
+    scene.feed(5, [:refused])
+    send_home(scene.sam, scene.biscuit)
+    _ = signed_in("admin")
+      .send(Server.kennel.set_time_zone(Edit.of(some("UTC"), some("Pacific/Honolulu"))))
+    scene.biscuit = checked_in_again(scene.sam, scene.biscuit, meals: :one)
+    scene.feed(4, [none, :refused])
+    expect scene.due_entries() == ["4 dinner, 5 breakfast"]
+  })
+}
+
+test "of two people who continue a stay at once, one does" {
+  play(() => {
+    scene = Scene(Conditions {})
+    staff = [copy scene.sam, signed_in("admin")]
+    send_home(scene.sam, scene.biscuit)
+    next = booked(scene.ann, scene.biscuit.pet_id, in_march(5, 12))
+    simulate(only: [], () => {
+      replies = tasks.map_index(2, i => staff[i].post_call(Server.desk.check_in(Seen.of(next))))
+      winner = replies.find_where(reply => reply.status() == 200) else never
+      expect replies[1 - winner].contains("joined to the one before")
+    })
+
+    expect scene.ann.send(Server.pets.one(scene.biscuit.pet_id)).stays.map(it => it.plan)
+      == [next.plan]
+  })
+}
+
+test "a continued stay is shown as one, from its first day to its new last" with test_tabs {
+  play(() => {
+    scene = Scene(Conditions {})
+    tick_off(scene.sam, scene.biscuit, 2, :dinner, :refused, note: "Drank water.")
+    _ = booked(scene.ann, scene.biscuit.pet_id, in_march(9, 12))
+    tab = scene.sam.open_tab("/desk")
+    for step in ["Check out Biscuit", "Check out now", "Check in Biscuit", "Check in now"] {
+      tab.click(step)
+    }
+
+    expect tab.texts(css(".when")) == ["Goes home Mar 12"]
+
+    home = scene.ann.open_tab("/pets/{scene.biscuit.pet_id}")
+    expect home.texts(css(".stay-dates")) == ["Mar 1 – Mar 12, 2027"]
+    expect home.is_visible("11 nights · Breakfast and dinner")
+    home.click("Read the diary")
+    expect home.is_visible("Mar 1 – Mar 12, 2027 · Staying") and home.is_visible("“Drank water.”")
   })
 }
