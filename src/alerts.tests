@@ -189,7 +189,7 @@ test "the calls agree with a chart, in whatever order things are ticked, changed
         plan = Plan { ..in_march(chart.today, 9), meals: next_meals }
         db.stays.put("stay", desk.continued(db, "stay", db.stays.get("stay") else never, plan))
       }
-      :midnight => {}
+      :pause(_) | :midnight => {}
     }
 
     chart.apply(event)

@@ -386,6 +386,7 @@ test "the server takes whatever staff do in a stay, and its calls agree with a c
           send_home(sam, biscuit)
           biscuit = checked_in_again(sam, biscuit, next_meals)
         }
+        :pause(minutes) => wait(1m * minutes)
         :midnight => wait(24h)
       }
 

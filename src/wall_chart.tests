@@ -29,6 +29,9 @@ pub data Chart {
   ticks: Map<Place, Outcome> = Map(),
   circled: List<(Sign, Place)> = [],
   unanswered: List<(Sign, Place)> = [],
+  minute: Int = 0,
+  last_trouble: Map<(Sign, Place), Int> = Map(),  // the last minute at which a box showed any
+  last_touched: Place? = none,
 }
 
 pub fn Chart.mealtimes(self, day: Int) -> List<Slot> {
@@ -51,6 +54,7 @@ pub type Event =
   | choose(Conditions)
   | log(ChartCall, CallOutcome)
   | out_and_in(Meals)
+  | pause(minutes: Int)
   | midnight
 
 pub fn Chart.apply(edit self, event: Event) {
@@ -61,12 +65,26 @@ pub fn Chart.apply(edit self, event: Event) {
     :log(call, :no_answer) => @unanswered += call.places.map(place => (call.sign, place))
     :log(call, _) => @circled += call.places.map(place => (call.sign, place))
     :out_and_in(meals) => @rebook(meals)
-    :midnight => @today += 1
+    :pause(minutes) => @minute += minutes
+    :midnight => {
+      @today += 1
+      @minute += 24 * 60
+    }
   }
 
-  // A circle is rubbed out along with the trouble that it was drawn around.
-  @circled = @circled.filter(((sign, place)) => @shows_trouble(sign, place))
-  @unanswered = @unanswered.filter(((sign, place)) => @shows_trouble(sign, place))
+  if event is :tick(place, _) | :clear(place) { @last_touched = place }
+  if event is :log(call, _) { @last_touched = call.places[0] }
+  for (sign, place) in @circled + @unanswered {
+    if @shows_trouble(sign, place) { @last_trouble[(sign, place)] = @minute }
+  }
+
+  @circled = @circled.filter(circle => not @has_faded(circle))
+  @unanswered = @unanswered.filter(circle => not @has_faded(circle))
+}
+
+// A circle is rubbed out ten minutes after the trouble that it was drawn around.
+fn Chart.has_faded(self, circle: (Sign, Place)) -> Bool {
+  @minute - (@last_trouble.get(circle) else never) >= 10
 }
 
 // The chart stays on the wall, and only today's empty boxes are drawn again.
@@ -186,22 +204,30 @@ const play_outcomes: List<Outcome> = [
   :played, :played_a_bit, :no_play, :no_play, :no_play, :distressed, :distressed, :distressed,
 ]
 
-pub fn Chart.draw_event(self, edit rng: random.Rng) -> Event {
-  day = 1 + rng.below(@today)
-  (slots, outcomes) = if rng.below(2) == 0 {
-    (@mealtimes(day), meal_outcomes)
-  } else {
-    (playtimes, play_outcomes)
+// Staff often go back to the box that they've just ticked, cleared or called about.
+fn Chart.draw_place(self, edit rng: random.Rng) -> Place {
+  if rng.below(3) == 0
+      and @last_touched is some(place)
+      and (@mealtimes(place.day) + playtimes).has(place.slot) {
+    return place
   }
 
-  place = Place { day, slot: one_of(edit rng, slots) }
+  day = 1 + rng.below(@today)
+  slots = if rng.below(2) == 0 { @mealtimes(day) } else { playtimes }
+  Place { day, slot: one_of(edit rng, slots) }
+}
+
+pub fn Chart.draw_event(self, edit rng: random.Rng) -> Event {
+  place = @draw_place(edit rng)
+  outcomes = if playtimes.has(place.slot) { play_outcomes } else { meal_outcomes }
   due = @due()
-  match rng.below(40) {
+  match rng.below(44) {
     0 if @today < 5 => :midnight
     1 | 2 => :choose(draw_conditions(edit rng))
     3..=7 if not due.is_empty() => :log(one_of(edit rng, due), one_of(edit rng, CallOutcome.all))
     3..=7 => :out_and_in(one_of(edit rng, Meals.all))
     8..=15 => :clear(place)
+    16..=19 => :pause(one_of(edit rng, [1, 5, 9, 10]))
     else => :tick(place, one_of(edit rng, outcomes))
   }
 }
