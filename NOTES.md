@@ -7,7 +7,6 @@ The brief doesn't settle these. Each says what the app does today.
 - **Can conditions change during a stay?** Yes, and they apply at once to the whole of that stay. A pet has one condition of each kind, so changing its number, or switching it off and on, doesn't bring a second call for the same run.
 - **Is it a day without play if only one of its two playtimes was ticked?** Yes, if the pet didn't play in that one. It counts once the afternoon is ticked or the day is over, so a quiet morning alone brings no call until midnight, and none if the pet goes home that day. The alternative is to count only days with both ticked.
 - **What if every entry that a call was about is later cleared or corrected?** That call then covers nothing, and a new run brings a new call. An extra call seemed safer than a missed one. That goes for a day without play too, even if its other playtime was filled in after the call.
-- **What if such an entry is then ticked as bad again?** It's new trouble, which the earlier call doesn't cover. So taking back all of a call's entries by accident, and putting them in again, brings a second call. A correction from one bad outcome to another that the condition counts doesn't.
 - **What if a pet arrives early or late, or stays on, into another of its bookings?** Check-in is refused until staff move or cancel the other booking, or check in for that one. Check-out is never refused for this, so a stay that's over can overlap a booking.
 - **What if a call stops being due while staff are on the phone,** as when the owner raises its number? It can't be logged, so they're called again if that run reaches the new number. The alternative is to let staff log any call that they were shown.
 - **May the time zone change while pets are staying?** Yes. If it turns the date back, then until midnight a pet that was checked in on the later date isn't on the round, and that date's entries can't be corrected. The alternative is to refuse such a change.
@@ -30,7 +29,8 @@ The brief doesn't settle these. Each says what the app does today.
 - One unbroken run calls for only one call under each condition, however long it gets, and also across stays that continue one another.
 - A missing entry neither extends a run nor ends it.
 - Nor does a meal that's thrown up, under "Refused meals", or one that's refused, under "Throwing up". Only "Ate it all" or "Ate some" ends those runs.
-- A call covers an entry only until that's cleared, or corrected to something that the condition doesn't count.
+- An entry is taken back when it's cleared, or corrected to something that the condition doesn't count. While it's taken back, it covers nothing.
+- If it's bad again under that condition less than ten minutes after it stopped being so, earlier calls and attempts cover it as before. Any later, it's new trouble.
 - Only staff log a call, in their own name, and only one that's due.
 - A logged call is never changed or removed.
 - No pet is checked out while a call about it is due.

@@ -145,6 +145,8 @@ fn choose(edit db: State, chosen: Conditions) {
   db.pets.put("biscuit", Private("ann", state.Pet { profile, conditions: chosen }))
 }
 
+fn key_of(place: Place) -> (Text, Date, Int) { ("stay", march(place.day), place.slot.order) }
+
 fn due_on(db: State, day: Int) -> List<Alert> {
   of_stay(db, "stay", private_rows.read_as("ann"), march(day))
 }
@@ -163,12 +165,10 @@ test "the calls agree with a chart, in whatever order things are ticked, changed
   var db = stay_like(chart)
   for turn in 0..150 {
     event = chart.draw_event(edit rng)
+    now = Moment.epoch() + 1m * chart.minute
     match event {
-      :tick(place, outcome) => {
-        key: (Text, Date, Int) = ("stay", march(place.day), place.slot.order)
-        db.entries.put(key, entries.ticked(db.entries.get(key), outcome, "sam", "{turn}"))
-      }
-      :clear(place) => db.entries.remove(("stay", march(place.day), place.slot.order))
+      :tick(place, outcome) => entries.put(edit db, key_of(place), outcome, "sam", "{turn}", now)
+      :clear(place) => entries.remove(edit db, key_of(place), now)
       :choose(chosen) => choose(edit db, chosen)
       :log(about, outcome) => {
         due = due_on(db, chart.today)

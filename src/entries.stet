@@ -10,7 +10,7 @@ import ./account
 import ./alerts
 import ./days
 import ./desk { Guest }
-import ./state { Entry, State }
+import ./state { Entry, State, TakenBack }
 
 // What's ticked for one meal or playtime. `outcome` is none if the entry is missing.
 pub data Tick { date: Date, slot: Slot, outcome: Outcome? }
@@ -77,28 +77,70 @@ export mutation record(
     message: "Someone else has just changed that entry. Have a look, and tick it again if it's wrong.",
   )
   new_id = tx.new_id()
-  db.entries.put((stay_id, date, slot.order), ticked(saved, outcome, tx.user_id, new_id))
+  put(edit db, (stay_id, date, slot.order), outcome, tx.user_id, new_id, tx.now)
 }
 
-// Under a sign that the entry was already bad under, it's still the same incident.
-pub fn ticked(saved: Entry?, outcome: Outcome, staff_id: Str, new_id: Str) -> Entry {
-  incident_ids = Sign.all.filter(sign => alerts.is_bad(sign, outcome)).map(sign => {
-    if saved is some(entry) and alerts.is_bad(sign, entry.outcome) {
-      (sign, entry.incident_id(sign))
+pub fn put(
+  edit db: State,
+  key: (Text, Date, Int),
+  outcome: Outcome,
+  staff_id: Str,
+  new_id: Str,
+  now: Moment,
+) {
+  incident_ids = Sign.all
+    .filter(sign => alerts.is_bad(sign, outcome))
+    .map(sign => (sign, ongoing_incident(db, key, sign, now) else Text(new_id)))
+  note = db.entries.get(key)?.note else ""
+  take_back(edit db, key, outcome, now)
+  db.entries.put(key, Entry { outcome, note, staff_id, incident_ids })
+}
+
+pub fn remove(edit db: State, key: (Text, Date, Int), now: Moment) {
+  take_back(edit db, key, none, now)
+  db.entries.remove(key)
+}
+
+// An entry that's taken back for less than this was a slip of the finger.
+const slip_limit = 10m
+
+// The incident that an entry would still be if it were ticked as bad now, or none for new trouble.
+fn ongoing_incident(db: State, key: (Text, Date, Int), sign: Sign, now: Moment) -> Text? {
+  if db.entries.get(key) is some(entry) and alerts.is_bad(sign, entry.outcome) {
+    return entry.incident_id(sign)
+  }
+
+  last = try db.last_taken_back(key, sign)
+  if now - last.at < slip_limit { some(last.incident_id) } else { none }
+}
+
+// Remembers each incident that's about to end, as an entry is given `next` or is cleared.
+fn take_back(edit db: State, key: (Text, Date, Int), next: Outcome?, now: Moment) {
+  entry = db.entries.get(key) else return
+  all = Sign.all.filter_map(sign => {
+    stays_bad = next is some(outcome) and alerts.is_bad(sign, outcome)
+    if alerts.is_bad(sign, entry.outcome) and not stays_bad {
+      some(TakenBack { sign, incident_id: entry.incident_id(sign), at: now })
     } else {
-      (sign, Text(new_id))
+      db.last_taken_back(key, sign)
     }
   })
 
-  Entry { outcome, note: saved?.note else "", staff_id, incident_ids }
+  if not all.is_empty() { db.taken_back.put(key, all) }
 }
 
 // Makes an entry missing again, as when it was ticked for the wrong pet.
-export mutation clear(staff: Staff, edit db: State, stay_id: Text, seen: Seen<ShownEntry>) {
+export mutation clear(
+  staff: Staff,
+  edit db: State,
+  now: Now,
+  stay_id: Text,
+  seen: Seen<ShownEntry>,
+) {
   stay = access.current_stay(db, staff, stay_id)
   Tick { date, slot, .. } = seen.value.tick
   seen.check_unchanged(shown(db, days.cell(db, stay.id, date, slot)))
-  db.entries.remove((stay_id, date, slot.order))
+  remove(edit db, (stay_id, date, slot.order), now)
 }
 
 export mutation set_note(

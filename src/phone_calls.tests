@@ -177,6 +177,7 @@ test "a call about a mistaken entry doesn't cover real trouble at that same meal
     scene.feed(3, [:threw_up])
     scene.call()
     correct(scene.sam, scene.biscuit, 3, :breakfast, each(none, some(Outcome.ate_all)))
+    wait(10m)
     correct(scene.sam, scene.biscuit, 3, :breakfast, :threw_up)
     scene.feed(3, [none, :threw_up, :threw_up, :threw_up])
     expect scene.due_runs() == [4]

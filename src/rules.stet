@@ -10,9 +10,9 @@ pub State is saved_state.Stored {
   // This runs after every change, whichever mutation, job or sign-up made it. If a rule is broken,
   // nothing is saved.
   fn rules(before: State, after: State, edit tx: saved_state.Tx) {
-    State { time_zone, names, pets, stays, entries, calls } = after
+    State { time_zone, names, pets, stays, entries, taken_back, calls } = after
     (user_id, is_staff) = (copy tx.user_id, tx.role >= Role.staff.rank())
-    today = before.today(tx.now)
+    (moment, today) = (tx.now, before.today(tx.now))
 
     zone_by_admin = time_zone == before.time_zone or tx.role >= Role.admin.rank()
     kept_time_zone = tx.keeps_rule("only an admin sets the time zone", zone_by_admin)
@@ -157,14 +157,54 @@ pub State is saved_state.Stored {
     kept_incidents = tx.keeps_rule("an entry that stays bad is the same incident", incidents_last)
     proved require kept_incidents
 
-    trouble_is_news = entries.all_changes(before.entries, (key, was, now) => {
-      entry = now else return true
+    // Between them, these three rules keep a slip of the finger from bringing a second call.
+    ends_are_saved = entries.all_changes(before.entries, (key, was, now) => {
+      entry = was else return true
       Sign.all.all(sign => {
-        is_bad(sign, was) or not is_bad(sign, now) or not before.has_call_about(key, entry, sign)
+        ended = TakenBack { sign, incident_id: entry.incident_id(sign), at: moment }
+        not is_taken_back(sign, was, now) or after.last_taken_back(key, sign) == ended
       })
     })
 
-    tx.guard_rule("no earlier call covers an entry that has just turned bad", trouble_is_news)
+    kept_ends = tx.keeps_rule("an entry that's taken back is remembered", ends_are_saved)
+    proved require kept_ends
+
+    ends_are_fixed = taken_back.all_changes(before.taken_back, (key, _, _) => {
+      Sign.all.all(sign => {
+        is_taken_back(sign, before.entries.get(key), entries.get(key))
+          or after.last_taken_back(key, sign) == before.last_taken_back(key, sign)
+      })
+    })
+
+    kept_times =
+      tx.keeps_rule("only taking an entry back changes what's remembered", ends_are_fixed)
+    proved require kept_times
+
+    slips_are_undone = entries.all_changes(before.entries, (key, was, now) => {
+      entry = now else return true
+      Sign.all.all(sign => {
+        slip = before.recent_slip(key, sign, moment) else return true
+        is_bad(sign, was) or not is_bad(sign, now) or entry.incident_id(sign) == slip.incident_id
+      })
+    })
+
+    kept_slips = tx.keeps_rule(
+      "an entry that's bad again in ten minutes is the same incident",
+      slips_are_undone,
+    )
+    proved require kept_slips
+
+    trouble_is_news = entries.all_changes(before.entries, (key, was, now) => {
+      entry = now else return true
+      Sign.all.all(sign => {
+        is_bad(sign, was)
+          or not is_bad(sign, now)
+          or before.recent_slip(key, sign, moment) is not none
+          or not before.has_call_about(key, entry, sign)
+      })
+    })
+
+    tx.guard_rule("no earlier call covers any other entry that turns bad", trouble_is_news)
 
     log_is_fixed = calls.all_old_rows(before.calls, _ => false)
     kept_log = tx.keeps_rule("a logged call is never changed or removed", log_is_fixed)
@@ -303,6 +343,16 @@ fn State.has_entry_after(self, stay_id: Str, day: Date) -> Bool {
 
 fn is_bad(sign: Sign, entry: Entry?) -> Bool {
   entry is some(saved) and alerts.is_bad(sign, saved.outcome)
+}
+
+fn is_taken_back(sign: Sign, was: Entry?, now: Entry?) -> Bool {
+  is_bad(sign, was) and not is_bad(sign, now)
+}
+
+// This doesn't ask entries.stet, so it would catch a mistake in its limit.
+fn State.recent_slip(self, key: (Text, Date, Int), sign: Sign, now: Moment) -> TakenBack? {
+  last = try @last_taken_back(key, sign)
+  if now - last.at < 10m { some(last) } else { none }
 }
 
 fn State.has_call_about(self, key: (Text, Date, Int), entry: Entry, sign: Sign) -> Bool {

@@ -2,6 +2,7 @@
 import server/scenarios { kill, start, wait }
 import ../share/care { Outcome }
 import ../share/conditions { Conditions }
+import ./desk { checked_in_again, send_home }
 import ./entries { correct }
 import ./main { play }
 import ./phone_calls { Scene }
@@ -43,5 +44,45 @@ test "the ten minutes run from when an entry stopped being bad, and not from its
     wait(5m)
     scene.set_breakfast(:threw_up)
     expect scene.due_entries() == ["5 breakfast"]
+  })
+}
+
+test "each condition has its own ten minutes" {
+  play(() => {
+    scene = Scene(Conditions { poor_meals: 1, sick_meals: 1 })
+    scene.feed(5, [:threw_up])
+    for _ in 0..2 { scene.call() }
+    for outcome in [Outcome.ate_some, Outcome.ate_all] {
+      scene.set_breakfast(outcome)
+      wait(6m)
+    }
+
+    scene.set_breakfast(:threw_up)
+    expect scene.sam.send(Server.phone_calls.due()).map(it => it.reason.condition.sign)
+      == [:sick_meals]
+  })
+}
+
+test "an entry covers nothing while it's taken back" {
+  play(() => {
+    scene = told_of_breakfast()
+    scene.feed(5, [none, :threw_up])
+    scene.set_breakfast(each(some(Outcome.ate_all), some(Outcome.refused), none))
+    expect scene.due_entries() == ["5 dinner"]
+    scene.set_breakfast(:threw_up)
+    expect scene.due_entries().is_empty()
+  })
+}
+
+test "an unanswered attempt outlasts a slip, even if the pet goes out and in meanwhile" {
+  play(() => {
+    var scene = Scene(Conditions { sick_meals: 1 })
+    scene.feed(5, [:threw_up])
+    scene.call(:no_answer)
+    scene.set_breakfast(:ate_all)
+    send_home(scene.sam, scene.biscuit)
+    scene.biscuit = checked_in_again(scene.sam, scene.biscuit)
+    scene.set_breakfast(:threw_up)
+    expect scene.sam.send(Server.phone_calls.due())[0].attempts.size == 1
   })
 }

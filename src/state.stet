@@ -74,8 +74,8 @@ pub StayIndexes is store.Indexes<Text, Stay> {
   }
 }
 
-// How one meal or playtime went. `staff_id` is whoever last changed it. Make one with
-// `entries.ticked`, which gives it an incident's id for each sign that it's bad under.
+// How one meal or playtime went. `staff_id` is whoever last changed it. Save one with
+// `entries.put`, which gives it an incident's id for each sign that it's bad under.
 pub data Entry {
   outcome: Outcome,
   note: Note,
@@ -94,7 +94,7 @@ pub data Cell { date: Date, slot: Slot, entry: Entry? }
 pub fn Cell.is_at(self, date: Date, slot: Slot) -> Bool { @date == date and @slot == slot }
 
 // One meal or playtime going badly, which is what an owner is told of. If its entry is taken back
-// and then ticked as bad again, that's another incident, with another id.
+// for ten minutes or more and then ticked as bad again, that's another incident, with another id.
 pub data Incident { date: Date, slot: Slot, id: Text? }
 
 pub fn Cell.incident(self, sign: Sign) -> Incident {
@@ -102,6 +102,9 @@ pub fn Cell.incident(self, sign: Sign) -> Incident {
 
   Incident { date: @date, slot: @slot, id: @entry?.incident_id(sign) }
 }
+
+// When an entry last stopped being bad under a sign, and the incident that it had been.
+pub data TakenBack { sign: Sign, incident_id: Text, at: Moment }
 
 // A call keeps its condition and its entries as they were, since those can change later.
 pub data Call {
@@ -131,6 +134,9 @@ pub type State {
   // By the stay, the day and the slot's order.
   pub entries: store.Table<(Text, Date, Int), Entry> = store.Table(),
 
+  // By the entry's key. This isn't part of the entry, since it has to outlast one that's cleared.
+  pub taken_back: store.Table<(Text, Date, Int), List<TakenBack>> = store.Table(),
+
   // By the stay, and then an id that sorts in the order they were logged.
   pub calls: store.Table<(Text, Text), Private<Call>> = store.Table(),
 }
@@ -140,6 +146,11 @@ pub State is store.Tables
 pub fn State.today(self, now: Moment) -> Date {
   zone = tzdata.load(@time_zone) else panic("only a known time zone is saved")
   zone.to_local(now).date
+}
+
+pub fn State.last_taken_back(self, key: (Text, Date, Int), sign: Sign) -> TakenBack? {
+  all = try @taken_back.get(key)
+  copy all.first_where(it => it.sign == sign)
 }
 
 // These are in the order that they were logged. `reader` has to be for the pet's owner.

@@ -31,6 +31,11 @@ fn dinner_on(day: Int, stay_id: Str = "staying") -> (Text, Date, Int) {
   (stay_id, march(day), care.Slot.dinner.order)
 }
 
+fn clear_refusal(edit db: State, key: (Text, Date, Int)) {
+  db.entries.remove(key)
+  db.taken_back.put(key, taken_back(0s))
+}
+
 fn stay_that_is(status: Status) -> Stay {
   plan = if status is :booked { in_march(20, 25) } else { in_march(2, 9) }
   Stay { pet_id: "biscuit", plan, status }
@@ -219,14 +224,14 @@ test "continuing a stay keeps its earlier days, and hides or changes no entry" {
 
   expect not is_allowed_from(before, :sam, db => {
     db.stays.put("home", whole)
-    db.entries.remove(breakfast)
+    clear_refusal(edit db, breakfast)
   })
 }
 
 test "only staff write entries, in their own name, during a stay" {
   expect is_allowed(:sam, db => db.entries.put(dinner_on(3), refusal))
   expect not is_allowed(:admin, db => db.entries.put(dinner_on(3), refusal))
-  expect not is_allowed(:ann, db => db.entries.remove(dinner_on(2)))
+  expect not is_allowed(:ann, db => clear_refusal(edit db, dinner_on(2)))
   expect not is_allowed(:sam, db => db.entries.put(dinner_on(3, each("booked", "home")), refusal))
 }
 
@@ -236,15 +241,14 @@ test "no entry is added for a day that hasn't come" {
 }
 
 test "an entry is about one of its stay's meals or playtimes" {
-  expect is_allowed(:sam, db => db.entries.put(dinner_on(2), Entry {
-    ..refusal,
-    outcome: :ate_all,
-  }))
+  for outcome in [Outcome.ate_all, Outcome.played] {
+    is_corrected = is_allowed(:sam, db => {
+      clear_refusal(edit db, dinner_on(2))
+      db.entries.put(dinner_on(2), Entry { ..refusal, outcome })
+    })
 
-  expect not is_allowed(:sam, db => db.entries.put(dinner_on(2), Entry {
-    ..refusal,
-    outcome: :played,
-  }))
+    expect is_corrected == (outcome is :ate_all)
+  }
 
   expect not is_allowed(:sam, db => db.entries.put(dinner_on(1), refusal))
   unbooked = each(care.Slot.lunch.order, 55)
@@ -269,6 +273,44 @@ test "no earlier call covers an entry that has just turned bad" {
   another = Entry { ..refusal, incident_ids: [(:refused_meals, "2")] }
   expect is_allowed_from(before, :sam, db => db.entries.put(dinner_on(2), another))
   expect not is_allowed_from(before, :sam, db => db.entries.put(dinner_on(2), refusal))
+}
+
+// The refusal was taken back this long ago.
+fn taken_back(ago: Duration, incident_id: Str = "") -> List<TakenBack> {
+  signs: [Sign] = [:refused_meals, :poor_meals]
+  signs.map(sign => TakenBack { sign, incident_id, at: march(4).start_of_day() - ago })
+}
+
+test "an entry that's taken back is remembered, with its own incident and the right time" {
+  remembered = each(taken_back(0s), taken_back(1s), taken_back(0s, incident_id: "2"), [])
+  is_cleared = is_allowed(:sam, db => {
+    db.entries.remove(dinner_on(2))
+    db.taken_back.put(dinner_on(2), remembered)
+  })
+
+  expect is_cleared == (remembered == taken_back(0s))
+}
+
+fn cleared_after_a_call(ago: Duration) -> State {
+  var sample = sample_state()
+  sample.calls.insert(("staying", "1"), call_about(2))
+  sample.entries.remove(dinner_on(2))
+  sample.taken_back.put(dinner_on(2), taken_back(ago))
+  sample
+}
+
+test "only taking an entry back changes what's remembered" {
+  before = cleared_after_a_call(6m)
+  expect not is_allowed_from(before, :sam, db => db.taken_back.remove(dinner_on(2)))
+  expect not is_allowed_from(before, :sam, db => db.taken_back.put(dinner_on(2), taken_back(0s)))
+}
+
+test "an entry that's bad again is the same incident for just under ten minutes" {
+  ago = each(0s, 10m - 1ms, 10m)
+  before = cleared_after_a_call(ago)
+  another = Entry { ..refusal, incident_ids: [(:refused_meals, "2")] }
+  expect is_allowed_from(before, :sam, db => db.entries.put(dinner_on(2), refusal)) == (ago < 10m)
+  expect is_allowed_from(before, :sam, db => db.entries.put(dinner_on(2), another)) == (ago == 10m)
 }
 
 test "a logged call is never changed or removed" {
@@ -308,7 +350,7 @@ test "a check-out can't slip in an entry that makes a call due, or wipe the diar
       db.entries.put(dinner_on(3), Entry { ..refusal, outcome: :ate_all })
       db.entries.put(dinner_on(4), refusal)
     } else {
-      db.entries.remove(dinner_on(2))
+      clear_refusal(edit db, dinner_on(2))
     }
 
     db.stays.put("staying", stay_that_is(:home))
