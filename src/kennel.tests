@@ -1,6 +1,8 @@
 import test_tabs
-import server/scenarios
+import server/scenarios { TestClient, wait }
 import ./account { joined, signed_in }
+import ./desk { checked_in }
+import ./entries
 import ./main { play }
 import ./people { invited }
 
@@ -30,5 +32,23 @@ test "staff can't set the time zone, and nobody can make one up" {
       and e.kind is :forbidden
     expect admin.send(Server.kennel.set_time_zone(Edit.of(some("UTC"), some("Narnia")))) fails e
       and e.message == "Choose a time zone from the list."
+  })
+}
+
+pub fn set_zone(admin: TestClient, name: Text) {
+  was = admin.send(Server.kennel.time_zones()).chosen
+  _ = admin.send(Server.kennel.set_time_zone(Edit.of(some(was), some(name))))
+}
+
+test "a time zone that would take a pet off the round has to wait until it wouldn't" {
+  play(() => {
+    admin = signed_in("admin")
+    _ = checked_in(joined("ann"), admin, "Biscuit")
+    expect set_zone(admin, "Pacific/Honolulu") fails e and e.message.contains("Try again")
+    expect admin.send(Server.entries.round(none)).rows.size == 1
+    set_zone(admin, "America/New_York")
+    wait(61m)
+    set_zone(admin, "Pacific/Honolulu")
+    expect admin.send(Server.entries.round(none)).rows.size == 1
   })
 }
