@@ -18,6 +18,12 @@ pub State is saved_state.Stored {
     kept_time_zone = tx.keeps_rule("only an admin sets the time zone", zone_by_admin)
     proved require kept_time_zone
 
+    none_left_ahead =
+      time_zone == before.time_zone or not after.has_guest_ahead_of(after.today(moment))
+    kept_round =
+      tx.keeps_rule("a new time zone puts no check-in or entry in the future", none_left_ahead)
+    proved require kept_round
+
     only_own_name = names.all_changes(before.names, (id, _, _) => id == user_id)
     tx.guard_rule("only staff can set someone else's name", only_own_name or is_staff)
 
@@ -339,6 +345,14 @@ fn State.has_entry_after(self, stay_id: Str, day: Date) -> Bool {
   }
 
   @entries.all().under(stay_id).keys().any(key => key.1 > day)
+}
+
+// Whether a pet that's staying was checked in, or has an entry, on a later day.
+fn State.has_guest_ahead_of(self, day: Date) -> Bool {
+  @stays
+    .all_by(it => it.staying)
+    .to_list()
+    .any(((id, stay)) => { stay.plan.arrives > day or @has_entry_after(id, day) })
 }
 
 fn is_bad(sign: Sign, entry: Entry?) -> Bool {
