@@ -9,7 +9,6 @@ The brief doesn't settle these. Each says what the app does today.
 - **What if every entry that a call was about is later cleared or corrected?** That call then covers nothing, and a new run brings a new call. An extra call seemed safer than a missed one. That goes for a day without play too, even if its other playtime was filled in after the call.
 - **What if a pet arrives early or late, or stays on, into another of its bookings?** Check-in is refused until staff move or cancel the other booking, or check in for that one. Check-out is never refused for this, so a stay that's over can overlap a booking.
 - **What if a call stops being due while staff are on the phone,** as when the owner raises its number? It can't be logged, so they're called again if that run reaches the new number. The alternative is to let staff log any call that they were shown.
-- **May the time zone change while pets are staying?** Yes. If it turns the date back, then until midnight a pet that was checked in on the later date isn't on the round, and that date's entries can't be corrected. The alternative is to refuse such a change.
 - **How much may one account add?** Up to 100 pets that have never been checked in, and 600 bookings at a time. Anyone may join, so many accounts could still crowd the front desk. Disabling one leaves its bookings for staff to cancel one by one, and its pets for good. The alternative is to join by invitation only, in share/joining.stet.
 
 ## Rules that always hold
@@ -43,6 +42,7 @@ The brief doesn't settle these. Each says what the app does today.
 - The booked dates of a pet's current and coming stays don't overlap. One may begin on the day that another ends, but no two begin on the same day. A continued stay's booked dates are those of its latest booking.
 - Only staff write entries, in their own name, while the pet is staying, and never for a day that hasn't come.
 - An entry is about a playtime, a booked meal or one that was ticked before the booking changed, from the day that the pet arrived to the day that it went home.
+- A change of time zone is refused if it would make today earlier than the latest check-in, or any entry, of a pet that's staying. The refusal says when to try again, by the kennel's present clock.
 
 ## Other rules that people will notice
 - A day has a morning and an afternoon playtime, and the one, two or three meals that were booked. It ends at midnight in the kennel's time zone, which is UTC until an admin sets it.

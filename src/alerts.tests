@@ -196,3 +196,13 @@ test "the calls agree with a chart, in whatever order things are ticked, changed
     expect due_on(db, chart.today).map(charted) == chart.due()
   }
 }
+
+// An older release let the time zone do that while a pet was staying.
+test "a time zone that turns the date back hides no call" {
+  var db = stay_like(Chart { meals: :two, conditions: Conditions { refused_meals: 2 }, today: 5 })
+  for slot in [Slot.breakfast, Slot.dinner] {
+    entries.put(edit db, key_of(Place { day: 5, slot }), :refused, "sam", slot.name, Moment.epoch())
+  }
+
+  expect due_on(db, 4).map(alert => alert.length) == [2]
+}

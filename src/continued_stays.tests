@@ -8,7 +8,7 @@ import ../share/plan { Meals }
 import ./account { joined, signed_in }
 import ./desk { checked_in, checked_in_again, send_home, stay_of }
 import ./entries { correct, tick_off }
-import ./kennel { march }
+import ./kennel { march, set_zone }
 import ./main { play }
 import ./pets { choose }
 import ./phone_calls { Scene }
@@ -135,8 +135,7 @@ test "a time zone that turns the date back between a check-out and a check-in sp
     var scene = Scene(Conditions { refused_meals: 2 })
     scene.feed(5, [:refused])
     send_home(scene.sam, scene.biscuit)
-    _ = signed_in("admin")
-      .send(Server.kennel.set_time_zone(Edit.of(some("UTC"), some("Pacific/Honolulu"))))
+    set_zone(signed_in("admin"), "Pacific/Honolulu")
     scene.biscuit = checked_in_again(scene.sam, scene.biscuit, meals: :one)
     scene.feed(4, [none, :refused])
     expect scene.due_entries() == ["4 dinner, 5 breakfast"]

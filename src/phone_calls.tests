@@ -187,16 +187,6 @@ test "a call about a mistaken entry doesn't cover real trouble at that same meal
   })
 }
 
-test "a time zone that turns the date back hides no call" {
-  play(() => {
-    scene = Scene(Conditions { refused_meals: 2 })
-    scene.feed(5, [:refused, :refused])
-    _ = signed_in("admin")
-      .send(Server.kennel.set_time_zone(Edit.of(some("UTC"), some("Pacific/Honolulu"))))
-    expect scene.sam.send(Server.kennel.today()).day == 4 and scene.due_runs() == [2]
-  })
-}
-
 test "a call can't be logged from a screen that's behind" {
   play(() => {
     scene = Scene(Conditions { refused_meals: 2 })

@@ -4,6 +4,7 @@ part rules
 
 import time { Date }
 import tzdata
+import zone { Zone }
 import server/members
 import server/private_rows { Private, Reader }
 import server/saved_state
@@ -143,10 +144,11 @@ pub type State {
 
 pub State is store.Tables
 
-pub fn State.today(self, now: Moment) -> Date {
-  zone = tzdata.load(@time_zone) else panic("only a known time zone is saved")
-  zone.to_local(now).date
+pub fn State.zone(self) -> Zone {
+  tzdata.load(@time_zone) else panic("only a known time zone is saved")
 }
+
+pub fn State.today(self, now: Moment) -> Date { @zone().to_local(now).date }
 
 pub fn State.last_taken_back(self, key: (Text, Date, Int), sign: Sign) -> TakenBack? {
   all = try @taken_back.get(key)
