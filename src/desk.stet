@@ -3,7 +3,7 @@ import calls { Seen }
 import fields
 import time { Date }
 import server/backend { Now, Staff, User }
-import ../share/care { Slot }
+import ../share/care
 import ../share/plan { Plan }
 import ../share/profile { Profile }
 import ./access
@@ -65,6 +65,19 @@ export mutation check_in(staff: Staff, edit db: State, now: Now, seen: Seen<Stay
 // The pet's last stay, if that ended today. It can have ended on a later date too, if a change of
 // time zone has since turned the date back.
 fn stay_to_continue(db: State, pet: access.Pet, today: Date) -> (Text, state.Stay)? {
+  claim if result is some((id, stay)) {
+    db.stays.row(id) == stay
+      and stay.pet_id == pet.id
+      and stay.status is :home
+      and stay.plan.leaves >= today
+  }
+
+  claim every id: Text {
+    if result is none and db.stays.row(id) is some(stay) and stay.pet_id == pet.id {
+      stay.status != :home or stay.plan.leaves < today
+    }
+  }
+
   just_ended = access.stays_of(db, pet)
     .filter(((_, stay)) => stay.status is :home and stay.plan.leaves >= today)
   just_ended.max_by(((id, stay)) => (stay.plan.leaves, stay.plan.arrives, Text(id)))
@@ -77,10 +90,16 @@ pub fn continued(db: State, id: Str, last: state.Stay, plan: Plan) -> state.Stay
       == if date < plan.arrives { last.meals_on(date) } else { some(plan.meals) }
   }
 
-  ticked = db.entries.all().under(id).keys().flat_map(((_, date, order)) => {
-    Slot.all.filter(slot => slot.order == order).map(slot => (date, slot))
-  })
+  // What was ticked stays on the round.
+  claim every date: Date {
+    every slot: care.Slot {
+      if last.has_slot(date, slot) and db.entries.row((id, date, slot.order)) is not none {
+        result.has_slot(date, slot)
+      }
+    }
+  }
 
+  ticked = db.ticked_slots(id)
   unbooked =
     ticked.filter(((date, slot)) => date >= plan.arrives and not care.is_offered(slot, plan.meals))
   state.Stay {

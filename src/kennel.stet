@@ -43,6 +43,16 @@ export mutation set_time_zone(
 
 // The last day that any current stay has reached, which is never before `date`.
 fn latest_day(db: State, date: Date) -> Date {
+  claim every id: Text {
+    if db.stays.row(id) is some(stay) and stay.status is :staying { stay.plan.arrives <= result }
+  }
+
+  claim every key: (Text, Date, Int) {
+    if db.stays.row(key.0)?.status == :staying and db.entries.row(key) is not none {
+      key.1 <= result
+    }
+  }
+
   current = db.stays.all_by(it => it.staying).to_list()
   current.map(((id, stay)) => days.latest(db, id, stay, date)).max() else date
 }

@@ -113,12 +113,9 @@ pub State is saved_state.Stored {
 
     none_hidden = stays.all_changes(before.stays, (id, was, now) => {
       (some(earlier), some(later)) = (was, now) else return true
-      earlier.status is not :home
-        or before.entries.all().under(id).keys().all(((_, date, order)) => {
-          Slot.all.all(slot => {
-            slot.order != order or later.has_slot(date, slot) or not earlier.has_slot(date, slot)
-          })
-        })
+      earlier.status is not :home or before.ticked_slots(id).all(((date, slot)) => {
+        later.has_slot(date, slot) or not earlier.has_slot(date, slot)
+      })
     })
 
     kept_in_sight = tx.keeps_rule("continuing a stay hides none of its entries", none_hidden)

@@ -150,6 +150,19 @@ pub fn State.zone(self) -> Zone {
 
 pub fn State.today(self, now: Moment) -> Date { @zone().to_local(now).date }
 
+pub fn State.ticked_slots(self, stay_id: Str) -> List<(Date, Slot)> {
+  claim every (date, slot) in result { @entries.row((stay_id, date, slot.order)) is not none }
+  claim every date: Date {
+    every slot: Slot {
+      if @entries.row((stay_id, date, slot.order)) is not none { result.has((date, slot)) }
+    }
+  }
+
+  @entries.all().under(stay_id).keys().filter_map(((_, date, order)) => {
+    (date, try Slot.all.first_where(slot => slot.order == order))
+  })
+}
+
 pub fn State.last_taken_back(self, key: (Text, Date, Int), sign: Sign) -> TakenBack? {
   all = try @taken_back.get(key)
   copy all.first_where(it => it.sign == sign)
