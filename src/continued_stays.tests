@@ -1,20 +1,20 @@
 // A check-in on the day of a pet's last check-out continues that stay.
-import calls { Edit, Seen }
+import calls { Seen }
 import tasks
 import test_tabs { css }
 import server/scenarios { wait }
+import ../share/care { Outcome }
 import ../share/conditions { Conditions }
 import ../share/plan { Meals }
 import ./account { joined, signed_in }
-import ./desk { checked_in, checked_in_again, send_home, stay_of }
+import ./desk { checked_in_again, send_home }
+import ./diary
 import ./entries { correct, tick_off }
 import ./kennel { march, set_zone }
 import ./main { play }
 import ./pets { choose }
 import ./phone_calls { Scene }
 import ./stays { booked, in_march }
-import ./diary
-import ../share/care
 
 with scenarios
 
@@ -94,7 +94,7 @@ test "a meal that the new booking lacks can be corrected, cleared and ticked aga
     var scene = Scene(Conditions {}, meals: :three)
     scene.feed(5, [:refused])
     scene.go_out_and_in(meals: :one)
-    for outcome in [some(care.Outcome.ate_all), none, some(care.Outcome.ate_some)] {
+    for outcome in [some(Outcome.ate_all), none, some(Outcome.ate_some)] {
       correct(scene.sam, scene.biscuit, 5, :breakfast, outcome)
     }
 

@@ -3,7 +3,7 @@ import calls { Seen }
 import fields
 import time { Date }
 import server/backend { Now, Staff, User }
-import ../share/care
+import ../share/care { Slot }
 import ../share/plan { Plan }
 import ../share/profile { Profile }
 import ./access
@@ -92,7 +92,7 @@ pub fn continued(db: State, id: Str, last: state.Stay, plan: Plan) -> state.Stay
 
   // What was ticked stays on the round.
   claim every date: Date {
-    every slot: care.Slot {
+    every slot: Slot {
       if last.has_slot(date, slot) and db.entries.row((id, date, slot.order)) is not none {
         result.has_slot(date, slot)
       }

@@ -1,4 +1,4 @@
-import calls { Edit, ExportCall }
+import calls { ExportCall }
 import random
 import tasks
 import test_tabs { css }
@@ -8,13 +8,13 @@ import ../share/conditions { Conditions }
 import ../share/plan { Meals }
 import ./account { joined, signed_in }
 import ./desk { Boarder, checked_in, checked_in_again, send_home }
+import ./diary
 import ./entries { correct, tick_off }
 import ./kennel { march }
 import ./main { play }
 import ./people { invited }
 import ./pets { choose }
 import ./wall_chart { Chart, ChartCall, Place }
-import ./diary
 
 with scenarios
 
