@@ -1,15 +1,7 @@
 # Notes
 
 ## Open questions
-The brief doesn't settle these. Each says what the app does today.
-
-- **Is an unanswered call the run's one call?** No. It's logged, and the call stays due. Speaking to the owner, leaving a message or telling them in person settles it.
-- **Can conditions change during a stay?** Yes, and they apply at once to the whole of that stay. A pet has one condition of each kind, so changing its number, or switching it off and on, doesn't bring a second call for the same run.
-- **Is it a day without play if only one of its two playtimes was ticked?** Yes, if the pet didn't play in that one. It counts once the afternoon is ticked or the day is over, so a quiet morning alone brings no call until midnight, and none if the pet goes home that day. The alternative is to count only days with both ticked.
-- **What if every entry that a call was about is later cleared or corrected?** That call then covers nothing, and a new run brings a new call. An extra call seemed safer than a missed one. That goes for a day without play too, even if its other playtime was filled in after the call.
-- **What if a pet arrives early or late, or stays on, into another of its bookings?** Check-in is refused until staff move or cancel the other booking, or check in for that one. Check-out is never refused for this, so a stay that's over can overlap a booking.
-- **What if a call stops being due while staff are on the phone,** as when the owner raises its number? It can't be logged, so they're called again if that run reaches the new number. The alternative is to let staff log any call that they were shown.
-- **How much may one account add?** Up to 100 pets that have never been checked in, and 600 bookings at a time. Anyone may join, so many accounts could still crowd the front desk. Disabling one leaves its bookings for staff to cancel one by one, and its pets for good. The alternative is to join by invitation only, in share/joining.stet.
+- **What if a pet is checked in on an earlier date than its last check-out?** That takes a change of time zone in between. Today it continues the stay, since starting afresh could miss a call. Its entries for the later date count, but can't be corrected until that day comes again.
 
 ## Rules that always hold
 
@@ -22,6 +14,7 @@ The brief doesn't settle these. Each says what the app does today.
 ### Conditions
 - Only its owner can change a pet or its conditions. Staff and admins can't.
 - Other owners can't see a pet's conditions.
+- A change of conditions applies at once to the whole of the current stay. A pet has one condition of each kind, so changing its number, or switching it off and on, brings no second call for the same run.
 
 ### Calls
 - A call becomes due when a run of bad entries is as long as the owner's condition asks.
@@ -30,6 +23,7 @@ The brief doesn't settle these. Each says what the app does today.
 - Nor does a meal that's thrown up, under "Refused meals", or one that's refused, under "Throwing up". Only "Ate it all" or "Ate some" ends those runs.
 - An entry is taken back when it's cleared, or corrected to something that the condition doesn't count. While it's taken back, it covers nothing.
 - If it's bad again under that condition less than ten minutes after it stopped being so, earlier calls and attempts cover it as before. Any later, it's new trouble.
+- An unanswered call is logged, and the call stays due. Speaking to the owner, leaving a message or telling them in person settles it.
 - Only staff log a call, in their own name, and only one that's due.
 - A logged call is never changed or removed.
 - No pet is checked out while a call about it is due.
@@ -48,17 +42,21 @@ The brief doesn't settle these. Each says what the app does today.
 - A day has a morning and an afternoon playtime, and the one, two or three meals that were booked. It ends at midnight in the kennel's time zone, which is UTC until an admin sets it.
 - Under "Poor meals", "Days without play" and "Distress", any entry that isn't counted ends the run. "Ate some" extends a run of poor meals.
 - A meal that's passed over isn't behind the call, or counted as not recorded. The call's card says how many fell between its first and last entries. Correcting "Refused" to "Threw up", or the reverse, takes that entry back.
+- A day with only one playtime ticked is a day without play if the pet didn't play in that one. It counts once the afternoon is ticked or the day is over, so a quiet morning alone brings no call until midnight, and none if the pet goes home that day.
 - Staff can fill in, correct or clear an entry until check-out. A run stays settled while it has any entry that the owner was told about.
+- A call whose entries have all been taken back covers nothing, so a new run brings a new call. That goes for a day without play too, even if its other playtime was filled in after the call.
 - An entry has one name on it, which is whoever last changed its tick or its note.
 - A logged call keeps its entries as they were at the time. The owner reads it, and every note, in the diary.
 - The list of calls puts those that nobody has tried first, by when their run began. A call stays due even if its run has since ended.
 - Nothing reserves a call while someone is dialing. If two people log the same one, the second is told that it's no longer due.
+- A call that stops being due while staff are on the phone, as when the owner raises its number, can't be logged. So they're called again if that run reaches the new number.
 - A call's form closes if its run's first entry changes, and a note on today's round closes at midnight. What was typed is quoted in a notice.
 - A condition's number is from 1 to 14.
 - A booking can't begin in the past.
+- A check-in that would overlap another of the pet's bookings is refused until staff move or cancel that one, or check in for it. Check-out is never refused for this, so days that are over can overlap a booking.
 - Checking in and out moves a stay's dates to the real ones. In between, only the day of going home can change. To undo a check-out, book the pet and check it in again that day.
-- A continued stay is listed once, with one diary, and its new booking leaves the list. Its runs, calls and unanswered attempts carry over, and its entries can be corrected until the next check-out.
+- A continued stay is listed once, from its first day, with one diary and its latest booking's meals. That booking is no longer listed apart. Its runs, calls and unanswered attempts carry over, and its entries can be corrected until the next check-out.
 - The new booking gives the day of going home, and the meals from that day on. Earlier days keep theirs. A meal that's ticked at check-in stays on the round even if the new booking lacks it, and can be cleared and ticked again.
-- If a change of time zone has turned the date back since a check-out, a check-in on that earlier date continues the stay too.
 - Back-to-back stays that an older release saved apart stay apart, and only the last can be continued.
 - A pet can be removed only if it has no stays.
+- An account can have up to 100 pets that have never been checked in, and 600 bookings at a time. Anyone may join, so many accounts can still crowd the front desk. Disabling one leaves its bookings for staff to cancel one by one, and its pets for good.

@@ -6,23 +6,28 @@ A boarding kennel's daily report. Each owner chooses what's worth a phone call, 
 
 That needs Node 22.15 or later. Open http://127.0.0.1:8081 and sign in. At the front desk, **set the time zone first**, and invite your staff under People. Owners join by themselves, with a code that's mailed to them, and `stet run` prints the mail. The server also starts with no settings, but then has no admin. Any admin can demote or disable another.
 
+**A slip of the finger can be put right for ten minutes.** If an entry is bad again under a condition less than ten minutes after it was corrected or cleared, earlier calls and attempts cover it as before. The app can't tell a slip from new trouble, so real trouble at that same meal or playtime within those minutes brings no new call, and a slip that's noticed later can ring the owner twice. Until it's put right, the entry covers nothing, so the rest of its run may show as due.
+
 ## What's proved and what's tested
-NOTES.md has the rules, and the questions that the brief leaves open. To check them, run `stet prove --thorough` and `stet test --thorough --scripts`.
+NOTES.md has the rules, and any open question. To check them, run `stet prove --thorough` and `stet test --thorough --scripts`.
 
 | Rule | How it's held |
 |-|-|
-| Each unbroken run that's long enough calls for exactly one call under each condition, until the owner has been told. A missing entry neither extends a run nor ends it | Proved from the saved conditions, entries and calls, for every kind of condition and meal plan. So is which entries are behind each call. It's also tested against a plain model, on drawn stays in which entries are ticked in any order, corrected and cleared |
+| Each unbroken run that's long enough calls for exactly one call under each condition, until the owner has been told, also when its stay is continued. A missing entry neither extends a run nor ends it, and nor does a meal that's thrown up among refusals, or the reverse | Proved from the saved conditions, entries and calls, for every kind of condition and meal plan. So is which entries are behind each call. It's also tested against a plain model, on drawn stays in which entries are ticked in any order, corrected and cleared, and the pet goes out and in |
 | A call is only about entries that are saved, are bad under its condition, and that the owner hasn't been told of under it | Proved. So is that no mutation logs a further call about an entry that they've been told of under that condition, for as long as it stays bad |
-| An entry that's taken back, and then ticked as bad again, isn't covered by an earlier call | Checked on every write, and tested against the plain model |
+| A slip that's put right in under ten minutes brings no second call about that entry | Proved for every mutation, in parts: taking an entry back records when, nothing else changes that record, an entry that's bad again in time is the same incident, and nobody is called twice about an incident |
+| An entry that's bad again after ten minutes or more isn't covered by an earlier call | Checked on every write, and tested against the plain model |
+| A check-in on the day of the last check-out never starts a new stay, and one on a later day never continues an old one. Continuing a stay changes no entry or logged call, and each entry keeps its place in its day | Proved for every mutation. Of the function that joins the two, it's proved that earlier days keep their booked meals, and that the rest have the new plan's. That this plan is the booking's, and that it's the latest of several past stays that's continued, are only tested |
+| No change of time zone makes today earlier than the latest check-in, or any entry, of a pet that's staying | Proved for every mutation. That other changes are accepted, and the time to try again, are only tested |
 | If an owner wants a call about a single bad meal or playtime, and hasn't had one under that condition, every such entry is behind a call that's due | Proved, as a check on the first row |
 | The staff's list has each call that's due for each pet that's staying, with its condition, how each entry went, and that pet's name and phone number | Proved of any list that the server returns. That it returns one, and that no call is in it twice, are only tested. So are its order, people's names, notes, counts and earlier attempts, and what the diary shows |
 | Only staff log a call, as themselves, and only one that's due. No pet is checked out while one is due | Proved for every mutation |
 | A logged call is never changed or removed | Proved for every mutation |
 | Only its owner can change a pet or its conditions | Proved for every mutation |
-| Only staff write entries, as themselves, during a stay, and add none for a day that hasn't come. Each is about a playtime or a booked meal, from the day that the pet arrived. A check-out changes none, and doesn't end the stay before the last | Proved for every mutation |
+| Only staff write entries, as themselves, during a stay, and add none for a day that hasn't come. Each is about a playtime or a meal that's on that day's round, from the day that the pet arrived. A check-out changes none, and doesn't end the stay before the last | Proved for every mutation |
 | Owners change no stays but their own bookings, a stay is only booked for a pet that exists, and one that has begun is never removed | Proved for every mutation |
 | A pet is checked in for only one stay at a time | Proved for every mutation. A unique index also checks it on every write |
-| The booked dates of a pet's current and coming stays don't overlap | Proved for every mutation, including checking in. It doesn't cover a stay that's over, or the days by which a pet stays on |
+| The booked dates of a pet's current and coming stays don't overlap | Proved for every mutation, including checking in. It doesn't cover a stay that's over, the days before a stay was continued, or the days by which a pet stays on |
 | A pet that has a stay isn't removed, only staff set someone else's name, and no account adds pets or bookings past its limits | Checked on every write, and tested |
 | Other owners learn nothing of a pet's conditions or profile | It's proved that changing them makes no difference to any reply or refusal that another owner gets about pets, stays or diaries, or to what their own changes save. That covers the exports that src/privacy.stet lists. A test tries all the others, apart from setting a password by a link |
 | Other owners can't see a pet's diary | It's proved that asking for a pet or a stay succeeds just for its owner and staff, and the compiler checks that no query opens a pet or a call in another way. That their replies don't depend on its entries, notes or logged calls is only tested, as is that none shows its stays |
