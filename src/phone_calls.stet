@@ -45,6 +45,10 @@ export query due(staff: Staff, db: State, now: Now) -> List<DueCall> {
 
   today = db.today(now)
   var found = access.current_stays(db, staff).flat_map(stay => due_for(db, stay, today))
+  prove every call in found {
+    access.is_profile_for(db, call.reason.stay_id, call.guest.profile)
+  }
+
   found.sort_by(call => {
     first = call.reason.evidence[0].tick
     (not call.attempts.is_empty(), first.date, first.slot.order)

@@ -50,6 +50,11 @@ pub fn Stay.first_day(self) -> Date {
 
 // The meals that were booked for a day, or none if that's before the stay.
 pub fn Stay.meals_on(self, date: Date) -> Meals? {
+  // `desk.continued` claims what this gives once there are earlier plans.
+  claim if @earlier_plans.is_empty() {
+    result == if date < @plan.arrives { none } else { some(@plan.meals) }
+  }
+
   if @plan.arrives <= date { return @plan.meals }
   @earlier_plans.last_where(it => it.arrives <= date)?.meals
 }
