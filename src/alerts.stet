@@ -104,8 +104,10 @@ spec fn is_all_told(told: Told, sign: Sign, made: [state.Call]) -> Bool {
 fn told_about(sign: Sign, made: [state.Call]) -> Told {
   claim is_all_told(result, sign, made)
 
-  settled = made.filter(call => call.condition.sign == sign and call.outcome.settles)
-  Set.of(settled.flat_map(call => call.evidence.map(cell => cell.incident(sign))))
+  settled = made
+    .filter(call => call.outcome.settles)
+    .flat_map(call => call.reasons.filter(reason => reason.condition.sign == sign))
+  Set.of(settled.flat_map(reason => reason.evidence.map(cell => cell.incident(sign))))
 }
 
 fn under(condition: Condition, diary: [Day], told: Told, today: Date) -> List<Alert> {

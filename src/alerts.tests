@@ -175,8 +175,7 @@ test "the calls agree with a chart, in whatever order things are ticked, changed
         Alert { condition, evidence, .. } =
           due.first_where(alert => charted(alert) == about) else never
         call = state.Call {
-          condition,
-          evidence,
+          reasons: [state.Reason { condition, evidence }],
           outcome,
           note: "",
           staff_id: "sam",

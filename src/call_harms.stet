@@ -13,7 +13,8 @@ import ./state { Call, Cell, State, Stay }
 // The owner wants a call about even one bad meal or playtime of this kind, and hasn't had one.
 spec fn awaits_first_call(condition: Condition, made: [Call]) -> Bool {
   condition.length == 1 and condition.sign != :days_without_play and every call in made {
-    call.condition.sign != condition.sign or call.outcome is :no_answer
+    call.outcome is :no_answer
+      or every reason in call.reasons { reason.condition.sign != condition.sign }
   }
 }
 

@@ -84,9 +84,10 @@ pub spec fn is_good(sign: Sign, cell: Cell) -> Bool {
 
 // Whether this call let the owner know of that incident, under this sign.
 pub spec fn tells_of(call: Call, sign: Sign, incident: Incident) -> Bool {
-  call.outcome != :no_answer
-    and call.condition.sign == sign
-    and any cell in call.evidence { cell.incident(sign) == incident }
+  call.outcome != :no_answer and any reason in call.reasons {
+    reason.condition.sign == sign
+      and any cell in reason.evidence { cell.incident(sign) == incident }
+  }
 }
 
 pub spec fn has_old_news(made: [Call], sign: Sign, cells: [Cell]) -> Bool {

@@ -67,7 +67,7 @@ test "a call covers its run however often the pet goes out and in" {
     diary = scene.ann.send(Server.diary.of_stay(scene.biscuit.stay_id))
     expect diary.days.flat_map(day => day.entries.filter_map(it => it.tick.outcome))
       == [:refused, :refused]
-    expect diary.calls.map(call => call.outcome) == [:spoke]
+    expect diary.calls.map(call => call.details.outcome) == [:spoke]
 
     wait(24h)
     scene.feed(6, [:ate_all, :refused])

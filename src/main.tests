@@ -3,8 +3,8 @@ import server/scenarios
 import ./account { joined }           // so that stet eval has it
 import ./sample_week { sample_week }  // for screenshots
 
-// Starts the server and runs a scene.
-pub fn play(scene: fn()) {
+// Starts the server, on a disk that has these files, and runs a scene.
+pub fn play(files: [(Str, [u8])] = [], scene: fn()) {
   settings: [Str] = [
     "ADMIN_EMAIL=admin@example.com",
     "ADMIN_PASSWORD=a-password",
@@ -13,5 +13,5 @@ pub fn play(scene: fn()) {
     "SITE_URL=https://app.example",
   ]
 
-  scenarios.run(main, settings: settings, scene)
+  scenarios.run(main, settings: settings, files: files, scene)
 }

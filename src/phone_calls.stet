@@ -16,7 +16,10 @@ import ./state { Call, State }
 // What a call is about. Staff send it back, so that what's logged is what they were reading.
 pub data Reason { stay_id: Text, condition: Condition, evidence: List<ShownEntry> }
 
-pub data LoggedCall { reason: Reason, outcome: CallOutcome, note: Text, caller: Text, at: Moment }
+// Who made a call, when, and how it went.
+pub data CallDetails { outcome: CallOutcome, note: Text, caller: Text, at: Moment }
+
+pub data LoggedCall { reasons: List<Reason>, details: CallDetails }
 
 pub data DueCall {
   guest: Guest,
@@ -25,7 +28,7 @@ pub data DueCall {
   gaps: Int,
   passed_over: Int,
   has_ended: Bool,
-  attempts: List<LoggedCall>,
+  attempts: List<CallDetails>,
 }
 
 // Those that nobody has tried come first, in the order that their runs began.
@@ -89,7 +92,7 @@ fn due_call(db: State, stay: access.Stay, alert: Alert) -> DueCall {
     gaps: alert.gaps,
     passed_over: alert.passed_over,
     has_ended: alert.has_ended,
-    attempts: attempts.map(call => logged(db, stay.id, call)),
+    attempts: attempts.map(call => details(db, call)),
   }
 }
 
@@ -99,7 +102,13 @@ fn reason(db: State, stay_id: Str, condition: Condition, evidence: [state.Cell])
 
 pub fn logged(db: State, stay_id: Str, call: Call) -> LoggedCall {
   LoggedCall {
-    reason: reason(db, stay_id, call.condition, call.evidence),
+    reasons: call.reasons.map(it => reason(db, stay_id, it.condition, it.evidence)),
+    details: details(db, call),
+  }
+}
+
+fn details(db: State, call: Call) -> CallDetails {
+  CallDetails {
     outcome: call.outcome,
     note: call.note,
     caller: account.name_of(db, call.staff_id),
@@ -116,7 +125,7 @@ export query recent(staff: Staff, db: State) -> List<RecentCall> {
       .map(call => RecentCall { guest: desk.guest(db, stay), call: logged(db, stay.id, call) })
   })
 
-  found.sort_by(it => it.call.at)
+  found.sort_by(it => it.call.details.at)
   found.reversed()
 }
 
@@ -139,8 +148,7 @@ export mutation log(
   )
 
   call = Call {
-    condition: alert.condition,
-    evidence: alert.evidence,
+    reasons: [state.Reason { condition: alert.condition, evidence: alert.evidence }],
     outcome,
     note,
     staff_id: tx.user_id,

@@ -499,6 +499,7 @@ test "someone whose colleague logs the call first is told so" with test_tabs {
     tab.click("Save call")
     colleague.send(first_call(colleague))
     expect becomes_true(10s, () => tab.has_text(css("body"), "That call is no longer due."))
-    expect colleague.send(Server.phone_calls.recent()).map(it => it.call.outcome) == [:spoke]
+    expect colleague.send(Server.phone_calls.recent()).map(it => it.call.details.outcome)
+      == [:spoke]
   })
 }

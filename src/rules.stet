@@ -240,7 +240,7 @@ pub State is saved_state.Stored {
       calls.all().under(key.0).to_list().all(((other_key, other)) => {
         other_key == key
           or before.calls.has(other_key)
-          or other.read(reader)?.is_about(call.condition.sign, call.evidence) == false
+          or other.read(reader)?.shares_incident_with(call) == false
       })
     })
 
@@ -376,15 +376,22 @@ fn State.has_call_about(self, key: (Text, Date, Int), entry: Entry, sign: Sign) 
 
 fn State.is_due(self, stay_id: Str, reader: Reader, today: Date, call: Call) -> Bool {
   due = alerts.of_stay(self, stay_id, reader, today)
-  due.any(alert => alert.condition == call.condition and alert.evidence == call.evidence)
+  not call.reasons.is_empty() and call.reasons.all(reason => {
+    due.any(alert => alert.condition == reason.condition and alert.evidence == reason.evidence)
+  })
 }
 
 // This doesn't ask alerts.stet, so it would catch a mistake there.
 fn State.is_repeat(self, stay_id: Str, reader: Reader, call: Call) -> Bool {
-  claim result
-    == call_rule.has_old_news(@calls_about(stay_id, reader), call.condition.sign, call.evidence)
+  claim result == any reason in call.reasons {
+    call_rule.has_old_news(@calls_about(stay_id, reader), reason.condition.sign, reason.evidence)
+  }
 
   @calls_about(stay_id, reader).any(earlier => {
-    earlier.outcome.settles and earlier.is_about(call.condition.sign, call.evidence)
+    earlier.outcome.settles and earlier.shares_incident_with(call)
   })
+}
+
+fn Call.shares_incident_with(self, other: Call) -> Bool {
+  other.reasons.any(reason => @is_about(reason.condition.sign, reason.evidence))
 }

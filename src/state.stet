@@ -112,10 +112,17 @@ pub fn Cell.incident(self, sign: Sign) -> Incident {
 // When an entry last stopped being bad under a sign, and the incident that it had been.
 pub data TakenBack { sign: Sign, incident_id: Text, at: Moment }
 
-// A call keeps its condition and its entries as they were, since those can change later.
+// One run that a call was about. It keeps its condition and its entries as they were, since those
+// can change later.
+pub data Reason { condition: Condition, evidence: List<Cell> }
+
+pub fn Reason.is_about(self, sign: Sign, cells: [Cell]) -> Bool {
+  @condition.sign == sign
+    and @evidence.any(own => cells.any(cell => cell.incident(sign) == own.incident(sign)))
+}
+
 pub data Call {
-  condition: Condition,
-  evidence: List<Cell>,
+  reasons: List<Reason>,
   outcome: CallOutcome,
   note: Note,
   staff_id: Text,
@@ -124,9 +131,34 @@ pub data Call {
 
 // Whether the call was about any of these cells' incidents, under this sign.
 pub fn Call.is_about(self, sign: Sign, cells: [Cell]) -> Bool {
-  @condition.sign == sign
-    and @evidence.any(own => cells.any(cell => cell.incident(sign) == own.incident(sign)))
+  @reasons.any(reason => reason.is_about(sign, cells))
 }
+
+pub Call is store.Row {
+  version = 2
+
+  fn upgrade(take old: CallV1) -> Call {
+    Call {
+      reasons: [Reason { condition: old.condition, evidence: old.evidence }],
+      outcome: old.outcome,
+      note: old.note,
+      staff_id: old.staff_id,
+      at: old.at,
+    }
+  }
+}
+
+// A call as it was saved when each had just one reason.
+data CallV1 {
+  condition: Condition,
+  evidence: List<Cell>,
+  outcome: CallOutcome,
+  note: Note,
+  staff_id: Text,
+  at: Moment,
+}
+
+pub CallV1 is store.Row
 
 // Each private row belongs to the pet's owner.
 pub type State {

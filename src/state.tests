@@ -46,16 +46,17 @@ fn booking(first: Int, last: Int) -> Stay {
 }
 
 fn call_about(day: Int, outcome: CallOutcome = :spoke, staff_id: Str = "sam") -> Private<Call> {
-  condition = Condition { sign: :refused_meals, length: 1 }
-  cell = Cell { date: march(day), slot: :dinner, entry: refusal }
-  Private("ann", Call {
-    condition,
-    evidence: [cell],
-    outcome,
-    note: "",
-    staff_id,
-    at: Moment.epoch(),
+  Private("ann", Call { ..call_about_each([day]), outcome, staff_id })
+}
+
+// The dinner on each of these days is a reason of its own.
+fn call_about_each(days: [Int]) -> Call {
+  reasons = days.map(day => Reason {
+    condition: Condition { sign: :refused_meals, length: 1 },
+    evidence: [Cell { date: march(day), slot: :dinner, entry: refusal }],
   })
+
+  Call { reasons, outcome: :spoke, note: "", staff_id: "sam", at: Moment.epoch() }
 }
 
 // With `first_call`, there has already been a call about the dinner that Biscuit refused.
@@ -323,6 +324,16 @@ test "only staff log a call, in their own name, and only one that's due" {
   expect not is_allowed(:admin, db => db.calls.put(("staying", "2"), call_about(2)))
   expect not is_allowed(:ann, db => db.calls.put(("staying", "2"), call_about(2, staff_id: "ann")))
   expect not is_allowed(:sam, db => db.calls.put(("staying", "2"), call_about(3)))
+}
+
+test "a call has at least one reason, and all of them are due" {
+  var before = sample_state()
+  before.entries.put(dinner_on(3), Entry { ..refusal, outcome: :ate_all })
+  before.entries.put(dinner_on(4), refusal)
+  days: List<Int> = each([], [2], [2, 4], [2, 3], [3, 4])
+  call = Private("ann", call_about_each(days))
+  expect is_allowed_from(before, :sam, db => db.calls.put(("staying", "1"), call))
+    == (not days.is_empty() and not days.has(3))
 }
 
 test "nobody is called twice about one incident, unless they didn't answer" {

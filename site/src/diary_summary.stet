@@ -17,7 +17,9 @@ pub view Totals(report: Diary) {
       <dt>"Playtimes joined"</dt>
       <dd>"{@playtimes.count(it => it is :played | :played_a_bit)} of {@playtimes.size}"</dd>
     </div>
-    <div><dt>"Calls made"</dt><dd>"{report.calls.count(call => call.outcome.settles)}"</dd></div>
+    <div>
+      <dt>"Calls made"</dt><dd>"{report.calls.count(call => call.details.outcome.settles)}"</dd>
+    </div>
   </dl>
 }
 

@@ -1,28 +1,30 @@
 // A call that was made, as both the staff and the owner see it.
 import locale
 import ../../src/entries { ShownEntry }
-import ../../src/phone_calls { LoggedCall }
+import ../../src/phone_calls { CallDetails, LoggedCall }
 import ./dates { short_date }
 import ./outcomes { OutcomeIcon }
 
 pub view LoggedCallRow(call: LoggedCall, pet_name: Str) {
+  CallDetails { outcome, note, caller, at } = call.details
+  titles = call.reasons.map(reason => reason.condition.sign.title.lower_ascii())
+
   <li class="logged-call">
     <div class="stack">
       <p class="row">
-        <strong>"{pet_name}: {call.reason.condition.sign.title.lower_ascii()}"</strong>
-        <span
-          class="badge"
-          class.success={call.outcome.settles}
-          class.warning={not call.outcome.settles}
-        >
-          {call.outcome.label}
+        <strong>"{pet_name}: {titles.join(", ")}"</strong>
+        <span class="badge" class.success={outcome.settles} class.warning={not outcome.settles}>
+          {outcome.label}
         </span>
-        <small class="muted end">"{call.caller}, {locale.date_time(call.at)}"</small>
+        <small class="muted end">"{caller}, {locale.date_time(at)}"</small>
       </p>
-      if not call.note.is_blank() { <p class="note">{call.note}</p> }
+      if not note.is_blank() { <p class="note">{note}</p> }
       <details>
         <summary>"The entries behind it"</summary>
-        <Evidence entries={call.reason.evidence}/>
+        for i, reason in call.reasons key i {
+          if call.reasons.size > 1 { <h3 class="eyebrow">{reason.condition.sign.title}</h3> }
+          <Evidence entries={reason.evidence}/>
+        }
       </details>
     </div>
   </li>

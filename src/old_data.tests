@@ -1,0 +1,50 @@
+// test/old_kennel is the data folder of the last release in which a call had just one reason. Ann's
+// Biscuit refused both meals on March 4. On March 5, Sam logged a call about the refusals at 9:00,
+// and one about poor meals at 9:01. Nobody answered about that morning's distress at 10:00 or
+// 11:00.
+import server/scenarios { wait }
+import ./account { signed_in }
+import ./diary
+import ./main { play }
+import ./pets
+import ./phone_calls
+
+with scenarios
+
+const first_journal: [u8] = embed "../test/old_kennel/state.0"
+const second_journal: [u8] = embed "../test/old_kennel/state.1"
+const journal_end: [u8] = embed "../test/old_kennel/state.end"
+
+// The scene begins at noon on March 5.
+fn play_on_old_data(scene: fn()) {
+  files: [(Str, [u8])] = [
+    ("data/state.0", first_journal),
+    ("data/state.1", second_journal),
+    ("data/state.end", journal_end),
+  ]
+
+  play(files: files, () => {
+    wait(99h)
+    scene()
+  })
+}
+
+test "calls that an older release logged stay separate, and cover what they did" {
+  play_on_old_data(() => {
+    (ann, sam) = (signed_in("ann"), signed_in("sam"))
+    [biscuit] = ann.send(Server.pets.mine()) else never
+    diary = ann.send(Server.diary.of_stay(biscuit.stays[0].id))
+    expect diary.calls.map(call => call.reasons.map(it => it.condition.sign))
+      == [[:refused_meals], [:poor_meals], [:upset_playtimes], [:upset_playtimes]]
+    expect diary.calls.map(call => call.details.outcome)
+      == [:spoke, :left_message, :no_answer, :no_answer]
+
+    [first, second, ..] = diary.calls else never
+    expect (first.details.caller, first.details.note) == ("sam", "Try warm chicken.")
+    expect first.reasons[0].evidence.map(it => it.tick.outcome) == [:refused, :refused]
+    expect 1m <= second.details.at - first.details.at < 61s
+
+    expect diary.due.map(it => it.sign) == [:upset_playtimes]
+    expect sam.send(Server.phone_calls.due())[0].attempts.size == 2
+  })
+}
