@@ -113,7 +113,7 @@ test "an unanswered attempt carries over, and a change of conditions applies to 
     scene.go_out_and_in()
     choose(scene.ann, scene.biscuit.pet_id, Conditions { refused_meals: 1 })
     expect scene.due_entries() == ["4 breakfast, 4 dinner"]
-    expect scene.sam.send(Server.phone_calls.due())[0].attempts.size == 1
+    expect scene.due_reasons()[0].attempts.size == 1
   })
 }
 

@@ -45,5 +45,5 @@ fn diary_days(db: State, stay: access.Stay, today: Date) -> List<DiaryDay> {
 }
 
 fn logged_calls(db: State, stay: access.Stay) -> List<LoggedCall> {
-  db.calls_about(stay.id, stay.pet.reader).map(call => phone_calls.logged(db, stay.id, call))
+  db.calls_about(stay.id, stay.pet.reader).map(call => phone_calls.logged(db, call))
 }

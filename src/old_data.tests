@@ -45,6 +45,6 @@ test "calls that an older release logged stay separate, and cover what they did"
     expect 1m <= second.details.at - first.details.at < 61s
 
     expect diary.due.map(it => it.sign) == [:upset_playtimes]
-    expect sam.send(Server.phone_calls.due())[0].attempts.size == 2
+    expect sam.send(Server.phone_calls.due())[0].reasons[0].attempts.size == 2
   })
 }

@@ -13,16 +13,16 @@ import ./desk { Guest }
 import ./entries { ShownEntry }
 import ./state { Call, State }
 
-// What a call is about. Staff send it back, so that what's logged is what they were reading.
-pub data Reason { stay_id: Text, condition: Condition, evidence: List<ShownEntry> }
+// One run that a call is about. Staff send it back, so that what's logged is what they were
+// reading.
+pub data Reason { condition: Condition, evidence: List<ShownEntry> }
 
 // Who made a call, when, and how it went.
 pub data CallDetails { outcome: CallOutcome, note: Text, caller: Text, at: Moment }
 
 pub data LoggedCall { reasons: List<Reason>, details: CallDetails }
 
-pub data DueCall {
-  guest: Guest,
+pub data DueReason {
   reason: Reason,
   length: Int,
   gaps: Int,
@@ -31,63 +31,78 @@ pub data DueCall {
   attempts: List<CallDetails>,
 }
 
-// Those that nobody has tried come first, in the order that their runs began.
-export query due(staff: Staff, db: State, now: Now) -> List<DueCall> {
+// All that's due about one pet.
+pub data Card { guest: Guest, reasons: List<DueReason> }
+
+// A card stands where its first reason would.
+export query due(staff: Staff, db: State, now: Now) -> List<Card> {
   claim if succeeds
       and db.today(now) returns date
       and access.current_stays(db, staff) returns here {
-    is_permutation(result, here.flat_map(stay => due_for(db, stay, date)))
+    is_permutation(result, here.filter_map(stay => card_for(db, stay, date)))
   }
 
   // Staff are never given someone else's number to ring.
   claim if succeeds {
-    every call in result {
-      access.is_profile_for(db, call.reason.stay_id, call.guest.profile)
+    every card in result {
+      access.is_profile_for(db, card.guest.stay.id, card.guest.profile)
     }
   }
 
   today = db.today(now)
-  var found = access.current_stays(db, staff).flat_map(stay => due_for(db, stay, today))
-  prove every call in found {
-    access.is_profile_for(db, call.reason.stay_id, call.guest.profile)
+  var cards = access.current_stays(db, staff).filter_map(stay => card_for(db, stay, today))
+  prove every card in cards {
+    access.is_profile_for(db, card.guest.stay.id, card.guest.profile)
   }
 
-  found.sort_by(call => {
-    first = call.reason.evidence[0].tick
-    (not call.attempts.is_empty(), first.date, first.slot.order)
-  })
-
-  found
+  cards.sort_by(card => place_in_list(card.reasons[0]))
+  cards
 }
 
-fn due_for(db: State, stay: access.Stay, today: Date) -> List<DueCall> {
-  spec found = alerts.of_stay(db, stay.id, stay.pet.reader, today)
-  claim result.size == found.size
-    and every i, call in result { shows(call.reason, stay.id, found[i]) }
-  claim every call in result {
-    call.reason.stay_id == stay.id and call.guest.profile == stay.pet.profile
+fn card_for(db: State, stay: access.Stay, today: Date) -> Card? {
+  spec found = due_for(db, stay, today)
+  claim (result is none) == found.is_empty()
+  claim if result is some(card) {
+    is_permutation(card.reasons, found)
+      and card.guest.stay.id == stay.id
+      and card.guest.profile == stay.pet.profile
   }
 
-  alerts.of_stay(db, stay.id, stay.pet.reader, today).map(alert => due_call(db, stay, alert))
+  var reasons = due_for(db, stay, today)
+  if reasons.is_empty() { return none }
+  reasons.sort_by(it => place_in_list(it))
+  Card { guest: desk.guest(db, stay), reasons }
+}
+
+// Those that nobody has tried come first, in the order that their runs began.
+fn place_in_list(due: DueReason) -> (Bool, Date, Int) {
+  first = due.reason.evidence[0].tick
+  (not due.attempts.is_empty(), first.date, first.slot.order)
+}
+
+fn due_for(db: State, stay: access.Stay, today: Date) -> List<DueReason> {
+  spec found = alerts.of_stay(db, stay.id, stay.pet.reader, today)
+  claim result.size == found.size and every i, due in result { shows(due.reason, found[i]) }
+
+  waiting = alerts.of_stay(db, stay.id, stay.pet.reader, today)
+  if waiting.is_empty() { return [] }
+  made = db.calls_about(stay.id, stay.pet.reader)
+  waiting.map(alert => due_reason(db, alert, made))
 }
 
 // Whether staff are shown the alert's own condition, and each of its entries as it was ticked.
-spec fn shows(shown: Reason, stay_id: Str, alert: Alert) -> Bool {
-  shown.stay_id == stay_id
-    and shown.condition == alert.condition
+spec fn shows(shown: Reason, alert: Alert) -> Bool {
+  shown.condition == alert.condition
     and shown.evidence.map(it => (it.tick.date, it.tick.slot, it.tick.outcome))
       == alert.evidence.map(cell => (cell.date, cell.slot, cell.entry?.outcome))
 }
 
-fn due_call(db: State, stay: access.Stay, alert: Alert) -> DueCall {
-  claim shows(result.reason, stay.id, alert)
+fn due_reason(db: State, alert: Alert, made: [Call]) -> DueReason {
+  claim shows(result.reason, alert)
 
-  attempts = db.calls_about(stay.id, stay.pet.reader)
-    .filter(call => { call.is_about(alert.condition.sign, alert.evidence) })
-
-  DueCall {
-    guest: desk.guest(db, stay),
-    reason: reason(db, stay.id, alert.condition, alert.evidence),
+  attempts = made.filter(call => call.is_about(alert.condition.sign, alert.evidence))
+  DueReason {
+    reason: reason(db, alert.condition, alert.evidence),
     length: alert.length,
     gaps: alert.gaps,
     passed_over: alert.passed_over,
@@ -96,13 +111,13 @@ fn due_call(db: State, stay: access.Stay, alert: Alert) -> DueCall {
   }
 }
 
-fn reason(db: State, stay_id: Str, condition: Condition, evidence: [state.Cell]) -> Reason {
-  Reason { stay_id, condition, evidence: evidence.map(cell => entries.shown(db, cell)) }
+fn reason(db: State, condition: Condition, evidence: [state.Cell]) -> Reason {
+  Reason { condition, evidence: evidence.map(cell => entries.shown(db, cell)) }
 }
 
-pub fn logged(db: State, stay_id: Str, call: Call) -> LoggedCall {
+pub fn logged(db: State, call: Call) -> LoggedCall {
   LoggedCall {
-    reasons: call.reasons.map(it => reason(db, stay_id, it.condition, it.evidence)),
+    reasons: call.reasons.map(it => reason(db, it.condition, it.evidence)),
     details: details(db, call),
   }
 }
@@ -122,7 +137,7 @@ pub data RecentCall { guest: Guest, call: LoggedCall }
 export query recent(staff: Staff, db: State) -> List<RecentCall> {
   var found = access.current_stays(db, staff).flat_map(stay => {
     db.calls_about(stay.id, stay.pet.reader)
-      .map(call => RecentCall { guest: desk.guest(db, stay), call: logged(db, stay.id, call) })
+      .map(call => RecentCall { guest: desk.guest(db, stay), call: logged(db, call) })
   })
 
   found.sort_by(it => it.call.details.at)
@@ -133,17 +148,18 @@ export mutation log(
   staff: Staff,
   edit db: State,
   edit tx: Tx,
+  stay_id: Text,
   seen: Seen<Reason>,
   outcome: CallOutcome,
   note: Note,
 ) {
-  stay = access.current_stay(db, staff, seen.value.stay_id)
+  stay = access.current_stay(db, staff, stay_id)
   still_due = alerts.of_stay(db, stay.id, stay.pet.reader, db.today(tx.now))
   alert = still_due.first_where(it => is_same_run(it, seen.value)) else fail calls.invalid(
     "That call is no longer due. Someone has logged it, or an entry or a condition has changed."
   )
   seen.check_unchanged(
-    reason(db, stay.id, alert.condition, alert.evidence),
+    reason(db, alert.condition, alert.evidence),
     message: "What's behind this call has just changed. Have a look, and then log it again.",
   )
 

@@ -37,15 +37,20 @@ pub fn Scene.feed(self, day: Int, outcomes: [Outcome?]) {
   }
 }
 
-// The length of each run for which a call is due.
-fn Scene.due_runs(self) -> List<Int> {
-  @sam.send(Server.phone_calls.due()).map(call => call.length)
+// The reasons on each card in turn.
+pub fn Scene.due_reasons(self) -> List<DueReason> { reasons_listed(@sam) }
+
+fn reasons_listed(staff: TestClient) -> List<DueReason> {
+  staff.send(Server.phone_calls.due()).flat_map(card => copy card.reasons)
 }
+
+// The length of each run for which a call is due.
+fn Scene.due_runs(self) -> List<Int> { @due_reasons().map(due => due.length) }
 
 // The entries behind each call that's due, as in "1 dinner, 2 breakfast".
 pub fn Scene.due_entries(self) -> List<Text> {
-  @sam.send(Server.phone_calls.due()).map(call => {
-    call.reason.evidence.map(it => "{it.tick.date.day} {it.tick.slot.name}").join(", ")
+  @due_reasons().map(due => {
+    due.reason.evidence.map(it => "{it.tick.date.day} {it.tick.slot.name}").join(", ")
   })
 }
 
@@ -54,7 +59,8 @@ pub fn first_call(
   outcome: CallOutcome = :spoke,
   note: Str = "",
 ) -> ExportCall<()> {
-  Server.phone_calls.log(Seen.of(staff.send(Server.phone_calls.due())[0].reason), outcome, note)
+  card = copy staff.send(Server.phone_calls.due())[0]
+  Server.phone_calls.log(card.guest.stay.id, Seen.of(card.reasons[0].reason), outcome, note)
 }
 
 pub fn Scene.call(self, outcome: CallOutcome = :spoke) { @sam.send(first_call(@sam, outcome)) }
@@ -84,7 +90,7 @@ test "with one meal a day, a run goes from dinner to dinner with nothing missing
     expect scene.due_runs().is_empty()
     scene.feed(3, [none, :refused])
     expect scene.due_entries() == ["1 dinner, 2 dinner, 3 dinner"]
-    expect scene.sam.send(Server.phone_calls.due())[0].gaps == 0
+    expect scene.due_reasons()[0].gaps == 0
     scene.call()
     scene.feed(4, [none, :refused])
     expect scene.due_runs().is_empty()
@@ -96,7 +102,7 @@ test "with three meals a day, lunch extends a run, ends it or is missing from it
     scene = Scene(Conditions { refused_meals: 2 }, meals: :three)
     scene.feed(1, [:refused, :refused])
     expect scene.due_entries() == ["1 breakfast, 1 dinner"]
-    expect scene.sam.send(Server.phone_calls.due())[0].gaps == 1
+    expect scene.due_reasons()[0].gaps == 1
     correct(scene.sam, scene.biscuit, 1, :lunch, :ate_all)
     expect scene.due_runs().is_empty()
     correct(scene.sam, scene.biscuit, 1, :lunch, :refused)
@@ -122,11 +128,11 @@ test "logging the later of two runs leaves the earlier one due" {
     scene = Scene(Conditions { refused_meals: 1 })
     scene.feed(1, [:refused, :ate_all, :refused, :refused])
     scene.call(:no_answer)
-    due = scene.sam.send(Server.phone_calls.due())
+    due = scene.due_reasons()
     expect due.map(call => (call.length, Int(call.attempts.size))) == [(2, 0), (1, 1)]
 
     later = copy due[0].reason
-    scene.sam.send(Server.phone_calls.log(Seen.of(later), :spoke, ""))
+    scene.sam.send(Server.phone_calls.log(scene.biscuit.stay_id, Seen.of(later), :spoke, ""))
     expect scene.due_runs() == [1]
   })
 }
@@ -181,7 +187,7 @@ test "a call about a mistaken entry doesn't cover real trouble at that same meal
     correct(scene.sam, scene.biscuit, 3, :breakfast, :threw_up)
     scene.feed(3, [none, :threw_up, :threw_up, :threw_up])
     expect scene.due_runs() == [4]
-    expect scene.sam.send(Server.phone_calls.due())[0].attempts.is_empty()
+    expect scene.due_reasons()[0].attempts.is_empty()
     scene.call()
     expect scene.due_runs().is_empty()
   })
@@ -240,7 +246,7 @@ test "a call is logged once, even if the server crashes or its disk fails" {
     same_press = scene.sam.with_header("idempotency-key", "first-try")
     _ = simulate(() => same_press.post_call(logging))
     same_press.send(logging)
-    expect scene.sam.send(Server.phone_calls.due())[0].attempts.size == 1
+    expect scene.due_reasons()[0].attempts.size == 1
   })
 }
 
@@ -344,8 +350,8 @@ test "a call about a playtime that's since been cleared doesn't cover the day's 
 
 // ## Against a chart on the wall
 
-fn charted(call: DueCall) -> ChartCall {
-  DueCall { length, gaps, passed_over, has_ended, .. } = call
+fn charted(call: DueReason) -> ChartCall {
+  DueReason { length, gaps, passed_over, has_ended, .. } = call
   places = call.reason.evidence.map(it => Place { day: it.tick.date.day, slot: it.tick.slot })
   ChartCall { sign: call.reason.condition.sign, places, length, gaps, passed_over, has_ended }
 }
@@ -369,9 +375,9 @@ test "the server takes whatever staff do in a stay, and its calls agree with a c
         :clear(place) => correct(sam, biscuit, place.day, place.slot, none)
         :choose(chosen) => choose(ann, biscuit.pet_id, chosen)
         :log(about, outcome) => {
-          listed = sam.send(Server.phone_calls.due())
+          listed = reasons_listed(sam)
           call = listed.first_where(it => charted(it) == about) else never
-          sam.send(Server.phone_calls.log(Seen.of(call.reason), outcome, ""))
+          sam.send(Server.phone_calls.log(biscuit.stay_id, Seen.of(call.reason), outcome, ""))
         }
         :out_and_in(next_meals) => {
           send_home(sam, biscuit)
@@ -382,7 +388,7 @@ test "the server takes whatever staff do in a stay, and its calls agree with a c
       }
 
       chart.apply(event)
-      expect sam.send(Server.phone_calls.due()).map(charted) == chart.listed()
+      expect reasons_listed(sam).map(charted) == chart.listed()
     }
 
     // The owner's diary and the staff's round both have just the chart's boxes and ticks.

@@ -58,8 +58,7 @@ test "each condition has its own ten minutes" {
     }
 
     scene.set_breakfast(:threw_up)
-    expect scene.sam.send(Server.phone_calls.due()).map(it => it.reason.condition.sign)
-      == [:sick_meals]
+    expect scene.due_reasons().map(it => it.reason.condition.sign) == [:sick_meals]
   })
 }
 
@@ -83,6 +82,6 @@ test "an unanswered attempt outlasts a slip, even if the pet goes out and in mea
     send_home(scene.sam, scene.biscuit)
     scene.biscuit = checked_in_again(scene.sam, scene.biscuit)
     scene.set_breakfast(:threw_up)
-    expect scene.sam.send(Server.phone_calls.due())[0].attempts.size == 1
+    expect scene.due_reasons()[0].attempts.size == 1
   })
 }

@@ -1,6 +1,6 @@
 // The staff's first screen, with the calls that are due and those that were made.
 import icons { Icon }
-import ../../src/phone_calls { DueCall }
+import ../../src/phone_calls
 import ./due_call_card { DueCallCard }
 import ./layout { Shell }
 import ./logged_call { LoggedCallRow }
@@ -22,7 +22,7 @@ view CallsScreen() at "/calls" in Shell {
         <a href="/round">"Go to the daily round"</a>
       </div>
     }
-    for call in @due key run_key(call) { <DueCallCard call={call}/> }
+    for card in @due key card.guest.stay.id { <DueCallCard card={card}/> }
   </div>
   if not @recent.is_empty() {
     <section>
@@ -34,10 +34,4 @@ view CallsScreen() at "/calls" in Shell {
       </ul>
     </section>
   }
-}
-
-// This stays the same as later entries join a run, so its card keeps what's being typed in it.
-fn run_key(call: DueCall) -> Text {
-  first = call.reason.evidence[0].tick
-  "{call.reason.stay_id} {call.reason.condition.sign.name} {first.date} {first.slot.name}"
 }

@@ -1,35 +1,56 @@
-// A call that's due, with whom to ring, the entries behind it, and the form that logs it.
+// A pet's card, with whom to ring, each reason to call, and the entries behind it.
 import calls { Seen }
 import icons { Icon }
 import widgets/relative_time { RelativeTime }
 import widgets/toasts
 import ../../share/call_outcome { CallOutcome }
-import ../../src/phone_calls { DueCall, Reason }
+import ../../src/phone_calls { Card, DueReason, Reason }
 import ./logged_call { Evidence }
 import ./outcomes { participle }
 import ./pet_facts { PhoneLink }
 import ./portrait { Portrait }
 
-pub view DueCallCard(call: DueCall) {
-  live decision = calls.deciding_on(call.reason)
-  live profile = call.guest.profile
-  var is_logging = false
+pub view DueCallCard(card: Card) {
+  live profile = card.guest.profile
 
   <article class="card stack due-call">
     <header>
       <div class="pet-heading">
         <Portrait profile={@profile}/>
         <hgroup>
-          <h2><a href="/stays/{call.guest.stay.id}">{@profile.name}</a></h2>
-          <p class="request">"“Call me if {@profile.name} {call.reason.condition.phrase()}.”"</p>
+          <h2><a href="/stays/{card.guest.stay.id}">{@profile.name}</a></h2>
+          <p>"{card.reasons.size.with_noun("reason", "reasons")} to call"</p>
         </hgroup>
       </div>
       <p class="contact">
-        <span class="muted">{call.guest.owner}</span><PhoneLink number={@profile.phone}/>
+        <span class="muted">{card.guest.owner}</span><PhoneLink number={@profile.phone}/>
       </p>
     </header>
-    <Evidence entries={call.reason.evidence}/>
-    for i, attempt in call.attempts key i {
+    <ol class="reasons">
+      for due in card.reasons key run_key(due.reason) {
+        <ReasonRow due={due} pet_name={@profile.name} stay_id={card.guest.stay.id}/>
+      }
+    </ol>
+  </article>
+}
+
+// This stays the same as later entries join a run.
+fn run_key(reason: Reason) -> Text {
+  first = reason.evidence[0].tick
+  "{reason.condition.sign.name} {first.date} {first.slot.name}"
+}
+
+view ReasonRow(due: DueReason, pet_name: Str, stay_id: Text) {
+  live decision = calls.deciding_on(due.reason)
+  var is_logging = false
+
+  <li class="stack reason">
+    <div>
+      <h3 class="request">"“Call me if {pet_name} {due.reason.condition.phrase()}.”"</h3>
+      <p class="muted run">{describe_run(due)}</p>
+    </div>
+    <Evidence entries={due.reason.evidence}/>
+    for i, attempt in due.attempts key i {
       <p class="alert warning attempt">
         <Icon name={icons.phone_missed}/>
         <span>
@@ -39,29 +60,25 @@ pub view DueCallCard(call: DueCall) {
         </span>
       </p>
     }
-    <div class="row">
-      <p class="muted run">{describe_run(call)}</p>
-      if not @is_logging {
-        <button
-          class="primary end"
-          aria-label="Log the call about {@profile.name}: {call.reason.condition.sign.title}"
-          on.click={@is_logging = true}
-        >
-          <Icon name={icons.phone}/>"Log the call"
-        </button>
-      }
-    </div>
     if @is_logging {
-      <LogForm seen={@decision.seen} on.close={@is_logging = false}/>
+      <LogForm stay_id={stay_id} seen={@decision.seen} on.close={@is_logging = false}/>
+    } else {
+      <button
+        class="primary end"
+        aria-label="Log the call about {pet_name}: {due.reason.condition.sign.title}"
+        on.click={@is_logging = true}
+      >
+        <Icon name={icons.phone}/>"Log the call"
+      </button>
     }
-  </article>
+  </li>
 }
 
-fn describe_run(call: DueCall) -> Text {
-  unit = call.reason.condition.sign.unit()
-  length = call.length.with_noun(unit, "{unit}s")
-  between = describe_between(call)
-  if call.has_ended {
+fn describe_run(due: DueReason) -> Text {
+  unit = due.reason.condition.sign.unit()
+  length = due.length.with_noun(unit, "{unit}s")
+  between = describe_between(due)
+  if due.has_ended {
     "It lasted {length}{between}, and has since ended."
   } else {
     "That's {length} so far{between}."
@@ -69,20 +86,20 @@ fn describe_run(call: DueCall) -> Text {
 }
 
 // What fell between a run's first and last entries, without being part of it.
-fn describe_between(call: DueCall) -> Text {
+fn describe_between(due: DueReason) -> Text {
   var counts = List<Text>()
-  if call.passed_over > 0 and call.reason.condition.sign.passes_over() is some(outcome) {
-    counts.push("{call.passed_over} {participle(outcome)}")
+  if due.passed_over > 0 and due.reason.condition.sign.passes_over() is some(outcome) {
+    counts.push("{due.passed_over} {participle(outcome)}")
   }
 
-  if call.gaps > 0 { counts.push("{call.gaps} not recorded") }
+  if due.gaps > 0 { counts.push("{due.gaps} not recorded") }
   if counts.is_empty() { "" } else { ", with {counts.join(" and ")} in between" }
 }
 
-view LogForm(seen: Seen<Reason>, on.close) {
+view LogForm(stay_id: Text, seen: Seen<Reason>, on.close) {
   <form
     on.submit={
-      await Server.phone_calls.log(seen, form)
+      await Server.phone_calls.log(stay_id, seen, form)
       toasts.show("The call is logged.", kind: :success)
       on.close()
     }
@@ -112,7 +129,7 @@ view LogForm(seen: Seen<Reason>, on.close) {
 pub view CallDueBadge(stay_id: Text) {
   live due = Server.phone_calls.due()
 
-  if @due is some(waiting) and waiting.any(call => call.reason.stay_id == stay_id) {
+  if @due is some(waiting) and waiting.any(card => card.guest.stay.id == stay_id) {
     <a class="badge danger call-due" href="/calls"><Icon name={icons.phone}/>"Call due"</a>
   }
 }
