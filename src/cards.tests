@@ -1,12 +1,15 @@
 // A pet has one card, however many reasons there are to call about it.
-import test_tabs { css }
+import calls { Edit }
+import test_tabs { BrowserTab, css }
 import server/scenarios { becomes_true, wait }
-import ../share/conditions { Conditions }
-import ./account { joined }
-import ./desk { checked_in }
-import ./entries { tick_off }
+import ../share/conditions { Conditions, Sign }
+import ./account { joined, signed_in }
+import ./desk { checked_in, send_home }
+import ./diary
+import ./entries { correct, tick_off }
 import ./main { play }
 import ./people { invited }
+import ./pets { choose }
 import ./phone_calls { Scene, first_call }
 
 with scenarios
@@ -64,5 +67,203 @@ test "a card stands where its first reason would" with test_tabs {
     expect tab.texts(css(".due-call:nth-child(2) .request"))
       == ["“Call me if Moss is distressed at a playtime.”", "“Call me if Moss refuses a meal.”"]
     expect tab.texts(css(".due-count")) == ["3"]
+  })
+}
+
+// ## One log for each call
+
+fn Scene.open_form(self) -> BrowserTab {
+  tab = @sam.open_tab("/calls")
+  tab.click("Log the call about Biscuit")
+  tab.click("Spoke to the owner")
+  tab.type("What was agreed?", "Try warm chicken.")
+  tab
+}
+
+fn Scene.logged_signs(self) -> List<List<Sign>> {
+  diary = @ann.send(Server.diary.of_stay(@biscuit.stay_id))
+  diary.calls.map(call => call.reasons.map(it => it.condition.sign))
+}
+
+const refusals = "Refused meals, from Mar 4 · Breakfast"
+const distress = "Distress, from Mar 4 · Afternoon play"
+
+test "one call settles every reason, and is shown and counted once" with test_tabs {
+  play(() => {
+    scene = bad_day()
+    tab = scene.open_form()
+    tab.click("Save call")
+    heading = "Biscuit: refused meals, poor meals, days without play, distress"
+    expect tab.is_visible("Nobody needs a call")
+    expect tab.texts(css(".logged-call p > strong")) == [heading]
+
+    diary = scene.ann.open_tab("/stays/{scene.biscuit.stay_id}")
+    expect diary.texts(css(".logged-call p > strong")) == [heading]
+    expect diary.texts(css(".stats dd"))[2] == "1"
+    diary.click(css(".logged-call summary"))
+    expect diary.texts(css(".logged-call h3"))
+      == ["Refused meals", "Poor meals", "Days without play", "Distress"]
+    expect diary.count(css(".logged-call .evidence li")) == 6
+
+    scene.feed(5, [:refused])
+    expect scene.due_signs().is_empty()
+    send_home(scene.sam, scene.biscuit)
+  })
+}
+
+test "a reason that's unticked stays due, and the last can't be unticked" with test_tabs {
+  play(() => {
+    scene = bad_day()
+    tab = scene.open_form()
+    tab.click(distress)
+    tab.click("Save call")
+    expect scene.logged_signs() == [[:refused_meals, :poor_meals, :days_without_play]]
+    expect tab.texts(css(".request")) == ["“Call me if Biscuit is distressed at a playtime.”"]
+    expect send_home(scene.sam, scene.biscuit) fails e and e.message.contains("is still due")
+
+    tab.click("Log the call about Biscuit")
+    expect tab.is_checked(distress) and tab.is_disabled(distress)
+    expect scene.sam.send(scene.call_about([])) fails e and e.message == "Tick at least one reason."
+  })
+}
+
+test "no answer is an attempt at each ticked reason" {
+  play(() => {
+    scene = bad_day()
+    scene.sam.send(scene.call_about([:refused_meals, :days_without_play], :no_answer))
+    expect scene.due_reasons().map(due => (due.reason.condition.sign, Int(due.attempts.size)))
+      == [(:poor_meals, 0), (:upset_playtimes, 0), (:refused_meals, 1), (:days_without_play, 1)]
+  })
+}
+
+test "a reason that's sent twice is saved once" {
+  play(() => {
+    scene = bad_day()
+    first = copy scene.due_reasons()[0].reason
+    scene.sam.send(Server.phone_calls.log(scene.biscuit.stay_id, [first, first], :spoke, ""))
+    expect scene.logged_signs() == [[:refused_meals]]
+  })
+}
+
+fn two_refusals() -> Scene {
+  scene = Scene(Conditions { refused_meals: 2, upset_playtimes: 1 })
+  scene.feed(4, [:refused, :refused])
+  scene
+}
+
+fn Scene.add_distress(self) {
+  tick_off(signed_in("admin"), @biscuit, 4, :afternoon_play, :distressed)
+}
+
+// Whether or not the page has heard of a change by the time that Save is pressed.
+fn lag() -> Duration { each(0s, 15s) }
+
+test "a reason that becomes due while the form is open isn't ticked" with test_tabs {
+  play(() => {
+    scene = two_refusals()
+    tab = scene.open_form()
+    scene.add_distress()
+    wait(lag())
+    tab.click("Save call")
+    expect scene.due_signs() == [:upset_playtimes] and scene.logged_signs() == [[:refused_meals]]
+  })
+}
+
+test "a reason that becomes due while the form is open can be ticked" with test_tabs {
+  play(() => {
+    scene = two_refusals()
+    tab = scene.open_form()
+    scene.add_distress()
+    expect becomes_true(15s, () => tab.is_visible(distress)) and not tab.is_checked(distress)
+    tab.click(distress)
+    tab.click("Save call")
+    expect scene.logged_signs() == [[:refused_meals, :upset_playtimes]]
+  })
+}
+
+test "if a ticked reason is no longer due, nothing is saved, and the note stays" with test_tabs {
+  play(() => {
+    scene = two_refusals()
+    scene.add_distress()
+    tab = scene.open_form()
+    correct(signed_in("admin"), scene.biscuit, 4, each(:breakfast, :dinner), :ate_all)
+    wait(lag())
+    for _ in 0..2 {
+      tab.click("Save call")
+      expect tab.has_text(css("form"), "A ticked reason is no longer due.")
+      expect scene.logged_signs().is_empty() and scene.due_signs() == [:upset_playtimes]
+    }
+
+    expect tab.value("What was agreed?") == "Try warm chicken."
+    tab.click("{refusals} (no longer due)")
+    tab.click("Save call")
+    expect scene.logged_signs() == [[:upset_playtimes]] and tab.is_visible("Try warm chicken.")
+  })
+}
+
+type Change = later_entry | earlier_entry | note | condition
+
+test "if what's behind a ticked reason changes, it's only saved at the next press" with test_tabs {
+  play(() => {
+    scene = two_refusals()
+    tab = scene.open_form()
+    scene.add_distress()
+    kim = signed_in("admin")
+    match each(Change.all) {
+      :later_entry => tick_off(kim, scene.biscuit, 5, :breakfast, :refused)
+      :earlier_entry => tick_off(kim, scene.biscuit, 3, :dinner, :refused)
+      :note => {
+        tick = scene.due_reasons()[0].reason.evidence[0].tick
+        _ = kim.send(Server.entries.set_note(scene.biscuit.stay_id, tick, Edit.of("", "Limping.")))
+      }
+      :condition =>
+        choose(scene.ann, scene.biscuit.pet_id, Conditions { refused_meals: 1, upset_playtimes: 1 })
+    }
+
+    wait(lag())
+    tab.click("Save call")
+    expect tab.has_text(css("form"), "has just changed") and scene.logged_signs().is_empty()
+    tab.click("Save call")
+    expect scene.logged_signs() == [[:refused_meals]] and tab.is_visible("Try warm chicken.")
+  })
+}
+
+test "if a ticked run is cut in two, only the first part stays ticked" with test_tabs {
+  play(() => {
+    scene = Scene(Conditions { refused_meals: 1 })
+    scene.feed(4, [:refused, :refused, :refused])
+    tab = scene.open_form()
+    correct(signed_in("admin"), scene.biscuit, 4, :dinner, :ate_all)
+    tab.click("Save call")
+    expect tab.is_checked(refusals) and not tab.is_checked("Refused meals, from Mar 5 · Breakfast")
+    tab.click("Save call")
+    expect scene.due_entries() == ["5 breakfast"]
+  })
+}
+
+test "two ticked runs that join and then stop being due are listed once" with test_tabs {
+  play(() => {
+    scene = Scene(Conditions { refused_meals: 1, upset_playtimes: 1 })
+    scene.feed(4, [:refused, :ate_all, :refused])
+    scene.add_distress()
+    (tab, kim) = (scene.open_form(), signed_in("admin"))
+    correct(kim, scene.biscuit, 4, :dinner, :refused)
+    tab.click("Save call")
+    kim.send(scene.call_about([:refused_meals]))
+    wait(15s)
+    tab.click("{refusals} (no longer due)")
+    tab.click("Save call")
+    expect scene.logged_signs() == [[:refused_meals], [:upset_playtimes]]
+  })
+}
+
+test "if a card goes while its form is open, the note is quoted" with test_tabs {
+  play(() => {
+    scene = two_refusals()
+    tab = scene.open_form()
+    correct(signed_in("admin"), scene.biscuit, 4, :dinner, :ate_all)
+    if each(true, false) { tab.click("Save call") }
+    expect becomes_true(15s, () => tab.is_visible("Nobody needs a call"))
+    expect tab.has_text(css("#notices"), "Try warm chicken.") and scene.logged_signs().is_empty()
   })
 }

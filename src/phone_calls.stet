@@ -1,5 +1,5 @@
 // The calls that are due, and the log of those that were made.
-import calls { Seen }
+import calls
 import time { Date }
 import server/backend { Now, Staff, Tx }
 import server/private_rows { Private }
@@ -144,34 +144,44 @@ export query recent(staff: Staff, db: State) -> List<RecentCall> {
   found.reversed()
 }
 
+// `ticked` has the reasons as the caller saw them.
 export mutation log(
   staff: Staff,
   edit db: State,
   edit tx: Tx,
   stay_id: Text,
-  seen: Seen<Reason>,
+  ticked: List<Reason>,
   outcome: CallOutcome,
   note: Note,
 ) {
   stay = access.current_stay(db, staff, stay_id)
   still_due = alerts.of_stay(db, stay.id, stay.pet.reader, db.today(tx.now))
-  alert = still_due.first_where(it => is_same_run(it, seen.value)) else fail calls.invalid(
-    "That call is no longer due. Someone has logged it, or an entry or a condition has changed."
-  )
-  seen.check_unchanged(
-    reason(db, alert.condition, alert.evidence),
-    message: "What's behind this call has just changed. Have a look, and then log it again.",
-  )
+  reasons = reasons_to_save(db, still_due, ticked)
+  call = Call { reasons, outcome, note, staff_id: tx.user_id, at: tx.now }
+  db.calls.insert((stay.id, tx.new_id()), Private(stay.pet.owner_id(), call))
+}
 
-  call = Call {
-    reasons: [state.Reason { condition: alert.condition, evidence: alert.evidence }],
-    outcome,
-    note,
-    staff_id: tx.user_id,
-    at: tx.now,
+fn reasons_to_save(db: State, still_due: [Alert], ticked: [Reason]) -> List<state.Reason> {
+  if ticked.is_empty() { fail calls.invalid("Tick at least one reason.") }
+  current = still_due.map(alert => reason(db, alert.condition, alert.evidence))
+  if ticked.first_where(seen => not current.has(seen)) is some(stale) {
+    fail out_of_date(still_due, stale)
   }
 
-  db.calls.insert((stay.id, tx.new_id()), Private(stay.pet.owner_id(), call))
+  still_due
+    .filter(alert => ticked.has(reason(db, alert.condition, alert.evidence)))
+    .map(alert => state.Reason { condition: alert.condition, evidence: alert.evidence })
+}
+
+fn out_of_date(still_due: [Alert], seen: Reason) -> calls.CallError {
+  if still_due.any(alert => is_same_run(alert, seen)) {
+    calls.invalid("What's behind this call has just changed. Have a look, and then log it again.")
+      .with_code("reason_changed")
+  } else {
+    calls.invalid(
+      "A ticked reason is no longer due. Someone has logged it, or an entry or a condition has changed."
+    )
+  }
 }
 
 fn is_same_run(alert: Alert, seen: Reason) -> Bool {

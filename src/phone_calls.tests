@@ -4,7 +4,7 @@ import tasks
 import test_tabs { css }
 import server/scenarios { TestClient, becomes_true, kill, start, wait }
 import ../share/care { Outcome, Slot }
-import ../share/conditions { Conditions }
+import ../share/conditions { Conditions, Sign }
 import ../share/plan { Meals }
 import ./account { joined, signed_in }
 import ./desk { Boarder, checked_in, checked_in_again, send_home }
@@ -54,16 +54,25 @@ pub fn Scene.due_entries(self) -> List<Text> {
   })
 }
 
+// A call about just the first reason on the list.
 pub fn first_call(
   staff: TestClient,
   outcome: CallOutcome = :spoke,
   note: Str = "",
 ) -> ExportCall<()> {
   card = copy staff.send(Server.phone_calls.due())[0]
-  Server.phone_calls.log(card.guest.stay.id, Seen.of(card.reasons[0].reason), outcome, note)
+  Server.phone_calls.log(card.guest.stay.id, [card.reasons[0].reason], outcome, note)
 }
 
 pub fn Scene.call(self, outcome: CallOutcome = :spoke) { @sam.send(first_call(@sam, outcome)) }
+
+// A call with the reasons under these signs ticked.
+pub fn Scene.call_about(self, signs: [Sign], outcome: CallOutcome = :spoke) -> ExportCall<()> {
+  ticked = @due_reasons().map(due => due.reason).filter(it => signs.has(it.condition.sign))
+  Server.phone_calls.log(@biscuit.stay_id, ticked, outcome, "")
+}
+
+pub fn Scene.due_signs(self) -> List<Sign> { @due_reasons().map(due => due.reason.condition.sign) }
 
 test "a run calls for one call, even after a restart, and the next run for another" {
   play(() => {
@@ -132,7 +141,7 @@ test "logging the later of two runs leaves the earlier one due" {
     expect due.map(call => (call.length, Int(call.attempts.size))) == [(2, 0), (1, 1)]
 
     later = copy due[0].reason
-    scene.sam.send(Server.phone_calls.log(scene.biscuit.stay_id, Seen.of(later), :spoke, ""))
+    scene.sam.send(Server.phone_calls.log(scene.biscuit.stay_id, [later], :spoke, ""))
     expect scene.due_runs() == [1]
   })
 }
@@ -377,7 +386,7 @@ test "the server takes whatever staff do in a stay, and its calls agree with a c
         :log(about, outcome) => {
           listed = reasons_listed(sam)
           call = listed.first_where(it => charted(it) == about) else never
-          sam.send(Server.phone_calls.log(biscuit.stay_id, Seen.of(call.reason), outcome, ""))
+          sam.send(Server.phone_calls.log(biscuit.stay_id, [call.reason], outcome, ""))
         }
         :out_and_in(next_meals) => {
           send_home(sam, biscuit)
@@ -421,13 +430,13 @@ test "a call comes up with its entries, stays after no answer, and goes once it'
     expect tab.is_visible("That's 3 meals so far, with 1 not recorded in between.")
     expect tab.attribute("555 010 0199", "href") == "tel:5550100199"
 
-    tab.click("Log the call about Biscuit: Refused meals")
+    tab.click("Log the call about Biscuit")
     tab.click("No answer")
     tab.click("Save call")
     expect tab.has_text(css(".attempt"), "No answer when sam tried")
       and tab.texts(css(".due-count")) == ["1"]
 
-    tab.click("Log the call about Biscuit: Refused meals")
+    tab.click("Log the call about Biscuit")
     tab.click("Spoke to the owner")
     tab.type("What was agreed?", "Try warm chicken.")
     tab.set_network(:lost_reply(1))
@@ -499,12 +508,12 @@ test "someone whose colleague logs the call first is told so" with test_tabs {
     scene = Scene(Conditions { refused_meals: 1 })
     scene.feed(1, [:refused])
     (tab, colleague) = (scene.sam.open_tab("/calls"), signed_in("admin"))
-    tab.click("Log the call about Biscuit: Refused meals")
+    tab.click("Log the call about Biscuit")
     tab.click("Left a message")
     tab.set_network(:late_request(2s))
     tab.click("Save call")
     colleague.send(first_call(colleague))
-    expect becomes_true(10s, () => tab.has_text(css("body"), "That call is no longer due."))
+    expect becomes_true(10s, () => tab.has_text(css("body"), "A ticked reason is no longer due."))
     expect colleague.send(Server.phone_calls.recent()).map(it => it.call.details.outcome)
       == [:spoke]
   })

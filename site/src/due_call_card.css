@@ -5,5 +5,4 @@ header { display: flex; flex-wrap: wrap; align-items: center; justify-content: s
 .request { margin: 0; font: italic 1.125rem var(--font-heading); color: var(--foreground) }
 .contact { display: grid }
 .contact :global(.phone) { font-size: 1.25rem; font-weight: 600 }
-form { max-width: none; padding-top: 1rem; border-top: 1px solid var(--border) }
-fieldset .row { --gap: 0.5rem 1.5rem }
+.actions { padding-top: 1rem; border-top: 1px solid var(--border) }

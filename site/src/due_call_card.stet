@@ -1,10 +1,8 @@
 // A pet's card, with whom to ring, each reason to call, and the entries behind it.
-import calls { Seen }
 import icons { Icon }
 import widgets/relative_time { RelativeTime }
-import widgets/toasts
-import ../../share/call_outcome { CallOutcome }
-import ../../src/phone_calls { Card, DueReason, Reason }
+import ../../src/phone_calls { Card, DueReason }
+import ./call_form { CallForm, run_key }
 import ./logged_call { Evidence }
 import ./outcomes { participle }
 import ./pet_facts { PhoneLink }
@@ -12,6 +10,7 @@ import ./portrait { Portrait }
 
 pub view DueCallCard(card: Card) {
   live profile = card.guest.profile
+  var is_logging = false
 
   <article class="card stack due-call">
     <header>
@@ -28,22 +27,28 @@ pub view DueCallCard(card: Card) {
     </header>
     <ol class="reasons">
       for due in card.reasons key run_key(due.reason) {
-        <ReasonRow due={due} pet_name={@profile.name} stay_id={card.guest.stay.id}/>
+        <ReasonRow due={due} pet_name={@profile.name}/>
       }
     </ol>
+    <div class="stack actions">
+      if @is_logging {
+        <CallForm card={card} on.close={@is_logging = false}/>
+      } else {
+        <div class="row">
+          <button
+            class="primary end"
+            aria-label="Log the call about {@profile.name}"
+            on.click={@is_logging = true}
+          >
+            <Icon name={icons.phone}/>"Log the call"
+          </button>
+        </div>
+      }
+    </div>
   </article>
 }
 
-// This stays the same as later entries join a run.
-fn run_key(reason: Reason) -> Text {
-  first = reason.evidence[0].tick
-  "{reason.condition.sign.name} {first.date} {first.slot.name}"
-}
-
-view ReasonRow(due: DueReason, pet_name: Str, stay_id: Text) {
-  live decision = calls.deciding_on(due.reason)
-  var is_logging = false
-
+view ReasonRow(due: DueReason, pet_name: Str) {
   <li class="stack reason">
     <div>
       <h3 class="request">"“Call me if {pet_name} {due.reason.condition.phrase()}.”"</h3>
@@ -59,17 +64,6 @@ view ReasonRow(due: DueReason, pet_name: Str, stay_id: Text) {
           "). {attempt.note}"
         </span>
       </p>
-    }
-    if @is_logging {
-      <LogForm stay_id={stay_id} seen={@decision.seen} on.close={@is_logging = false}/>
-    } else {
-      <button
-        class="primary end"
-        aria-label="Log the call about {pet_name}: {due.reason.condition.sign.title}"
-        on.click={@is_logging = true}
-      >
-        <Icon name={icons.phone}/>"Log the call"
-      </button>
     }
   </li>
 }
@@ -94,35 +88,6 @@ fn describe_between(due: DueReason) -> Text {
 
   if due.gaps > 0 { counts.push("{due.gaps} not recorded") }
   if counts.is_empty() { "" } else { ", with {counts.join(" and ")} in between" }
-}
-
-view LogForm(stay_id: Text, seen: Seen<Reason>, on.close) {
-  <form
-    on.submit={
-      await Server.phone_calls.log(stay_id, seen, form)
-      toasts.show("The call is logged.", kind: :success)
-      on.close()
-    }
-  >
-    <fieldset name="outcome">
-      <legend>"How did it go?"</legend>
-      <div class="row">
-        for outcome in CallOutcome.all {
-          <label>
-            <input type="radio" name="outcome" value={outcome.name} required/>{outcome.label}
-          </label>
-        }
-      </div>
-    </fieldset>
-    <label>
-      "What was agreed?"
-      <textarea name="note" placeholder="The owner can read this in the diary."></textarea>
-    </label>
-    <footer>
-      <button type="button" on.click={on.close()}>"Cancel"</button>
-      <button class="primary">"Save call"</button>
-    </footer>
-  </form>
 }
 
 // Marks a pet in a list while a call about it is due.

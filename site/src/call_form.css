@@ -1,0 +1,2 @@
+form { max-width: none }
+fieldset .row { --gap: 0.5rem 1.5rem }
