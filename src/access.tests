@@ -106,6 +106,22 @@ test "another owner can't tell what's written about a pet, or whether its owner 
   })
 }
 
+test "no owner can tell that someone has a pet's card, not even its own" with scenarios {
+  set_time_limit(5m)
+  two_worlds.run(play, worlds => {
+    (ann, admin) = (joined("ann"), signed_in("admin"))
+    biscuit = checked_in(ann, admin, "Biscuit", Conditions { refused_meals: 1 })
+    tick_off(admin, biscuit, 1, :breakfast, :refused)
+    (logging, stay) = (first_call(admin), stay_of(ann, biscuit.pet_id))
+    taking = Server.phone_calls.take_card(biscuit.stay_id)
+    _ = worlds.secretly(owner: admin, outsiders: [copy ann], () => admin.post_call(taking))
+    _ = ann.post_call(Server.diary.of_stay(biscuit.stay_id))
+    _ = ann.post_call(Server.desk.check_out(Seen.of(stay)))
+    _ = ann.post_call(taking)
+    _ = ann.post_call(logging)
+  })
+}
+
 // List what a lower role may use after `except`, so that a route that's added later is refused too.
 const only_for_admins = """
   /_calls/people/* /_calls/kennel/* except /_calls/people/list /_calls/people/invite

@@ -123,6 +123,7 @@ export mutation check_out(staff: Staff, edit db: State, now: Now, seen: Seen<Sta
 
   plan = Plan { ..stay.saved.plan, leaves: days.latest(db, stay.id, stay.saved, today) }
   db.stays.put(stay.id, state.Stay { ..stay.saved, plan, status: :home })
+  db.holds.remove(stay.id)
 }
 
 pub data ListedPet { id: Text, name: Text, kind: Text, owner: Text, phone: Text }

@@ -6,12 +6,12 @@ import server/private_rows { Private }
 import ../share/call_outcome { CallOutcome }
 import ../share/conditions { Condition }
 import ../share/profile { Note }
-import ./access
+import ./access { Holder }
 import ./account
 import ./alerts { Alert }
 import ./desk { Guest }
 import ./entries { ShownEntry }
-import ./state { Call, State }
+import ./state { Call, Hold, State }
 
 // One run that a call is about. Staff send it back, so that what's logged is what they were
 // reading.
@@ -32,14 +32,12 @@ pub data DueReason {
 }
 
 // All that's due about one pet.
-pub data Card { guest: Guest, reasons: List<DueReason> }
+pub data Card { guest: Guest, reasons: List<DueReason>, holder: Holder? }
 
 // A card stands where its first reason would.
 export query due(staff: Staff, db: State, now: Now) -> List<Card> {
-  claim if succeeds
-      and db.today(now) returns date
-      and access.current_stays(db, staff) returns here {
-    is_permutation(result, here.filter_map(stay => card_for(db, stay, date)))
+  claim if succeeds and access.current_stays(db, staff) returns here {
+    is_permutation(result, here.filter_map(stay => card_for(db, staff, stay, now)))
   }
 
   // Staff are never given someone else's number to ring.
@@ -49,8 +47,7 @@ export query due(staff: Staff, db: State, now: Now) -> List<Card> {
     }
   }
 
-  today = db.today(now)
-  var cards = access.current_stays(db, staff).filter_map(stay => card_for(db, stay, today))
+  var cards = access.current_stays(db, staff).filter_map(stay => card_for(db, staff, stay, now))
   prove every card in cards {
     access.is_profile_for(db, card.guest.stay.id, card.guest.profile)
   }
@@ -59,8 +56,8 @@ export query due(staff: Staff, db: State, now: Now) -> List<Card> {
   cards
 }
 
-fn card_for(db: State, stay: access.Stay, today: Date) -> Card? {
-  spec found = due_for(db, stay, today)
+fn card_for(db: State, staff: Staff, stay: access.Stay, now: Moment) -> Card? {
+  spec found = due_for(db, stay, db.today(now))
   claim (result is none) == found.is_empty()
   claim if result is some(card) {
     is_permutation(card.reasons, found)
@@ -68,10 +65,10 @@ fn card_for(db: State, stay: access.Stay, today: Date) -> Card? {
       and card.guest.profile == stay.pet.profile
   }
 
-  var reasons = due_for(db, stay, today)
+  var reasons = due_for(db, stay, db.today(now))
   if reasons.is_empty() { return none }
   reasons.sort_by(it => place_in_list(it))
-  Card { guest: desk.guest(db, stay), reasons }
+  Card { guest: desk.guest(db, stay), reasons, holder: access.card_holder(db, staff, stay, now) }
 }
 
 // Those that nobody has tried come first, in the order that their runs began.
@@ -144,6 +141,23 @@ export query recent(staff: Staff, db: State) -> List<RecentCall> {
   found.reversed()
 }
 
+// Takes a free card, or keeps one's own for longer.
+export mutation take_card(staff: Staff, edit db: State, edit tx: Tx, stay_id: Text) {
+  stay = access.current_stay(db, staff, stay_id)
+  access.check_card_is_free_or_own(db, staff, stay, tx.now)
+  if alerts.of_stay(db, stay.id, stay.pet.reader, db.today(tx.now)).is_empty() {
+    fail calls.invalid("A call about {stay.pet.profile.name} is no longer due.")
+  }
+
+  db.holds.put(stay.id, Hold { staff_id: tx.user_id, pressed_at: tx.now })
+}
+
+export mutation let_go(staff: Staff, edit db: State, now: Now, stay_id: Text) {
+  stay = access.current_stay(db, staff, stay_id)
+  access.check_card_is_free_or_own(db, staff, stay, now)
+  db.holds.remove(stay.id)
+}
+
 // `ticked` has the reasons as the caller saw them.
 export mutation log(
   staff: Staff,
@@ -155,10 +169,12 @@ export mutation log(
   note: Note,
 ) {
   stay = access.current_stay(db, staff, stay_id)
+  if outcome is not :in_person { access.check_card_is_free_or_own(db, staff, stay, tx.now) }
   still_due = alerts.of_stay(db, stay.id, stay.pet.reader, db.today(tx.now))
   reasons = reasons_to_save(db, still_due, ticked)
   call = Call { reasons, outcome, note, staff_id: tx.user_id, at: tx.now }
   db.calls.insert((stay.id, tx.new_id()), Private(stay.pet.owner_id(), call))
+  db.holds.remove(stay.id)
 }
 
 fn reasons_to_save(db: State, still_due: [Alert], ticked: [Reason]) -> List<state.Reason> {

@@ -245,8 +245,8 @@ pub fn canceling_tells_nothing(
 
 spec fn agree_but_for(secret: Secret, db: State, other: State) -> Bool {
   identical(
-    (db.time_zone, db.names, db.entries, db.taken_back, db.calls),
-    (other.time_zone, other.names, other.entries, other.taken_back, other.calls),
+    (db.time_zone, db.names, db.entries, db.taken_back, db.calls, db.holds),
+    (other.time_zone, other.names, other.entries, other.taken_back, other.calls, other.holds),
   )
     and (every id: Text { db.stays.row(id) == other.stays.row(id) })
     and (every id: Text {

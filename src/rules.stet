@@ -10,7 +10,7 @@ pub State is saved_state.Stored {
   // This runs after every change, whichever mutation, job or sign-up made it. If a rule is broken,
   // nothing is saved.
   fn rules(before: State, after: State, edit tx: saved_state.Tx) {
-    State { time_zone, names, pets, stays, entries, taken_back, calls } = after
+    State { time_zone, names, pets, stays, entries, taken_back, calls, holds } = after
     (user_id, is_staff) = (copy tx.user_id, tx.role >= Role.staff.rank())
     (moment, today) = (tx.now, before.today(tx.now))
 
@@ -247,6 +247,41 @@ pub State is saved_state.Stored {
     kept_single = tx.keeps_rule("one change doesn't log two calls about an incident", logged_once)
     proved require kept_single
 
+    one_caller = calls.all_changes(before.calls, ((stay_id, _), _, added) => {
+      stored = added else return true
+      stored.read(private_rows.read_as(stored.owner))?.outcome == :in_person
+        or not before.is_held_by_another(stay_id, user_id, moment)
+    })
+
+    kept_caller = tx.keeps_rule("only a card's holder logs a phone call about its pet", one_caller)
+    proved require kept_caller
+
+    taken_fairly = holds.all_changes(before.holds, (stay_id, _, now) => {
+      hold = now else return true
+      is_staff
+        and hold == Hold { staff_id: user_id, pressed_at: moment }
+        and not before.is_held_by_another(stay_id, user_id, moment)
+    })
+
+    kept_taking =
+      tx.keeps_rule("staff take a card as themselves, and not from others", taken_fairly)
+    proved require kept_taking
+
+    freed_fairly = holds.all_changes(before.holds, (stay_id, _, now) => {
+      now is not none
+        or not before.is_held_by_another(stay_id, user_id, moment)
+        or calls.count_under(stay_id) > before.calls.count_under(stay_id)
+        or stays.get(stay_id)?.status == :home
+    })
+
+    kept_holds = tx.keeps_rule("only a call or a check-out frees someone else's card", freed_fairly)
+    proved require kept_holds
+
+    none_left_held = calls.all_changes(before.calls, ((stay_id, _), _, _) => not holds.has(stay_id))
+      and stays.all_changes(before.stays, (id, _, now) => now?.status != :home or not holds.has(id))
+    kept_freeing = tx.keeps_rule("a call or a check-out frees the pet's card", none_left_held)
+    proved require kept_freeing
+
     none_left_due = stays.all_changes(before.stays, (id, _, now) => {
       stay = now else return true
       if stay.status is not :home { return true }
@@ -394,4 +429,9 @@ fn State.is_repeat(self, stay_id: Str, reader: Reader, call: Call) -> Bool {
 
 fn Call.shares_incident_with(self, other: Call) -> Bool {
   other.reasons.any(reason => @is_about(reason.condition.sign, reason.evidence))
+}
+
+// This doesn't ask `hold_on`, so it would catch a mistake in its limit.
+fn State.is_held_by_another(self, stay_id: Str, user_id: Str, now: Moment) -> Bool {
+  @holds.get(stay_id) is some(hold) and hold.staff_id != user_id and now < hold.pressed_at + 15m
 }

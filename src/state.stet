@@ -160,6 +160,11 @@ data CallV1 {
 
 pub CallV1 is store.Row
 
+// Someone's latest press of "I'm calling" on a card. It stays saved after its time is up.
+pub data Hold { staff_id: Text, pressed_at: Moment }
+
+pub fn Hold.until(self) -> Moment { @pressed_at + 15m }
+
 // Each private row belongs to the pet's owner.
 pub type State {
   pub time_zone: Text = "UTC",
@@ -177,6 +182,9 @@ pub type State {
 
   // By the stay, and then an id that sorts in the order they were logged.
   pub calls: store.Table<(Text, Text), Private<Call>> = store.Table(),
+
+  // By the stay. Ask `hold_on` whether one is still in force.
+  pub holds: store.Table<Text, Hold> = store.Table(),
 }
 
 pub State is store.Tables
@@ -203,6 +211,11 @@ pub fn State.ticked_slots(self, stay_id: Str) -> List<(Date, Slot)> {
 pub fn State.last_taken_back(self, key: (Text, Date, Int), sign: Sign) -> TakenBack? {
   all = try @taken_back.get(key)
   copy all.first_where(it => it.sign == sign)
+}
+
+pub fn State.hold_on(self, stay_id: Str, now: Moment) -> Hold? {
+  hold = try @holds.get(stay_id)
+  if now < hold.until() { some(hold) } else { none }
 }
 
 // These are in the order that they were logged. `reader` has to be for the pet's owner.

@@ -348,6 +348,60 @@ test "one change doesn't log two calls about an incident" {
   })
 }
 
+// `holder` took Biscuit's card this long ago.
+fn held_by(holder: Person, ago: Duration = 0s) -> State {
+  var sample = sample_state()
+  sample.holds.put("staying", press_by(holder, ago))
+  sample
+}
+
+fn press_by(person: Person, ago: Duration = 0s) -> Hold {
+  Hold { staff_id: person.name, pressed_at: march(4).start_of_day() - ago }
+}
+
+test "only a card's holder logs a phone call about its pet" {
+  (holder, ago) = (each(Person.sam, Person.admin), each(15m - 1ms, 15m))
+  outcome: CallOutcome = each(CallOutcome.all)
+  is_logged = is_allowed_from(held_by(holder, ago), :sam, db => {
+    db.calls.put(("staying", "1"), call_about(2, outcome))
+    db.holds.remove("staying")
+  })
+
+  expect is_logged == (holder is :sam or ago == 15m or outcome is :in_person)
+}
+
+test "staff take a card as themselves, and not from others" {
+  (holder, ago) = (each(Person.sam, Person.admin), each(15m - 1ms, 15m))
+  expect is_allowed_from(held_by(holder, ago), :sam, db => db.holds.put("staying", press_by(:sam)))
+    == (holder is :sam or ago == 15m)
+  expect not is_allowed(:ann, db => db.holds.put("staying", press_by(:ann)))
+  expect not is_allowed(:sam, db => db.holds.put("staying", press_by(:admin)))
+  expect not is_allowed(:sam, db => db.holds.put("staying", press_by(:sam, ago: -1m)))
+}
+
+test "only a call or a check-out frees someone else's card" {
+  holder = each(Person.sam, Person.admin)
+  expect is_allowed_from(held_by(holder), :sam, db => db.holds.remove("staying"))
+    == (holder is :sam)
+}
+
+test "a call or a check-out frees the pet's card" {
+  (is_check_out, frees) = (each(false, true), each(false, true))
+  var before = held_by(:admin)
+  if is_check_out { before.entries.remove(dinner_on(2)) }
+  is_saved = is_allowed_from(before, :sam, db => {
+    if is_check_out {
+      db.stays.put("staying", stay_that_is(:home))
+    } else {
+      db.calls.put(("staying", "1"), call_about(2, :in_person))
+    }
+
+    if frees { db.holds.remove("staying") }
+  })
+
+  expect is_saved == frees
+}
+
 test "no pet is checked out while a call is due" {
   first: CallOutcome = each(:spoke, :no_answer)
   expect is_allowed(:sam, first, db => db.stays.put("staying", stay_that_is(:home)))

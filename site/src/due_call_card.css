@@ -6,3 +6,4 @@ header { display: flex; flex-wrap: wrap; align-items: center; justify-content: s
 .contact { display: grid }
 .contact :global(.phone) { font-size: 1.25rem; font-weight: 600 }
 .actions { padding-top: 1rem; border-top: 1px solid var(--border) }
+.holder { flex: 1 1 16rem; padding-block: 0.5rem; overflow-wrap: anywhere }

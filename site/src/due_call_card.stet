@@ -1,5 +1,6 @@
 // A pet's card, with whom to ring, each reason to call, and the entries behind it.
 import icons { Icon }
+import locale
 import widgets/relative_time { RelativeTime }
 import ../../src/phone_calls { Card, DueReason }
 import ./call_form { CallForm, run_key }
@@ -25,6 +26,7 @@ pub view DueCallCard(card: Card) {
         <span class="muted">{card.guest.owner}</span><PhoneLink number={@profile.phone}/>
       </p>
     </header>
+    <Taking card={card}/>
     <ol class="reasons">
       for due in card.reasons key run_key(due.reason) {
         <ReasonRow due={due} pet_name={@profile.name}/>
@@ -46,6 +48,49 @@ pub view DueCallCard(card: Card) {
       }
     </div>
   </article>
+}
+
+// Who has the card, with the buttons that take it and let it go.
+view Taking(card: Card) {
+  live name = card.guest.profile.name
+  live until = card.holder?.until
+
+  // Nothing is saved when the time is up, so the server won't say.
+  task show_when_free {
+    restart on @until
+
+    if @until is some(moment) {
+      await sleep(moment - Clock.now())
+      Server.refresh()
+    }
+  }
+
+  <div class="row taking">
+    if card.holder?.is_me != false {
+      <button
+        aria-label="I'm calling about {@name}"
+        on.click={await Server.phone_calls.take_card(card.guest.stay.id)}
+      >
+        <Icon name={icons.phone_outgoing}/>"I'm calling"
+      </button>
+    }
+    if card.holder is some(holder) {
+      who = if holder.is_me { "You have" } else { "{holder.name} has" }
+      if holder.is_me {
+        <button
+          class="ghost"
+          aria-label="Let it go: {@name}'s card"
+          on.click={await Server.phone_calls.let_go(card.guest.stay.id)}
+        >
+          "Let it go"
+        </button>
+      }
+      <p class="alert holder" class.success={holder.is_me} class.warning={not holder.is_me}>
+        <Icon name={icons.phone_call}/>
+        <span>"{who} this card until {locale.moment_time(holder.until)}."</span>
+      </p>
+    }
+  </div>
 }
 
 view ReasonRow(due: DueReason, pet_name: Str) {

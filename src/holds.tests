@@ -1,0 +1,163 @@
+// Staff take a card, so that two of them don't ring one owner at once.
+import calls { ExportCall }
+import tasks
+import test_tabs { css }
+import server/scenarios { TestClient, becomes_true, kill, start, wait }
+import ../share/call_outcome { CallOutcome }
+import ../share/conditions { Conditions }
+import ./account { signed_in }
+import ./desk { checked_in, checked_in_again, send_home }
+import ./entries { correct, tick_off }
+import ./main { play }
+import ./people { invited }
+import ./phone_calls { Scene, first_call }
+
+with scenarios
+
+// Biscuit's card has two reasons, and is free. This also returns Kim, who is on the staff.
+fn with_kim() -> (Scene, TestClient) {
+  scene = Scene(Conditions { refused_meals: 1, poor_meals: 1 })
+  scene.feed(5, [:refused])
+  (scene, invited("kim", :staff).0)
+}
+
+fn Scene.taking(self) -> ExportCall<()> { Server.phone_calls.take_card(@biscuit.stay_id) }
+
+fn Scene.letting_go(self) -> ExportCall<()> { Server.phone_calls.let_go(@biscuit.stay_id) }
+
+fn Scene.holder(self) -> Text? { @sam.send(Server.phone_calls.due())[0].holder?.name }
+
+const sam_has_it = "sam has this card, and is calling about Biscuit."
+const kim_has_it = "kim has this card, and is calling about Biscuit."
+
+test "a card is its taker's for 15 minutes, even after a restart" {
+  play(() => {
+    (scene, kim) = with_kim()
+    scene.sam.send(scene.taking())
+    if each(false, true) {
+      kill()
+      start([])
+    }
+
+    wait(14m)
+    expect kim.send(Server.phone_calls.due())[0].holder is some(holder)
+      and holder.name == "sam"
+      and not holder.is_me
+    phoning = [CallOutcome.spoke, :left_message, :no_answer].map(it => first_call(kim, it))
+    for refused in [scene.taking(), scene.letting_go()] + phoning {
+      expect kim.send(refused) fails e and e.message == sam_has_it
+    }
+
+    wait(1m)
+    kim.send(scene.taking())
+    for refused in [first_call(scene.sam), scene.letting_go()] {
+      expect scene.sam.send(refused) fails e and e.message == kim_has_it
+    }
+
+    expect scene.sam.send(Server.phone_calls.recent()).is_empty()
+  })
+}
+
+test "the 15 minutes run from the latest press" with test_tabs {
+  set_time_limit(2m)
+  play(() => {
+    (scene, _) = with_kim()
+    tab = scene.sam.open_tab("/calls")
+    tab.click("I'm calling about Biscuit")
+    wait(10m)
+    tab.click("I'm calling about Biscuit")
+    wait(14m)
+    expect scene.holder() == "sam"
+    wait(1m)
+    expect scene.holder() is none
+  })
+}
+
+test "any call about the pet frees its card, and anyone may tell the owner in person" {
+  play(() => {
+    (scene, kim) = with_kim()
+    scene.sam.send(scene.taking())
+    if each(true, false) { kim.send(first_call(kim, :in_person)) } else { scene.call(:no_answer) }
+    expect scene.holder() is none
+    kim.send(first_call(kim))
+  })
+}
+
+test "a card stays taken through a slip, but not through a check-out" {
+  play(() => {
+    (scene, kim) = with_kim()
+    scene.sam.send(scene.taking())
+    correct(kim, scene.biscuit, 5, :breakfast, :ate_all)
+    expect scene.sam.send(scene.taking()) fails e and e.message.contains("no longer due")
+    goes_home = each(false, true)
+    if goes_home {
+      send_home(kim, scene.biscuit)
+      _ = checked_in_again(kim, scene.biscuit)
+    }
+
+    correct(kim, scene.biscuit, 5, :breakfast, :refused)
+    expect (scene.holder() is none) == goes_home
+  })
+}
+
+test "taking one pet's card leaves another's free, and a call about that one frees nothing" {
+  play(() => {
+    (scene, kim) = with_kim()
+    alfie = checked_in(scene.ann, kim, "Alfie", Conditions { refused_meals: 1 })
+    tick_off(kim, alfie, 5, :breakfast, :refused)
+    scene.sam.send(scene.taking())
+    kim.send(first_call(kim))
+    expect scene.holder() == "sam"
+  })
+}
+
+test "of three people who take a free card at once, one gets it" {
+  play(() => {
+    (scene, kim) = with_kim()
+    staff = [copy scene.sam, kim, signed_in("admin")]
+    simulate(only: [], () => {
+      replies = tasks.map_index(staff.size, i => staff[i].post_call(scene.taking()))
+      has_it = staff.map(it => it.send(Server.phone_calls.due())[0].holder?.is_me == true)
+      expect has_it.count(it => it) == 1
+      expect replies.map(reply => not reply.contains("has this card")) == has_it
+    })
+  })
+}
+
+test "a call that's logged as the card is taken comes either first, or not at all" {
+  play(() => {
+    (scene, kim) = with_kim()
+    presses = [scene.sam.new_call(scene.taking()), kim.new_call(first_call(kim, :no_answer))]
+    simulate(only: [], () => {
+      replies = tasks.map_index(presses.size, i => presses[i].send())
+      expect scene.holder() == "sam"
+      expect kim.send(Server.phone_calls.recent()).is_empty() == replies[1].contains(sam_has_it)
+    })
+  })
+}
+
+test "other staff see who has a card, until it's let go or the time is up" with test_tabs {
+  set_time_limit(2m)
+  play(() => {
+    (scene, kim) = with_kim()
+    (sams, kims) = (scene.sam.open_tab("/calls"), kim.open_tab("/calls", browser: "phone"))
+    wait(30s)
+    sams.click("I'm calling about Biscuit")
+    expect sams.has_text(css(".holder"), "You have this card until 9:15")
+    expect becomes_true(15s, () => kims.count(css(".holder")) == 1)
+    expect kims.has_text(css(".holder"), "sam has this card until 9:15")
+    expect kims.count(css(".taking button")) == 0
+
+    kims.click("Log the call about Biscuit")
+    kims.click("Spoke to the owner")
+    kims.type("What was agreed?", "Try warm chicken.")
+    kims.click("Save call")
+    expect kims.has_text(css("form"), sam_has_it)
+
+    if each(true, false) { sams.click("Let it go: Biscuit's card") } else { wait(15m) }
+    expect becomes_true(15s, () => kims.is_visible("I'm calling about Biscuit"))
+    expect kims.count(css(".holder")) == 0
+    kims.click("Save call")
+    expect kims.is_visible("Nobody needs a call") and kims.is_visible("Try warm chicken.")
+  })
+}
