@@ -14,12 +14,19 @@ pub type Breed = Text where it.char_count() <= 60, "Keep this to 60 characters."
 pub type Note = Text where it.char_count() <= 500, "Keep the note to 500 characters."
 pub type Phone = Text where is_phone_number(it), "Enter a phone number, such as 555 010 0199."
 
+pub type ContactName = Text
+  where not it.is_blank() and it.char_count() <= 100, "Enter a name of up to 100 characters."
+
+// Whom to ring if the owner can't be reached.
+pub data Backup { name: ContactName, phone: Phone }
+
 pub data Profile {
   name: PetName,
   species: Species = :dog,
   breed: Breed = "",
   phone: Phone,
   care_notes: Note = "",
+  backup: Backup? = none,
 }
 
 // The breed says more than the species does, if there is one.

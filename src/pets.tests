@@ -1,6 +1,7 @@
 import calls { Seen }
 import test_tabs { css }
 import server/scenarios { TestClient, wait }
+import ../share/profile { Backup }
 import ./account { joined, signed_in }
 import ./desk
 import ./main { play }
@@ -19,6 +20,14 @@ pub fn choose(owner: TestClient, id: Str, conditions: Conditions) {
   saved = owner.send(Server.pets.one(id)).conditions
   _ = owner.send(Server.pets.set_conditions(id, Edit.of(saved, conditions)))
 }
+
+pub fn set_backup(owner: TestClient, id: Str, backup: Backup?) {
+  saved = owner.send(Server.pets.one(id)).profile
+  _ = owner.send(Server.pets.set_profile(id, Edit.of(saved, Profile { ..saved, backup })))
+}
+
+pub const jo = Backup { name: "Jo", phone: "555 010 0111" }
+pub const lee = Backup { name: "Lee", phone: "555 010 0122" }
 
 test "a pet needs a phone number, and is added once if the reply is lost" with test_tabs {
   play(() => {
@@ -159,5 +168,83 @@ test "a screen that's out of date doesn't undo newer conditions" {
     id = add_pet(ann, "Biscuit", Conditions { refused_meals: 3 })
     late = Edit.of(Conditions {}, Conditions { sick_meals: 1 })
     expect ann.send(Server.pets.set_conditions(id, late)) fails e and e.code == "changed_elsewhere"
+  })
+}
+
+// ## The backup contact
+
+test "a backup needs both a name and a number, and goes when both are cleared" with test_tabs {
+  play(() => {
+    ann = joined("ann")
+    id = add_pet(ann, "Biscuit")
+    tab = ann.open_tab("/pets/{id}")
+    expect tab.texts(css(".backup p")) == ["None"]
+    expect tab.has_text(css(".backup"), "twice, at least 30 minutes apart")
+    tab.click("Edit details")
+    expect tab.has_text(css("dialog"), "twice, at least 30 minutes apart")
+    wrong: List<(Text, Text)> = [
+      ("Jo", ""),
+      ("", jo.phone),
+      (" ", jo.phone),
+      ("é".repeat(101), jo.phone),
+    ]
+    for (name, phone) in wrong {
+      tab.type("Backup's name", name)
+      tab.type("Backup's number", phone)
+      tab.click("Save")
+      expect tab.count(css(".field-error")) == 1
+      expect ann.send(Server.pets.one(id)).profile.backup is none
+    }
+
+    tab.type("Backup's name", "é".repeat(100))
+    tab.click("Save")
+    expect tab.texts(css(".backup p")) == ["{"é".repeat(100)}, 555 010 0111"]
+
+    tab.click("Edit details")
+    for field in ["Backup's name", "Backup's number"] { tab.type(field, "") }
+    tab.click("Save")
+    expect tab.texts(css(".backup p")) == ["None"] and tab.count(css("dialog")) == 0
+  })
+}
+
+test "a new pet can be given a backup" with test_tabs {
+  play(() => {
+    ann = joined("ann")
+    tab = ann.open_tab("/")
+    tab.click("Add a pet")
+    tab.type("Name", "Biscuit")
+    tab.type("Number to call", "555 010 0123")
+    tab.type("Backup's name", jo.name)
+    tab.type("Backup's number", jo.phone)
+    tab.click("Add pet")
+    expect ann.send(Server.pets.mine())[0].profile.backup == jo
+  })
+}
+
+test "the server refuses half a backup, whatever the page sends" {
+  play(() => {
+    ann = joined("ann")
+    adding =
+      ann.new_call(Server.pets.add(Profile { name: "Biscuit", phone: "555 0199", backup: jo }))
+    body = adding.body.replace(each("Jo", "555 010 0111"), "")
+    expect ann.post(adding.path, body).status() == 400
+    expect ann.send(Server.pets.mine()).is_empty()
+  })
+}
+
+test "staff can read a backup but not change it, and other owners can do neither" with test_tabs {
+  play(() => {
+    (ann, bo, sam) = (joined("ann"), joined("bo"), invited("sam", :staff).0)
+    id = add_pet(ann, "Biscuit")
+    set_backup(ann, id, jo)
+    expect sam.open_tab("/pets/{id}").texts(css(".backup p")) == ["Jo, 555 010 0111"]
+    expect bo.send(Server.pets.one(id)) fails e and e.kind is :not_found
+
+    saved = ann.send(Server.pets.one(id)).profile
+    changed = Profile { ..saved, backup: each(some(lee), none) }
+    changing = Server.pets.set_profile(id, Edit.of(saved, changed))
+    expect bo.send(changing) fails e and e.kind is :not_found
+    expect sam.send(changing) fails e and e.kind is :forbidden
+    expect ann.send(Server.pets.one(id)).profile.backup == jo
   })
 }

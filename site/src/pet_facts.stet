@@ -2,12 +2,24 @@
 import ../../src/pets { PetDetails }
 import ./condition_list { ConditionList }
 
+pub const when_backup_is_rung =
+  "We only ring your backup if you haven't answered twice, at least 30 minutes apart, about something that still needs a call."
+
 pub view PetFacts(pet: PetDetails) {
   <aside class="card stack">
     <ConditionList pet={pet}/>
     <div>
       <h3 class="eyebrow">"Number to call"</h3>
       <p>"{pet.owner}, " <PhoneLink number={pet.profile.phone}/></p>
+    </div>
+    <div class="backup">
+      <h3 class="eyebrow">"Backup contact"</h3>
+      if pet.profile.backup is some(backup) {
+        <p class="note">"{backup.name}, " <PhoneLink number={backup.phone}/></p>
+      } else {
+        <p>"None"</p>
+      }
+      if pet.is_mine { <small class="muted">{when_backup_is_rung}</small> }
     </div>
     if not pet.profile.care_notes.is_blank() {
       <div>

@@ -5,6 +5,7 @@ import widgets/dialog
 import ../../share/profile { Profile, Species }
 import ../../src/pets { PetDetails }
 import ./layout { Field }
+import ./pet_facts { when_backup_is_rung }
 
 pub view NewPetDialog(on.close) {
   var draft = Draft<Profile>.blank()
@@ -69,4 +70,32 @@ view ProfileFields(edit profile: Draft<Profile>) {
       value={edit @profile.care_notes}
     ></textarea>
   </label>
+  <BackupFields profile={edit @profile}/>
+}
+
+view BackupFields(edit profile: Draft<Profile>) {
+  // Clearing both fields removes the backup.
+  fn follow_typing() {
+    is_blank = @profile.backup.name.text().is_blank() and @profile.backup.phone.text().is_blank()
+    @profile.backup.switch(not is_blank)
+  }
+
+  <fieldset>
+    <legend>"Backup contact (optional)"</legend>
+    <small class="muted">{when_backup_is_rung}</small>
+    <div class="field-pair">
+      <Field
+        label="Backup's name"
+        autocomplete="off"
+        value={edit @profile.backup.name}
+        on.input={follow_typing()}
+      />
+      <Field
+        label="Backup's number"
+        type="tel"
+        value={edit @profile.backup.phone}
+        on.input={follow_typing()}
+      />
+    </div>
+  </fieldset>
 }
