@@ -105,7 +105,7 @@ fn told_about(sign: Sign, made: [state.Call]) -> Told {
   claim is_all_told(result, sign, made)
 
   settled = made
-    .filter(call => call.outcome.settles)
+    .filter(call => call.settles())
     .flat_map(call => call.reasons.filter(reason => reason.condition.sign == sign))
   Set.of(settled.flat_map(reason => reason.evidence.map(cell => cell.incident(sign))))
 }

@@ -11,9 +11,11 @@ import ./runs { Run }
 import ./state { Call, Cell, State, Stay }
 
 // The owner wants a call about even one bad meal or playtime of this kind, and hasn't had one.
+// A message that was left with their backup may never reach them.
 spec fn awaits_first_call(condition: Condition, made: [Call]) -> Bool {
   condition.length == 1 and condition.sign != :days_without_play and every call in made {
     call.outcome is :no_answer
+      or (call.backup is not none and call.outcome is :left_message)
       or every reason in call.reasons { reason.condition.sign != condition.sign }
   }
 }

@@ -82,11 +82,36 @@ pub spec fn is_good(sign: Sign, cell: Cell) -> Bool {
   cell.entry is not none and not is_bad(sign, cell) and not is_passed_over(sign, cell)
 }
 
-// Whether this call let the owner know of that incident, under this sign.
-pub spec fn tells_of(call: Call, sign: Sign, incident: Incident) -> Bool {
-  call.outcome != :no_answer and any reason in call.reasons {
+pub spec fn is_about(call: Call, sign: Sign, incident: Incident) -> Bool {
+  any reason in call.reasons {
     reason.condition.sign == sign
       and any cell in reason.evidence { cell.incident(sign) == incident }
+  }
+}
+
+// Whether this call let the owner or their backup know of that incident, under this sign.
+pub spec fn tells_of(call: Call, sign: Sign, incident: Incident) -> Bool {
+  got_through = if call.backup is none {
+    call.outcome != :no_answer
+  } else {
+    call.outcome is :spoke
+  }
+
+  got_through and is_about(call, sign, incident)
+}
+
+pub spec fn is_missed_by_owner(call: Call, sign: Sign, cells: [Cell]) -> Bool {
+  call.backup is none
+    and call.outcome is :no_answer
+    and any cell in cells { is_about(call, sign, cell.incident(sign)) }
+}
+
+// Whether the owner has missed two calls about this run, at least 30 minutes apart.
+pub spec fn was_tried_twice(made: [Call], sign: Sign, cells: [Cell]) -> Bool {
+  any first in made {
+    is_missed_by_owner(first, sign, cells) and any second in made {
+      is_missed_by_owner(second, sign, cells) and second.at - first.at >= 30m
+    }
   }
 }
 

@@ -6,7 +6,7 @@ import server/scenarios { wait }
 import ./account { signed_in }
 import ./diary
 import ./main { play }
-import ./pets
+import ./pets { jo, set_backup }
 import ./phone_calls
 
 with scenarios
@@ -46,5 +46,16 @@ test "calls that an older release logged stay separate, and cover what they did"
 
     expect diary.due.map(it => it.sign) == [:upset_playtimes]
     expect sam.send(Server.phone_calls.due())[0].reasons[0].attempts.size == 2
+  })
+}
+
+test "older calls were to the owner, and count toward a backup as soon as there is one" {
+  play_on_old_data(() => {
+    (ann, sam) = (signed_in("ann"), signed_in("sam"))
+    [biscuit] = ann.send(Server.pets.mine()) else never
+    expect biscuit.profile.backup is none and sam.send(Server.phone_calls.due())[0].backup is none
+    expect sam.send(Server.phone_calls.recent()).count(it => it.call.details.backup is none) == 4
+    set_backup(ann, biscuit.id, jo)
+    expect sam.send(Server.phone_calls.due())[0].backup == jo
   })
 }

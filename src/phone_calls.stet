@@ -5,10 +5,11 @@ import server/backend { Now, Staff, Tx }
 import server/private_rows { Private }
 import ../share/call_outcome { CallOutcome }
 import ../share/conditions { Condition }
-import ../share/profile { Note }
+import ../share/profile { Backup, Note }
 import ./access { Holder }
 import ./account
 import ./alerts { Alert }
+import ./backups
 import ./desk { Guest }
 import ./entries { ShownEntry }
 import ./state { Call, Hold, State }
@@ -17,8 +18,8 @@ import ./state { Call, Hold, State }
 // reading.
 pub data Reason { condition: Condition, evidence: List<ShownEntry> }
 
-// Who made a call, when, and how it went.
-pub data CallDetails { outcome: CallOutcome, note: Text, caller: Text, at: Moment }
+// Who made a call, when, and how it went. `backup` is none for a call to the owner.
+pub data CallDetails { outcome: CallOutcome, note: Text, caller: Text, at: Moment, backup: Backup? }
 
 pub data LoggedCall { reasons: List<Reason>, details: CallDetails }
 
@@ -31,8 +32,8 @@ pub data DueReason {
   attempts: List<CallDetails>,
 }
 
-// All that's due about one pet.
-pub data Card { guest: Guest, reasons: List<DueReason>, holder: Holder? }
+// All that's due about one pet. `backup` is only there while staff may ring them.
+pub data Card { guest: Guest, reasons: List<DueReason>, holder: Holder?, backup: Backup? }
 
 // A card stands where its first reason would.
 export query due(staff: Staff, db: State, now: Now) -> List<Card> {
@@ -57,34 +58,34 @@ export query due(staff: Staff, db: State, now: Now) -> List<Card> {
 }
 
 fn card_for(db: State, staff: Staff, stay: access.Stay, now: Moment) -> Card? {
-  spec found = due_for(db, stay, db.today(now))
+  spec found = alerts.of_stay(db, stay.id, stay.pet.reader, db.today(now))
   claim (result is none) == found.is_empty()
-  claim if result is some(card) {
-    is_permutation(card.reasons, found)
-      and card.guest.stay.id == stay.id
-      and card.guest.profile == stay.pet.profile
+  claim if result is some(card) and db.calls_about(stay.id, stay.pet.reader) returns so_far {
+    is_permutation(card.reasons, found.map(alert => due_reason(db, alert, so_far)))
+      and card.backup == backups.offered(stay.pet.profile, found, so_far)
   }
 
-  var reasons = due_for(db, stay, db.today(now))
-  if reasons.is_empty() { return none }
+  claim if result is some(card) {
+    card.guest.stay.id == stay.id and card.guest.profile == stay.pet.profile
+  }
+
+  waiting = alerts.of_stay(db, stay.id, stay.pet.reader, db.today(now))
+  if waiting.is_empty() { return none }
+  made = db.calls_about(stay.id, stay.pet.reader)
+  var reasons = waiting.map(alert => due_reason(db, alert, made))
   reasons.sort_by(it => place_in_list(it))
-  Card { guest: desk.guest(db, stay), reasons, holder: access.card_holder(db, staff, stay, now) }
+  Card {
+    guest: desk.guest(db, stay),
+    reasons,
+    holder: access.card_holder(db, staff, stay, now),
+    backup: backups.offered(stay.pet.profile, waiting, made),
+  }
 }
 
 // Those that nobody has tried come first, in the order that their runs began.
 fn place_in_list(due: DueReason) -> (Bool, Date, Int) {
   first = due.reason.evidence[0].tick
   (not due.attempts.is_empty(), first.date, first.slot.order)
-}
-
-fn due_for(db: State, stay: access.Stay, today: Date) -> List<DueReason> {
-  spec found = alerts.of_stay(db, stay.id, stay.pet.reader, today)
-  claim result.size == found.size and every i, due in result { shows(due.reason, found[i]) }
-
-  waiting = alerts.of_stay(db, stay.id, stay.pet.reader, today)
-  if waiting.is_empty() { return [] }
-  made = db.calls_about(stay.id, stay.pet.reader)
-  waiting.map(alert => due_reason(db, alert, made))
 }
 
 // Whether staff are shown the alert's own condition, and each of its entries as it was ticked.
@@ -125,6 +126,7 @@ fn details(db: State, call: Call) -> CallDetails {
     note: call.note,
     caller: account.name_of(db, call.staff_id),
     at: call.at,
+    backup: call.backup,
   }
 }
 
@@ -158,6 +160,9 @@ export mutation let_go(staff: Staff, edit db: State, now: Now, stay_id: Text) {
   db.holds.remove(stay.id)
 }
 
+// Who was rung. `seen` is the backup that the pet had when the form was opened.
+pub type Callee = owner | backup(seen: Backup?)
+
 // `ticked` has the reasons as the caller saw them.
 export mutation log(
   staff: Staff,
@@ -167,14 +172,37 @@ export mutation log(
   ticked: List<Reason>,
   outcome: CallOutcome,
   note: Note,
+  callee: Callee = :owner,
 ) {
   stay = access.current_stay(db, staff, stay_id)
   if outcome is not :in_person { access.check_card_is_free_or_own(db, staff, stay, tx.now) }
   still_due = alerts.of_stay(db, stay.id, stay.pet.reader, db.today(tx.now))
   reasons = reasons_to_save(db, still_due, ticked)
-  call = Call { reasons, outcome, note, staff_id: tx.user_id, at: tx.now }
+  backup: Backup? = match callee {
+    :owner => none
+    :backup(_) if outcome is :in_person =>
+      fail calls.invalid("Only the owner can be told in person.")
+    :backup(seen) => backup_to_save(db, stay, still_due, seen)
+  }
+
+  call = Call { reasons, outcome, note, staff_id: tx.user_id, at: tx.now, backup }
   db.calls.insert((stay.id, tx.new_id()), Private(stay.pet.owner_id(), call))
   db.holds.remove(stay.id)
+}
+
+fn backup_to_save(db: State, stay: access.Stay, still_due: [Alert], seen: Backup?) -> Backup {
+  pet = stay.pet.profile
+  if seen != pet.backup {
+    fail calls.invalid(
+      "{pet.name}'s backup has changed since you opened this form. Check who was rung."
+    ).with_code("backup_changed")
+  }
+
+  if pet.backup is none { fail calls.invalid("{pet.name} has no backup contact.") }
+  made = db.calls_about(stay.id, stay.pet.reader)
+  backups.offered(pet, still_due, made) else fail calls.invalid(
+    "Try the owner twice, at least 30 minutes apart, before you ring the backup."
+  )
 }
 
 fn reasons_to_save(db: State, still_due: [Alert], ticked: [Reason]) -> List<state.Reason> {

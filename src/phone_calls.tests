@@ -67,9 +67,14 @@ pub fn first_call(
 pub fn Scene.call(self, outcome: CallOutcome = :spoke) { @sam.send(first_call(@sam, outcome)) }
 
 // A call with the reasons under these signs ticked.
-pub fn Scene.call_about(self, signs: [Sign], outcome: CallOutcome = :spoke) -> ExportCall<()> {
+pub fn Scene.call_about(
+  self,
+  signs: [Sign],
+  outcome: CallOutcome = :spoke,
+  callee: Callee = :owner,
+) -> ExportCall<()> {
   ticked = @due_reasons().map(due => due.reason).filter(it => signs.has(it.condition.sign))
-  Server.phone_calls.log(@biscuit.stay_id, ticked, outcome, "")
+  Server.phone_calls.log(@biscuit.stay_id, ticked, outcome, "", callee: callee)
 }
 
 pub fn Scene.due_signs(self) -> List<Sign> { @due_reasons().map(due => due.reason.condition.sign) }

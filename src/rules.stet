@@ -247,6 +247,27 @@ pub State is saved_state.Stored {
     kept_single = tx.keeps_rule("one change doesn't log two calls about an incident", logged_once)
     proved require kept_single
 
+    owner_first = calls.all_changes(before.calls, ((stay_id, _), _, added) => {
+      stored = added else return true
+      reader = private_rows.read_as(stored.owner)
+      stored.read(reader)?.backup is none or before.was_owner_tried(stay_id, reader, today)
+    })
+
+    kept_owner_first =
+      tx.keeps_rule("a backup is rung only once the owner has been tried twice", owner_first)
+    proved require kept_owner_first
+
+    own_backup = calls.all_changes(before.calls, ((stay_id, _), _, added) => {
+      stored = added else return true
+      reader = private_rows.read_as(stored.owner)
+      call = stored.read(reader) else return false
+      call.backup is none
+        or (call.backup == before.backup_for(stay_id, reader) and call.outcome != :in_person)
+    })
+
+    kept_backup = tx.keeps_rule("a call to a backup is to the pet's own, by phone", own_backup)
+    proved require kept_backup
+
     one_caller = calls.all_changes(before.calls, ((stay_id, _), _, added) => {
       stored = added else return true
       stored.read(private_rows.read_as(stored.owner))?.outcome == :in_person
@@ -422,13 +443,33 @@ fn State.is_repeat(self, stay_id: Str, reader: Reader, call: Call) -> Bool {
     call_rule.has_old_news(@calls_about(stay_id, reader), reason.condition.sign, reason.evidence)
   }
 
-  @calls_about(stay_id, reader).any(earlier => {
-    earlier.outcome.settles and earlier.shares_incident_with(call)
-  })
+  @calls_about(stay_id, reader)
+    .any(earlier => { earlier.settles() and earlier.shares_incident_with(call) })
 }
 
 fn Call.shares_incident_with(self, other: Call) -> Bool {
   other.reasons.any(reason => @is_about(reason.condition.sign, reason.evidence))
+}
+
+// This doesn't ask backups.stet, so it would catch a mistake there.
+fn State.was_owner_tried(self, stay_id: Str, reader: Reader, today: Date) -> Bool {
+  made = @calls_about(stay_id, reader)
+  alerts.of_stay(self, stay_id, reader, today)
+    .any(alert => { has_two_misses(made, alert.condition.sign, alert.evidence) })
+}
+
+fn has_two_misses(made: [Call], sign: Sign, cells: [Cell]) -> Bool {
+  claim result == call_rule.was_tried_twice(made, sign, cells)
+
+  missed =
+    made.filter(it => it.backup is none and it.outcome is :no_answer and it.is_about(sign, cells))
+  missed.any(first => missed.any(second => second.at - first.at >= 30m))
+}
+
+fn State.backup_for(self, stay_id: Str, reader: Reader) -> Backup? {
+  stay = try @stays.get(stay_id)
+  stored = try @pets.get(stay.pet_id)
+  stored.read(reader)?.profile.backup
 }
 
 // This doesn't ask `hold_on`, so it would catch a mistake in its limit.

@@ -13,7 +13,7 @@ import ../share/call_outcome { CallOutcome }
 import ../share/care { Outcome, Slot }
 import ../share/conditions { Condition, Conditions, Sign }
 import ../share/plan { Meals, Plan, Status }
-import ../share/profile { Note, Profile }
+import ../share/profile { Backup, Note, Profile }
 import ./alerts
 import ./call_rule
 import ./roles { Role }
@@ -121,13 +121,17 @@ pub fn Reason.is_about(self, sign: Sign, cells: [Cell]) -> Bool {
     and @evidence.any(own => cells.any(cell => cell.incident(sign) == own.incident(sign)))
 }
 
+// `backup` is whom staff rang, as they were then, or none for a call to the owner.
 pub data Call {
   reasons: List<Reason>,
   outcome: CallOutcome,
   note: Note,
   staff_id: Text,
   at: Moment,
+  backup: Backup? = none,
 }
+
+pub fn Call.settles(self) -> Bool { @outcome.settles(@backup is not none) }
 
 // Whether the call was about any of these cells' incidents, under this sign.
 pub fn Call.is_about(self, sign: Sign, cells: [Cell]) -> Bool {

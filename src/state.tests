@@ -1,6 +1,7 @@
 // These tests break each rule in `State.rules` on purpose. The mutations never do, so nothing else
 // would notice if a rule were weakened or removed.
 import ./kennel { march }
+import ./pets { jo, lee }
 import ./stays { day_visit, in_march }
 
 // Ann owns Biscuit, who has one stay of each status. Bo owns Moss. It's March 4.
@@ -346,6 +347,41 @@ test "one change doesn't log two calls about an incident" {
   expect not is_allowed(:sam, db => {
     for id in ["1", "2"] { db.calls.put(("staying", id), call_about(2)) }
   })
+}
+
+// Jo is Biscuit's backup. Each attempt was about a day's dinner, this long ago, and to whom it
+// says.
+fn after_attempts(attempts: [(Int, Duration, Backup?)]) -> State {
+  var sample = sample_state()
+  profile = Profile { ..biscuit.profile, backup: jo }
+  sample.pets.put("biscuit", Private("ann", Pet { ..biscuit, profile }))
+  for i, (day, ago, backup) in attempts {
+    at = march(4).start_of_day() - ago
+    missed = Call { ..call_about_each([day]), outcome: :no_answer, at, backup }
+    sample.calls.put(("staying", "{i}"), Private("ann", missed))
+  }
+
+  sample
+}
+
+fn may_ring(before: State, backup: Backup, outcome: CallOutcome = :spoke) -> Bool {
+  call = Private("ann", Call { ..call_about_each([2]), outcome, backup })
+  is_allowed_from(before, :sam, db => db.calls.put(("staying", "9"), call))
+}
+
+test "a backup is rung only once the owner has been tried twice" {
+  expect may_ring(after_attempts([(2, 30m, none), (2, 0s, none)]), jo)
+  expect not may_ring(after_attempts([(2, 30m - 1ms, none), (2, 0s, none)]), jo)
+  expect not may_ring(after_attempts([(2, 2h, none)]), jo)
+  expect not may_ring(after_attempts([(2, 30m, none), (2, 0s, jo)]), jo)
+  expect not may_ring(after_attempts([(3, 30m, none), (each(2, 3), 0s, none)]), jo)
+}
+
+test "a call to a backup is to the pet's own, by phone" {
+  before = after_attempts([(2, 30m, none), (2, 0s, none)])
+  outcome: CallOutcome = each(CallOutcome.all)
+  expect may_ring(before, jo, outcome) == (outcome != :in_person)
+  expect not may_ring(before, lee, outcome)
 }
 
 // `holder` took Biscuit's card this long ago.

@@ -2,25 +2,36 @@
 import widgets/toasts
 import ../../share/call_outcome { CallOutcome }
 import ../../share/profile { Note }
-import ../../src/phone_calls { Card, Reason }
+import ../../src/phone_calls { Callee, Card, Reason }
 import ./dates { short_date }
 
-pub view CallForm(card: Card, on.close) {
-  // These are kept as they were when they were ticked, so that the server refuses any that changes.
-  var ticked = reasons_on(card)
+type Whom = owner | backup
 
-  fn save(outcome: CallOutcome, note: Note) {
-    await Server.phone_calls.log(card.guest.stay.id, @ticked, outcome, note) catch refusal {
-      if refusal.code == "reason_changed" { await catch_up() }
+pub view CallForm(card: Card, on.close) {
+  // These two are kept as they were first seen, so that the server refuses the call if they change.
+  var ticked = reasons_on(card)
+  var seen_backup = card.guest.profile.backup
+  var is_to_backup = false
+
+  // `whom` is none if the form didn't ask.
+  fn save(whom: Whom?, outcome: CallOutcome, note: Note) {
+    callee: Callee = if whom == :backup { :backup(@seen_backup) } else { :owner }
+    await Server.phone_calls.log(card.guest.stay.id, @ticked, outcome, note, callee) catch refusal {
+      await catch_up(refusal.code else "")
       fail refusal
     }
   }
 
-  // They've been told to have another look, so the next press is about what's there now.
-  fn catch_up() {
+  // Once they've been told of a change, the next press is about what's there now.
+  fn catch_up(code: Text) {
+    if code is not "reason_changed" | "backup_changed" { return }
     cards = await Server.phone_calls.due()
     latest = cards.first_where(it => it.guest.stay.id == card.guest.stay.id) else return
-    @ticked = @ticked.map(seen => as_it_is_now(seen, latest))
+    if code == "reason_changed" {
+      @ticked = @ticked.map(seen => as_it_is_now(seen, latest))
+    } else {
+      @seen_backup = latest.guest.profile.backup
+    }
   }
 
   <form
@@ -31,12 +42,19 @@ pub view CallForm(card: Card, on.close) {
     }
   >
     <ReasonChoices card={card} ticked={edit @ticked}/>
+
+    // If the question went away with the offer, a call to the backup could be saved as the owner's.
+    // The key has it asked afresh about a new backup.
+    if card.backup is not none or @is_to_backup {
+      <WhomChoices key={@seen_backup} card={card} on.choose={@is_to_backup = value == :backup}/>
+    }
     <fieldset name="outcome">
       <legend>"How did it go?"</legend>
       <div class="row">
-        for outcome in CallOutcome.all {
+        for outcome in CallOutcome.all if not (@is_to_backup and outcome is :in_person) {
           <label>
-            <input type="radio" name="outcome" value={outcome.name} required/>{outcome.label}
+            <input type="radio" name="outcome" value={outcome.name} required/>
+            {outcome.label(@is_to_backup)}
           </label>
         }
       </div>
@@ -50,6 +68,24 @@ pub view CallForm(card: Card, on.close) {
       <button class="primary">"Save call"</button>
     </footer>
   </form>
+}
+
+view WhomChoices(card: Card, on.choose: Whom) {
+  <fieldset name="whom">
+    <legend>"Who was rung?"</legend>
+    <div class="row">
+      for whom in Whom.all {
+        <label>
+          <input type="radio" name="whom" value={whom.name} on.change={on.choose(whom)} required/>
+          match (whom, card.backup) {
+            (:owner, _) => "The owner"
+            (:backup, some(backup)) => "The backup, {backup.name}"
+            (:backup, none) => "The backup (no longer offered)"
+          }
+        </label>
+      }
+    </div>
+  </fieldset>
 }
 
 view ReasonChoices(card: Card, edit ticked: List<Reason>) {

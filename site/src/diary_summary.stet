@@ -3,6 +3,7 @@ import locale
 import ../../share/care { Kind, Outcome }
 import ../../src/diary { Diary, DiaryDay }
 import ./dates { short_date }
+import ./logged_call
 import ./outcomes { OutcomeTile }
 
 pub view Totals(report: Diary) {
@@ -18,7 +19,7 @@ pub view Totals(report: Diary) {
       <dd>"{@playtimes.count(it => it is :played | :played_a_bit)} of {@playtimes.size}"</dd>
     </div>
     <div>
-      <dt>"Calls made"</dt><dd>"{report.calls.count(call => call.details.outcome.settles)}"</dd>
+      <dt>"Calls made"</dt><dd>"{report.calls.count(call => logged_call.settles(call))}"</dd>
     </div>
   </dl>
 }

@@ -2,9 +2,9 @@
 import icons { Icon }
 import locale
 import widgets/relative_time { RelativeTime }
-import ../../src/phone_calls { Card, DueReason }
+import ../../src/phone_calls { CallDetails, Card, DueReason }
 import ./call_form { CallForm, run_key }
-import ./logged_call { Evidence }
+import ./logged_call { Evidence, describe_backup }
 import ./outcomes { participle }
 import ./pet_facts { PhoneLink }
 import ./portrait { Portrait }
@@ -25,6 +25,11 @@ pub view DueCallCard(card: Card) {
       <p class="contact">
         <span class="muted">{card.guest.owner}</span><PhoneLink number={@profile.phone}/>
       </p>
+      if card.backup is some(backup) {
+        <p class="contact backup">
+          <span class="muted">"Backup: {backup.name}"</span><PhoneLink number={backup.phone}/>
+        </p>
+      }
     </header>
     <Taking card={card}/>
     <ol class="reasons">
@@ -104,13 +109,22 @@ view ReasonRow(due: DueReason, pet_name: Str) {
       <p class="alert warning attempt">
         <Icon name={icons.phone_missed}/>
         <span>
-          "No answer when {attempt.caller} tried ("
+          "{describe_attempt(attempt)} ("
           <RelativeTime at={attempt.at} is_past={true}/>
           "). {attempt.note}"
         </span>
       </p>
     }
   </li>
+}
+
+fn describe_attempt(attempt: CallDetails) -> Text {
+  backup = attempt.backup else return "No answer when {attempt.caller} tried"
+  if attempt.outcome is :left_message {
+    "{attempt.caller} left a message with {describe_backup(backup)}"
+  } else {
+    "No answer when {attempt.caller} tried {describe_backup(backup)}"
+  }
 }
 
 fn describe_run(due: DueReason) -> Text {

@@ -1,23 +1,26 @@
 // A call that was made, as both the staff and the owner see it.
 import locale
+import ../../share/profile { Backup }
 import ../../src/entries { ShownEntry }
 import ../../src/phone_calls { CallDetails, LoggedCall }
 import ./dates { short_date }
 import ./outcomes { OutcomeIcon }
 
 pub view LoggedCallRow(call: LoggedCall, pet_name: Str) {
-  CallDetails { outcome, note, caller, at } = call.details
+  CallDetails { outcome, note, caller, at, backup } = call.details
+  is_settled = settles(call)
   titles = call.reasons.map(reason => reason.condition.sign.title.lower_ascii())
 
   <li class="logged-call">
     <div class="stack">
       <p class="row">
         <strong>"{pet_name}: {titles.join(", ")}"</strong>
-        <span class="badge" class.success={outcome.settles} class.warning={not outcome.settles}>
-          {outcome.label}
+        <span class="badge" class.success={is_settled} class.warning={not is_settled}>
+          {outcome.label(backup is not none)}
         </span>
         <small class="muted end">"{caller}, {locale.date_time(at)}"</small>
       </p>
+      if backup is some(rung) { <p class="note rung">"To {describe_backup(rung)}"</p> }
       if not note.is_blank() { <p class="note">{note}</p> }
       <details>
         <summary>"The entries behind it"</summary>
@@ -29,6 +32,12 @@ pub view LoggedCallRow(call: LoggedCall, pet_name: Str) {
     </div>
   </li>
 }
+
+pub fn settles(call: LoggedCall) -> Bool {
+  call.details.outcome.settles(call.details.backup is not none)
+}
+
+pub fn describe_backup(backup: Backup) -> Text { "the backup, {backup.name}, on {backup.phone}" }
 
 // The entries behind a call.
 pub view Evidence(entries: List<ShownEntry>) {
