@@ -4,9 +4,11 @@ import ../share/care { Slot }
 import ../share/conditions { Conditions }
 import ../share/plan { Meals, Plan }
 import ../share/profile { Profile }
+import ./backups
 import ./desk
 import ./entries
 import ./kennel { march }
+import ./pets { jo }
 import ./state { Entry }
 import ./stays { in_march }
 import ./wall_chart { Chart, ChartCall, Place }
@@ -140,9 +142,10 @@ fn stay_like(chart: Chart) -> State {
   db
 }
 
+const biscuit = Profile { name: "Biscuit", phone: "555 010 0199", backup: jo }
+
 fn choose(edit db: State, chosen: Conditions) {
-  profile = Profile { name: "Biscuit", phone: "555 010 0199" }
-  db.pets.put("biscuit", Private("ann", state.Pet { profile, conditions: chosen }))
+  db.pets.put("biscuit", Private("ann", state.Pet { profile: biscuit, conditions: chosen }))
 }
 
 fn key_of(place: Place) -> (Text, Date, Int) { ("stay", march(place.day), place.slot.order) }
@@ -170,18 +173,12 @@ test "the calls agree with a chart, in whatever order things are ticked, changed
       :tick(place, outcome) => entries.put(edit db, key_of(place), outcome, "sam", "{turn}", now)
       :clear(place) => entries.remove(edit db, key_of(place), now)
       :choose(chosen) => choose(edit db, chosen)
-      :log(about, outcome) => {
-        due = due_on(db, chart.today)
-        Alert { condition, evidence, .. } =
-          due.first_where(alert => charted(alert) == about) else never
-        call = state.Call {
-          reasons: [state.Reason { condition, evidence }],
-          outcome,
-          note: "",
-          staff_id: "sam",
-          at: Moment.epoch(),
-        }
-
+      :log(about, outcome, is_to_backup) => {
+        reasons = due_on(db, chart.today)
+          .filter(alert => about.has(charted(alert)))
+          .map(alert => state.Reason { condition: alert.condition, evidence: alert.evidence })
+        backup = if is_to_backup { some(jo) } else { none }
+        call = state.Call { reasons, outcome, note: "", staff_id: "sam", at: now, backup }
         db.calls.insert(("stay", turn.zero_pad(3)), Private("ann", call))
       }
       :out_and_in(next_meals) => {
@@ -192,7 +189,9 @@ test "the calls agree with a chart, in whatever order things are ticked, changed
     }
 
     chart.apply(event)
-    expect due_on(db, chart.today).map(charted) == chart.due()
+    (due, made) = (due_on(db, chart.today), db.calls_about("stay", private_rows.read_as("ann")))
+    expect due.map(charted) == chart.due()
+    expect (backups.offered(biscuit, due, made) == jo) == chart.offers_backup()
   }
 }
 

@@ -13,7 +13,7 @@ import ./entries { correct, tick_off }
 import ./kennel { march }
 import ./main { play }
 import ./people { invited }
-import ./pets { choose }
+import ./pets { choose, jo, set_backup }
 import ./wall_chart { Chart, ChartCall, Place }
 
 with scenarios
@@ -381,6 +381,7 @@ test "the server takes whatever staff do in a stay, and its calls agree with a c
     var chart = Chart.drawn(edit rng, meals)
     (ann, sam) = (joined("ann"), signed_in("admin"))
     var biscuit = checked_in(ann, sam, "Biscuit", chart.conditions, meals)
+    set_backup(ann, biscuit.pet_id, jo)
     wait(24h * (chart.today - 1))
     for _ in 0..40 {
       event = chart.draw_event(edit rng)
@@ -388,10 +389,10 @@ test "the server takes whatever staff do in a stay, and its calls agree with a c
         :tick(place, outcome) => correct(sam, biscuit, place.day, place.slot, outcome)
         :clear(place) => correct(sam, biscuit, place.day, place.slot, none)
         :choose(chosen) => choose(ann, biscuit.pet_id, chosen)
-        :log(about, outcome) => {
-          listed = reasons_listed(sam)
-          call = listed.first_where(it => charted(it) == about) else never
-          sam.send(Server.phone_calls.log(biscuit.stay_id, [call.reason], outcome, ""))
+        :log(about, outcome, is_to_backup) => {
+          ticked = reasons_listed(sam).filter(it => about.has(charted(it))).map(it => it.reason)
+          callee: Callee = if is_to_backup { :backup(jo) } else { :owner }
+          sam.send(Server.phone_calls.log(biscuit.stay_id, ticked, outcome, "", callee: callee))
         }
         :out_and_in(next_meals) => {
           send_home(sam, biscuit)
@@ -402,7 +403,9 @@ test "the server takes whatever staff do in a stay, and its calls agree with a c
       }
 
       chart.apply(event)
-      expect reasons_listed(sam).map(charted) == chart.listed()
+      card = copy sam.send(Server.phone_calls.due()).first()
+      expect (card?.reasons else []).map(charted) == chart.listed()
+      expect (card?.backup == jo) == chart.offers_backup()
     }
 
     // The owner's diary and the staff's round both have just the chart's boxes and ticks.

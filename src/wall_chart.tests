@@ -29,6 +29,7 @@ pub data Chart {
   ticks: Map<Place, Outcome> = Map(),
   circled: List<(Sign, Place)> = [],
   unanswered: List<(Sign, Place)> = [],
+  missed_by_owner: List<(Sign, Place, Int)> = [],  // with the minute of each try
   minute: Int = 0,
   last_trouble: Map<(Sign, Place), Int> = Map(),  // the last minute at which a box showed any
   last_touched: Place? = none,
@@ -52,7 +53,7 @@ pub type Event =
   | tick(Place, Outcome)
   | clear(Place)
   | choose(Conditions)
-  | log(ChartCall, CallOutcome)
+  | log(reasons: List<ChartCall>, outcome: CallOutcome, is_to_backup: Bool)
   | out_and_in(Meals)
   | pause(minutes: Int)
   | midnight
@@ -62,8 +63,7 @@ pub fn Chart.apply(edit self, event: Event) {
     :tick(place, outcome) => @ticks[place] = outcome
     :clear(place) => _ = @ticks.swap_remove(place)
     :choose(chosen) => @conditions = chosen
-    :log(call, :no_answer) => @unanswered += call.places.map(place => (call.sign, place))
-    :log(call, _) => @circled += call.places.map(place => (call.sign, place))
+    :log(reasons, outcome, is_to_backup) => @log(reasons, outcome, is_to_backup)
     :out_and_in(meals) => @rebook(meals)
     :pause(minutes) => @minute += minutes
     :midnight => {
@@ -73,13 +73,35 @@ pub fn Chart.apply(edit self, event: Event) {
   }
 
   if event is :tick(place, _) | :clear(place) { @last_touched = place }
-  if event is :log(call, _) { @last_touched = call.places[0] }
+  if event is :log(reasons, _, _) { @last_touched = reasons[0].places[0] }
   for (sign, place) in @circled + @unanswered {
     if @shows_trouble(sign, place) { @last_trouble[(sign, place)] = @minute }
   }
 
   @circled = @circled.filter(circle => not @has_faded(circle))
   @unanswered = @unanswered.filter(circle => not @has_faded(circle))
+  @missed_by_owner = @missed_by_owner.filter(((sign, place, _)) => not @has_faded((sign, place)))
+}
+
+fn Chart.log(edit self, reasons: [ChartCall], outcome: CallOutcome, is_to_backup: Bool) {
+  boxes = reasons.flat_map(reason => reason.places.map(place => (reason.sign, place)))
+  match (outcome, is_to_backup) {
+    (:no_answer, false) => {
+      @unanswered += boxes
+      @missed_by_owner += boxes.map(((sign, place)) => (sign, place, @minute))
+    }
+    (:no_answer, true) | (:left_message, true) => @unanswered += boxes
+    else => @circled += boxes
+  }
+}
+
+pub fn Chart.offers_backup(self) -> Bool {
+  @due().any(reason => {
+    tries =
+      @missed_by_owner.filter(((sign, place, _)) => sign == reason.sign and reason.places.has(place))
+    minutes = tries.map(((_, _, minute)) => minute)
+    (minutes.max() else 0) - (minutes.min() else 0) >= 30
+  })
 }
 
 // A circle is rubbed out ten minutes after the trouble that it was drawn around.
@@ -217,17 +239,28 @@ fn Chart.draw_place(self, edit rng: random.Rng) -> Place {
   Place { day, slot: one_of(edit rng, slots) }
 }
 
+// One reason is ticked, and each of the others may be.
+fn Chart.draw_call(self, edit rng: random.Rng, outcomes: [CallOutcome]) -> Event {
+  (due, outcome) = (@due(), one_of(edit rng, outcomes))
+  first = one_of(edit rng, due)
+  others = due.filter(reason => reason != first and rng.below(3) == 0)
+  is_to_backup = @offers_backup() and outcome != :in_person and rng.below(3) > 0
+  :log([first] + others, outcome, is_to_backup)
+}
+
 pub fn Chart.draw_event(self, edit rng: random.Rng) -> Event {
   place = @draw_place(edit rng)
   outcomes = if playtimes.has(place.slot) { play_outcomes } else { meal_outcomes }
   due = @due()
-  match rng.below(44) {
+  match rng.below(50) {
     0 if @today < 5 => :midnight
     1 | 2 => :choose(draw_conditions(edit rng))
-    3..=7 if not due.is_empty() => :log(one_of(edit rng, due), one_of(edit rng, CallOutcome.all))
+    3..=7 if not due.is_empty() => @draw_call(edit rng, CallOutcome.all)
     3..=7 => :out_and_in(one_of(edit rng, Meals.all))
     8..=15 => :clear(place)
     16..=19 => :pause(one_of(edit rng, [1, 5, 9, 10]))
+    44..=47 if not due.is_empty() => @draw_call(edit rng, [:no_answer])
+    48 | 49 => :pause(one_of(edit rng, [20, 29, 30]))
     else => :tick(place, one_of(edit rng, outcomes))
   }
 }
