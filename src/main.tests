@@ -3,8 +3,10 @@ import server/scenarios
 import ./account { joined }           // so that stet eval has it
 import ./sample_week { sample_week }  // for screenshots
 
-// Starts the server, on a disk that has these files, and runs a scene.
-pub fn play(files: [(Str, [u8])] = [], scene: fn()) {
+// Starts the server and runs a scene. `stet eval` only uses this if it takes nothing else.
+pub fn play(scene: fn()) { play_with_files([], scene) }
+
+pub fn play_with_files(files: [(Str, [u8])], scene: fn()) {
   settings: [Str] = [
     "ADMIN_EMAIL=admin@example.com",
     "ADMIN_PASSWORD=a-password",

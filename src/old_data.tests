@@ -5,7 +5,7 @@
 import server/scenarios { wait }
 import ./account { signed_in }
 import ./diary
-import ./main { play }
+import ./main { play_with_files }
 import ./pets { jo, set_backup }
 import ./phone_calls
 
@@ -23,7 +23,7 @@ fn play_on_old_data(scene: fn()) {
     ("data/state.end", journal_end),
   ]
 
-  play(files: files, () => {
+  play_with_files(files, () => {
     wait(99h)
     scene()
   })
