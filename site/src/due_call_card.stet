@@ -106,7 +106,7 @@ view ReasonRow(due: DueReason, pet_name: Str) {
     </div>
     <Evidence entries={due.reason.evidence}/>
     for i, attempt in due.attempts key i {
-      <p class="alert warning attempt">
+      <p class="attempt">
         <Icon name={icons.phone_missed}/>
         <span>
           "{describe_attempt(attempt)} ("

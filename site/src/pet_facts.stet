@@ -2,7 +2,7 @@
 import ../../src/pets { PetDetails }
 import ./condition_list { ConditionList }
 
-pub const when_backup_is_rung = "We only ring your backup if you haven't answered twice, at least 30 minutes apart, about something that still needs a call."
+pub const when_backup_is_rung = "We only ring your backup once we've tried you twice, at least 30 minutes apart, with no answer, about something that still needs a call."
 
 pub view PetFacts(pet: PetDetails) {
   <aside class="card stack">
