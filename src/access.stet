@@ -120,14 +120,14 @@ pub fn current_stay(db: State, staff: Staff, id: Str) -> Stay {
 // Whoever has a pet's card.
 pub data Holder { name: Text, is_me: Bool, until: Moment }
 
-pub fn card_holder(db: State, staff: Staff, stay: Stay, now: Moment) -> Holder? {
+pub fn card_holder(db: State, staff_id: Str, stay: Stay, now: Moment) -> Holder? {
   hold = try db.hold_on(stay.id, now)
   name = account.name_of(db, hold.staff_id)
-  Holder { name, is_me: hold.staff_id == staff.id, until: hold.until() }
+  Holder { name, is_me: hold.staff_id == staff_id, until: hold.until() }
 }
 
-pub fn check_card_is_free_or_own(db: State, staff: Staff, stay: Stay, now: Moment) {
-  if card_holder(db, staff, stay, now) is some(holder) and not holder.is_me {
+pub fn check_card_is_free_or_own(db: State, staff_id: Str, stay: Stay, now: Moment) {
+  if card_holder(db, staff_id, stay, now) is some(holder) and not holder.is_me {
     fail calls.invalid("{holder.name} has this card, and is calling about {stay.pet.profile.name}.")
   }
 }

@@ -104,10 +104,18 @@ spec fn is_all_told(told: Told, sign: Sign, made: [state.Call]) -> Bool {
 fn told_about(sign: Sign, made: [state.Call]) -> Told {
   claim is_all_told(result, sign, made)
 
-  settled = made
-    .filter(call => call.settles())
-    .flat_map(call => call.reasons.filter(reason => reason.condition.sign == sign))
-  Set.of(settled.flat_map(reason => reason.evidence.map(cell => cell.incident(sign))))
+  Set.of(made.flat_map(call => told_by(call, sign)))
+}
+
+fn told_by(call: state.Call, sign: Sign) -> List<Incident> {
+  claim every incident: Incident {
+    result.has(incident) == call_rule.tells_of(call, sign, incident)
+  }
+
+  if not call.settles() { return [] }
+  call.reasons
+    .filter(reason => reason.condition.sign == sign)
+    .flat_map(reason => reason.evidence.map(cell => cell.incident(sign)))
 }
 
 fn under(condition: Condition, diary: [Day], told: Told, today: Date) -> List<Alert> {

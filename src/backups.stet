@@ -19,12 +19,7 @@ pub fn offered(pet: Profile, due: [Alert], made: [Call]) -> Backup? {
 fn was_tried_twice(alert: Alert, made: [Call]) -> Bool {
   claim result == call_rule.was_tried_twice(made, alert.condition.sign, alert.evidence)
 
-  missed = made.filter(call => {
-    call.backup is none
-      and call.outcome is :no_answer
-      and call.is_about(alert.condition.sign, alert.evidence)
-  })
-
+  missed = made.filter(call => call.is_missed_by_owner(alert.condition.sign, alert.evidence))
   first = missed.min_by(call => call.at) else return false
   missed.any(call => call.at - first.at >= 30m)
 }

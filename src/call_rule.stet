@@ -121,6 +121,12 @@ pub spec fn has_old_news(made: [Call], sign: Sign, cells: [Cell]) -> Bool {
   }
 }
 
+pub spec fn repeats_any(made: [Call], reasons: [state.Reason]) -> Bool {
+  opaque
+
+  any reason in reasons { has_old_news(made, reason.condition.sign, reason.evidence) }
+}
+
 pub spec fn mark_of(sign: Sign, step: [Cell], made: [Call], today: Date) -> Mark {
   if any cell in step { is_passed_over(sign, cell) } { return :passed_over }
   if any cell in step { is_good(sign, cell) } { return :good }

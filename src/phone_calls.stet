@@ -10,6 +10,7 @@ import ./access { Holder }
 import ./account
 import ./alerts { Alert }
 import ./backups
+import ./call_rule
 import ./desk { Guest }
 import ./entries { ShownEntry }
 import ./state { Call, Hold, State }
@@ -61,10 +62,10 @@ fn card_for(db: State, staff: Staff, stay: access.Stay, now: Moment) -> Card? {
   spec found = alerts.of_stay(db, stay.id, stay.pet.reader, db.today(now))
   claim (result is none) == found.is_empty()
   claim if result is some(card) and db.calls_about(stay.id, stay.pet.reader) returns so_far {
-    is_permutation(card.reasons, found.map(alert => due_reason(db, alert, so_far)))
-      and card.backup == backups.offered(stay.pet.profile, found, so_far)
+    card.backup == backups.offered(stay.pet.profile, found, so_far)
   }
 
+  claim if result is some(card) { shows_each(card.reasons, found) }
   claim if result is some(card) {
     card.guest.stay.id == stay.id and card.guest.profile == stay.pet.profile
   }
@@ -72,20 +73,39 @@ fn card_for(db: State, staff: Staff, stay: access.Stay, now: Moment) -> Card? {
   waiting = alerts.of_stay(db, stay.id, stay.pet.reader, db.today(now))
   if waiting.is_empty() { return none }
   made = db.calls_about(stay.id, stay.pet.reader)
-  var reasons = waiting.map(alert => due_reason(db, alert, made))
-  reasons.sort_by(it => place_in_list(it))
   Card {
     guest: desk.guest(db, stay),
-    reasons,
-    holder: access.card_holder(db, staff, stay, now),
+    reasons: in_order(db, waiting, made),
+    holder: access.card_holder(db, staff.id, stay, now),
     backup: backups.offered(stay.pet.profile, waiting, made),
   }
+}
+
+fn in_order(db: State, waiting: [Alert], made: [Call]) -> List<DueReason> {
+  claim shows_each(result, waiting)
+
+  unsorted = waiting.map(alert => due_reason(db, alert, made))
+  var reasons = copy unsorted
+  reasons.sort_by(it => place_in_list(it))
+  prove is_permutation(reasons, unsorted)
+    and every i, due in unsorted { shows(due.reason, waiting[i]) }
+
+  reasons
 }
 
 // Those that nobody has tried come first, in the order that their runs began.
 fn place_in_list(due: DueReason) -> (Bool, Date, Int) {
   first = due.reason.evidence[0].tick
   (not due.attempts.is_empty(), first.date, first.slot.order)
+}
+
+// Whether there's one reason for each alert, in some order.
+spec fn shows_each(reasons: [DueReason], found: [Alert]) -> Bool {
+  any unsorted: List<DueReason> {
+    is_permutation(reasons, unsorted)
+      and unsorted.size == found.size
+      and every i, due in unsorted { shows(due.reason, found[i]) }
+  }
 }
 
 // Whether staff are shown the alert's own condition, and each of its entries as it was ticked.
@@ -146,7 +166,7 @@ export query recent(staff: Staff, db: State) -> List<RecentCall> {
 // Takes a free card, or keeps one's own for longer.
 export mutation take_card(staff: Staff, edit db: State, edit tx: Tx, stay_id: Text) {
   stay = access.current_stay(db, staff, stay_id)
-  access.check_card_is_free_or_own(db, staff, stay, tx.now)
+  access.check_card_is_free_or_own(db, tx.user_id, stay, tx.now)
   if alerts.of_stay(db, stay.id, stay.pet.reader, db.today(tx.now)).is_empty() {
     fail calls.invalid("A call about {stay.pet.profile.name} is no longer due.")
   }
@@ -154,9 +174,9 @@ export mutation take_card(staff: Staff, edit db: State, edit tx: Tx, stay_id: Te
   db.holds.put(stay.id, Hold { staff_id: tx.user_id, pressed_at: tx.now })
 }
 
-export mutation let_go(staff: Staff, edit db: State, now: Now, stay_id: Text) {
+export mutation let_go(staff: Staff, edit db: State, edit tx: Tx, stay_id: Text) {
   stay = access.current_stay(db, staff, stay_id)
-  access.check_card_is_free_or_own(db, staff, stay, now)
+  access.check_card_is_free_or_own(db, tx.user_id, stay, tx.now)
   db.holds.remove(stay.id)
 }
 
@@ -175,14 +195,17 @@ export mutation log(
   callee: Callee = :owner,
 ) {
   stay = access.current_stay(db, staff, stay_id)
-  if outcome is not :in_person { access.check_card_is_free_or_own(db, staff, stay, tx.now) }
-  still_due = alerts.of_stay(db, stay.id, stay.pet.reader, db.today(tx.now))
-  reasons = reasons_to_save(db, still_due, ticked)
+  if outcome is not :in_person {
+    access.check_card_is_free_or_own(db, tx.user_id, stay, tx.now)
+  }
+
+  today = db.today(tx.now)
+  reasons = reasons_to_save(db, stay, today, ticked)
   backup: Backup? = match callee {
     :owner => none
     :backup(_) if outcome is :in_person =>
       fail calls.invalid("Only the owner can be told in person.")
-    :backup(seen) => backup_to_save(db, stay, still_due, seen)
+    :backup(seen) => backup_to_save(db, stay, today, seen)
   }
 
   call = Call { reasons, outcome, note, staff_id: tx.user_id, at: tx.now, backup }
@@ -190,7 +213,14 @@ export mutation log(
   db.holds.remove(stay.id)
 }
 
-fn backup_to_save(db: State, stay: access.Stay, still_due: [Alert], seen: Backup?) -> Backup {
+spec fn are_just_those_ticked(db: State, saved: [state.Reason], ticked: [Reason]) -> Bool {
+  (every it in saved { ticked.has(reason(db, it.condition, it.evidence)) })
+    and (every seen in ticked {
+      any it in saved { reason(db, it.condition, it.evidence) == seen }
+    })
+}
+
+fn backup_to_save(db: State, stay: access.Stay, today: Date, seen: Backup?) -> Backup {
   pet = stay.pet.profile
   if seen != pet.backup {
     fail calls.invalid(
@@ -200,12 +230,43 @@ fn backup_to_save(db: State, stay: access.Stay, still_due: [Alert], seen: Backup
 
   if pet.backup is none { fail calls.invalid("{pet.name} has no backup contact.") }
   made = db.calls_about(stay.id, stay.pet.reader)
+  still_due = alerts.of_stay(db, stay.id, stay.pet.reader, today)
   backups.offered(pet, still_due, made) else fail calls.invalid(
     "Try the owner twice, at least 30 minutes apart, before you ring the backup."
   )
 }
 
-fn reasons_to_save(db: State, still_due: [Alert], ticked: [Reason]) -> List<state.Reason> {
+fn reasons_to_save(
+  db: State,
+  stay: access.Stay,
+  today: Date,
+  ticked: [Reason],
+) -> List<state.Reason> {
+  spec found = alerts.of_stay(db, stay.id, stay.pet.reader, today)
+
+  // It's all or nothing.
+  claim succeeds
+    == (not ticked.is_empty() and every seen in ticked {
+      any alert in found { reason(db, alert.condition, alert.evidence) == seen }
+    })
+
+  claim if succeeds {
+    not result.is_empty() and are_just_those_ticked(db, result, ticked)
+  }
+
+  claim if succeeds {
+    every saved in result {
+      any alert in found {
+        alert.condition == saved.condition and alert.evidence == saved.evidence
+      }
+    }
+  }
+
+  claim if succeeds {
+    not call_rule.repeats_any(db.calls_about(stay.id, stay.pet.reader), result)
+  }
+
+  still_due = alerts.of_stay(db, stay.id, stay.pet.reader, today)
   if ticked.is_empty() { fail calls.invalid("Tick at least one reason.") }
   current = still_due.map(alert => reason(db, alert.condition, alert.evidence))
   if ticked.first_where(seen => not current.has(seen)) is some(stale) {

@@ -226,7 +226,8 @@ pub State is saved_state.Stored {
     told_once = calls.all_changes(before.calls, ((stay_id, _), _, added) => {
       stored = added else return true
       reader = private_rows.read_as(stored.owner)
-      stored.read(reader) is some(call) and not before.is_repeat(stay_id, reader, call)
+      stored.read(reader) is some(call)
+        and not is_repeat(before.calls_about(stay_id, reader), call.reasons)
     })
 
     kept_once =
@@ -240,7 +241,7 @@ pub State is saved_state.Stored {
       calls.all().under(key.0).to_list().all(((other_key, other)) => {
         other_key == key
           or before.calls.has(other_key)
-          or other.read(reader)?.shares_incident_with(call) == false
+          or other.read(reader)?.is_about_any(call.reasons) == false
       })
     })
 
@@ -438,17 +439,19 @@ fn State.is_due(self, stay_id: Str, reader: Reader, today: Date, call: Call) -> 
 }
 
 // This doesn't ask alerts.stet, so it would catch a mistake there.
-fn State.is_repeat(self, stay_id: Str, reader: Reader, call: Call) -> Bool {
-  claim result == any reason in call.reasons {
-    call_rule.has_old_news(@calls_about(stay_id, reader), reason.condition.sign, reason.evidence)
+fn is_repeat(made: [Call], reasons: [Reason]) -> Bool {
+  claim result == call_rule.repeats_any(made, reasons)
+
+  // With a loop, other proofs go by the claim. They get lost in this code if it's nested `any`s.
+  for earlier in made {
+    if earlier.settles() and earlier.is_about_any(reasons) { return true }
   }
 
-  @calls_about(stay_id, reader)
-    .any(earlier => { earlier.settles() and earlier.shares_incident_with(call) })
+  false
 }
 
-fn Call.shares_incident_with(self, other: Call) -> Bool {
-  other.reasons.any(reason => @is_about(reason.condition.sign, reason.evidence))
+fn Call.is_about_any(self, reasons: [Reason]) -> Bool {
+  reasons.any(reason => @is_about(reason.condition.sign, reason.evidence))
 }
 
 // This doesn't ask backups.stet, so it would catch a mistake there.
@@ -461,8 +464,7 @@ fn State.was_owner_tried(self, stay_id: Str, reader: Reader, today: Date) -> Boo
 fn has_two_misses(made: [Call], sign: Sign, cells: [Cell]) -> Bool {
   claim result == call_rule.was_tried_twice(made, sign, cells)
 
-  missed =
-    made.filter(it => it.backup is none and it.outcome is :no_answer and it.is_about(sign, cells))
+  missed = made.filter(call => call.is_missed_by_owner(sign, cells))
   missed.any(first => missed.any(second => second.at - first.at >= 30m))
 }
 

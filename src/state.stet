@@ -135,7 +135,15 @@ pub fn Call.settles(self) -> Bool { @outcome.settles(@backup is not none) }
 
 // Whether the call was about any of these cells' incidents, under this sign.
 pub fn Call.is_about(self, sign: Sign, cells: [Cell]) -> Bool {
+  claim result == any cell in cells { call_rule.is_about(self, sign, cell.incident(sign)) }
+
   @reasons.any(reason => reason.is_about(sign, cells))
+}
+
+pub fn Call.is_missed_by_owner(self, sign: Sign, cells: [Cell]) -> Bool {
+  claim result == call_rule.is_missed_by_owner(self, sign, cells)
+
+  @backup is none and @outcome is :no_answer and @is_about(sign, cells)
 }
 
 pub Call is store.Row {

@@ -97,8 +97,9 @@ fn Chart.log(edit self, reasons: [ChartCall], outcome: CallOutcome, is_to_backup
 
 pub fn Chart.offers_backup(self) -> Bool {
   @due().any(reason => {
-    tries =
-      @missed_by_owner.filter(((sign, place, _)) => sign == reason.sign and reason.places.has(place))
+    tries = @missed_by_owner.filter(
+      ((sign, place, _)) => sign == reason.sign and reason.places.has(place)
+    )
     minutes = tries.map(((_, _, minute)) => minute)
     (minutes.max() else 0) - (minutes.min() else 0) >= 30
   })

@@ -34,6 +34,7 @@ pub view CallForm(card: Card, on.close) {
     }
   }
 
+  // allow(unchecked-edit): it adds a call, and no named field starts from a saved value
   <form
     on.submit={
       await save(form)
