@@ -67,7 +67,7 @@ None.
 - The diary and the recent calls show a call once, with all its reasons. "Calls made" counts each call that settled its reasons, so not a message left with the backup.
 - Calls that an older release logged stay separate, each with one reason, and were to the owner.
 - Only a card that's on the list can be taken. If a correction empties it and a reason comes back within the 15 minutes, it's still its holder's.
-- A change of backup doesn't stop a call to the owner from being saved.
+- A call that's refused because what's behind it changed can be saved at the next press. One that's refused because the backup changed asks again who was rung. A change of backup doesn't stop a call to the owner from being saved.
 - A call that stops being due while staff are on the phone, as when the owner raises its number, can't be logged. So they're called again if that run reaches the new number.
 - A call's form closes if its pet has no reason left, and a note on today's round closes at midnight. What was typed is quoted in a notice.
 - A condition's number is from 1 to 14.

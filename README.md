@@ -1,6 +1,6 @@
 # Call Me If
 
-A boarding kennel's daily report. Each owner chooses what's worth a phone call, such as three refused meals in a row or two days without play. Staff tick off meals and playtimes, and get a list of the calls that have become due, with the entries behind each. They log how each call went, and owners read their own pet's diary.
+A boarding kennel's daily report. Each owner chooses what's worth a phone call, such as three refused meals in a row or two days without play. Staff tick off meals and playtimes, and get one card for each pet that needs a call, with every reason and the entries behind it. They take the card so that nobody else rings, log one call about it, and can try the pet's backup contact if the owner doesn't answer. Owners read their own pet's diary.
 
     ADMIN_EMAIL=you@example.com ADMIN_PASSWORD=a-long-password stet run --watch
 
@@ -13,35 +13,40 @@ NOTES.md has the rules, and any open question. To check them, run `stet prove --
 
 | Rule | How it's held |
 |-|-|
-| Each unbroken run that's long enough calls for exactly one call under each condition, until the owner has been told, also when its stay is continued. A missing entry neither extends a run nor ends it, and nor does a meal that's thrown up among refusals, or the reverse | Proved from the saved conditions, entries and calls, for every kind of condition and meal plan. So is which entries are behind each call. It's also tested against a plain model, on drawn stays in which entries are ticked in any order, corrected and cleared, and the pet goes out and in |
+| Each unbroken run that's long enough calls for exactly one call under each condition, until the owner or their backup has been told, also when its stay is continued. A missing entry neither extends a run nor ends it, and nor does a meal that's thrown up among refusals, or the reverse | Proved from the saved conditions, entries and calls, for every kind of condition and meal plan. So is which entries are behind each call. It's also tested against a plain model, on drawn stays in which entries are ticked in any order, corrected and cleared, and the pet goes out and in |
 | A call is only about entries that are saved, are bad under its condition, and that the owner hasn't been told of under it | Proved. So is that no mutation logs a further call about an entry that they've been told of under that condition, for as long as it stays bad |
 | A slip that's put right in under ten minutes brings no second call about that entry | Proved for every mutation, in parts: taking an entry back records when, nothing else changes that record, an entry that's bad again in time is the same incident, and nobody is called twice about an incident |
 | An entry that's bad again after ten minutes or more isn't covered by an earlier call | Checked on every write, and tested against the plain model |
 | A check-in on the day of the last check-out never starts a new stay, and one on a later day never continues an old one. Continuing a stay changes no entry or logged call, and each entry keeps its place in its day | Proved for every mutation. Of the function that joins the two, it's proved that earlier days keep their booked meals, and that the rest have the new plan's. That this plan is the booking's, and that it's the latest of several past stays that's continued, are only tested |
 | No change of time zone makes today earlier than the latest check-in, or any entry, of a pet that's staying | Proved for every mutation. That other changes are accepted, and the time to try again, are only tested |
-| If an owner wants a call about a single bad meal or playtime, and hasn't had one under that condition, every such entry is behind a call that's due | Proved, as a check on the first row |
-| The staff's list has each call that's due for each pet that's staying, with its condition, how each entry went, and that pet's name and phone number | Proved of any list that the server returns. That it returns one, and that no call is in it twice, are only tested. So are its order, people's names, notes, counts and earlier attempts, and what the diary shows |
-| Only staff log a call, as themselves, and only one that's due. No pet is checked out while one is due | Proved for every mutation |
+| If an owner wants a call about a single bad meal or playtime, and hasn't had one under that condition, every such entry is behind a call that's due. No answer, a message left with the backup, or a call about other conditions doesn't change that | Proved, as a check on the first row |
+| The staff's list has one card for each pet that's staying and needs a call, with that pet's name and phone number. The card has each reason that's due, with its condition and how each entry went | Proved of any list that the server returns. That it returns one, and that no pet is in it twice, are only tested. So are its order, people's names, notes, counts, earlier attempts and who has a card, and what the diary shows |
+| Only staff log a call, as themselves. It has at least one reason, and all of them are due. No pet is checked out while one is due | Proved for every mutation |
+| A call has just the reasons that its caller saw and ticked. If any is no longer due or has changed, none is saved | Proved of the function that picks a call's reasons. That its answer is what's saved, and that the form sends what was ticked, are only tested |
+| For 15 minutes after someone's latest press, nobody else takes their card or logs a phone call about that pet. Only they, a logged call or a check-out can free it sooner, and a call or a check-out always does | Proved for every mutation. That a press is saved, that others can take the card once it's free, and the name in a refusal, are only tested |
+| No call to a backup is logged unless the owner missed two calls, at least 30 minutes apart, about one reason that's still due. It keeps the name and number of that pet's backup at the time, and is never "Told them in person" | Proved for every mutation. So is that a card offers the backup just when the owner has missed two such calls, which is also tested against the plain model. Refusing a backup that changed after the form was opened is only tested |
 | A logged call is never changed or removed | Proved for every mutation |
-| Only its owner can change a pet or its conditions | Proved for every mutation |
+| Only its owner can change a pet, its backup or its conditions | Proved for every mutation |
 | Only staff write entries, as themselves, during a stay, and add none for a day that hasn't come. Each is about a playtime or a meal that's on that day's round, from the day that the pet arrived. A check-out changes none, and doesn't end the stay before the last | Proved for every mutation |
 | Owners change no stays but their own bookings, a stay is only booked for a pet that exists, and one that has begun is never removed | Proved for every mutation |
 | A pet is checked in for only one stay at a time | Proved for every mutation. A unique index also checks it on every write |
 | The booked dates of a pet's current and coming stays don't overlap | Proved for every mutation, including checking in. It doesn't cover a stay that's over, the days before a stay was continued, or the days by which a pet stays on |
 | A pet that has a stay isn't removed, only staff set someone else's name, and no account adds pets or bookings past its limits | Checked on every write, and tested |
-| Other owners learn nothing of a pet's conditions or profile | It's proved that changing them makes no difference to any reply or refusal that another owner gets about pets, stays or diaries, or to what their own changes save. That covers the exports that src/privacy.stet lists. A test tries all the others, apart from setting a password by a link |
+| Other owners learn nothing of a pet's conditions or profile, including its backup | It's proved that changing them makes no difference to any reply or refusal that another owner gets about pets, stays or diaries, or to what their own changes save. That covers the exports that src/privacy.stet lists. A test tries all the others, apart from setting a password by a link |
 | Other owners can't see a pet's diary | It's proved that asking for a pet or a stay succeeds just for its owner and staff, and the compiler checks that no query opens a pet or a call in another way. That their replies don't depend on its entries, notes or logged calls is only tested, as is that none shows its stays |
 
-Working out the kennel's date, that a valid request is accepted and saves what was asked for, refusing dates in the past, that checking in and out save the real dates, signing in and roles, people acting at once, lost replies, restarts and everything on the page are only tested. The proofs assume that Stet's store works as it says, and say nothing of a request that panics, or of how long a reply takes. Those about secrecy don't see a refusal by a store rule, such as an account's limits. One that's for every mutation doesn't cover rows that were saved before its rule was added.
+Working out the kennel's date, that a valid request is accepted and saves what was asked for, refusing dates in the past, that checking in and out save the real dates, signing in and roles, people acting at once, that owners can't tell who has a card, opening older data, lost replies, restarts and everything on the page are only tested. The proofs assume that Stet's store works as it says, and say nothing of a request that panics, or of how long a reply takes. Those about secrecy don't see a refusal by a store rule, such as an account's limits. One that's for every mutation doesn't cover rows that were saved before its rule was added.
 
 ## The code
 - src/runs.stet is the main rule, and src/alerts.stet applies it to a stay. A due call is never saved, but is worked out from the entries each time, so a correction takes effect at once.
 - src/call_rule.stet states what alerts.stet is proved to do, src/call_harms.stet checks that statement from the owner's side, and src/wall_chart.tests is the plain model.
+- src/phone_calls.stet makes the cards and logs calls, and src/backups.stet says when a backup may be rung.
 - src/state.stet has what's saved, src/rules.stet what every change has to follow, and src/access.stet who may see what. src/privacy.stet proves that conditions stay secret.
 - site/ is the page, and share/ has the types that both sides use.
+- test/old_kennel is a data folder from before calls had several reasons, which src/old_data.tests opens.
 - src/sample_week.tests fills a kennel, for screenshots with `stet eval src/main.stet`.
 
-The page uses Stet's look, icons, avatar, data table, tabs, dialogs, toasts, tooltips, combobox and relative times. The data table draws All pets. The round, the front desk and the diary use lists instead, since they're short, have a fixed order, and hold buttons or notes and not columns to compare.
+The page uses Stet's look, icons, avatar, data table, tabs, dialogs, toasts, tooltips, combobox and relative times. The data table draws All pets. The cards, the round, the front desk and the diary use lists instead, since they're short, have a fixed order, and hold buttons or notes and not columns to compare. A call's reasons are plain checkboxes, so that they're all in sight.
 
 ## Putting it online
 Stet's pages are experimental.
