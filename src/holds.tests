@@ -2,7 +2,7 @@
 import calls { ExportCall }
 import tasks
 import test_tabs { css }
-import server/scenarios { TestClient, becomes_true, kill, start, wait }
+import server/scenarios { TestClient, becomes_true, kill, move_clock, start, wait }
 import ../share/call_outcome { CallOutcome }
 import ../share/conditions { Conditions }
 import ./account { signed_in }
@@ -159,5 +159,16 @@ test "other staff see who has a card, until it's let go or the time is up" with 
     expect kims.count(css(".holder")) == 0
     kims.click("Save call")
     expect kims.is_visible("Nobody needs a call") and kims.is_visible("Try warm chicken.")
+  })
+}
+
+test "a device whose clock is ahead still shows who has a card" with test_tabs {
+  play(() => {
+    (scene, kim) = with_kim()
+    move_clock(-1h)
+    scene.sam.send(scene.taking())
+    tab = kim.open_tab("/calls")
+    wait(5s)
+    expect tab.has_text(css(".holder"), "sam has this card") and tab.count(css("#notices > *")) == 0
   })
 }
