@@ -1,7 +1,7 @@
 # Notes
 
 ## Open questions
-None.
+- Should a call about an entry that was cleared cover another bad entry that's moved into its place within ten minutes? For now it doesn't, since a moved entry is the same entry as before, and a second call does less harm than none. Ticking that place again would be covered.
 
 ## Rules that always hold
 
@@ -52,6 +52,15 @@ None.
 - An entry is about a playtime, a booked meal or one that was ticked before the booking changed, from the day that the pet arrived to the day that it went home.
 - A change of time zone is refused if it would make today earlier than the latest check-in, or any entry, of a pet that's staying. The refusal says when to try again, by the kennel's present clock.
 
+### Moving an entry
+- Only staff move an entry, in their own name, while the pet is staying.
+- A meal moves to a meal, and a playtime to a playtime, of the same stay. The new place has to be one that staff could tick now, and has to be empty.
+- A move never loses, doubles or overwrites an entry, even when two people act at once. The entry keeps its outcome and its note, and its old place is left empty.
+- A move is refused, with the reason, if the entry or its note changed after it was opened. A refused move changes nothing.
+- A moved entry is the same entry. The calls and attempts that covered it still do, and no others.
+- A move takes nothing back, so a bad tick in the old place is new trouble. Two entries are never the same trouble.
+- A move doesn't cut short the ten minutes of an entry that was taken back. If it's corrected and then moved, they hold in both places, for whichever is bad again first. A place remembers only one such entry under each condition.
+
 ## Other rules that people will notice
 - A day has a morning and an afternoon playtime, and the one, two or three meals that were booked. It ends at midnight in the kennel's time zone, which is UTC until an admin sets it.
 - Under "Poor meals", "Days without play" and "Distress", any entry that isn't counted ends the run. "Ate some" extends a run of poor meals.
@@ -59,10 +68,13 @@ None.
 - A day with only one playtime ticked is a day without play if the pet didn't play in that one. It counts once the afternoon is ticked or the day is over, so a quiet morning alone brings no call until midnight, and none if the pet goes home that day.
 - Staff can fill in, correct or clear an entry until check-out. A run stays settled while it has any entry that the owner was told about.
 - A call whose entries have all been taken back covers nothing, so a new run brings a new call. That goes for a day without play too, even if its other playtime was filled in after the call.
-- An entry has one name on it, which is whoever last changed its tick or its note.
-- A logged call keeps its entries as they were at the time. The owner reads it, and every note, in the diary.
+- An entry has one name on it, which is whoever last changed its tick or its note, or moved it.
+- A note that's being typed is saved with the move, and stays in the form if the move is refused. A move that's refused because the entry changed can be made at the next press.
+- An entry that the owner was told of settles whichever run it's moved into. If it was the only such entry in the run that it left, that run can become due.
+- A logged call keeps its entries as they were at the time, and where they were. The owner reads it, and every note, in the diary.
 - Reasons that nobody has tried come first, by when their run began, and a card stands where its first reason would. The count beside "Calls" counts cards. A reason stays due even if its run has since ended.
-- The form opens with every reason ticked, and the last tick can't be removed. A reason that becomes due while it's open isn't ticked. One that stops being due stays in the form, marked, until it's unticked.
+- A card shows each attempt once, in the order that they were logged, for as long as it's about one of the card's reasons. It names those reasons, unless that's all of them. Two under one condition are told apart by where they begin.
+- The form opens with every reason ticked, and the last tick can't be removed. A reason that becomes due while it's open isn't ticked. One that stops being due stays in the form, marked, until it's unticked. So does one whose entries have all been moved, which is listed again, unticked, from its new place.
 - If two people log the same reason on a free card, the second is told that it's no longer due.
 - The diary and the recent calls show a call once, with all its reasons. "Calls made" counts each call that settled its reasons, so not a message left with the backup.
 - Calls that an older release logged stay separate, each with one reason, and were to the owner.
@@ -76,7 +88,7 @@ None.
 - Checking in and out moves a stay's dates to the real ones. In between, only the day of going home can change. To undo a check-out, book the pet and check it in again that day.
 - A continued stay is listed once, from its first day, with one diary and its latest booking's meals. That booking is no longer listed apart. Its runs, calls and unanswered attempts carry over, and its entries can be corrected until the next check-out.
 - The new booking gives the day of going home, and the meals from that day on. Earlier days keep theirs. A meal that's ticked at check-in stays on the round even if the new booking lacks it, and can be cleared and ticked again.
-- If a change of time zone has a stay continued on an earlier date, its entries for the later date count, but can't be corrected until that day comes again.
+- If a change of time zone has a stay continued on an earlier date, its entries for the later date count, but can't be corrected or moved until that day comes again.
 - Back-to-back stays that an older release saved apart stay apart, and only the last can be continued.
 - A pet can be removed only if it has no stays.
 - An account can have up to 100 pets that have never been checked in, and 600 bookings at a time. Anyone may join, so many accounts can still crowd the front desk. Disabling one leaves its bookings for staff to cancel one by one, and its pets for good.
