@@ -70,6 +70,66 @@ test "a card stands where its first reason would" with test_tabs {
   })
 }
 
+// ## Attempts
+
+test "a card shows each attempt once, and names its reasons unless that's all of them"
+    with test_tabs {
+  play(() => {
+    scene = bad_day()
+    wait(1h)
+    scene.sam.send(scene.call_about(Sign.all, :no_answer))
+    wait(30m)
+    refusal = copy scene.due_reasons()[0].reason
+    invited("kim", :staff).0
+      .send(Server.phone_calls.log(scene.biscuit.stay_id, [refusal], :no_answer, "It rang out."))
+    wait(5m)
+    expect scene.sam.open_tab("/calls").texts(css(".attempt")) == [
+      "No answer when sam tried (35 minutes ago).",
+      "No answer when kim tried (5 minutes ago). About refused meals. It rang out.",
+    ]
+  })
+}
+
+// What each attempt on the card says after its time.
+fn Scene.attempts_shown(self) -> List<Text> {
+  lines = @sam.open_tab("/calls").texts(css(".attempt"))
+  lines.map(line => Text((line.cut_text(").").1 else never).trim()))
+}
+
+test "an attempt is described by the reasons that are on the card now" with test_tabs {
+  play(() => {
+    scene = bad_day()
+    scene.sam.send(scene.call_about([:upset_playtimes], :no_answer))
+    scene.sam.send(scene.call_about([:refused_meals, :poor_meals], :no_answer))
+    expect scene.attempts_shown() == ["About distress.", "About refused meals, poor meals."]
+    scene.sam.send(scene.call_about([:poor_meals, :days_without_play, :upset_playtimes]))
+    expect scene.attempts_shown() == [""]
+    tick_off(scene.sam, scene.biscuit, 5, :morning_play, :played)
+    tick_off(scene.sam, scene.biscuit, 5, :afternoon_play, :distressed)
+    expect scene.attempts_shown() == ["About refused meals."]
+  })
+}
+
+test "an attempt says which it was about of two runs under one condition" with test_tabs {
+  play(() => {
+    scene = Scene(Conditions { refused_meals: 1 })
+    scene.feed(4, [:refused, :ate_all, :refused])
+    for _ in 0..2 { scene.call(:no_answer) }
+    expect scene.attempts_shown() == [
+      "About refused meals from Mar 4 · Breakfast.",
+      "About refused meals from Mar 5 · Breakfast.",
+    ]
+  })
+}
+
+test "two attempts that say the same are both shown" with test_tabs {
+  play(() => {
+    scene = bad_day()
+    for _ in 0..2 { scene.sam.send(scene.call_about(Sign.all, :no_answer)) }
+    expect scene.attempts_shown() == ["", ""]
+  })
+}
+
 // ## One log for each call
 
 fn Scene.open_form(self) -> BrowserTab {

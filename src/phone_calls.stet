@@ -30,11 +30,21 @@ pub data DueReason {
   gaps: Int,
   passed_over: Int,
   has_ended: Bool,
-  attempts: List<CallDetails>,
+  attempts: List<Int>,  // These are the numbers of its card's attempts that were about it.
 }
 
-// All that's due about one pet. `backup` is only there while staff may ring them.
-pub data Card { guest: Guest, reasons: List<DueReason>, holder: Holder?, backup: Backup? }
+// A call that left its reasons due. `number` is its place among the stay's calls.
+pub data Attempt { key number: Int, details: CallDetails }
+
+// All that's due about one pet. `attempts` are oldest first, and `backup` is only there while staff
+// may ring them.
+pub data Card {
+  guest: Guest,
+  reasons: List<DueReason>,
+  attempts: List<Attempt>,
+  holder: Holder?,
+  backup: Backup?,
+}
 
 // A card stands where its first reason would.
 export query due(staff: Staff, db: State, now: Now) -> List<Card> {
@@ -73,12 +83,26 @@ fn card_for(db: State, staff: Staff, stay: access.Stay, now: Moment) -> Card? {
   waiting = alerts.of_stay(db, stay.id, stay.pet.reader, db.today(now))
   if waiting.is_empty() { return none }
   made = db.calls_about(stay.id, stay.pet.reader)
+  reasons = in_order(db, waiting, made)
   Card {
     guest: desk.guest(db, stay),
-    reasons: in_order(db, waiting, made),
+    attempts: attempts_at(db, reasons, made),
+    reasons,
     holder: access.card_holder(db, staff.id, stay, now),
     backup: backups.offered(stay.pet.profile, waiting, made),
   }
+}
+
+fn attempts_at(db: State, reasons: [DueReason], made: [Call]) -> List<Attempt> {
+  numbers = Set.of(reasons.flat_map(due => copy due.attempts))
+  var attempts = List<Attempt>()
+  for number, call in made {
+    if numbers.has(number) {
+      attempts.push(Attempt { number, details: details(db, call) })
+    }
+  }
+
+  attempts
 }
 
 fn in_order(db: State, waiting: [Alert], made: [Call]) -> List<DueReason> {
@@ -118,14 +142,18 @@ spec fn shows(shown: Reason, alert: Alert) -> Bool {
 fn due_reason(db: State, alert: Alert, made: [Call]) -> DueReason {
   claim shows(result.reason, alert)
 
-  attempts = made.filter(call => call.is_about(alert.condition.sign, alert.evidence))
+  var attempts = List<Int>()
+  for number, call in made {
+    if call.is_about(alert.condition.sign, alert.evidence) { attempts.push(number) }
+  }
+
   DueReason {
     reason: reason(db, alert.condition, alert.evidence),
     length: alert.length,
     gaps: alert.gaps,
     passed_over: alert.passed_over,
     has_ended: alert.has_ended,
-    attempts: attempts.map(call => details(db, call)),
+    attempts,
   }
 }
 

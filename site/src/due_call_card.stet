@@ -2,8 +2,9 @@
 import icons { Icon }
 import locale
 import widgets/relative_time { RelativeTime }
-import ../../src/phone_calls { CallDetails, Card, DueReason }
+import ../../src/phone_calls { CallDetails, Card, DueReason, Reason }
 import ./call_form { CallForm, run_key }
+import ./dates { short_date }
 import ./logged_call { Evidence, describe_backup }
 import ./outcomes { participle }
 import ./pet_facts { PhoneLink }
@@ -37,6 +38,7 @@ pub view DueCallCard(card: Card) {
         <ReasonRow due={due} pet_name={@profile.name}/>
       }
     </ol>
+    if not card.attempts.is_empty() { <Attempts card={card}/> }
     <div class="stack actions">
       if @is_logging {
         <CallForm card={card} on.close={@is_logging = false}/>
@@ -105,17 +107,46 @@ view ReasonRow(due: DueReason, pet_name: Str) {
       <p class="muted run">{describe_run(due)}</p>
     </div>
     <Evidence entries={due.reason.evidence}/>
-    for i, attempt in due.attempts key i {
-      <p class="attempt">
+  </li>
+}
+
+view Attempts(card: Card) {
+  live names = reasons_by_attempt(card)
+
+  <ol class="attempts" aria-label="Earlier attempts">
+    for attempt in card.attempts {
+      about = @names.get(attempt.number) else panic("an attempt is about one of its card's reasons")
+      <li class="attempt">
         <Icon name={icons.phone_missed}/>
         <span>
-          "{describe_attempt(attempt)} ("
-          <RelativeTime at={attempt.at} is_past={true}/>
-          "). {attempt.note}"
+          "{describe_attempt(attempt.details)} ("
+          <RelativeTime at={attempt.details.at} is_past={true}/>
+          "). "
+          if about.size < card.reasons.size { "About {about.join(", ")}. " }
+          {attempt.details.note}
         </span>
-      </p>
+      </li>
     }
-  </li>
+  </ol>
+}
+
+// The names of the reasons that each attempt was about, by its number.
+fn reasons_by_attempt(card: Card) -> Map<Int, List<Text>> {
+  var names = Map<Int, List<Text>>()
+  for due in card.reasons {
+    name = name_on(card, due.reason)
+    for number in due.attempts { names.get_or_insert(number, []).push(name) }
+  }
+
+  names
+}
+
+// Two runs under one condition are told apart by where they begin.
+fn name_on(card: Card, reason: Reason) -> Text {
+  (sign, first) = (reason.condition.sign, reason.evidence[0].tick)
+  title = sign.title.lower_ascii()
+  if card.reasons.count(due => due.reason.condition.sign == sign) == 1 { return title }
+  "{title} from {short_date(first.date)} · {first.slot.label}"
 }
 
 fn describe_attempt(attempt: CallDetails) -> Text {
