@@ -85,6 +85,22 @@ test "a refusal that the owner was told of settles nothing once it's corrected t
   expect under(Condition { sign: :refused_meals, length: 1 }, diary, told, march(1)).size == 1
 }
 
+test "a call covers an entry by its id wherever it is, and one with no id by its place" {
+  id = each("", "1")
+  entry = Entry { outcome: :refused, note: "", staff_id: "sam", incident_ids: [(:poor_meals, id)] }
+  breakfast = Cell { date: march(1), slot: :breakfast, entry }
+  told: Told = Set.of([breakfast.incident(:poor_meals)])
+  for cell in [
+    breakfast,
+    Cell { ..breakfast, slot: :dinner },
+    Cell { ..breakfast, date: march(2) },
+  ] {
+    diary = [Day { date: cell.date, cells: [cell] }]
+    due = under(Condition { sign: :poor_meals, length: 1 }, diary, told, march(2))
+    expect due.is_empty() == (id == "1" or cell == breakfast)
+  }
+}
+
 test "this morning isn't among the entries behind a call about yesterday" {
   diary = playtimes([:no_play, :no_play, :no_play, none])
   [alert] =

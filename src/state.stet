@@ -94,6 +94,11 @@ pub fn Entry.incident_id(self, sign: Sign) -> Text {
   @incident_ids.first_where(it => it.0 == sign).map(it => Text(it.1)) else ""
 }
 
+// An incident with no id goes by its day and its slot's order, which become its id if it's moved.
+pub fn lasting_id(id: Str, date: Date, order: Int) -> Text {
+  if id.is_empty() { "{date} {order}" } else { Text(id) }
+}
+
 // One meal or playtime. `entry` is none if it's missing.
 pub data Cell { date: Date, slot: Slot, entry: Entry? }
 
@@ -101,12 +106,11 @@ pub fn Cell.is_at(self, date: Date, slot: Slot) -> Bool { @date == date and @slo
 
 // One meal or playtime going badly, which is what an owner is told of. If its entry is taken back
 // for ten minutes or more and then ticked as bad again, that's another incident, with another id.
-pub data Incident { date: Date, slot: Slot, id: Text? }
+// It's the same incident wherever in the stay its entry is.
+pub data Incident { id: Text? }
 
 pub fn Cell.incident(self, sign: Sign) -> Incident {
-  claim result.date == @date and result.slot == @slot
-
-  Incident { date: @date, slot: @slot, id: @entry?.incident_id(sign) }
+  Incident { id: @entry.map(it => lasting_id(it.incident_id(sign), @date, @slot.order)) }
 }
 
 // When an entry last stopped being bad under a sign, and the incident that it had been.
