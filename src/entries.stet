@@ -2,7 +2,7 @@
 import calls { Edit, Seen }
 import time { Date }
 import server/backend { Now, Staff, Tx }
-import ../share/care { Outcome, Slot }
+import ../share/care { Kind, Outcome, Slot }
 import ../share/conditions { Sign }
 import ../share/profile { Note }
 import ./access
@@ -10,7 +10,7 @@ import ./account
 import ./alerts
 import ./days
 import ./desk { Guest }
-import ./state { Entry, State, TakenBack }
+import ./state { Entry, State, TakenBack, lasting_id }
 
 // What's ticked for one meal or playtime. `outcome` is none if the entry is missing.
 pub data Tick { date: Date, slot: Slot, outcome: Outcome? }
@@ -59,13 +59,7 @@ export mutation record(
 ) {
   stay = access.current_stay(db, staff, stay_id)
   Tick { date, slot, .. } = seen.value
-  name = stay.pet.profile.name
-  if date > db.today(tx.now) { fail calls.invalid("That day hasn't come yet.") }
-  if date < stay.saved.first_day() { fail calls.invalid("{name} wasn't here that day.") }
-  if not stay.saved.has_slot(date, slot) {
-    fail calls.invalid("{name} isn't booked for that meal.")
-  }
-
+  check_can_be_ticked(stay, date, slot, db.today(tx.now))
   if outcome.kind != slot.kind {
     fail calls.invalid("That isn't how a {slot.kind.name} can go.")
   }
@@ -78,6 +72,15 @@ export mutation record(
   )
   new_id = tx.new_id()
   put(edit db, (stay_id, date, slot.order), outcome, tx.user_id, new_id, tx.now)
+}
+
+fn check_can_be_ticked(stay: access.Stay, date: Date, slot: Slot, today: Date) {
+  name = stay.pet.profile.name
+  if date > today { fail calls.invalid("That day hasn't come yet.") }
+  if date < stay.saved.first_day() { fail calls.invalid("{name} wasn't here that day.") }
+  if not stay.saved.has_slot(date, slot) {
+    fail calls.invalid("{name} isn't booked for that meal.")
+  }
 }
 
 pub fn put(
@@ -111,7 +114,11 @@ fn ongoing_incident(db: State, key: (Text, Date, Int), sign: Sign, now: Moment) 
   }
 
   last = try db.last_taken_back(key, sign)
-  if now - last.at < slip_limit { some(last.incident_id) } else { none }
+  if now - last.at >= slip_limit { return none }
+
+  // The slip may have been put right already, in an entry that's now somewhere else.
+  is_elsewhere = db.has_incident(key.0, sign, lasting_id(last.incident_id, key.1, key.2))
+  if is_elsewhere { none } else { some(last.incident_id) }
 }
 
 // Remembers each incident that's about to end, as an entry is given `next` or is cleared.
@@ -160,4 +167,81 @@ export mutation set_note(
   }
 
   note
+}
+
+pub data Place { date: Date, slot: Slot }
+
+// Where a stay's meal or playtime could be moved to, oldest first.
+export query empty_places(
+  staff: Staff,
+  db: State,
+  now: Now,
+  stay_id: Text,
+  kind: Kind,
+) -> List<Place> {
+  stay = access.current_stay(db, staff, stay_id)
+  stay.saved.first_day().through(db.today(now)).flat_map(date => {
+    days.cells_on(db, stay.id, stay.saved, date)
+      .filter(cell => cell.slot.kind == kind and cell.entry is none)
+      .map(cell => Place { date, slot: cell.slot })
+  })
+}
+
+// `change` has the note as it's being typed, which is saved with the move.
+export mutation move(
+  staff: Staff,
+  edit db: State,
+  edit tx: Tx,
+  stay_id: Text,
+  seen: Seen<ShownEntry>,
+  to: Place,
+  change: Edit<Note>,
+) -> Note {
+  stay = access.current_stay(db, staff, stay_id)
+  Tick { date, slot, .. } = seen.value.tick
+  from_key = (stay.id, date, slot.order)
+  to_key = (stay.id, to.date, to.slot.order)
+  saved = db.entries.get(from_key)
+    else fail calls.invalid("There's no entry here now. Someone may have moved or cleared it.")
+
+  seen.check_unchanged(
+    shown(db, days.cell(db, stay.id, date, slot)),
+    message: "That entry has changed since you opened it. Have a look, and then move it again.",
+  )
+
+  today = db.today(tx.now)
+  if date > today {
+    fail calls.invalid("That entry can't be moved until its day has come.")
+  }
+
+  if to.slot.kind != saved.outcome.kind {
+    kind = saved.outcome.kind.name
+    fail calls.invalid("A {kind} can only be moved to another {kind}.")
+  }
+
+  check_can_be_ticked(stay, to.date, to.slot, today)
+  if to_key == from_key { fail calls.invalid("That's where it is already.") }
+  if db.entries.has(to_key) {
+    fail calls.invalid("That {to.slot.kind.name} already has an entry. Choose another.")
+  }
+
+  note = change.over(saved.note)
+  relocate(edit db, from_key, to_key, note, tx.user_id)
+  note
+}
+
+// The entry keeps its incidents, and so the calls and attempts that covered it.
+pub fn relocate(
+  edit db: State,
+  from: (Text, Date, Int),
+  to: (Text, Date, Int),
+  note: Note,
+  staff_id: Str,
+) {
+  entry = db.entries.get(from) else panic("only an entry that's there is moved")
+  incident_ids = Sign.all
+    .filter(sign => alerts.is_bad(sign, entry.outcome))
+    .map(sign => (sign, lasting_id(entry.incident_id(sign), from.1, from.2)))
+  db.entries.remove(from)
+  db.entries.insert(to, Entry { outcome: entry.outcome, note, staff_id, incident_ids })
 }

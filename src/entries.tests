@@ -1,3 +1,4 @@
+import calls { ExportCall }
 import random
 import tasks
 import test_tabs { css }
@@ -30,11 +31,27 @@ pub fn tick_off(
   }
 }
 
-// Changes what was ticked, or with none, clears it.
-pub fn correct(staff: TestClient, pet: Boarder, day: Int, slot: Slot, outcome: Outcome?) {
+pub fn on_round(staff: TestClient, pet: Boarder, day: Int, slot: Slot) -> ShownEntry {
   rows = staff.send(Server.entries.round(march(day))).rows
   row = rows.first_where(it => it.guest.stay.id == pet.stay_id) else never
-  entry = row.entries.first_where(it => it.tick.slot == slot) else never
+  row.entries.first_where(it => it.tick.slot == slot) else never
+}
+
+// The move of an entry as it is now, between days in March.
+pub fn moving(
+  staff: TestClient,
+  pet: Boarder,
+  from: (Int, Slot),
+  to: (Int, Slot),
+) -> ExportCall<Note> {
+  entry = on_round(staff, pet, from.0, from.1)
+  place = Place { date: march(to.0), slot: to.1 }
+  Server.entries.move(pet.stay_id, Seen.of(entry), place, Edit.of(entry.note, entry.note))
+}
+
+// Changes what was ticked, or with none, clears it.
+pub fn correct(staff: TestClient, pet: Boarder, day: Int, slot: Slot, outcome: Outcome?) {
+  entry = on_round(staff, pet, day, slot)
   match outcome {
     some(right) => staff.send(Server.entries.record(pet.stay_id, Seen.of(entry.tick), right))
     none => staff.send(Server.entries.clear(pet.stay_id, Seen.of(entry)))

@@ -9,7 +9,7 @@ import ../share/plan { Meals }
 import ./account { joined, signed_in }
 import ./desk { Boarder, checked_in, checked_in_again, send_home }
 import ./diary
-import ./entries { correct, tick_off }
+import ./entries { correct, moving, tick_off }
 import ./kennel { march }
 import ./main { play }
 import ./people { invited }
@@ -35,6 +35,10 @@ pub fn Scene.feed(self, day: Int, outcomes: [Outcome?]) {
       tick_off(@sam, @biscuit, day + i / 2, if i % 2 == 0 { :breakfast } else { :dinner }, known)
     }
   }
+}
+
+pub fn Scene.move(self, from: (Int, Slot), to: (Int, Slot)) {
+  _ = @sam.send(moving(@sam, @biscuit, from, to))
 }
 
 // The reasons on each card in turn.

@@ -160,12 +160,27 @@ pub State is saved_state.Stored {
     kept_incidents = tx.keeps_rule("an entry that stays bad is the same incident", incidents_last)
     proved require kept_incidents
 
-    // Between them, these three rules keep a slip of the finger from bringing a second call.
+    // Otherwise a call about one entry would settle another.
+    none_doubled = entries.all_changes(before.entries, (key, was, now) => {
+      entry = now else return true
+      Sign.all.all(sign => {
+        is_bad(sign, was)
+          or not is_bad(sign, now)
+          or after.places_of(key.0, sign, id_at(key, entry, sign)).size == 1
+      })
+    })
+
+    tx.guard_rule("two entries are never the same incident", none_doubled)
+
+    // Between them, these three rules keep a slip of the finger from bringing a second call. An
+    // entry that's moved isn't taken back, and doesn't turn bad, since its incident goes with it.
     ends_are_saved = entries.all_changes(before.entries, (key, was, now) => {
       entry = was else return true
       Sign.all.all(sign => {
         ended = TakenBack { sign, incident_id: entry.incident_id(sign), at: moment }
-        not is_taken_back(sign, was, now) or after.last_taken_back(key, sign) == ended
+        not is_taken_back(sign, was, now)
+          or after.last_taken_back(key, sign) == ended
+          or after.has_incident(key.0, sign, id_at(key, entry, sign))
       })
     })
 
@@ -187,7 +202,10 @@ pub State is saved_state.Stored {
       entry = now else return true
       Sign.all.all(sign => {
         slip = before.recent_slip(key, sign, moment) else return true
-        is_bad(sign, was) or not is_bad(sign, now) or entry.incident_id(sign) == slip.incident_id
+        is_bad(sign, was)
+          or not is_bad(sign, now)
+          or entry.incident_id(sign) == slip.incident_id
+          or before.has_incident(key.0, sign, id_at(key, entry, sign))
       })
     })
 
@@ -204,6 +222,7 @@ pub State is saved_state.Stored {
           or not is_bad(sign, now)
           or before.recent_slip(key, sign, moment) is not none
           or not before.has_call_about(key, entry, sign)
+          or before.has_incident(key.0, sign, id_at(key, entry, sign))
       })
     })
 
@@ -417,10 +436,16 @@ fn is_taken_back(sign: Sign, was: Entry?, now: Entry?) -> Bool {
   is_bad(sign, was) and not is_bad(sign, now)
 }
 
+fn id_at(key: (Text, Date, Int), entry: Entry, sign: Sign) -> Text {
+  lasting_id(entry.incident_id(sign), key.1, key.2)
+}
+
 // This doesn't ask entries.stet, so it would catch a mistake in its limit.
 fn State.recent_slip(self, key: (Text, Date, Int), sign: Sign, now: Moment) -> TakenBack? {
   last = try @last_taken_back(key, sign)
-  if now - last.at < 10m { some(last) } else { none }
+  if now - last.at >= 10m { return none }
+  is_bad_again = @has_incident(key.0, sign, lasting_id(last.incident_id, key.1, key.2))
+  if is_bad_again { none } else { some(last) }
 }
 
 fn State.has_call_about(self, key: (Text, Date, Int), entry: Entry, sign: Sign) -> Bool {

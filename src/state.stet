@@ -229,6 +229,19 @@ pub fn State.last_taken_back(self, key: (Text, Date, Int), sign: Sign) -> TakenB
   copy all.first_where(it => it.sign == sign)
 }
 
+// Whether one of a stay's entries is this incident now. `id` has to be a lasting one.
+pub fn State.has_incident(self, stay_id: Str, sign: Sign, id: Str) -> Bool {
+  not @places_of(stay_id, sign, id).is_empty()
+}
+
+fn State.places_of(self, stay_id: Str, sign: Sign, id: Str) -> List<(Text, Date, Int)> {
+  @entries.all().under(stay_id).keys().filter(key => {
+    @entries.get(key) is some(entry)
+      and alerts.is_bad(sign, entry.outcome)
+      and lasting_id(entry.incident_id(sign), key.1, key.2) == id
+  })
+}
+
 pub fn State.hold_on(self, stay_id: Str, now: Moment) -> Hold? {
   hold = try @holds.get(stay_id)
   if now < hold.until() { some(hold) } else { none }

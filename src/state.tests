@@ -277,6 +277,22 @@ test "no earlier call covers an entry that has just turned bad" {
   expect not is_allowed_from(before, :sam, db => db.entries.put(dinner_on(2), refusal))
 }
 
+// The refusal of March 2's dinner, as it's saved once it has been moved.
+fn moved_refusal() -> Entry {
+  id = lasting_id("", march(2), care.Slot.dinner.order)
+  Entry { ..refusal, incident_ids: [(:refused_meals, id), (:poor_meals, id)] }
+}
+
+test "an entry that's moved keeps its incidents, and leaves no double behind" {
+  (keeps_incidents, is_removed) = (each(true, false), each(true, false))
+  is_saved = is_allowed(:sam, :spoke, db => {
+    if is_removed { db.entries.remove(dinner_on(2)) }
+    db.entries.put(dinner_on(3), if keeps_incidents { moved_refusal() } else { refusal })
+  })
+
+  expect is_saved == (keeps_incidents == is_removed)
+}
+
 // The refusal was taken back this long ago.
 fn taken_back(ago: Duration, incident_id: Str = "") -> List<TakenBack> {
   signs: [Sign] = [:refused_meals, :poor_meals]

@@ -1,0 +1,216 @@
+// Staff move an entry to the meal or playtime that it belongs to.
+import calls { Edit, Seen }
+import tasks
+import time { Date }
+import server/scenarios { kill, start, wait }
+import ../share/care { Kind, Slot }
+import ../share/conditions { Conditions }
+import ./desk { checked_in_again, send_home }
+import ./diary
+import ./entries { Place, correct, moving, on_round, tick_off }
+import ./kennel { march }
+import ./main { play }
+import ./people { invited }
+import ./phone_calls { Scene }
+
+with scenarios
+
+// Each entry in Ann's diary, as in "4 dinner: refused by sam. Drank water."
+fn Scene.written(self) -> List<Text> {
+  days = @ann.send(Server.diary.of_stay(@biscuit.stay_id)).days
+  days.flat_map(day => copy day.entries).filter_map(it => {
+    (outcome, saver) = (try it.tick.outcome, try it.last_saved_by)
+    Text("{it.tick.date.day} {it.tick.slot.name}: {outcome.name} by {saver}. {it.note}".trim())
+  })
+}
+
+fn Scene.offered(self, kind: Kind) -> List<Text> {
+  places = @sam.send(Server.entries.empty_places(@biscuit.stay_id, kind))
+  places.map(it => "{it.date.day} {it.slot.name}")
+}
+
+test "a moved entry keeps its outcome and note, and has the mover's name, even after a restart" {
+  play(() => {
+    (scene, kim) = (Scene(Conditions {}), invited("kim", :staff).0)
+    tick_off(scene.sam, scene.biscuit, 5, :dinner, :ate_some, note: "Left the carrots.")
+    _ = kim.send(moving(kim, scene.biscuit, (5, :dinner), (5, :breakfast)))
+    if each(false, true) {
+      kill()
+      start([])
+    }
+
+    expect scene.written() == ["5 breakfast: ate_some by kim. Left the carrots."]
+    moved = on_round(scene.sam, scene.biscuit, 5, :breakfast)
+    expect moved.tick.outcome == :ate_some
+      and moved.note == "Left the carrots."
+      and moved.last_saved_by == "kim"
+    expect on_round(scene.sam, scene.biscuit, 5, :dinner).tick.outcome is none
+  })
+}
+
+// ## What's offered, and what's refused
+
+fn fed_on_march_4() -> Scene {
+  scene = Scene(Conditions {})
+  scene.feed(4, [:refused, :ate_all])
+  scene
+}
+
+const march_4: List<Text> = ["4 breakfast: refused by sam.", "4 dinner: ate_all by sam."]
+
+test "only the stay's empty meals or playtimes are offered, up to today" {
+  play(() => {
+    scene = fed_on_march_4()
+    scene.feed(1, [none, :ate_all, :ate_all, :ate_all])
+    for day in 1..=4 {
+      tick_off(scene.sam, scene.biscuit, day, :morning_play, :played)
+    }
+
+    for day in 2..=5 {
+      tick_off(scene.sam, scene.biscuit, day, :afternoon_play, :played)
+    }
+
+    expect scene.offered(:meal)
+      == ["1 breakfast", "3 breakfast", "3 dinner", "5 breakfast", "5 dinner"]
+    expect scene.offered(:playtime) == ["1 afternoon_play", "5 morning_play"]
+  })
+}
+
+test "a move to anywhere else is refused with the reason, and changes nothing" {
+  play(() => {
+    scene = fed_on_march_4()
+    seen = Seen.of(on_round(scene.sam, scene.biscuit, 4, :breakfast))
+    refusals: [(Date, Slot, Str)] = [
+      (march(4), :dinner, "That meal already has an entry. Choose another."),
+      (march(4), :breakfast, "That's where it is already."),
+      (march(4), :lunch, "Biscuit isn't booked for that meal."),
+      (march(4), :morning_play, "A meal can only be moved to another meal."),
+      (Date.parse("2027-02-28") else never, :dinner, "Biscuit wasn't here that day."),
+      (march(6), :breakfast, "That day hasn't come yet."),
+    ]
+
+    for (date, slot, reason) in refusals {
+      call =
+        Server.entries.move(scene.biscuit.stay_id, seen, Place { date, slot }, Edit.of("", "?"))
+      expect scene.sam.send(call) fails e and e.message == reason
+      expect scene.written() == march_4
+    }
+  })
+}
+
+test "only staff move an entry, and only while the pet is staying" {
+  play(() => {
+    scene = fed_on_march_4()
+    call = moving(scene.sam, scene.biscuit, (4, :breakfast), (3, :dinner))
+    expect scene.ann.send(call) fails e and e.kind is :forbidden
+    send_home(scene.sam, scene.biscuit)
+    expect scene.sam.send(call) fails e and e.message == "Biscuit has already gone home."
+    expect scene.written() == march_4
+  })
+}
+
+test "in a continued stay each day offers its own meals, and a new stay offers none of the last's" {
+  play(() => {
+    var scene = Scene(Conditions {})
+    scene.feed(1, List.filled(7, some(care.Outcome.ate_all)))
+    send_home(scene.sam, scene.biscuit)
+    scene.biscuit = checked_in_again(scene.sam, scene.biscuit, :three)
+    expect scene.offered(:meal) == ["4 dinner", "5 breakfast", "5 lunch", "5 dinner"]
+    scene.move((1, :dinner), (5, :lunch))
+    expect scene.move((5, :lunch), (4, :lunch)) fails e and e.message.contains("isn't booked")
+
+    send_home(scene.sam, scene.biscuit)
+    wait(24h)
+    scene.biscuit = checked_in_again(scene.sam, scene.biscuit)
+    scene.feed(6, [:ate_all])
+    expect scene.offered(:meal) == ["6 dinner"]
+    expect scene.move((6, :breakfast), (5, :dinner)) fails e and e.message.contains("wasn't here")
+  })
+}
+
+// ## Two people at once
+
+type Meddling = correct | note | fill | clear
+
+// Kim changes March 4's breakfast, or fills March 3's dinner. This returns the diary after that.
+fn Scene.meddle(self, how: Meddling) -> List<Text> {
+  kim = invited("kim", :staff).0
+  match how {
+    :correct => correct(kim, @biscuit, 4, :breakfast, :ate_some)
+    :note => {
+      tick = on_round(kim, @biscuit, 4, :breakfast).tick
+      _ = kim.send(Server.entries.set_note(@biscuit.stay_id, tick, Edit.of("", "Limping.")))
+    }
+    :fill => tick_off(kim, @biscuit, 3, :dinner, :ate_some)
+    :clear => correct(kim, @biscuit, 4, :breakfast, none)
+  }
+
+  @written()
+}
+
+table refusal_after(how: Meddling) -> Str {
+  :correct or :note => "That entry has changed since you opened it."
+  :fill             => "That meal already has an entry."
+  :clear            => "There's no entry here now."
+}
+
+test "a move is refused if the entry has changed or the place is filled, and that change stands" {
+  play(() => {
+    (scene, how) = (fed_on_march_4(), each(Meddling.all))
+    call = moving(scene.sam, scene.biscuit, (4, :breakfast), (3, :dinner))
+    kims = scene.meddle(how)
+    expect scene.sam.send(call) fails e and e.message.starts_with(refusal_after(how))
+    expect scene.written() == kims and kims != march_4
+  })
+}
+
+test "of two people who move one entry at once, one does" {
+  play(() => {
+    scene = fed_on_march_4()
+    staff = [copy scene.sam, invited("kim", :staff).0]
+    moves = [2, 3].map(day => moving(scene.sam, scene.biscuit, (4, :breakfast), (day, :dinner)))
+    simulate(only: [], () => {
+      replies = tasks.map_index(2, i => staff[i].post_call(moves[i]))
+      winner = replies.find_where(reply => reply.status() == 200) else never
+      expect replies[1 - winner].contains("There's no entry here now.")
+      moved = if winner == 0 { "2 dinner: refused by sam." } else { "3 dinner: refused by kim." }
+      expect scene.written() == [moved, march_4[1]]
+    })
+  })
+}
+
+test "of two moves and a tick that are for one place at once, one is made" {
+  play(() => {
+    scene = fed_on_march_4()
+    staff = [copy scene.sam, invited("kim", :staff).0, invited("tia", :staff).0]
+    moves = [Slot.breakfast, Slot.dinner].map(
+      slot => moving(scene.sam, scene.biscuit, (4, slot), (3, :dinner))
+    )
+    blank = Seen.of(on_round(scene.sam, scene.biscuit, 3, :dinner).tick)
+    ticking = Server.entries.record(scene.biscuit.stay_id, blank, :ate_some)
+    simulate(only: [], () => {
+      replies = tasks.map_index(3, i => {
+        if i < 2 { staff[i].post_call(moves[i]) } else { staff[i].post_call(ticking) }
+      })
+
+      expect replies.count(reply => reply.status() == 200) == 1
+      expect scene.written() == match replies.find_where(reply => reply.status() == 200) {
+        some(0) => ["3 dinner: refused by sam.", march_4[1]]
+        some(1) => ["3 dinner: ate_all by kim.", march_4[0]]
+        else => ["3 dinner: ate_some by tia.", march_4[0], march_4[1]]
+      }
+    })
+  })
+}
+
+test "an entry is moved whole and once, even if the server crashes or its disk fails" {
+  set_time_limit(2m)
+  play(() => {
+    scene = fed_on_march_4()
+    call = moving(scene.sam, scene.biscuit, (4, :breakfast), (3, :dinner))
+    same_press = scene.sam.with_header("idempotency-key", "first-try")
+    _ = simulate(() => same_press.post_call(call))
+    _ = same_press.send(call)
+    expect scene.written() == ["3 dinner: refused by sam.", march_4[1]]
+  })
+}
