@@ -188,6 +188,7 @@ test "the calls agree with a chart, in whatever order things are ticked, changed
     match event {
       :tick(place, outcome) => entries.put(edit db, key_of(place), outcome, "sam", "{turn}", now)
       :clear(place) => entries.remove(edit db, key_of(place), now)
+      :move(from, to) => entries.relocate(edit db, key_of(from), key_of(to), "", "sam", now)
       :choose(chosen) => choose(edit db, chosen)
       :log(about, outcome, is_to_backup) => {
         reasons = due_on(db, chart.today)
@@ -209,6 +210,24 @@ test "the calls agree with a chart, in whatever order things are ticked, changed
     expect due.map(charted) == chart.due()
     expect (backups.offered(biscuit, due, made) == jo) == chart.offers_backup()
   }
+}
+
+test "an entry that was saved with no id is still covered once it's moved, even after a slip" {
+  var db = stay_like(Chart { meals: :two, conditions: Conditions { refused_meals: 1 }, today: 5 })
+  [first, between, last] = [1, 2, 3].map(day => key_of(Place { day, slot: :dinner })) else never
+  now = Moment.epoch()
+  db.entries.put(first, Entry { outcome: :refused, note: "", staff_id: "sam" })
+  entries.put(edit db, between, :ate_all, "sam", "1", now)
+  reasons = due_on(db, 5).map(it => state.Reason { condition: it.condition, evidence: it.evidence })
+  call = state.Call { reasons, outcome: :spoke, note: "", staff_id: "sam", at: now }
+  db.calls.insert(("stay", "1"), Private("ann", call))
+
+  if each(false, true) { entries.put(edit db, first, :ate_all, "sam", "2", now) }
+  entries.relocate(edit db, first, last, "", "sam", now)
+  entries.put(edit db, last, :refused, "sam", "3", now)
+  expect due_on(db, 5).is_empty()
+  entries.put(edit db, first, :refused, "sam", "4", now)
+  expect due_on(db, 5).map(alert => alert.evidence[0].date) == [march(1)]
 }
 
 // An older release let the time zone do that while a pet was staying.

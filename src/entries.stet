@@ -113,12 +113,17 @@ fn ongoing_incident(db: State, key: (Text, Date, Int), sign: Sign, now: Moment) 
     return entry.incident_id(sign)
   }
 
+  open_slip(db, key, sign, now)?.incident_id
+}
+
+// What was taken back here, if a bad tick would still put it right.
+fn open_slip(db: State, key: (Text, Date, Int), sign: Sign, now: Moment) -> TakenBack? {
   last = try db.last_taken_back(key, sign)
   if now - last.at >= slip_limit { return none }
 
-  // The slip may have been put right already, in an entry that's now somewhere else.
-  is_elsewhere = db.has_incident(key.0, sign, lasting_id(last.incident_id, key.1, key.2))
-  if is_elsewhere { none } else { some(last.incident_id) }
+  // It may have been put right already, in an entry that has been moved.
+  is_put_right = db.has_incident(key.0, sign, lasting_id(last.incident_id, key.1, key.2))
+  if is_put_right { none } else { some(last) }
 }
 
 // Remembers each incident that's about to end, as an entry is given `next` or is cleared.
@@ -226,7 +231,7 @@ export mutation move(
   }
 
   note = change.over(saved.note)
-  relocate(edit db, from_key, to_key, note, tx.user_id)
+  relocate(edit db, from_key, to_key, note, tx.user_id, tx.now)
   note
 }
 
@@ -237,11 +242,33 @@ pub fn relocate(
   to: (Text, Date, Int),
   note: Note,
   staff_id: Str,
+  now: Moment,
 ) {
   entry = db.entries.get(from) else panic("only an entry that's there is moved")
   incident_ids = Sign.all
     .filter(sign => alerts.is_bad(sign, entry.outcome))
     .map(sign => (sign, lasting_id(entry.incident_id(sign), from.1, from.2)))
+  bring_slips(edit db, from, to, entry.outcome, now)
   db.entries.remove(from)
   db.entries.insert(to, Entry { outcome: entry.outcome, note, staff_id, incident_ids })
+}
+
+// A tick that corrected a bad entry may have been wrong, or may have been meant for the place that
+// it's moved to. So that slip can be put right in either place.
+fn bring_slips(
+  edit db: State,
+  from: (Text, Date, Int),
+  to: (Text, Date, Int),
+  outcome: Outcome,
+  now: Moment,
+) {
+  all = Sign.all.filter_map(sign => {
+    if not alerts.is_bad(sign, outcome) and open_slip(db, from, sign, now) is some(slip) {
+      some(TakenBack { ..slip, incident_id: lasting_id(slip.incident_id, from.1, from.2) })
+    } else {
+      db.last_taken_back(to, sign)
+    }
+  })
+
+  if not all.is_empty() { db.taken_back.put(to, all) }
 }

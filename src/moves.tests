@@ -1,6 +1,7 @@
 // Staff move an entry to the meal or playtime that it belongs to.
 import calls { Edit, Seen }
 import tasks
+import test_tabs { css }
 import time { Date }
 import server/scenarios { kill, start, wait }
 import ../share/care { Kind, Slot }
@@ -11,6 +12,7 @@ import ./entries { Place, correct, moving, on_round, tick_off }
 import ./kennel { march }
 import ./main { play }
 import ./people { invited }
+import ./pets { jo, set_backup }
 import ./phone_calls { Scene }
 
 with scenarios
@@ -45,6 +47,105 @@ test "a moved entry keeps its outcome and note, and has the mover's name, even a
       and moved.note == "Left the carrots."
       and moved.last_saved_by == "kim"
     expect on_round(scene.sam, scene.biscuit, 5, :dinner).tick.outcome is none
+  })
+}
+
+// ## The card follows
+
+test "moving a good meal from between two refusals brings a call" with test_tabs {
+  play(() => {
+    scene = Scene(Conditions { refused_meals: 2 })
+    scene.feed(3, [none, :refused, :ate_all, :refused])
+    expect scene.due_entries().is_empty()
+    scene.move((4, :breakfast), (5, :breakfast))
+    tab = scene.sam.open_tab("/calls")
+    expect tab.texts(css(".evidence small")) == ["Mar 3 · Dinner", "Mar 4 · Dinner"]
+    expect tab.is_visible("It lasted 2 meals, with 1 not recorded in between, and has since ended.")
+  })
+}
+
+test "moving a refusal out of its run takes the card away" {
+  play(() => {
+    scene = Scene(Conditions { refused_meals: 2 })
+    scene.feed(3, [none, :ate_all, :refused, :refused])
+    expect scene.due_entries() == ["4 breakfast, 4 dinner"]
+    scene.move((4, :breakfast), (2, :dinner))
+    expect scene.due_entries().is_empty()
+  })
+}
+
+test "moving this morning's playtime to yesterday makes that a day without play" {
+  play(() => {
+    scene = Scene(Conditions { days_without_play: 1 })
+    tick_off(scene.sam, scene.biscuit, 5, :morning_play, :no_play)
+    expect scene.due_entries().is_empty()
+    scene.move((5, :morning_play), (4, :afternoon_play))
+    expect scene.due_entries() == ["4 afternoon_play"]
+  })
+}
+
+test "a call still covers an entry that's moved, and its log still shows the old place" {
+  play(() => {
+    scene = Scene(Conditions { sick_meals: 1 })
+    scene.feed(4, [:ate_all, :threw_up])
+    scene.call()
+    logged = scene.sam.send(Server.phone_calls.recent())
+    for (from, to) in [(4, 2), (2, 3)] {
+      wait(each(0s, 1h))
+      scene.move((from, :dinner), (to, :dinner))
+      expect scene.due_entries().is_empty()
+    }
+
+    expect scene.sam.send(Server.phone_calls.recent()) == logged
+    scene.feed(4, [none, :threw_up])
+    expect scene.due_entries() == ["4 dinner"]
+  })
+}
+
+test "an entry that the owner was told of settles the run that it joins, and not the one it left" {
+  play(() => {
+    scene = Scene(Conditions { refused_meals: 1 })
+    scene.feed(1, [:refused])
+    scene.call()
+    scene.feed(1, [none, :refused, :ate_all, :refused])
+    expect scene.due_entries() == ["2 dinner"]
+    scene.move((1, :breakfast), (3, :breakfast))
+    expect scene.due_entries() == ["1 dinner"]
+  })
+}
+
+test "a card keeps its attempts, its backup and its holder when its entry is moved" {
+  play(() => {
+    scene = Scene(Conditions { sick_meals: 1 })
+    set_backup(scene.ann, scene.biscuit.pet_id, jo)
+    scene.feed(4, [:threw_up])
+    for _ in 0..2 {
+      scene.call(:no_answer)
+      wait(30m)
+    }
+
+    invited("kim", :staff).0.send(Server.phone_calls.take_card(scene.biscuit.stay_id))
+    scene.move((4, :breakfast), (3, :dinner))
+    [card] = scene.sam.send(Server.phone_calls.due()) else never
+    expect card.attempts.size == 2 and card.backup == jo and card.holder?.name == "kim"
+    expect scene.due_entries() == ["3 dinner"]
+  })
+}
+
+test "a call's form doesn't log an entry's old place, and offers its new one" with test_tabs {
+  play(() => {
+    scene = Scene(Conditions { sick_meals: 1 })
+    scene.feed(4, [:threw_up])
+    tab = scene.sam.open_tab("/calls")
+    tab.click("Log the call about Biscuit")
+    tab.click("Spoke to the owner")
+    scene.move((4, :breakfast), (3, :dinner))
+    tab.click("Save call")
+    expect scene.due_entries() == ["3 dinner"]
+    tab.click("Throwing up, from Mar 3 · Dinner")
+    tab.click("Throwing up, from Mar 4 · Breakfast (no longer due)")
+    tab.click("Save call")
+    expect scene.due_entries().is_empty()
   })
 }
 

@@ -3,8 +3,11 @@
 // and one about poor meals at 9:01. Nobody answered about that morning's distress at 10:00 or
 // 11:00.
 import server/scenarios { wait }
+import ../share/care { Slot }
 import ./account { signed_in }
+import ./desk { Boarder }
 import ./diary
+import ./entries { moving }
 import ./main { play_with_files }
 import ./pets { jo, set_backup }
 import ./phone_calls
@@ -57,5 +60,22 @@ test "older calls were to the owner, and count toward a backup as soon as there 
     expect sam.send(Server.phone_calls.recent()).count(it => it.call.details.backup is none) == 4
     set_backup(ann, biscuit.id, jo)
     expect sam.send(Server.phone_calls.due())[0].backup == jo
+  })
+}
+
+test "an older release's calls still cover their entries once those are moved" {
+  play_on_old_data(() => {
+    (ann, sam) = (signed_in("ann"), signed_in("sam"))
+    [pet] = ann.send(Server.pets.mine()) else never
+    biscuit = Boarder { pet_id: pet.id, stay_id: pet.stays[0].id }
+    for (day, slot) in [(4, Slot.breakfast), (4, Slot.dinner), (5, Slot.morning_play)] {
+      // A scene wrote this folder, so it has already seen the keys that a scene's client makes up.
+      press = sam.with_header("idempotency-key", "move-{slot.name}")
+      _ = press.send(moving(sam, biscuit, (day, slot), (day - 1, slot)))
+    }
+
+    [card] = sam.send(Server.phone_calls.due()) else never
+    expect card.reasons.map(it => it.reason.condition.sign) == [:upset_playtimes]
+    expect card.attempts.size == 2
   })
 }

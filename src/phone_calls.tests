@@ -392,6 +392,8 @@ test "the server takes whatever staff do in a stay, and its calls agree with a c
       match event {
         :tick(place, outcome) => correct(sam, biscuit, place.day, place.slot, outcome)
         :clear(place) => correct(sam, biscuit, place.day, place.slot, none)
+        :move(from, to) =>
+          _ = sam.send(moving(sam, biscuit, (from.day, from.slot), (to.day, to.slot)))
         :choose(chosen) => choose(ann, biscuit.pet_id, chosen)
         :log(about, outcome, is_to_backup) => {
           ticked = reasons_listed(sam).filter(it => about.has(charted(it))).map(it => it.reason)

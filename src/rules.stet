@@ -191,11 +191,12 @@ pub State is saved_state.Stored {
       Sign.all.all(sign => {
         is_taken_back(sign, before.entries.get(key), entries.get(key))
           or after.last_taken_back(key, sign) == before.last_taken_back(key, sign)
+          or is_brought_by_move(before, after, key, sign)
       })
     })
 
     kept_times =
-      tx.keeps_rule("only taking an entry back changes what's remembered", ends_are_fixed)
+      tx.keeps_rule("only taking back or moving an entry changes what's remembered", ends_are_fixed)
     proved require kept_times
 
     slips_are_undone = entries.all_changes(before.entries, (key, was, now) => {
@@ -438,6 +439,16 @@ fn is_taken_back(sign: Sign, was: Entry?, now: Entry?) -> Bool {
 
 fn id_at(key: (Text, Date, Int), entry: Entry, sign: Sign) -> Text {
   lasting_id(entry.incident_id(sign), key.1, key.2)
+}
+
+// Whether an entry has arrived at `to`, which now remembers what a place that was emptied did.
+fn is_brought_by_move(before: State, after: State, to: (Text, Date, Int), sign: Sign) -> Bool {
+  if before.entries.has(to) or not after.entries.has(to) { return false }
+  before.entries.all().under(to.0).keys().any(from => {
+    last = before.last_taken_back(from, sign) else return false
+    brought = TakenBack { ..last, incident_id: lasting_id(last.incident_id, from.1, from.2) }
+    not after.entries.has(from) and after.last_taken_back(to, sign) == brought
+  })
 }
 
 // This doesn't ask entries.stet, so it would catch a mistake in its limit.

@@ -85,3 +85,68 @@ test "an unanswered attempt outlasts a slip, even if the pet goes out and in mea
     expect scene.due_reasons()[0].attempts.size == 1
   })
 }
+
+// ## A slip and a move
+
+test "an entry that's corrected and then moved has the rest of its ten minutes" {
+  play(() => {
+    scene = told_of_breakfast()
+    scene.set_breakfast(:ate_all)
+    wait(5m)
+    scene.move((5, :breakfast), (3, :dinner))
+    later = each(4m, 5m)
+    wait(later)
+    correct(scene.sam, scene.biscuit, 3, :dinner, :threw_up)
+    expect scene.due_entries().is_empty() == (later == 4m)
+  })
+}
+
+test "a tick that landed on a bad entry can be moved off it, and the entry put back" {
+  play(() => {
+    scene = told_of_breakfast()
+    scene.set_breakfast(:ate_all)
+    scene.move((5, :breakfast), (3, :dinner))
+    scene.set_breakfast(:threw_up)
+    expect scene.due_entries().is_empty()
+
+    // Ann was told of just one meal.
+    scene.feed(4, [:ate_all])
+    correct(scene.sam, scene.biscuit, 3, :dinner, :threw_up)
+    expect scene.due_entries() == ["3 dinner"]
+  })
+}
+
+test "a slip that was put right before a move doesn't cover the old place" {
+  play(() => {
+    scene = told_of_breakfast()
+    scene.feed(4, [:ate_all])
+    scene.set_breakfast(none)
+    scene.set_breakfast(:threw_up)
+    scene.move((5, :breakfast), (3, :dinner))
+    scene.set_breakfast(:threw_up)
+    expect scene.due_entries() == ["5 breakfast"]
+  })
+}
+
+test "an entry isn't covered by a call about the one that was cleared to make room for it" {
+  play(() => {
+    scene = told_of_breakfast()
+    scene.set_breakfast(none)
+    scene.feed(3, [:threw_up])
+    scene.move((3, :breakfast), (5, :breakfast))
+    expect scene.due_entries() == ["5 breakfast"]
+  })
+}
+
+test "an entry that was cleared to make room can be put back if the move is undone" {
+  play(() => {
+    scene = told_of_breakfast()
+    scene.set_breakfast(none)
+    scene.feed(3, [each(Outcome.ate_all, Outcome.threw_up), :ate_all])
+    was_due = scene.due_entries()
+    scene.move((3, :breakfast), (5, :breakfast))
+    scene.move((5, :breakfast), (3, :breakfast))
+    scene.set_breakfast(:threw_up)
+    expect scene.due_entries() == was_due
+  })
+}

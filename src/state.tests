@@ -317,10 +317,26 @@ fn cleared_after_a_call(ago: Duration) -> State {
   sample
 }
 
-test "only taking an entry back changes what's remembered" {
+test "only taking back or moving an entry changes what's remembered" {
   before = cleared_after_a_call(6m)
   expect not is_allowed_from(before, :sam, db => db.taken_back.remove(dinner_on(2)))
   expect not is_allowed_from(before, :sam, db => db.taken_back.put(dinner_on(2), taken_back(0s)))
+}
+
+test "a move brings what its old place remembers, and doesn't start the ten minutes again" {
+  var before = cleared_after_a_call(6m)
+  eaten = Entry { ..refusal, outcome: :ate_all }
+  before.entries.put(dinner_on(2), eaten)
+  id = moved_refusal().incident_id(:refused_meals)
+  brought = each(taken_back(6m, id), taken_back(0s, id), taken_back(6m, "2"))
+  is_moved = each(true, false)
+  is_saved = is_allowed_from(before, :sam, db => {
+    if is_moved { db.entries.remove(dinner_on(2)) }
+    db.entries.put(dinner_on(3), eaten)
+    db.taken_back.put(dinner_on(3), brought)
+  })
+
+  expect is_saved == (is_moved and brought == taken_back(6m, id))
 }
 
 test "an entry that's bad again is the same incident for just under ten minutes" {

@@ -1,6 +1,7 @@
 // A slow, plain model of which calls are due, written from NOTES.md. It's a chart on the wall with
-// a box for each meal and playtime, in which staff circle what they've told the owner about. It
-// mustn't call alerts.stet, days.stet or runs.stet, or it would share their mistakes.
+// a box for each meal and playtime. Trouble gets a numbered sticker, which goes wherever its entry
+// does, and staff circle those that they've told the owner about. It mustn't call alerts.stet,
+// days.stet, entries.stet or runs.stet, or it would share their mistakes.
 import random
 import ../share/call_outcome { CallOutcome }
 import ../share/care { Outcome, Slot }
@@ -27,12 +28,14 @@ pub data Chart {
   today: Int,
   mealtimes_kept: Map<Int, List<Slot>> = Map(),
   ticks: Map<Place, Outcome> = Map(),
-  circled: List<(Sign, Place)> = [],
-  unanswered: List<(Sign, Place)> = [],
-  missed_by_owner: List<(Sign, Place, Int)> = [],  // with the minute of each try
+  stickers: Map<(Sign, Place), Int> = Map(),
+  stickers_used: Int = 0,
+  peeled_off: Map<(Sign, Place), (Int, Int)> = Map(),  // a box's last sticker, and the minute
+  circled: List<Int> = [],
+  unanswered: List<Int> = [],
+  missed_by_owner: List<(Int, Int)> = [],  // with the minute of each try
   minute: Int = 0,
-  last_trouble: Map<(Sign, Place), Int> = Map(),  // the last minute at which a box showed any
-  last_touched: Place? = none,
+  last_touched: List<Place> = [],
 }
 
 pub fn Chart.mealtimes(self, day: Int) -> List<Slot> {
@@ -52,6 +55,7 @@ const playtimes: List<Slot> = [:morning_play, :afternoon_play]
 pub type Event =
   | tick(Place, Outcome)
   | clear(Place)
+  | move(from: Place, to: Place)
   | choose(Conditions)
   | log(reasons: List<ChartCall>, outcome: CallOutcome, is_to_backup: Bool)
   | out_and_in(Meals)
@@ -62,6 +66,7 @@ pub fn Chart.apply(edit self, event: Event) {
   match event {
     :tick(place, outcome) => @ticks[place] = outcome
     :clear(place) => _ = @ticks.swap_remove(place)
+    :move(from, to) => @move(from, to)
     :choose(chosen) => @conditions = chosen
     :log(reasons, outcome, is_to_backup) => @log(reasons, outcome, is_to_backup)
     :out_and_in(meals) => @rebook(meals)
@@ -72,42 +77,70 @@ pub fn Chart.apply(edit self, event: Event) {
     }
   }
 
-  if event is :tick(place, _) | :clear(place) { @last_touched = place }
-  if event is :log(reasons, _, _) { @last_touched = reasons[0].places[0] }
-  for (sign, place) in @circled + @unanswered {
-    if @shows_trouble(sign, place) { @last_trouble[(sign, place)] = @minute }
+  if event is :tick(place, _) | :clear(place) {
+    for sign in Sign.all { @restick(sign, place) }
+    @last_touched = [place]
   }
 
-  @circled = @circled.filter(circle => not @has_faded(circle))
-  @unanswered = @unanswered.filter(circle => not @has_faded(circle))
-  @missed_by_owner = @missed_by_owner.filter(((sign, place, _)) => not @has_faded((sign, place)))
+  if event is :move(from, to) { @last_touched = [from, to] }
+  if event is :log(reasons, _, _) { @last_touched = [reasons[0].places[0]] }
+}
+
+fn Chart.restick(edit self, sign: Sign, place: Place) {
+  box = (sign, place)
+  if not @shows_trouble(sign, place) {
+    if @stickers.swap_remove(box) is some(sticker) { @peeled_off[box] = (sticker, @minute) }
+  } else if not @stickers.has(box) {
+    @stickers_used += 1
+    @stickers[box] = @still_sticky(box)?.0 else @stickers_used
+  }
+}
+
+// A sticker can go back on for ten minutes after it was peeled off, but only in one box.
+fn Chart.still_sticky(self, box: (Sign, Place)) -> (Int, Int)? {
+  (sticker, minute) = try @peeled_off.get(box)
+  is_loose = not @stickers.values().has(sticker)
+  if is_loose and @minute - minute < 10 { some((sticker, minute)) } else { none }
+}
+
+fn Chart.move(edit self, from: Place, to: Place) {
+  @ticks[to] = @ticks.swap_remove(from) else never
+  for sign in Sign.all {
+    if @stickers.swap_remove((sign, from)) is some(sticker) {
+      @stickers[(sign, to)] = sticker
+    } else if @still_sticky((sign, from)) is some(peeled) {
+      @peeled_off[(sign, to)] = peeled
+    }
+  }
+}
+
+fn Chart.stickers_in(self, sign: Sign, places: [Place]) -> List<Int> {
+  places.filter_map(place => @stickers.get((sign, place)))
+}
+
+fn Chart.has_circle(self, sign: Sign, places: [Place]) -> Bool {
+  @stickers_in(sign, places).any(sticker => @circled.has(sticker))
 }
 
 fn Chart.log(edit self, reasons: [ChartCall], outcome: CallOutcome, is_to_backup: Bool) {
-  boxes = reasons.flat_map(reason => reason.places.map(place => (reason.sign, place)))
+  about = reasons.flat_map(reason => @stickers_in(reason.sign, reason.places))
   match (outcome, is_to_backup) {
     (:no_answer, false) => {
-      @unanswered += boxes
-      @missed_by_owner += boxes.map(((sign, place)) => (sign, place, @minute))
+      @unanswered += about
+      @missed_by_owner += about.map(sticker => (sticker, @minute))
     }
-    (:no_answer, true) | (:left_message, true) => @unanswered += boxes
-    else => @circled += boxes
+    (:no_answer, true) | (:left_message, true) => @unanswered += about
+    else => @circled += about
   }
 }
 
 pub fn Chart.offers_backup(self) -> Bool {
   @due().any(reason => {
-    tries = @missed_by_owner.filter(
-      ((sign, place, _)) => sign == reason.sign and reason.places.has(place)
-    )
-    minutes = tries.map(((_, _, minute)) => minute)
+    own = @stickers_in(reason.sign, reason.places)
+    tries = @missed_by_owner.filter(((sticker, _)) => own.has(sticker))
+    minutes = tries.map(((_, minute)) => minute)
     (minutes.max() else 0) - (minutes.min() else 0) >= 30
   })
-}
-
-// A circle is rubbed out ten minutes after the trouble that it was drawn around.
-fn Chart.has_faded(self, circle: (Sign, Place)) -> Bool {
-  @minute - (@last_trouble.get(circle) else never) >= 10
 }
 
 // The chart stays on the wall, and only today's empty boxes are drawn again.
@@ -147,7 +180,7 @@ pub fn Chart.due(self) -> List<ChartCall> {
 // The same calls, in the order of the staff's list.
 pub fn Chart.listed(self) -> List<ChartCall> {
   @due().sorted_by(call => {
-    was_tried = call.places.any(place => @unanswered.has((call.sign, place)))
+    was_tried = @stickers_in(call.sign, call.places).any(sticker => @unanswered.has(sticker))
     (was_tried, call.places[0].day, Int(call.places[0].slot))
   })
 }
@@ -171,7 +204,7 @@ fn Chart.read_along(self, sign: Sign, wanted: Int?) -> List<ChartCall> {
       may_yet_play = sign is :days_without_play
         and day == @today
         and not @ticks.has(Place { day, slot: :afternoon_play })
-      is_circled = ticked.any(place => @circled.has((sign, place)))
+      is_circled = @has_circle(sign, ticked)
       if ticked.any(place => @is_passed_over(sign, place)) {
         skipped += 1
       } else if ticked.any(place => not @shows_trouble(sign, place)) {
@@ -194,9 +227,7 @@ fn Chart.read_along(self, sign: Sign, wanted: Int?) -> List<ChartCall> {
   }
 
   tallies.push(tally)
-  tallies.filter(
-    it => it.length >= needed and not it.places.any(place => @circled.has((sign, place)))
-  )
+  tallies.filter(it => it.length >= needed and not @has_circle(sign, it.places))
 }
 
 // ## Drawing what happens
@@ -227,17 +258,26 @@ const play_outcomes: List<Outcome> = [
   :played, :played_a_bit, :no_play, :no_play, :no_play, :distressed, :distressed, :distressed,
 ]
 
-// Staff often go back to the box that they've just ticked, cleared or called about.
+// Staff often go back to a box that they've just changed or called about.
 fn Chart.draw_place(self, edit rng: random.Rng) -> Place {
-  if rng.below(3) == 0
-      and @last_touched is some(place)
-      and (@mealtimes(place.day) + playtimes).has(place.slot) {
-    return place
-  }
+  recent = @last_touched.filter(place => (@mealtimes(place.day) + playtimes).has(place.slot))
+  if rng.below(3) == 0 and not recent.is_empty() { return one_of(edit rng, recent) }
 
   day = 1 + rng.below(@today)
   slots = if rng.below(2) == 0 { @mealtimes(day) } else { playtimes }
   Place { day, slot: one_of(edit rng, slots) }
+}
+
+// The boxes that the entry in `from` could be moved to.
+fn Chart.room_for(self, from: Place) -> List<Place> {
+  var empty = List<Place>()
+  if not @ticks.has(from) { return empty }
+  for day in 1..=@today {
+    slots = if playtimes.has(from.slot) { playtimes } else { @mealtimes(day) }
+    empty += slots.map(slot => Place { day, slot }).filter(place => not @ticks.has(place))
+  }
+
+  empty
 }
 
 // One reason is ticked, and each of the others may be.
@@ -253,7 +293,8 @@ pub fn Chart.draw_event(self, edit rng: random.Rng) -> Event {
   place = @draw_place(edit rng)
   outcomes = if playtimes.has(place.slot) { play_outcomes } else { meal_outcomes }
   due = @due()
-  match rng.below(50) {
+  room = @room_for(place)
+  match rng.below(62) {
     0 if @today < 5 => :midnight
     1 | 2 => :choose(draw_conditions(edit rng))
     3..=7 if not due.is_empty() => @draw_call(edit rng, CallOutcome.all)
@@ -262,6 +303,7 @@ pub fn Chart.draw_event(self, edit rng: random.Rng) -> Event {
     16..=19 => :pause(one_of(edit rng, [1, 5, 9, 10]))
     44..=47 if not due.is_empty() => @draw_call(edit rng, [:no_answer])
     48 | 49 => :pause(one_of(edit rng, [20, 29, 30]))
+    50..=61 if not room.is_empty() => :move(place, one_of(edit rng, room))
     else => :tick(place, one_of(edit rng, outcomes))
   }
 }
