@@ -69,7 +69,7 @@
 - Staff can fill in, correct or clear an entry until check-out. A run stays settled while it has any entry that the owner was told about.
 - A call whose entries have all been taken back covers nothing, so a new run brings a new call. That goes for a day without play too, even if its other playtime was filled in after the call.
 - An entry has one name on it, which is whoever last changed its tick or its note, or moved it.
-- A note that's being typed is saved with the move, and stays in the form if the move is refused. A move that's refused because the entry changed can be made at the next press.
+- A note that's being typed is saved with the move, and stays in the form if the move is refused. A move that's refused because the entry changed can be made by pressing again, once they've had a look.
 - An entry that the owner was told of settles whichever run it's moved into. If it was the only such entry in the run that it left, that run can become due.
 - A logged call keeps its entries as they were at the time, and where they were. The owner reads it, and every note, in the diary.
 - Reasons that nobody has tried come first, by when their run began, and a card stands where its first reason would. The count beside "Calls" counts cards. A reason stays due even if its run has since ended.

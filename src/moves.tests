@@ -1,9 +1,9 @@
 // Staff move an entry to the meal or playtime that it belongs to.
 import calls { Edit, Seen }
 import tasks
-import test_tabs { css }
+import test_tabs { BrowserTab, css }
 import time { Date }
-import server/scenarios { kill, start, wait }
+import server/scenarios { becomes_true, kill, start, wait }
 import ../share/care { Kind, Slot }
 import ../share/conditions { Conditions }
 import ./desk { checked_in_again, send_home }
@@ -313,5 +313,171 @@ test "an entry is moved whole and once, even if the server crashes or its disk f
     _ = simulate(() => same_press.post_call(call))
     _ = same_press.send(call)
     expect scene.written() == ["3 dinner: refused by sam.", march_4[1]]
+  })
+}
+
+// ## Through the page
+
+// Sam opens March 4's breakfast.
+fn Scene.open_breakfast(self) -> BrowserTab {
+  tab = @sam.open_tab("/round?day=2027-03-04")
+  tab.click(css("[role=tab]:nth-child(1)"))
+  tab.click("Note for Biscuit")
+  tab
+}
+
+fn choose_march_3_dinner(tab: BrowserTab) {
+  tab.click("Move this entry")
+  tab.type("Day", "Wednesday, March 3, 2027")
+  tab.click(css("dialog label", text: "Dinner"))
+}
+
+test "staff move an entry from its note, and the round and the diary follow" with test_tabs {
+  play(() => {
+    scene = Scene(Conditions {})
+    tick_off(scene.sam, scene.biscuit, 5, :dinner, :ate_some, note: "Left the carrots.")
+    diary = scene.ann.open_tab("/stays/{scene.biscuit.stay_id}", browser: "phone")
+    tab = invited("kim", :staff).0.open_tab("/round")
+    tab.click("Note for Biscuit")
+    tab.click("Move this entry")
+    expect tab.is_visible("Move “Ate some” from Mar 5 · Dinner, with this note.")
+    tab.type("Day", "Friday, March 5, 2027")
+    tab.click(css("dialog label", text: "Breakfast"))
+    tab.click("Move")
+    expect tab.is_visible("Moved to Mar 5 · Breakfast.") and tab.count(css("dialog[open]")) == 0
+    expect tab.texts(css(".progress")) == ["1/1", "0/1", "0/1", "0/1"]
+    tab.click(css("[role=tab]:nth-child(1)"))
+    expect tab.texts(css("[aria-pressed=true]")) == ["Ate some"]
+    for screen in [tab, diary] {
+      expect becomes_true(15s, () => screen.is_visible("Last saved by kim"))
+      expect screen.is_visible("“Left the carrots.”")
+    }
+  })
+}
+
+test "the form offers only days and meals with room, and asks afresh for another day"
+    with test_tabs {
+  play(() => {
+    scene = fed_on_march_4()
+    scene.feed(1, [:ate_all, :ate_all, :ate_all])
+    before = scene.written()
+    tab = scene.open_breakfast()
+    choose_march_3_dinner(tab)
+    expect tab.texts(css("option")) == [
+      "Choose a day",
+      "Friday, March 5, 2027",
+      "Wednesday, March 3, 2027",
+      "Tuesday, March 2, 2027",
+    ]
+
+    expect tab.texts(css("fieldset label")) == ["Breakfast", "Dinner"]
+    tab.type("Day", "Tuesday, March 2, 2027")
+    expect tab.texts(css("fieldset label")) == ["Dinner"]
+    tab.click("Move")
+    expect scene.written() == before and tab.count(css(".field-error")) == 1
+  })
+}
+
+test "the form says if there's nowhere to move it, and the note can still be saved" with test_tabs {
+  play(() => {
+    scene = Scene(Conditions {})
+    scene.feed(1, List.filled(10, some(care.Outcome.ate_all)))
+    tab = scene.open_breakfast()
+    tab.type("Note for the diary", "Drank water.")
+    tab.click("Move this entry")
+    expect tab.is_disabled("Move")
+      and tab.is_visible(
+        "There's nowhere to move it. Every meal of Biscuit's stay so far has an entry."
+      )
+
+    if each(true, false) { tab.click("Don't move it") } else { tab.press("escape") }
+    expect tab.is_focused("Note for the diary")
+    tab.click("Save")
+    expect scene.written().has("4 breakfast: ate_all by sam. Drank water.")
+  })
+}
+
+test "a note that's being typed goes with the move, even if the reply is lost" with test_tabs {
+  play(() => {
+    scene = fed_on_march_4()
+    tab = scene.open_breakfast()
+    tab.type("Note for the diary", "Drank water.")
+    choose_march_3_dinner(tab)
+    tab.set_network(each(:ok, :lost_reply(1), :late_reply(5s)))
+    tab.click("Move")
+    wait(45s)
+    expect scene.written() == ["3 dinner: refused by sam. Drank water.", march_4[1]]
+    expect tab.count(css("dialog[open]")) == 0 and not tab.has_text(css("body"), "Drank water.")
+  })
+}
+
+test "the page refuses a move after someone else's change, and keeps what was typed"
+    with test_tabs {
+  set_time_limit(3m)
+  play(() => {
+    (scene, how, is_typing) = (fed_on_march_4(), each(Meddling.all), each(false, true))
+    tab = scene.open_breakfast()
+    if is_typing { tab.type("Note for the diary", "Drank water.") }
+    has_chosen = how is :fill or each(true, false)
+    if has_chosen { choose_march_3_dinner(tab) }
+    kims = scene.meddle(how)
+
+    // The page may or may not have heard of it.
+    wait(each(0s, 15s))
+    if not has_chosen { choose_march_3_dinner(tab) }
+    tab.click("Move")
+    expect scene.written() == kims
+    expect tab.has_text(css("dialog[open]"), refusal_after(how))
+      or (how != :fill and tab.has_text(css("dialog[open]"), "has changed since you opened it"))
+    expect not is_typing or tab.value("Note for the diary") == "Drank water."
+  })
+}
+
+test "a move that's refused can be made once they've had a look, or chosen another place"
+    with test_tabs {
+  play(() => {
+    (scene, how) = (fed_on_march_4(), each(Meddling.correct, Meddling.fill))
+    tab = scene.open_breakfast()
+    tab.type("Note for the diary", "Drank water.")
+    choose_march_3_dinner(tab)
+    _ = scene.meddle(how)
+    wait(each(0s, 15s))
+    tab.click("Move")
+    if how is :fill {
+      expect tab.texts(css("fieldset label")) == ["Breakfast", "Dinner (no longer empty)"]
+      tab.click(css("dialog label", text: "Breakfast"))
+      tab.click("Move")
+      expect scene.written()[0] == "3 breakfast: refused by sam. Drank water."
+    } else {
+      expect tab.is_visible("Move “Ate some” from Mar 4 · Breakfast, with this note.")
+      tab.click("Move")
+      expect scene.written()[0] == "3 dinner: ate_some by sam. Drank water."
+    }
+  })
+}
+
+test "a note that's being typed stays if someone else moves its entry" with test_tabs {
+  play(() => {
+    (scene, kim) = (fed_on_march_4(), invited("kim", :staff).0)
+    tab = scene.open_breakfast()
+    tab.type("Note for the diary", "Drank water.")
+    _ = kim.send(moving(kim, scene.biscuit, (4, :breakfast), (2, :dinner)))
+    wait(15s)
+    tab.click("Move this entry")
+    expect tab.is_visible("Someone has moved or cleared this entry.")
+    expect tab.value("Note for the diary") == "Drank water."
+  })
+}
+
+test "if the pet goes home during a move, the note is quoted" with test_tabs {
+  play(() => {
+    scene = fed_on_march_4()
+    tab = scene.open_breakfast()
+    tab.type("Note for the diary", "Drank water.")
+    choose_march_3_dinner(tab)
+    send_home(scene.sam, scene.biscuit)
+    if each(true, false) { tab.click("Move") }
+    expect becomes_true(15s, () => tab.is_visible("Nobody to look after"))
+    expect tab.has_text(css("#notices"), "Drank water.") and scene.written() == march_4
   })
 }

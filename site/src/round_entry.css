@@ -5,7 +5,8 @@
 .outcomes button { height: 2.75rem; padding-inline: 0.25rem }
 .outcomes button[aria-pressed=true] { background: var(--tone); color: var(--background); font-weight: 700 }
 
-.clear { margin-inline-end: auto }
+footer { flex-wrap: wrap }
+.entry-actions { --gap: 0; flex: 1 0 100% }
 
 @media (max-width: 56rem) {
   .round-entry { grid-template-columns: minmax(0, 1fr) auto; gap: 0.5rem }

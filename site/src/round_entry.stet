@@ -3,11 +3,14 @@ import calls { Seen }
 import editing { Draft }
 import icons { Icon }
 import widgets/dialog
+import widgets/toasts
 import ../../share/care { Outcome }
 import ../../src/desk { Guest }
-import ../../src/entries { RoundRow, ShownEntry, Tick }
+import ../../src/entries { Place, RoundRow, ShownEntry, Tick }
+import ./dates { short_date }
 import ./due_call_card { CallDueBadge }
 import ./outcomes { OutcomeIcon }
+import ./place_choices { PlaceChoices }
 import ./portrait { Portrait }
 
 pub view RoundEntry(row: RoundRow, entry: ShownEntry) {
@@ -84,33 +87,84 @@ view OutcomeButtons(guest: Guest, entry: ShownEntry) {
 view NoteDialog(guest: Guest, entry: ShownEntry, on.close) {
   live decision = calls.deciding_on(entry)
   var draft = Draft.of(entry.note)
+  var is_moving = false
+  var to: Place? = none
 
-  <dialog.Dialog aria-label="Entry" on.close={on.close()}>
+  // Giving up on a move goes back to the note, so that what's typed isn't lost.
+  fn stop_moving() {
+    @is_moving = false
+    @to = none
+  }
+
+  <dialog.Dialog aria-label="Entry" on.close={if @is_moving { stop_moving() } else { on.close() }}>
     <form
       edits={edit @draft}
       key={(guest.stay.id, entry.tick.date, entry.tick.slot)}
       on.submit={
-        await Server.entries.set_note(guest.stay.id, entry.tick, form)
+        if @is_moving {
+          place = @to else fail calls.invalid("Choose where to move it.")
+          await Server.entries.move(guest.stay.id, @decision.seen, place, form)
+          toasts.show("Moved to {short_date(place.date)} · {place.slot.label}.", kind: :success)
+        } else {
+          await Server.entries.set_note(guest.stay.id, entry.tick, form)
+        }
+
         on.close()
       }
     >
       <h2>"{guest.profile.name}'s {entry.tick.slot.label.lower_ascii()}"</h2>
-      <label>"Note for the diary" <textarea value={edit @draft} autofocus></textarea></label>
+      <label>
+        "Note for the diary" <textarea value={edit @draft} autofocus={not @is_moving}></textarea>
+      </label>
       <p class="muted">"{guest.owner} can read this."</p>
-      <footer>
-        <button
-          type="button"
-          class="ghost clear"
-          on.click={
-            await Server.entries.clear(guest.stay.id, @decision.seen)
-            on.close()
-          }
-        >
-          "Clear this entry"
-        </button>
-        <button type="button" on.click={on.close()}>"Cancel"</button>
-        <button class="primary">"Save"</button>
-      </footer>
+      if @is_moving {
+        <MoveFields guest={guest} tick={entry.tick} to={edit @to} on.cancel={stop_moving()}/>
+      } else {
+        <footer>
+          <div class="row entry-actions">
+            <button
+              type="button"
+              class="ghost"
+              on.click={
+                await Server.entries.clear(guest.stay.id, @decision.seen)
+                on.close()
+              }
+            >
+              "Clear this entry"
+            </button>
+            <button type="button" class="ghost" on.click={@is_moving = true}>
+              "Move this entry"
+            </button>
+          </div>
+          <button type="button" on.click={on.close()}>"Cancel"</button>
+          <button class="primary">"Save"</button>
+        </footer>
+      }
     </form>
   </dialog.Dialog>
+}
+
+view MoveFields(guest: Guest, tick: Tick, edit to: Place?, on.cancel) {
+  live kind = tick.slot.kind
+  live places = Server.entries.empty_places(guest.stay.id, @kind)
+  live has_choice = @to is not none or @places?.is_empty() == false
+
+  if tick.outcome is some(outcome) {
+    <p>
+      "Move “{outcome.label}” from {short_date(tick.date)} · {tick.slot.label}, with this note."
+    </p>
+  } else {
+    <p class="danger">"Someone has moved or cleared this entry."</p>
+  }
+  if @has_choice {
+    <PlaceChoices places={@places else []} kind={@kind} to={edit @to}/>
+  } else if @places is not none {
+    <p class="alert">
+      "There's nowhere to move it. Every {@kind.name} of {guest.profile.name}'s stay so far has an entry."
+    </p>
+  }
+  <footer>
+    <button type="button" on.click={on.cancel()}>"Don't move it"</button>
+    <button class="primary" disabled={not @has_choice}>"Move"</button>
+  </footer>
 }

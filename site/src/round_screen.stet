@@ -82,7 +82,9 @@ view Slots(round: Round) {
       }
     </ul>
   </tabs.Panel>
-  <p class="muted">"To correct an entry, tick another outcome. To clear one, open its note."</p>
+  <p class="muted">
+    "To correct an entry, tick another outcome. To clear or move one, open its note."
+  </p>
 }
 
 fn entries_at(round: Round, slot: Slot) -> List<ShownEntry> {
