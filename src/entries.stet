@@ -8,6 +8,7 @@ import ../share/profile { Note }
 import ./access
 import ./account
 import ./alerts
+import ./call_rule
 import ./days
 import ./desk { Guest }
 import ./state { Entry, State, TakenBack, lasting_id }
@@ -184,12 +185,38 @@ export query empty_places(
   stay_id: Text,
   kind: Kind,
 ) -> List<Place> {
+  claim if succeeds and db.stays.row(stay_id) is some(saved) {
+    every place: Place {
+      result.has(place)
+        == (place.slot.kind == kind
+          and place.date <= db.today(now)
+          and saved.has_slot(place.date, place.slot)
+          and db.entries.row((stay_id, place.date, place.slot.order)) is none)
+    }
+  }
+
   stay = access.current_stay(db, staff, stay_id)
-  stay.saved.first_day().through(db.today(now)).flat_map(date => {
-    days.cells_on(db, stay.id, stay.saved, date)
-      .filter(cell => cell.slot.kind == kind and cell.entry is none)
-      .map(cell => Place { date, slot: cell.slot })
+  places_through(stay.saved, db.today(now)).filter(place => {
+    place.slot.kind == kind and not db.entries.has((stay_id, place.date, place.slot.order))
   })
+}
+
+fn places_through(stay: state.Stay, last: Date) -> List<Place> {
+  claim every place: Place {
+    result.has(place) == (place.date <= last and stay.has_slot(place.date, place.slot))
+  }
+
+  var places = List<Place>()
+  dates = stay.first_day().through(last)
+  for at, date in dates {
+    invariant every place: Place {
+      places.has(place) == (dates[..at].has(place.date) and stay.has_slot(place.date, place.slot))
+    }
+
+    places += Slot.all.filter(slot => stay.has_slot(date, slot)).map(slot => Place { date, slot })
+  }
+
+  places
 }
 
 // `change` has the note as it's being typed, which is saved with the move.
@@ -202,6 +229,39 @@ export mutation move(
   to: Place,
   change: Edit<Note>,
 ) -> Note {
+  spec source = (stay_id, seen.value.tick.date, seen.value.tick.slot.order)
+  spec target = (stay_id, to.date, to.slot.order)
+  claim if fails { identical(db, old db) }
+
+  // Nothing is overwritten, doubled or lost, and no other entry changes.
+  claim if succeeds {
+    (old db).entries.row(target) is none and db.entries.row(source) is none
+  }
+
+  claim if succeeds {
+    (old db).entries.row(source) is some(was)
+      and db.entries.row(target) is some(moved)
+      and was.outcome == seen.value.tick.outcome
+      and was.note == seen.value.note
+      and moved.outcome == was.outcome
+      and moved.note == result
+      and change.over(was.note) returns typed
+      and typed == result
+  }
+
+  claim every key: (Text, Date, Int) {
+    key == source or key == target or db.entries.row(key) == (old db).entries.row(key)
+  }
+
+  // Just the same calls are about it, so an owner is neither rung again nor left untold.
+  claim if succeeds {
+    every sign: Sign {
+      was = call_rule.cell_at(old db, stay_id, seen.value.tick.date, seen.value.tick.slot)
+      moved = call_rule.cell_at(db, stay_id, to.date, to.slot)
+      not call_rule.is_bad(sign, was) or moved.incident(sign) == was.incident(sign)
+    }
+  }
+
   stay = access.current_stay(db, staff, stay_id)
   Tick { date, slot, .. } = seen.value.tick
   from_key = (stay.id, date, slot.order)
@@ -262,6 +322,13 @@ fn bring_slips(
   outcome: Outcome,
   now: Moment,
 ) {
+  claim every sign: Sign {
+    db.last_taken_back(to, sign) == (old db).last_taken_back(to, sign)
+      or ((old db).last_taken_back(from, sign) is some(slip)
+        and db.last_taken_back(to, sign)
+          == TakenBack { ..slip, incident_id: lasting_id(slip.incident_id, from.1, from.2) })
+  }
+
   all = Sign.all.filter_map(sign => {
     if not alerts.is_bad(sign, outcome) and open_slip(db, from, sign, now) is some(slip) {
       some(TakenBack { ..slip, incident_id: lasting_id(slip.incident_id, from.1, from.2) })

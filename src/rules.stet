@@ -443,12 +443,32 @@ fn id_at(key: (Text, Date, Int), entry: Entry, sign: Sign) -> Text {
 
 // Whether an entry has arrived at `to`, which now remembers what a place that was emptied did.
 fn is_brought_by_move(before: State, after: State, to: (Text, Date, Int), sign: Sign) -> Bool {
+  claim result
+    == (before.entries.row(to) is none
+      and after.entries.row(to) is not none
+      and any from: (Text, Date, Int) {
+        from.0 == to.0
+          and before.entries.row(from) is not none
+          and after.entries.row(from) is none
+          and remembers_same(before, from, after, to, sign)
+      })
+
   if before.entries.has(to) or not after.entries.has(to) { return false }
   before.entries.all().under(to.0).keys().any(from => {
-    last = before.last_taken_back(from, sign) else return false
-    brought = TakenBack { ..last, incident_id: lasting_id(last.incident_id, from.1, from.2) }
-    not after.entries.has(from) and after.last_taken_back(to, sign) == brought
+    not after.entries.has(from) and remembers_same(before, from, after, to, sign)
   })
+}
+
+fn remembers_same(
+  before: State,
+  from: (Text, Date, Int),
+  after: State,
+  to: (Text, Date, Int),
+  sign: Sign,
+) -> Bool {
+  last = before.last_taken_back(from, sign) else return false
+  after.last_taken_back(to, sign)
+    == TakenBack { ..last, incident_id: lasting_id(last.incident_id, from.1, from.2) }
 }
 
 // This doesn't ask entries.stet, so it would catch a mistake in its limit.

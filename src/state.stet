@@ -96,6 +96,8 @@ pub fn Entry.incident_id(self, sign: Sign) -> Text {
 
 // An incident with no id goes by its day and its slot's order, which become its id if it's moved.
 pub fn lasting_id(id: Str, date: Date, order: Int) -> Text {
+  claim not result.is_empty() and (id.is_empty() or result == id)
+
   if id.is_empty() { "{date} {order}" } else { Text(id) }
 }
 
@@ -231,6 +233,13 @@ pub fn State.last_taken_back(self, key: (Text, Date, Int), sign: Sign) -> TakenB
 
 // Whether one of a stay's entries is this incident now. `id` has to be a lasting one.
 pub fn State.has_incident(self, stay_id: Str, sign: Sign, id: Str) -> Bool {
+  claim result == any key: (Text, Date, Int) {
+    key.0 == stay_id
+      and @entries.row(key) is some(entry)
+      and alerts.is_bad(sign, entry.outcome)
+      and lasting_id(entry.incident_id(sign), key.1, key.2) == id
+  }
+
   not @places_of(stay_id, sign, id).is_empty()
 }
 
