@@ -6,10 +6,11 @@ import time { Date }
 import server/scenarios { becomes_true, kill, start, wait }
 import ../share/care { Kind, Slot }
 import ../share/conditions { Conditions }
+import ./account { signed_in }
 import ./desk { checked_in_again, send_home }
 import ./diary
 import ./entries { Place, correct, moving, on_round, tick_off }
-import ./kennel { march }
+import ./kennel { march, set_zone }
 import ./main { play }
 import ./people { invited }
 import ./pets { jo, set_backup }
@@ -226,6 +227,20 @@ test "in a continued stay each day offers its own meals, and a new stay offers n
     scene.feed(6, [:ate_all])
     expect scene.offered(:meal) == ["6 dinner"]
     expect scene.move((6, :breakfast), (5, :dinner)) fails e and e.message.contains("wasn't here")
+  })
+}
+
+test "if a time zone turns the date back, nothing is moved to or from the later day" {
+  play(() => {
+    var scene = Scene(Conditions {})
+    scene.feed(4, [:ate_all, none, :refused])
+    from_later = moving(scene.sam, scene.biscuit, (5, :breakfast), (4, :dinner))
+    send_home(scene.sam, scene.biscuit)
+    set_zone(signed_in("admin"), "Pacific/Honolulu")
+    scene.biscuit = checked_in_again(scene.sam, scene.biscuit)
+    expect scene.offered(:meal).last() == "4 dinner"
+    expect scene.sam.send(from_later) fails e and e.message.contains("until its day has come")
+    expect scene.move((4, :breakfast), (5, :dinner)) fails e and e.message.contains("hasn't come")
   })
 }
 
