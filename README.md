@@ -1,6 +1,6 @@
 # Call Me If
 
-A boarding kennel's daily report. Each owner chooses what's worth a phone call, such as three refused meals in a row or two days without play. Staff tick off meals and playtimes, and get one card for each pet that needs a call, with every reason and the entries behind it. They take the card so that nobody else rings, log one call about it, and can try the pet's backup contact if the owner doesn't answer. Owners read their own pet's diary.
+A boarding kennel's daily report. Each owner chooses what's worth a phone call, such as three refused meals in a row or two days without play. Staff tick off meals and playtimes, move an entry that landed in the wrong place, and get one card for each pet that needs a call, with every reason and the entries behind it. They take the card so that nobody else rings, log one call about it, and can try the pet's backup contact if the owner doesn't answer. Owners read their own pet's diary.
 
     ADMIN_EMAIL=you@example.com ADMIN_PASSWORD=a-long-password stet run --watch
 
@@ -8,15 +8,20 @@ That needs Node 22.15 or later. Open http://127.0.0.1:8081 and sign in. At the f
 
 **A slip of the finger can be put right for ten minutes.** If an entry is bad again under a condition less than ten minutes after it was corrected or cleared, earlier calls and attempts cover it as before. The app can't tell a slip from new trouble, so real trouble at that same meal or playtime within those minutes brings no new call, and a slip that's noticed later can ring the owner twice. Until it's put right, the entry covers nothing, so the rest of its run may show as due.
 
+**An entry in the wrong place can be moved,** from its note on the round. It's the same entry, so the calls and attempts about it go with it, which they don't if it's cleared and ticked again elsewhere.
+
 ## What's proved and what's tested
 NOTES.md has the rules, and any open question. To check them, run `stet prove --thorough` and `stet test --thorough --scripts`.
 
 | Rule | How it's held |
 |-|-|
-| Each unbroken run that's long enough calls for exactly one call under each condition, until the owner or their backup has been told, also when its stay is continued. A missing entry neither extends a run nor ends it, and nor does a meal that's thrown up among refusals, or the reverse | Proved from the saved conditions, entries and calls, for every kind of condition and meal plan. So is which entries are behind each call. It's also tested against a plain model, on drawn stays in which entries are ticked in any order, corrected and cleared, and the pet goes out and in |
+| Each unbroken run that's long enough calls for exactly one call under each condition, until the owner or their backup has been told, also when its stay is continued. A missing entry neither extends a run nor ends it, and nor does a meal that's thrown up among refusals, or the reverse | Proved from the saved conditions, entries and calls, for every kind of condition and meal plan. So is which entries are behind each call. It's also tested against a plain model, on drawn stays in which entries are ticked in any order, corrected, cleared and moved, and the pet goes out and in |
 | A call is only about entries that are saved, are bad under its condition, and that the owner hasn't been told of under it | Proved. So is that no mutation logs a further call about an entry that they've been told of under that condition, for as long as it stays bad |
-| A slip that's put right in under ten minutes brings no second call about that entry | Proved for every mutation, in parts: taking an entry back records when, nothing else changes that record, an entry that's bad again in time is the same incident, and nobody is called twice about an incident |
-| An entry that's bad again after ten minutes or more isn't covered by an earlier call | Checked on every write, and tested against the plain model |
+| A slip that's put right in under ten minutes brings no second call about that entry | Proved for every mutation, in parts: taking an entry back records when, only a move can otherwise change that record, a place that's ticked as bad again in time is the same incident unless that incident is already in another place, and nobody is called twice about an incident. That a move brings the rest of the ten minutes with it is only tested, also against the plain model |
+| An entry that's bad again after ten minutes or more isn't covered by an earlier call, and a call about one entry never covers a second one as well | Checked on every write, and tested against the plain model |
+| A move never loses, doubles or overwrites an entry. The entry has the outcome and the note that the mover saw, or else the note that they typed. Its new place was empty, its old one is left empty, no other entry changes, and a refused move changes nothing | Proved of the mutation that moves. That a valid move is accepted, the reason for a refusal, and two people moving at once are only tested |
+| A moved entry is covered by the same calls and attempts as before | It's proved that it's the same incident under each condition, which is all that a call goes by. That's also tested against the plain model, and for entries that an older release saved |
+| The places that are offered for a move are just the stay's empty meals, or its empty playtimes, up to today | Proved of any list that the server returns. That the form shows that list is only tested |
 | A check-in on the day of the last check-out never starts a new stay, and one on a later day never continues an old one. Continuing a stay changes no entry or logged call, and each entry keeps its place in its day | Proved for every mutation. Of the function that joins the two, it's proved that earlier days keep their booked meals, and that the rest have the new plan's. That this plan is the booking's, and that it's the latest of several past stays that's continued, are only tested |
 | No change of time zone makes today earlier than the latest check-in, or any entry, of a pet that's staying | Proved for every mutation. That other changes are accepted, and the time to try again, are only tested |
 | If an owner wants a call about a single bad meal or playtime, and hasn't had one under that condition, every such entry is behind a call that's due. No answer, a message left with the backup, or a call about other conditions doesn't change that | Proved, as a check on the first row |
@@ -27,7 +32,7 @@ NOTES.md has the rules, and any open question. To check them, run `stet prove --
 | No call to a backup is logged unless the owner missed two calls, at least 30 minutes apart, about one reason that's still due. It keeps the name and number of that pet's backup at the time, and is never "Told them in person" | Proved for every mutation. So is that a card offers the backup just when the owner has missed two such calls, which is also tested against the plain model. Refusing a backup that changed after the form was opened is only tested |
 | A logged call is never changed or removed | Proved for every mutation |
 | Only its owner can change a pet, its backup or its conditions | Proved for every mutation |
-| Only staff write entries, as themselves, during a stay, and add none for a day that hasn't come. Each is about a playtime or a meal that's on that day's round, from the day that the pet arrived. A check-out changes none, and doesn't end the stay before the last | Proved for every mutation |
+| Only staff write or move entries, as themselves, during a stay, and add none for a day that hasn't come. Each is about a playtime or a meal that's on that day's round, from the day that the pet arrived. A check-out changes none, and doesn't end the stay before the last | Proved for every mutation |
 | Owners change no stays but their own bookings, a stay is only booked for a pet that exists, and one that has begun is never removed | Proved for every mutation |
 | A pet is checked in for only one stay at a time | Proved for every mutation. A unique index also checks it on every write |
 | The booked dates of a pet's current and coming stays don't overlap | Proved for every mutation, including checking in. It doesn't cover a stay that's over, the days before a stay was continued, or the days by which a pet stays on |
@@ -40,13 +45,14 @@ Working out the kennel's date, that a valid request is accepted and saves what w
 ## The code
 - src/runs.stet is the main rule, and src/alerts.stet applies it to a stay. A due call is never saved, but is worked out from the entries each time, so a correction takes effect at once.
 - src/call_rule.stet states what alerts.stet is proved to do, src/call_harms.stet checks that statement from the owner's side, and src/wall_chart.tests is the plain model.
+- src/entries.stet ticks, clears and moves entries, and keeps track of which incident each bad one is.
 - src/phone_calls.stet makes the cards and logs calls, and src/backups.stet says when a backup may be rung.
 - src/state.stet has what's saved, src/rules.stet what every change has to follow, and src/access.stet who may see what. src/privacy.stet proves that conditions stay secret.
 - site/ is the page, and share/ has the types that both sides use.
 - test/old_kennel is a data folder from before calls had several reasons, which src/old_data.tests opens.
 - src/sample_week.tests fills a kennel, for screenshots with `stet eval src/main.stet`.
 
-The page uses Stet's look, icons, avatar, data table, tabs, dialogs, toasts, tooltips, combobox and relative times. The data table draws All pets. The cards, the round, the front desk and the diary use lists instead, since they're short, have a fixed order, and hold buttons or notes and not columns to compare. A call's reasons are plain checkboxes, so that they're all in sight.
+The page uses Stet's look, icons, avatar, data table, tabs, dialogs, toasts, tooltips, combobox and relative times. The data table draws All pets. The cards, the round, the front desk and the diary use lists instead, since they're short, have a fixed order, and hold buttons or notes and not columns to compare. A call's reasons are plain checkboxes, so that they're all in sight. A move's day is a plain select and not a combobox, since it's nearly always one of the first few, and needs no typing.
 
 ## Putting it online
 Stet's pages are experimental.
