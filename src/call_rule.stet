@@ -108,6 +108,8 @@ pub spec fn is_missed_by_owner(call: Call, sign: Sign, cells: [Cell]) -> Bool {
 
 // Whether the owner has missed two calls about this run, at least 30 minutes apart.
 pub spec fn was_tried_twice(made: [Call], sign: Sign, cells: [Cell]) -> Bool {
+  opaque
+
   any first in made {
     is_missed_by_owner(first, sign, cells) and any second in made {
       is_missed_by_owner(second, sign, cells) and second.at - first.at >= 30m

@@ -249,6 +249,13 @@ spec fn are_just_those_ticked(db: State, saved: [state.Reason], ticked: [Reason]
 }
 
 fn backup_to_save(db: State, stay: access.Stay, today: Date, seen: Backup?) -> Backup {
+  spec found = alerts.of_stay(db, stay.id, stay.pet.reader, today)
+  claim if succeeds and db.calls_about(stay.id, stay.pet.reader) returns so_far {
+    any alert in found {
+      call_rule.was_tried_twice(so_far, alert.condition.sign, alert.evidence)
+    }
+  }
+
   pet = stay.pet.profile
   if seen != pet.backup {
     fail calls.invalid(

@@ -512,6 +512,13 @@ fn Call.is_about_any(self, reasons: [Reason]) -> Bool {
 
 // This doesn't ask backups.stet, so it would catch a mistake there.
 fn State.was_owner_tried(self, stay_id: Str, reader: Reader, today: Date) -> Bool {
+  spec found = alerts.of_stay(self, stay_id, reader, today)
+  claim if @calls_about(stay_id, reader) returns so_far {
+    result == any alert in found {
+      call_rule.was_tried_twice(so_far, alert.condition.sign, alert.evidence)
+    }
+  }
+
   made = @calls_about(stay_id, reader)
   alerts.of_stay(self, stay_id, reader, today)
     .any(alert => { has_two_misses(made, alert.condition.sign, alert.evidence) })
