@@ -13,34 +13,45 @@ That needs Node 22.15 or later. Open http://127.0.0.1:8081 and sign in. At the f
 ## What's proved and what's tested
 NOTES.md has the rules, and any open question. To check them, run `stet prove --thorough` and `stet test --thorough --scripts`.
 
+"Proved for every change" means that no request can break the rule, though data that was saved before the rule was added might. "Checked on every write" means that it isn't proved, but the server refuses to save anything that breaks it. The "plain model" is a second, simple version of the rules, which tests compare with the app on random stays. In those, entries are ticked in any order, corrected, cleared and moved, and the pet goes out and in.
+
 | Rule | How it's held |
 |-|-|
-| Each unbroken run that's long enough calls for exactly one call under each condition, until the owner or their backup has been told, also when its stay is continued. A missing entry neither extends a run nor ends it, and nor does a meal that's thrown up among refusals, or the reverse | Proved from the saved conditions, entries and calls, for every kind of condition and meal plan. So is which entries are behind each call. It's also tested against a plain model, on drawn stays in which entries are ticked in any order, corrected, cleared and moved, and the pet goes out and in |
-| A call is only about entries that are saved, are bad under its condition, and that the owner hasn't been told of under it | Proved. So is that no mutation logs a further call about an entry that they've been told of under that condition, for as long as it stays bad |
-| A slip that's put right in under ten minutes brings no second call about that entry | Proved for every mutation, in parts: taking an entry back records when, only a move can otherwise change that record, a place that's ticked as bad again in time is the same incident unless that incident is already in another place, and nobody is called twice about an incident. That a move brings the rest of the ten minutes with it is only tested, also against the plain model |
+| Each unbroken run that's long enough calls for one call under each condition, also when its stay is continued. It's due until the owner or their backup has been told of any one entry in it. A missing entry neither extends a run nor ends it, and nor does a meal that's thrown up among refusals, or the reverse | Proved from the entries as they are now, for every kind of condition and meal plan. So is which entries are behind each call. A correction or a move that joins or splits runs can therefore cancel a call, or bring a second. It's also tested against the plain model |
+| An owner who wants a call about a single bad meal or playtime, and hasn't had one under that condition, has a call due about every such entry. No answer, a message left with the backup, or a call about other conditions doesn't change that | Proved, as a check on the row above. It leaves out "Days without play" |
+| A call is only about entries that are saved, are bad under its condition, and that the owner hasn't been told of under it | Proved. So is that once they've been told of an entry, no further call about it is logged under that condition while it stays bad |
+| A slip that's put right in under ten minutes brings no second call about that entry | Proved for every change, if no entry is moved to or from that place meanwhile. A slip across a move is only tested, also against the plain model |
 | An entry that's bad again after ten minutes or more isn't covered by an earlier call, and a call about one entry never covers a second one as well | Checked on every write, and tested against the plain model |
-| A move never loses, doubles or overwrites an entry. The entry has the outcome and the note that the mover saw, or else the note that they typed. Its new place was empty, its old one is left empty, no other entry changes, and a refused move changes nothing | Proved of the mutation that moves. That a valid move is accepted, the reason for a refusal, and two people moving at once are only tested |
-| A moved entry is covered by the same calls and attempts as before | It's proved that it's the same incident under each condition, which is all that a call goes by. That's also tested against the plain model, and for entries that an older release saved |
-| The places that are offered for a move are just the stay's empty meals, or its empty playtimes, up to today | Proved of any list that the server returns. That the form shows that list is only tested |
-| A check-in on the day of the last check-out never starts a new stay, and one on a later day never continues an old one. Continuing a stay changes no entry or logged call, and each entry keeps its place in its day | Proved for every mutation. Of the function that joins the two, it's proved that earlier days keep their booked meals, and that the rest have the new plan's. That this plan is the booking's, and that it's the latest of several past stays that's continued, are only tested |
-| No change of time zone makes today earlier than the latest check-in, or any entry, of a pet that's staying | Proved for every mutation. That other changes are accepted, and the time to try again, are only tested |
-| If an owner wants a call about a single bad meal or playtime, and hasn't had one under that condition, every such entry is behind a call that's due. No answer, a message left with the backup, or a call about other conditions doesn't change that | Proved, as a check on the first row |
-| The staff's list has one card for each pet that's staying and needs a call, with that pet's name and phone number. The card has each reason that's due, with its condition and how each entry went | Proved of any list that the server returns. That it returns one, and that no pet is in it twice, are only tested. So are its order, people's names, notes, counts, earlier attempts and who has a card, and what the diary shows |
-| Only staff log a call, as themselves. It has at least one reason, and all of them are due. No pet is checked out while one is due | Proved for every mutation |
-| A call has just the reasons that its caller saw and ticked. If any is no longer due or has changed, none is saved | Proved of the function that picks a call's reasons. That its answer is what's saved, and that the form sends what was ticked, are only tested |
-| For 15 minutes after someone's latest press, nobody else takes their card or logs a phone call about that pet. Only they, a logged call or a check-out can free it sooner, and a call or a check-out always does | Proved for every mutation. That a press is saved, that others can take the card once it's free, and the name in a refusal, are only tested |
-| No call to a backup is logged unless the owner missed two calls, at least 30 minutes apart, about one reason that's still due. It keeps the name and number of that pet's backup at the time, and is never "Told them in person" | Proved for every mutation. So is that a card offers the backup just when the owner has missed two such calls, which is also tested against the plain model. Refusing a backup that changed after the form was opened is only tested |
-| A logged call is never changed or removed | Proved for every mutation |
-| Only its owner can change a pet, its backup or its conditions | Proved for every mutation |
-| Only staff write or move entries, as themselves, during a stay, and add none for a day that hasn't come. Each is about a playtime or a meal that's on that day's round, from the day that the pet arrived. A check-out changes none, and doesn't end the stay before the last | Proved for every mutation |
-| Owners change no stays but their own bookings, a stay is only booked for a pet that exists, and one that has begun is never removed | Proved for every mutation |
-| A pet is checked in for only one stay at a time | Proved for every mutation. A unique index also checks it on every write |
-| The booked dates of a pet's current and coming stays don't overlap | Proved for every mutation, including checking in. It doesn't cover a stay that's over, the days before a stay was continued, or the days by which a pet stays on |
+| A move never loses, doubles or overwrites an entry. The entry has the outcome that the mover saw, and the note that they saw or typed. Its new place was empty, its old one is left empty, no other entry changes, and a refused move changes nothing | Proved. The reason for a refusal is only tested. It isn't proved that it's the very entry that they opened (see below) |
+| A moved entry is covered by the same calls and attempts as before | Proved. It's also tested against the plain model, and for entries that an older release saved |
+| The places that are offered for a move are just the stay's empty meals, or its empty playtimes, up to today | Proved of any list that the server returns |
+| A check-in on the day of the last check-out never starts a new stay, and one on a later day never continues an old one. Continuing a stay changes no entry or logged call, and hides no entry | Proved for every change. It's also proved that earlier days keep their booked meals. That the later days get the new booking's, and that it's the latest of several past stays that's continued, are only tested |
+| No change of time zone makes today earlier than the latest check-in, or any entry, of a pet that's staying | Proved for every change. The time to try again is only tested |
+| The staff's list has one card for each pet that's staying and needs a call, with that pet's name and phone number. The card has each reason that's due, with its condition and how each entry went | Proved of any list that the server returns. That no pet is in it twice is only tested. So are its order, people's names, notes, counts, earlier attempts and who has a card, and what the diary shows |
+| Only staff log a call, as themselves. It has at least one reason, and all of them are due. No pet is checked out while one is due | Proved for every change |
+| A call has just the reasons that its caller saw and ticked. If any is no longer due or has changed, none is saved | It's proved that the server picks just the due reasons that look the same as those that were sent, and refuses if one is missing. Saving them is only tested. It isn't proved that they're the very entries that the caller saw (see below) |
+| For 15 minutes after someone's latest press, nobody else takes their card or logs a phone call about that pet. Only they, a logged call or a check-out can free it sooner, and a call or a check-out always does | Proved for every change. That others can take the card once it's free, and the name in a refusal, are only tested |
+| No call to a backup is logged unless the owner missed two calls, at least 30 minutes apart, about one reason that's still due. It keeps the name and number of that pet's backup at the time, and is never "Told them in person" | Proved for every change. It's also proved that a card offers the backup just when the owner has missed two such calls. Refusing a backup that changed after the form was opened is only tested |
+| A logged call is never changed or removed | Proved for every change |
+| Only its owner can change a pet, its backup or its conditions | Proved for every change |
+| Only staff write or move entries, as themselves, during a stay, and add none for a day that hasn't come. Each is about a playtime or a meal that's on that day's round, from the day that the pet arrived. A check-out changes no entry, and doesn't end the stay before the last one | Proved for every change |
+| Owners change no stays but their own bookings, a stay is only booked for a pet that exists, and one that has begun is never removed | Proved for every change |
+| A pet is checked in for only one stay at a time | Proved for every change, and also checked on every write |
+| The booked dates of a pet's current and coming stays don't overlap | Proved for every change, including checking in. It doesn't cover a stay that's over, the days before a stay was continued, or the days by which a pet stays on |
 | A pet that has a stay isn't removed, only staff set someone else's name, and no account adds pets or bookings past its limits | Checked on every write, and tested |
-| Other owners learn nothing of a pet's conditions or profile, including its backup | It's proved that changing them makes no difference to any reply or refusal that another owner gets about pets, stays or diaries, or to what their own changes save. That covers the exports that src/privacy.stet lists. A test tries all the others, apart from setting a password by a link |
-| Other owners can't see a pet's diary | It's proved that asking for a pet or a stay succeeds just for its owner and staff, and the compiler checks that no query opens a pet or a call in another way. That their replies don't depend on its entries, notes or logged calls is only tested, as is that none shows its stays |
+| Other owners learn nothing of a pet's conditions or profile, including its backup | For the requests about pets, stays and diaries that src/privacy.stet lists, it's proved that these make no difference to what another owner is sent, or to what their own changes save. A test tries all other requests, apart from setting a password by a link |
+| Other owners can't see a pet's diary | It's proved that looking up a pet or a stay succeeds just for its owner and staff, and the compiler checks that no query opens a pet or a call in another way. That no reply gives away its entries, notes, logged calls or stays is only tested |
 
-Working out the kennel's date, that a valid request is accepted and saves what was asked for, refusing dates in the past, that checking in and out save the real dates, signing in and roles, people acting at once, that owners can't tell who has a card, opening older data, lost replies, restarts and everything on the page are only tested. The proofs assume that Stet's store works as it says, and say nothing of a request that panics, or of how long a reply takes. Those about secrecy don't see a refusal by a store rule, such as an account's limits. One that's for every mutation doesn't cover rows that were saved before its rule was added.
+**An open form knows an entry only by its place and how it looks.** If a colleague moves that entry and ticks its old place again, a note can be saved on the new entry. So can a call or a move, if the new entry has the same outcome, note and name. No proof rules this out, and REVIEWS.md has the three cases.
+
+These are only tested:
+- that a valid request is accepted, and saves what was asked for;
+- everything on the page, including that a form shows and sends the right things;
+- the kennel's date, refusing dates in the past, and that checking in and out save the real dates;
+- signing in and roles, and that owners can't tell who has a card;
+- people acting at once, lost replies, restarts, and opening older data.
+
+The proofs assume that Stet's store works as it says. They say nothing of a request that panics, or of how long a reply takes. Those about secrecy leave out refusals that come from a check on every write, such as an account's limits.
 
 ## The code
 - src/runs.stet is the main rule, and src/alerts.stet applies it to a stay. A due call is never saved, but is worked out from the entries each time, so a correction takes effect at once.
