@@ -3,12 +3,13 @@ import test_tabs { BrowserTab, css }
 import server/scenarios { becomes_true, wait }
 import ../share/call_outcome { CallOutcome }
 import ../share/conditions { Condition, Conditions, Sign }
+import ./desk { send_home }
 import ./diary
 import ./entries { correct, tick_off }
 import ./kennel { march }
 import ./main { play }
 import ./people { invited }
-import ./pets { jo, lee, set_backup }
+import ./pets { choose, jo, lee, set_backup }
 import ./phone_calls { Scene }
 import ./state { Cell, Entry, Reason }
 
@@ -250,5 +251,52 @@ test "if the offer ends while the form is open, the call isn't saved as the owne
     tab.click("Save call")
     expect tab.has_text(css("form"), "Try the owner twice")
       and scene.due_signs() == [:upset_playtimes]
+  })
+}
+
+// ## When the offer ends while staff are on the phone
+
+// Ann is out of reach, and today's breakfast has been thrown up as well.
+fn out_of_reach_and_sick() -> Scene {
+  scene = out_of_reach()
+  choose(scene.ann, scene.biscuit.pet_id, Conditions { refused_meals: 2, sick_meals: 1 })
+  scene.feed(5, [:threw_up])
+  scene
+}
+
+const to_the_owner = "This call is to the owner, ann."
+
+test "once a card has shown the backup, its form asks who was rung until the page is reloaded"
+    with test_tabs {
+  play(() => {
+    (scene, is_removed) = (out_of_reach_and_sick(), each(true, false))
+    tab = scene.sam.open_tab("/calls")
+    expect tab.is_visible("Backup: Jo")
+    if is_removed {
+      tab.click("Log the call about Biscuit")
+      set_backup(scene.ann, scene.biscuit.pet_id, none)
+    } else {
+      correct(invited("kim", :staff).0, scene.biscuit, 1, :dinner, :ate_some)
+    }
+
+    wait(20s)
+    if not is_removed { tab.click("Log the call about Biscuit") }
+    tab.click("Left a message")
+    tab.click("Save call")
+    expect scene.sam.send(Server.phone_calls.recent()).size == 2
+    expect tab.is_visible("Who was rung?") and not tab.is_visible(to_the_owner)
+
+    tab.click("The backup (no longer offered)")
+    tab.click("Save call")
+    expect tab.has_text(
+      css("form"),
+      if is_removed { "backup has changed" } else { "Try the owner" },
+    )
+    expect scene.sam.send(Server.phone_calls.recent()).size == 2
+    expect send_home(scene.sam, scene.biscuit) fails e and e.message.contains("is still due")
+
+    tab.reload()
+    tab.click("Log the call about Biscuit")
+    expect tab.is_visible(to_the_owner) and not tab.is_visible("Who was rung?")
   })
 }
