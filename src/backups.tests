@@ -1,4 +1,5 @@
 import calls { Edit, ExportCall }
+import random
 import test_tabs { BrowserTab, css }
 import server/scenarios { becomes_true, wait }
 import ../share/call_outcome { CallOutcome }
@@ -298,5 +299,45 @@ test "once a card has shown the backup, its form asks who was rung until the pag
     tab.reload()
     tab.click("Log the call about Biscuit")
     expect tab.is_visible(to_the_owner) and not tab.is_visible("Who was rung?")
+  })
+}
+
+// Whoever has seen the backup's number may have rung it, so the page can't assume that they didn't.
+test "however an offer comes and goes, no message is the owner's unless the form said so" (
+  seed: u64,
+) with test_tabs {
+  set_time_limit(5m)
+  play(() => {
+    var rng = random.new(seed)
+    (scene, backups) = (out_of_reach_and_sick(), [some(jo), some(lee), none])
+    set_backup(scene.ann, scene.biscuit.pet_id, backups[rng.below(3)])
+    tab = scene.sam.open_tab("/calls")
+    var has_seen_backup = tab.count(css(".backup")) > 0
+    for _ in 0..8 {
+      is_open = tab.is_visible("Save call")
+      match rng.below(7) {
+        0 | 1 => set_backup(scene.ann, scene.biscuit.pet_id, backups[rng.below(3)])
+        2 => correct(scene.sam, scene.biscuit, 1, :dinner, :ate_some)
+        3 => correct(scene.sam, scene.biscuit, 1, :dinner, :refused)
+        4 | 5 => tab.click(if is_open { "Cancel" } else { "Log the call about Biscuit" })
+        else => {
+          tab.reload()
+          has_seen_backup = false
+        }
+      }
+
+      wait(5s)
+      if tab.count(css(".backup")) > 0 { has_seen_backup = true }
+      if tab.is_visible("Save call") {
+        expect tab.is_visible("Who was rung?") == has_seen_backup
+        expect tab.is_visible(to_the_owner) != has_seen_backup
+      }
+    }
+
+    if tab.is_visible("Save call") { tab.click("Cancel") }
+    tab.click("Log the call about Biscuit")
+    tab.click("Left a message")
+    tab.click("Save call")
+    expect scene.due_signs().is_empty() != has_seen_backup
   })
 }
