@@ -40,6 +40,7 @@
 - No call to a backup is logged unless the owner was tried twice, at least 30 minutes apart, about one reason that's still due. The card offers the backup for just that long, and the call may be about any of its reasons.
 - Attempts still count if the owner's number has since changed.
 - Speaking to the backup settles the ticked reasons. A message left with the backup, or no answer, is an attempt, and they stay due. "Told them in person" is only for the owner.
+- A message left with the backup never settles a reason. So once a card has shown the backup, its form asks "Who was rung?" for as long as that card stays on screen, and a call to a backup who's no longer offered is refused. A form that doesn't ask says that the call is to the owner.
 - A call to the backup keeps the name and number that were rung, and shows them wherever it's shown. It isn't saved if the backup changed after the form was opened.
 
 ### Stays and entries

@@ -7,7 +7,7 @@ import ./dates { short_date }
 
 type Whom = owner | backup
 
-pub view CallForm(card: Card, on.close) {
+pub view CallForm(card: Card, asks_whom: Bool, on.close) {
   // These two are kept as they were first seen, so that the server refuses the call if they change.
   var ticked = reasons_on(card)
   var seen_backup = card.guest.profile.backup
@@ -44,10 +44,11 @@ pub view CallForm(card: Card, on.close) {
   >
     <ReasonChoices card={card} ticked={edit @ticked}/>
 
-    // If the question went away with the offer, a call to the backup could be saved as the owner's.
     // The key has it asked afresh about a new backup.
-    if card.backup is not none or @is_to_backup {
+    if asks_whom {
       <WhomChoices key={@seen_backup} card={card} on.choose={@is_to_backup = value == :backup}/>
+    } else {
+      <p>"This call is to the owner, {card.guest.owner}."</p>
     }
     <fieldset name="outcome">
       <legend>"How did it go?"</legend>

@@ -14,6 +14,15 @@ pub view DueCallCard(card: Card) {
   live profile = card.guest.profile
   var is_logging = false
 
+  // Whoever has seen the backup's number may be ringing it, even once the offer has ended.
+  var has_shown_backup = false
+
+  task remember_backup {
+    run while card.backup is not none
+
+    @has_shown_backup = true
+  }
+
   <article class="card stack due-call">
     <header>
       <div class="pet-heading">
@@ -41,7 +50,7 @@ pub view DueCallCard(card: Card) {
     if not card.attempts.is_empty() { <Attempts card={card}/> }
     <div class="stack actions">
       if @is_logging {
-        <CallForm card={card} on.close={@is_logging = false}/>
+        <CallForm card={card} asks_whom={@has_shown_backup} on.close={@is_logging = false}/>
       } else {
         <div class="row">
           <button
