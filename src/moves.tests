@@ -150,6 +150,56 @@ test "a call's form doesn't log an entry's old place, and offers its new one" wi
   })
 }
 
+// ## A move doesn't take away a call that nobody made
+
+// The move is refused, and is made once the due call has been logged.
+fn Scene.expect_call_first(self, from: (Int, Slot), to: (Int, Slot)) {
+  (cards, before) = (@sam.send(Server.phone_calls.due()), @written())
+  expect @move(from, to) fails e and e.message.contains("Log the due call first")
+  expect @sam.send(Server.phone_calls.due()) == cards and @written() == before
+  @call()
+  @move(from, to)
+  expect @written() != before and @due_entries().is_empty()
+}
+
+test "one of two told refusals isn't moved into a run that's due, until that call is logged" {
+  play(() => {
+    scene = Scene(Conditions { refused_meals: 2 })
+    scene.feed(1, [:refused, :refused])
+    scene.call()
+    scene.feed(2, [:ate_all, :ate_all, none, none, :refused, :refused])
+    scene.expect_call_first((1, :dinner), (3, :dinner))
+  })
+}
+
+test "nor is one of a told day's two playtimes" {
+  play(() => {
+    scene = Scene(Conditions { days_without_play: 1 })
+    for slot in [Slot.morning_play, Slot.afternoon_play] {
+      tick_off(scene.sam, scene.biscuit, 2, slot, :no_play)
+    }
+
+    scene.call()
+    tick_off(scene.sam, scene.biscuit, 3, :morning_play, :played)
+    tick_off(scene.sam, scene.biscuit, 4, :morning_play, :no_play)
+    scene.expect_call_first((2, :afternoon_play), (4, :afternoon_play))
+  })
+}
+
+test "the only entry of a logged reason can be moved out of its run and back" {
+  play(() => {
+    scene = Scene(Conditions { sick_meals: 1 })
+    scene.feed(3, [none, :ate_all, :threw_up])
+    scene.call()
+    scene.feed(4, [none, :threw_up])
+    expect scene.due_entries().is_empty()
+    scene.move((4, :breakfast), (3, :breakfast))
+    expect scene.due_entries() == ["4 dinner"]
+    scene.move((3, :breakfast), (4, :breakfast))
+    expect scene.due_entries().is_empty()
+  })
+}
+
 // ## What's offered, and what's refused
 
 fn fed_on_march_4() -> Scene {
