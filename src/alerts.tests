@@ -188,6 +188,7 @@ test "the calls agree with a chart, in whatever order things are ticked, changed
     match event {
       :tick(place, outcome) => entries.put(edit db, key_of(place), outcome, "sam", "{turn}", now)
       :clear(place) => entries.remove(edit db, key_of(place), now)
+      :move(from, to) if chart.refuses_move(from, to) => {}
       :move(from, to) => entries.relocate(edit db, key_of(from), key_of(to), "", "sam", now)
       :choose(chosen) => choose(edit db, chosen)
       :log(about, outcome, is_to_backup) => {

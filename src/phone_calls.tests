@@ -14,7 +14,7 @@ import ./kennel { march }
 import ./main { play }
 import ./people { invited }
 import ./pets { choose, jo, set_backup }
-import ./wall_chart { Chart, ChartCall, Place }
+import ./wall_chart { Chart, ChartCall, Event, Place }
 
 with scenarios
 
@@ -42,10 +42,8 @@ pub fn Scene.move(self, from: (Int, Slot), to: (Int, Slot)) {
 }
 
 // The reasons on each card in turn.
-pub fn Scene.due_reasons(self) -> List<DueReason> { reasons_listed(@sam) }
-
-fn reasons_listed(staff: TestClient) -> List<DueReason> {
-  staff.send(Server.phone_calls.due()).flat_map(card => copy card.reasons)
+pub fn Scene.due_reasons(self) -> List<DueReason> {
+  @sam.send(Server.phone_calls.due()).flat_map(card => copy card.reasons)
 }
 
 // The length of each run for which a call is due.
@@ -374,6 +372,62 @@ fn charted(call: DueReason) -> ChartCall {
   ChartCall { sign: call.reason.condition.sign, places, length, gaps, passed_over, has_ended }
 }
 
+// Does the same on the server and on the chart, and compares their calls.
+fn Scene.act_out(edit self, edit chart: Chart, event: Event) {
+  match event {
+    :tick(place, outcome) => correct(@sam, @biscuit, place.day, place.slot, outcome)
+    :clear(place) => correct(@sam, @biscuit, place.day, place.slot, none)
+    :move(from, to) if chart.refuses_move(from, to) => {
+      expect @move((from.day, from.slot), (to.day, to.slot)) fails e
+        and e.message.contains("Log the due call first")
+    }
+    :move(from, to) => @move((from.day, from.slot), (to.day, to.slot))
+    :choose(chosen) => choose(@ann, @biscuit.pet_id, chosen)
+    :log(about, outcome, is_to_backup) => {
+      ticked = @due_reasons().filter(it => about.has(charted(it))).map(it => it.reason)
+      callee: Callee = if is_to_backup { :backup(jo) } else { :owner }
+      @sam.send(Server.phone_calls.log(@biscuit.stay_id, ticked, outcome, "", callee: callee))
+    }
+    :out_and_in(next_meals) => {
+      send_home(@sam, @biscuit)
+      @biscuit = checked_in_again(@sam, @biscuit, next_meals)
+    }
+    :pause(minutes) => wait(1m * minutes)
+    :midnight => wait(24h)
+  }
+
+  chart.apply(event)
+  card = copy @sam.send(Server.phone_calls.due()).first()
+  expect (card?.reasons else []).map(charted) == chart.listed()
+  expect (card?.backup == jo) == chart.offers_backup()
+}
+
+// The stays that are drawn below seldom have an old call and a due one under the same condition.
+test "a move is refused just when it would have one logged reason settle a due run as well" (
+  seed: u64,
+  meals: Meals,
+) {
+  set_time_limit(5m)
+  play(() => {
+    var rng = random.new(seed)
+    var chart = Chart { ..Chart.drawn(edit rng, meals), today: 5 }
+    var scene = Scene(chart.conditions, meals)
+    for day in 1..=5 {
+      for tick in chart.draw_round(edit rng, day) { scene.act_out(edit chart, tick) }
+      if day is 2 | 3 and not chart.due().is_empty() {
+        scene.act_out(
+          edit chart,
+          :log(chart.due(), if day == 2 { :spoke } else { :no_answer }, false),
+        )
+      }
+    }
+
+    for _ in 0..12 {
+      if chart.draw_move(edit rng) is some(move) { scene.act_out(edit chart, move) }
+    }
+  })
+}
+
 // alerts.tests tries far more events, without the server. This adds the mutations and their rules.
 test "the server takes whatever staff do in a stay, and its calls agree with a chart" (
   seed: u64,
@@ -384,38 +438,21 @@ test "the server takes whatever staff do in a stay, and its calls agree with a c
     var rng = random.new(seed)
     var chart = Chart.drawn(edit rng, meals)
     (ann, sam) = (joined("ann"), signed_in("admin"))
-    var biscuit = checked_in(ann, sam, "Biscuit", chart.conditions, meals)
-    set_backup(ann, biscuit.pet_id, jo)
+    var scene = Scene {
+      ann,
+      sam,
+      biscuit: checked_in(ann, sam, "Biscuit", chart.conditions, meals),
+    }
+
+    set_backup(ann, scene.biscuit.pet_id, jo)
     wait(24h * (chart.today - 1))
     for _ in 0..40 {
       event = chart.draw_event(edit rng)
-      match event {
-        :tick(place, outcome) => correct(sam, biscuit, place.day, place.slot, outcome)
-        :clear(place) => correct(sam, biscuit, place.day, place.slot, none)
-        :move(from, to) =>
-          _ = sam.send(moving(sam, biscuit, (from.day, from.slot), (to.day, to.slot)))
-        :choose(chosen) => choose(ann, biscuit.pet_id, chosen)
-        :log(about, outcome, is_to_backup) => {
-          ticked = reasons_listed(sam).filter(it => about.has(charted(it))).map(it => it.reason)
-          callee: Callee = if is_to_backup { :backup(jo) } else { :owner }
-          sam.send(Server.phone_calls.log(biscuit.stay_id, ticked, outcome, "", callee: callee))
-        }
-        :out_and_in(next_meals) => {
-          send_home(sam, biscuit)
-          biscuit = checked_in_again(sam, biscuit, next_meals)
-        }
-        :pause(minutes) => wait(1m * minutes)
-        :midnight => wait(24h)
-      }
-
-      chart.apply(event)
-      card = copy sam.send(Server.phone_calls.due()).first()
-      expect (card?.reasons else []).map(charted) == chart.listed()
-      expect (card?.backup == jo) == chart.offers_backup()
+      scene.act_out(edit chart, event)
     }
 
     // The owner's diary and the staff's round both have just the chart's boxes and ticks.
-    pages = ann.send(Server.diary.of_stay(biscuit.stay_id)).days
+    pages = ann.send(Server.diary.of_stay(scene.biscuit.stay_id)).days
     expect pages.size == chart.today
     for i, page in pages {
       (day, ticks) = (i + 1, page.entries.map(it => it.tick))

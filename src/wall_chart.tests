@@ -31,7 +31,7 @@ pub data Chart {
   stickers: Map<(Sign, Place), Int> = Map(),
   stickers_used: Int = 0,
   peeled_off: Map<(Sign, Place), (Int, Int)> = Map(),  // a box's last sticker, and the minute
-  circled: List<Int> = [],
+  circled: List<List<Int>> = [],  // one circle for each reason
   unanswered: List<Int> = [],
   missed_by_owner: List<(Int, Int)> = [],  // with the minute of each try
   minute: Int = 0,
@@ -66,7 +66,7 @@ pub fn Chart.apply(edit self, event: Event) {
   match event {
     :tick(place, outcome) => @ticks[place] = outcome
     :clear(place) => _ = @ticks.swap_remove(place)
-    :move(from, to) => @move(from, to)
+    :move(from, to) => if not @refuses_move(from, to) { @move(from, to) }
     :choose(chosen) => @conditions = chosen
     :log(reasons, outcome, is_to_backup) => @log(reasons, outcome, is_to_backup)
     :out_and_in(meals) => @rebook(meals)
@@ -114,12 +114,25 @@ fn Chart.move(edit self, from: Place, to: Place) {
   }
 }
 
+// Whether a circled sticker would join a run that's due, and leave another from its circle outside.
+pub fn Chart.refuses_move(self, from: Place, to: Place) -> Bool {
+  var after = copy self
+  after.move(from, to)
+  @due().any(call => {
+    sticker = @stickers.get((call.sign, from)) else return false
+    circle = @circled.first_where(it => it.has(sticker)) else return false
+    run = after.runs(call.sign).first_where(it => it.places.has(call.places[0])) else never
+    run.places.has(to)
+      and after.stickers.any(((_, place), other) => circle.has(other) and not run.places.has(place))
+  })
+}
+
 fn Chart.stickers_in(self, sign: Sign, places: [Place]) -> List<Int> {
   places.filter_map(place => @stickers.get((sign, place)))
 }
 
 fn Chart.has_circle(self, sign: Sign, places: [Place]) -> Bool {
-  @stickers_in(sign, places).any(sticker => @circled.has(sticker))
+  @stickers_in(sign, places).any(sticker => @circled.any(circle => circle.has(sticker)))
 }
 
 fn Chart.log(edit self, reasons: [ChartCall], outcome: CallOutcome, is_to_backup: Bool) {
@@ -130,7 +143,7 @@ fn Chart.log(edit self, reasons: [ChartCall], outcome: CallOutcome, is_to_backup
       @missed_by_owner += about.map(sticker => (sticker, @minute))
     }
     (:no_answer, true) | (:left_message, true) => @unanswered += about
-    else => @circled += about
+    else => @circled += reasons.map(reason => @stickers_in(reason.sign, reason.places))
   }
 }
 
@@ -194,9 +207,13 @@ fn Chart.groups(self, sign: Sign, day: Int) -> List<List<Slot>> {
   }
 }
 
-// Keeps a tally from the first day on.
 fn Chart.read_along(self, sign: Sign, wanted: Int?) -> List<ChartCall> {
   needed = wanted else return []
+  @runs(sign).filter(it => it.length >= needed and not @has_circle(sign, it.places))
+}
+
+// Keeps a tally from the first day on.
+fn Chart.runs(self, sign: Sign) -> List<ChartCall> {
   var tallies = List<ChartCall>(), tally = ChartCall { sign }, blanks = 0, skipped = 0
   for day in 1..=@today {
     for group in @groups(sign, day) {
@@ -227,7 +244,7 @@ fn Chart.read_along(self, sign: Sign, wanted: Int?) -> List<ChartCall> {
   }
 
   tallies.push(tally)
-  tallies.filter(it => it.length >= needed and not @has_circle(sign, it.places))
+  tallies
 }
 
 // ## Drawing what happens
@@ -306,4 +323,30 @@ pub fn Chart.draw_event(self, edit rng: random.Rng) -> Event {
     50..=61 if not room.is_empty() => :move(place, one_of(edit rng, room))
     else => :tick(place, one_of(edit rng, outcomes))
   }
+}
+
+// Staff tick most of a day's boxes.
+pub fn Chart.draw_round(self, edit rng: random.Rng, day: Int) -> List<Event> {
+  var ticks = List<Event>()
+  for slot in @mealtimes(day) + playtimes {
+    outcomes = if playtimes.has(slot) { play_outcomes } else { meal_outcomes }
+    if rng.below(4) > 0 { ticks.push(:tick(Place { day, slot }, one_of(edit rng, outcomes))) }
+  }
+
+  ticks
+}
+
+// Any move is drawn, but mostly one that would leave fewer calls due.
+pub fn Chart.draw_move(self, edit rng: random.Rng) -> Event? {
+  all = @ticks.keys().flat_map(from => @room_for(from).map(to => (from, to)))
+  if all.is_empty() { return none }
+  due = @due().size
+  risky = all.filter(((from, to)) => {
+    var after = copy self
+    after.move(from, to)
+    after.due().size < due
+  })
+
+  (from, to) = one_of(edit rng, if risky.is_empty() or rng.below(4) == 0 { all } else { risky })
+  :move(from, to)
 }
