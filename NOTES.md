@@ -58,6 +58,7 @@
 - A meal moves to a meal, and a playtime to a playtime, of the same stay. The new place has to be one that staff could tick now, and has to be empty.
 - A move never loses, doubles or overwrites an entry, even when two people act at once. The entry keeps its outcome and its note, and its old place is left empty.
 - A move is refused, with the reason, if the entry or its note changed after it was opened. A refused move changes nothing.
+- A move is refused if it would take an entry that the owner was told of into a run that's due under that condition, while another bad entry of the same logged reason stays outside that run. The refusal says to log the due call first.
 - A moved entry is the same entry. The calls and attempts that covered it still do, and no others.
 - A move takes nothing back, so a bad tick in the old place is new trouble. Two entries are never the same trouble.
 - A move doesn't cut short the ten minutes of an entry that was taken back. If it's corrected and then moved, they hold in both places, for whichever is bad again first. A place remembers only one such entry under each condition.
@@ -71,7 +72,7 @@
 - A call whose entries have all been taken back covers nothing, so a new run brings a new call. That goes for a day without play too, even if its other playtime was filled in after the call.
 - An entry has one name on it, which is whoever last changed its tick or its note, or moved it.
 - A note that's being typed is saved with the move, and stays in the form if the move is refused. A move that's refused because the entry changed can be made by pressing again, once they've had a look.
-- An entry that the owner was told of settles whichever run it's moved into. If it was the only such entry in the run that it left, that run can become due.
+- Unless its move is refused, an entry that the owner was told of settles whichever run it's moved into. If it was the only such entry in the run that it left, that run can become due. Moving or clearing the good entry between two runs joins them, so a call about one settles both.
 - A logged call keeps its entries as they were at the time, and where they were. The owner reads it, and every note, in the diary.
 - Reasons that nobody has tried come first, by when their run began, and a card stands where its first reason would. The count beside "Calls" counts cards. A reason stays due even if its run has since ended.
 - A card shows each attempt once, in the order that they were logged, for as long as it's about one of the card's reasons. It names those reasons, unless that's all of them. Two under one condition are told apart by where they begin.

@@ -8,7 +8,7 @@ That needs Node 22.15 or later. Open http://127.0.0.1:8081 and sign in. At the f
 
 **A slip of the finger can be put right for ten minutes.** If an entry is bad again under a condition less than ten minutes after it was corrected or cleared, earlier calls and attempts cover it as before. The app can't tell a slip from new trouble, so real trouble at that same meal or playtime within those minutes brings no new call, and a slip that's noticed later can ring the owner twice. Until it's put right, the entry covers nothing, so the rest of its run may show as due.
 
-**An entry in the wrong place can be moved,** from its note on the round. It's the same entry, so the calls and attempts about it go with it, which they don't if it's cleared and ticked again elsewhere.
+**An entry in the wrong place can be moved,** from its note on the round. It's the same entry, so the calls and attempts about it go with it, which they don't if it's cleared and ticked again elsewhere. If the owner was told of it along with another entry that's still bad, it can't be moved into a run that's due until that call is logged. That only looks at what's due at the time: **a moved, told entry still settles a run that grows around it later.**
 
 ## What's proved and what's tested
 NOTES.md has the rules, and any open question. To check them, run `stet prove --thorough` and `stet test --thorough --scripts`.

@@ -2,8 +2,8 @@
 // playtime or day counts as, and runs.stet then decides which calls are due.
 import time { Date }
 import server/private_rows { Reader }
-import ../share/care { Outcome }
-import ../share/conditions { Condition, Sign }
+import ../share/care { Outcome, Slot }
+import ../share/conditions { Condition, Conditions, Sign }
 import ./call_rule
 import ./days { Day }
 import ./runs { Mark }
@@ -231,4 +231,52 @@ fn count_between(run: [Mark], kind: Mark) -> Int {
   first = run.find(:bad) else return 0
   last = run.find_last_where(it => it is :bad) else return 0
   run[first..last].count(it => it == kind)
+}
+
+// Whether moving this entry to an empty place would have one logged reason settle a due run, as
+// well as the run that the owner was really told of. `made` has the stay's calls.
+pub fn move_hides_call(
+  chosen: Conditions,
+  diary: [Day],
+  made: [state.Call],
+  today: Date,
+  moved: Cell,
+  to: (Date, Slot),
+) -> Bool {
+  chosen.chosen().any(condition => {
+    // No entry that the owner was told of is in a due run, so any other stays outside this one.
+    was_told_with_another(condition.sign, diary, made, moved)
+      and is_in_due_run(condition, diary, told_about(condition.sign, made), today, to)
+  })
+}
+
+// Whether the owner was told of this entry in one reason with another, and both are still bad.
+fn was_told_with_another(sign: Sign, diary: [Day], made: [state.Call], cell: Cell) -> Bool {
+  bad = diary
+    .flat_map(day => copy day.cells)
+    .filter(it => it.entry is some(entry) and is_bad(sign, entry.outcome))
+  if not bad.has(cell) { return false }
+  (own, still_bad) = (cell.incident(sign), Set.of(bad.map(it => it.incident(sign))))
+  made.any(
+    call => call.settles() and call.reasons.any(reason => {
+      told = reason.evidence.map(it => it.incident(sign))
+      reason.condition.sign == sign
+        and told.has(own)
+        and told.any(it => it != own and still_bad.has(it))
+    })
+  )
+}
+
+// A run takes in what's missing on either side of its entries, as far as the next good one.
+fn is_in_due_run(
+  condition: Condition,
+  diary: [Day],
+  told: Told,
+  today: Date,
+  place: (Date, Slot),
+) -> Bool {
+  steps = steps_of(condition.sign, diary)
+  marks = steps.map(step => mark(condition.sign, step, told, today))
+  at = steps.find_where(step => step.any(cell => cell.is_at(place.0, place.1))) else return false
+  runs.due(marks, condition.length).any(run => run.from <= at < run.to)
 }

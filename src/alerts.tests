@@ -170,6 +170,18 @@ fn due_on(db: State, day: Int) -> List<Alert> {
   of_stay(db, "stay", private_rows.read_as("ann"), march(day))
 }
 
+fn hides_call(db: State, chart: Chart, from: Place, to: Place) -> Bool {
+  (stay, today) = (db.stays.get("stay") else never, march(chart.today))
+  move_hides_call(
+    chart.conditions,
+    days.so_far(db, "stay", stay, today),
+    db.calls_about("stay", private_rows.read_as("ann")),
+    today,
+    days.cell(db, "stay", march(from.day), from.slot),
+    (march(to.day), to.slot),
+  )
+}
+
 fn charted(alert: Alert) -> ChartCall {
   Alert { condition, evidence, length, gaps, passed_over, has_ended } = alert
   places = evidence.map(cell => Place { day: cell.date.day, slot: cell.slot })
@@ -188,8 +200,13 @@ test "the calls agree with a chart, in whatever order things are ticked, changed
     match event {
       :tick(place, outcome) => entries.put(edit db, key_of(place), outcome, "sam", "{turn}", now)
       :clear(place) => entries.remove(edit db, key_of(place), now)
-      :move(from, to) if chart.refuses_move(from, to) => {}
-      :move(from, to) => entries.relocate(edit db, key_of(from), key_of(to), "", "sam", now)
+      :move(from, to) => {
+        is_refused = hides_call(db, chart, from, to)
+        expect is_refused == chart.refuses_move(from, to)
+        if not is_refused {
+          entries.relocate(edit db, key_of(from), key_of(to), "", "sam", now)
+        }
+      }
       :choose(chosen) => choose(edit db, chosen)
       :log(about, outcome, is_to_backup) => {
         reasons = due_on(db, chart.today)

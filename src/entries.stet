@@ -290,9 +290,20 @@ export mutation move(
     fail calls.invalid("That {to.slot.kind.name} already has an entry. Choose another.")
   }
 
+  check_hides_no_call(db, stay, today, state.Cell { date, slot, entry: saved }, to)
   note = change.over(saved.note)
   relocate(edit db, from_key, to_key, note, tx.user_id, tx.now)
   note
+}
+
+fn check_hides_no_call(db: State, stay: access.Stay, today: Date, moved: state.Cell, to: Place) {
+  diary = days.so_far(db, stay.id, stay.saved, today)
+  made = db.calls_about(stay.id, stay.pet.reader)
+  if alerts.move_hides_call(stay.pet.conditions, diary, made, today, moved, (to.date, to.slot)) {
+    fail calls.invalid(
+      "That would take away a call about {stay.pet.profile.name} that nobody has made. Log the due call first, and then move it."
+    )
+  }
 }
 
 // The entry keeps its incidents, and so the calls and attempts that covered it.

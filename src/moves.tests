@@ -200,6 +200,42 @@ test "the only entry of a logged reason can be moved out of its run and back" {
   })
 }
 
+test "a told entry is moved into a due run if the rest of its reason has been taken back" {
+  play(() => {
+    scene = Scene(Conditions { refused_meals: 2 })
+    scene.feed(1, [:refused, :refused])
+    scene.call()
+    scene.feed(2, [:ate_all, :ate_all, none, none, :refused, :refused])
+    correct(scene.sam, scene.biscuit, 1, :breakfast, each(none, some(care.Outcome.threw_up)))
+    scene.move((1, :dinner), (3, :dinner))
+    expect scene.due_entries().is_empty()
+  })
+}
+
+test "taking away the good entry between a told run and a due one still joins them" {
+  play(() => {
+    scene = Scene(Conditions { refused_meals: 2 })
+    scene.feed(1, [:refused, :refused])
+    scene.call()
+    scene.feed(2, [:ate_all, :refused, :refused])
+    expect scene.due_entries() == ["2 dinner, 3 breakfast"]
+    scene.move((2, :breakfast), (5, :breakfast))
+    expect scene.due_entries().is_empty()
+  })
+}
+
+// README.md gives this limit.
+test "a told entry that has been moved settles a run that grows around it later" {
+  play(() => {
+    scene = Scene(Conditions { refused_meals: 2 })
+    scene.feed(1, [:refused, :refused, :ate_all])
+    scene.call()
+    scene.move((1, :dinner), (3, :dinner))
+    scene.feed(4, [:refused, :refused])
+    expect scene.due_entries().is_empty()
+  })
+}
+
 // ## What's offered, and what's refused
 
 fn fed_on_march_4() -> Scene {
