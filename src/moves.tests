@@ -8,7 +8,6 @@ import ../share/care { Kind, Slot }
 import ../share/conditions { Conditions }
 import ./account { signed_in }
 import ./desk { checked_in_again, send_home }
-import ./diary
 import ./entries { Place, correct, moving, on_round, tick_off }
 import ./kennel { march, set_zone }
 import ./main { play }
@@ -17,15 +16,6 @@ import ./pets { jo, set_backup }
 import ./phone_calls { Scene }
 
 with scenarios
-
-// Each entry in Ann's diary, as in "4 dinner: refused by sam. Drank water."
-fn Scene.written(self) -> List<Text> {
-  days = @ann.send(Server.diary.of_stay(@biscuit.stay_id)).days
-  days.flat_map(day => copy day.entries).filter_map(it => {
-    (outcome, saver) = (try it.tick.outcome, try it.last_saved_by)
-    Text("{it.tick.date.day} {it.tick.slot.name}: {outcome.name} by {saver}. {it.note}".trim())
-  })
-}
 
 fn Scene.offered(self, kind: Kind) -> List<Text> {
   places = @sam.send(Server.entries.empty_places(@biscuit.stay_id, kind))
@@ -427,7 +417,7 @@ fn Scene.open_breakfast(self) -> BrowserTab {
   tab
 }
 
-fn choose_march_3_dinner(tab: BrowserTab) {
+pub fn choose_march_3_dinner(tab: BrowserTab) {
   tab.click("Move this entry")
   tab.type("Day", "Wednesday, March 3, 2027")
   tab.click(css("dialog label", text: "Dinner"))

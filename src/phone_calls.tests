@@ -41,6 +41,15 @@ pub fn Scene.move(self, from: (Int, Slot), to: (Int, Slot)) {
   _ = @sam.send(moving(@sam, @biscuit, from, to))
 }
 
+// Each entry in Ann's diary, as in "4 dinner: refused by sam. Drank water."
+pub fn Scene.written(self) -> List<Text> {
+  days = @ann.send(Server.diary.of_stay(@biscuit.stay_id)).days
+  days.flat_map(day => copy day.entries).filter_map(it => {
+    (outcome, saver) = (try it.tick.outcome, try it.last_saved_by)
+    Text("{it.tick.date.day} {it.tick.slot.name}: {outcome.name} by {saver}. {it.note}".trim())
+  })
+}
+
 // The reasons on each card in turn.
 pub fn Scene.due_reasons(self) -> List<DueReason> {
   @sam.send(Server.phone_calls.due()).flat_map(card => copy card.reasons)
