@@ -1,11 +1,14 @@
 // A form stays with the entry that was opened, whatever a colleague does meanwhile.
+import random
 import test_tabs { BrowserTab, css }
 import server/scenarios { TestClient, wait }
+import ../share/care { Outcome, Slot }
 import ../share/conditions { Conditions }
-import ./entries { correct, moving, tick_off }
+import ./entries { correct, moving, on_round, tick_off }
 import ./main { play }
 import ./moves { choose_march_3_dinner }
 import ./people { invited }
+import ./pets { choose }
 import ./phone_calls { Scene }
 
 with scenarios, test_tabs
@@ -122,6 +125,84 @@ test "a tab that was hidden doesn't clear or move the entry that has taken its e
       expect scene.written()
         == ["4 breakfast: threw_up by kim.", dinner, "5 breakfast: threw_up by kim."]
       expect is_refused(tab)
+    }
+  })
+}
+
+// ## Whatever Kim does
+
+// Kim ticks, clears and moves the breakfasts of March 4 and 5, mostly so that they look alike.
+// This returns the day that the entry which began on March 5 is on now, or none if it was cleared.
+fn Scene.shuffle_breakfasts(self, kim: TestClient, edit rng: random.Rng) -> Int? {
+  var opened: Int? = 5
+  for _ in 0..=rng.below(4) {
+    day = if rng.below(4) == 0 { 4 } else { 5 }
+    [here, there] =
+      [day, 9 - day].map(it => on_round(kim, @biscuit, it, :breakfast).tick) else never
+    if here.outcome is none or rng.below(4) == 0 {
+      correct(kim, @biscuit, day, :breakfast, if rng.below(4) == 0 { :ate_some } else { :threw_up })
+    } else if there.outcome is none and rng.below(3) > 0 {
+      _ = kim.send(moving(kim, @biscuit, (day, :breakfast), (9 - day, :breakfast)))
+      if opened == day { opened = 9 - day }
+    } else {
+      correct(kim, @biscuit, day, :breakfast, none)
+      if opened == day { opened = none }
+    }
+
+    wait(if rng.below(2) == 0 { 0s } else { 5s })
+  }
+
+  opened
+}
+
+table Press | button: Str {
+  note      | "Save"
+  move      | "Move"
+  clear     | "Clear this entry"
+  call      | "Save call"
+}
+
+test "a note, a move, a clear or a call lands on the entry that was opened, or on none" (
+  seed: u64,
+  press: Press,
+) {
+  set_time_limit(5m)
+  play(() => {
+    var rng = random.new(seed)
+    (scene, kim) = sick_at_breakfast()
+
+    // This keeps the card on the screen.
+    choose(scene.ann, scene.biscuit.pet_id, Conditions { sick_meals: 1, upset_playtimes: 1 })
+    tick_off(kim, scene.biscuit, 1, :morning_play, :distressed)
+
+    tab = if press is :call { scene.open_call() } else { scene.open_note() }
+    if press != :call { tab.type("Note for the diary", foam) }
+    if press is :move { choose_march_3_dinner(tab) }
+    is_hidden = rng.below(2) == 0
+    if is_hidden { tab.hide() }
+    opened = scene.shuffle_breakfasts(kim, edit rng)
+    if is_hidden { tab.show() }
+    wait(1s)
+
+    (kims, due) = (scene.written(), scene.due_entries())
+    now = on_round(kim, scene.biscuit, 5, :breakfast).tick.outcome
+    for _ in 0..2 {
+      if tab.is_visible(press.button) { tab.click(press.button) }
+    }
+
+    if opened != 5 or (press is :call and now != :threw_up) {
+      expect scene.written() == kims and scene.due_entries() == due
+      expect press is :call or tab.value("Note for the diary") == foam
+      return
+    }
+
+    others = kims.filter(it => not it.starts_with("5 breakfast"))
+    saved = "{(now else never).name} by sam. {foam}"
+    match press {
+      :note => expect scene.written() == others + ["5 breakfast: {saved}"]
+      :move => expect scene.written() == (others + ["3 dinner: {saved}"]).sorted()
+      :clear => expect scene.written() == others
+      :call => expect scene.due_entries() == due.filter(it => it == "4 breakfast")
     }
   })
 }
