@@ -63,6 +63,11 @@
 - A move takes nothing back, so a bad tick in the old place is new trouble. Two entries are never the same trouble.
 - A move doesn't cut short the ten minutes of an entry that was taken back. If it's corrected and then moved, they hold in both places, for whichever is bad again first. A place remembers only one such entry under each condition.
 
+### Open forms
+- A note, a move, a clear or a call never lands on an entry other than the one that was opened. An entry is the same one through corrections and moves, until it's cleared.
+- Once a note's entry has been moved away or cleared, saving, moving and clearing are refused at every press, however alike its replacement is, and what's typed is kept.
+- If it was only corrected, saving is refused once, saying what it is now.
+
 ## Other rules that people will notice
 - A day has a morning and an afternoon playtime, and the one, two or three meals that were booked. It ends at midnight in the kennel's time zone, which is UTC until an admin sets it.
 - Under "Poor meals", "Days without play" and "Distress", any entry that isn't counted ends the run. "Ate some" extends a run of poor meals.
@@ -71,6 +76,7 @@
 - Staff can fill in, correct or clear an entry until check-out. A run stays settled while it has any entry that the owner was told about.
 - A call whose entries have all been taken back covers nothing, so a new run brings a new call. That goes for a day without play too, even if its other playtime was filled in after the call.
 - An entry has one name on it, which is whoever last changed its tick or its note, or moved it.
+- A note's form works again if its own entry is moved back into its place.
 - A note that's being typed is saved with the move, and stays in the form if the move is refused. A move that's refused because the entry changed can be made by pressing again, once they've had a look.
 - Unless its move is refused, an entry that the owner was told of settles whichever run it's moved into. If it was the only such entry in the run that it left, that run can become due. Moving or clearing the good entry between two runs joins them, so a call about one settles both.
 - A logged call keeps its entries as they were at the time, and where they were. The owner reads it, and every note, in the diary.

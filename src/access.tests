@@ -74,7 +74,7 @@ fn write_secret(secret: Secret, staff: TestClient, pet: Boarder) -> Reply {
       staff.post_call(Server.entries.record(pet.stay_id, Seen.of(breakfast.tick), :ate_all))
     :clearing => staff.post_call(Server.entries.clear(pet.stay_id, Seen.of(breakfast)))
     :note =>
-      staff.post_call(Server.entries.set_note(pet.stay_id, breakfast.tick, Edit.of("", "Limping.")))
+      staff.post_call(Server.entries.set_note(pet.stay_id, breakfast, Edit.of("", "Limping.")))
     :unanswered_call => staff.post_call(first_call(staff, :no_answer))
     :settled_call => staff.post_call(first_call(staff, :spoke, note: "Ann will ring the vet."))
   }

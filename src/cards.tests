@@ -273,8 +273,8 @@ test "if what's behind a ticked reason changes, it's only saved at the next pres
       :later_entry => tick_off(kim, scene.biscuit, 5, :breakfast, :refused)
       :earlier_entry => tick_off(kim, scene.biscuit, 3, :dinner, :refused)
       :note => {
-        tick = scene.due_reasons()[0].reason.evidence[0].tick
-        _ = kim.send(Server.entries.set_note(scene.biscuit.stay_id, tick, Edit.of("", "Limping.")))
+        seen = copy scene.due_reasons()[0].reason.evidence[0]
+        _ = kim.send(Server.entries.set_note(scene.biscuit.stay_id, seen, Edit.of("", "Limping.")))
       }
       :condition =>
         choose(scene.ann, scene.biscuit.pet_id, Conditions { refused_meals: 1, upset_playtimes: 1 })

@@ -16,12 +16,13 @@ import ./state { Entry, State, TakenBack, lasting_id }
 // What's ticked for one meal or playtime. `outcome` is none if the entry is missing.
 pub data Tick { date: Date, slot: Slot, outcome: Outcome? }
 
-pub data ShownEntry { tick: Tick, note: Note, last_saved_by: Text? }
+pub data ShownEntry { id: Text?, tick: Tick, note: Note, last_saved_by: Text? }
 
 pub fn shown(db: State, cell: state.Cell) -> ShownEntry {
   tick = Tick { date: cell.date, slot: cell.slot, outcome: cell.entry?.outcome }
-  entry = cell.entry else return ShownEntry { tick, note: "", last_saved_by: none }
-  ShownEntry { tick, note: entry.note, last_saved_by: account.name_of(db, entry.staff_id) }
+  entry = cell.entry else return ShownEntry { id: none, tick, note: "", last_saved_by: none }
+  last_saved_by = account.name_of(db, entry.staff_id)
+  ShownEntry { id: cell.entry_id(), tick, note: entry.note, last_saved_by }
 }
 
 pub data RoundRow { guest: Guest, entries: List<ShownEntry> }
@@ -95,9 +96,10 @@ pub fn put(
   incident_ids = Sign.all
     .filter(sign => alerts.is_bad(sign, outcome))
     .map(sign => (sign, ongoing_incident(db, key, sign, now) else Text(new_id)))
-  note = db.entries.get(key)?.note else ""
+  was = db.entries.get(key)
+  (id, note) = (was?.id else Text(new_id), was?.note else "")
   take_back(edit db, key, outcome, now)
-  db.entries.put(key, Entry { outcome, note, staff_id, incident_ids })
+  db.entries.put(key, Entry { outcome, note, staff_id, incident_ids, id })
 }
 
 pub fn remove(edit db: State, key: (Text, Date, Int), now: Moment) {
@@ -142,6 +144,15 @@ fn take_back(edit db: State, key: (Text, Date, Int), next: Outcome?, now: Moment
   if not all.is_empty() { db.taken_back.put(key, all) }
 }
 
+// `here` is what's now in the place of the entry that a form was opened on.
+fn check_is_opened(here: state.Cell, opened: ShownEntry) {
+  if here.entry_id() != opened.id {
+    fail calls.invalid(
+      "Someone has moved or cleared the entry that you opened, so nothing was changed."
+    )
+  }
+}
+
 // Makes an entry missing again, as when it was ticked for the wrong pet.
 export mutation clear(
   staff: Staff,
@@ -152,21 +163,32 @@ export mutation clear(
 ) {
   stay = access.current_stay(db, staff, stay_id)
   Tick { date, slot, .. } = seen.value.tick
-  seen.check_unchanged(shown(db, days.cell(db, stay.id, date, slot)))
+  here = days.cell(db, stay.id, date, slot)
+  check_is_opened(here, seen.value)
+  seen.check_unchanged(shown(db, here))
   remove(edit db, (stay_id, date, slot.order), now)
 }
 
+// If the entry has been corrected since it was seen, the refusal's code is its new outcome's name.
 export mutation set_note(
   staff: Staff,
   edit db: State,
   edit tx: Tx,
   stay_id: Text,
-  tick: Tick,
+  seen: ShownEntry,
   change: Edit<Note>,
 ) -> Note {
   stay = access.current_stay(db, staff, stay_id)
-  key = (stay.id, tick.date, tick.slot.order)
+  Tick { date, slot, outcome } = seen.tick
+  key = (stay.id, date, slot.order)
+  check_is_opened(days.cell(db, stay.id, date, slot), seen)
   saved = db.entries.get(key) else fail calls.invalid("Tick off how it went before you add a note.")
+  if saved.outcome != outcome {
+    fail calls.invalid(
+      "This entry has been corrected to “{saved.outcome.label}”. Save again if your note still fits."
+    ).with_code(saved.outcome.name)
+  }
+
   note = change.over(saved.note)
   if note != saved.note {
     db.entries.put(key, Entry { ..saved, note, staff_id: tx.user_id })
@@ -269,8 +291,10 @@ export mutation move(
   saved = db.entries.get(from_key)
     else fail calls.invalid("There's no entry here now. Someone may have moved or cleared it.")
 
+  here = days.cell(db, stay.id, date, slot)
+  check_is_opened(here, seen.value)
   seen.check_unchanged(
-    shown(db, days.cell(db, stay.id, date, slot)),
+    shown(db, here),
     message: "That entry has changed since you opened it. Have a look, and then move it again.",
   )
 
@@ -290,7 +314,7 @@ export mutation move(
     fail calls.invalid("That {to.slot.kind.name} already has an entry. Choose another.")
   }
 
-  check_hides_no_call(db, stay, today, state.Cell { date, slot, entry: saved }, to)
+  check_hides_no_call(db, stay, today, here, to)
   note = change.over(saved.note)
   relocate(edit db, from_key, to_key, note, tx.user_id, tx.now)
   note
@@ -306,7 +330,7 @@ fn check_hides_no_call(db: State, stay: access.Stay, today: Date, moved: state.C
   }
 }
 
-// The entry keeps its incidents, and so the calls and attempts that covered it.
+// The entry keeps its id and its incidents, and so the calls and attempts that covered it.
 pub fn relocate(
   edit db: State,
   from: (Text, Date, Int),
@@ -321,7 +345,8 @@ pub fn relocate(
     .map(sign => (sign, lasting_id(entry.incident_id(sign), from.1, from.2)))
   bring_slips(edit db, from, to, entry.outcome, now)
   db.entries.remove(from)
-  db.entries.insert(to, Entry { outcome: entry.outcome, note, staff_id, incident_ids })
+  id = lasting_id(entry.id, from.1, from.2)
+  db.entries.insert(to, Entry { outcome: entry.outcome, note, staff_id, incident_ids, id })
 }
 
 // A tick that corrected a bad entry may have been wrong, or may have been meant for the place that

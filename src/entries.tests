@@ -27,7 +27,8 @@ pub fn tick_off(
 ) {
   staff.send(Server.entries.record(pet.stay_id, Seen.of(blank(day, slot)), outcome))
   if not note.is_empty() {
-    _ = staff.send(Server.entries.set_note(pet.stay_id, blank(day, slot), Edit.of("", note)))
+    seen = on_round(staff, pet, day, slot)
+    _ = staff.send(Server.entries.set_note(pet.stay_id, seen, Edit.of("", note)))
   }
 }
 

@@ -330,8 +330,8 @@ fn Scene.meddle(self, how: Meddling) -> List<Text> {
   match how {
     :correct => correct(kim, @biscuit, 4, :breakfast, :ate_some)
     :note => {
-      tick = on_round(kim, @biscuit, 4, :breakfast).tick
-      _ = kim.send(Server.entries.set_note(@biscuit.stay_id, tick, Edit.of("", "Limping.")))
+      seen = on_round(kim, @biscuit, 4, :breakfast)
+      _ = kim.send(Server.entries.set_note(@biscuit.stay_id, seen, Edit.of("", "Limping.")))
     }
     :fill => tick_off(kim, @biscuit, 3, :dinner, :ate_some)
     :clear => correct(kim, @biscuit, 4, :breakfast, none)

@@ -2,12 +2,13 @@
 // Biscuit refused both meals on March 4. On March 5, Sam logged a call about the refusals at 9:00,
 // and one about poor meals at 9:01. Nobody answered about that morning's distress at 10:00 or
 // 11:00.
+import calls { Edit, Seen }
 import server/scenarios { wait }
 import ../share/care { Slot }
 import ./account { signed_in }
 import ./desk { Boarder }
 import ./diary
-import ./entries { moving }
+import ./entries { moving, on_round }
 import ./main { play_with_files }
 import ./pets { jo, set_backup }
 import ./phone_calls
@@ -77,5 +78,26 @@ test "an older release's calls still cover their entries once those are moved" {
     [card] = sam.send(Server.phone_calls.due()) else never
     expect card.reasons.map(it => it.reason.condition.sign) == [:upset_playtimes]
     expect card.attempts.size == 2
+  })
+}
+
+test "an older release's entry isn't taken for a look-alike that's moved into its place" {
+  play_on_old_data(() => {
+    (ann, sam) = (signed_in("ann"), signed_in("sam"))
+    [pet] = ann.send(Server.pets.mine()) else never
+    biscuit = Boarder { pet_id: pet.id, stay_id: pet.stays[0].id }
+    opened = on_round(sam, biscuit, 4, :breakfast)
+    noting = Server.entries.set_note(biscuit.stay_id, opened, Edit.of(opened.note, "Drank water."))
+    _ = sam.with_header("idempotency-key", "off")
+      .send(moving(sam, biscuit, (4, :breakfast), (3, :dinner)))
+    _ = sam.with_header("idempotency-key", "on")
+      .send(moving(sam, biscuit, (4, :dinner), (4, :breakfast)))
+
+    expect on_round(sam, biscuit, 3, :dinner).id == opened.id
+    expect sam.with_header("idempotency-key", "note").send(noting) fails e
+      and e.message.contains("moved or cleared")
+    clearing = Server.entries.clear(biscuit.stay_id, Seen.of(opened))
+    expect sam.with_header("idempotency-key", "clear").send(clearing) fails e
+      and e.message.contains("moved or cleared")
   })
 }

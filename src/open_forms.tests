@@ -84,6 +84,35 @@ test "a note on an entry that was only corrected is refused once, saying what it
   })
 }
 
+test "a note isn't refused for their own correction, which was still on its way" {
+  play(() => {
+    (scene, _) = sick_at_breakfast()
+    tab = scene.open_note()
+    tab.click("Cancel")
+    tab.set_network(:late_request(1500ms))
+    tab.click("Biscuit: Refused")
+    tab.click("Note for Biscuit")
+    tab.type("Note for the diary", foam)
+    wait(5s)
+    tab.click("Save")
+    expect scene.written() == [dinner, "5 breakfast: refused by sam. {foam}"]
+  })
+}
+
+test "what's typed isn't mixed with the note of the entry that has taken its entry's place" {
+  play(() => {
+    (scene, kim) = sick_at_breakfast()
+    (tab, typed) = (scene.open_note(), each("", foam))
+    if not typed.is_empty() { tab.type("Note for the diary", typed) }
+    scene.move_to_march_4(kim)
+    tick_off(kim, scene.biscuit, 5, :breakfast, :ate_all, note: "Licked the bowl.")
+    wait(20s)
+    expect tab.is_visible("Someone has moved or cleared this entry.")
+    tab.click("Save")
+    expect is_refused(tab) and tab.value("Note for the diary") == typed
+  })
+}
+
 const moved_reason = "Throwing up, from Mar 4 · Breakfast"
 const new_reason = "Throwing up, from Mar 5 · Breakfast"
 

@@ -81,12 +81,14 @@ pub StayIndexes is store.Indexes<Text, Stay> {
 }
 
 // How one meal or playtime went. `staff_id` is whoever last changed it. Save one with
-// `entries.put`, which gives it an incident's id for each sign that it's bad under.
+// `entries.put`, which gives it an id that lasts until it's cleared, and an incident's id for each
+// sign that it's bad under. `id` is "" if it was saved before entries had one, so ask `entry_id`.
 pub data Entry {
   outcome: Outcome,
   note: Note,
   staff_id: Text,
   incident_ids: List<(Sign, Text)> = [],
+  id: Text = "",
 }
 
 // This is "" in an entry that was saved before incidents had ids, and in a call's copy of it.
@@ -94,7 +96,8 @@ pub fn Entry.incident_id(self, sign: Sign) -> Text {
   @incident_ids.first_where(it => it.0 == sign).map(it => Text(it.1)) else ""
 }
 
-// An incident with no id goes by its day and its slot's order, which become its id if it's moved.
+// An entry or an incident with no id goes by its day and its slot's order, which become its id if
+// it's moved.
 pub fn lasting_id(id: Str, date: Date, order: Int) -> Text {
   claim not result.is_empty() and (id.is_empty() or result == id)
 
@@ -105,6 +108,9 @@ pub fn lasting_id(id: Str, date: Date, order: Int) -> Text {
 pub data Cell { date: Date, slot: Slot, entry: Entry? }
 
 pub fn Cell.is_at(self, date: Date, slot: Slot) -> Bool { @date == date and @slot == slot }
+
+// This tells an entry from any other that has its place later, however alike they look.
+pub fn Cell.entry_id(self) -> Text? { @entry.map(it => lasting_id(it.id, @date, @slot.order)) }
 
 // One meal or playtime going badly, which is what an owner is told of. If its entry is taken back
 // for ten minutes or more and then ticked as bad again, that's another incident, with another id.

@@ -4,7 +4,7 @@ import editing { Draft }
 import icons { Icon }
 import widgets/dialog
 import widgets/toasts
-import ../../share/care { Outcome }
+import ../../share/care { Kind, Outcome }
 import ../../src/desk { Guest }
 import ../../src/entries { Place, RoundRow, ShownEntry, Tick }
 import ./dates { short_date }
@@ -45,21 +45,27 @@ pub view RoundEntry(row: RoundRow, entry: ShownEntry) {
       </p>
     }
     if @is_noting {
-      <NoteDialog guest={@guest} entry={entry} on.close={@is_noting = false}/>
+      <NoteDialog guest={@guest} here={entry} on.close={@is_noting = false}/>
     }
   </li>
 }
 
 var taps = 0
 
-view OutcomeButtons(guest: Guest, entry: ShownEntry) {
-  live decision = calls.deciding_on(entry.tick)
-  live last_sent = Server.entries.record.pending.last_where(call => {
+// What was last tapped in this tick's place, if that's still on its way.
+fn on_its_way(guest: Guest, tick: Tick) -> Tick? {
+  last = try Server.entries.record.pending.last_where(call => {
     Tick { date, slot, .. } = call.args.seen.value
-    call.args.stay_id == guest.stay.id and date == entry.tick.date and slot == entry.tick.slot
+    call.args.stay_id == guest.stay.id and date == tick.date and slot == tick.slot
   })
 
-  live shown = Tick { ..entry.tick, outcome: @last_sent?.args.outcome else entry.tick.outcome }
+  Tick { ..tick, outcome: last.args.outcome }
+}
+
+view OutcomeButtons(guest: Guest, entry: ShownEntry) {
+  live decision = calls.deciding_on(entry.tick)
+  live last_sent = on_its_way(guest, entry.tick)
+  live shown = @last_sent else entry.tick
 
   // A tick that's still on its way is the one that the next tap corrects.
   fn tick(outcome: Outcome) {
@@ -84,11 +90,25 @@ view OutcomeButtons(guest: Guest, entry: ShownEntry) {
   </div>
 }
 
-view NoteDialog(guest: Guest, entry: ShownEntry, on.close) {
-  live decision = calls.deciding_on(entry)
-  var draft = Draft.of(entry.note)
+// `here` is whatever is in the place now. The form stays with the entry that was opened, as that
+// last was, so the server refuses each press once it has gone.
+view NoteDialog(guest: Guest, here: ShownEntry, on.close) {
+  var opened = here
+  live has_gone = here.id != @opened.id
+  live entry = if @has_gone { @opened } else { here }
+  live decision = calls.deciding_on(@entry)
+  var draft = Draft.of(@entry.note)
   var is_moving = false
   var to: Place? = none
+
+  // The tick that the note is about. It only changes once they've been told of a correction.
+  var noted = on_its_way(guest, here.tick) else here.tick
+
+  task follow_entry {
+    restart on @entry
+
+    @opened = @entry
+  }
 
   // Giving up on a move goes back to the note, so that what's typed isn't lost.
   fn stop_moving() {
@@ -99,26 +119,35 @@ view NoteDialog(guest: Guest, entry: ShownEntry, on.close) {
   <dialog.Dialog aria-label="Entry" on.close={if @is_moving { stop_moving() } else { on.close() }}>
     <form
       edits={edit @draft}
-      key={(guest.stay.id, entry.tick.date, entry.tick.slot)}
+      key={(guest.stay.id, @entry.id)}
       on.submit={
         if @is_moving {
           place = @to else fail calls.invalid("Choose where to move it.")
           await Server.entries.move(guest.stay.id, @decision.seen, place, form)
           toasts.show("Moved to {short_date(place.date)} · {place.slot.label}.", kind: :success)
         } else {
-          await Server.entries.set_note(guest.stay.id, entry.tick, form)
+          seen = ShownEntry { ..@entry, tick: @noted }
+          await Server.entries.set_note(guest.stay.id, seen, form) catch refusal {
+            if Outcome.from_name(refusal.code else "") is some(now) { @noted.outcome = now }
+            fail refusal
+          }
         }
 
         on.close()
       }
     >
-      <h2>"{guest.profile.name}'s {entry.tick.slot.label.lower_ascii()}"</h2>
+      <h2>"{guest.profile.name}'s {@entry.tick.slot.label.lower_ascii()}"</h2>
       <label>
         "Note for the diary" <textarea value={edit @draft} autofocus={not @is_moving}></textarea>
       </label>
       <p class="muted">"{guest.owner} can read this."</p>
+      if @has_gone {
+        <p class="danger">"Someone has moved or cleared this entry."</p>
+      } else if @is_moving and @entry.tick is Tick { date, slot, outcome: some(outcome) } {
+        <p>"Move “{outcome.label}” from {short_date(date)} · {slot.label}, with this note."</p>
+      }
       if @is_moving {
-        <MoveFields guest={guest} tick={entry.tick} to={edit @to} on.cancel={stop_moving()}/>
+        <MoveFields guest={guest} kind={@entry.tick.slot.kind} to={edit @to} on.cancel={stop_moving()}/>
       } else {
         <footer>
           <div class="row entry-actions">
@@ -144,23 +173,15 @@ view NoteDialog(guest: Guest, entry: ShownEntry, on.close) {
   </dialog.Dialog>
 }
 
-view MoveFields(guest: Guest, tick: Tick, edit to: Place?, on.cancel) {
-  live kind = tick.slot.kind
-  live places = Server.entries.empty_places(guest.stay.id, @kind)
+view MoveFields(guest: Guest, kind: Kind, edit to: Place?, on.cancel) {
+  live places = Server.entries.empty_places(guest.stay.id, kind)
   live has_choice = @to is not none or @places?.is_empty() == false
 
-  if tick.outcome is some(outcome) {
-    <p>
-      "Move “{outcome.label}” from {short_date(tick.date)} · {tick.slot.label}, with this note."
-    </p>
-  } else {
-    <p class="danger">"Someone has moved or cleared this entry."</p>
-  }
   if @has_choice {
-    <PlaceChoices places={@places else []} kind={@kind} to={edit @to}/>
+    <PlaceChoices places={@places else []} kind={kind} to={edit @to}/>
   } else if @places is not none {
     <p class="alert">
-      "There's nowhere to move it. Every {@kind.name} of {guest.profile.name}'s stay so far has an entry."
+      "There's nowhere to move it. Every {kind.name} of {guest.profile.name}'s stay so far has an entry."
     </p>
   }
   <footer>
