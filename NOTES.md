@@ -1,7 +1,7 @@
 # Notes
 
 ## Open questions
-- Should a call about an entry that was cleared cover another bad entry that's moved into its place within ten minutes? For now it doesn't, since a moved entry is the same entry as before, and a second call does less harm than none. Ticking that place again would be covered.
+None.
 
 ## Rules that always hold
 
@@ -60,6 +60,7 @@
 - A move is refused, with the reason, if the entry or its note changed after it was opened. A refused move changes nothing.
 - A move is refused if it would take an entry that the owner was told of into a run that's due under that condition, while another bad entry of the same logged reason stays outside that run. The refusal says to log the due call first.
 - A moved entry is the same entry. The calls and attempts that covered it still do, and no others.
+- A call about an entry that was cleared doesn't cover another that's moved into its place.
 - A move takes nothing back, so a bad tick in the old place is new trouble. Two entries are never the same trouble.
 - A move doesn't cut short the ten minutes of an entry that was taken back. If it's corrected and then moved, they hold in both places, for whichever is bad again first. A place remembers only one such entry under each condition.
 
@@ -67,6 +68,7 @@
 - A note, a move, a clear or a call never lands on an entry other than the one that was opened. An entry is the same one through corrections and moves, until it's cleared.
 - Once a note's entry has been moved away or cleared, saving, moving and clearing are refused at every press, however alike its replacement is, and what's typed is kept.
 - If it was only corrected, saving is refused once, saying what it is now.
+- In a call's form, new trouble in a moved entry's old place is unticked, and the moved reason is shown as when that place stays empty.
 
 ## Other rules that people will notice
 - A day has a morning and an afternoon playtime, and the one, two or three meals that were booked. It ends at midnight in the kennel's time zone, which is UTC until an admin sets it.
@@ -83,6 +85,7 @@
 - Reasons that nobody has tried come first, by when their run began, and a card stands where its first reason would. The count beside "Calls" counts cards. A reason stays due even if its run has since ended.
 - A card shows each attempt once, in the order that they were logged, for as long as it's about one of the card's reasons. It names those reasons, unless that's all of them. Two under one condition are told apart by where they begin.
 - The form opens with every reason ticked, and the last tick can't be removed. A reason that becomes due while it's open isn't ticked. One that stops being due stays in the form, marked, until it's unticked. So does one whose entries have all been moved, which is listed again, unticked, from its new place.
+- An entry that's cleared and ticked again while a call's form is open is another entry to that form, even within the ten minutes. A reason stays ticked while any of its entries is still behind it, in the same place, even if new trouble has joined that run.
 - If two people log the same reason on a free card, the second is told that it's no longer due.
 - The diary and the recent calls show a call once, with all its reasons. "Calls made" counts each call that settled its reasons, so not a message left with the backup.
 - Calls that an older release logged stay separate, each with one reason, and were to the owner.

@@ -116,6 +116,12 @@ test "what's typed isn't mixed with the note of the entry that has taken its ent
 const moved_reason = "Throwing up, from Mar 4 · Breakfast"
 const new_reason = "Throwing up, from Mar 5 · Breakfast"
 
+// A second reason keeps the card on the screen while the first comes and goes.
+fn Scene.keep_card(self, kim: TestClient) {
+  choose(@ann, @biscuit.pet_id, Conditions { sick_meals: 1, upset_playtimes: 1 })
+  tick_off(kim, @biscuit, 1, :morning_play, :distressed)
+}
+
 fn Scene.open_call(self) -> BrowserTab {
   tab = @sam.open_tab("/calls")
   tab.click("Log the call about Biscuit")
@@ -138,6 +144,23 @@ test "a call doesn't settle new trouble in the place that its entry was moved fr
     tab.click("{new_reason} (no longer due)")
     tab.click("Save call")
     expect scene.due_entries() == ["5 breakfast"]
+  })
+}
+
+test "a call is saved after a slip that's put right, but not about new trouble in the same entry" {
+  play(() => {
+    ((scene, kim), later) = (sick_at_breakfast(), each(9m, 10m))
+    scene.keep_card(kim)
+    tab = scene.open_call()
+    correct(kim, scene.biscuit, 5, :breakfast, :ate_all)
+    tab.hide()
+    wait(later)
+    tab.show()
+    correct(kim, scene.biscuit, 5, :breakfast, :threw_up)
+    wait(5s)
+    expect tab.is_checked(new_reason) == (later == 9m)
+    tab.click("Save call")
+    expect scene.due_entries().is_empty() == (later == 9m)
   })
 }
 
@@ -199,11 +222,7 @@ test "a note, a move, a clear or a call lands on the entry that was opened, or o
   play(() => {
     var rng = random.new(seed)
     (scene, kim) = sick_at_breakfast()
-
-    // This keeps the card on the screen.
-    choose(scene.ann, scene.biscuit.pet_id, Conditions { sick_meals: 1, upset_playtimes: 1 })
-    tick_off(kim, scene.biscuit, 1, :morning_play, :distressed)
-
+    scene.keep_card(kim)
     tab = if press is :call { scene.open_call() } else { scene.open_note() }
     if press != :call { tab.type("Note for the diary", foam) }
     if press is :move { choose_march_3_dinner(tab) }

@@ -12,12 +12,15 @@ import ./alerts { Alert }
 import ./backups
 import ./call_rule
 import ./desk { Guest }
-import ./entries { ShownEntry }
-import ./state { Call, Hold, State }
+import ./entries { Place, ShownEntry }
+import ./state { Call, Hold, Incident, State }
 
 // One run that a call is about. Staff send it back, so that what's logged is what they were
-// reading.
-pub data Reason { condition: Condition, evidence: List<ShownEntry> }
+// reading. `troubles` has one item for each entry of `evidence`.
+pub data Reason { condition: Condition, evidence: List<ShownEntry>, troubles: List<Trouble> }
+
+// One entry going badly in one place. Two reasons under a sign are the same run if they share one.
+pub data Trouble { place: Place, entry_id: Text?, incident: Incident }
 
 // Who made a call, when, and how it went. `backup` is none for a call to the owner.
 pub data CallDetails { outcome: CallOutcome, note: Text, caller: Text, at: Moment, backup: Backup? }
@@ -158,7 +161,15 @@ fn due_reason(db: State, alert: Alert, made: [Call]) -> DueReason {
 }
 
 fn reason(db: State, condition: Condition, evidence: [state.Cell]) -> Reason {
-  Reason { condition, evidence: evidence.map(cell => entries.shown(db, cell)) }
+  Reason {
+    condition,
+    evidence: evidence.map(cell => entries.shown(db, cell)),
+    troubles: evidence.map(cell => Trouble {
+      place: Place { date: cell.date, slot: cell.slot },
+      entry_id: cell.entry_id(),
+      incident: cell.incident(condition.sign),
+    }),
+  }
 }
 
 pub fn logged(db: State, call: Call) -> LoggedCall {
@@ -305,7 +316,7 @@ fn reasons_to_save(
   if ticked.is_empty() { fail calls.invalid("Tick at least one reason.") }
   current = still_due.map(alert => reason(db, alert.condition, alert.evidence))
   if ticked.first_where(seen => not current.has(seen)) is some(stale) {
-    fail out_of_date(still_due, stale)
+    fail out_of_date(current, stale)
   }
 
   still_due
@@ -313,8 +324,8 @@ fn reasons_to_save(
     .map(alert => state.Reason { condition: alert.condition, evidence: alert.evidence })
 }
 
-fn out_of_date(still_due: [Alert], seen: Reason) -> calls.CallError {
-  if still_due.any(alert => is_same_run(alert, seen)) {
+fn out_of_date(current: [Reason], seen: Reason) -> calls.CallError {
+  if current.any(due => is_same_run(due, seen)) {
     calls.invalid("What's behind this call has just changed. Have a look, and then log it again.")
       .with_code("reason_changed")
   } else {
@@ -324,9 +335,6 @@ fn out_of_date(still_due: [Alert], seen: Reason) -> calls.CallError {
   }
 }
 
-fn is_same_run(alert: Alert, seen: Reason) -> Bool {
-  alert.condition.sign == seen.condition.sign
-    and seen.evidence.any(
-      entry => alert.evidence.any(cell => cell.is_at(entry.tick.date, entry.tick.slot))
-    )
+fn is_same_run(a: Reason, b: Reason) -> Bool {
+  a.condition.sign == b.condition.sign and a.troubles.any(it => b.troubles.has(it))
 }

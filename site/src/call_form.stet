@@ -1,8 +1,9 @@
 // The form that logs one call about a pet.
 import widgets/toasts
 import ../../share/call_outcome { CallOutcome }
+import ../../share/conditions { Sign }
 import ../../share/profile { Note }
-import ../../src/phone_calls { Callee, Card, Reason }
+import ../../src/phone_calls { Callee, Card, Reason, Trouble }
 import ./dates { short_date }
 
 type Whom = owner | backup
@@ -130,13 +131,8 @@ fn as_it_is_now(seen: Reason, card: Card) -> Reason {
 }
 
 fn is_same_run(a: Reason, b: Reason) -> Bool {
-  a.condition.sign == b.condition.sign and a.evidence.any(own => {
-    b.evidence.any(other => other.tick.date == own.tick.date and other.tick.slot == own.tick.slot)
-  })
+  a.condition.sign == b.condition.sign and a.troubles.any(it => b.troubles.has(it))
 }
 
 // This stays the same as later entries join a run.
-pub fn run_key(reason: Reason) -> Text {
-  first = reason.evidence[0].tick
-  "{reason.condition.sign.name} {first.date} {first.slot.name}"
-}
+pub fn run_key(reason: Reason) -> (Sign, Trouble) { (reason.condition.sign, reason.troubles[0]) }
