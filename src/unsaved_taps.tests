@@ -1,6 +1,8 @@
 // Every tap on the round is saved, replaced by a later tap there, or shown as not saved.
+import random
 import test_tabs { BrowserTab, css }
 import server/scenarios { TestClient, wait }
+import ../share/care { Outcome, Slot }
 import ../share/conditions { Conditions }
 import ./desk { Boarder, checked_in }
 import ./entries { on_round, tick_off }
@@ -62,5 +64,70 @@ test "each tap that fails offline has its own warning" {
     expect warnings(tab) == [vomit]
     tab.click("Dismiss: “Threw up” for Biscuit, Mar 5 · Breakfast")
     expect not tab.has_text(css("body"), "can't be reached") and warnings(tab).is_empty()
+  })
+}
+
+// ## Whatever goes wrong
+
+data Meal { pet: Text, day: Int, slot: Slot }
+
+// Kim only fills in what's empty, and as Sam never does, so she undoes no tap that was saved.
+test "whatever the network and a colleague do, each place's last tap is saved or shown as not" (
+  seed: u64,
+) {
+  set_time_limit(5m)
+  play(() => {
+    var rng = random.new(seed), last_taps = Map<Meal, Outcome>(), is_offline = false
+    Round { scene, pepper, kim, tab } = Round()
+    pets = Map.of([("Biscuit", scene.biscuit), ("Pepper", pepper)], it => (Text(it.0), it.1))
+    for _ in 0..16 {
+      slot: Slot = if rng.below(3) == 0 { :dinner } else { :breakfast }
+      tab.click(css("[role=tab]:nth-child({if slot is :dinner { 4 } else { 1 }})"))
+      day = if tab.is_visible("Back to today") { 4 } else { 5 }
+      meal = Meal {
+        pet: if day == 4 or rng.below(2) == 0 { "Biscuit" } else { "Pepper" },
+        day,
+        slot,
+      }
+
+      pet = pets.get(meal.pet) else never
+      match rng.below(12) {
+        0 => {
+          is_offline = not is_offline
+          tab.set_network(if is_offline { :offline } else { :ok })
+        }
+        1 | 2 if not is_offline => tab.set_network(
+          match rng.below(3) {
+            0 => :late_request(1500ms)
+            1 => :late_reply(3s)
+            else => :lost_request(1)
+          },
+          optional: true,
+        )
+        3 if not is_offline => {
+          tab.click(if day == 5 { "Day before" } else { "Day after" })
+          wait(10s)
+        }
+        4 if is_offline => wait(35s)
+        else => {
+          outcome = [Outcome.ate_all, Outcome.refused, Outcome.threw_up][rng.below(3)]
+          tab.click("{meal.pet}: {outcome.label}")
+          last_taps[meal] = outcome
+        }
+      }
+
+      if rng.below(3) == 0 and on_round(kim, pet, day, slot).tick.outcome is none {
+        _ = tick_off(kim, pet, day, slot, :ate_some) catch _ {}
+      }
+
+      wait(if rng.below(3) == 0 { 2s } else { 800ms })
+    }
+
+    wait(45s)
+    for meal, outcome in last_taps {
+      saved = on_round(kim, pets.get(meal.pet) else never, meal.day, meal.slot).tick.outcome
+      warning = "Not saved: “{outcome.label}” for {meal.pet}, Mar {meal.day} · {meal.slot.label}."
+      expect saved == outcome or warnings(tab).has(warning)
+    }
   })
 }
