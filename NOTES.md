@@ -53,6 +53,10 @@ None.
 - An entry is about a playtime, a booked meal or one that was ticked before the booking changed, from the day that the pet arrived to the day that it went home.
 - A change of time zone is refused if it would make today earlier than the latest check-in, or any entry, of a pet that's staying. The refusal says when to try again, by the kennel's present clock.
 
+### Taps on the round
+- Every tap on the round is saved, replaced by a later tap there, or shown as not saved.
+- A tick that isn't saved, for any reason, leaves a warning with the pet, the day, the meal or playtime, what was tapped and why it failed. It stays until it's dismissed, or that person saves a tick in that place.
+
 ### Moving an entry
 - Only staff move an entry, in their own name, while the pet is staying.
 - A meal moves to a meal, and a playtime to a playtime, of the same stay. The new place has to be one that staff could tick now, and has to be empty.
@@ -77,6 +81,7 @@ None.
 - A day with only one playtime ticked is a day without play if the pet didn't play in that one. It counts once the afternoon is ticked or the day is over, so a quiet morning alone brings no call until midnight, and none if the pet goes home that day.
 - Staff can fill in, correct or clear an entry until check-out. A run stays settled while it has any entry that the owner was told about.
 - A call whose entries have all been taken back covers nothing, so a new run brings a new call. That goes for a day without play too, even if its other playtime was filled in after the call.
+- Warnings of unsaved ticks show at the foot of each screen, newest first, and once each if the same tap fails again. They belong to their browser tab, so they outlast a reload, but not a sign-out or closing it. One says "May not be saved" if the server's answer never came.
 - An entry has one name on it, which is whoever last changed its tick or its note, or moved it.
 - A note's form works again if its own entry is moved back into its place.
 - A note that's being typed is saved with the move, and stays in the form if the move is refused. A move that's refused because the entry changed can be made by pressing again, once they've had a look.

@@ -4,7 +4,8 @@ import test_tabs { BrowserTab, css }
 import server/scenarios { TestClient, wait }
 import ../share/care { Outcome, Slot }
 import ../share/conditions { Conditions }
-import ./desk { Boarder, checked_in }
+import ./account { sign_in_by_form, signed_in }
+import ./desk { Boarder, checked_in, send_home }
 import ./entries { on_round, tick_off }
 import ./main { play }
 import ./people { invited }
@@ -54,7 +55,7 @@ test "each tap that fails offline has its own warning" {
     tab.click("Biscuit: Threw up")
     tab.click("Pepper: Refused")
     wait(40s)
-    expect warnings(tab) == [vomit, "Not saved: “Refused” for Pepper, Mar 5 · Breakfast."]
+    expect warnings(tab) == ["Not saved: “Refused” for Pepper, Mar 5 · Breakfast.", vomit]
     expect tab.texts(css(".unsaved-tap")).all(it => it.contains("The server can't be reached"))
 
     tab.set_network(:ok)
@@ -64,6 +65,80 @@ test "each tap that fails offline has its own warning" {
     expect warnings(tab) == [vomit]
     tab.click("Dismiss: “Threw up” for Biscuit, Mar 5 · Breakfast")
     expect not tab.has_text(css("body"), "can't be reached") and warnings(tab).is_empty()
+  })
+}
+
+test "a tap on a tick that a colleague made unnoticed is warned of, and the next is saved" {
+  play(() => {
+    Round { scene, kim, tab, .. } = Round()
+    tick_off(kim, scene.biscuit, 5, :breakfast, :ate_all)
+    wait(20s)
+    tab.click("Biscuit: Threw up")
+    tab.click("Pepper: Ate it all")
+    expect warnings(tab) == [vomit] and scene.due_entries().is_empty()
+    tab.click("Biscuit: Threw up")
+    expect warnings(tab).is_empty() and scene.due_entries() == ["5 breakfast"]
+  })
+}
+
+test "a warning outlasts other days and screens, even on a device that's full" {
+  play(() => {
+    Round { scene, kim, tab, .. } = Round()
+    tab.set_storage_full(each(false, true))
+    tab.set_network(:late_request(1500ms))
+    tab.click("Biscuit: Threw up")
+    tick_off(kim, scene.biscuit, 5, :breakfast, :ate_all)
+    expect warnings(tab).is_empty()
+    tab.click("Day before")
+    wait(5s)
+    tab.click("Biscuit: Threw up")
+    expect warnings(tab) == [vomit] and scene.due_entries() == ["4 breakfast"]
+    tab.click("Front desk")
+    expect warnings(tab) == [vomit]
+  })
+}
+
+test "a warning outlasts a reload, and a tap that the reload cut off gets one too" {
+  play(() => {
+    Round { pepper, kim, tab, .. } = Round()
+    tab.set_network(:late_request(1500ms))
+    tab.click("Pepper: Refused")
+    send_home(kim, pepper)
+    wait(5s)
+    tab.set_network(:lost_request(1))
+    tab.click("Biscuit: Threw up")
+    tab.reload()
+    peppers = "Not saved: “Refused” for Pepper, Mar 5 · Breakfast."
+    expect warnings(tab)
+      == ["May not be saved: “Threw up” for Biscuit, Mar 5 · Breakfast.", peppers]
+    expect tab.has_text(css(".unsaved-taps"), "Pepper has already gone home.")
+    tab.click("Biscuit: Threw up")
+    expect warnings(tab) == [peppers]
+  })
+}
+
+test "failed taps in one place are each shown once, even if another day can't be loaded" {
+  play(() => {
+    Round { tab, .. } = Round()
+    tab.set_network(:offline)
+    for label in ["Threw up", "Refused", "Threw up"] { tab.click("Biscuit: {label}") }
+    wait(40s)
+    tab.click("Day before")
+    wait(40s)
+    expect warnings(tab) == [vomit, "Not saved: “Refused” for Biscuit, Mar 5 · Breakfast."]
+  })
+}
+
+test "a tap as the session ends has its warning once they've signed in again" {
+  play(() => {
+    (Round { tab, .. }, admin) = (Round(), signed_in("admin"))
+    sam = admin.send(Server.people.list()).first_where(it => it.name == "sam") else never
+    tab.set_network(:late_request(1500ms))
+    tab.click("Biscuit: Threw up")
+    for is_disabled in [true, false] { admin.send(Server.people.set_disabled(sam.id, is_disabled)) }
+    wait(5s)
+    sign_in_by_form(tab, "sam", "a-password")
+    expect warnings(tab) == [vomit]
   })
 }
 

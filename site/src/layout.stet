@@ -8,6 +8,7 @@ import widgets/tooltips
 import ../../src/account
 import ../../src/phone_calls
 import ./sign_in { SignInAgain }
+import ./unsaved_taps { UnsavedTaps }
 
 // Goes around every screen.
 pub view Layout(children: view()) {
@@ -53,7 +54,10 @@ pub view Shell(children: view()) in Layout {
         <button class="ghost" on.click={Server.sign_out("/")}>"Sign out"</button>
       </div>
     </header>
-    <main class="flow">children()</main>
+    <main class="flow">
+      children()
+      <UnsavedTaps/>
+    </main>
   </div>
   <dialog.ConfirmDialog/>
   <toasts.ToastList/>

@@ -12,6 +12,7 @@ import ./due_call_card { CallDueBadge }
 import ./outcomes { OutcomeIcon }
 import ./place_choices { PlaceChoices }
 import ./portrait { Portrait }
+import ./unsaved_taps { send_tap }
 
 pub view RoundEntry(row: RoundRow, entry: ShownEntry) {
   live guest = row.guest
@@ -50,8 +51,6 @@ pub view RoundEntry(row: RoundRow, entry: ShownEntry) {
   </li>
 }
 
-var taps = 0
-
 // What was last tapped in this tick's place, if that's still on its way.
 fn on_its_way(guest: Guest, tick: Tick) -> Tick? {
   last = try Server.entries.record.pending.last_where(call => {
@@ -69,11 +68,9 @@ view OutcomeButtons(guest: Guest, entry: ShownEntry) {
 
   // A tick that's still on its way is the one that the next tap corrects.
   fn tick(outcome: Outcome) {
-    @taps += 1
-
     // allow(unchecked-edit): it's their own last tap, which no refresh can change
     seen = if @last_sent is none { @decision.seen } else { Seen.of(@shown) }
-    Server.entries.record(guest.stay.id, seen, outcome, @taps)
+    send_tap(guest, seen, outcome)
   }
 
   <div class="outcomes" role="group" aria-label="How it went for {guest.profile.name}">

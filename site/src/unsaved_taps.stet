@@ -1,0 +1,69 @@
+// Sends the round's taps, and warns of each one that wasn't saved.
+import calls { Seen }
+import json { Json }
+import storage
+import ../../share/care { Outcome }
+import ../../src/desk { Guest }
+import ../../src/entries { Tick }
+import ./dates { short_date }
+
+// A tap is written down before it's sent, so the defaults are for one that a reload has cut off.
+data Tap {
+  key number: Int,
+  place: Text,
+  description: Text,
+  problem: Text = "The page was reloaded before the server answered.",
+  may_be_saved: Bool = true,
+}
+
+Tap is Json
+
+// If the device has no room for these, they still last until a reload.
+live taps = storage.slot("taps", List<Tap>(), area: :session, shows_notice: false)
+live failed = @taps.value.filter(tap => not send.running_for(tap.number))
+
+pub fn send_tap(guest: Guest, seen: Seen<Tick>, outcome: Outcome) {
+  Tick { date, slot, .. } = seen.value
+  tap = Tap {
+    number: Random.below(1 << 50),
+    place: "{guest.stay.id} {date} {slot.name}",
+    description: "“{outcome.label}” for {guest.profile.name}, {short_date(date)} · {slot.label}",
+  }
+
+  send(tap.number, tap, guest.stay.id, seen, outcome)
+}
+
+action send(number: Int, tap: Tap, stay_id: Text, seen: Seen<Tick>, outcome: Outcome) {
+  skip if running for number
+
+  @taps.change(all => all.push(tap))
+  await Server.entries.record(stay_id, seen, outcome, number) catch error {
+    // The same tap needs only its latest warning.
+    forget([tap] + @failed.filter(it => it.place == tap.place and it.description == tap.description))
+    warning = Tap { ..tap, problem: error.message, may_be_saved: error.kind is :uncertain }
+    @taps.change(all => all.push(warning))
+    return
+  }
+
+  forget([tap] + @failed.filter(it => it.place == tap.place))
+}
+
+fn forget(gone: List<Tap>) { @taps.change(all => all.retain(tap => not gone.has(tap))) }
+
+pub view UnsavedTaps() {
+  if not @failed.is_empty() {
+    <div class="stack unsaved-taps" tabindex="-1">
+      for tap in @failed.reversed() {
+        <div class="alert danger unsaved-tap" role="alert">
+          <p>
+            <strong>
+              "{if tap.may_be_saved { "May not be saved" } else { "Not saved" }}: {tap.description}."
+            </strong>
+            " {tap.problem}"
+          </p>
+          <button aria-label="Dismiss: {tap.description}" on.click={forget([tap])}>"Dismiss"</button>
+        </div>
+      }
+    </div>
+  }
+}
