@@ -2,7 +2,6 @@
 import random
 import test_tabs { BrowserTab, css }
 import server/scenarios { TestClient, wait }
-import ../share/care { Outcome, Slot }
 import ../share/conditions { Conditions }
 import ./entries { correct, moving, on_round, tick_off }
 import ./main { play }

@@ -31,7 +31,7 @@ pub data Chart {
   stickers: Map<(Sign, Place), Int> = Map(),
   stickers_used: Int = 0,
   peeled_off: Map<(Sign, Place), (Int, Int)> = Map(),  // a box's last sticker, and the minute
-  circled: List<List<Int>> = [],  // one circle for each reason
+  circled: List<List<Int>> = [],                       // one circle for each reason
   unanswered: List<Int> = [],
   missed_by_owner: List<(Int, Int)> = [],  // with the minute of each try
   minute: Int = 0,
@@ -330,7 +330,9 @@ pub fn Chart.draw_round(self, edit rng: random.Rng, day: Int) -> List<Event> {
   var ticks = List<Event>()
   for slot in @mealtimes(day) + playtimes {
     outcomes = if playtimes.has(slot) { play_outcomes } else { meal_outcomes }
-    if rng.below(4) > 0 { ticks.push(:tick(Place { day, slot }, one_of(edit rng, outcomes))) }
+    if rng.below(4) > 0 {
+      ticks.push(:tick(Place { day, slot }, one_of(edit rng, outcomes)))
+    }
   }
 
   ticks

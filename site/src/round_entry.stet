@@ -144,7 +144,12 @@ view NoteDialog(guest: Guest, here: ShownEntry, on.close) {
         <p>"Move “{outcome.label}” from {short_date(date)} · {slot.label}, with this note."</p>
       }
       if @is_moving {
-        <MoveFields guest={guest} kind={@entry.tick.slot.kind} to={edit @to} on.cancel={stop_moving()}/>
+        <MoveFields
+          guest={guest}
+          kind={@entry.tick.slot.kind}
+          to={edit @to}
+          on.cancel={stop_moving()}
+        />
       } else {
         <footer>
           <div class="row entry-actions">

@@ -39,7 +39,9 @@ action send(number: Int, tap: Tap, stay_id: Text, seen: Seen<Tick>, outcome: Out
   @taps.change(all => all.push(tap))
   await Server.entries.record(stay_id, seen, outcome, number) catch error {
     // The same tap needs only its latest warning.
-    forget([tap] + @failed.filter(it => it.place == tap.place and it.description == tap.description))
+    forget(
+      [tap] + @failed.filter(it => it.place == tap.place and it.description == tap.description)
+    )
     warning = Tap { ..tap, problem: error.message, may_be_saved: error.kind is :uncertain }
     @taps.change(all => all.push(warning))
     return
@@ -61,7 +63,9 @@ pub view UnsavedTaps() {
             </strong>
             " {tap.problem}"
           </p>
-          <button aria-label="Dismiss: {tap.description}" on.click={forget([tap])}>"Dismiss"</button>
+          <button aria-label="Dismiss: {tap.description}" on.click={forget([tap])}>
+            "Dismiss"
+          </button>
         </div>
       }
     </div>
