@@ -93,6 +93,10 @@ pub fn put(
   new_id: Str,
   now: Moment,
 ) {
+  // A correction is the same entry, and a tick in an empty place is a new one.
+  claim db.entries.row(key) is some(entry)
+    and entry.id == ((old db).entries.row(key)?.id else Text(new_id))
+
   incident_ids = Sign.all
     .filter(sign => alerts.is_bad(sign, outcome))
     .map(sign => (sign, ongoing_incident(db, key, sign, now) else Text(new_id)))
@@ -144,6 +148,15 @@ fn take_back(edit db: State, key: (Text, Date, Int), next: Outcome?, now: Moment
   if not all.is_empty() { db.taken_back.put(key, all) }
 }
 
+// Whether a change found the entry that was opened in its place, and left every other alone.
+spec fn touches_only(opened: ShownEntry, stay_id: Str, before: State, after: State) -> Bool {
+  Tick { date, slot, .. } = opened.tick
+  call_rule.cell_at(before, stay_id, date, slot).entry_id() == opened.id
+    and every key: (Text, Date, Int) {
+      key == (stay_id, date, slot.order) or after.entries.row(key) == before.entries.row(key)
+    }
+}
+
 // `here` is what's now in the place of the entry that a form was opened on.
 fn check_is_opened(here: state.Cell, opened: ShownEntry) {
   if here.entry_id() != opened.id {
@@ -161,6 +174,8 @@ export mutation clear(
   stay_id: Text,
   seen: Seen<ShownEntry>,
 ) {
+  claim if fails { identical(db, old db) } else { touches_only(seen.value, stay_id, old db, db) }
+
   stay = access.current_stay(db, staff, stay_id)
   Tick { date, slot, .. } = seen.value.tick
   here = days.cell(db, stay.id, date, slot)
@@ -178,6 +193,10 @@ export mutation set_note(
   seen: ShownEntry,
   change: Edit<Note>,
 ) -> Note {
+  spec place = (stay_id, seen.tick.date, seen.tick.slot.order)
+  claim if fails { identical(db, old db) } else { touches_only(seen, stay_id, old db, db) }
+  claim if succeeds { db.entries.row(place)?.outcome == seen.tick.outcome }
+
   stay = access.current_stay(db, staff, stay_id)
   Tick { date, slot, outcome } = seen.tick
   key = (stay.id, date, slot.order)
@@ -273,6 +292,13 @@ export mutation move(
 
   claim every key: (Text, Date, Int) {
     key == source or key == target or db.entries.row(key) == (old db).entries.row(key)
+  }
+
+  // It's the very entry that was opened, and it's still that one afterward.
+  claim if succeeds {
+    Tick { date, slot, .. } = seen.value.tick
+    call_rule.cell_at(old db, stay_id, date, slot).entry_id() == seen.value.id
+      and call_rule.cell_at(db, stay_id, to.date, to.slot).entry_id() == seen.value.id
   }
 
   // Just the same calls are about it, so an owner is neither rung again nor left untold.

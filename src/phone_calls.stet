@@ -161,6 +161,8 @@ fn due_reason(db: State, alert: Alert, made: [Call]) -> DueReason {
 }
 
 fn reason(db: State, condition: Condition, evidence: [state.Cell]) -> Reason {
+  claim result.evidence.map(it => it.id) == evidence.map(cell => cell.entry_id())
+
   Reason {
     condition,
     evidence: evidence.map(cell => entries.shown(db, cell)),
@@ -304,6 +306,15 @@ fn reasons_to_save(
     every saved in result {
       any alert in found {
         alert.condition == saved.condition and alert.evidence == saved.evidence
+      }
+    }
+  }
+
+  // Each is about the very entries that its caller saw, and not others that look the same.
+  claim if succeeds {
+    every saved in result {
+      any seen in ticked {
+        seen.evidence.map(it => it.id) == saved.evidence.map(cell => cell.entry_id())
       }
     }
   }
