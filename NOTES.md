@@ -1,7 +1,7 @@
 # Notes
 
 ## Open questions
-None.
+- Should a note's form stay refused if its own entry is moved away and then back? For now it works again, since that's the entry that was opened and not a replacement.
 
 ## Rules that always hold
 
@@ -83,7 +83,6 @@ None.
 - A call whose entries have all been taken back covers nothing, so a new run brings a new call. That goes for a day without play too, even if its other playtime was filled in after the call.
 - Warnings of unsaved ticks show at the foot of each screen, newest first, and once each if the same tap fails again. They belong to their browser tab, so they outlast a reload, but not a sign-out or closing it. One says "May not be saved" if the server's answer never came.
 - An entry has one name on it, which is whoever last changed its tick or its note, or moved it.
-- A note's form works again if its own entry is moved back into its place.
 - A note that's being typed is saved with the move, and stays in the form if the move is refused. A move that's refused because the entry changed can be made by pressing again, once they've had a look.
 - Unless its move is refused, an entry that the owner was told of settles whichever run it's moved into. If it was the only such entry in the run that it left, that run can become due. Moving or clearing the good entry between two runs joins them, so a call about one settles both.
 - A logged call keeps its entries as they were at the time, and where they were. The owner reads it, and every note, in the diary.

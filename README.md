@@ -10,6 +10,8 @@ That needs Node 22.15 or later. Open http://127.0.0.1:8081 and sign in. At the f
 
 **An entry in the wrong place can be moved,** from its note on the round. It's the same entry, so the calls and attempts about it go with it, which they don't if it's cleared and ticked again elsewhere. If the owner was told of it along with another entry that's still bad, it can't be moved into a run that's due until that call is logged. That only looks at what's due at the time: **a moved, told entry still settles a run that grows around it later.**
 
+**A tick that wasn't saved leaves a warning,** until it's dismissed or a tick is saved in that place. It's kept in that browser tab, so closing the tab or signing out loses it.
+
 ## What's proved and what's tested
 NOTES.md has the rules, and any open question. To check them, run `stet prove --thorough` and `stet test --thorough --scripts`.
 
@@ -22,14 +24,18 @@ NOTES.md has the rules, and any open question. To check them, run `stet prove --
 | A call is only about entries that are saved, are bad under its condition, and that the owner hasn't been told of under it | Proved. So is that once they've been told of an entry, no further call about it is logged under that condition while it stays bad |
 | A slip that's put right in under ten minutes brings no second call about that entry | Proved for every change, if no entry is moved to or from that place meanwhile. A slip across a move is only tested, also against the plain model |
 | An entry that's bad again after ten minutes or more isn't covered by an earlier call, and a call about one entry never covers a second one as well | Checked on every write, and tested against the plain model |
-| A move never loses, doubles or overwrites an entry. The entry has the outcome that the mover saw, and the note that they saw or typed. Its new place was empty, its old one is left empty, no other entry changes, and a refused move changes nothing | Proved. The reason for a refusal is only tested. It isn't proved that it's the very entry that they opened (see below) |
+| A move never loses, doubles or overwrites an entry. The entry has the outcome that the mover saw, and the note that they saw or typed. Its new place was empty, its old one is left empty, no other entry changes, and a refused move changes nothing | Proved. The reason for a refusal is only tested |
+| No move takes a told entry into a run that's due while another bad entry of its logged reason stays outside, and no other move is refused for that | Only tested, also against the plain model |
+| A note, a move, a clear or a call never lands on an entry other than the one that was opened | It's proved that the server refuses a note, a move or a clear unless the entry has the id that the form sent, and a note unless it has that outcome too. So is that it picks a call's reasons by their entries' ids, and that an entry keeps its id when it's corrected or moved. That each new entry is given an unused id, and that a form goes on sending the one that it opened with, are only tested |
 | A moved entry is covered by the same calls and attempts as before | Proved. It's also tested against the plain model, and for entries that an older release saved |
 | The places that are offered for a move are just the stay's empty meals, or its empty playtimes, up to today | Proved of any list that the server returns |
 | A check-in on the day of the last check-out never starts a new stay, and one on a later day never continues an old one. Continuing a stay changes no entry or logged call, and hides no entry | Proved for every change. It's also proved that earlier days keep their booked meals. That the later days get the new booking's, and that it's the latest of several past stays that's continued, are only tested |
 | No change of time zone makes today earlier than the latest check-in, or any entry, of a pet that's staying | Proved for every change. The time to try again is only tested |
 | The staff's list has one card for each pet that's staying and needs a call, with that pet's name and phone number. The card has each reason that's due, with its condition and how each entry went | Proved of any list that the server returns. That no pet is in it twice is only tested. So are its order, people's names, notes, counts, earlier attempts and who has a card, and what the diary shows |
 | Only staff log a call, as themselves. It has at least one reason, and all of them are due. No pet is checked out while one is due | Proved for every change |
-| A call has just the reasons that its caller saw and ticked. If any is no longer due or has changed, none is saved | It's proved that the server picks just the due reasons that look the same as those that were sent, and refuses if one is missing. Saving them is only tested. It isn't proved that they're the very entries that the caller saw (see below) |
+| A call has just the reasons that its caller saw and ticked. If any is no longer due or has changed, none is saved | It's proved that the server picks just the due reasons that look the same as those that were sent, and refuses if one is missing. Saving them is only tested |
+| A message left with the backup never settles a reason | Proved of the calls as they're saved, as part of the first two rows. That the form asks who was rung, so that it's saved as the backup's, is only tested |
+| Every tap on the round is saved, replaced by a later tap there, or shown as not saved | Only tested, also with random taps, colleagues and network faults |
 | For 15 minutes after someone's latest press, nobody else takes their card or logs a phone call about that pet. Only they, a logged call or a check-out can free it sooner, and a call or a check-out always does | Proved for every change. That others can take the card once it's free, and the name in a refusal, are only tested |
 | No call to a backup is logged unless the owner missed two calls, at least 30 minutes apart, about one reason that's still due. It keeps the name and number of that pet's backup at the time, and is never "Told them in person" | Proved for every change. It's also proved that a card offers the backup just when the owner has missed two such calls. Refusing a backup that changed after the form was opened is only tested |
 | A logged call is never changed or removed | Proved for every change |
@@ -41,8 +47,6 @@ NOTES.md has the rules, and any open question. To check them, run `stet prove --
 | A pet that has a stay isn't removed, only staff set someone else's name, and no account adds pets or bookings past its limits | Checked on every write, and tested |
 | Other owners learn nothing of a pet's conditions or profile, including its backup | For the requests about pets, stays and diaries that src/privacy.stet lists, it's proved that these make no difference to what another owner is sent, or to what their own changes save. A test tries all other requests, apart from setting a password by a link |
 | Other owners can't see a pet's diary | It's proved that looking up a pet or a stay succeeds just for its owner and staff, and the compiler checks that no query opens a pet or a call in another way. That no reply gives away its entries, notes, logged calls or stays is only tested |
-
-**An open form knows an entry only by its place and how it looks.** If a colleague moves that entry and ticks its old place again, a note can be saved on the new entry. So can a call or a move, if the new entry has the same outcome, note and name. No proof rules this out, and REVIEWS.md has the three cases.
 
 These are only tested:
 - that a valid request is accepted, and saves what was asked for;
@@ -59,11 +63,11 @@ The proofs assume that Stet's store works as it says. They say nothing of a requ
 - src/entries.stet ticks, clears and moves entries, and keeps track of which incident each bad one is.
 - src/phone_calls.stet makes the cards and logs calls, and src/backups.stet says when a backup may be rung.
 - src/state.stet has what's saved, src/rules.stet what every change has to follow, and src/access.stet who may see what. src/privacy.stet proves that conditions stay secret.
-- site/ is the page, and share/ has the types that both sides use.
+- site/ is the page, where site/src/unsaved_taps.stet sends the round's taps and keeps their warnings. share/ has the types that both sides use.
 - test/old_kennel is a data folder from before calls had several reasons, which src/old_data.tests opens.
 - src/sample_week.tests fills a kennel, for screenshots with `stet eval src/main.stet`.
 
-The page uses Stet's look, icons, avatar, data table, tabs, dialogs, toasts, tooltips, combobox and relative times. The data table draws All pets. The cards, the round, the front desk and the diary use lists instead, since they're short, have a fixed order, and hold buttons or notes and not columns to compare. A call's reasons are plain checkboxes, so that they're all in sight. A move's day is a plain select and not a combobox, since it's nearly always one of the first few, and needs no typing.
+The page uses Stet's look, icons, avatar, data table, tabs, dialogs, toasts, tooltips, combobox and relative times. The data table draws All pets. The cards, the round, the front desk and the diary use lists instead, since they're short, have a fixed order, and hold buttons or notes and not columns to compare. A call's reasons are plain checkboxes, so that they're all in sight. A move's day is a plain select and not a combobox, since it's nearly always one of the first few, and needs no typing. The warnings of unsaved ticks aren't toasts, since the page has to take one away when a later tick is saved, and bring them back after a reload.
 
 ## Putting it online
 Stet's pages are experimental.
