@@ -5,7 +5,7 @@ import server/two_worlds
 import ../share/conditions { Conditions }
 import ./account { joined, signed_in }
 import ./desk { Boarder, checked_in, stay_of }
-import ./entries { correct, moving, tick_off }
+import ./entries { correct, moving, on_round, tick_off }
 import ./main { play }
 import ./people { invited }
 import ./pets
@@ -115,11 +115,14 @@ test "no owner can tell that someone has a pet's card, not even its own" with sc
     (logging, stay) = (first_call(admin), stay_of(ann, biscuit.pet_id))
     taking = Server.phone_calls.take_card(biscuit.stay_id)
     move = moving(admin, biscuit, (1, :breakfast), (1, :dinner))
+    entry = on_round(admin, biscuit, 1, :breakfast)
     _ = worlds.secretly(owner: admin, outsiders: [copy ann], () => admin.post_call(taking))
     _ = ann.post_call(Server.diary.of_stay(biscuit.stay_id))
     _ = ann.post_call(Server.desk.check_out(Seen.of(stay)))
     _ = ann.post_call(taking)
     _ = ann.post_call(move)
+    _ = ann.post_call(Server.entries.set_note(biscuit.stay_id, entry, Edit.of("", "Limping.")))
+    _ = ann.post_call(Server.entries.clear(biscuit.stay_id, Seen.of(entry)))
     _ = ann.post_call(Server.entries.empty_places(biscuit.stay_id, :meal))
     _ = ann.post_call(logging)
   })
