@@ -9,9 +9,9 @@ import ./diary
 import ./entries { correct, tick_off }
 import ./kennel { march }
 import ./main { play }
-import ./people { invited }
 import ./pets { choose, jo, lee, set_backup }
-import ./phone_calls { Scene }
+import ./phone_calls
+import ./scene { Scene }
 import ./state { Cell, Entry, Reason }
 
 with scenarios
@@ -52,9 +52,7 @@ fn out_of_reach() -> Scene {
 
 fn Scene.miss(self, sign: Sign) { @sam.send(@call_about([sign], :no_answer)) }
 
-fn Scene.add_distress(self) { tick_off(@sam, @biscuit, 4, :morning_play, :distressed) }
-
-fn Scene.offered(self) -> Backup? { @sam.send(Server.phone_calls.due())[0].backup }
+fn Scene.offered_backup(self) -> Backup? { @sam.send(Server.phone_calls.due())[0].backup }
 
 fn Scene.ringing(self, backup: Backup, outcome: CallOutcome = :spoke) -> ExportCall<()> {
   @call_about(Sign.all, outcome, callee: :backup(backup))
@@ -71,11 +69,11 @@ test "a backup is offered after 30 minutes of no answer, and only speaking to th
     wait(29m)
     scene.miss(:refused_meals)
     wait(1m)
-    expect scene.offered() is none
+    expect scene.offered_backup() is none
     expect scene.sam.send(scene.ringing(jo)) fails e and e.message.contains("Try the owner twice")
 
     scene.miss(:refused_meals)
-    expect scene.offered() == jo
+    expect scene.offered_backup() == jo
     expect scene.sam.send(scene.ringing(jo, :in_person)) fails e
       and e.message == "Only the owner can be told in person."
     scene.sam.send(scene.ringing(jo, each(:left_message, :no_answer)))
@@ -87,7 +85,7 @@ test "a backup is offered after 30 minutes of no answer, and only speaking to th
     set_backup(scene.ann, scene.biscuit.pet_id, lee)
     expect scene.backups_rung() == [jo, jo]
     scene.feed(2, [none, :ate_all, :refused, :refused])
-    expect scene.due_signs() == [:refused_meals] and scene.offered() is none
+    expect scene.due_signs() == [:refused_meals] and scene.offered_backup() is none
   })
 }
 
@@ -98,10 +96,10 @@ test "both attempts are about one reason, and the call may then be about any" {
     scene.miss(:refused_meals)
     wait(40m)
     scene.miss(:upset_playtimes)
-    expect scene.offered() is none and scene.sam.send(scene.ringing(jo)) fails _
+    expect scene.offered_backup() is none and scene.sam.send(scene.ringing(jo)) fails _
     wait(5m)
     scene.miss(:refused_meals)
-    expect scene.offered() == jo
+    expect scene.offered_backup() == jo
 
     ticked: List<Sign> = each([:refused_meals, :upset_playtimes], [:upset_playtimes])
     scene.sam.send(scene.call_about(ticked, callee: :backup(jo)))
@@ -119,7 +117,7 @@ test "the offer ends with the reason that the owner was tried about" {
       correct(scene.sam, scene.biscuit, 1, :dinner, :ate_all)
     }
 
-    expect scene.offered() is none
+    expect scene.offered_backup() is none
     expect scene.sam.send(scene.ringing(jo)) fails e and e.message.contains("Try the owner twice")
   })
 }
@@ -132,7 +130,7 @@ test "an attempt at the backup doesn't count as one at the owner" {
     scene.sam.send(scene.call_about([:refused_meals]))
     wait(30m)
     scene.miss(:upset_playtimes)
-    expect scene.offered() is none
+    expect scene.offered_backup() is none
   })
 }
 
@@ -161,7 +159,7 @@ test "a call to a backup that has changed isn't saved, but one to the owner is" 
 test "nobody rings the backup while someone else has the card" {
   play(() => {
     scene = out_of_reach()
-    invited("kim", :staff).0.send(Server.phone_calls.take_card(scene.biscuit.stay_id))
+    scene.kim.send(Server.phone_calls.take_card(scene.biscuit.stay_id))
     expect scene.sam.send(scene.ringing(jo)) fails e and e.message.starts_with("kim has this card")
   })
 }
@@ -212,19 +210,10 @@ test "until the backup is offered, the form doesn't ask who was rung" with test_
   })
 }
 
-fn Scene.form_for_jo(self) -> BrowserTab {
-  tab = @sam.open_tab("/calls")
-  tab.click("Log the call about Biscuit")
-  tab.click("The backup, Jo")
-  tab.click("Spoke to the backup")
-  tab.type("What was agreed?", "Try warm chicken.")
-  tab
-}
-
 test "if the backup changes while the form is open, it asks again who was rung" with test_tabs {
   play(() => {
     scene = out_of_reach()
-    tab = scene.form_for_jo()
+    tab = scene.open_call(backup: jo, note: "Try warm chicken.")
     next = each(some(lee), none)
     set_backup(scene.ann, scene.biscuit.pet_id, next)
     wait(each(0s, 15s))
@@ -245,7 +234,7 @@ test "if the offer ends while the form is open, the call isn't saved as the owne
   play(() => {
     scene = out_of_reach()
     scene.add_distress()
-    tab = scene.form_for_jo()
+    tab = scene.open_call(backup: jo, note: "Try warm chicken.")
     tab.click("Refused meals, from Mar 1 · Breakfast")
     correct(scene.sam, scene.biscuit, 1, :dinner, :ate_all)
     expect becomes_true(15s, () => tab.is_visible("The backup (no longer offered)"))
@@ -277,7 +266,7 @@ test "once a card has shown the backup, its form asks who was rung until the pag
       tab.click("Log the call about Biscuit")
       set_backup(scene.ann, scene.biscuit.pet_id, none)
     } else {
-      correct(invited("kim", :staff).0, scene.biscuit, 1, :dinner, :ate_some)
+      correct(scene.kim, scene.biscuit, 1, :dinner, :ate_some)
     }
 
     wait(20s)

@@ -5,12 +5,12 @@ import server/scenarios { becomes_true, wait }
 import ../share/conditions { Conditions, Sign }
 import ./account { joined, signed_in }
 import ./desk { checked_in, send_home }
-import ./diary
 import ./entries { correct, tick_off }
 import ./main { play }
 import ./people { invited }
 import ./pets { choose }
-import ./phone_calls { Scene, first_call }
+import ./phone_calls { first_call }
+import ./scene { Scene }
 
 with scenarios
 
@@ -20,7 +20,7 @@ fn bad_day() -> Scene {
     Scene(Conditions { refused_meals: 2, poor_meals: 2, days_without_play: 1, upset_playtimes: 1 })
 
   scene.feed(4, [:refused, :refused])
-  tick_off(scene.sam, scene.biscuit, 4, :afternoon_play, :distressed)
+  scene.add_distress()
   scene
 }
 
@@ -80,8 +80,9 @@ test "a card shows each attempt once, and names its reasons unless that's all of
     scene.sam.send(scene.call_about(Sign.all, :no_answer))
     wait(30m)
     refusal = copy scene.due_reasons()[0].reason
-    invited("kim", :staff).0
-      .send(Server.phone_calls.log(scene.biscuit.stay_id, [refusal], :no_answer, "It rang out."))
+    scene.kim.send(
+      Server.phone_calls.log(scene.biscuit.stay_id, [refusal], :no_answer, "It rang out.")
+    )
     wait(5m)
     expect scene.sam.open_tab("/calls").texts(css(".attempt")) == [
       "No answer when sam tried (35 minutes ago).",
@@ -132,26 +133,14 @@ test "two attempts that say the same are both shown" with test_tabs {
 
 // ## One log for each call
 
-fn Scene.open_form(self) -> BrowserTab {
-  tab = @sam.open_tab("/calls")
-  tab.click("Log the call about Biscuit")
-  tab.click("Spoke to the owner")
-  tab.type("What was agreed?", "Try warm chicken.")
-  tab
-}
-
-fn Scene.logged_signs(self) -> List<List<Sign>> {
-  diary = @ann.send(Server.diary.of_stay(@biscuit.stay_id))
-  diary.calls.map(call => call.reasons.map(it => it.condition.sign))
-}
-
+const chicken = "Try warm chicken."
 const refusals = "Refused meals, from Mar 4 · Breakfast"
 const distress = "Distress, from Mar 4 · Afternoon play"
 
 test "one call settles every reason, and is shown and counted once" with test_tabs {
   play(() => {
     scene = bad_day()
-    tab = scene.open_form()
+    tab = scene.open_call(note: chicken)
     tab.click("Save call")
     heading = "Biscuit: refused meals, poor meals, days without play, distress"
     expect tab.is_visible("Nobody needs a call")
@@ -174,7 +163,7 @@ test "one call settles every reason, and is shown and counted once" with test_ta
 test "a reason that's unticked stays due, and the last can't be unticked" with test_tabs {
   play(() => {
     scene = bad_day()
-    tab = scene.open_form()
+    tab = scene.open_call(note: chicken)
     tab.click(distress)
     tab.click("Save call")
     expect scene.logged_signs() == [[:refused_meals, :poor_meals, :days_without_play]]
@@ -211,17 +200,13 @@ fn two_refusals() -> Scene {
   scene
 }
 
-fn Scene.add_distress(self) {
-  tick_off(signed_in("admin"), @biscuit, 4, :afternoon_play, :distressed)
-}
-
 // Whether or not the page has heard of a change by the time that Save is pressed.
 fn lag() -> Duration { each(0s, 15s) }
 
 test "a reason that becomes due while the form is open isn't ticked" with test_tabs {
   play(() => {
     scene = two_refusals()
-    tab = scene.open_form()
+    tab = scene.open_call(note: chicken)
     scene.add_distress()
     wait(lag())
     tab.click("Save call")
@@ -232,7 +217,7 @@ test "a reason that becomes due while the form is open isn't ticked" with test_t
 test "a reason that becomes due while the form is open can be ticked" with test_tabs {
   play(() => {
     scene = two_refusals()
-    tab = scene.open_form()
+    tab = scene.open_call(note: chicken)
     scene.add_distress()
     expect becomes_true(15s, () => tab.is_visible(distress)) and not tab.is_checked(distress)
     tab.click(distress)
@@ -245,8 +230,8 @@ test "if a ticked reason is no longer due, nothing is saved, and the note stays"
   play(() => {
     scene = two_refusals()
     scene.add_distress()
-    tab = scene.open_form()
-    correct(signed_in("admin"), scene.biscuit, 4, each(:breakfast, :dinner), :ate_all)
+    tab = scene.open_call(note: chicken)
+    correct(scene.kim, scene.biscuit, 4, each(:breakfast, :dinner), :ate_all)
     wait(lag())
     for _ in 0..2 {
       tab.click("Save call")
@@ -254,10 +239,10 @@ test "if a ticked reason is no longer due, nothing is saved, and the note stays"
       expect scene.logged_signs().is_empty() and scene.due_signs() == [:upset_playtimes]
     }
 
-    expect tab.value("What was agreed?") == "Try warm chicken."
+    expect tab.value("What was agreed?") == chicken
     tab.click("{refusals} (no longer due)")
     tab.click("Save call")
-    expect scene.logged_signs() == [[:upset_playtimes]] and tab.is_visible("Try warm chicken.")
+    expect scene.logged_signs() == [[:upset_playtimes]] and tab.is_visible(chicken)
   })
 }
 
@@ -266,15 +251,16 @@ type Change = later_entry | earlier_entry | note | condition
 test "if what's behind a ticked reason changes, it's only saved at the next press" with test_tabs {
   play(() => {
     scene = two_refusals()
-    tab = scene.open_form()
+    tab = scene.open_call(note: chicken)
     scene.add_distress()
-    kim = signed_in("admin")
     match each(Change.all) {
-      :later_entry => tick_off(kim, scene.biscuit, 5, :breakfast, :refused)
-      :earlier_entry => tick_off(kim, scene.biscuit, 3, :dinner, :refused)
+      :later_entry => tick_off(scene.kim, scene.biscuit, 5, :breakfast, :refused)
+      :earlier_entry => tick_off(scene.kim, scene.biscuit, 3, :dinner, :refused)
       :note => {
         seen = copy scene.due_reasons()[0].reason.evidence[0]
-        _ = kim.send(Server.entries.set_note(scene.biscuit.stay_id, seen, Edit.of("", "Limping.")))
+        _ = scene.kim.send(
+          Server.entries.set_note(scene.biscuit.stay_id, seen, Edit.of("", "Limping."))
+        )
       }
       :condition =>
         choose(scene.ann, scene.biscuit.pet_id, Conditions { refused_meals: 1, upset_playtimes: 1 })
@@ -284,7 +270,7 @@ test "if what's behind a ticked reason changes, it's only saved at the next pres
     tab.click("Save call")
     expect tab.has_text(css("form"), "has just changed") and scene.logged_signs().is_empty()
     tab.click("Save call")
-    expect scene.logged_signs() == [[:refused_meals]] and tab.is_visible("Try warm chicken.")
+    expect scene.logged_signs() == [[:refused_meals]] and tab.is_visible(chicken)
   })
 }
 
@@ -292,8 +278,8 @@ test "if a ticked run is cut in two, only the first part stays ticked" with test
   play(() => {
     scene = Scene(Conditions { refused_meals: 1 })
     scene.feed(4, [:refused, :refused, :refused])
-    tab = scene.open_form()
-    correct(signed_in("admin"), scene.biscuit, 4, :dinner, :ate_all)
+    tab = scene.open_call(note: chicken)
+    correct(scene.kim, scene.biscuit, 4, :dinner, :ate_all)
     tab.click("Save call")
     expect tab.is_checked(refusals) and not tab.is_checked("Refused meals, from Mar 5 · Breakfast")
     tab.click("Save call")
@@ -306,10 +292,10 @@ test "two ticked runs that join and then stop being due are listed once" with te
     scene = Scene(Conditions { refused_meals: 1, upset_playtimes: 1 })
     scene.feed(4, [:refused, :ate_all, :refused])
     scene.add_distress()
-    (tab, kim) = (scene.open_form(), signed_in("admin"))
-    correct(kim, scene.biscuit, 4, :dinner, :refused)
+    tab = scene.open_call(note: chicken)
+    correct(scene.kim, scene.biscuit, 4, :dinner, :refused)
     tab.click("Save call")
-    kim.send(scene.call_about([:refused_meals]))
+    scene.kim.send(scene.call_about([:refused_meals]))
     wait(15s)
     tab.click("{refusals} (no longer due)")
     tab.click("Save call")
@@ -320,10 +306,10 @@ test "two ticked runs that join and then stop being due are listed once" with te
 test "if a card goes while its form is open, the note is quoted" with test_tabs {
   play(() => {
     scene = two_refusals()
-    tab = scene.open_form()
-    correct(signed_in("admin"), scene.biscuit, 4, :dinner, :ate_all)
+    tab = scene.open_call(note: chicken)
+    correct(scene.kim, scene.biscuit, 4, :dinner, :ate_all)
     if each(true, false) { tab.click("Save call") }
     expect becomes_true(15s, () => tab.is_visible("Nobody needs a call"))
-    expect tab.has_text(css("#notices"), "Try warm chicken.") and scene.logged_signs().is_empty()
+    expect tab.has_text(css("#notices"), chicken) and scene.logged_signs().is_empty()
   })
 }

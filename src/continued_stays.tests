@@ -13,7 +13,7 @@ import ./entries { correct, tick_off }
 import ./kennel { march, set_zone }
 import ./main { play }
 import ./pets { choose }
-import ./phone_calls { Scene }
+import ./scene { Scene }
 import ./stays { booked, in_march }
 
 with scenarios
@@ -119,7 +119,7 @@ test "an unanswered attempt carries over, and a change of conditions applies to 
 
 test "a stay is continued even if it has run on over a booking that was never used" {
   play(() => {
-    Scene { ann, sam, biscuit } = Scene(Conditions {})
+    Scene { ann, sam, biscuit, .. } = Scene(Conditions {})
     unused = booked(ann, biscuit.pet_id, in_march(9, 10))
     next = booked(ann, biscuit.pet_id, in_march(11, 12))
     wait(24h * 6)

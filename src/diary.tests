@@ -7,7 +7,8 @@ import ./desk { Boarder, checked_in, send_home }
 import ./entries { correct, tick_off }
 import ./main { play }
 import ./pets { add_pet, choose }
-import ./phone_calls { Scene, first_call }
+import ./phone_calls { first_call }
+import ./scene { Scene }
 import ./stays { booked, in_march }
 
 with scenarios
@@ -80,7 +81,7 @@ test "an owner's card leads to the latest diary, even after a check-out by mista
 test "a diary is empty before its stay, and stays as it was afterward" {
   play(() => {
     scene = Scene(Conditions {})
-    Scene { ann, sam, biscuit } = scene
+    Scene { ann, sam, biscuit, .. } = scene
     coming = booked(ann, add_pet(ann, "Moss"), in_march(5, 9))
     expect ann.send(Server.diary.of_stay(coming.id)).days.is_empty()
 

@@ -9,16 +9,16 @@ import ./account { signed_in }
 import ./desk { checked_in, checked_in_again, send_home }
 import ./entries { correct, tick_off }
 import ./main { play }
-import ./people { invited }
-import ./phone_calls { Scene, first_call }
+import ./phone_calls { first_call }
+import ./scene { Scene }
 
 with scenarios
 
-// Biscuit's card has two reasons, and is free. This also returns Kim, who is on the staff.
-fn with_kim() -> (Scene, TestClient) {
+// Biscuit's card has two reasons, and is free.
+fn free_card() -> Scene {
   scene = Scene(Conditions { refused_meals: 1, poor_meals: 1 })
   scene.feed(5, [:refused])
-  (scene, invited("kim", :staff).0)
+  scene
 }
 
 fn Scene.taking(self) -> ExportCall<()> { Server.phone_calls.take_card(@biscuit.stay_id) }
@@ -32,7 +32,7 @@ const kim_has_it = "kim has this card, and is calling about Biscuit."
 
 test "a card is its taker's for 15 minutes, even after a restart" {
   play(() => {
-    (scene, kim) = with_kim()
+    scene = free_card()
     scene.sam.send(scene.taking())
     if each(false, true) {
       kill()
@@ -40,16 +40,16 @@ test "a card is its taker's for 15 minutes, even after a restart" {
     }
 
     wait(14m)
-    expect kim.send(Server.phone_calls.due())[0].holder is some(holder)
+    expect scene.kim.send(Server.phone_calls.due())[0].holder is some(holder)
       and holder.name == "sam"
       and not holder.is_me
-    phoning = [CallOutcome.spoke, :left_message, :no_answer].map(it => first_call(kim, it))
+    phoning = [CallOutcome.spoke, :left_message, :no_answer].map(it => first_call(scene.kim, it))
     for refused in [scene.taking(), scene.letting_go()] + phoning {
-      expect kim.send(refused) fails e and e.message == sam_has_it
+      expect scene.kim.send(refused) fails e and e.message == sam_has_it
     }
 
     wait(1m)
-    kim.send(scene.taking())
+    scene.kim.send(scene.taking())
     for refused in [first_call(scene.sam), scene.letting_go()] {
       expect scene.sam.send(refused) fails e and e.message == kim_has_it
     }
@@ -61,7 +61,7 @@ test "a card is its taker's for 15 minutes, even after a restart" {
 test "the 15 minutes run from the latest press" with test_tabs {
   set_time_limit(2m)
   play(() => {
-    (scene, _) = with_kim()
+    scene = free_card()
     tab = scene.sam.open_tab("/calls")
     tab.click("I'm calling about Biscuit")
     wait(10m)
@@ -75,46 +75,51 @@ test "the 15 minutes run from the latest press" with test_tabs {
 
 test "any call about the pet frees its card, and anyone may tell the owner in person" {
   play(() => {
-    (scene, kim) = with_kim()
+    scene = free_card()
     scene.sam.send(scene.taking())
-    if each(true, false) { kim.send(first_call(kim, :in_person)) } else { scene.call(:no_answer) }
+    if each(true, false) {
+      scene.kim.send(first_call(scene.kim, :in_person))
+    } else {
+      scene.call(:no_answer)
+    }
+
     expect scene.holder() is none
-    kim.send(first_call(kim))
+    scene.kim.send(first_call(scene.kim))
   })
 }
 
 test "a card stays taken through a slip, but not through a check-out" {
   play(() => {
-    (scene, kim) = with_kim()
+    scene = free_card()
     scene.sam.send(scene.taking())
-    correct(kim, scene.biscuit, 5, :breakfast, :ate_all)
+    correct(scene.kim, scene.biscuit, 5, :breakfast, :ate_all)
     expect scene.sam.send(scene.taking()) fails e and e.message.contains("no longer due")
     goes_home = each(false, true)
     if goes_home {
-      send_home(kim, scene.biscuit)
-      _ = checked_in_again(kim, scene.biscuit)
+      send_home(scene.kim, scene.biscuit)
+      _ = checked_in_again(scene.kim, scene.biscuit)
     }
 
-    correct(kim, scene.biscuit, 5, :breakfast, :refused)
+    correct(scene.kim, scene.biscuit, 5, :breakfast, :refused)
     expect (scene.holder() is none) == goes_home
   })
 }
 
 test "taking one pet's card leaves another's free, and a call about that one frees nothing" {
   play(() => {
-    (scene, kim) = with_kim()
-    alfie = checked_in(scene.ann, kim, "Alfie", Conditions { refused_meals: 1 })
-    tick_off(kim, alfie, 5, :breakfast, :refused)
+    scene = free_card()
+    alfie = checked_in(scene.ann, scene.kim, "Alfie", Conditions { refused_meals: 1 })
+    tick_off(scene.kim, alfie, 5, :breakfast, :refused)
     scene.sam.send(scene.taking())
-    kim.send(first_call(kim))
+    scene.kim.send(first_call(scene.kim))
     expect scene.holder() == "sam"
   })
 }
 
 test "of three people who take a free card at once, one gets it" {
   play(() => {
-    (scene, kim) = with_kim()
-    staff = [copy scene.sam, kim, signed_in("admin")]
+    scene = free_card()
+    staff = [copy scene.sam, copy scene.kim, signed_in("admin")]
     simulate(only: [], () => {
       replies = tasks.map_index(staff.size, i => staff[i].post_call(scene.taking()))
       has_it = staff.map(it => it.send(Server.phone_calls.due())[0].holder?.is_me == true)
@@ -126,12 +131,16 @@ test "of three people who take a free card at once, one gets it" {
 
 test "a call that's logged as the card is taken comes either first, or not at all" {
   play(() => {
-    (scene, kim) = with_kim()
-    presses = [scene.sam.new_call(scene.taking()), kim.new_call(first_call(kim, :no_answer))]
+    scene = free_card()
+    presses = [
+      scene.sam.new_call(scene.taking()),
+      scene.kim.new_call(first_call(scene.kim, :no_answer)),
+    ]
     simulate(only: [], () => {
       replies = tasks.map_index(presses.size, i => presses[i].send())
       expect scene.holder() == "sam"
-      expect kim.send(Server.phone_calls.recent()).is_empty() == replies[1].contains(sam_has_it)
+      expect scene.kim.send(Server.phone_calls.recent()).is_empty()
+        == replies[1].contains(sam_has_it)
     })
   })
 }
@@ -139,8 +148,8 @@ test "a call that's logged as the card is taken comes either first, or not at al
 test "other staff see who has a card, until it's let go or the time is up" with test_tabs {
   set_time_limit(2m)
   play(() => {
-    (scene, kim) = with_kim()
-    (sams, kims) = (scene.sam.open_tab("/calls"), kim.open_tab("/calls", browser: "phone"))
+    scene = free_card()
+    (sams, kims) = (scene.sam.open_tab("/calls"), scene.kim.open_tab("/calls", browser: "phone"))
     wait(30s)
     sams.click("I'm calling about Biscuit")
     expect sams.has_text(css(".holder"), "You have this card until 9:15")
@@ -164,10 +173,10 @@ test "other staff see who has a card, until it's let go or the time is up" with 
 
 test "a device whose clock is ahead still shows who has a card" with test_tabs {
   play(() => {
-    (scene, kim) = with_kim()
+    scene = free_card()
     move_clock(-1h)
     scene.sam.send(scene.taking())
-    tab = kim.open_tab("/calls")
+    tab = scene.kim.open_tab("/calls")
     wait(5s)
     expect tab.has_text(css(".holder"), "sam has this card") and tab.count(css("#notices > *")) == 0
   })

@@ -13,20 +13,21 @@ import ./kennel { march, set_zone }
 import ./main { play }
 import ./people { invited }
 import ./pets { jo, set_backup }
-import ./phone_calls { Scene }
+import ./phone_calls
+import ./scene { Scene, choose_march_3_dinner }
 
 with scenarios
 
-fn Scene.offered(self, kind: Kind) -> List<Text> {
+fn Scene.offered_places(self, kind: Kind) -> List<Text> {
   places = @sam.send(Server.entries.empty_places(@biscuit.stay_id, kind))
   places.map(it => "{it.date.day} {it.slot.name}")
 }
 
 test "a moved entry keeps its outcome and note, and has the mover's name, even after a restart" {
   play(() => {
-    (scene, kim) = (Scene(Conditions {}), invited("kim", :staff).0)
+    scene = Scene(Conditions {})
     tick_off(scene.sam, scene.biscuit, 5, :dinner, :ate_some, note: "Left the carrots.")
-    _ = kim.send(moving(kim, scene.biscuit, (5, :dinner), (5, :breakfast)))
+    scene.kim_moves((5, :dinner), (5, :breakfast))
     if each(false, true) {
       kill()
       start([])
@@ -115,7 +116,7 @@ test "a card keeps its attempts, its backup and its holder when its entry is mov
       wait(30m)
     }
 
-    invited("kim", :staff).0.send(Server.phone_calls.take_card(scene.biscuit.stay_id))
+    scene.kim.send(Server.phone_calls.take_card(scene.biscuit.stay_id))
     scene.move((4, :breakfast), (3, :dinner))
     [card] = scene.sam.send(Server.phone_calls.due()) else never
     expect card.attempts.size == 2 and card.backup == jo and card.holder?.name == "kim"
@@ -127,9 +128,7 @@ test "a call's form doesn't log an entry's old place, and offers its new one" wi
   play(() => {
     scene = Scene(Conditions { sick_meals: 1 })
     scene.feed(4, [:threw_up])
-    tab = scene.sam.open_tab("/calls")
-    tab.click("Log the call about Biscuit")
-    tab.click("Spoke to the owner")
+    tab = scene.open_call()
     scene.move((4, :breakfast), (3, :dinner))
     tab.click("Save call")
     expect scene.due_entries() == ["3 dinner"]
@@ -248,9 +247,9 @@ test "only the stay's empty meals or playtimes are offered, up to today" {
       tick_off(scene.sam, scene.biscuit, day, :afternoon_play, :played)
     }
 
-    expect scene.offered(:meal)
+    expect scene.offered_places(:meal)
       == ["1 breakfast", "3 breakfast", "3 dinner", "5 breakfast", "5 dinner"]
-    expect scene.offered(:playtime) == ["1 afternoon_play", "5 morning_play"]
+    expect scene.offered_places(:playtime) == ["1 afternoon_play", "5 morning_play"]
   })
 }
 
@@ -293,7 +292,7 @@ test "in a continued stay each day offers its own meals, and a new stay offers n
     scene.feed(1, List.filled(7, some(care.Outcome.ate_all)))
     send_home(scene.sam, scene.biscuit)
     scene.biscuit = checked_in_again(scene.sam, scene.biscuit, :three)
-    expect scene.offered(:meal) == ["4 dinner", "5 breakfast", "5 lunch", "5 dinner"]
+    expect scene.offered_places(:meal) == ["4 dinner", "5 breakfast", "5 lunch", "5 dinner"]
     scene.move((1, :dinner), (5, :lunch))
     expect scene.move((5, :lunch), (4, :lunch)) fails e and e.message.contains("isn't booked")
 
@@ -301,7 +300,7 @@ test "in a continued stay each day offers its own meals, and a new stay offers n
     wait(24h)
     scene.biscuit = checked_in_again(scene.sam, scene.biscuit)
     scene.feed(6, [:ate_all])
-    expect scene.offered(:meal) == ["6 dinner"]
+    expect scene.offered_places(:meal) == ["6 dinner"]
     expect scene.move((6, :breakfast), (5, :dinner)) fails e and e.message.contains("wasn't here")
   })
 }
@@ -314,7 +313,7 @@ test "if a time zone turns the date back, nothing is moved to or from the later 
     send_home(scene.sam, scene.biscuit)
     set_zone(signed_in("admin"), "Pacific/Honolulu")
     scene.biscuit = checked_in_again(scene.sam, scene.biscuit)
-    expect scene.offered(:meal).last() == "4 dinner"
+    expect scene.offered_places(:meal).last() == "4 dinner"
     expect scene.sam.send(from_later) fails e and e.message.contains("until its day has come")
     expect scene.move((4, :breakfast), (5, :dinner)) fails e and e.message.contains("hasn't come")
   })
@@ -326,15 +325,14 @@ type Meddling = correct | note | fill | clear
 
 // Kim changes March 4's breakfast, or fills March 3's dinner. This returns the diary after that.
 fn Scene.meddle(self, how: Meddling) -> List<Text> {
-  kim = invited("kim", :staff).0
   match how {
-    :correct => correct(kim, @biscuit, 4, :breakfast, :ate_some)
+    :correct => correct(@kim, @biscuit, 4, :breakfast, :ate_some)
     :note => {
-      seen = on_round(kim, @biscuit, 4, :breakfast)
-      _ = kim.send(Server.entries.set_note(@biscuit.stay_id, seen, Edit.of("", "Limping.")))
+      seen = on_round(@kim, @biscuit, 4, :breakfast)
+      _ = @kim.send(Server.entries.set_note(@biscuit.stay_id, seen, Edit.of("", "Limping.")))
     }
-    :fill => tick_off(kim, @biscuit, 3, :dinner, :ate_some)
-    :clear => correct(kim, @biscuit, 4, :breakfast, none)
+    :fill => tick_off(@kim, @biscuit, 3, :dinner, :ate_some)
+    :clear => correct(@kim, @biscuit, 4, :breakfast, none)
   }
 
   @written()
@@ -359,7 +357,7 @@ test "a move is refused if the entry has changed or the place is filled, and tha
 test "of two people who move one entry at once, one does" {
   play(() => {
     scene = fed_on_march_4()
-    staff = [copy scene.sam, invited("kim", :staff).0]
+    staff = [copy scene.sam, copy scene.kim]
     moves = [2, 3].map(day => moving(scene.sam, scene.biscuit, (4, :breakfast), (day, :dinner)))
     simulate(only: [], () => {
       replies = tasks.map_index(2, i => staff[i].post_call(moves[i]))
@@ -374,7 +372,7 @@ test "of two people who move one entry at once, one does" {
 test "of two moves and a tick that are for one place at once, one is made" {
   play(() => {
     scene = fed_on_march_4()
-    staff = [copy scene.sam, invited("kim", :staff).0, invited("tia", :staff).0]
+    staff = [copy scene.sam, copy scene.kim, invited("tia", :staff).0]
     moves = [Slot.breakfast, Slot.dinner].map(
       slot => moving(scene.sam, scene.biscuit, (4, slot), (3, :dinner))
     )
@@ -409,26 +407,12 @@ test "an entry is moved whole and once, even if the server crashes or its disk f
 
 // ## Through the page
 
-// Sam opens March 4's breakfast.
-fn Scene.open_breakfast(self) -> BrowserTab {
-  tab = @sam.open_tab("/round?day=2027-03-04")
-  tab.click(css("[role=tab]:nth-child(1)"))
-  tab.click("Note for Biscuit")
-  tab
-}
-
-pub fn choose_march_3_dinner(tab: BrowserTab) {
-  tab.click("Move this entry")
-  tab.type("Day", "Wednesday, March 3, 2027")
-  tab.click(css("dialog label", text: "Dinner"))
-}
-
 test "staff move an entry from its note, and the round and the diary follow" with test_tabs {
   play(() => {
     scene = Scene(Conditions {})
     tick_off(scene.sam, scene.biscuit, 5, :dinner, :ate_some, note: "Left the carrots.")
     diary = scene.ann.open_tab("/stays/{scene.biscuit.stay_id}", browser: "phone")
-    tab = invited("kim", :staff).0.open_tab("/round")
+    tab = scene.kim.open_tab("/round")
     tab.click("Note for Biscuit")
     tab.click("Move this entry")
     expect tab.is_visible("Move “Ate some” from Mar 5 · Dinner, with this note.")
@@ -452,7 +436,7 @@ test "the form offers only days and meals with room, and asks afresh for another
     scene = fed_on_march_4()
     scene.feed(1, [:ate_all, :ate_all, :ate_all])
     before = scene.written()
-    tab = scene.open_breakfast()
+    tab = scene.open_note(day: 4)
     choose_march_3_dinner(tab)
     expect tab.texts(css("option")) == [
       "Choose a day",
@@ -473,7 +457,7 @@ test "the form says if there's nowhere to move it, and the note can still be sav
   play(() => {
     scene = Scene(Conditions {})
     scene.feed(1, List.filled(10, some(care.Outcome.ate_all)))
-    tab = scene.open_breakfast()
+    tab = scene.open_note(day: 4)
     tab.type("Note for the diary", "Drank water.")
     tab.click("Move this entry")
     expect tab.is_disabled("Move")
@@ -491,7 +475,7 @@ test "the form says if there's nowhere to move it, and the note can still be sav
 test "a note that's being typed goes with the move, even if the reply is lost" with test_tabs {
   play(() => {
     scene = fed_on_march_4()
-    tab = scene.open_breakfast()
+    tab = scene.open_note(day: 4)
     tab.type("Note for the diary", "Drank water.")
     choose_march_3_dinner(tab)
     tab.set_network(each(:ok, :lost_reply(1), :late_reply(5s)))
@@ -507,7 +491,7 @@ test "the page refuses a move after someone else's change, and keeps what was ty
   set_time_limit(3m)
   play(() => {
     (scene, how, is_typing) = (fed_on_march_4(), each(Meddling.all), each(false, true))
-    tab = scene.open_breakfast()
+    tab = scene.open_note(day: 4)
     if is_typing { tab.type("Note for the diary", "Drank water.") }
     has_chosen = how is :fill or each(true, false)
     if has_chosen { choose_march_3_dinner(tab) }
@@ -528,7 +512,7 @@ test "a move that's refused can be made once they've had a look, or chosen anoth
     with test_tabs {
   play(() => {
     (scene, how) = (fed_on_march_4(), each(Meddling.correct, Meddling.fill))
-    tab = scene.open_breakfast()
+    tab = scene.open_note(day: 4)
     tab.type("Note for the diary", "Drank water.")
     choose_march_3_dinner(tab)
     _ = scene.meddle(how)
@@ -549,10 +533,10 @@ test "a move that's refused can be made once they've had a look, or chosen anoth
 
 test "a note that's being typed stays if someone else moves its entry" with test_tabs {
   play(() => {
-    (scene, kim) = (fed_on_march_4(), invited("kim", :staff).0)
-    tab = scene.open_breakfast()
+    scene = fed_on_march_4()
+    tab = scene.open_note(day: 4)
     tab.type("Note for the diary", "Drank water.")
-    _ = kim.send(moving(kim, scene.biscuit, (4, :breakfast), (2, :dinner)))
+    scene.kim_moves((4, :breakfast), (2, :dinner))
     wait(15s)
     tab.click("Move this entry")
     expect tab.is_visible("Someone has moved or cleared this entry.")
@@ -563,7 +547,7 @@ test "a note that's being typed stays if someone else moves its entry" with test
 test "if the pet goes home during a move, the note is quoted" with test_tabs {
   play(() => {
     scene = fed_on_march_4()
-    tab = scene.open_breakfast()
+    tab = scene.open_note(day: 4)
     tab.type("Note for the diary", "Drank water.")
     choose_march_3_dinner(tab)
     send_home(scene.sam, scene.biscuit)

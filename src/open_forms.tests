@@ -5,39 +5,26 @@ import server/scenarios { TestClient, wait }
 import ../share/conditions { Conditions }
 import ./entries { correct, moving, on_round, tick_off }
 import ./main { play }
-import ./moves { choose_march_3_dinner }
-import ./people { invited }
 import ./pets { choose }
-import ./phone_calls { Scene }
+import ./scene { Scene, choose_march_3_dinner }
 
 with scenarios, test_tabs
 
 // Kim has ticked March 4's dinner as eaten, and March 5's breakfast as thrown up.
-fn sick_at_breakfast() -> (Scene, TestClient) {
-  (scene, kim) = (Scene(Conditions { sick_meals: 1 }), invited("kim", :staff).0)
-  tick_off(kim, scene.biscuit, 4, :dinner, :ate_all)
-  tick_off(kim, scene.biscuit, 5, :breakfast, :threw_up)
-  (scene, kim)
+fn sick_at_breakfast() -> Scene {
+  scene = Scene(Conditions { sick_meals: 1 })
+  tick_off(scene.kim, scene.biscuit, 4, :dinner, :ate_all)
+  tick_off(scene.kim, scene.biscuit, 5, :breakfast, :threw_up)
+  scene
 }
 
 const dinner = "4 dinner: ate_all by kim."
 const foam = "Yellow foam, twice."
 
-fn Scene.open_note(self) -> BrowserTab {
-  tab = @sam.open_tab("/round")
-  tab.click(css("[role=tab]:nth-child(1)"))
-  tab.click("Note for Biscuit")
-  tab
-}
-
-fn Scene.move_to_march_4(self, kim: TestClient) {
-  _ = kim.send(moving(kim, @biscuit, (5, :breakfast), (4, :breakfast)))
-}
-
-fn Scene.move_and_tick_again(self, kim: TestClient) {
-  @move_to_march_4(kim)
+fn Scene.move_and_tick_again(self) {
+  @kim_moves((5, :breakfast), (4, :breakfast))
   wait(20s)
-  tick_off(kim, @biscuit, 5, :breakfast, :threw_up)
+  tick_off(@kim, @biscuit, 5, :breakfast, :threw_up)
   wait(20s)
 }
 
@@ -48,16 +35,16 @@ fn is_refused(tab: BrowserTab) -> Bool {
 
 test "a note isn't saved on the entry that has taken its entry's place" {
   play(() => {
-    (scene, kim) = sick_at_breakfast()
+    scene = sick_at_breakfast()
     tab = scene.open_note()
     tab.type("Note for the diary", foam)
     if each(true, false) {
-      scene.move_to_march_4(kim)
+      scene.kim_moves((5, :breakfast), (4, :breakfast))
     } else {
-      correct(kim, scene.biscuit, 5, :breakfast, none)
+      correct(scene.kim, scene.biscuit, 5, :breakfast, none)
     }
 
-    tick_off(kim, scene.biscuit, 5, :breakfast, :ate_all)
+    tick_off(scene.kim, scene.biscuit, 5, :breakfast, :ate_all)
     kims = scene.written()
     wait(each(0s, 20s))
     for _ in 0..2 {
@@ -70,10 +57,10 @@ test "a note isn't saved on the entry that has taken its entry's place" {
 
 test "a note on an entry that was only corrected is refused once, saying what it is now" {
   play(() => {
-    (scene, kim) = sick_at_breakfast()
+    scene = sick_at_breakfast()
     tab = scene.open_note()
     tab.type("Note for the diary", foam)
-    correct(kim, scene.biscuit, 5, :breakfast, :ate_some)
+    correct(scene.kim, scene.biscuit, 5, :breakfast, :ate_some)
     wait(each(0s, 20s))
     tab.click("Save")
     expect scene.written() == [dinner, "5 breakfast: ate_some by kim."]
@@ -85,7 +72,7 @@ test "a note on an entry that was only corrected is refused once, saying what it
 
 test "a note isn't refused for their own correction, which was still on its way" {
   play(() => {
-    (scene, _) = sick_at_breakfast()
+    scene = sick_at_breakfast()
     tab = scene.open_note()
     tab.click("Cancel")
     tab.set_network(:late_request(1500ms))
@@ -100,11 +87,11 @@ test "a note isn't refused for their own correction, which was still on its way"
 
 test "what's typed isn't mixed with the note of the entry that has taken its entry's place" {
   play(() => {
-    (scene, kim) = sick_at_breakfast()
+    scene = sick_at_breakfast()
     (tab, typed) = (scene.open_note(), each("", foam))
     if not typed.is_empty() { tab.type("Note for the diary", typed) }
-    scene.move_to_march_4(kim)
-    tick_off(kim, scene.biscuit, 5, :breakfast, :ate_all, note: "Licked the bowl.")
+    scene.kim_moves((5, :breakfast), (4, :breakfast))
+    tick_off(scene.kim, scene.biscuit, 5, :breakfast, :ate_all, note: "Licked the bowl.")
     wait(20s)
     expect tab.is_visible("Someone has moved or cleared this entry.")
     tab.click("Save")
@@ -116,23 +103,16 @@ const moved_reason = "Throwing up, from Mar 4 · Breakfast"
 const new_reason = "Throwing up, from Mar 5 · Breakfast"
 
 // A second reason keeps the card on the screen while the first comes and goes.
-fn Scene.keep_card(self, kim: TestClient) {
+fn Scene.keep_card(self) {
   choose(@ann, @biscuit.pet_id, Conditions { sick_meals: 1, upset_playtimes: 1 })
-  tick_off(kim, @biscuit, 1, :morning_play, :distressed)
-}
-
-fn Scene.open_call(self) -> BrowserTab {
-  tab = @sam.open_tab("/calls")
-  tab.click("Log the call about Biscuit")
-  tab.click("Spoke to the owner")
-  tab
+  tick_off(@kim, @biscuit, 1, :morning_play, :distressed)
 }
 
 test "a call doesn't settle new trouble in the place that its entry was moved from" {
   play(() => {
-    (scene, kim) = sick_at_breakfast()
+    scene = sick_at_breakfast()
     tab = scene.open_call()
-    scene.move_and_tick_again(kim)
+    scene.move_and_tick_again()
     for _ in 0..2 {
       tab.click("Save call")
       expect scene.due_entries() == ["4 breakfast", "5 breakfast"]
@@ -148,14 +128,14 @@ test "a call doesn't settle new trouble in the place that its entry was moved fr
 
 test "a call is saved after a slip that's put right, but not about new trouble in the same entry" {
   play(() => {
-    ((scene, kim), later) = (sick_at_breakfast(), each(9m, 10m))
-    scene.keep_card(kim)
+    (scene, later) = (sick_at_breakfast(), each(9m, 10m))
+    scene.keep_card()
     tab = scene.open_call()
-    correct(kim, scene.biscuit, 5, :breakfast, :ate_all)
+    correct(scene.kim, scene.biscuit, 5, :breakfast, :ate_all)
     tab.hide()
     wait(later)
     tab.show()
-    correct(kim, scene.biscuit, 5, :breakfast, :threw_up)
+    correct(scene.kim, scene.biscuit, 5, :breakfast, :threw_up)
     wait(5s)
     expect tab.is_checked(new_reason) == (later == 9m)
     tab.click("Save call")
@@ -165,10 +145,10 @@ test "a call is saved after a slip that's put right, but not about new trouble i
 
 test "a tab that was hidden doesn't clear or move the entry that has taken its entry's place" {
   play(() => {
-    ((scene, kim), is_move) = (sick_at_breakfast(), each(false, true))
+    (scene, is_move) = (sick_at_breakfast(), each(false, true))
     tab = scene.open_note()
     tab.hide()
-    scene.move_and_tick_again(kim)
+    scene.move_and_tick_again()
     tab.show()
     if is_move { choose_march_3_dinner(tab) }
     for _ in 0..2 {
@@ -184,19 +164,25 @@ test "a tab that was hidden doesn't clear or move the entry that has taken its e
 
 // Kim ticks, clears and moves the breakfasts of March 4 and 5, mostly so that they look alike.
 // This returns the day that the entry which began on March 5 is on now, or none if it was cleared.
-fn Scene.shuffle_breakfasts(self, kim: TestClient, edit rng: random.Rng) -> Int? {
+fn Scene.shuffle_breakfasts(self, edit rng: random.Rng) -> Int? {
   var opened: Int? = 5
   for _ in 0..=rng.below(4) {
     day = if rng.below(4) == 0 { 4 } else { 5 }
     [here, there] =
-      [day, 9 - day].map(it => on_round(kim, @biscuit, it, :breakfast).tick) else never
+      [day, 9 - day].map(it => on_round(@kim, @biscuit, it, :breakfast).tick) else never
     if here.outcome is none or rng.below(4) == 0 {
-      correct(kim, @biscuit, day, :breakfast, if rng.below(4) == 0 { :ate_some } else { :threw_up })
+      correct(
+        @kim,
+        @biscuit,
+        day,
+        :breakfast,
+        if rng.below(4) == 0 { :ate_some } else { :threw_up },
+      )
     } else if there.outcome is none and rng.below(3) > 0 {
-      _ = kim.send(moving(kim, @biscuit, (day, :breakfast), (9 - day, :breakfast)))
+      @kim_moves((day, :breakfast), (9 - day, :breakfast))
       if opened == day { opened = 9 - day }
     } else {
-      correct(kim, @biscuit, day, :breakfast, none)
+      correct(@kim, @biscuit, day, :breakfast, none)
       if opened == day { opened = none }
     }
 
@@ -220,19 +206,19 @@ test "a note, a move, a clear or a call lands on the entry that was opened, or o
   set_time_limit(5m)
   play(() => {
     var rng = random.new(seed)
-    (scene, kim) = sick_at_breakfast()
-    scene.keep_card(kim)
+    scene = sick_at_breakfast()
+    scene.keep_card()
     tab = if press is :call { scene.open_call() } else { scene.open_note() }
     if press != :call { tab.type("Note for the diary", foam) }
     if press is :move { choose_march_3_dinner(tab) }
     is_hidden = rng.below(2) == 0
     if is_hidden { tab.hide() }
-    opened = scene.shuffle_breakfasts(kim, edit rng)
+    opened = scene.shuffle_breakfasts(edit rng)
     if is_hidden { tab.show() }
     wait(1s)
 
     (kims, due) = (scene.written(), scene.due_entries())
-    now = on_round(kim, scene.biscuit, 5, :breakfast).tick.outcome
+    now = on_round(scene.kim, scene.biscuit, 5, :breakfast).tick.outcome
     for _ in 0..2 {
       if tab.is_visible(press.button) { tab.click(press.button) }
     }

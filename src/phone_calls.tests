@@ -12,58 +12,11 @@ import ./diary
 import ./entries { correct, moving, tick_off }
 import ./kennel { march }
 import ./main { play }
-import ./people { invited }
 import ./pets { choose, jo, set_backup }
+import ./scene { Scene }
 import ./wall_chart { Chart, ChartCall, Event, Place }
 
 with scenarios
-
-// Ann's Biscuit has been staying since March 1, and it's now March 5. Sam is on the staff.
-pub data Scene { ann: TestClient, sam: TestClient, biscuit: Boarder }
-
-pub fn Scene.new(conditions: Conditions, meals: Meals = :two) -> Scene {
-  (ann, sam) = (joined("ann"), invited("sam", :staff).0)
-  biscuit = checked_in(ann, sam, "Biscuit", conditions, meals)
-  wait(96h)
-  Scene { ann, sam, biscuit }
-}
-
-// Ticks off breakfasts and dinners in turn, from the breakfast of `day`.
-pub fn Scene.feed(self, day: Int, outcomes: [Outcome?]) {
-  for i, outcome in outcomes {
-    if outcome is some(known) {
-      tick_off(@sam, @biscuit, day + i / 2, if i % 2 == 0 { :breakfast } else { :dinner }, known)
-    }
-  }
-}
-
-pub fn Scene.move(self, from: (Int, Slot), to: (Int, Slot)) {
-  _ = @sam.send(moving(@sam, @biscuit, from, to))
-}
-
-// Each entry in Ann's diary, as in "4 dinner: refused by sam. Drank water."
-pub fn Scene.written(self) -> List<Text> {
-  days = @ann.send(Server.diary.of_stay(@biscuit.stay_id)).days
-  days.flat_map(day => copy day.entries).filter_map(it => {
-    (outcome, saver) = (try it.tick.outcome, try it.last_saved_by)
-    Text("{it.tick.date.day} {it.tick.slot.name}: {outcome.name} by {saver}. {it.note}".trim())
-  })
-}
-
-// The reasons on each card in turn.
-pub fn Scene.due_reasons(self) -> List<DueReason> {
-  @sam.send(Server.phone_calls.due()).flat_map(card => copy card.reasons)
-}
-
-// The length of each run for which a call is due.
-fn Scene.due_runs(self) -> List<Int> { @due_reasons().map(due => due.length) }
-
-// The entries behind each call that's due, as in "1 dinner, 2 breakfast".
-pub fn Scene.due_entries(self) -> List<Text> {
-  @due_reasons().map(due => {
-    due.reason.evidence.map(it => "{it.tick.date.day} {it.tick.slot.name}").join(", ")
-  })
-}
 
 // A call about just the first reason on the list.
 pub fn first_call(
@@ -74,21 +27,6 @@ pub fn first_call(
   card = copy staff.send(Server.phone_calls.due())[0]
   Server.phone_calls.log(card.guest.stay.id, [card.reasons[0].reason], outcome, note)
 }
-
-pub fn Scene.call(self, outcome: CallOutcome = :spoke) { @sam.send(first_call(@sam, outcome)) }
-
-// A call with the reasons under these signs ticked.
-pub fn Scene.call_about(
-  self,
-  signs: [Sign],
-  outcome: CallOutcome = :spoke,
-  callee: Callee = :owner,
-) -> ExportCall<()> {
-  ticked = @due_reasons().map(due => due.reason).filter(it => signs.has(it.condition.sign))
-  Server.phone_calls.log(@biscuit.stay_id, ticked, outcome, "", callee: callee)
-}
-
-pub fn Scene.due_signs(self) -> List<Sign> { @due_reasons().map(due => due.reason.condition.sign) }
 
 test "a run calls for one call, even after a restart, and the next run for another" {
   play(() => {
@@ -233,7 +171,7 @@ test "a call can't be logged from a screen that's behind" {
 test "a pet goes home only once its owner has been told, and its next stay starts afresh" {
   play(() => {
     scene = Scene(Conditions { refused_meals: 2 })
-    Scene { ann, sam, biscuit } = scene
+    Scene { ann, sam, biscuit, .. } = scene
     scene.feed(3, [:refused, :refused, :ate_all, :refused])
     expect ann.send(first_call(sam)) fails e and e.kind is :forbidden
     scene.call(:no_answer)
@@ -251,7 +189,7 @@ test "of three people who log the same call at once, one does" {
   play(() => {
     scene = Scene(Conditions { refused_meals: 1 })
     scene.feed(1, [:refused])
-    staff = [copy scene.sam, invited("tia", :staff).0, signed_in("admin")]
+    staff = [copy scene.sam, copy scene.kim, signed_in("admin")]
     logging = first_call(scene.sam)
     simulate(only: [], () => {
       replies = tasks.map_index(staff.size, i => staff[i].post_call(logging))
@@ -446,26 +384,19 @@ test "the server takes whatever staff do in a stay, and its calls agree with a c
   play(() => {
     var rng = random.new(seed)
     var chart = Chart.drawn(edit rng, meals)
-    (ann, sam) = (joined("ann"), signed_in("admin"))
-    var scene = Scene {
-      ann,
-      sam,
-      biscuit: checked_in(ann, sam, "Biscuit", chart.conditions, meals),
-    }
-
-    set_backup(ann, scene.biscuit.pet_id, jo)
-    wait(24h * (chart.today - 1))
+    var scene = Scene(chart.conditions, meals, today: chart.today)
+    set_backup(scene.ann, scene.biscuit.pet_id, jo)
     for _ in 0..40 {
       event = chart.draw_event(edit rng)
       scene.act_out(edit chart, event)
     }
 
     // The owner's diary and the staff's round both have just the chart's boxes and ticks.
-    pages = ann.send(Server.diary.of_stay(scene.biscuit.stay_id)).days
+    pages = scene.ann.send(Server.diary.of_stay(scene.biscuit.stay_id)).days
     expect pages.size == chart.today
     for i, page in pages {
       (day, ticks) = (i + 1, page.entries.map(it => it.tick))
-      expect sam.send(Server.entries.round(march(day))).rows[0].entries == page.entries
+      expect scene.sam.send(Server.entries.round(march(day))).rows[0].entries == page.entries
       expect ticks.map(it => it.slot).filter(it => it.kind is :meal) == chart.mealtimes(day)
       expect ticks.all(it => it.outcome == chart.ticks.get(Place { day, slot: it.slot }))
     }

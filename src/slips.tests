@@ -5,7 +5,7 @@ import ../share/conditions { Conditions }
 import ./desk { checked_in_again, send_home }
 import ./entries { correct }
 import ./main { play }
-import ./phone_calls { Scene }
+import ./scene { Scene }
 
 with scenarios
 

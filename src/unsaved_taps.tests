@@ -9,18 +9,18 @@ import ./desk { Boarder, checked_in, send_home }
 import ./entries { on_round, tick_off }
 import ./main { play }
 import ./people { invited }
-import ./phone_calls { Scene }
+import ./scene { Scene }
 
 with scenarios, test_tabs
 
 // Pepper is staying too, and Sam has the round open.
-data Round { scene: Scene, pepper: Boarder, kim: TestClient, tab: BrowserTab }
+data Round { scene: Scene, pepper: Boarder, tab: BrowserTab }
 
 fn Round.new() -> Round {
   scene = Scene(Conditions { sick_meals: 1 })
-  (pepper, kim) = (checked_in(scene.ann, scene.sam, "Pepper"), invited("kim", :staff).0)
+  pepper = checked_in(scene.ann, scene.sam, "Pepper")
   tab = scene.sam.open_tab("/round")
-  Round { scene, pepper, kim, tab }
+  Round { scene, pepper, tab }
 }
 
 fn warnings(tab: BrowserTab) -> List<Text> { tab.texts(css(".unsaved-tap strong")) }
@@ -30,10 +30,10 @@ const vomit = "Not saved: “Threw up” for Biscuit, Mar 5 · Breakfast."
 test "a tap that's refused leaves a warning, until a tick is saved in its place" {
   set_time_limit(2m)
   play(() => {
-    Round { scene, kim, tab, .. } = Round()
+    Round { scene, tab, .. } = Round()
     tab.set_network(:late_request(1500ms))
     tab.click("Biscuit: Threw up")
-    tick_off(kim, scene.biscuit, 5, :breakfast, :ate_all)
+    tick_off(scene.kim, scene.biscuit, 5, :breakfast, :ate_all)
     wait(1520ms)
     tab.click("Pepper: Ate it all")
     tab.click(css("[role=tab]:nth-child(4)"))
@@ -50,7 +50,7 @@ test "a tap that's refused leaves a warning, until a tick is saved in its place"
 
 test "each tap that fails offline has its own warning" {
   play(() => {
-    Round { scene, pepper, tab, .. } = Round()
+    Round { scene, pepper, tab } = Round()
     tab.set_network(:offline)
     tab.click("Biscuit: Threw up")
     tab.click("Pepper: Refused")
@@ -70,8 +70,8 @@ test "each tap that fails offline has its own warning" {
 
 test "a tap on a tick that a colleague made unnoticed is warned of, and the next is saved" {
   play(() => {
-    Round { scene, kim, tab, .. } = Round()
-    tick_off(kim, scene.biscuit, 5, :breakfast, :ate_all)
+    Round { scene, tab, .. } = Round()
+    tick_off(scene.kim, scene.biscuit, 5, :breakfast, :ate_all)
     wait(20s)
     tab.click("Biscuit: Threw up")
     tab.click("Pepper: Ate it all")
@@ -83,11 +83,11 @@ test "a tap on a tick that a colleague made unnoticed is warned of, and the next
 
 test "a warning outlasts other days and screens, even on a device that's full" {
   play(() => {
-    Round { scene, kim, tab, .. } = Round()
+    Round { scene, tab, .. } = Round()
     tab.set_storage_full(each(false, true))
     tab.set_network(:late_request(1500ms))
     tab.click("Biscuit: Threw up")
-    tick_off(kim, scene.biscuit, 5, :breakfast, :ate_all)
+    tick_off(scene.kim, scene.biscuit, 5, :breakfast, :ate_all)
     expect warnings(tab).is_empty()
     tab.click("Day before")
     wait(5s)
@@ -100,10 +100,10 @@ test "a warning outlasts other days and screens, even on a device that's full" {
 
 test "a warning outlasts a reload, and a tap that the reload cut off gets one too" {
   play(() => {
-    Round { pepper, kim, tab, .. } = Round()
+    Round { scene, pepper, tab } = Round()
     tab.set_network(:late_request(1500ms))
     tab.click("Pepper: Refused")
-    send_home(kim, pepper)
+    send_home(scene.kim, pepper)
     wait(5s)
     tab.set_network(:lost_request(1))
     tab.click("Biscuit: Threw up")
@@ -153,7 +153,7 @@ test "whatever the network and a colleague do, each place's last tap is saved or
   set_time_limit(5m)
   play(() => {
     var rng = random.new(seed), last_taps = Map<Meal, Outcome>(), is_offline = false
-    Round { scene, pepper, kim, tab } = Round()
+    Round { scene, pepper, tab } = Round()
     pets = Map.of([("Biscuit", scene.biscuit), ("Pepper", pepper)], it => (Text(it.0), it.1))
     for _ in 0..16 {
       slot: Slot = if rng.below(3) == 0 { :dinner } else { :breakfast }
@@ -191,8 +191,8 @@ test "whatever the network and a colleague do, each place's last tap is saved or
         }
       }
 
-      if rng.below(3) == 0 and on_round(kim, pet, day, slot).tick.outcome is none {
-        _ = tick_off(kim, pet, day, slot, :ate_some) catch _ {}
+      if rng.below(3) == 0 and on_round(scene.kim, pet, day, slot).tick.outcome is none {
+        _ = tick_off(scene.kim, pet, day, slot, :ate_some) catch _ {}
       }
 
       wait(if rng.below(3) == 0 { 2s } else { 800ms })
@@ -200,7 +200,7 @@ test "whatever the network and a colleague do, each place's last tap is saved or
 
     wait(45s)
     for meal, outcome in last_taps {
-      saved = on_round(kim, pets.get(meal.pet) else never, meal.day, meal.slot).tick.outcome
+      saved = on_round(scene.kim, pets.get(meal.pet) else never, meal.day, meal.slot).tick.outcome
       warning = "Not saved: “{outcome.label}” for {meal.pet}, Mar {meal.day} · {meal.slot.label}."
       expect saved == outcome or warnings(tab).has(warning)
     }
