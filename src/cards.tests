@@ -10,7 +10,7 @@ import ./main { play }
 import ./people { invited }
 import ./pets { choose }
 import ./phone_calls { first_call }
-import ./scene { Scene }
+import ./scene { Scene, watchful }
 
 with scenarios
 
@@ -311,5 +311,20 @@ test "if a card goes while its form is open, the note is quoted" with test_tabs 
     if each(true, false) { tab.click("Save call") }
     expect becomes_true(15s, () => tab.is_visible("Nobody needs a call"))
     expect tab.has_text(css("#notices"), chicken) and scene.logged_signs().is_empty()
+  })
+}
+
+test "a call that the owner's new number takes away isn't logged, and is due when that's reached"
+    with test_tabs {
+  play(() => {
+    scene = Scene(watchful)
+    scene.feed(3, [:refused, :refused])
+    tab = scene.open_call(note: chicken)
+    choose(scene.ann, scene.biscuit.pet_id, Conditions { ..watchful, refused_meals: 3 })
+    wait(20s)
+    expect tab.is_visible("Nobody needs a call") and not tab.is_visible("Save call")
+    expect tab.has_text(css("#notices"), chicken) and scene.logged_signs().is_empty()
+    scene.feed(4, [:refused])
+    expect scene.due_entries() == ["3 breakfast, 3 dinner, 4 breakfast"]
   })
 }

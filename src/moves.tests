@@ -14,7 +14,7 @@ import ./main { play }
 import ./people { invited }
 import ./pets { jo, set_backup }
 import ./phone_calls
-import ./scene { Scene, choose_march_3_dinner }
+import ./scene { Scene, choose_march_3_dinner, watchful }
 
 with scenarios
 
@@ -172,6 +172,19 @@ test "nor is one of a told day's two playtimes" {
     tick_off(scene.sam, scene.biscuit, 3, :morning_play, :played)
     tick_off(scene.sam, scene.biscuit, 4, :morning_play, :no_play)
     scene.expect_call_first((2, :afternoon_play), (4, :afternoon_play))
+  })
+}
+
+test "an entry that was only tried about is moved into a due run, and brings its attempt" {
+  play(() => {
+    scene = Scene(watchful)
+    scene.feed(1, [:refused, :refused])
+    scene.call(:no_answer)
+    scene.feed(2, [:ate_all, :ate_all, none, none, :refused, :refused])
+    expect scene.due_entries().size == 2
+    scene.move((1, :dinner), (3, :dinner))
+    expect scene.due_entries() == ["3 dinner, 4 breakfast, 4 dinner"]
+    expect scene.sam.send(Server.phone_calls.due())[0].attempts.size == 1
   })
 }
 

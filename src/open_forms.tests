@@ -6,7 +6,7 @@ import ../share/conditions { Conditions }
 import ./entries { correct, moving, on_round, tick_off }
 import ./main { play }
 import ./pets { choose }
-import ./scene { Scene, choose_march_3_dinner }
+import ./scene { Scene, choose_march_3_dinner, watchful }
 
 with scenarios, test_tabs
 
@@ -52,6 +52,51 @@ test "a note isn't saved on the entry that has taken its entry's place" {
       expect scene.written() == kims
       expect is_refused(tab) and tab.value("Note for the diary") == foam
     }
+  })
+}
+
+test "a note's form works again once its own entry is moved back" {
+  play(() => {
+    scene = Scene(watchful)
+    tick_off(scene.kim, scene.biscuit, 5, :breakfast, :threw_up)
+    tab = scene.open_note()
+    tab.type("Note for the diary", "Yellow foam.")
+    scene.kim_moves((5, :breakfast), (4, :breakfast))
+    wait(20s)
+    tab.click("Save")
+    expect is_refused(tab) and scene.written() == ["4 breakfast: threw_up by kim."]
+    scene.kim_moves((4, :breakfast), (5, :breakfast))
+    wait(20s)
+    tab.click("Save")
+    expect scene.written() == ["5 breakfast: threw_up by sam. Yellow foam."]
+  })
+}
+
+test "clearing an entry that was corrected is refused once" {
+  play(() => {
+    scene = Scene(watchful)
+    tick_off(scene.kim, scene.biscuit, 5, :breakfast, :refused)
+    tab = scene.open_note()
+    correct(scene.kim, scene.biscuit, 5, :breakfast, :threw_up)
+    wait(20s)
+    tab.click("Clear this entry")
+    expect tab.has_text(css("body"), "has changed")
+    expect scene.written() == ["5 breakfast: threw_up by kim."]
+    tab.click("Clear this entry")
+    expect scene.written().is_empty()
+  })
+}
+
+test "a note on today's round closes at midnight, and what was typed is quoted" {
+  play(() => {
+    scene = Scene(watchful)
+    scene.feed(5, [:ate_all])
+    wait(14h + 58m)
+    tab = scene.open_note()
+    tab.type("Note for the diary", "Licked the bowl.")
+    wait(4m)
+    expect tab.count(css("dialog[open]")) == 0 and tab.has_text(css("#notices"), "Licked the bowl.")
+    expect scene.written() == ["5 breakfast: ate_all by sam."]
   })
 }
 
@@ -140,6 +185,23 @@ test "a call is saved after a slip that's put right, but not about new trouble i
     expect tab.is_checked(new_reason) == (later == 9m)
     tab.click("Save call")
     expect scene.due_entries().is_empty() == (later == 9m)
+  })
+}
+
+test "an entry that's cleared and ticked again is another one to a call's form" {
+  play(() => {
+    scene = Scene(watchful)
+    tick_off(scene.sam, scene.biscuit, 1, :afternoon_play, :no_play)
+    scene.feed(5, [:threw_up])
+    tab = scene.open_call()
+    correct(scene.kim, scene.biscuit, 5, :breakfast, none)
+    wait(20s)
+    tick_off(scene.kim, scene.biscuit, 5, :breakfast, :threw_up)
+    wait(20s)
+    tab.click("Save call")
+    expect scene.logged_signs().is_empty()
+    expect scene.due_signs() == [:days_without_play, :sick_meals]
+    expect not tab.is_checked(new_reason) and tab.is_checked("{new_reason} (no longer due)")
   })
 }
 

@@ -128,6 +128,7 @@ test "a number with a country code dials as it should" with test_tabs {
 }
 
 test "however a number is written, its link dials the same digits" with test_tabs {
+  set_time_limit(2m)
   play(() => {
     ann = joined("ann")
     beginnings: [(Str, Str)] = [

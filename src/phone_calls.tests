@@ -13,7 +13,7 @@ import ./entries { correct, moving, tick_off }
 import ./kennel { march }
 import ./main { play }
 import ./pets { choose, jo, set_backup }
-import ./scene { Scene }
+import ./scene { Scene, watchful }
 import ./wall_chart { Chart, ChartCall, Event, Place }
 
 with scenarios
@@ -182,6 +182,18 @@ test "a pet goes home only once its owner has been told, and its next stay start
     wait(24h)
     tick_off(sam, checked_in_again(sam, biscuit), 6, :breakfast, :refused)
     expect scene.due_runs().is_empty()
+  })
+}
+
+test "a quiet morning brings no call if the pet goes home that day" {
+  play(() => {
+    scene = Scene(watchful)
+    tick_off(scene.sam, scene.biscuit, 5, :morning_play, :no_play)
+    expect scene.due_signs().is_empty()
+    send_home(scene.sam, scene.biscuit)
+    wait(24h)
+    expect scene.due_signs().is_empty()
+    expect scene.ann.send(Server.diary.of_stay(scene.biscuit.stay_id)).due.is_empty()
   })
 }
 

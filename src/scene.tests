@@ -19,6 +19,9 @@ import ./phone_calls { Callee, DueReason, first_call }
 // takes each step below, unless it says otherwise.
 pub data Scene { ann: TestClient, sam: TestClient, kim: TestClient, biscuit: Boarder }
 
+// With these, two refusals, one meal thrown up or one day without play brings a call.
+pub const watchful = Conditions { refused_meals: 2, sick_meals: 1, days_without_play: 1 }
+
 pub fn Scene.new(conditions: Conditions, meals: Meals = :two, today: Int = 5) -> Scene {
   (ann, sam, kim) = (joined("ann"), invited("sam", :staff).0, invited("kim", :staff).0)
   biscuit = checked_in(ann, sam, "Biscuit", conditions, meals)
