@@ -10,116 +10,13 @@ pub State is saved_state.Stored {
   // This runs after every change, whichever mutation, job or sign-up made it. If a rule is broken,
   // nothing is saved.
   fn rules(before: State, after: State, edit tx: saved_state.Tx) {
-    State { time_zone, names, pets, stays, entries, taken_back, calls, holds } = after
+    State { time_zone: _, names: _, pets: _, stays, entries, taken_back, calls, holds } = after
     (user_id, is_staff) = (copy tx.user_id, tx.role >= Role.staff.rank())
     (moment, today) = (tx.now, before.today(tx.now))
 
-    zone_by_admin = time_zone == before.time_zone or tx.role >= Role.admin.rank()
-    kept_time_zone = tx.keeps_rule("only an admin sets the time zone", zone_by_admin)
-    proved require kept_time_zone
-
-    none_left_ahead =
-      time_zone == before.time_zone or not after.has_guest_ahead_of(after.today(moment))
-    kept_round =
-      tx.keeps_rule("a new time zone puts no check-in or entry in the future", none_left_ahead)
-    proved require kept_round
-
-    only_own_name = names.all_changes(before.names, (id, _, _) => id == user_id)
-    tx.guard_rule("only staff can set someone else's name", only_own_name or is_staff)
-
-    only_own_pets = pets.all_old_rows(before.pets, pet => pet.owner == user_id)
-      and pets.all_new_values(before.pets, pet => pet.owner, id => id == user_id)
-    kept_pets = tx.keeps_rule("only its owner can change a pet or its conditions", only_own_pets)
-    proved require kept_pets
-
-    stays_have_pets = pets.all_changes(before.pets, (id, _, pet) => {
-      pet is not none or stays.count_by(it => it.pet, id) == 0
-    })
-
-    tx.guard_rule("a pet that has a stay isn't removed", stays_have_pets)
-
-    // One stay with no pet would have the front desk refuse to load.
-    pets_exist = stays.all_new_values(before.stays, stay => stay.pet_id, id => pets.has(id))
-    kept_pet_ids = tx.keeps_rule("a stay is for a pet that exists", pets_exist)
-    proved require kept_pet_ids
-
-    own_bookings = stays.all_changes(before.stays, (_, was, now) => {
-      is_staff or (before.is_own_booking(user_id, was) and before.is_own_booking(user_id, now))
-    })
-
-    kept_bookings = tx.keeps_rule("an owner changes only their own bookings", own_bookings)
-    proved require kept_bookings
-
-    // Anyone may join, and staff are sent all that they add. These two limits leave room for a
-    // rescue, and for two dogs that come every weekday for a year.
-    has_room_for_pets = pets.all_new_values(
-      before.pets,
-      pet => pet.owner,
-      owner => { after.count_new_pets(owner) <= 100 },
-    )
-
-    tx.guard_rule(
-      "an owner has only so many pets that haven't stayed",
-      has_room_for_pets,
-      message: "An account can have up to 100 pets that haven't stayed with us yet.",
-    )
-
-    has_room_for_bookings = stays.all_new_values(
-      before.stays,
-      stay => stay.pet_id,
-      pet_id => {
-        pet = pets.get(pet_id) else return true
-        after.count_bookings(pet.owner) <= 600
-      },
-    )
-
-    tx.guard_rule(
-      "an owner has only so many bookings",
-      has_room_for_bookings,
-      message: "An account can have up to 600 bookings at a time.",
-    )
-
-    stays_go_forward = stays.all_changes(before.stays, (_, was, now) => may_follow(was, now, today))
-    kept_stays = tx.keeps_rule("a stay only goes forward, or is continued", stays_go_forward)
-    proved require kept_stays
-
-    stays_are_apart = stays.all_changes(before.stays, (id, _, now) => {
-      stay = now else return true
-      after.other_stays(id, stay.pet_id).all(((_, other)) => are_apart(stay, other))
-    })
-
-    kept_apart = tx.keeps_rule("a pet's stays don't overlap until they're over", stays_are_apart)
-    proved require kept_apart
-
-    one_at_a_time = stays.all_changes(before.stays, (id, was, now) => {
-      stay = now else return true
-      if stay.status is not :staying or was?.status == :staying { return true }
-      after.other_stays(id, stay.pet_id).all(((_, other)) => other.status != :staying)
-    })
-
-    kept_check_ins = tx.keeps_rule("a pet is checked in for one stay at a time", one_at_a_time)
-    proved require kept_check_ins
-
-    // Calls are worked out for one stay at a time, so a second stay would cut a run in two.
-    stays_are_whole = stays.all_changes(before.stays, (id, was, now) => {
-      stay = now else return true
-      if stay.status is not :staying or was?.status != :booked { return true }
-      after.other_stays(id, stay.pet_id)
-        .all(((_, other)) => { other.status != :home or other.plan.leaves < today })
-    })
-
-    kept_whole = tx.keeps_rule("a stay starts afresh only on a day after the last", stays_are_whole)
-    proved require kept_whole
-
-    none_hidden = stays.all_changes(before.stays, (id, was, now) => {
-      (some(earlier), some(later)) = (was, now) else return true
-      earlier.status is not :home or before.ticked_slots(id).all(((date, slot)) => {
-        later.has_slot(date, slot) or not earlier.has_slot(date, slot)
-      })
-    })
-
-    kept_in_sight = tx.keeps_rule("continuing a stay hides none of its entries", none_hidden)
-    proved require kept_in_sight
+    change = Change { before, after, user_id, role: tx.role, now: moment, today }
+    account_rules(change, edit tx)
+    stay_rules(change, edit tx)
 
     by_staff = entries.all_changes(before.entries, ((stay_id, _, _), _, entry) => {
       is_signed = entry is none or entry?.staff_id == user_id
@@ -333,100 +230,25 @@ pub State is saved_state.Stored {
 
     kept_check_outs = tx.keeps_rule("no pet is checked out while a call is due", none_left_due)
     proved require kept_check_outs
-
-    // Once a stay is over, its diary stops at its last day.
-    diary_is_whole = stays.all_changes(before.stays, (id, _, now) => {
-      stay = now else return true
-      stay.status is not :home or not after.has_entry_after(id, stay.plan.leaves)
-    })
-
-    kept_diary = tx.keeps_rule("a stay doesn't end before its last entry", diary_is_whole)
-    proved require kept_diary
   }
 }
 
-// `stay` is none before it's booked and after it's canceled.
-fn State.is_own_booking(self, user_id: Str, stay: Stay?) -> Bool {
-  booking = stay else return true
-  booking.status is :booked and @pets.get(booking.pet_id)?.owner == user_id
+// What a rule judges. `today` is the kennel's date before the change.
+type Change {
+  before: read State,
+  after: read State,
+  user_id: Text,
+  role: Int,
+  now: Moment,
+  today: Date,
 }
 
-fn State.count_new_pets(self, owner: Str) -> Int {
-  @stays_by_pet(owner).count(stays => stays.all(stay => stay.status is :booked))
-}
-
-fn State.count_bookings(self, owner: Str) -> Int {
-  @stays_by_pet(owner).sum(stays => stays.count(stay => stay.status is :booked))
-}
-
-fn State.stays_by_pet(self, owner: Str) -> List<List<Stay>> {
-  pet_ids = @pets.all_with_key(it => it.owner, owner).keys()
-  pet_ids.map(id => @stays.all_with_key(it => it.pet, id).values())
-}
-
-fn may_follow(was: Stay?, now: Stay?, today: Date) -> Bool {
-  earlier = was else return now?.status == :booked
-  later = now else return earlier.status is :booked
-  earlier.pet_id == later.pet_id and match earlier.status {
-    :booked => later.status != :home
-    :staying => later.status != :booked
-      and later.plan.arrives == earlier.plan.arrives
-      and later.plan.meals == earlier.plan.meals
-      and later.earlier_plans == earlier.earlier_plans
-      and later.kept_meals == earlier.kept_meals
-    :home => later.status is :staying
-      and later.plan.arrives == today
-      and today <= earlier.plan.leaves
-      and later.earlier_plans == earlier.earlier_plans + [earlier.plan]
-  }
-}
-
-fn State.other_stays(self, stay_id: Str, pet_id: Str) -> List<(Text, Stay)> {
-  claim every (id, stay) in result {
-    id != stay_id and @stays.row(id) == stay and stay.pet_id == pet_id
-  }
-
-  claim every id: Text {
-    if id != stay_id and @stays.row(id) is some(stay) and stay.pet_id == pet_id {
-      result.has((id, stay))
-    }
-  }
-
-  @stays.all_with_key(it => it.pet, pet_id).to_list().filter(((id, _)) => id != stay_id)
-}
-
-// This doesn't ask `Plan.overlaps`, so it would catch a mistake there.
-fn are_apart(a: Stay, b: Stay) -> Bool {
-  a.status is :home
-    or b.status is :home
-    or comes_first(a.plan, b.plan)
-    or comes_first(b.plan, a.plan)
-}
-
-fn comes_first(plan: Plan, next: Plan) -> Bool {
-  plan.arrives < next.arrives and plan.leaves <= next.arrives
-}
+fn Change.is_by_staff(self) -> Bool { @role >= Role.staff.rank() }
 
 fn fits(stay: Stay, date: Date, order: Int, outcome: Outcome) -> Bool {
   Slot.all.any(slot => {
     slot.order == order and slot.kind == outcome.kind and stay.has_slot(date, slot)
   })
-}
-
-fn State.has_entry_after(self, stay_id: Str, day: Date) -> Bool {
-  claim result == any key: (Text, Date, Int) {
-    key.0 == stay_id and key.1 > day and @entries.row(key) is not none
-  }
-
-  @entries.all().under(stay_id).keys().any(key => key.1 > day)
-}
-
-// Whether a pet that's staying was checked in, or has an entry, on a later day.
-fn State.has_guest_ahead_of(self, day: Date) -> Bool {
-  @stays
-    .all_by(it => it.staying)
-    .to_list()
-    .any(((id, stay)) => { stay.plan.arrives > day or @has_entry_after(id, day) })
 }
 
 fn is_bad(sign: Sign, entry: Entry?) -> Bool {
