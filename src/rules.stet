@@ -10,121 +10,16 @@ pub State is saved_state.Stored {
   // This runs after every change, whichever mutation, job or sign-up made it. If a rule is broken,
   // nothing is saved.
   fn rules(before: State, after: State, edit tx: saved_state.Tx) {
-    State { time_zone: _, names: _, pets: _, stays, entries, taken_back, calls, holds } = after
+    State { time_zone: _, names: _, pets: _, stays, entries: _, taken_back: _, calls, holds } =
+      after
     (user_id, is_staff) = (copy tx.user_id, tx.role >= Role.staff.rank())
     (moment, today) = (tx.now, before.today(tx.now))
 
     change = Change { before, after, user_id, role: tx.role, now: moment, today }
     account_rules(change, edit tx)
     stay_rules(change, edit tx)
-
-    by_staff = entries.all_changes(before.entries, ((stay_id, _, _), _, entry) => {
-      is_signed = entry is none or entry?.staff_id == user_id
-      is_staying =
-        before.stays.get(stay_id)?.status == :staying and stays.get(stay_id)?.status == :staying
-      is_staff and is_signed and is_staying
-    })
-
-    kept_entries = tx.keeps_rule("only staff write entries, as themselves, during a stay", by_staff)
-    proved require kept_entries
-
-    days_have_come = entries.all_changes(
-      before.entries,
-      ((_, date, _), was, _) => was is not none or date <= today,
-    )
-    kept_days = tx.keeps_rule("no entry is added for a day that hasn't come", days_have_come)
-    proved require kept_days
-
-    // An entry that has no place in the diary would never count toward a call.
-    entries_fit = entries.all_changes(before.entries, ((stay_id, date, order), was, now) => {
-      entry = now else return true
-      was?.outcome == entry.outcome
-        or (stays.get(stay_id) is some(stay) and fits(stay, date, order, entry.outcome))
-    })
-
-    kept_fit = tx.keeps_rule("an entry is about one of its stay's meals or playtimes", entries_fit)
-    proved require kept_fit
-
-    // Otherwise a note or a correction could bring a second call.
-    incidents_last = entries.all_changes(before.entries, (_, was, now) => {
-      (some(earlier), some(later)) = (was, now) else return true
-      Sign.all.all(sign => {
-        not (is_bad(sign, was) and is_bad(sign, now))
-          or later.incident_id(sign) == earlier.incident_id(sign)
-      })
-    })
-
-    kept_incidents = tx.keeps_rule("an entry that stays bad is the same incident", incidents_last)
-    proved require kept_incidents
-
-    // Otherwise a call about one entry would settle another.
-    none_doubled = entries.all_changes(before.entries, (key, was, now) => {
-      entry = now else return true
-      Sign.all.all(sign => {
-        is_bad(sign, was)
-          or not is_bad(sign, now)
-          or after.places_of(key.0, sign, id_at(key, entry, sign)).size == 1
-      })
-    })
-
-    tx.guard_rule("two entries are never the same incident", none_doubled)
-
-    // Between them, these three rules keep a slip of the finger from bringing a second call. An
-    // entry that's moved isn't taken back, and doesn't turn bad, since its incident goes with it.
-    ends_are_saved = entries.all_changes(before.entries, (key, was, now) => {
-      entry = was else return true
-      Sign.all.all(sign => {
-        ended = TakenBack { sign, incident_id: entry.incident_id(sign), at: moment }
-        not is_taken_back(sign, was, now)
-          or after.last_taken_back(key, sign) == ended
-          or after.has_incident(key.0, sign, id_at(key, entry, sign))
-      })
-    })
-
-    kept_ends = tx.keeps_rule("an entry that's taken back is remembered", ends_are_saved)
-    proved require kept_ends
-
-    ends_are_fixed = taken_back.all_changes(before.taken_back, (key, _, _) => {
-      Sign.all.all(sign => {
-        is_taken_back(sign, before.entries.get(key), entries.get(key))
-          or after.last_taken_back(key, sign) == before.last_taken_back(key, sign)
-          or is_brought_by_move(before, after, key, sign)
-      })
-    })
-
-    kept_times =
-      tx.keeps_rule("only taking back or moving an entry changes what's remembered", ends_are_fixed)
-    proved require kept_times
-
-    slips_are_undone = entries.all_changes(before.entries, (key, was, now) => {
-      entry = now else return true
-      Sign.all.all(sign => {
-        slip = before.recent_slip(key, sign, moment) else return true
-        is_bad(sign, was)
-          or not is_bad(sign, now)
-          or entry.incident_id(sign) == slip.incident_id
-          or before.has_incident(key.0, sign, id_at(key, entry, sign))
-      })
-    })
-
-    kept_slips = tx.keeps_rule(
-      "an entry that's bad again in ten minutes is the same incident",
-      slips_are_undone,
-    )
-    proved require kept_slips
-
-    trouble_is_news = entries.all_changes(before.entries, (key, was, now) => {
-      entry = now else return true
-      Sign.all.all(sign => {
-        is_bad(sign, was)
-          or not is_bad(sign, now)
-          or before.recent_slip(key, sign, moment) is not none
-          or not before.has_call_about(key, entry, sign)
-          or before.has_incident(key.0, sign, id_at(key, entry, sign))
-      })
-    })
-
-    tx.guard_rule("no earlier call covers any other entry that turns bad", trouble_is_news)
+    entry_rules(change, edit tx)
+    incident_rules(change, edit tx)
 
     log_is_fixed = calls.all_old_rows(before.calls, _ => false)
     kept_log = tx.keeps_rule("a logged call is never changed or removed", log_is_fixed)
@@ -244,70 +139,6 @@ type Change {
 }
 
 fn Change.is_by_staff(self) -> Bool { @role >= Role.staff.rank() }
-
-fn fits(stay: Stay, date: Date, order: Int, outcome: Outcome) -> Bool {
-  Slot.all.any(slot => {
-    slot.order == order and slot.kind == outcome.kind and stay.has_slot(date, slot)
-  })
-}
-
-fn is_bad(sign: Sign, entry: Entry?) -> Bool {
-  entry is some(saved) and alerts.is_bad(sign, saved.outcome)
-}
-
-fn is_taken_back(sign: Sign, was: Entry?, now: Entry?) -> Bool {
-  is_bad(sign, was) and not is_bad(sign, now)
-}
-
-fn id_at(key: (Text, Date, Int), entry: Entry, sign: Sign) -> Text {
-  lasting_id(entry.incident_id(sign), key.1, key.2)
-}
-
-// Whether an entry has arrived at `to`, which now remembers what a place that was emptied did.
-fn is_brought_by_move(before: State, after: State, to: (Text, Date, Int), sign: Sign) -> Bool {
-  claim result
-    == (before.entries.row(to) is none
-      and after.entries.row(to) is not none
-      and any from: (Text, Date, Int) {
-        from.0 == to.0
-          and before.entries.row(from) is not none
-          and after.entries.row(from) is none
-          and remembers_same(before, from, after, to, sign)
-      })
-
-  if before.entries.has(to) or not after.entries.has(to) { return false }
-  before.entries.all().under(to.0).keys().any(from => {
-    not after.entries.has(from) and remembers_same(before, from, after, to, sign)
-  })
-}
-
-fn remembers_same(
-  before: State,
-  from: (Text, Date, Int),
-  after: State,
-  to: (Text, Date, Int),
-  sign: Sign,
-) -> Bool {
-  last = before.last_taken_back(from, sign) else return false
-  after.last_taken_back(to, sign)
-    == TakenBack { ..last, incident_id: lasting_id(last.incident_id, from.1, from.2) }
-}
-
-// This doesn't ask entries.stet, so it would catch a mistake in its limit.
-fn State.recent_slip(self, key: (Text, Date, Int), sign: Sign, now: Moment) -> TakenBack? {
-  last = try @last_taken_back(key, sign)
-  if now - last.at >= 10m { return none }
-  is_bad_again = @has_incident(key.0, sign, lasting_id(last.incident_id, key.1, key.2))
-  if is_bad_again { none } else { some(last) }
-}
-
-fn State.has_call_about(self, key: (Text, Date, Int), entry: Entry, sign: Sign) -> Bool {
-  (stay_id, date, order) = key
-  cells = Slot.all.filter(slot => slot.order == order).map(slot => Cell { date, slot, entry })
-  @calls.all().under(stay_id).values().any(stored => {
-    stored.read(private_rows.read_as(stored.owner)) is some(call) and call.is_about(sign, cells)
-  })
-}
 
 fn State.is_due(self, stay_id: Str, reader: Reader, today: Date, call: Call) -> Bool {
   due = alerts.of_stay(self, stay_id, reader, today)
