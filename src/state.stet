@@ -1,6 +1,6 @@
 // What the server saves. Rows are held in memory, and each change is synced to a log on disk before
 // the reply is sent.
-part rules, rules/accounts, rules/stays, rules/entries, rules/incidents
+part rules, rules/accounts, rules/stays, rules/entries, rules/incidents, rules/calls, rules/cards
 
 import time { Date }
 import tzdata

@@ -73,7 +73,7 @@ fn Change.taking_back_is_remembered(self) -> Bool {
   @after.entries.all_changes(@before.entries, (key, was, now) => {
     entry = was else return true
     Sign.all.all(sign => {
-      ended = TakenBack { sign, incident_id: entry.incident_id(sign), at: @now }
+      ended = TakenBack { sign, incident_id: entry.incident_id(sign), at: @moment }
       not is_taken_back(sign, was, now)
         or @after.last_taken_back(key, sign) == ended
         or @after.has_incident(key.0, sign, id_at(key, entry, sign))
@@ -125,7 +125,7 @@ fn Change.slip_keeps_incident(self) -> Bool {
   @after.entries.all_changes(@before.entries, (key, was, now) => {
     entry = now else return true
     Sign.all.all(sign => {
-      slip = @before.recent_slip(key, sign, @now) else return true
+      slip = @before.recent_slip(key, sign, @moment) else return true
       is_bad(sign, was)
         or not is_bad(sign, now)
         or entry.incident_id(sign) == slip.incident_id
@@ -150,7 +150,7 @@ fn Change.no_call_covers_new_trouble(self) -> Bool {
     Sign.all.all(sign => {
       is_bad(sign, was)
         or not is_bad(sign, now)
-        or @before.recent_slip(key, sign, @now) is not none
+        or @before.recent_slip(key, sign, @moment) is not none
         or not @before.has_call_about(key, entry, sign)
         or @before.has_incident(key.0, sign, id_at(key, entry, sign))
     })

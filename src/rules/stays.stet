@@ -142,7 +142,7 @@ fn Change.stay_ends_after_entries(self) -> Bool {
 }
 
 fn Change.time_zone_puts_nothing_in_future(self) -> Bool {
-  @after.time_zone == @before.time_zone or not @after.has_guest_ahead_of(@after.today(@now))
+  @after.time_zone == @before.time_zone or not @after.has_guest_ahead_of(@after.today(@moment))
 }
 
 // Whether a pet that's staying was checked in, or has an entry, on a later day.
