@@ -39,8 +39,16 @@ pub State is saved_state.Stored {
     call_rules(change, edit tx)
     card_rules(change, edit tx)
 
-    // Without this line, the others wouldn't be passed on to the mutations (stet doc SPEC.18.2).
-    proved require true
+    // The time zone's rules are here, since a function only passes `proved require` lines on to the
+    // mutations if it has one of its own (stet doc SPEC.18.2).
+    var kept = tx.keeps_rule("only an admin sets the time zone", change.only_admin_sets_time_zone())
+    proved require kept
+
+    kept = tx.keeps_rule(
+      "a new time zone puts no check-in or entry in the future",
+      change.time_zone_puts_nothing_in_future(),
+    )
+    proved require kept
   }
 }
 
@@ -55,3 +63,21 @@ type Change {
 }
 
 fn Change.is_by_staff(self) -> Bool { @role >= Role.staff.rank() }
+
+// ## The time zone
+
+fn Change.only_admin_sets_time_zone(self) -> Bool {
+  @after.time_zone == @before.time_zone or @role >= Role.admin.rank()
+}
+
+fn Change.time_zone_puts_nothing_in_future(self) -> Bool {
+  @after.time_zone == @before.time_zone or not @after.has_guest_ahead_of(@after.today(@moment))
+}
+
+// Whether a pet that's staying was checked in, or has an entry, on a later day.
+fn State.has_guest_ahead_of(self, day: Date) -> Bool {
+  @stays
+    .all_by(it => it.staying)
+    .to_list()
+    .any(((id, stay)) => { stay.plan.arrives > day or @has_entry_after(id, day) })
+}

@@ -2,12 +2,9 @@
 part of state
 
 fn account_rules(change: Change, edit tx: saved_state.Tx) {
-  var kept = tx.keeps_rule("only an admin sets the time zone", change.only_admin_sets_time_zone())
-  proved require kept
-
   tx.guard_rule("only staff can set someone else's name", change.only_staff_set_other_names())
 
-  kept = tx.keeps_rule(
+  var kept = tx.keeps_rule(
     "only its owner can change a pet or its conditions",
     change.only_owner_changes_pet(),
   )
@@ -30,10 +27,6 @@ fn account_rules(change: Change, edit tx: saved_state.Tx) {
     change.bookings_are_within_limit(),
     message: "An account can have up to 600 bookings at a time.",
   )
-}
-
-fn Change.only_admin_sets_time_zone(self) -> Bool {
-  @after.time_zone == @before.time_zone or @role >= Role.admin.rank()
 }
 
 fn Change.only_staff_set_other_names(self) -> Bool {

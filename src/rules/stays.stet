@@ -29,12 +29,6 @@ fn stay_rules(change: Change, edit tx: saved_state.Tx) {
 
   kept = tx.keeps_rule("a stay doesn't end before its last entry", change.stay_ends_after_entries())
   proved require kept
-
-  kept = tx.keeps_rule(
-    "a new time zone puts no check-in or entry in the future",
-    change.time_zone_puts_nothing_in_future(),
-  )
-  proved require kept
 }
 
 fn Change.pet_with_stay_remains(self) -> Bool {
@@ -139,18 +133,6 @@ fn Change.stay_ends_after_entries(self) -> Bool {
     stay = now else return true
     stay.status is not :home or not @after.has_entry_after(id, stay.plan.leaves)
   })
-}
-
-fn Change.time_zone_puts_nothing_in_future(self) -> Bool {
-  @after.time_zone == @before.time_zone or not @after.has_guest_ahead_of(@after.today(@moment))
-}
-
-// Whether a pet that's staying was checked in, or has an entry, on a later day.
-fn State.has_guest_ahead_of(self, day: Date) -> Bool {
-  @stays
-    .all_by(it => it.staying)
-    .to_list()
-    .any(((id, stay)) => { stay.plan.arrives > day or @has_entry_after(id, day) })
 }
 
 fn State.has_entry_after(self, stay_id: Str, day: Date) -> Bool {
