@@ -4,6 +4,7 @@ import time { Date }
 import server/private_rows { Reader }
 import ../share/care { Outcome, Slot }
 import ../share/conditions { Condition, Conditions, Sign }
+import ../share/place { Place }
 import ./call_rule
 import ./days { Day }
 import ./runs { Mark }
@@ -241,7 +242,7 @@ pub fn move_hides_call(
   made: [state.Call],
   today: Date,
   moved: Cell,
-  to: (Date, Slot),
+  to: Place,
 ) -> Bool {
   chosen.chosen().any(condition => {
     // No entry that the owner was told of is in a due run, so any other stays outside this one.
@@ -273,10 +274,10 @@ fn is_in_due_run(
   diary: [Day],
   told: Told,
   today: Date,
-  place: (Date, Slot),
+  place: Place,
 ) -> Bool {
   steps = steps_of(condition.sign, diary)
   marks = steps.map(step => mark(condition.sign, step, told, today))
-  at = steps.find_where(step => step.any(cell => cell.is_at(place.0, place.1))) else return false
+  at = steps.find_where(step => step.any(cell => cell.place() == place)) else return false
   runs.due(marks, condition.length).any(run => run.from <= at < run.to)
 }

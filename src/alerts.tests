@@ -9,9 +9,9 @@ import ./desk
 import ./entries
 import ./kennel { march }
 import ./pets { jo }
-import ./state { Entry }
+import ./state { Entry, EntryKey, entry_key }
 import ./stays { in_march }
-import ./wall_chart { Chart, ChartCall, Place }
+import ./wall_chart { Chart, ChartCall, ChartPlace }
 
 // Makes a diary that begins on March 1, and fills in two slots of each day.
 fn diary_of(slots: [Slot], outcomes: [Outcome?]) -> List<Day> {
@@ -164,27 +164,29 @@ fn choose(edit db: State, chosen: Conditions) {
   db.pets.put("biscuit", Private("ann", state.Pet { profile: biscuit, conditions: chosen }))
 }
 
-fn key_of(place: Place) -> (Text, Date, Int) { ("stay", march(place.day), place.slot.order) }
+fn place_of(box: ChartPlace) -> Place { Place { date: march(box.day), slot: box.slot } }
+
+fn key_of(box: ChartPlace) -> EntryKey { entry_key("stay", place_of(box)) }
 
 fn due_on(db: State, day: Int) -> List<Alert> {
   of_stay(db, "stay", private_rows.read_as("ann"), march(day))
 }
 
-fn hides_call(db: State, chart: Chart, from: Place, to: Place) -> Bool {
+fn hides_call(db: State, chart: Chart, from: ChartPlace, to: ChartPlace) -> Bool {
   (stay, today) = (db.stays.get("stay") else never, march(chart.today))
   move_hides_call(
     chart.conditions,
     days.so_far(db, "stay", stay, today),
     db.calls_about("stay", private_rows.read_as("ann")),
     today,
-    days.cell(db, "stay", march(from.day), from.slot),
-    (march(to.day), to.slot),
+    days.cell(db, "stay", place_of(from)),
+    place_of(to),
   )
 }
 
 fn charted(alert: Alert) -> ChartCall {
   Alert { condition, evidence, length, gaps, passed_over, has_ended } = alert
-  places = evidence.map(cell => Place { day: cell.date.day, slot: cell.slot })
+  places = evidence.map(cell => ChartPlace { day: cell.date.day, slot: cell.slot })
   ChartCall { sign: condition.sign, places, length, gaps, passed_over, has_ended }
 }
 
@@ -232,7 +234,8 @@ test "the calls agree with a chart, in whatever order things are ticked, changed
 
 test "an entry that was saved with no id is still covered once it's moved, even after a slip" {
   var db = stay_like(Chart { meals: :two, conditions: Conditions { refused_meals: 1 }, today: 5 })
-  [first, between, last] = [1, 2, 3].map(day => key_of(Place { day, slot: :dinner })) else never
+  [first, between, last] =
+    [1, 2, 3].map(day => key_of(ChartPlace { day, slot: :dinner })) else never
   now = Moment.epoch()
   db.entries.put(first, Entry { outcome: :refused, note: "", staff_id: "sam" })
   entries.put(edit db, between, :ate_all, "sam", "1", now)
@@ -252,7 +255,14 @@ test "an entry that was saved with no id is still covered once it's moved, even 
 test "a time zone that turns the date back hides no call" {
   var db = stay_like(Chart { meals: :two, conditions: Conditions { refused_meals: 2 }, today: 5 })
   for slot in [Slot.breakfast, Slot.dinner] {
-    entries.put(edit db, key_of(Place { day: 5, slot }), :refused, "sam", slot.name, Moment.epoch())
+    entries.put(
+      edit db,
+      key_of(ChartPlace { day: 5, slot }),
+      :refused,
+      "sam",
+      slot.name,
+      Moment.epoch(),
+    )
   }
 
   expect due_on(db, 4).map(alert => alert.length) == [2]

@@ -1,20 +1,23 @@
 // Lays a stay's entries out by day, with a cell for each meal and playtime, even if it's missing.
 import time { Date }
 import ../share/care { Slot }
+import ../share/place { Place }
 import ./call_rule
-import ./state { Cell, State, Stay }
+import ./state { Cell, EntryKey, State, Stay, day_of, entry_key, stay_id_of }
 
 pub data Day { date: Date, cells: List<Cell> }
 
-pub fn cell(db: State, stay_id: Str, date: Date, slot: Slot) -> Cell {
-  Cell { date, slot, entry: db.entries.get((stay_id, date, slot.order)) }
+pub fn cell(db: State, stay_id: Str, place: Place) -> Cell {
+  Cell { date: place.date, slot: place.slot, entry: db.entries.get(entry_key(stay_id, place)) }
 }
 
 pub fn cells_on(db: State, stay_id: Str, stay: Stay, date: Date) -> List<Cell> {
   claim result
     == call_rule.slots_on(stay, date).map(slot => call_rule.cell_at(db, stay_id, date, slot))
 
-  Slot.all.filter(slot => stay.has_slot(date, slot)).map(slot => cell(db, stay_id, date, slot))
+  Slot.all
+    .filter(slot => stay.has_place(Place { date, slot }))
+    .map(slot => cell(db, stay_id, Place { date, slot }))
 }
 
 // The days of a stay so far, from the first.
@@ -41,19 +44,19 @@ pub fn latest(db: State, stay_id: Str, stay: Stay, today: Date) -> Date {
   claim stay.status is :home
     or result == today
     or result == stay.plan.arrives
-    or any key: (Text, Date, Int) {
-      key.0 == stay_id and key.1 == result and db.entries.row(key) is not none
+    or any key: EntryKey {
+      stay_id_of(key) == stay_id and day_of(key) == result and db.entries.row(key) is not none
     }
 
-  claim every key: (Text, Date, Int) {
-    if stay.status is :staying and key.0 == stay_id and db.entries.row(key) is not none {
-      key.1 <= result
+  claim every key: EntryKey {
+    if stay.status is :staying and stay_id_of(key) == stay_id and db.entries.row(key) is not none {
+      day_of(key) <= result
     }
   }
 
   if stay.status is :home { return stay.plan.leaves }
 
   last_keys = db.entries.all().under(stay_id).reversed().limit(1).keys()
-  last_written = last_keys.first().map(((_, date, _)) => date) else today
+  last_written = last_keys.first().map(day_of) else today
   max(stay.plan.arrives, max(today, last_written))
 }

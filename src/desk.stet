@@ -4,13 +4,14 @@ import fields
 import time { Date }
 import server/backend { Now, Staff, User }
 import ../share/care { Slot }
+import ../share/place { Place }
 import ../share/plan { Plan }
 import ../share/profile { Profile }
 import ./access
 import ./account
 import ./alerts
 import ./days
-import ./state { State }
+import ./state { State, entry_key }
 import ./stays { StaySummary }
 
 pub data Guest { pet_id: Text, profile: Profile, owner: Text, stay: StaySummary }
@@ -91,17 +92,15 @@ pub fn continued(db: State, id: Str, last: state.Stay, plan: Plan) -> state.Stay
   }
 
   // What was ticked stays on the round.
-  claim every date: Date {
-    every slot: Slot {
-      if last.has_slot(date, slot) and db.entries.row((id, date, slot.order)) is not none {
-        result.has_slot(date, slot)
-      }
+  claim every place: Place {
+    if last.has_place(place) and db.entries.row(entry_key(id, place)) is not none {
+      result.has_place(place)
     }
   }
 
-  ticked = db.ticked_slots(id)
-  unbooked =
-    ticked.filter(((date, slot)) => date >= plan.arrives and not care.is_offered(slot, plan.meals))
+  unbooked = db.ticked_places(id)
+    .filter(place => place.date >= plan.arrives and not care.is_offered(place.slot, plan.meals))
+    .map(place => (place.date, place.slot))
   state.Stay {
     ..last,
     plan,

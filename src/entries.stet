@@ -4,6 +4,7 @@ import time { Date }
 import server/backend { Now, Staff, Tx }
 import ../share/care { Kind, Outcome, Slot }
 import ../share/conditions { Sign }
+import ../share/place { Place, Tick }
 import ../share/profile { Note }
 import ./access
 import ./account
@@ -11,10 +12,7 @@ import ./alerts
 import ./call_rule
 import ./days
 import ./desk { Guest }
-import ./state { Entry, State, TakenBack, lasting_id }
-
-// What's ticked for one meal or playtime. `outcome` is none if the entry is missing.
-pub data Tick { date: Date, slot: Slot, outcome: Outcome? }
+import ./state { Entry, EntryKey, State, TakenBack, entry_key, lasting_id, stay_id_of }
 
 pub data ShownEntry { id: Text?, tick: Tick, note: Note, last_saved_by: Text? }
 
@@ -60,34 +58,33 @@ export mutation record(
   _tap: Int = 0,
 ) {
   stay = access.current_stay(db, staff, stay_id)
-  Tick { date, slot, .. } = seen.value
-  check_can_be_ticked(stay, date, slot, db.today(tx.now))
-  if outcome.kind != slot.kind {
-    fail calls.invalid("That isn't how a {slot.kind.name} can go.")
+  place = seen.value.place()
+  check_can_be_ticked(stay, place, db.today(tx.now))
+  if outcome.kind != place.slot.kind {
+    fail calls.invalid("That isn't how a {place.slot.kind.name} can go.")
   }
 
-  saved = db.entries.get((stay_id, date, slot.order))
+  key = entry_key(stay_id, place)
+  saved = db.entries.get(key)
   if saved?.outcome == outcome { return }
   seen.check_unchanged(
-    Tick { date, slot, outcome: saved?.outcome },
+    Tick { ..seen.value, outcome: saved?.outcome },
     message: "Someone else has just changed that entry. Have a look, and tick it again if it's wrong.",
   )
   new_id = tx.new_id()
-  put(edit db, (stay_id, date, slot.order), outcome, tx.user_id, new_id, tx.now)
+  put(edit db, key, outcome, tx.user_id, new_id, tx.now)
 }
 
-fn check_can_be_ticked(stay: access.Stay, date: Date, slot: Slot, today: Date) {
+fn check_can_be_ticked(stay: access.Stay, place: Place, today: Date) {
   name = stay.pet.profile.name
-  if date > today { fail calls.invalid("That day hasn't come yet.") }
-  if date < stay.saved.first_day() { fail calls.invalid("{name} wasn't here that day.") }
-  if not stay.saved.has_slot(date, slot) {
-    fail calls.invalid("{name} isn't booked for that meal.")
-  }
+  if place.date > today { fail calls.invalid("That day hasn't come yet.") }
+  if place.date < stay.saved.first_day() { fail calls.invalid("{name} wasn't here that day.") }
+  if not stay.saved.has_place(place) { fail calls.invalid("{name} isn't booked for that meal.") }
 }
 
 pub fn put(
   edit db: State,
-  key: (Text, Date, Int),
+  key: EntryKey,
   outcome: Outcome,
   staff_id: Str,
   new_id: Str,
@@ -106,7 +103,7 @@ pub fn put(
   db.entries.put(key, Entry { outcome, note, staff_id, incident_ids, id })
 }
 
-pub fn remove(edit db: State, key: (Text, Date, Int), now: Moment) {
+pub fn remove(edit db: State, key: EntryKey, now: Moment) {
   take_back(edit db, key, none, now)
   db.entries.remove(key)
 }
@@ -115,7 +112,7 @@ pub fn remove(edit db: State, key: (Text, Date, Int), now: Moment) {
 const slip_limit = 10m
 
 // The incident that an entry would still be if it were ticked as bad now, or none for new trouble.
-fn ongoing_incident(db: State, key: (Text, Date, Int), sign: Sign, now: Moment) -> Text? {
+fn ongoing_incident(db: State, key: EntryKey, sign: Sign, now: Moment) -> Text? {
   if db.entries.get(key) is some(entry) and alerts.is_bad(sign, entry.outcome) {
     return entry.incident_id(sign)
   }
@@ -124,17 +121,17 @@ fn ongoing_incident(db: State, key: (Text, Date, Int), sign: Sign, now: Moment) 
 }
 
 // What was taken back here, if a bad tick would still put it right.
-fn open_slip(db: State, key: (Text, Date, Int), sign: Sign, now: Moment) -> TakenBack? {
+fn open_slip(db: State, key: EntryKey, sign: Sign, now: Moment) -> TakenBack? {
   last = try db.last_taken_back(key, sign)
   if now - last.at >= slip_limit { return none }
 
   // It may have been put right already, in an entry that has been moved.
-  is_put_right = db.has_incident(key.0, sign, lasting_id(last.incident_id, key.1, key.2))
+  is_put_right = db.has_incident(stay_id_of(key), sign, lasting_id(last.incident_id, key.1, key.2))
   if is_put_right { none } else { some(last) }
 }
 
 // Remembers each incident that's about to end, as an entry is given `next` or is cleared.
-fn take_back(edit db: State, key: (Text, Date, Int), next: Outcome?, now: Moment) {
+fn take_back(edit db: State, key: EntryKey, next: Outcome?, now: Moment) {
   entry = db.entries.get(key) else return
   all = Sign.all.filter_map(sign => {
     stays_bad = next is some(outcome) and alerts.is_bad(sign, outcome)
@@ -150,10 +147,10 @@ fn take_back(edit db: State, key: (Text, Date, Int), next: Outcome?, now: Moment
 
 // Whether a change found the entry that was opened in its place, and left every other alone.
 spec fn touches_only(opened: ShownEntry, stay_id: Str, before: State, after: State) -> Bool {
-  Tick { date, slot, .. } = opened.tick
-  call_rule.cell_at(before, stay_id, date, slot).entry_id() == opened.id
-    and every key: (Text, Date, Int) {
-      key == (stay_id, date, slot.order) or after.entries.row(key) == before.entries.row(key)
+  place = opened.tick.place()
+  call_rule.cell_at(before, stay_id, place.date, place.slot).entry_id() == opened.id
+    and every key: EntryKey {
+      key == entry_key(stay_id, place) or after.entries.row(key) == before.entries.row(key)
     }
 }
 
@@ -177,11 +174,11 @@ export mutation clear(
   claim if fails { identical(db, old db) } else { touches_only(seen.value, stay_id, old db, db) }
 
   stay = access.current_stay(db, staff, stay_id)
-  Tick { date, slot, .. } = seen.value.tick
-  here = days.cell(db, stay.id, date, slot)
+  place = seen.value.tick.place()
+  here = days.cell(db, stay.id, place)
   check_is_opened(here, seen.value)
   seen.check_unchanged(shown(db, here))
-  remove(edit db, (stay_id, date, slot.order), now)
+  remove(edit db, entry_key(stay_id, place), now)
 }
 
 // If the entry has been corrected since it was seen, the refusal's code is its new outcome's name.
@@ -193,16 +190,17 @@ export mutation set_note(
   seen: ShownEntry,
   change: Edit<Note>,
 ) -> Note {
-  spec place = (stay_id, seen.tick.date, seen.tick.slot.order)
   claim if fails { identical(db, old db) } else { touches_only(seen, stay_id, old db, db) }
-  claim if succeeds { db.entries.row(place)?.outcome == seen.tick.outcome }
+  claim if succeeds {
+    db.entries.row(entry_key(stay_id, seen.tick.place()))?.outcome == seen.tick.outcome
+  }
 
   stay = access.current_stay(db, staff, stay_id)
-  Tick { date, slot, outcome } = seen.tick
-  key = (stay.id, date, slot.order)
-  check_is_opened(days.cell(db, stay.id, date, slot), seen)
+  place = seen.tick.place()
+  key = entry_key(stay.id, place)
+  check_is_opened(days.cell(db, stay.id, place), seen)
   saved = db.entries.get(key) else fail calls.invalid("Tick off how it went before you add a note.")
-  if saved.outcome != outcome {
+  if saved.outcome != seen.tick.outcome {
     fail calls.invalid(
       "This entry has been corrected to “{saved.outcome.label}”. Save again if your note still fits."
     ).with_code(saved.outcome.name)
@@ -215,8 +213,6 @@ export mutation set_note(
 
   note
 }
-
-pub data Place { date: Date, slot: Slot }
 
 // Where a stay's meal or playtime could be moved to, oldest first.
 export query empty_places(
@@ -231,30 +227,32 @@ export query empty_places(
       result.has(place)
         == (place.slot.kind == kind
           and place.date <= db.today(now)
-          and saved.has_slot(place.date, place.slot)
-          and db.entries.row((stay_id, place.date, place.slot.order)) is none)
+          and saved.has_place(place)
+          and db.entries.row(entry_key(stay_id, place)) is none)
     }
   }
 
   stay = access.current_stay(db, staff, stay_id)
   places_through(stay.saved, db.today(now)).filter(place => {
-    place.slot.kind == kind and not db.entries.has((stay_id, place.date, place.slot.order))
+    place.slot.kind == kind and not db.entries.has(entry_key(stay_id, place))
   })
 }
 
 fn places_through(stay: state.Stay, last: Date) -> List<Place> {
   claim every place: Place {
-    result.has(place) == (place.date <= last and stay.has_slot(place.date, place.slot))
+    result.has(place) == (place.date <= last and stay.has_place(place))
   }
 
   var places = List<Place>()
   dates = stay.first_day().through(last)
   for at, date in dates {
     invariant every place: Place {
-      places.has(place) == (dates[..at].has(place.date) and stay.has_slot(place.date, place.slot))
+      places.has(place) == (dates[..at].has(place.date) and stay.has_place(place))
     }
 
-    places += Slot.all.filter(slot => stay.has_slot(date, slot)).map(slot => Place { date, slot })
+    places += Slot.all
+      .filter(slot => stay.has_place(Place { date, slot }))
+      .map(slot => Place { date, slot })
   }
 
   places
@@ -270,8 +268,8 @@ export mutation move(
   to: Place,
   change: Edit<Note>,
 ) -> Note {
-  spec source = (stay_id, seen.value.tick.date, seen.value.tick.slot.order)
-  spec target = (stay_id, to.date, to.slot.order)
+  spec source = entry_key(stay_id, seen.value.tick.place())
+  spec target = entry_key(stay_id, to)
   claim if fails { identical(db, old db) }
 
   // Nothing is overwritten, doubled or lost, and no other entry changes.
@@ -290,7 +288,7 @@ export mutation move(
       and typed == result
   }
 
-  claim every key: (Text, Date, Int) {
+  claim every key: EntryKey {
     key == source or key == target or db.entries.row(key) == (old db).entries.row(key)
   }
 
@@ -311,13 +309,12 @@ export mutation move(
   }
 
   stay = access.current_stay(db, staff, stay_id)
-  Tick { date, slot, .. } = seen.value.tick
-  from_key = (stay.id, date, slot.order)
-  to_key = (stay.id, to.date, to.slot.order)
+  from = seen.value.tick.place()
+  (from_key, to_key) = (entry_key(stay.id, from), entry_key(stay.id, to))
   saved = db.entries.get(from_key)
     else fail calls.invalid("There's no entry here now. Someone may have moved or cleared it.")
 
-  here = days.cell(db, stay.id, date, slot)
+  here = days.cell(db, stay.id, from)
   check_is_opened(here, seen.value)
   seen.check_unchanged(
     shown(db, here),
@@ -325,7 +322,7 @@ export mutation move(
   )
 
   today = db.today(tx.now)
-  if date > today {
+  if from.date > today {
     fail calls.invalid("That entry can't be moved until its day has come.")
   }
 
@@ -334,8 +331,8 @@ export mutation move(
     fail calls.invalid("A {kind} can only be moved to another {kind}.")
   }
 
-  check_can_be_ticked(stay, to.date, to.slot, today)
-  if to_key == from_key { fail calls.invalid("That's where it is already.") }
+  check_can_be_ticked(stay, to, today)
+  if to == from { fail calls.invalid("That's where it is already.") }
   if db.entries.has(to_key) {
     fail calls.invalid("That {to.slot.kind.name} already has an entry. Choose another.")
   }
@@ -349,7 +346,7 @@ export mutation move(
 fn check_hides_no_call(db: State, stay: access.Stay, today: Date, moved: state.Cell, to: Place) {
   diary = days.so_far(db, stay.id, stay.saved, today)
   made = db.calls_about(stay.id, stay.pet.reader)
-  if alerts.move_hides_call(stay.pet.conditions, diary, made, today, moved, (to.date, to.slot)) {
+  if alerts.move_hides_call(stay.pet.conditions, diary, made, today, moved, to) {
     fail calls.invalid(
       "That would take away a call about {stay.pet.profile.name} that nobody has made. Log the due call first, and then move it."
     )
@@ -359,8 +356,8 @@ fn check_hides_no_call(db: State, stay: access.Stay, today: Date, moved: state.C
 // The entry keeps its id and its incidents, and so the calls and attempts that covered it.
 pub fn relocate(
   edit db: State,
-  from: (Text, Date, Int),
-  to: (Text, Date, Int),
+  from: EntryKey,
+  to: EntryKey,
   note: Note,
   staff_id: Str,
   now: Moment,
@@ -377,13 +374,7 @@ pub fn relocate(
 
 // A tick that corrected a bad entry may have been wrong, or may have been meant for the place that
 // it's moved to. So that slip can be put right in either place.
-fn bring_slips(
-  edit db: State,
-  from: (Text, Date, Int),
-  to: (Text, Date, Int),
-  outcome: Outcome,
-  now: Moment,
-) {
+fn bring_slips(edit db: State, from: EntryKey, to: EntryKey, outcome: Outcome, now: Moment) {
   claim every sign: Sign {
     db.last_taken_back(to, sign) == (old db).last_taken_back(to, sign)
       or ((old db).last_taken_back(from, sign) is some(slip)

@@ -5,7 +5,7 @@ import tzdata
 import server/backend { Now, Staff, User }
 import ./days
 import ./roles
-import ./state { State }
+import ./state { EntryKey, State, day_of, stay_id_of }
 
 export query today(_: User, db: State, now: Now) -> Date { db.today(now) }
 
@@ -47,9 +47,9 @@ fn latest_day(db: State, date: Date) -> Date {
     if db.stays.row(id) is some(stay) and stay.status is :staying { stay.plan.arrives <= result }
   }
 
-  claim every key: (Text, Date, Int) {
-    if db.stays.row(key.0)?.status == :staying and db.entries.row(key) is not none {
-      key.1 <= result
+  claim every key: EntryKey {
+    if db.stays.row(stay_id_of(key))?.status == :staying and db.entries.row(key) is not none {
+      day_of(key) <= result
     }
   }
 

@@ -6,9 +6,10 @@ import time { Date }
 import server/scenarios { becomes_true, kill, start, wait }
 import ../share/care { Kind, Slot }
 import ../share/conditions { Conditions }
+import ../share/place { Place }
 import ./account { signed_in }
 import ./desk { checked_in_again, send_home }
-import ./entries { Place, correct, moving, on_round, tick_off }
+import ./entries { correct, moving, on_round, tick_off }
 import ./kennel { march, set_zone }
 import ./main { play }
 import ./people { invited }

@@ -5,6 +5,7 @@ import server/backend { Now, Staff, Tx }
 import server/private_rows { Private }
 import ../share/call_outcome { CallOutcome }
 import ../share/conditions { Condition }
+import ../share/place { Place }
 import ../share/profile { Backup, Note }
 import ./access { Holder }
 import ./account
@@ -12,7 +13,7 @@ import ./alerts { Alert }
 import ./backups
 import ./call_rule
 import ./desk { Guest }
-import ./entries { Place, ShownEntry }
+import ./entries { ShownEntry }
 import ./state { Call, Hold, Incident, State }
 
 // One run that a call is about. Staff send it back, so that what's logged is what they were
@@ -167,7 +168,7 @@ fn reason(db: State, condition: Condition, evidence: [state.Cell]) -> Reason {
     condition,
     evidence: evidence.map(cell => entries.shown(db, cell)),
     troubles: evidence.map(cell => Trouble {
-      place: Place { date: cell.date, slot: cell.slot },
+      place: cell.place(),
       entry_id: cell.entry_id(),
       incident: cell.incident(condition.sign),
     }),

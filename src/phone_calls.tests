@@ -14,7 +14,7 @@ import ./kennel { march }
 import ./main { play }
 import ./pets { choose, jo, set_backup }
 import ./scene { Scene, watchful }
-import ./wall_chart { Chart, ChartCall, Event, Place }
+import ./wall_chart { Chart, ChartCall, Event, ChartPlace }
 
 with scenarios
 
@@ -327,7 +327,7 @@ test "a call about a playtime that's since been cleared doesn't cover the day's 
 
 fn charted(call: DueReason) -> ChartCall {
   DueReason { length, gaps, passed_over, has_ended, .. } = call
-  places = call.reason.evidence.map(it => Place { day: it.tick.date.day, slot: it.tick.slot })
+  places = call.reason.evidence.map(it => ChartPlace { day: it.tick.date.day, slot: it.tick.slot })
   ChartCall { sign: call.reason.condition.sign, places, length, gaps, passed_over, has_ended }
 }
 
@@ -410,7 +410,7 @@ test "the server takes whatever staff do in a stay, and its calls agree with a c
       (day, ticks) = (i + 1, page.entries.map(it => it.tick))
       expect scene.sam.send(Server.entries.round(march(day))).rows[0].entries == page.entries
       expect ticks.map(it => it.slot).filter(it => it.kind is :meal) == chart.mealtimes(day)
-      expect ticks.all(it => it.outcome == chart.ticks.get(Place { day, slot: it.slot }))
+      expect ticks.all(it => it.outcome == chart.ticks.get(ChartPlace { day, slot: it.slot }))
     }
   })
 }

@@ -12,6 +12,7 @@ import server/store
 import ../share/call_outcome { CallOutcome }
 import ../share/care { Outcome, Slot }
 import ../share/conditions { Condition, Conditions, Sign }
+import ../share/place { Place }
 import ../share/plan { Meals, Plan, Status }
 import ../share/profile { Backup, Note, Profile }
 import ./alerts
@@ -60,9 +61,9 @@ pub fn Stay.meals_on(self, date: Date) -> Meals? {
 }
 
 // Whether this meal or playtime is on the pet's round, and in its diary.
-pub fn Stay.has_slot(self, date: Date, slot: Slot) -> Bool {
-  meals = @meals_on(date) else return false
-  care.is_offered(slot, meals) or @kept_meals.has((date, slot))
+pub fn Stay.has_place(self, place: Place) -> Bool {
+  meals = @meals_on(place.date) else return false
+  care.is_offered(place.slot, meals) or @kept_meals.has((place.date, place.slot))
 }
 
 // `pet` and `staying` are by the pet's id, and `expected` is by the day that a booking begins.
@@ -79,6 +80,15 @@ pub StayIndexes is store.Indexes<Text, Stay> {
     if stay.status is :booked { @expected.add(stay.plan.arrives) }
   }
 }
+
+// How a place in a stay is saved: the stay's id, the day and the slot's order.
+pub type EntryKey = (Text, Date, Int)
+
+pub fn entry_key(stay_id: Str, place: Place) -> EntryKey { (stay_id, place.date, place.slot.order) }
+
+pub fn stay_id_of(key: EntryKey) -> Str { key.0 }
+
+pub fn day_of(key: EntryKey) -> Date { key.1 }
 
 // How one meal or playtime went. `staff_id` is whoever last changed it. Save one with
 // `entries.put`, which gives it an id that lasts until it's cleared, and an incident's id for each
@@ -107,7 +117,7 @@ pub fn lasting_id(id: Str, date: Date, order: Int) -> Text {
 // One meal or playtime. `entry` is none if it's missing.
 pub data Cell { date: Date, slot: Slot, entry: Entry? }
 
-pub fn Cell.is_at(self, date: Date, slot: Slot) -> Bool { @date == date and @slot == slot }
+pub fn Cell.place(self) -> Place { Place { date: @date, slot: @slot } }
 
 // This tells an entry from any other that has its place later, however alike they look.
 pub fn Cell.entry_id(self) -> Text? { @entry.map(it => lasting_id(it.id, @date, @slot.order)) }
@@ -198,7 +208,7 @@ pub type State {
   pub pets: store.Table<Text, Private<Pet>, store.InMemory, PetIndexes> = store.Table(),
   pub stays: store.Table<Text, Stay, store.InMemory, StayIndexes> = store.Table(),
 
-  // By the stay, the day and the slot's order.
+  // By `entry_key`.
   pub entries: store.Table<(Text, Date, Int), Entry> = store.Table(),
 
   // By the entry's key. This isn't part of the entry, since it has to outlast one that's cleared.
@@ -219,28 +229,26 @@ pub fn State.zone(self) -> Zone {
 
 pub fn State.today(self, now: Moment) -> Date { @zone().to_local(now).date }
 
-pub fn State.ticked_slots(self, stay_id: Str) -> List<(Date, Slot)> {
-  claim every (date, slot) in result { @entries.row((stay_id, date, slot.order)) is not none }
-  claim every date: Date {
-    every slot: Slot {
-      if @entries.row((stay_id, date, slot.order)) is not none { result.has((date, slot)) }
-    }
+pub fn State.ticked_places(self, stay_id: Str) -> List<Place> {
+  claim every place in result { @entries.row(entry_key(stay_id, place)) is not none }
+  claim every place: Place {
+    if @entries.row(entry_key(stay_id, place)) is not none { result.has(place) }
   }
 
   @entries.all().under(stay_id).keys().filter_map(((_, date, order)) => {
-    (date, try Slot.all.first_where(slot => slot.order == order))
+    Place { date, slot: try Slot.all.first_where(slot => slot.order == order) }
   })
 }
 
-pub fn State.last_taken_back(self, key: (Text, Date, Int), sign: Sign) -> TakenBack? {
+pub fn State.last_taken_back(self, key: EntryKey, sign: Sign) -> TakenBack? {
   all = try @taken_back.get(key)
   copy all.first_where(it => it.sign == sign)
 }
 
 // Whether one of a stay's entries is this incident now. `id` has to be a lasting one.
 pub fn State.has_incident(self, stay_id: Str, sign: Sign, id: Str) -> Bool {
-  claim result == any key: (Text, Date, Int) {
-    key.0 == stay_id
+  claim result == any key: EntryKey {
+    stay_id_of(key) == stay_id
       and @entries.row(key) is some(entry)
       and alerts.is_bad(sign, entry.outcome)
       and lasting_id(entry.incident_id(sign), key.1, key.2) == id
@@ -249,7 +257,7 @@ pub fn State.has_incident(self, stay_id: Str, sign: Sign, id: Str) -> Bool {
   not @places_of(stay_id, sign, id).is_empty()
 }
 
-fn State.places_of(self, stay_id: Str, sign: Sign, id: Str) -> List<(Text, Date, Int)> {
+fn State.places_of(self, stay_id: Str, sign: Sign, id: Str) -> List<EntryKey> {
   @entries.all().under(stay_id).keys().filter(key => {
     @entries.get(key) is some(entry)
       and alerts.is_bad(sign, entry.outcome)

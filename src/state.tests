@@ -28,11 +28,11 @@ fn sample_state() -> State {
 
 const refusal = Entry { outcome: :refused, note: "", staff_id: "sam" }
 
-fn dinner_on(day: Int, stay_id: Str = "staying") -> (Text, Date, Int) {
-  (stay_id, march(day), care.Slot.dinner.order)
+fn dinner_on(day: Int, stay_id: Str = "staying") -> EntryKey {
+  entry_key(stay_id, Place { date: march(day), slot: :dinner })
 }
 
-fn clear_refusal(edit db: State, key: (Text, Date, Int)) {
+fn clear_refusal(edit db: State, key: EntryKey) {
   db.entries.remove(key)
   db.taken_back.put(key, taken_back(0s))
 }
@@ -215,7 +215,7 @@ test "a stay is continued on the day that it ended, and another starts only on a
 
 test "continuing a stay keeps its earlier days, and hides or changes no entry" {
   var before = gone_home_on(4)
-  breakfast: (Text, Date, Int) = ("home", march(4), care.Slot.breakfast.order)
+  breakfast = entry_key("home", Place { date: march(4), slot: :breakfast })
   before.entries.put(breakfast, refusal)
   whole = Stay { ..continuing(stay_until(4)), kept_meals: [(march(4), :breakfast)] }
   expect is_allowed_from(before, :sam, db => db.stays.put("home", whole))

@@ -9,11 +9,11 @@ import ../share/conditions { Conditions, Sign }
 import ../share/plan { Meals }
 
 // A day of March, and one of its meals or playtimes.
-pub data Place { day: Int, slot: Slot }
+pub data ChartPlace { day: Int, slot: Slot }
 
 pub data ChartCall {
   sign: Sign,
-  places: List<Place> = [],
+  places: List<ChartPlace> = [],
   length: Int = 0,
   gaps: Int = 0,
   passed_over: Int = 0,
@@ -27,15 +27,15 @@ pub data Chart {
   conditions: Conditions,
   today: Int,
   mealtimes_kept: Map<Int, List<Slot>> = Map(),
-  ticks: Map<Place, Outcome> = Map(),
-  stickers: Map<(Sign, Place), Int> = Map(),
+  ticks: Map<ChartPlace, Outcome> = Map(),
+  stickers: Map<(Sign, ChartPlace), Int> = Map(),
   stickers_used: Int = 0,
-  peeled_off: Map<(Sign, Place), (Int, Int)> = Map(),  // a box's last sticker, and the minute
-  circled: List<List<Int>> = [],                       // one circle for each reason
+  peeled_off: Map<(Sign, ChartPlace), (Int, Int)> = Map(),  // a box's last sticker, and the minute
+  circled: List<List<Int>> = [],                            // one circle for each reason
   unanswered: List<Int> = [],
   missed_by_owner: List<(Int, Int)> = [],  // with the minute of each try
   minute: Int = 0,
-  last_touched: List<Place> = [],
+  last_touched: List<ChartPlace> = [],
 }
 
 pub fn Chart.mealtimes(self, day: Int) -> List<Slot> {
@@ -53,9 +53,9 @@ fn Chart.booked_mealtimes(self) -> List<Slot> {
 const playtimes: List<Slot> = [:morning_play, :afternoon_play]
 
 pub type Event =
-  | tick(Place, Outcome)
-  | clear(Place)
-  | move(from: Place, to: Place)
+  | tick(ChartPlace, Outcome)
+  | clear(ChartPlace)
+  | move(from: ChartPlace, to: ChartPlace)
   | choose(Conditions)
   | log(reasons: List<ChartCall>, outcome: CallOutcome, is_to_backup: Bool)
   | out_and_in(Meals)
@@ -86,7 +86,7 @@ pub fn Chart.apply(edit self, event: Event) {
   if event is :log(reasons, _, _) { @last_touched = [reasons[0].places[0]] }
 }
 
-fn Chart.restick(edit self, sign: Sign, place: Place) {
+fn Chart.restick(edit self, sign: Sign, place: ChartPlace) {
   box = (sign, place)
   if not @shows_trouble(sign, place) {
     if @stickers.swap_remove(box) is some(sticker) { @peeled_off[box] = (sticker, @minute) }
@@ -97,13 +97,13 @@ fn Chart.restick(edit self, sign: Sign, place: Place) {
 }
 
 // A sticker can go back on for ten minutes after it was peeled off, but only in one box.
-fn Chart.still_sticky(self, box: (Sign, Place)) -> (Int, Int)? {
+fn Chart.still_sticky(self, box: (Sign, ChartPlace)) -> (Int, Int)? {
   (sticker, minute) = try @peeled_off.get(box)
   is_loose = not @stickers.values().has(sticker)
   if is_loose and @minute - minute < 10 { some((sticker, minute)) } else { none }
 }
 
-fn Chart.move(edit self, from: Place, to: Place) {
+fn Chart.move(edit self, from: ChartPlace, to: ChartPlace) {
   @ticks[to] = @ticks.swap_remove(from) else never
   for sign in Sign.all {
     if @stickers.swap_remove((sign, from)) is some(sticker) {
@@ -115,7 +115,7 @@ fn Chart.move(edit self, from: Place, to: Place) {
 }
 
 // Whether a circled sticker would join a run that's due, and leave another from its circle outside.
-pub fn Chart.refuses_move(self, from: Place, to: Place) -> Bool {
+pub fn Chart.refuses_move(self, from: ChartPlace, to: ChartPlace) -> Bool {
   var after = copy self
   after.move(from, to)
   @due().any(call => {
@@ -127,11 +127,11 @@ pub fn Chart.refuses_move(self, from: Place, to: Place) -> Bool {
   })
 }
 
-fn Chart.stickers_in(self, sign: Sign, places: [Place]) -> List<Int> {
+fn Chart.stickers_in(self, sign: Sign, places: [ChartPlace]) -> List<Int> {
   places.filter_map(place => @stickers.get((sign, place)))
 }
 
-fn Chart.has_circle(self, sign: Sign, places: [Place]) -> Bool {
+fn Chart.has_circle(self, sign: Sign, places: [ChartPlace]) -> Bool {
   @stickers_in(sign, places).any(sticker => @circled.any(circle => circle.has(sticker)))
 }
 
@@ -161,11 +161,12 @@ fn Chart.rebook(edit self, meals: Meals) {
   for day in 1..@today { @mealtimes_kept[day] = @mealtimes(day) }
   @meals = meals
   all: List<Slot> = [:breakfast, :lunch, :dinner]
-  @mealtimes_kept[@today] =
-    all.filter(slot => @booked_mealtimes().has(slot) or @ticks.has(Place { day: @today, slot }))
+  @mealtimes_kept[@today] = all.filter(
+    slot => @booked_mealtimes().has(slot) or @ticks.has(ChartPlace { day: @today, slot })
+  )
 }
 
-fn Chart.shows_trouble(self, sign: Sign, place: Place) -> Bool {
+fn Chart.shows_trouble(self, sign: Sign, place: ChartPlace) -> Bool {
   @ticks.get(place) is some(outcome) and match sign {
     :refused_meals => outcome is :refused
     :poor_meals => outcome is :ate_some | :refused | :threw_up
@@ -175,7 +176,7 @@ fn Chart.shows_trouble(self, sign: Sign, place: Place) -> Bool {
   }
 }
 
-fn Chart.is_passed_over(self, sign: Sign, place: Place) -> Bool {
+fn Chart.is_passed_over(self, sign: Sign, place: ChartPlace) -> Bool {
   (sign is :refused_meals and @ticks.get(place) == :threw_up)
     or (sign is :sick_meals and @ticks.get(place) == :refused)
 }
@@ -217,10 +218,10 @@ fn Chart.runs(self, sign: Sign) -> List<ChartCall> {
   var tallies = List<ChartCall>(), tally = ChartCall { sign }, blanks = 0, skipped = 0
   for day in 1..=@today {
     for group in @groups(sign, day) {
-      ticked = group.map(slot => Place { day, slot }).filter(place => @ticks.has(place))
+      ticked = group.map(slot => ChartPlace { day, slot }).filter(place => @ticks.has(place))
       may_yet_play = sign is :days_without_play
         and day == @today
-        and not @ticks.has(Place { day, slot: :afternoon_play })
+        and not @ticks.has(ChartPlace { day, slot: :afternoon_play })
       is_circled = @has_circle(sign, ticked)
       if ticked.any(place => @is_passed_over(sign, place)) {
         skipped += 1
@@ -276,22 +277,22 @@ const play_outcomes: List<Outcome> = [
 ]
 
 // Staff often go back to a box that they've just changed or called about.
-fn Chart.draw_place(self, edit rng: random.Rng) -> Place {
+fn Chart.draw_place(self, edit rng: random.Rng) -> ChartPlace {
   recent = @last_touched.filter(place => (@mealtimes(place.day) + playtimes).has(place.slot))
   if rng.below(3) == 0 and not recent.is_empty() { return one_of(edit rng, recent) }
 
   day = 1 + rng.below(@today)
   slots = if rng.below(2) == 0 { @mealtimes(day) } else { playtimes }
-  Place { day, slot: one_of(edit rng, slots) }
+  ChartPlace { day, slot: one_of(edit rng, slots) }
 }
 
 // The boxes that the entry in `from` could be moved to.
-fn Chart.room_for(self, from: Place) -> List<Place> {
-  var empty = List<Place>()
+fn Chart.room_for(self, from: ChartPlace) -> List<ChartPlace> {
+  var empty = List<ChartPlace>()
   if not @ticks.has(from) { return empty }
   for day in 1..=@today {
     slots = if playtimes.has(from.slot) { playtimes } else { @mealtimes(day) }
-    empty += slots.map(slot => Place { day, slot }).filter(place => not @ticks.has(place))
+    empty += slots.map(slot => ChartPlace { day, slot }).filter(place => not @ticks.has(place))
   }
 
   empty
@@ -331,7 +332,7 @@ pub fn Chart.draw_round(self, edit rng: random.Rng, day: Int) -> List<Event> {
   for slot in @mealtimes(day) + playtimes {
     outcomes = if playtimes.has(slot) { play_outcomes } else { meal_outcomes }
     if rng.below(4) > 0 {
-      ticks.push(:tick(Place { day, slot }, one_of(edit rng, outcomes)))
+      ticks.push(:tick(ChartPlace { day, slot }, one_of(edit rng, outcomes)))
     }
   }
 

@@ -4,7 +4,7 @@ import ../../share/call_outcome { CallOutcome }
 import ../../share/conditions { Sign }
 import ../../share/profile { Note }
 import ../../src/phone_calls { Callee, Card, Reason, Trouble }
-import ./dates { short_date }
+import ./dates { describe_place }
 
 type Whom = owner | backup
 
@@ -106,7 +106,7 @@ view ReasonChoices(card: Card, edit ticked: List<Reason>) {
   <fieldset>
     <legend>"What was it about?"</legend>
     for reason in @due + @gone key run_key(reason) {
-      first = reason.evidence[0].tick
+      first = reason.evidence[0].tick.place()
       <label>
         <input
           type="checkbox"
@@ -115,7 +115,7 @@ view ReasonChoices(card: Card, edit ticked: List<Reason>) {
           on.change={set_ticked(reason, checked)}
         />
         <span>
-          "{reason.condition.sign.title}, from {short_date(first.date)} · {first.slot.label}"
+          "{reason.condition.sign.title}, from {describe_place(first)}"
           if @gone.has(reason) { <strong class="danger">" (no longer due)"</strong> }
         </span>
       </label>

@@ -1,10 +1,14 @@
 // Days and stays in words. `today` is always the kennel's, and not the device's.
 import locale
 import time { Date }
+import ../../share/place { Place }
 import ../../share/plan { Plan }
 import ../../src/stays { StaySummary }
 
 pub fn short_date(day: Date) -> Text { locale.date(day, :month_and_day) }
+
+// As in "Mar 5 · Breakfast".
+pub fn describe_place(place: Place) -> Text { "{short_date(place.date)} · {place.slot.label}" }
 
 // From a stay's first day to its last, however many bookings that took.
 pub fn whole_of(stay: StaySummary) -> Plan {

@@ -4,7 +4,7 @@ import locale
 import widgets/relative_time { RelativeTime }
 import ../../src/phone_calls { CallDetails, Card, DueReason, Reason }
 import ./call_form { CallForm, run_key }
-import ./dates { short_date }
+import ./dates { describe_place }
 import ./logged_call { Evidence, describe_backup }
 import ./outcomes { participle }
 import ./pet_facts { PhoneLink }
@@ -152,10 +152,10 @@ fn reasons_by_attempt(card: Card) -> Map<Int, List<Text>> {
 
 // Two runs under one condition are told apart by where they begin.
 fn name_on(card: Card, reason: Reason) -> Text {
-  (sign, first) = (reason.condition.sign, reason.evidence[0].tick)
+  (sign, first) = (reason.condition.sign, reason.evidence[0].tick.place())
   title = sign.title.lower_ascii()
   if card.reasons.count(due => due.reason.condition.sign == sign) == 1 { return title }
-  "{title} from {short_date(first.date)} · {first.slot.label}"
+  "{title} from {describe_place(first)}"
 }
 
 fn describe_attempt(attempt: CallDetails) -> Text {

@@ -3,7 +3,7 @@ import locale
 import ../../share/profile { Backup }
 import ../../src/entries { ShownEntry }
 import ../../src/phone_calls { CallDetails, LoggedCall }
-import ./dates { short_date }
+import ./dates { describe_place }
 import ./outcomes { OutcomeIcon }
 
 pub view LoggedCallRow(call: LoggedCall, pet_name: Str) {
@@ -42,10 +42,10 @@ pub fn describe_backup(backup: Backup) -> Text { "the backup, {backup.name}, on 
 // The entries behind a call.
 pub view Evidence(entries: List<ShownEntry>) {
   <ol class="evidence">
-    for entry in entries key (entry.tick.date, entry.tick.slot) {
+    for entry in entries key entry.tick.place() {
       outcome = entry.tick.outcome else continue
       <li class="tone-{outcome.tone.name}">
-        <small>"{short_date(entry.tick.date)} · {entry.tick.slot.label}"</small>
+        <small>{describe_place(entry.tick.place())}</small>
         <strong><OutcomeIcon outcome={outcome}/>{outcome.label}</strong>
         if not entry.note.is_blank() { <span class="note">{entry.note}</span> }
       </li>

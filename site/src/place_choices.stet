@@ -2,7 +2,7 @@
 import locale
 import time { Date }
 import ../../share/care { Kind, Slot }
-import ../../src/entries { Place }
+import ../../share/place { Place }
 
 // `places` are the empty ones, oldest first. A choice that someone else fills stays, marked, so
 // that the next press is refused and doesn't move the entry somewhere else.

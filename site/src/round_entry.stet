@@ -5,9 +5,10 @@ import icons { Icon }
 import widgets/dialog
 import widgets/toasts
 import ../../share/care { Kind, Outcome }
+import ../../share/place { Place, Tick }
 import ../../src/desk { Guest }
-import ../../src/entries { Place, RoundRow, ShownEntry, Tick }
-import ./dates { short_date }
+import ../../src/entries { RoundRow, ShownEntry }
+import ./dates { describe_place }
 import ./due_call_card { CallDueBadge }
 import ./outcomes { OutcomeIcon }
 import ./place_choices { PlaceChoices }
@@ -54,8 +55,7 @@ pub view RoundEntry(row: RoundRow, entry: ShownEntry) {
 // What was last tapped in this tick's place, if that's still on its way.
 fn on_its_way(guest: Guest, tick: Tick) -> Tick? {
   last = try Server.entries.record.pending.last_where(call => {
-    Tick { date, slot, .. } = call.args.seen.value
-    call.args.stay_id == guest.stay.id and date == tick.date and slot == tick.slot
+    call.args.stay_id == guest.stay.id and call.args.seen.value.place() == tick.place()
   })
 
   Tick { ..tick, outcome: last.args.outcome }
@@ -121,7 +121,7 @@ view NoteDialog(guest: Guest, here: ShownEntry, on.close) {
         if @is_moving {
           place = @to else fail calls.invalid("Choose where to move it.")
           await Server.entries.move(guest.stay.id, @decision.seen, place, form)
-          toasts.show("Moved to {short_date(place.date)} · {place.slot.label}.", kind: :success)
+          toasts.show("Moved to {describe_place(place)}.", kind: :success)
         } else {
           seen = ShownEntry { ..@entry, tick: @noted }
           await Server.entries.set_note(guest.stay.id, seen, form) catch refusal {
@@ -140,8 +140,8 @@ view NoteDialog(guest: Guest, here: ShownEntry, on.close) {
       <p class="muted">"{guest.owner} can read this."</p>
       if @has_gone {
         <p class="danger">"Someone has moved or cleared this entry."</p>
-      } else if @is_moving and @entry.tick is Tick { date, slot, outcome: some(outcome) } {
-        <p>"Move “{outcome.label}” from {short_date(date)} · {slot.label}, with this note."</p>
+      } else if @is_moving and @entry.tick.outcome is some(outcome) {
+        <p>"Move “{outcome.label}” from {describe_place(@entry.tick.place())}, with this note."</p>
       }
       if @is_moving {
         <MoveFields

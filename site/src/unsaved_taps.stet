@@ -3,9 +3,10 @@ import calls { Seen }
 import json { Json }
 import storage
 import ../../share/care { Outcome }
+import ../../share/place { Place, Tick }
 import ../../src/desk { Guest }
-import ../../src/entries { Tick }
-import ./dates { short_date }
+import ./dates { describe_place }
+import ../../src/entries
 
 // A tap is written down before it's sent, so the defaults are for one that a reload has cut off.
 data Tap {
@@ -18,16 +19,19 @@ data Tap {
 
 Tap is Json
 
+// Open tabs have taps stored with this text as their `place`, so it can't change.
+fn stored_place(stay_id: Str, place: Place) -> Text { "{stay_id} {place.date} {place.slot.name}" }
+
 // If the device has no room for these, they still last until a reload.
 live taps = storage.slot("taps", List<Tap>(), area: :session, shows_notice: false)
 live failed = @taps.value.filter(tap => not send.running_for(tap.number))
 
 pub fn send_tap(guest: Guest, seen: Seen<Tick>, outcome: Outcome) {
-  Tick { date, slot, .. } = seen.value
+  place = seen.value.place()
   tap = Tap {
     number: Random.below(1 << 50),
-    place: "{guest.stay.id} {date} {slot.name}",
-    description: "“{outcome.label}” for {guest.profile.name}, {short_date(date)} · {slot.label}",
+    place: stored_place(guest.stay.id, place),
+    description: "“{outcome.label}” for {guest.profile.name}, {describe_place(place)}",
   }
 
   send(tap.number, tap, guest.stay.id, seen, outcome)

@@ -44,6 +44,6 @@ fn Change.entry_fits_stay(self) -> Bool {
 
 fn fits(stay: Stay, date: Date, order: Int, outcome: Outcome) -> Bool {
   Slot.all.any(slot => {
-    slot.order == order and slot.kind == outcome.kind and stay.has_slot(date, slot)
+    slot.order == order and slot.kind == outcome.kind and stay.has_place(Place { date, slot })
   })
 }

@@ -48,7 +48,7 @@ fn Change.no_incident_is_doubled(self) -> Bool {
     Sign.all.all(sign => {
       is_bad(sign, was)
         or not is_bad(sign, now)
-        or @after.places_of(key.0, sign, id_at(key, entry, sign)).size == 1
+        or @after.places_of(stay_id_of(key), sign, id_at(key, entry, sign)).size == 1
     })
   })
 }
@@ -61,7 +61,7 @@ fn is_taken_back(sign: Sign, was: Entry?, now: Entry?) -> Bool {
   is_bad(sign, was) and not is_bad(sign, now)
 }
 
-fn id_at(key: (Text, Date, Int), entry: Entry, sign: Sign) -> Text {
+fn id_at(key: EntryKey, entry: Entry, sign: Sign) -> Text {
   lasting_id(entry.incident_id(sign), key.1, key.2)
 }
 
@@ -76,7 +76,7 @@ fn Change.taking_back_is_remembered(self) -> Bool {
       ended = TakenBack { sign, incident_id: entry.incident_id(sign), at: @moment }
       not is_taken_back(sign, was, now)
         or @after.last_taken_back(key, sign) == ended
-        or @after.has_incident(key.0, sign, id_at(key, entry, sign))
+        or @after.has_incident(stay_id_of(key), sign, id_at(key, entry, sign))
     })
   })
 }
@@ -92,30 +92,24 @@ fn Change.nothing_else_is_remembered(self) -> Bool {
 }
 
 // Whether an entry has arrived at `to`, which now remembers what a place that was emptied did.
-fn is_brought_by_move(before: State, after: State, to: (Text, Date, Int), sign: Sign) -> Bool {
+fn is_brought_by_move(before: State, after: State, to: EntryKey, sign: Sign) -> Bool {
   claim result
     == (before.entries.row(to) is none
       and after.entries.row(to) is not none
-      and any from: (Text, Date, Int) {
-        from.0 == to.0
+      and any from: EntryKey {
+        stay_id_of(from) == stay_id_of(to)
           and before.entries.row(from) is not none
           and after.entries.row(from) is none
           and remembers_same(before, from, after, to, sign)
       })
 
   if before.entries.has(to) or not after.entries.has(to) { return false }
-  before.entries.all().under(to.0).keys().any(from => {
+  before.entries.all().under(stay_id_of(to)).keys().any(from => {
     not after.entries.has(from) and remembers_same(before, from, after, to, sign)
   })
 }
 
-fn remembers_same(
-  before: State,
-  from: (Text, Date, Int),
-  after: State,
-  to: (Text, Date, Int),
-  sign: Sign,
-) -> Bool {
+fn remembers_same(before: State, from: EntryKey, after: State, to: EntryKey, sign: Sign) -> Bool {
   last = before.last_taken_back(from, sign) else return false
   after.last_taken_back(to, sign)
     == TakenBack { ..last, incident_id: lasting_id(last.incident_id, from.1, from.2) }
@@ -129,16 +123,16 @@ fn Change.slip_keeps_incident(self) -> Bool {
       is_bad(sign, was)
         or not is_bad(sign, now)
         or entry.incident_id(sign) == slip.incident_id
-        or @before.has_incident(key.0, sign, id_at(key, entry, sign))
+        or @before.has_incident(stay_id_of(key), sign, id_at(key, entry, sign))
     })
   })
 }
 
 // This doesn't ask entries.stet, so it would catch a mistake in its limit.
-fn State.recent_slip(self, key: (Text, Date, Int), sign: Sign, now: Moment) -> TakenBack? {
+fn State.recent_slip(self, key: EntryKey, sign: Sign, now: Moment) -> TakenBack? {
   last = try @last_taken_back(key, sign)
   if now - last.at >= 10m { return none }
-  is_bad_again = @has_incident(key.0, sign, lasting_id(last.incident_id, key.1, key.2))
+  is_bad_again = @has_incident(stay_id_of(key), sign, lasting_id(last.incident_id, key.1, key.2))
   if is_bad_again { none } else { some(last) }
 }
 
@@ -152,12 +146,12 @@ fn Change.no_call_covers_new_trouble(self) -> Bool {
         or not is_bad(sign, now)
         or @before.recent_slip(key, sign, @moment) is not none
         or not @before.has_call_about(key, entry, sign)
-        or @before.has_incident(key.0, sign, id_at(key, entry, sign))
+        or @before.has_incident(stay_id_of(key), sign, id_at(key, entry, sign))
     })
   })
 }
 
-fn State.has_call_about(self, key: (Text, Date, Int), entry: Entry, sign: Sign) -> Bool {
+fn State.has_call_about(self, key: EntryKey, entry: Entry, sign: Sign) -> Bool {
   (stay_id, date, order) = key
   cells = Slot.all.filter(slot => slot.order == order).map(slot => Cell { date, slot, entry })
   @calls.all().under(stay_id).values().any(stored => {

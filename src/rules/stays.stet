@@ -121,9 +121,8 @@ fn State.other_stays(self, stay_id: Str, pet_id: Str) -> List<(Text, Stay)> {
 fn Change.continuing_hides_no_entry(self) -> Bool {
   @after.stays.all_changes(@before.stays, (id, was, now) => {
     (some(earlier), some(later)) = (was, now) else return true
-    earlier.status is not :home or @before.ticked_slots(id).all(((date, slot)) => {
-      later.has_slot(date, slot) or not earlier.has_slot(date, slot)
-    })
+    earlier.status is not :home or @before.ticked_places(id)
+      .all(place => { later.has_place(place) or not earlier.has_place(place) })
   })
 }
 
@@ -136,9 +135,9 @@ fn Change.stay_ends_after_entries(self) -> Bool {
 }
 
 fn State.has_entry_after(self, stay_id: Str, day: Date) -> Bool {
-  claim result == any key: (Text, Date, Int) {
-    key.0 == stay_id and key.1 > day and @entries.row(key) is not none
+  claim result == any key: EntryKey {
+    stay_id_of(key) == stay_id and day_of(key) > day and @entries.row(key) is not none
   }
 
-  @entries.all().under(stay_id).keys().any(key => key.1 > day)
+  @entries.all().under(stay_id).keys().any(key => day_of(key) > day)
 }
