@@ -12,7 +12,7 @@ import ./alerts
 import ./call_rule
 import ./days
 import ./desk { Guest }
-import ./state { Entry, EntryKey, State, TakenBack, entry_key, lasting_id, stay_id_of }
+import ./state { Entry, EntryKey, State, TakenBack, entry_key, stay_id_of }
 
 pub data ShownEntry { id: Text?, tick: Tick, note: Note, last_saved_by: Text? }
 
@@ -114,7 +114,7 @@ const slip_limit = 10m
 // The incident that an entry would still be if it were ticked as bad now, or none for new trouble.
 fn ongoing_incident(db: State, key: EntryKey, sign: Sign, now: Moment) -> Text? {
   if db.entries.get(key) is some(entry) and alerts.is_bad(sign, entry.outcome) {
-    return entry.incident_id(sign)
+    return entry.saved_incident_id(sign)
   }
 
   open_slip(db, key, sign, now)?.incident_id
@@ -126,7 +126,7 @@ fn open_slip(db: State, key: EntryKey, sign: Sign, now: Moment) -> TakenBack? {
   if now - last.at >= slip_limit { return none }
 
   // It may have been put right already, in an entry that has been moved.
-  is_put_right = db.has_incident(stay_id_of(key), sign, lasting_id(last.incident_id, key.1, key.2))
+  is_put_right = db.has_incident(stay_id_of(key), sign, last.incident(key))
   if is_put_right { none } else { some(last) }
 }
 
@@ -136,7 +136,7 @@ fn take_back(edit db: State, key: EntryKey, next: Outcome?, now: Moment) {
   all = Sign.all.filter_map(sign => {
     stays_bad = next is some(outcome) and alerts.is_bad(sign, outcome)
     if alerts.is_bad(sign, entry.outcome) and not stays_bad {
-      some(TakenBack { sign, incident_id: entry.incident_id(sign), at: now })
+      some(TakenBack { sign, incident_id: entry.saved_incident_id(sign), at: now })
     } else {
       db.last_taken_back(key, sign)
     }
@@ -363,13 +363,9 @@ pub fn relocate(
   now: Moment,
 ) {
   entry = db.entries.get(from) else panic("only an entry that's there is moved")
-  incident_ids = Sign.all
-    .filter(sign => alerts.is_bad(sign, entry.outcome))
-    .map(sign => (sign, lasting_id(entry.incident_id(sign), from.1, from.2)))
   bring_slips(edit db, from, to, entry.outcome, now)
   db.entries.remove(from)
-  id = lasting_id(entry.id, from.1, from.2)
-  db.entries.insert(to, Entry { outcome: entry.outcome, note, staff_id, incident_ids, id })
+  db.entries.insert(to, Entry { ..entry.moved_from(from), note, staff_id })
 }
 
 // A tick that corrected a bad entry may have been wrong, or may have been meant for the place that
@@ -378,13 +374,12 @@ fn bring_slips(edit db: State, from: EntryKey, to: EntryKey, outcome: Outcome, n
   claim every sign: Sign {
     db.last_taken_back(to, sign) == (old db).last_taken_back(to, sign)
       or ((old db).last_taken_back(from, sign) is some(slip)
-        and db.last_taken_back(to, sign)
-          == TakenBack { ..slip, incident_id: lasting_id(slip.incident_id, from.1, from.2) })
+        and db.last_taken_back(to, sign) == slip.moved_from(from))
   }
 
   all = Sign.all.filter_map(sign => {
     if not alerts.is_bad(sign, outcome) and open_slip(db, from, sign, now) is some(slip) {
-      some(TakenBack { ..slip, incident_id: lasting_id(slip.incident_id, from.1, from.2) })
+      some(slip.moved_from(from))
     } else {
       db.last_taken_back(to, sign)
     }

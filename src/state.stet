@@ -1,5 +1,6 @@
 // What the server saves. Rows are held in memory, and each change is synced to a log on disk before
 // the reply is sent.
+part ids
 part rules, rules/accounts, rules/stays, rules/entries, rules/incidents, rules/calls, rules/cards
 
 import time { Date }
@@ -92,7 +93,7 @@ pub fn day_of(key: EntryKey) -> Date { key.1 }
 
 // How one meal or playtime went. `staff_id` is whoever last changed it. Save one with
 // `entries.put`, which gives it an id that lasts until it's cleared, and an incident's id for each
-// sign that it's bad under. `id` is "" if it was saved before entries had one, so ask `entry_id`.
+// sign that it's bad under. Older data lacks these ids, so compare them only as ids.stet does.
 pub data Entry {
   outcome: Outcome,
   note: Note,
@@ -101,35 +102,10 @@ pub data Entry {
   id: Text = "",
 }
 
-// This is "" in an entry that was saved before incidents had ids, and in a call's copy of it.
-pub fn Entry.incident_id(self, sign: Sign) -> Text {
-  @incident_ids.first_where(it => it.0 == sign).map(it => Text(it.1)) else ""
-}
-
-// An entry or an incident with no id goes by its day and its slot's order, which become its id if
-// it's moved.
-pub fn lasting_id(id: Str, date: Date, order: Int) -> Text {
-  claim not result.is_empty() and (id.is_empty() or result == id)
-
-  if id.is_empty() { "{date} {order}" } else { Text(id) }
-}
-
 // One meal or playtime. `entry` is none if it's missing.
 pub data Cell { date: Date, slot: Slot, entry: Entry? }
 
 pub fn Cell.place(self) -> Place { Place { date: @date, slot: @slot } }
-
-// This tells an entry from any other that has its place later, however alike they look.
-pub fn Cell.entry_id(self) -> Text? { @entry.map(it => lasting_id(it.id, @date, @slot.order)) }
-
-// One meal or playtime going badly, which is what an owner is told of. If its entry is taken back
-// for ten minutes or more and then ticked as bad again, that's another incident, with another id.
-// It's the same incident wherever in the stay its entry is.
-pub data Incident { id: Text? }
-
-pub fn Cell.incident(self, sign: Sign) -> Incident {
-  Incident { id: @entry.map(it => lasting_id(it.incident_id(sign), @date, @slot.order)) }
-}
 
 // When an entry last stopped being bad under a sign, and the incident that it had been.
 pub data TakenBack { sign: Sign, incident_id: Text, at: Moment }
@@ -243,26 +219,6 @@ pub fn State.ticked_places(self, stay_id: Str) -> List<Place> {
 pub fn State.last_taken_back(self, key: EntryKey, sign: Sign) -> TakenBack? {
   all = try @taken_back.get(key)
   copy all.first_where(it => it.sign == sign)
-}
-
-// Whether one of a stay's entries is this incident now. `id` has to be a lasting one.
-pub fn State.has_incident(self, stay_id: Str, sign: Sign, id: Str) -> Bool {
-  claim result == any key: EntryKey {
-    stay_id_of(key) == stay_id
-      and @entries.row(key) is some(entry)
-      and alerts.is_bad(sign, entry.outcome)
-      and lasting_id(entry.incident_id(sign), key.1, key.2) == id
-  }
-
-  not @places_of(stay_id, sign, id).is_empty()
-}
-
-fn State.places_of(self, stay_id: Str, sign: Sign, id: Str) -> List<EntryKey> {
-  @entries.all().under(stay_id).keys().filter(key => {
-    @entries.get(key) is some(entry)
-      and alerts.is_bad(sign, entry.outcome)
-      and lasting_id(entry.incident_id(sign), key.1, key.2) == id
-  })
 }
 
 pub fn State.hold_on(self, stay_id: Str, now: Moment) -> Hold? {

@@ -327,7 +327,7 @@ test "a move brings what its old place remembers, and doesn't start the ten minu
   var before = cleared_after_a_call(6m)
   eaten = Entry { ..refusal, outcome: :ate_all }
   before.entries.put(dinner_on(2), eaten)
-  id = moved_refusal().incident_id(:refused_meals)
+  id = moved_refusal().saved_incident_id(:refused_meals)
   brought = each(taken_back(6m, id), taken_back(0s, id), taken_back(6m, "2"))
   is_moved = each(true, false)
   is_saved = is_allowed_from(before, :sam, db => {

@@ -36,7 +36,7 @@ fn Change.bad_entry_keeps_incident(self) -> Bool {
     (some(earlier), some(later)) = (was, now) else return true
     Sign.all.all(sign => {
       not (is_bad(sign, was) and is_bad(sign, now))
-        or later.incident_id(sign) == earlier.incident_id(sign)
+        or later.saved_incident_id(sign) == earlier.saved_incident_id(sign)
     })
   })
 }
@@ -48,7 +48,7 @@ fn Change.no_incident_is_doubled(self) -> Bool {
     Sign.all.all(sign => {
       is_bad(sign, was)
         or not is_bad(sign, now)
-        or @after.places_of(stay_id_of(key), sign, id_at(key, entry, sign)).size == 1
+        or @after.keys_of(stay_id_of(key), sign, entry.incident(key, sign)).size == 1
     })
   })
 }
@@ -61,10 +61,6 @@ fn is_taken_back(sign: Sign, was: Entry?, now: Entry?) -> Bool {
   is_bad(sign, was) and not is_bad(sign, now)
 }
 
-fn id_at(key: EntryKey, entry: Entry, sign: Sign) -> Text {
-  lasting_id(entry.incident_id(sign), key.1, key.2)
-}
-
 // ## Slips
 // Between them, the next three rules keep a slip of the finger from bringing a second call. An
 // entry that's moved isn't taken back, and doesn't turn bad, since its incident goes with it.
@@ -73,10 +69,10 @@ fn Change.taking_back_is_remembered(self) -> Bool {
   @after.entries.all_changes(@before.entries, (key, was, now) => {
     entry = was else return true
     Sign.all.all(sign => {
-      ended = TakenBack { sign, incident_id: entry.incident_id(sign), at: @moment }
+      ended = TakenBack { sign, incident_id: entry.saved_incident_id(sign), at: @moment }
       not is_taken_back(sign, was, now)
         or @after.last_taken_back(key, sign) == ended
-        or @after.has_incident(stay_id_of(key), sign, id_at(key, entry, sign))
+        or @after.has_incident(stay_id_of(key), sign, entry.incident(key, sign))
     })
   })
 }
@@ -109,10 +105,11 @@ fn is_brought_by_move(before: State, after: State, to: EntryKey, sign: Sign) -> 
   })
 }
 
+// This doesn't ask `moved_from`, so it would catch a mistake there.
 fn remembers_same(before: State, from: EntryKey, after: State, to: EntryKey, sign: Sign) -> Bool {
   last = before.last_taken_back(from, sign) else return false
-  after.last_taken_back(to, sign)
-    == TakenBack { ..last, incident_id: lasting_id(last.incident_id, from.1, from.2) }
+  brought = after.last_taken_back(to, sign) else return false
+  brought.at == last.at and last.incident(from).id == brought.incident_id
 }
 
 fn Change.slip_keeps_incident(self) -> Bool {
@@ -122,8 +119,8 @@ fn Change.slip_keeps_incident(self) -> Bool {
       slip = @before.recent_slip(key, sign, @moment) else return true
       is_bad(sign, was)
         or not is_bad(sign, now)
-        or entry.incident_id(sign) == slip.incident_id
-        or @before.has_incident(stay_id_of(key), sign, id_at(key, entry, sign))
+        or entry.saved_incident_id(sign) == slip.incident_id
+        or @before.has_incident(stay_id_of(key), sign, entry.incident(key, sign))
     })
   })
 }
@@ -132,7 +129,7 @@ fn Change.slip_keeps_incident(self) -> Bool {
 fn State.recent_slip(self, key: EntryKey, sign: Sign, now: Moment) -> TakenBack? {
   last = try @last_taken_back(key, sign)
   if now - last.at >= 10m { return none }
-  is_bad_again = @has_incident(stay_id_of(key), sign, lasting_id(last.incident_id, key.1, key.2))
+  is_bad_again = @has_incident(stay_id_of(key), sign, last.incident(key))
   if is_bad_again { none } else { some(last) }
 }
 
@@ -146,7 +143,7 @@ fn Change.no_call_covers_new_trouble(self) -> Bool {
         or not is_bad(sign, now)
         or @before.recent_slip(key, sign, @moment) is not none
         or not @before.has_call_about(key, entry, sign)
-        or @before.has_incident(stay_id_of(key), sign, id_at(key, entry, sign))
+        or @before.has_incident(stay_id_of(key), sign, entry.incident(key, sign))
     })
   })
 }
