@@ -12,6 +12,7 @@ import ./alerts
 import ./call_rule
 import ./days
 import ./desk { Guest }
+import ./incidents
 import ./state { Entry, EntryKey, State, TakenBack, entry_key, stay_id_of }
 
 pub data ShownEntry { id: Text?, tick: Tick, note: Note, last_saved_by: Text? }
@@ -94,55 +95,16 @@ pub fn put(
   claim db.entries.row(key) is some(entry)
     and entry.id == ((old db).entries.row(key)?.id else Text(new_id))
 
-  incident_ids = Sign.all
-    .filter(sign => alerts.is_bad(sign, outcome))
-    .map(sign => (sign, ongoing_incident(db, key, sign, now) else Text(new_id)))
+  incident_ids = incidents.ids_for_tick(db, key, outcome, new_id, now)
   was = db.entries.get(key)
   (id, note) = (was?.id else Text(new_id), was?.note else "")
-  take_back(edit db, key, outcome, now)
+  incidents.take_back(edit db, key, outcome, now)
   db.entries.put(key, Entry { outcome, note, staff_id, incident_ids, id })
 }
 
 pub fn remove(edit db: State, key: EntryKey, now: Moment) {
-  take_back(edit db, key, none, now)
+  incidents.take_back(edit db, key, none, now)
   db.entries.remove(key)
-}
-
-// An entry that's taken back for less than this was a slip of the finger.
-const slip_limit = 10m
-
-// The incident that an entry would still be if it were ticked as bad now, or none for new trouble.
-fn ongoing_incident(db: State, key: EntryKey, sign: Sign, now: Moment) -> Text? {
-  if db.entries.get(key) is some(entry) and alerts.is_bad(sign, entry.outcome) {
-    return entry.saved_incident_id(sign)
-  }
-
-  open_slip(db, key, sign, now)?.incident_id
-}
-
-// What was taken back here, if a bad tick would still put it right.
-fn open_slip(db: State, key: EntryKey, sign: Sign, now: Moment) -> TakenBack? {
-  last = try db.last_taken_back(key, sign)
-  if now - last.at >= slip_limit { return none }
-
-  // It may have been put right already, in an entry that has been moved.
-  is_put_right = db.has_incident(stay_id_of(key), sign, last.incident(key))
-  if is_put_right { none } else { some(last) }
-}
-
-// Remembers each incident that's about to end, as an entry is given `next` or is cleared.
-fn take_back(edit db: State, key: EntryKey, next: Outcome?, now: Moment) {
-  entry = db.entries.get(key) else return
-  all = Sign.all.filter_map(sign => {
-    stays_bad = next is some(outcome) and alerts.is_bad(sign, outcome)
-    if alerts.is_bad(sign, entry.outcome) and not stays_bad {
-      some(TakenBack { sign, incident_id: entry.saved_incident_id(sign), at: now })
-    } else {
-      db.last_taken_back(key, sign)
-    }
-  })
-
-  if not all.is_empty() { db.taken_back.put(key, all) }
 }
 
 // Whether a change found the entry that was opened in its place, and left every other alone.
@@ -363,27 +325,7 @@ pub fn relocate(
   now: Moment,
 ) {
   entry = db.entries.get(from) else panic("only an entry that's there is moved")
-  bring_slips(edit db, from, to, entry.outcome, now)
+  incidents.bring_slips(edit db, from, to, entry.outcome, now)
   db.entries.remove(from)
   db.entries.insert(to, Entry { ..entry.moved_from(from), note, staff_id })
-}
-
-// A tick that corrected a bad entry may have been wrong, or may have been meant for the place that
-// it's moved to. So that slip can be put right in either place.
-fn bring_slips(edit db: State, from: EntryKey, to: EntryKey, outcome: Outcome, now: Moment) {
-  claim every sign: Sign {
-    db.last_taken_back(to, sign) == (old db).last_taken_back(to, sign)
-      or ((old db).last_taken_back(from, sign) is some(slip)
-        and db.last_taken_back(to, sign) == slip.moved_from(from))
-  }
-
-  all = Sign.all.filter_map(sign => {
-    if not alerts.is_bad(sign, outcome) and open_slip(db, from, sign, now) is some(slip) {
-      some(slip.moved_from(from))
-    } else {
-      db.last_taken_back(to, sign)
-    }
-  })
-
-  if not all.is_empty() { db.taken_back.put(to, all) }
 }

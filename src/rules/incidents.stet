@@ -125,7 +125,7 @@ fn Change.slip_keeps_incident(self) -> Bool {
   })
 }
 
-// This doesn't ask entries.stet, so it would catch a mistake in its limit.
+// This doesn't ask src/incidents.stet, so it would catch a mistake in its limit.
 fn State.recent_slip(self, key: EntryKey, sign: Sign, now: Moment) -> TakenBack? {
   last = try @last_taken_back(key, sign)
   if now - last.at >= 10m { return none }
