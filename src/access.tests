@@ -5,8 +5,9 @@ import server/two_worlds
 import ../share/conditions { Conditions }
 import ./account { joined, signed_in }
 import ./desk { Boarder, checked_in, stay_of }
-import ./entries { correct, moving, on_round, tick_off }
+import ./entries { correct, on_round, tick_off }
 import ./main { play }
+import ./moves { moving }
 import ./people { invited }
 import ./pets
 import ./phone_calls { first_call }
@@ -123,7 +124,7 @@ test "no owner can tell that someone has a pet's card, not even its own" with sc
     _ = ann.post_call(move)
     _ = ann.post_call(Server.entries.set_note(biscuit.stay_id, entry, Edit.of("", "Limping.")))
     _ = ann.post_call(Server.entries.clear(biscuit.stay_id, Seen.of(entry)))
-    _ = ann.post_call(Server.entries.empty_places(biscuit.stay_id, :meal))
+    _ = ann.post_call(Server.moves.empty_places(biscuit.stay_id, :meal))
     _ = ann.post_call(logging)
   })
 }
@@ -153,6 +154,7 @@ fn set_up_users(name: Str) -> Customer {
     staff_only: [
       "/_calls/desk/*",
       "/_calls/entries/*",
+      "/_calls/moves/*",
       "/_calls/people/*",
       "/_calls/phone_calls/*",
       "/_calls/kennel/* except /_calls/kennel/today",

@@ -2,8 +2,8 @@
 // playtime or day counts as, and runs.stet then decides which calls are due.
 import time { Date }
 import server/private_rows { Reader }
-import ../share/care { Outcome, Slot }
-import ../share/conditions { Condition, Conditions, Sign }
+import ../share/care { Outcome }
+import ../share/conditions { Condition, Sign }
 import ../share/place { Place }
 import ./call_rule
 import ./days { Day }
@@ -234,48 +234,16 @@ fn count_between(run: [Mark], kind: Mark) -> Int {
   run[first..last].count(it => it == kind)
 }
 
-// Whether moving this entry to an empty place would have one logged reason settle a due run, as
-// well as the run that the owner was really told of. `made` has the stay's calls.
-pub fn move_hides_call(
-  chosen: Conditions,
+// Whether a call is due for the run that this place is in. A run takes in what's missing on either
+// side of its entries, as far as the next good one.
+pub fn is_in_due_run(
+  condition: Condition,
   diary: [Day],
   made: [state.Call],
   today: Date,
-  moved: Cell,
-  to: Place,
-) -> Bool {
-  chosen.chosen().any(condition => {
-    // No entry that the owner was told of is in a due run, so any other stays outside this one.
-    was_told_with_another(condition.sign, diary, made, moved)
-      and is_in_due_run(condition, diary, told_about(condition.sign, made), today, to)
-  })
-}
-
-// Whether the owner was told of this entry in one reason with another, and both are still bad.
-fn was_told_with_another(sign: Sign, diary: [Day], made: [state.Call], cell: Cell) -> Bool {
-  bad = diary
-    .flat_map(day => copy day.cells)
-    .filter(it => it.entry is some(entry) and is_bad(sign, entry.outcome))
-  if not bad.has(cell) { return false }
-  (own, still_bad) = (cell.incident(sign), Set.of(bad.map(it => it.incident(sign))))
-  made.any(
-    call => call.settles() and call.reasons.any(reason => {
-      told = reason.evidence.map(it => it.incident(sign))
-      reason.condition.sign == sign
-        and told.has(own)
-        and told.any(it => it != own and still_bad.has(it))
-    })
-  )
-}
-
-// A run takes in what's missing on either side of its entries, as far as the next good one.
-fn is_in_due_run(
-  condition: Condition,
-  diary: [Day],
-  told: Told,
-  today: Date,
   place: Place,
 ) -> Bool {
+  told = told_about(condition.sign, made)
   steps = steps_of(condition.sign, diary)
   marks = steps.map(step => mark(condition.sign, step, told, today))
   at = steps.find_where(step => step.any(cell => cell.place() == place)) else return false

@@ -2,12 +2,13 @@ import random
 import server/private_rows { Private }
 import ../share/care { Slot }
 import ../share/conditions { Conditions }
-import ../share/plan { Meals, Plan }
+import ../share/plan { Plan }
 import ../share/profile { Profile }
 import ./backups
 import ./desk
 import ./entries
 import ./kennel { march }
+import ./moves
 import ./pets { jo }
 import ./state { Entry, EntryKey, entry_key }
 import ./stays { in_march }
@@ -174,7 +175,7 @@ fn due_on(db: State, day: Int) -> List<Alert> {
 
 fn hides_call(db: State, chart: Chart, from: ChartPlace, to: ChartPlace) -> Bool {
   (stay, today) = (db.stays.get("stay") else never, march(chart.today))
-  move_hides_call(
+  moves.hides_call(
     chart.conditions,
     days.so_far(db, "stay", stay, today),
     db.calls_about("stay", private_rows.read_as("ann")),
@@ -206,7 +207,7 @@ test "the calls agree with a chart, in whatever order things are ticked, changed
         is_refused = hides_call(db, chart, from, to)
         expect is_refused == chart.refuses_move(from, to)
         if not is_refused {
-          entries.relocate(edit db, key_of(from), key_of(to), "", "sam", now)
+          moves.relocate(edit db, key_of(from), key_of(to), "", "sam", now)
         }
       }
       :choose(chosen) => choose(edit db, chosen)
@@ -244,7 +245,7 @@ test "an entry that was saved with no id is still covered once it's moved, even 
   db.calls.insert(("stay", "1"), Private("ann", call))
 
   if each(false, true) { entries.put(edit db, first, :ate_all, "sam", "2", now) }
-  entries.relocate(edit db, first, last, "", "sam", now)
+  moves.relocate(edit db, first, last, "", "sam", now)
   entries.put(edit db, last, :refused, "sam", "3", now)
   expect due_on(db, 5).is_empty()
   entries.put(edit db, first, :refused, "sam", "4", now)

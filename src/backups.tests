@@ -1,12 +1,12 @@
 import calls { Edit, ExportCall }
 import random
-import test_tabs { BrowserTab, css }
+import test_tabs { css }
 import server/scenarios { becomes_true, wait }
 import ../share/call_outcome { CallOutcome }
 import ../share/conditions { Condition, Conditions, Sign }
 import ./desk { send_home }
 import ./diary
-import ./entries { correct, tick_off }
+import ./entries { correct }
 import ./kennel { march }
 import ./main { play }
 import ./pets { choose, jo, lee, set_backup }

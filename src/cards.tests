@@ -1,9 +1,9 @@
 // A pet has one card, however many reasons there are to call about it.
 import calls { Edit }
-import test_tabs { BrowserTab, css }
+import test_tabs { css }
 import server/scenarios { becomes_true, wait }
 import ../share/conditions { Conditions, Sign }
-import ./account { joined, signed_in }
+import ./account { joined }
 import ./desk { checked_in, send_home }
 import ./entries { correct, tick_off }
 import ./main { play }

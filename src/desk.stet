@@ -3,7 +3,7 @@ import calls { Seen }
 import fields
 import time { Date }
 import server/backend { Now, Staff, User }
-import ../share/care { Slot }
+import ../share/care
 import ../share/place { Place }
 import ../share/plan { Plan }
 import ../share/profile { Profile }

@@ -3,7 +3,7 @@ import test_tabs { css }
 import server/scenarios { wait }
 import ../share/conditions { Conditions }
 import ./account { joined, signed_in }
-import ./desk { Boarder, checked_in, send_home }
+import ./desk { checked_in, send_home }
 import ./entries { correct, tick_off }
 import ./main { play }
 import ./pets { add_pet, choose }

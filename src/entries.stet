@@ -1,9 +1,10 @@
-// The daily round, on which staff tick off how each meal and playtime went.
+// The daily round, on which staff tick off how each meal and playtime went, add a note to an entry
+// or clear it.
 import calls { Edit, Seen }
 import time { Date }
 import server/backend { Now, Staff, Tx }
-import ../share/care { Kind, Outcome, Slot }
-import ../share/conditions { Sign }
+import ../share/care { Outcome }
+import ../share/conditions
 import ../share/place { Place, Tick }
 import ../share/profile { Note }
 import ./access
@@ -13,7 +14,7 @@ import ./call_rule
 import ./days
 import ./desk { Guest }
 import ./incidents
-import ./state { Entry, EntryKey, State, TakenBack, entry_key, stay_id_of }
+import ./state { Entry, EntryKey, State, entry_key }
 
 pub data ShownEntry { id: Text?, tick: Tick, note: Note, last_saved_by: Text? }
 
@@ -76,7 +77,7 @@ export mutation record(
   put(edit db, key, outcome, tx.user_id, new_id, tx.now)
 }
 
-fn check_can_be_ticked(stay: access.Stay, place: Place, today: Date) {
+pub fn check_can_be_ticked(stay: access.Stay, place: Place, today: Date) {
   name = stay.pet.profile.name
   if place.date > today { fail calls.invalid("That day hasn't come yet.") }
   if place.date < stay.saved.first_day() { fail calls.invalid("{name} wasn't here that day.") }
@@ -117,7 +118,7 @@ spec fn touches_only(opened: ShownEntry, stay_id: Str, before: State, after: Sta
 }
 
 // `here` is what's now in the place of the entry that a form was opened on.
-fn check_is_opened(here: state.Cell, opened: ShownEntry) {
+pub fn check_is_opened(here: state.Cell, opened: ShownEntry) {
   if here.entry_id() != opened.id {
     fail calls.invalid(
       "Someone has moved or cleared the entry that you opened, so nothing was changed."
@@ -174,158 +175,4 @@ export mutation set_note(
   }
 
   note
-}
-
-// Where a stay's meal or playtime could be moved to, oldest first.
-export query empty_places(
-  staff: Staff,
-  db: State,
-  now: Now,
-  stay_id: Text,
-  kind: Kind,
-) -> List<Place> {
-  claim if succeeds and db.stays.row(stay_id) is some(saved) {
-    every place: Place {
-      result.has(place)
-        == (place.slot.kind == kind
-          and place.date <= db.today(now)
-          and saved.has_place(place)
-          and db.entries.row(entry_key(stay_id, place)) is none)
-    }
-  }
-
-  stay = access.current_stay(db, staff, stay_id)
-  places_through(stay.saved, db.today(now)).filter(place => {
-    place.slot.kind == kind and not db.entries.has(entry_key(stay_id, place))
-  })
-}
-
-fn places_through(stay: state.Stay, last: Date) -> List<Place> {
-  claim every place: Place {
-    result.has(place) == (place.date <= last and stay.has_place(place))
-  }
-
-  var places = List<Place>()
-  dates = stay.first_day().through(last)
-  for at, date in dates {
-    invariant every place: Place {
-      places.has(place) == (dates[..at].has(place.date) and stay.has_place(place))
-    }
-
-    places += Slot.all
-      .filter(slot => stay.has_place(Place { date, slot }))
-      .map(slot => Place { date, slot })
-  }
-
-  places
-}
-
-// `change` has the note as it's being typed, which is saved with the move.
-export mutation move(
-  staff: Staff,
-  edit db: State,
-  edit tx: Tx,
-  stay_id: Text,
-  seen: Seen<ShownEntry>,
-  to: Place,
-  change: Edit<Note>,
-) -> Note {
-  spec source = entry_key(stay_id, seen.value.tick.place())
-  spec target = entry_key(stay_id, to)
-  claim if fails { identical(db, old db) }
-
-  // Nothing is overwritten, doubled or lost, and no other entry changes.
-  claim if succeeds {
-    (old db).entries.row(target) is none and db.entries.row(source) is none
-  }
-
-  claim if succeeds {
-    (old db).entries.row(source) is some(was)
-      and db.entries.row(target) is some(moved)
-      and was.outcome == seen.value.tick.outcome
-      and was.note == seen.value.note
-      and moved.outcome == was.outcome
-      and moved.note == result
-      and change.over(was.note) returns typed
-      and typed == result
-  }
-
-  claim every key: EntryKey {
-    key == source or key == target or db.entries.row(key) == (old db).entries.row(key)
-  }
-
-  // It's the very entry that was opened, and it's still that one afterward.
-  claim if succeeds {
-    Tick { date, slot, .. } = seen.value.tick
-    call_rule.cell_at(old db, stay_id, date, slot).entry_id() == seen.value.id
-      and call_rule.cell_at(db, stay_id, to.date, to.slot).entry_id() == seen.value.id
-  }
-
-  // Just the same calls are about it, so an owner is neither rung again nor left untold.
-  claim if succeeds {
-    every sign: Sign {
-      was = call_rule.cell_at(old db, stay_id, seen.value.tick.date, seen.value.tick.slot)
-      moved = call_rule.cell_at(db, stay_id, to.date, to.slot)
-      not call_rule.is_bad(sign, was) or moved.incident(sign) == was.incident(sign)
-    }
-  }
-
-  stay = access.current_stay(db, staff, stay_id)
-  from = seen.value.tick.place()
-  (from_key, to_key) = (entry_key(stay.id, from), entry_key(stay.id, to))
-  saved = db.entries.get(from_key)
-    else fail calls.invalid("There's no entry here now. Someone may have moved or cleared it.")
-
-  here = days.cell(db, stay.id, from)
-  check_is_opened(here, seen.value)
-  seen.check_unchanged(
-    shown(db, here),
-    message: "That entry has changed since you opened it. Have a look, and then move it again.",
-  )
-
-  today = db.today(tx.now)
-  if from.date > today {
-    fail calls.invalid("That entry can't be moved until its day has come.")
-  }
-
-  if to.slot.kind != saved.outcome.kind {
-    kind = saved.outcome.kind.name
-    fail calls.invalid("A {kind} can only be moved to another {kind}.")
-  }
-
-  check_can_be_ticked(stay, to, today)
-  if to == from { fail calls.invalid("That's where it is already.") }
-  if db.entries.has(to_key) {
-    fail calls.invalid("That {to.slot.kind.name} already has an entry. Choose another.")
-  }
-
-  check_hides_no_call(db, stay, today, here, to)
-  note = change.over(saved.note)
-  relocate(edit db, from_key, to_key, note, tx.user_id, tx.now)
-  note
-}
-
-fn check_hides_no_call(db: State, stay: access.Stay, today: Date, moved: state.Cell, to: Place) {
-  diary = days.so_far(db, stay.id, stay.saved, today)
-  made = db.calls_about(stay.id, stay.pet.reader)
-  if alerts.move_hides_call(stay.pet.conditions, diary, made, today, moved, to) {
-    fail calls.invalid(
-      "That would take away a call about {stay.pet.profile.name} that nobody has made. Log the due call first, and then move it."
-    )
-  }
-}
-
-// The entry keeps its id and its incidents, and so the calls and attempts that covered it.
-pub fn relocate(
-  edit db: State,
-  from: EntryKey,
-  to: EntryKey,
-  note: Note,
-  staff_id: Str,
-  now: Moment,
-) {
-  entry = db.entries.get(from) else panic("only an entry that's there is moved")
-  incidents.bring_slips(edit db, from, to, entry.outcome, now)
-  db.entries.remove(from)
-  db.entries.insert(to, Entry { ..entry.moved_from(from), note, staff_id })
 }

@@ -1,8 +1,9 @@
-import calls { ExportCall }
+import calls
 import random
 import tasks
 import test_tabs { css }
 import server/scenarios { TestClient, wait }
+import ../share/care { Slot }
 import ../share/plan { Plan }
 import ./account { joined, signed_in }
 import ./desk { Boarder, checked_in, send_home }
@@ -36,18 +37,6 @@ pub fn on_round(staff: TestClient, pet: Boarder, day: Int, slot: Slot) -> ShownE
   rows = staff.send(Server.entries.round(march(day))).rows
   row = rows.first_where(it => it.guest.stay.id == pet.stay_id) else never
   row.entries.first_where(it => it.tick.slot == slot) else never
-}
-
-// The move of an entry as it is now, between days in March.
-pub fn moving(
-  staff: TestClient,
-  pet: Boarder,
-  from: (Int, Slot),
-  to: (Int, Slot),
-) -> ExportCall<Note> {
-  entry = on_round(staff, pet, from.0, from.1)
-  place = Place { date: march(to.0), slot: to.1 }
-  Server.entries.move(pet.stay_id, Seen.of(entry), place, Edit.of(entry.note, entry.note))
 }
 
 // Changes what was ticked, or with none, clears it.

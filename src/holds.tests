@@ -2,7 +2,7 @@
 import calls { ExportCall }
 import tasks
 import test_tabs { css }
-import server/scenarios { TestClient, becomes_true, kill, move_clock, start, wait }
+import server/scenarios { becomes_true, kill, move_clock, start, wait }
 import ../share/call_outcome { CallOutcome }
 import ../share/conditions { Conditions }
 import ./account { signed_in }

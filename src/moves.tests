@@ -1,15 +1,11 @@
 // Staff move an entry to the meal or playtime that it belongs to.
-import calls { Edit, Seen }
+import calls { ExportCall }
 import tasks
-import test_tabs { BrowserTab, css }
-import time { Date }
-import server/scenarios { becomes_true, kill, start, wait }
-import ../share/care { Kind, Slot }
-import ../share/conditions { Conditions }
-import ../share/place { Place }
+import test_tabs { css }
+import server/scenarios { TestClient, becomes_true, kill, start, wait }
 import ./account { signed_in }
-import ./desk { checked_in_again, send_home }
-import ./entries { correct, moving, on_round, tick_off }
+import ./desk { Boarder, checked_in_again, send_home }
+import ./entries { correct, on_round, tick_off }
 import ./kennel { march, set_zone }
 import ./main { play }
 import ./people { invited }
@@ -19,8 +15,20 @@ import ./scene { Scene, choose_march_3_dinner, watchful }
 
 with scenarios
 
+// The move of an entry as it is now, between days in March.
+pub fn moving(
+  staff: TestClient,
+  pet: Boarder,
+  from: (Int, Slot),
+  to: (Int, Slot),
+) -> ExportCall<Note> {
+  entry = on_round(staff, pet, from.0, from.1)
+  place = Place { date: march(to.0), slot: to.1 }
+  Server.moves.move(pet.stay_id, Seen.of(entry), place, Edit.of(entry.note, entry.note))
+}
+
 fn Scene.offered_places(self, kind: Kind) -> List<Text> {
-  places = @sam.send(Server.entries.empty_places(@biscuit.stay_id, kind))
+  places = @sam.send(Server.moves.empty_places(@biscuit.stay_id, kind))
   places.map(it => "{it.date.day} {it.slot.name}")
 }
 
@@ -281,8 +289,7 @@ test "a move to anywhere else is refused with the reason, and changes nothing" {
     ]
 
     for (date, slot, reason) in refusals {
-      call =
-        Server.entries.move(scene.biscuit.stay_id, seen, Place { date, slot }, Edit.of("", "?"))
+      call = Server.moves.move(scene.biscuit.stay_id, seen, Place { date, slot }, Edit.of("", "?"))
       expect scene.sam.send(call) fails e and e.message == reason
       expect scene.written() == march_4
     }

@@ -8,8 +8,9 @@ import ../share/care { Slot }
 import ./account { signed_in }
 import ./desk { Boarder }
 import ./diary
-import ./entries { moving, on_round }
+import ./entries { on_round }
 import ./main { play_with_files }
+import ./moves { moving }
 import ./pets { jo, set_backup }
 import ./phone_calls
 

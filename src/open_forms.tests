@@ -1,9 +1,9 @@
 // A form stays with the entry that was opened, whatever a colleague does meanwhile.
 import random
 import test_tabs { BrowserTab, css }
-import server/scenarios { TestClient, wait }
+import server/scenarios { wait }
 import ../share/conditions { Conditions }
-import ./entries { correct, moving, on_round, tick_off }
+import ./entries { correct, on_round, tick_off }
 import ./main { play }
 import ./pets { choose }
 import ./scene { Scene, choose_march_3_dinner, watchful }

@@ -4,12 +4,12 @@ import tasks
 import test_tabs { css }
 import server/scenarios { TestClient, becomes_true, kill, start, wait }
 import ../share/care { Outcome, Slot }
-import ../share/conditions { Conditions, Sign }
+import ../share/conditions { Conditions }
 import ../share/plan { Meals }
-import ./account { joined, signed_in }
-import ./desk { Boarder, checked_in, checked_in_again, send_home }
+import ./account { signed_in }
+import ./desk { checked_in, checked_in_again, send_home }
 import ./diary
-import ./entries { correct, moving, tick_off }
+import ./entries { correct, tick_off }
 import ./kennel { march }
 import ./main { play }
 import ./pets { choose, jo, set_backup }

@@ -7,6 +7,7 @@ import ./desk
 import ./diary
 import ./entries
 import ./kennel
+import ./moves
 import ./people
 import ./pets
 import ./phone_calls
@@ -28,6 +29,7 @@ pub fn add(edit router: backend.Router) {
   diary.add_routes(edit router)
   entries.add_routes(edit router)
   kennel.add_routes(edit router)
+  moves.add_routes(edit router)
   people.add_routes(edit router)
   pets.add_routes(edit router)
   phone_calls.add_routes(edit router)

@@ -10,8 +10,9 @@ import ../share/profile { Backup }
 import ./account { joined }
 import ./desk { Boarder, checked_in }
 import ./diary
-import ./entries { moving, tick_off }
+import ./entries { tick_off }
 import ./kennel { march }
+import ./moves { moving }
 import ./people { invited }
 import ./phone_calls { Callee, DueReason, first_call }
 

@@ -1,14 +1,14 @@
 // Every tap on the round is saved, replaced by a later tap there, or shown as not saved.
 import random
 import test_tabs { BrowserTab, css }
-import server/scenarios { TestClient, wait }
+import server/scenarios { wait }
 import ../share/care { Outcome, Slot }
 import ../share/conditions { Conditions }
 import ./account { sign_in_by_form, signed_in }
 import ./desk { Boarder, checked_in, send_home }
 import ./entries { on_round, tick_off }
 import ./main { play }
-import ./people { invited }
+import ./people
 import ./scene { Scene }
 
 with scenarios, test_tabs

@@ -1,7 +1,8 @@
 // A slow, plain model of which calls are due, written from NOTES.md. It's a chart on the wall with
 // a box for each meal and playtime. Trouble gets a numbered sticker, which goes wherever its entry
 // does, and staff circle those that they've told the owner about. It mustn't call alerts.stet,
-// days.stet, entries.stet, incidents.stet or runs.stet, or it would share their mistakes.
+// days.stet, entries.stet, incidents.stet, moves.stet or runs.stet, or it would share their
+// mistakes.
 import random
 import ../share/call_outcome { CallOutcome }
 import ../share/care { Outcome, Slot }

@@ -8,6 +8,7 @@ import ../../share/care { Kind, Outcome }
 import ../../share/place { Place, Tick }
 import ../../src/desk { Guest }
 import ../../src/entries { RoundRow, ShownEntry }
+import ../../src/moves
 import ./dates { describe_place }
 import ./due_call_card { CallDueBadge }
 import ./outcomes { OutcomeIcon }
@@ -120,7 +121,7 @@ view NoteDialog(guest: Guest, here: ShownEntry, on.close) {
       on.submit={
         if @is_moving {
           place = @to else fail calls.invalid("Choose where to move it.")
-          await Server.entries.move(guest.stay.id, @decision.seen, place, form)
+          await Server.moves.move(guest.stay.id, @decision.seen, place, form)
           toasts.show("Moved to {describe_place(place)}.", kind: :success)
         } else {
           seen = ShownEntry { ..@entry, tick: @noted }
@@ -176,7 +177,7 @@ view NoteDialog(guest: Guest, here: ShownEntry, on.close) {
 }
 
 view MoveFields(guest: Guest, kind: Kind, edit to: Place?, on.cancel) {
-  live places = Server.entries.empty_places(guest.stay.id, kind)
+  live places = Server.moves.empty_places(guest.stay.id, kind)
   live has_choice = @to is not none or @places?.is_empty() == false
 
   if @has_choice {
