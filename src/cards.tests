@@ -257,7 +257,7 @@ test "if what's behind a ticked reason changes, it's only saved at the next pres
       :later_entry => tick_off(scene.kim, scene.biscuit, 5, :breakfast, :refused)
       :earlier_entry => tick_off(scene.kim, scene.biscuit, 3, :dinner, :refused)
       :note => {
-        seen = copy scene.due_reasons()[0].reason.evidence[0]
+        seen = copy scene.due_reasons()[0].reason.evidence[0].entry
         _ = scene.kim.send(
           Server.entries.set_note(scene.biscuit.stay_id, seen, Edit.of("", "Limping."))
         )

@@ -2,10 +2,11 @@
 import time { Date }
 import server/backend { Now, User }
 import ../share/conditions { Condition }
+import ../share/shown { ShownEntry }
 import ./access
 import ./alerts
 import ./days
-import ./entries { ShownEntry }
+import ./entries
 import ./pets { PetDetails }
 import ./phone_calls { LoggedCall }
 import ./state { State }

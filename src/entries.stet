@@ -7,6 +7,7 @@ import ../share/care { Outcome }
 import ../share/conditions
 import ../share/place { Place, Tick }
 import ../share/profile { Note }
+import ../share/shown { ShownEntry }
 import ./access
 import ./account
 import ./alerts
@@ -15,8 +16,6 @@ import ./days
 import ./desk { Guest }
 import ./incidents
 import ./state { Entry, EntryKey, State, entry_key }
-
-pub data ShownEntry { id: Text?, tick: Tick, note: Note, last_saved_by: Text? }
 
 pub fn shown(db: State, cell: state.Cell) -> ShownEntry {
   tick = Tick { date: cell.date, slot: cell.slot, outcome: cell.entry?.outcome }

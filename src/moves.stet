@@ -6,11 +6,12 @@ import ../share/care { Kind, Slot }
 import ../share/conditions { Conditions, Sign }
 import ../share/place { Place }
 import ../share/profile { Note }
+import ../share/shown { ShownEntry }
 import ./access
 import ./alerts
 import ./call_rule
 import ./days { Day }
-import ./entries { ShownEntry }
+import ./entries
 import ./incidents
 import ./state { Call, Cell, Entry, EntryKey, State, Stay, entry_key }
 

@@ -46,7 +46,7 @@ test "calls that an older release logged stay separate, and cover what they did"
 
     [first, second, ..] = diary.calls else never
     expect (first.details.caller, first.details.note) == ("sam", "Try warm chicken.")
-    expect first.reasons[0].evidence.map(it => it.tick.outcome) == [:refused, :refused]
+    expect first.reasons[0].evidence.map(it => it.entry.tick.outcome) == [:refused, :refused]
     expect 1m <= second.details.at - first.details.at < 61s
 
     expect diary.due.map(it => it.sign) == [:upset_playtimes]

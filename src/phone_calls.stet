@@ -5,31 +5,24 @@ import server/backend { Now, Staff, Tx }
 import server/private_rows { Private }
 import ../share/call_outcome { CallOutcome }
 import ../share/conditions { Condition }
-import ../share/place { Place }
 import ../share/profile { Backup, Note }
+import ../share/shown { ShownReason, Trouble }
 import ./access { Holder }
 import ./account
 import ./alerts { Alert }
 import ./backups
 import ./call_rule
 import ./desk { Guest }
-import ./entries { ShownEntry }
-import ./state { Call, Hold, Incident, State }
-
-// One run that a call is about. Staff send it back, so that what's logged is what they were
-// reading. `troubles` has one item for each entry of `evidence`.
-pub data Reason { condition: Condition, evidence: List<ShownEntry>, troubles: List<Trouble> }
-
-// One entry going badly in one place. Two reasons under a sign are the same run if they share one.
-pub data Trouble { place: Place, entry_id: Text?, incident: Incident }
+import ./entries
+import ./state { Call, Hold, State }
 
 // Who made a call, when, and how it went. `backup` is none for a call to the owner.
 pub data CallDetails { outcome: CallOutcome, note: Text, caller: Text, at: Moment, backup: Backup? }
 
-pub data LoggedCall { reasons: List<Reason>, details: CallDetails }
+pub data LoggedCall { reasons: List<ShownReason>, details: CallDetails }
 
 pub data DueReason {
-  reason: Reason,
+  reason: ShownReason,
   length: Int,
   gaps: Int,
   passed_over: Int,
@@ -123,7 +116,7 @@ fn in_order(db: State, waiting: [Alert], made: [Call]) -> List<DueReason> {
 
 // Those that nobody has tried come first, in the order that their runs began.
 fn place_in_list(due: DueReason) -> (Bool, Date, Int) {
-  first = due.reason.evidence[0].tick
+  first = due.reason.first_place()
   (not due.attempts.is_empty(), first.date, first.slot.order)
 }
 
@@ -137,10 +130,10 @@ spec fn shows_each(reasons: [DueReason], found: [Alert]) -> Bool {
 }
 
 // Whether staff are shown the alert's own condition, and each of its entries as it was ticked.
-spec fn shows(shown: Reason, alert: Alert) -> Bool {
-  shown.condition == alert.condition
-    and shown.evidence.map(it => (it.tick.date, it.tick.slot, it.tick.outcome))
-      == alert.evidence.map(cell => (cell.date, cell.slot, cell.entry?.outcome))
+spec fn shows(reason: ShownReason, alert: Alert) -> Bool {
+  reason.condition == alert.condition
+    and reason.evidence.map(it => (it.entry.tick.place(), it.entry.tick.outcome))
+      == alert.evidence.map(cell => (cell.place(), cell.entry?.outcome))
 }
 
 fn due_reason(db: State, alert: Alert, made: [Call]) -> DueReason {
@@ -152,7 +145,7 @@ fn due_reason(db: State, alert: Alert, made: [Call]) -> DueReason {
   }
 
   DueReason {
-    reason: reason(db, alert.condition, alert.evidence),
+    reason: shown_reason(db, alert.condition, alert.evidence),
     length: alert.length,
     gaps: alert.gaps,
     passed_over: alert.passed_over,
@@ -161,23 +154,21 @@ fn due_reason(db: State, alert: Alert, made: [Call]) -> DueReason {
   }
 }
 
-fn reason(db: State, condition: Condition, evidence: [state.Cell]) -> Reason {
-  claim result.evidence.map(it => it.id) == evidence.map(cell => cell.entry_id())
+fn shown_reason(db: State, condition: Condition, evidence: [state.Cell]) -> ShownReason {
+  claim result.evidence.map(it => it.entry.id) == evidence.map(cell => cell.entry_id())
 
-  Reason {
+  ShownReason {
     condition,
-    evidence: evidence.map(cell => entries.shown(db, cell)),
-    troubles: evidence.map(cell => Trouble {
-      place: cell.place(),
-      entry_id: cell.entry_id(),
-      incident: cell.incident(condition.sign),
+    evidence: evidence.map(cell => Trouble {
+      entry: entries.shown(db, cell),
+      incident_id: cell.incident(condition.sign).id,
     }),
   }
 }
 
 pub fn logged(db: State, call: Call) -> LoggedCall {
   LoggedCall {
-    reasons: call.reasons.map(it => reason(db, it.condition, it.evidence)),
+    reasons: call.reasons.map(it => shown_reason(db, it.condition, it.evidence)),
     details: details(db, call),
   }
 }
@@ -231,7 +222,7 @@ export mutation log(
   edit db: State,
   edit tx: Tx,
   stay_id: Text,
-  ticked: List<Reason>,
+  ticked: List<ShownReason>,
   outcome: CallOutcome,
   note: Note,
   callee: Callee = :owner,
@@ -255,10 +246,10 @@ export mutation log(
   db.holds.remove(stay.id)
 }
 
-spec fn are_just_those_ticked(db: State, saved: [state.Reason], ticked: [Reason]) -> Bool {
-  (every it in saved { ticked.has(reason(db, it.condition, it.evidence)) })
+spec fn are_just_those_ticked(db: State, saved: [state.Reason], ticked: [ShownReason]) -> Bool {
+  (every it in saved { ticked.has(shown_reason(db, it.condition, it.evidence)) })
     and (every seen in ticked {
-      any it in saved { reason(db, it.condition, it.evidence) == seen }
+      any it in saved { shown_reason(db, it.condition, it.evidence) == seen }
     })
 }
 
@@ -289,14 +280,14 @@ fn reasons_to_save(
   db: State,
   stay: access.Stay,
   today: Date,
-  ticked: [Reason],
+  ticked: [ShownReason],
 ) -> List<state.Reason> {
   spec found = alerts.of_stay(db, stay.id, stay.pet.reader, today)
 
   // It's all or nothing.
   claim succeeds
     == (not ticked.is_empty() and every seen in ticked {
-      any alert in found { reason(db, alert.condition, alert.evidence) == seen }
+      any alert in found { shown_reason(db, alert.condition, alert.evidence) == seen }
     })
 
   claim if succeeds {
@@ -315,7 +306,7 @@ fn reasons_to_save(
   claim if succeeds {
     every saved in result {
       any seen in ticked {
-        seen.evidence.map(it => it.id) == saved.evidence.map(cell => cell.entry_id())
+        seen.evidence.map(it => it.entry.id) == saved.evidence.map(cell => cell.entry_id())
       }
     }
   }
@@ -326,18 +317,18 @@ fn reasons_to_save(
 
   still_due = alerts.of_stay(db, stay.id, stay.pet.reader, today)
   if ticked.is_empty() { fail calls.invalid("Tick at least one reason.") }
-  current = still_due.map(alert => reason(db, alert.condition, alert.evidence))
+  current = still_due.map(alert => shown_reason(db, alert.condition, alert.evidence))
   if ticked.first_where(seen => not current.has(seen)) is some(stale) {
     fail out_of_date(current, stale)
   }
 
   still_due
-    .filter(alert => ticked.has(reason(db, alert.condition, alert.evidence)))
+    .filter(alert => ticked.has(shown_reason(db, alert.condition, alert.evidence)))
     .map(alert => state.Reason { condition: alert.condition, evidence: alert.evidence })
 }
 
-fn out_of_date(current: [Reason], seen: Reason) -> calls.CallError {
-  if current.any(due => is_same_run(due, seen)) {
+fn out_of_date(current: [ShownReason], seen: ShownReason) -> calls.CallError {
+  if current.any(due => due.is_same_run(seen)) {
     calls.invalid("What's behind this call has just changed. Have a look, and then log it again.")
       .with_code("reason_changed")
   } else {
@@ -345,8 +336,4 @@ fn out_of_date(current: [Reason], seen: Reason) -> calls.CallError {
       "A ticked reason is no longer due. Someone has logged it, or an entry or a condition has changed."
     )
   }
-}
-
-fn is_same_run(a: Reason, b: Reason) -> Bool {
-  a.condition.sign == b.condition.sign and a.troubles.any(it => b.troubles.has(it))
 }

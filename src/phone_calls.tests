@@ -327,7 +327,11 @@ test "a call about a playtime that's since been cleared doesn't cover the day's 
 
 fn charted(call: DueReason) -> ChartCall {
   DueReason { length, gaps, passed_over, has_ended, .. } = call
-  places = call.reason.evidence.map(it => ChartPlace { day: it.tick.date.day, slot: it.tick.slot })
+  places = call.reason.evidence.map(it => ChartPlace {
+    day: it.entry.tick.date.day,
+    slot: it.entry.tick.slot,
+  })
+
   ChartCall { sign: call.reason.condition.sign, places, length, gaps, passed_over, has_ended }
 }
 

@@ -74,7 +74,7 @@ pub fn Scene.due_runs(self) -> List<Int> { @due_reasons().map(due => due.length)
 // The entries behind each call that's due, as in "1 dinner, 2 breakfast".
 pub fn Scene.due_entries(self) -> List<Text> {
   @due_reasons().map(due => {
-    due.reason.evidence.map(it => "{it.tick.date.day} {it.tick.slot.name}").join(", ")
+    due.reason.evidence.map(it => "{it.entry.tick.date.day} {it.entry.tick.slot.name}").join(", ")
   })
 }
 

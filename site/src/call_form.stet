@@ -1,9 +1,9 @@
 // The form that logs one call about a pet.
 import widgets/toasts
 import ../../share/call_outcome { CallOutcome }
-import ../../share/conditions { Sign }
 import ../../share/profile { Note }
-import ../../src/phone_calls { Callee, Card, Reason, Trouble }
+import ../../share/shown { ShownReason }
+import ../../src/phone_calls { Callee, Card }
 import ./dates { describe_place }
 
 type Whom = owner | backup
@@ -91,22 +91,21 @@ view WhomChoices(card: Card, on.choose: Whom) {
   </fieldset>
 }
 
-view ReasonChoices(card: Card, edit ticked: List<Reason>) {
+view ReasonChoices(card: Card, edit ticked: List<ShownReason>) {
   live due = reasons_on(card)
   live chosen = @ticked.map(seen => as_it_is_now(seen, card))
 
   // Two that were ticked may since have joined into one run, which is listed once.
-  live gone = Map.of(@chosen.filter(it => not @due.has(it)), it => (run_key(it), it)).values()
+  live gone = Map.of(@chosen.filter(it => not @due.has(it)), it => (it.run_key(), it)).values()
 
-  fn set_ticked(reason: Reason, is_ticked: Bool) {
+  fn set_ticked(reason: ShownReason, is_ticked: Bool) {
     @ticked.retain(seen => as_it_is_now(seen, card) != reason)
     if is_ticked { @ticked.push(reason) }
   }
 
   <fieldset>
     <legend>"What was it about?"</legend>
-    for reason in @due + @gone key run_key(reason) {
-      first = reason.evidence[0].tick.place()
+    for reason in @due + @gone key reason.run_key() {
       <label>
         <input
           type="checkbox"
@@ -115,7 +114,7 @@ view ReasonChoices(card: Card, edit ticked: List<Reason>) {
           on.change={set_ticked(reason, checked)}
         />
         <span>
-          "{reason.condition.sign.title}, from {describe_place(first)}"
+          "{reason.condition.sign.title}, from {describe_place(reason.first_place())}"
           if @gone.has(reason) { <strong class="danger">" (no longer due)"</strong> }
         </span>
       </label>
@@ -123,16 +122,9 @@ view ReasonChoices(card: Card, edit ticked: List<Reason>) {
   </fieldset>
 }
 
-fn reasons_on(card: Card) -> List<Reason> { card.reasons.map(due => due.reason) }
+fn reasons_on(card: Card) -> List<ShownReason> { card.reasons.map(due => due.reason) }
 
 // The card's reason for the same run, or `seen` itself if that's no longer due.
-fn as_it_is_now(seen: Reason, card: Card) -> Reason {
-  card.reasons.first_where(due => is_same_run(due.reason, seen))?.reason else seen
+fn as_it_is_now(seen: ShownReason, card: Card) -> ShownReason {
+  card.reasons.first_where(due => due.reason.is_same_run(seen))?.reason else seen
 }
-
-fn is_same_run(a: Reason, b: Reason) -> Bool {
-  a.condition.sign == b.condition.sign and a.troubles.any(it => b.troubles.has(it))
-}
-
-// This stays the same as later entries join a run.
-pub fn run_key(reason: Reason) -> (Sign, Trouble) { (reason.condition.sign, reason.troubles[0]) }

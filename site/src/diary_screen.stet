@@ -1,8 +1,8 @@
 // The diary of one stay.
 import icons { Icon }
 import locale
+import ../../share/shown { ShownEntry }
 import ../../src/diary { Diary, DiaryDay }
-import ../../src/entries { ShownEntry }
 import ./dates { short_date, span_of, whole_of }
 import ./diary_summary { Glance, Totals }
 import ./layout { Shell }

@@ -2,8 +2,9 @@
 import icons { Icon }
 import locale
 import widgets/relative_time { RelativeTime }
-import ../../src/phone_calls { CallDetails, Card, DueReason, Reason }
-import ./call_form { CallForm, run_key }
+import ../../share/shown { ShownReason }
+import ../../src/phone_calls { CallDetails, Card, DueReason }
+import ./call_form { CallForm }
 import ./dates { describe_place }
 import ./logged_call { Evidence, describe_backup }
 import ./outcomes { participle }
@@ -43,7 +44,7 @@ pub view DueCallCard(card: Card) {
     </header>
     <Taking card={card}/>
     <ol class="reasons">
-      for due in card.reasons key run_key(due.reason) {
+      for due in card.reasons key due.reason.run_key() {
         <ReasonRow due={due} pet_name={@profile.name}/>
       }
     </ol>
@@ -115,7 +116,7 @@ view ReasonRow(due: DueReason, pet_name: Str) {
       <h3 class="request">"“Call me if {pet_name} {due.reason.condition.phrase()}.”"</h3>
       <p class="muted run">{describe_run(due)}</p>
     </div>
-    <Evidence entries={due.reason.evidence}/>
+    <Evidence reason={due.reason}/>
   </li>
 }
 
@@ -151,11 +152,11 @@ fn reasons_by_attempt(card: Card) -> Map<Int, List<Text>> {
 }
 
 // Two runs under one condition are told apart by where they begin.
-fn name_on(card: Card, reason: Reason) -> Text {
-  (sign, first) = (reason.condition.sign, reason.evidence[0].tick.place())
+fn name_on(card: Card, reason: ShownReason) -> Text {
+  sign = reason.condition.sign
   title = sign.title.lower_ascii()
   if card.reasons.count(due => due.reason.condition.sign == sign) == 1 { return title }
-  "{title} from {describe_place(first)}"
+  "{title} from {describe_place(reason.first_place())}"
 }
 
 fn describe_attempt(attempt: CallDetails) -> Text {

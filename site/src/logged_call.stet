@@ -1,7 +1,7 @@
 // A call that was made, as both the staff and the owner see it.
 import locale
 import ../../share/profile { Backup }
-import ../../src/entries { ShownEntry }
+import ../../share/shown { ShownReason }
 import ../../src/phone_calls { CallDetails, LoggedCall }
 import ./dates { describe_place }
 import ./outcomes { OutcomeIcon }
@@ -26,7 +26,7 @@ pub view LoggedCallRow(call: LoggedCall, pet_name: Str) {
         <summary>"The entries behind it"</summary>
         for i, reason in call.reasons key i {
           if call.reasons.size > 1 { <h3 class="eyebrow">{reason.condition.sign.title}</h3> }
-          <Evidence entries={reason.evidence}/>
+          <Evidence reason={reason}/>
         }
       </details>
     </div>
@@ -40,9 +40,10 @@ pub fn settles(call: LoggedCall) -> Bool {
 pub fn describe_backup(backup: Backup) -> Text { "the backup, {backup.name}, on {backup.phone}" }
 
 // The entries behind a call.
-pub view Evidence(entries: List<ShownEntry>) {
+pub view Evidence(reason: ShownReason) {
   <ol class="evidence">
-    for entry in entries key entry.tick.place() {
+    for trouble in reason.evidence key trouble.entry.tick.place() {
+      entry = trouble.entry
       outcome = entry.tick.outcome else continue
       <li class="tone-{outcome.tone.name}">
         <small>{describe_place(entry.tick.place())}</small>

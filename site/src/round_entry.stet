@@ -6,8 +6,9 @@ import widgets/dialog
 import widgets/toasts
 import ../../share/care { Kind, Outcome }
 import ../../share/place { Place, Tick }
+import ../../share/shown { ShownEntry }
 import ../../src/desk { Guest }
-import ../../src/entries { RoundRow, ShownEntry }
+import ../../src/entries { RoundRow }
 import ../../src/moves
 import ./dates { describe_place }
 import ./due_call_card { CallDueBadge }

@@ -5,7 +5,8 @@ import router
 import time { Date }
 import widgets/tabs
 import ../../share/care { Slot }
-import ../../src/entries { Round, ShownEntry }
+import ../../share/shown { ShownEntry }
+import ../../src/entries { Round }
 import ./layout { Shell }
 import ./round_entry { RoundEntry }
 
