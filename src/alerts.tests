@@ -214,7 +214,7 @@ test "the calls agree with a chart, in whatever order things are ticked, changed
       :log(about, outcome, is_to_backup) => {
         reasons = due_on(db, chart.today)
           .filter(alert => about.has(charted(alert)))
-          .map(alert => state.Reason { condition: alert.condition, evidence: alert.evidence })
+          .map(alert => state.SavedReason { condition: alert.condition, evidence: alert.evidence })
         backup = if is_to_backup { some(jo) } else { none }
         call = state.Call { reasons, outcome, note: "", staff_id: "sam", at: now, backup }
         db.calls.insert(("stay", turn.zero_pad(3)), Private("ann", call))
@@ -240,7 +240,8 @@ test "an entry that was saved with no id is still covered once it's moved, even 
   now = Moment.epoch()
   db.entries.put(first, Entry { outcome: :refused, note: "", staff_id: "sam" })
   entries.put(edit db, between, :ate_all, "sam", "1", now)
-  reasons = due_on(db, 5).map(it => state.Reason { condition: it.condition, evidence: it.evidence })
+  reasons =
+    due_on(db, 5).map(it => state.SavedReason { condition: it.condition, evidence: it.evidence })
   call = state.Call { reasons, outcome: :spoke, note: "", staff_id: "sam", at: now }
   db.calls.insert(("stay", "1"), Private("ann", call))
 

@@ -12,7 +12,7 @@ import ./main { play }
 import ./pets { choose, jo, lee, set_backup }
 import ./phone_calls
 import ./scene { Scene }
-import ./state { Cell, Entry, Reason }
+import ./state { Cell, Entry, SavedReason }
 
 with scenarios
 
@@ -23,7 +23,7 @@ test "the two attempts are at least 30 minutes apart, in whichever order the clo
   alert = Alert { condition, evidence, length: 1, gaps: 0, passed_over: 0, has_ended: false }
   gap = each(0s, 30m - 1ms, 30m, -30m, 999h)
   made = [0s, gap].map(offset => Call {
-    reasons: [Reason { condition, evidence }],
+    reasons: [SavedReason { condition, evidence }],
     outcome: :no_answer,
     note: "",
     staff_id: "sam",

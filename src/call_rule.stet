@@ -123,7 +123,7 @@ pub spec fn has_old_news(made: [Call], sign: Sign, cells: [Cell]) -> Bool {
   }
 }
 
-pub spec fn repeats_any(made: [Call], reasons: [state.Reason]) -> Bool {
+pub spec fn repeats_any(made: [Call], reasons: [state.SavedReason]) -> Bool {
   opaque
 
   any reason in reasons { has_old_news(made, reason.condition.sign, reason.evidence) }

@@ -246,7 +246,11 @@ export mutation log(
   db.holds.remove(stay.id)
 }
 
-spec fn are_just_those_ticked(db: State, saved: [state.Reason], ticked: [ShownReason]) -> Bool {
+spec fn are_just_those_ticked(
+  db: State,
+  saved: [state.SavedReason],
+  ticked: [ShownReason],
+) -> Bool {
   (every it in saved { ticked.has(shown_reason(db, it.condition, it.evidence)) })
     and (every seen in ticked {
       any it in saved { shown_reason(db, it.condition, it.evidence) == seen }
@@ -281,7 +285,7 @@ fn reasons_to_save(
   stay: access.Stay,
   today: Date,
   ticked: [ShownReason],
-) -> List<state.Reason> {
+) -> List<state.SavedReason> {
   spec found = alerts.of_stay(db, stay.id, stay.pet.reader, today)
 
   // It's all or nothing.
@@ -324,7 +328,7 @@ fn reasons_to_save(
 
   still_due
     .filter(alert => ticked.has(shown_reason(db, alert.condition, alert.evidence)))
-    .map(alert => state.Reason { condition: alert.condition, evidence: alert.evidence })
+    .map(alert => state.SavedReason { condition: alert.condition, evidence: alert.evidence })
 }
 
 fn out_of_date(current: [ShownReason], seen: ShownReason) -> calls.CallError {

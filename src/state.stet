@@ -111,17 +111,17 @@ pub fn Cell.place(self) -> Place { Place { date: @date, slot: @slot } }
 pub data TakenBack { sign: Sign, incident_id: Text, at: Moment }
 
 // One run that a call was about. It keeps its condition and its entries as they were, since those
-// can change later.
-pub data Reason { condition: Condition, evidence: List<Cell> }
+// can change later. The page is sent a `ShownReason`.
+pub data SavedReason { condition: Condition, evidence: List<Cell> }
 
-pub fn Reason.is_about(self, sign: Sign, cells: [Cell]) -> Bool {
+pub fn SavedReason.is_about(self, sign: Sign, cells: [Cell]) -> Bool {
   @condition.sign == sign
     and @evidence.any(own => cells.any(cell => cell.incident(sign) == own.incident(sign)))
 }
 
 // `backup` is whom staff rang, as they were then, or none for a call to the owner.
 pub data Call {
-  reasons: List<Reason>,
+  reasons: List<SavedReason>,
   outcome: CallOutcome,
   note: Note,
   staff_id: Text,
@@ -149,7 +149,7 @@ pub Call is store.Row {
 
   fn upgrade(take old: CallV1) -> Call {
     Call {
-      reasons: [Reason { condition: old.condition, evidence: old.evidence }],
+      reasons: [SavedReason { condition: old.condition, evidence: old.evidence }],
       outcome: old.outcome,
       note: old.note,
       staff_id: old.staff_id,

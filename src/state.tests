@@ -52,7 +52,7 @@ fn call_about(day: Int, outcome: CallOutcome = :spoke, staff_id: Str = "sam") ->
 
 // The dinner on each of these days is a reason of its own.
 fn call_about_each(days: [Int]) -> Call {
-  reasons = days.map(day => Reason {
+  reasons = days.map(day => SavedReason {
     condition: Condition { sign: :refused_meals, length: 1 },
     evidence: [Cell { date: march(day), slot: :dinner, entry: refusal }],
   })

@@ -74,7 +74,7 @@ fn Change.nobody_is_called_twice(self) -> Bool {
 }
 
 // This doesn't ask alerts.stet, so it would catch a mistake there.
-fn is_repeat(made: [Call], reasons: [Reason]) -> Bool {
+fn is_repeat(made: [Call], reasons: [SavedReason]) -> Bool {
   claim result == call_rule.repeats_any(made, reasons)
 
   // With a loop, other proofs go by the claim. They get lost in this code if it's nested `any`s.
@@ -85,7 +85,7 @@ fn is_repeat(made: [Call], reasons: [Reason]) -> Bool {
   false
 }
 
-fn Call.is_about_any(self, reasons: [Reason]) -> Bool {
+fn Call.is_about_any(self, reasons: [SavedReason]) -> Bool {
   reasons.any(reason => @is_about(reason.condition.sign, reason.evidence))
 }
 
