@@ -5,6 +5,7 @@ import time { Date }
 import server/backend { Now, Staff, Tx }
 import ../share/care { Outcome }
 import ../share/conditions
+import ../share/correction
 import ../share/place { Place, Tick }
 import ../share/profile { Note }
 import ../share/shown { ShownEntry }
@@ -143,7 +144,6 @@ export mutation clear(
   remove(edit db, entry_key(stay_id, place), now)
 }
 
-// If the entry has been corrected since it was seen, the refusal's code is its new outcome's name.
 export mutation set_note(
   staff: Staff,
   edit db: State,
@@ -162,11 +162,7 @@ export mutation set_note(
   key = entry_key(stay.id, place)
   check_is_opened(days.cell(db, stay.id, place), seen)
   saved = db.entries.get(key) else fail calls.invalid("Tick off how it went before you add a note.")
-  if saved.outcome != seen.tick.outcome {
-    fail calls.invalid(
-      "This entry has been corrected to “{saved.outcome.label}”. Save again if your note still fits."
-    ).with_code(saved.outcome.name)
-  }
+  if saved.outcome != seen.tick.outcome { fail correction.refusal(saved.outcome) }
 
   note = change.over(saved.note)
   if note != saved.note {

@@ -5,9 +5,6 @@
 .outcomes button { height: 2.75rem; padding-inline: 0.25rem }
 .outcomes button[aria-pressed=true] { background: var(--tone); color: var(--background); font-weight: 700 }
 
-footer { flex-wrap: wrap }
-.entry-actions { --gap: 0; flex: 1 0 100% }
-
 @media (max-width: 56rem) {
   .round-entry { grid-template-columns: minmax(0, 1fr) auto; gap: 0.5rem }
   .round-entry > .note { margin: 0 }

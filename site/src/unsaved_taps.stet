@@ -54,6 +54,15 @@ action send(number: Int, tap: Tap, stay_id: Text, seen: Seen<Tick>, outcome: Out
   forget([tap] + @failed.filter(it => it.place == tap.place))
 }
 
+// What was last tapped in this tick's place, if that's still on its way.
+pub fn on_its_way(stay_id: Str, tick: Tick) -> Tick? {
+  last = try Server.entries.record.pending.last_where(call => {
+    call.args.stay_id == stay_id and call.args.seen.value.place() == tick.place()
+  })
+
+  Tick { ..tick, outcome: last.args.outcome }
+}
+
 fn forget(gone: List<Tap>) { @taps.change(all => all.retain(tap => not gone.has(tap))) }
 
 pub view UnsavedTaps() {
