@@ -34,7 +34,7 @@ pub fn Cell.incident(self, sign: Sign) -> Incident {
   Incident { id: @entry.map(it => lasting_id(it.saved_incident_id(sign), @date, @slot.order)) }
 }
 
-fn Entry.incident(self, key: EntryKey, sign: Sign) -> Incident {
+pub fn Entry.incident(self, key: EntryKey, sign: Sign) -> Incident {
   Incident { id: lasting_id_at(@saved_incident_id(sign), key) }
 }
 
@@ -66,6 +66,11 @@ fn State.keys_of(self, stay_id: Str, sign: Sign, incident: Incident) -> List<Ent
 // What went by its place has that saved as its id, so that it's still the same one elsewhere.
 
 pub fn Entry.moved_from(self, key: EntryKey) -> Entry {
+  claim result.outcome == @outcome
+  claim every sign: Sign {
+    not alerts.is_bad(sign, @outcome) or @incident(key, sign).id == result.saved_incident_id(sign)
+  }
+
   incident_ids = Sign.all
     .filter(sign => alerts.is_bad(sign, @outcome))
     .map(sign => (sign, lasting_id_at(@saved_incident_id(sign), key)))
@@ -73,5 +78,7 @@ pub fn Entry.moved_from(self, key: EntryKey) -> Entry {
 }
 
 pub fn TakenBack.moved_from(self, key: EntryKey) -> TakenBack {
+  claim result.sign == @sign and result.at == @at and @incident(key).id == result.incident_id
+
   TakenBack { ..self, incident_id: lasting_id_at(@incident_id, key) }
 }

@@ -4,7 +4,7 @@
 import ../share/care { Outcome }
 import ../share/conditions { Sign }
 import ./alerts
-import ./state { EntryKey, State, TakenBack, stay_id_of }
+import ./state { Entry, EntryKey, State, TakenBack, stay_id_of }
 
 // An entry that's taken back for less than this was a slip of the finger.
 const slip_limit = 10m
@@ -44,10 +44,18 @@ fn open_slip(db: State, key: EntryKey, sign: Sign, now: Moment) -> TakenBack? {
 
 // Remembers each incident that's about to end, as an entry is given `next` or is cleared.
 pub fn take_back(edit db: State, key: EntryKey, next: Outcome?, now: Moment) {
+  claim every sign: Sign {
+    db.last_taken_back(key, sign)
+      == if db.entries.row(key) is some(was) and ends_incident(sign, was, next) {
+        some(TakenBack { sign, incident_id: was.saved_incident_id(sign), at: now })
+      } else {
+        (old db).last_taken_back(key, sign)
+      }
+  }
+
   entry = db.entries.get(key) else return
   all = Sign.all.filter_map(sign => {
-    stays_bad = next is some(outcome) and alerts.is_bad(sign, outcome)
-    if alerts.is_bad(sign, entry.outcome) and not stays_bad {
+    if ends_incident(sign, entry, next) {
       some(TakenBack { sign, incident_id: entry.saved_incident_id(sign), at: now })
     } else {
       db.last_taken_back(key, sign)
@@ -57,9 +65,15 @@ pub fn take_back(edit db: State, key: EntryKey, next: Outcome?, now: Moment) {
   if not all.is_empty() { db.taken_back.put(key, all) }
 }
 
+fn ends_incident(sign: Sign, entry: Entry, next: Outcome?) -> Bool {
+  stays_bad = next is some(outcome) and alerts.is_bad(sign, outcome)
+  alerts.is_bad(sign, entry.outcome) and not stays_bad
+}
+
 // A tick that corrected a bad entry may have been wrong, or may have been meant for the place that
 // it's moved to. So that slip can be put right in either place.
 pub fn bring_slips(edit db: State, from: EntryKey, to: EntryKey, outcome: Outcome, now: Moment) {
+  claim db.taken_back.differs_only_at((old db).taken_back, to)
   claim every sign: Sign {
     db.last_taken_back(to, sign) == (old db).last_taken_back(to, sign)
       or ((old db).last_taken_back(from, sign) is some(slip)

@@ -153,6 +153,13 @@ pub fn relocate(
   staff_id: Str,
   now: Moment,
 ) {
+  claim (old db).entries.row(from) is some(was)
+    and db.entries.row(to) is some(moved)
+    and moved.outcome == was.outcome
+    and every sign: Sign {
+      not alerts.is_bad(sign, was.outcome) or moved.incident(to, sign) == was.incident(from, sign)
+    }
+
   entry = db.entries.get(from) else panic("only an entry that's there is moved")
   incidents.bring_slips(edit db, from, to, entry.outcome, now)
   db.entries.remove(from)
