@@ -1,71 +1,111 @@
 # Call Me If
 
-A boarding kennel's daily report. Each owner chooses what's worth a phone call, such as three refused meals in a row or two days without play. Staff tick off meals and playtimes, move an entry that landed in the wrong place, and get one card for each pet that needs a call, with every reason and the entries behind it. They take the card so that nobody else rings, log one call about it, and can try the pet's backup contact if the owner doesn't answer. Owners read their own pet's diary.
+Call Me If is a boarding kennel's daily report, and it tells the staff when to phone an owner. Before a stay, each owner chooses what's worth a call, such as three refused meals in a row or two days without play. Staff tick off how each meal and playtime went. When those entries meet one of the owner's conditions, the pet gets a card on the list of calls, with each reason to ring and the entries behind it. Staff log the call, and the owner reads it all in their pet's diary.
+
+## From an empty kennel to a first call
+You need Stet, and Node 22.15 or later. Start the app from this folder:
 
     ADMIN_EMAIL=you@example.com ADMIN_PASSWORD=a-long-password stet run --watch
 
-That needs Node 22.15 or later. Open http://127.0.0.1:8081 and sign in. At the front desk, **set the time zone first**, and invite your staff under People. Owners join by themselves, with a code that's mailed to them, and `stet run` prints the mail. The server also starts with no settings, but then has no admin. Any admin can demote or disable another.
+In this example you're both the kennel and Ann, whose dog Biscuit goes off his food.
 
+1. **Set up the kennel.** Open http://127.0.0.1:8081, and sign in with that address and password. Go to "Front desk" and then "Time zone", choose yours, and press "Save". Do this first, since it decides when the kennel's day ends.
+2. **Join as Ann.** Open the same address in a private window, and press "Create an account". Enter ann@example.com, the name Ann and a password, and press "Join". No mail is really sent, so copy the code from the terminal that runs the app, and press "Join" again.
+3. **Say when to call.** As Ann, press "Add a pet". Enter the name Biscuit and the number 555 010 0199, and press "Add pet". Switch on "Refused meals", set it to 2 in a row, and press "Save conditions".
+4. **Book the stay.** Still as Ann, press "Book a stay". Have Biscuit arrive today and go home tomorrow, with breakfast and dinner, and press "Book".
+5. **Check him in.** Back in the kennel's window, go to "Front desk". Press "Check in" beside Biscuit, and then "Check in now".
+6. **Do the round.** Go to "Daily round", and press "Refused" for his breakfast. Choose "Dinner", and press "Refused" there too. He's now marked "Call due".
+7. **Make the call.** Go to "Calls". His card says “Call me if Biscuit refuses 2 meals in a row.”, and shows both meals and Ann's number. Press "I'm calling", so that nobody else rings her, and then "Log the call". Choose "Spoke to the owner", type "Try warm chicken.", and press "Save call".
+
+The list now says "Nobody needs a call". In Ann's window, "My pets" leads to Biscuit's diary, which has both meals and your call. More refusals bring no second call until he has eaten something.
+
+In a real kennel, invite your staff under "People" at the front desk. Any admin can demote or disable another. The server also starts with no settings, but then it has no admin. If an owner misses two calls at least 30 minutes apart, the card offers the pet's backup contact, if it has one. NOTES.md has the rest of the rules.
+
+## Putting mistakes right, and the limits of that
 **A slip of the finger can be put right for ten minutes.** If an entry is bad again under a condition less than ten minutes after it was corrected or cleared, earlier calls and attempts cover it as before. The app can't tell a slip from new trouble, so real trouble at that same meal or playtime within those minutes brings no new call, and a slip that's noticed later can ring the owner twice. Until it's put right, the entry covers nothing, so the rest of its run may show as due.
 
 **An entry in the wrong place can be moved,** from its note on the round. It's the same entry, so the calls and attempts about it go with it, which they don't if it's cleared and ticked again elsewhere. If the owner was told of it along with another entry that's still bad, it can't be moved into a run that's due until that call is logged. That only looks at what's due at the time: **a moved, told entry still settles a run that grows around it later.**
 
-**A tick that wasn't saved leaves a warning,** until it's dismissed or a tick is saved in that place. It's kept in that browser tab, so closing the tab or signing out loses it.
+**Calls follow the entries as they are now.** So a correction, a clear or a move that joins two runs can cancel a call, and one that splits a run, or takes away the only entry that the owner was told of, can bring a second.
 
-## What's proved and what's tested
-NOTES.md has the rules, and any open question. To check them, run `stet prove --thorough` and `stet test --thorough --scripts`.
+**A tick that wasn't saved leaves a warning,** until it's dismissed or a tick is saved in that place. It's kept in that browser tab, so it outlasts a reload, but closing the tab or signing out loses it.
 
-"Proved for every change" means that no request can break the rule, though data that was saved before the rule was added might. "Checked on every write" means that it isn't proved, but the server refuses to save anything that breaks it. The "plain model" is a second, simple version of the rules, which tests compare with the app on random stays. In those, entries are ticked in any order, corrected, cleared and moved, and the pet goes out and in.
+## What's proved and what's only tested
+To check it all, run `stet prove --thorough` and then `stet test --thorough --scripts`.
 
-| Rule | How it's held |
-|-|-|
-| Each unbroken run that's long enough calls for one call under each condition, also when its stay is continued. It's due until the owner or their backup has been told of any one entry in it. A missing entry neither extends a run nor ends it, and nor does a meal that's thrown up among refusals, or the reverse | Proved from the entries as they are now, for every kind of condition and meal plan. So is which entries are behind each call. A correction or a move that joins or splits runs can therefore cancel a call, or bring a second. It's also tested against the plain model |
-| An owner who wants a call about a single bad meal or playtime, and hasn't had one under that condition, has a call due about every such entry. No answer, a message left with the backup, or a call about other conditions doesn't change that | Proved, as a check on the row above. It leaves out "Days without play" |
-| A call is only about entries that are saved, are bad under its condition, and that the owner hasn't been told of under it | Proved. So is that once they've been told of an entry, no further call about it is logged under that condition while it stays bad |
-| A slip that's put right in under ten minutes brings no second call about that entry | Proved for every change, if no entry is moved to or from that place meanwhile. A slip across a move is only tested, also against the plain model |
-| An entry that's bad again after ten minutes or more isn't covered by an earlier call, and a call about one entry never covers a second one as well | Checked on every write, and tested against the plain model |
-| A move never loses, doubles or overwrites an entry. The entry has the outcome that the mover saw, and the note that they saw or typed. Its new place was empty, its old one is left empty, no other entry changes, and a refused move changes nothing | Proved. The reason for a refusal is only tested |
-| No move takes a told entry into a run that's due while another bad entry of its logged reason stays outside, and no other move is refused for that | Only tested, also against the plain model |
-| A note, a move, a clear or a call never lands on an entry other than the one that was opened | It's proved that the server refuses a note, a move or a clear unless the entry has the id that the form sent, and a note unless it has that outcome too. So is that it picks a call's reasons by their entries' ids, and that an entry keeps its id when it's corrected or moved. That each new entry is given an unused id, and that a form goes on sending the one that it opened with, are only tested |
-| A moved entry is covered by the same calls and attempts as before | Proved. It's also tested against the plain model, and for entries that an older release saved |
-| The places that are offered for a move are just the stay's empty meals, or its empty playtimes, up to today | Proved of any list that the server returns |
-| A check-in on the day of the last check-out never starts a new stay, and one on a later day never continues an old one. Continuing a stay changes no entry or logged call, and hides no entry | Proved for every change. It's also proved that earlier days keep their booked meals. That the later days get the new booking's, and that it's the latest of several past stays that's continued, are only tested |
-| No change of time zone makes today earlier than the latest check-in, or any entry, of a pet that's staying | Proved for every change. The time to try again is only tested |
-| The staff's list has one card for each pet that's staying and needs a call, with that pet's name and phone number. The card has each reason that's due, with its condition and how each entry went | Proved of any list that the server returns. That no pet is in it twice is only tested. So are its order, people's names, notes, counts, earlier attempts and who has a card, and what the diary shows |
-| Only staff log a call, as themselves. It has at least one reason, and all of them are due. No pet is checked out while one is due | Proved for every change |
-| A call has just the reasons that its caller saw and ticked. If any is no longer due or has changed, none is saved | It's proved that the server picks just the due reasons that look the same as those that were sent, and refuses if one is missing. Saving them is only tested |
-| A message left with the backup never settles a reason | Proved of the calls as they're saved, as part of the first two rows. That the form asks who was rung, so that it's saved as the backup's, is only tested |
-| Every tap on the round is saved, replaced by a later tap there, or shown as not saved | Only tested, also with random taps, colleagues and network faults |
-| For 15 minutes after someone's latest press, nobody else takes their card or logs a phone call about that pet. Only they, a logged call or a check-out can free it sooner, and a call or a check-out always does | Proved for every change. That others can take the card once it's free, and the name in a refusal, are only tested |
-| No call to a backup is logged unless the owner missed two calls, at least 30 minutes apart, about one reason that's still due. It keeps the name and number of that pet's backup at the time, and is never "Told them in person" | Proved for every change. It's also proved that a card offers the backup just when the owner has missed two such calls. Refusing a backup that changed after the form was opened is only tested |
-| A logged call is never changed or removed | Proved for every change |
-| Only its owner can change a pet, its backup or its conditions | Proved for every change |
-| Only staff write or move entries, as themselves, during a stay, and add none for a day that hasn't come. Each is about a playtime or a meal that's on that day's round, from the day that the pet arrived. A check-out changes no entry, and doesn't end the stay before the last one | Proved for every change |
-| Owners change no stays but their own bookings, a stay is only booked for a pet that exists, and one that has begun is never removed | Proved for every change |
-| A pet is checked in for only one stay at a time | Proved for every change, and also checked on every write |
-| The booked dates of a pet's current and coming stays don't overlap | Proved for every change, including checking in. It doesn't cover a stay that's over, the days before a stay was continued, or the days by which a pet stays on |
-| A pet that has a stay isn't removed, only staff set someone else's name, and no account adds pets or bookings past its limits | Checked on every write, and tested |
-| Other owners learn nothing of a pet's conditions or profile, including its backup | For the requests about pets, stays and diaries that src/privacy.stet lists, it's proved that these make no difference to what another owner is sent, or to what their own changes save. A test tries all other requests, apart from setting a password by a link |
-| Other owners can't see a pet's diary | It's proved that looking up a pet or a stay succeeds just for its owner and staff, and the compiler checks that no query opens a pet or a call in another way. That no reply gives away its entries, notes, logged calls or stays is only tested |
+A rule that's *proved* holds for every request, though data that was saved before the rule was added might break it. One that's *checked on every write* isn't proved, but the server refuses to save anything that breaks it. The rest is *only tested*. Some tests compare the app with the *plain model*, a second, simple version of the rules, on random stays in which entries are ticked in any order, corrected, cleared and moved, and the pet goes out and in.
 
-These are only tested:
-- that a valid request is accepted, and saves what was asked for;
-- everything on the page, including that a form shows and sends the right things;
-- the kennel's date, refusing dates in the past, and that checking in and out save the real dates;
-- signing in and roles, and that owners can't tell who has a card;
-- people acting at once, lost replies, restarts, and opening older data.
+### Which calls are due
+It's proved that:
+- Each unbroken run that's long enough calls for one call under each condition, with the right entries behind it. That holds for every kind of condition and meal plan, and when a stay is continued. The call is due until the owner or their backup has been told of any one entry in the run.
+- A missing entry neither extends a run nor ends it. Nor does a meal that's thrown up among refusals, or the reverse.
+- A call is only about entries that are saved, are bad under its condition, and that the owner hasn't been told of under it.
+- An owner who wants a call about a single bad meal or playtime, and hasn't had one under that condition, has a call due about every such entry. No answer, a message left with the backup, or a call about other conditions doesn't change that. This one leaves out "Days without play".
+- The staff's list has a card for each pet that's staying and needs a call, with that pet's name and phone number. The card has each reason that's due, with its condition and how each entry went.
 
-The proofs assume that Stet's store works as it says. They say nothing of a request that panics, or of how long a reply takes. Those about secrecy leave out refusals that come from a check on every write, such as an account's limits.
+The calls that are due are also tested against the plain model. It's only tested that no pet is in the list twice. The list's order, and a card's people, notes, counts, earlier attempts and holder, are only tested too, and so is what the diary shows.
+
+### Logging a call
+It's proved that:
+- Only staff log a call, as themselves. It has at least one reason, all of its reasons are due, and it's never changed or removed.
+- The server picks just the due reasons that look the same as those that the caller ticked, down to their entries' ids, and refuses the call if one is missing.
+- Once an owner has been told of an entry, no further call about it is logged under that condition while it stays bad.
+- No pet is checked out while a call is due.
+- For 15 minutes after someone's latest press, nobody else takes their card or logs a phone call about that pet. Only they, a logged call or a check-out can free it sooner, and a call or a check-out always does.
+- A card offers the backup, and a call to them is logged, only if the owner missed two calls, at least 30 minutes apart, about one reason that's still due. If the pet has a backup, the card then always offers them.
+- A call to a backup keeps the name and number of that pet's backup at the time, and is never "Told them in person". One that's saved as a message left with the backup never settles a reason.
+
+It's only tested that the picked reasons are the ones that get saved, that others can take a card once it's free, and that a refusal names its holder. It's also only tested that the form asks who was rung, and that a call to a backup who changed after the form was opened is refused.
+
+### Entries, slips and moves
+It's proved that:
+- Only staff write or move entries, as themselves, during a stay, and they add none for a day that hasn't come. Each is about a playtime or a meal that's on that day's round, from the day that the pet arrived.
+- A slip that's put right in under ten minutes brings no second call about that entry, if no entry is moved to or from that place meanwhile.
+- A move never loses, doubles or overwrites an entry. The entry has the outcome that the mover saw, and the note that they saw or typed. Its new place was empty, its old one is left empty, no other entry changes, and a refused move changes nothing.
+- A moved entry is covered by the same calls and attempts as before.
+- The places that are offered for a move are just the stay's empty meals, or its empty playtimes, up to today.
+- The server refuses a note, a move or a clear unless the entry has the id that the form sent, and a note unless it has that outcome too. An entry keeps its id when it's corrected or moved.
+
+It's checked on every write that no earlier call covers an entry that's bad again after ten minutes or more, and that a call about one entry never covers a second one as well.
+
+A slip across a move is only tested, and so is refusing just those moves that would take a told entry into a due run. Both are compared with the plain model. It's also only tested that a refused move gives the right reason, that each new entry gets an unused id, and that a form goes on sending the id that it opened with.
+
+### Pets and stays
+It's proved that:
+- Only its owner can change a pet, its backup or its conditions.
+- Owners change no stays but their own bookings. A stay is only booked for a pet that exists, and one that has begun is never removed.
+- A pet is checked in for only one stay at a time, and the booked dates of its current and coming stays don't overlap, even at check-in. That leaves out a stay that's over, the days before a stay was continued, and the days by which a pet stays on.
+- A check-in on the day of the last check-out never starts a new stay, and one on a later day never continues an old one. Continuing a stay changes no entry or logged call and hides no entry, and earlier days keep their booked meals.
+- A check-out changes no entry, and doesn't end the stay before its last one.
+- No change of time zone makes today earlier than the latest check-in, or any entry, of a pet that's staying.
+
+It's checked on every write that a pet that has a stay isn't removed, that only staff set someone else's name, and that no account adds pets or bookings past its limits.
+
+It's only tested that a continued stay's later days get the new booking's meals, and that it's the latest of several past stays that's continued. The kennel's date, the time to try a new time zone again, refusing dates in the past, and saving the real dates at check-in and check-out are only tested too.
+
+### Secrets
+It's proved that:
+- A pet's conditions and profile, including its backup, make no difference to what another owner is sent, or to what that owner's own changes save. This covers the requests about pets, stays and diaries that src/privacy.stet lists, and a test tries all the others, apart from setting a password by a link.
+- Looking up a pet or a stay succeeds just for its owner and the staff. The compiler checks that no query opens a pet or a call in another way.
+
+It's only tested that no reply gives away another owner's entries, notes, logged calls or stays, and that owners can't tell who has a card. Signing in and roles are only tested too.
+
+### Everything else
+Everything on the page is only tested, including what a form shows and sends, and the example above. So is the rule that every tap on the round is saved, replaced by a later tap there, or shown as not saved, which is tried with random taps, colleagues and network faults. It's only tested that a valid request is accepted and saves what was asked for, and that the app copes with people acting at once, lost replies, restarts and older data.
+
+The proofs assume that Stet's store works as it says. They say nothing of a request that panics, or of how long a reply takes. Those about secrets leave out refusals that come from a check on every write, such as an account's limits.
 
 ## The code
 - src/runs.stet is the main rule, and src/alerts.stet applies it to a stay. A due call is never saved, but is worked out from the entries each time, so a correction takes effect at once.
-- src/call_rule.stet states what alerts.stet is proved to do, src/call_harms.stet checks that statement from the owner's side, and src/wall_chart.tests is the plain model.
-- src/entries.stet ticks, clears and moves entries, and keeps track of which incident each bad one is.
+- src/entries.stet has the round, with its ticks, notes and clears. src/moves.stet moves an entry, or refuses to. src/incidents.stet keeps track of which incident each bad entry is, and has the ten-minute rule.
 - src/phone_calls.stet makes the cards and logs calls, and src/backups.stet says when a backup may be rung.
-- src/state.stet has what's saved, src/rules.stet what every change has to follow, and src/access.stet who may see what. src/privacy.stet proves that conditions stay secret.
-- site/ is the page, where site/src/unsaved_taps.stet sends the round's taps and keeps their warnings. share/ has the types that both sides use.
-- test/old_kennel is a data folder from before calls had several reasons, which src/old_data.tests opens.
-- src/sample_week.tests fills a kennel, for screenshots with `stet eval src/main.stet`.
+- src/state.stet has what's saved, and src/ids.stet tells entries and incidents apart, even in older data. src/access.stet says who may see what.
+- src/rules.stet says what every change has to follow. It has the time zone's rules, and src/rules/ has a file each for accounts, stays, entries, incidents, calls and cards.
+- src/call_rule.stet states what alerts.stet is proved to do, src/call_harms.stet checks that statement from the owner's side, and src/wall_chart.tests is the plain model. src/privacy.stet proves that conditions stay secret.
+- site/ is the page. There, site/src/unsaved_taps.stet sends the round's taps and keeps their warnings, and site/src/opened_entry.stet sends a note, a move or a clear.
+- share/ has what both sides use, such as a meal's or playtime's `Place` in share/place.stet, and entries and reasons as they're shown in share/shown.stet.
+- src/scene.tests has the scene that most tests start from. src/first_call.tests follows the example above, and src/sample_week.tests fills a kennel, for screenshots with `stet eval src/main.stet`.
+- test/old_kennel is a data folder from when each call had one reason and was to the owner, which src/old_data.tests opens.
 
 The page uses Stet's look, icons, avatar, data table, tabs, dialogs, toasts, tooltips, combobox and relative times. The data table draws All pets. The cards, the round, the front desk and the diary use lists instead, since they're short, have a fixed order, and hold buttons or notes and not columns to compare. A call's reasons are plain checkboxes, so that they're all in sight. A move's day is a plain select and not a combobox, since it's nearly always one of the first few, and needs no typing. The warnings of unsaved ticks aren't toasts, since the page has to take one away when a later tick is saved, and bring them back after a reload.
 
