@@ -10,11 +10,11 @@ pub data ShownEntry { id: Text?, tick: Tick, note: Note, last_saved_by: Text? }
 // One entry going badly, under its reason's sign.
 pub data Trouble { entry: ShownEntry, incident_id: Text? }
 
-// Its tick and its note may differ.
+// It's the same trouble through a correction or a note, but not once it's in another place.
 fn Trouble.is_same(self, other: Trouble) -> Bool {
-  @entry.tick.place() == other.entry.tick.place()
-    and @entry.id == other.entry.id
+  @entry.id == other.entry.id
     and @incident_id == other.incident_id
+    and @entry.tick.place() == other.entry.tick.place()
 }
 
 // One run that a call is about. `evidence` is oldest first.

@@ -132,8 +132,8 @@ spec fn shows_each(reasons: [DueReason], found: [Alert]) -> Bool {
 // Whether staff are shown the alert's own condition, and each of its entries as it was ticked.
 spec fn shows(reason: ShownReason, alert: Alert) -> Bool {
   reason.condition == alert.condition
-    and reason.evidence.map(it => (it.entry.tick.place(), it.entry.tick.outcome))
-      == alert.evidence.map(cell => (cell.place(), cell.entry?.outcome))
+    and reason.evidence.map(it => (it.entry.tick.date, it.entry.tick.slot, it.entry.tick.outcome))
+      == alert.evidence.map(cell => (cell.date, cell.slot, cell.entry?.outcome))
 }
 
 fn due_reason(db: State, alert: Alert, made: [Call]) -> DueReason {
